@@ -1,0 +1,24 @@
+# Notes
+
+## Open questions
+SPEC.md leaves these open. Each has the answer that the program gives today.
+
+- **Which test wins a tie?** The one that comes first in the input.
+- **Do required tests count before the picking starts?** Yes. They run anyway, so a checkpoint that
+  one of them reaches is never new.
+- **Is a duration of 0 allowed?** Yes, since a coarse timer gives it. Such a test beats every test
+  that takes time, as long as it adds a checkpoint. All such tests tie.
+- **If either of two tests could be removed, but not both, which goes?** The longer one, or the one
+  that was picked later if they take the same time.
+- **How fine is a duration?** A nanosecond. A finer one is refused, because rounding it could
+  change a pick.
+
+## Rules that must always hold
+1. The chosen tests reach every checkpoint that the full suite reaches.
+2. A required test always stays.
+3. Each pick is the one that plain sequential greedy selection would make, with ratios compared
+   exactly.
+4. The output is the same at any thread count.
+5. No test stays without need. Unless it's required, it reaches a checkpoint that no other chosen
+   test does, and its reason names one.
+6. A suite with a mistake in it is refused whole. No list is ever made from a part of the input.
