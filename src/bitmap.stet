@@ -1,0 +1,47 @@
+// Sets of checkpoints, kept as bits. The checkpoints are divided into blocks of 64.
+//
+// A test reaches a small part of them, so it has a list of Words, one for each block that it
+// touches. A set that many tests are compared with is a Bitmap, which has every block.
+
+pub type Checkpoint = u64
+
+pub const block_size = 64
+
+// Bit i stands for checkpoint 64 * block + i.
+pub data Word { block: Int, bits: u64 }
+
+// Returns one word for each block, in rising order. The checkpoints may be in any order, and may
+// repeat.
+pub fn words_of(checkpoints: [Checkpoint]) -> List<Word> {
+  var words = List<Word>()
+  for checkpoint in checkpoints.sorted() {
+    block = Int(checkpoint / block_size)
+    bit = u64(1) << Int(checkpoint % block_size)
+    if edit words.last() is some(last) and last.block == block {
+      last.bits |= bit
+    } else {
+      words.push(Word { block, bits: bit })
+    }
+  }
+
+  words
+}
+
+pub type Bitmap { blocks: List<u64> }
+
+pub fn Bitmap.new(block_count: Size) -> Bitmap {
+  Bitmap { blocks: List.filled(block_count, u64(0)) }
+}
+
+pub fn Bitmap.add(edit self, words: [Word]) {
+  for word in words { @blocks[word.block] |= word.bits }
+}
+
+pub simd fn Bitmap.count(self) -> Size { @blocks.sum(bits => bits.count_ones()) }
+
+// Counts the checkpoints of `words` that aren't in the bitmap.
+pub simd fn Bitmap.count_missing(self, words: [Word]) -> Size {
+  var count = 0
+  for word in words { count += (word.bits & ~@blocks[word.block]).count_ones() }
+  count
+}
