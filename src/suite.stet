@@ -1,0 +1,59 @@
+// The full suite of tests, in the form that selection works on.
+import parallel
+import ./bitmap { Bitmap, Checkpoint, Word, block_size }
+import ./score { Seconds }
+
+pub data Test { name: Text, duration: Seconds, is_required: Bool, words: List<Word> }
+
+// The words' blocks are renumbered from 0, in the same order, so that a Bitmap stays small even if
+// the checkpoints are numbered by address or by hash.
+pub type Suite { pub readonly tests: List<Test>, original_blocks: List<Int> }
+
+// How many parts a pass over every test is cut into, for the threads to share.
+const part_count = 16
+
+pub fn Suite.new(take tests: List<Test>) -> Suite {
+  original_blocks = blocks_in_use(tests)
+  var renumbered = Map<Int, Int>()
+  for block, original in original_blocks { renumbered[original] = block }
+
+  tests.parallel_each((_, edit each) => {
+    for edit word in each.words {
+      word.block = renumbered.get(word.block) else panic("every block in use was listed")
+    }
+  })
+
+  Suite { tests, original_blocks }
+}
+
+fn blocks_in_use(tests: [Test]) -> List<Int> {
+  blocks = parallel.fold(
+    tests.size,
+    part_count,
+    Set<Int>(),
+    (edit found, i) => {
+      for word in tests[i].words { found.add(word.block) }
+    },
+    (edit found, take later) => found.add_all(later),
+  )
+
+  blocks.keys().sorted()
+}
+
+pub fn Suite.empty_bitmap(self) -> Bitmap { Bitmap.new(@original_blocks.size) }
+
+pub fn Suite.reached_by_required(self) -> Bitmap {
+  var reached = @empty_bitmap()
+  for each in @tests {
+    if each.is_required { reached.add(each.words) }
+  }
+
+  reached
+}
+
+// Returns the number that the input gave to a word's lowest checkpoint.
+pub fn Suite.first_checkpoint(self, word: Word) -> Checkpoint {
+  require word.bits != 0
+
+  u64(@original_blocks[word.block]) * block_size + u64(word.bits.trailing_zeros())
+}
