@@ -1,0 +1,40 @@
+import ./model { PlainTest, plain_picks, random_tests }
+import ./samples { optional, required, suite_of }
+
+fn picks_of(tests: [PlainTest]) -> List<(Int, Int)> {
+  pick_tests(suite_of(tests)).map(pick => (Int(pick.test_index), Int(pick.gain)))
+}
+
+test "a score that has gone stale doesn't win" {
+  tests = [optional(1, [1, 2, 3, 4]), optional(1, [1, 2, 5]), optional(1, [5, 6])]
+  expect picks_of(tests) == [(0, 4), (2, 2)]
+}
+
+test "a refreshed score loses a tie to an earlier test whose score is stale" {
+  tests = [optional(1, [5]), optional(1, [1, 2, 3]), optional(1, [1, 5])]
+  expect picks_of(tests) == [(1, 3), (0, 1)]
+}
+
+test "what a required test reaches is never new" {
+  tests = [optional(1, [1, 2, 3]), optional(1, [3, 4]), required(9, [1, 2])]
+  expect picks_of(tests) == [(1, 2)]
+}
+
+test "a test that adds nothing isn't picked, even if it takes no time" {
+  expect picks_of([]).is_empty()
+  expect picks_of([optional(0, []), optional(0, [1]), optional(0, [1])]) == [(1, 1)]
+}
+
+test "more scores go stale at once than a batch holds" {
+  tests = List.filled_by(3 * max_batch_size, i => optional(1, [0, u64(i % 3) + 1]))
+  expect picks_of(tests) == [(0, 2), (1, 1), (2, 1)]
+}
+
+test "the picks are the plain version's, on any suite" (tests: List<PlainTest>) {
+  expect picks_of(tests) == plain_picks(tests)
+}
+
+test "the picks are the plain version's, on suites full of ties and overlap" (seed: u64) {
+  tests = random_tests(seed, 80)
+  expect picks_of(tests) == plain_picks(tests)
+}

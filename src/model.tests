@@ -1,0 +1,45 @@
+// The plain version, written from SPEC.md and NOTES.md. It uses Sets and one thread, counts every
+// test again for each pick, and calls none of the program's code.
+import random
+
+pub data PlainTest { nanoseconds: Size, is_required: Bool, checkpoints: List<u64> }
+
+// Returns the position and the gain of each pick, in order.
+pub fn plain_picks(tests: [PlainTest]) -> List<(Int, Int)> {
+  var reached = Set<u64>(), picks = List<(Int, Int)>()
+  for each in tests {
+    if each.is_required { reached.extend(each.checkpoints) }
+  }
+
+  loop {
+    var best = 0, best_gain = 0
+    for index, each in tests {
+      gain = Set.of(each.checkpoints.filter(checkpoint => not reached.has(checkpoint))).size
+      is_better = i128(gain) * tests[best].nanoseconds > i128(best_gain) * each.nanoseconds
+      if gain > 0 and (best_gain == 0 or is_better) { (best, best_gain) = (index, gain) }
+    }
+
+    if best_gain == 0 { return picks }
+    picks.push((best, best_gain))
+    reached.extend(tests[best].checkpoints)
+  }
+}
+
+// Few durations make for many ties, and few checkpoints for much overlap. A large stride puts each
+// checkpoint in a block of its own.
+pub fn random_tests(seed: u64, max_tests: Size) -> List<PlainTest> {
+  var rng = random.new(seed)
+  duration_count = [1, 3, 20, 1_000_000][rng.below(4)]
+  shortest = [0, 1, 1_000_000_000, 1 << 55][rng.below(4)]
+  checkpoint_count = [5, 40, 300][rng.below(3)]
+  stride = [u64(1), 3, 64, 1 << 55][rng.below(4)]
+  most_reached = [2, 8, 40][rng.below(3)]
+  List.filled_by(rng.below(max_tests + 1), _ => PlainTest {
+    nanoseconds: shortest + rng.below(duration_count),
+    is_required: rng.below(25) == 0,
+    checkpoints: List.filled_by(
+      rng.below(most_reached + 1),
+      _ => u64(rng.below(checkpoint_count)) * stride,
+    ),
+  })
+}
