@@ -45,3 +45,14 @@ pub simd fn Bitmap.count_missing(self, words: [Word]) -> Size {
   for word in words { count += (word.bits & ~@blocks[word.block]).count_ones() }
   count
 }
+
+// Returns the checkpoints of `words` that aren't in the bitmap. No word of the result is empty.
+pub fn Bitmap.missing(self, words: [Word]) -> List<Word> {
+  var missing = List<Word>()
+  for word in words {
+    bits = word.bits & ~@blocks[word.block]
+    if bits != 0 { missing.push(Word { block: word.block, bits }) }
+  }
+
+  missing
+}

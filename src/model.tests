@@ -25,6 +25,30 @@ pub fn plain_picks(tests: [PlainTest]) -> List<(Int, Int)> {
   }
 }
 
+// Returns the positions of the picked tests that survive the final pass, in the order of picking.
+pub fn plain_survivors(tests: [PlainTest]) -> List<Int> {
+  var survivors = plain_picks(tests).map(pick => pick.0)
+  for index in survivors.reversed().sorted_by(index => -tests[index].nanoseconds) {
+    if plain_only_by(tests, survivors, index).is_empty() {
+      survivors.retain(other => other != index)
+    }
+  }
+
+  survivors
+}
+
+// Returns the checkpoints of one test that no required test reaches, nor any other of `chosen`.
+pub fn plain_only_by(tests: [PlainTest], chosen: [Int], index: Int) -> List<u64> {
+  var own = Set.of(tests[index].checkpoints)
+  for other, each in tests {
+    if other != index and (each.is_required or chosen.has(other)) {
+      for checkpoint in each.checkpoints { own.swap_remove(checkpoint) }
+    }
+  }
+
+  own.keys().sorted()
+}
+
 // Few durations make for many ties, and few checkpoints for much overlap. A large stride puts each
 // checkpoint in a block of its own.
 pub fn random_tests(seed: u64, max_tests: Size) -> List<PlainTest> {
