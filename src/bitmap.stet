@@ -56,3 +56,8 @@ pub fn Bitmap.missing(self, words: [Word]) -> List<Word> {
 
   missing
 }
+
+// Adds the checkpoints of `words` that are also in `other`.
+pub fn Bitmap.add_if_in(edit self, other: Bitmap, words: [Word]) {
+  for word in words { @blocks[word.block] |= word.bits & other.blocks[word.block] }
+}

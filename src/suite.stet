@@ -42,6 +42,16 @@ fn blocks_in_use(tests: [Test]) -> List<Int> {
 
 pub fn Suite.empty_bitmap(self) -> Bitmap { Bitmap.new(@original_blocks.size) }
 
+// Returns their positions, in the input's order.
+pub fn Suite.required_tests(self) -> List<Int> {
+  var required = List<Int>()
+  for test_index, each in @tests {
+    if each.is_required { required.push(test_index) }
+  }
+
+  required
+}
+
 pub fn Suite.reached_by_required(self) -> Bitmap {
   var reached = @empty_bitmap()
   for each in @tests {

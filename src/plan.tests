@@ -1,0 +1,54 @@
+import ./model { PlainTest, plain_only_by, random_tests }
+import ./samples { optional, required, suite_of }
+
+fn chosen_of(plan: Plan) -> List<Int> {
+  plan.required + plan.picked.map(pick => Int(pick.test_index))
+}
+
+test "a plan numbers its picks, and says what only each one reaches" {
+  tests = [optional(1, [1, 2]), optional(5, [1, 3, 700]), required(9, [9]), optional(5, [2, 4, 9])]
+  expect make_plan(suite_of(tests)) == Plan {
+    required: [2],
+    picked: [
+      KeptPick { number: 2, test_index: 1, gain: 2, only_by: OnlyBy { count: 3, lowest: 1 } },
+      KeptPick { number: 3, test_index: 3, gain: 1, only_by: OnlyBy { count: 2, lowest: 2 } },
+    ],
+    removed_count: 1,
+    checkpoint_count: 6,
+  }
+}
+
+test "a required test stays even if it's redundant, or reaches nothing" {
+  tests = [required(9, [1]), required(9, [1]), optional(1, [1, 2]), required(9, [])]
+  expect chosen_of(make_plan(suite_of(tests))) == [0, 1, 3, 2]
+}
+
+test "no checkpoint and no required test is lost, and no test runs twice" (seed: u64) {
+  tests = random_tests(seed, 80)
+  plan = make_plan(suite_of(tests))
+  chosen = chosen_of(plan)
+  everything = Set.of(tests.flat_map(each => each.checkpoints))
+  expect Set.of(chosen.flat_map(index => tests[index].checkpoints)) == everything
+  expect plan.checkpoint_count == everything.size
+  expect Set.of(chosen).size == chosen.size
+  for index, each in tests { expect plan.required.has(index) == each.is_required }
+}
+
+test "every reason is true" (seed: u64) {
+  tests = random_tests(seed, 80)
+  plan = make_plan(suite_of(tests))
+  for pick in plan.picked {
+    own = plain_only_by(tests, chosen_of(plan), pick.test_index)
+    expect own.first() == pick.only_by.lowest and own.size == pick.only_by.count
+  }
+}
+
+test "the check of coverage notices one missing checkpoint" {
+  built = suite_of([optional(1, [1, 64]), optional(1, [1, 65])])
+  var reached = built.empty_bitmap()
+  reached.add(built.tests[0].words)
+  expect not has_every_checkpoint(reached, built.tests)
+
+  reached.add(built.tests[1].words)
+  expect has_every_checkpoint(reached, built.tests)
+}
