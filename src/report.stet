@@ -1,0 +1,39 @@
+// The text that a run prints.
+import ./plan { KeptPick, Plan }
+import ./suite { Suite, Test }
+
+// One line for each test that stays: its name, its seconds and its reason, with tabs between them.
+pub fn list(suite: Suite, plan: Plan) -> Text {
+  var text = ""
+  for test_index in plan.required { text.add(row(suite.tests[test_index], "required")) }
+  for pick in plan.picked { text.add(row(suite.tests[pick.test_index], reason(pick))) }
+  text
+}
+
+pub fn summary(suite: Suite, plan: Plan) -> Text {
+  kept_time = plan.required.sum(test_index => nanoseconds(suite.tests[test_index]))
+    + plan.picked.sum(pick => nanoseconds(suite.tests[pick.test_index]))
+  full_time = suite.tests.sum(each => nanoseconds(each))
+  kept_count = plan.required.size + plan.picked.size
+
+  "kept {kept_count.with_commas()} of {suite.tests.size.with_noun("test")}, "
+    + "{seconds_text(kept_time)} of {seconds_text(full_time)} seconds, "
+    + "reaching {plan.checkpoint_count.with_noun("checkpoint")}; "
+    + "removed {plan.removed_count.with_noun("redundant pick")}"
+}
+
+fn row(kept: Test, why: Str) -> Text { "{kept.name}\t{seconds_text(nanoseconds(kept))}\t{why}\n" }
+
+fn reason(pick: KeptPick) -> Text {
+  others = if pick.only_by.count > 1 { " and {pick.only_by.count - 1} more" } else { "" }
+  "pick {pick.number} added {pick.gain}; only it reaches checkpoint {pick.only_by.lowest}{others}"
+}
+
+// A total of durations may not fit in an Int.
+fn nanoseconds(each: Test) -> i128 { each.duration.units }
+
+fn seconds_text(total_nanoseconds: i128) -> Text {
+  billion = 1_000_000_000
+  fraction = Int(total_nanoseconds % billion)
+  "{total_nanoseconds / billion}.{fraction.zero_pad(9)}".without_trailing_zeros()
+}
