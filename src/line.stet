@@ -17,6 +17,7 @@ pub fn Problem.message(self) -> Text {
 }
 
 const blanks = ascii_set(" \t")
+const window_bytes = 64
 
 // A damaged file can have a field of any length, so a message quotes only its start.
 const max_quoted_bytes = 60
@@ -52,10 +53,64 @@ fn parse_name(field: [u8]) -> Str? {
 
 fn parse_duration(field: [u8]) -> Seconds? { Seconds.of(try SignedSeconds.read(try field.utf8())) }
 
-fn parse_checkpoints(text: [u8]) -> List<Checkpoint> {
-  text.split_in(blanks)
-    .filter(field => not field.is_empty())
-    .map(field => field.parse_digits_u64(10) else fail Problem.bad_checkpoint(excerpt(field)))
+// Nearly all of the input is checkpoints. Finding a window's blanks at once lets the processor work
+// on several numbers at a time, as none has to wait to learn where it starts.
+simd fn parse_checkpoints(text: [u8]) -> List<Checkpoint> {
+  var checkpoints = List<Checkpoint>(), start = 0
+  checkpoints.reserve(text.size / 2)
+  for window in 0..text.size by window_bytes {
+    var ends = blanks_in_window(text, window)
+    while ends != 0 {
+      end = window + ends.trailing_zeros()
+      ends &= ends - 1
+      if end > start { checkpoints.push(parse_checkpoint(text, start, end)) }
+      start = end + 1
+    }
+  }
+
+  if start < text.size { checkpoints.push(parse_checkpoint(text, start, text.size)) }
+  checkpoints
+}
+
+// Bit k is set if text[window + k] is a blank.
+inline fn blanks_in_window(text: [u8], window: Size) -> u64 {
+  var found: u64 = 0
+  if window + window_bytes <= text.size {
+    for k in 0..window_bytes {
+      byte = text[window + k]
+      found |= if (byte == ' ') | (byte == '\t') { u64(1) << k } else { 0 }
+    }
+  } else {
+    for k, byte in text[window..] { found |= u64(blanks.has(byte)) << k }
+  }
+
+  found
+}
+
+inline fn parse_checkpoint(text: [u8], start: Int, end: Int) -> Checkpoint {
+  require 0 <= start < end <= text.size
+
+  if end - start <= 8
+      and start + 8 <= text.size
+      and short_number(text.load_le64(start), end - start) is some(number) {
+    return number
+  }
+
+  field = text[start..end]
+  field.parse_digits_u64(10) else fail Problem.bad_checkpoint(excerpt(field))
+}
+
+// Reads the lowest `size` bytes of a word as digits, all at once. Returns none if any isn't one.
+inline fn short_number(bytes: u64, size: Int) -> u64? {
+  require 1 <= size <= 8
+
+  // The shift drops the bytes that follow the number, and gives it leading zeros.
+  digits = (bytes ^ 0x3030_3030_3030_3030) <<% (64 - 8 * size)
+  if (digits | (digits +% 0x7676_7676_7676_7676)) & 0x8080_8080_8080_8080 != 0 { return none }
+
+  pairs = ((digits *% 10) +% (digits >> 8)) & 0x00ff_00ff_00ff_00ff
+  fours = ((pairs *% 100) +% (pairs >> 16)) & 0x0000_ffff_0000_ffff
+  ((fours *% 10_000) +% (fours >> 32)) & 0xffff_ffff
 }
 
 fn excerpt(field: [u8]) -> Text {

@@ -64,3 +64,38 @@ test "any checkpoints are read back" (checkpoints: List<Checkpoint>) {
   line = "a 1 " + checkpoints.map(checkpoint => "{checkpoint}").join(" ")
   expect parsed(line).words == bitmap.words_of(checkpoints)
 }
+
+// The plain version of parse_checkpoints.
+fn plain_checkpoints(text: [u8]) -> List<Checkpoint> {
+  text.split_in(blanks)
+    .filter(field => not field.is_empty())
+    .map(field => field.parse_digits_u64(10) else fail Problem.bad_checkpoint(excerpt(field)))
+}
+
+fn expect_plain_answer(text: [u8]) {
+  expected = plain_checkpoints(text) catch problem {
+    expect parse_checkpoints(text) fails problem
+    return
+  }
+
+  expect parse_checkpoints(text) == expected
+}
+
+test "numbers of every length are read, wherever a window ends" {
+  for digit_count in 1..=21 {
+    number = "109876543210987654321"[..digit_count]
+    for indent in 0..=window_bytes {
+      expect_plain_answer("{" ".repeat(indent)}{number}\t0{number} \t{number} 99999999 {number}")
+    }
+  }
+}
+
+test "any byte in any place of a number is treated as the plain version treats it" {
+  for at in 0..20 {
+    for byte in 0..256 {
+      var text = copy "90817263 4 5607189 {"23 ".repeat(20)}".bytes
+      text[at] = u8(byte)
+      expect_plain_answer(text)
+    }
+  }
+}
