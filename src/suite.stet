@@ -5,14 +5,23 @@ import ./score { Seconds }
 
 pub data Test { name: Text, duration: Seconds, is_required: Bool, words: List<Word> }
 
-// The words' blocks are renumbered from 0, in the same order, so that a Bitmap stays small even if
-// the checkpoints are numbered by address or by hash.
-pub type Suite { pub readonly tests: List<Test>, original_blocks: List<Int> }
+// If the checkpoints are far apart, as addresses and hashes are, a Bitmap of them wouldn't fit in
+// memory. Then the words' blocks are renumbered from 0, in the same order.
+pub type Suite {
+  pub readonly tests: List<Test>,
+  block_count: Size,
+  original_blocks: List<Int>? = none,  // It's none if they weren't renumbered.
+}
 
 // How many parts a pass over every test is cut into, for the threads to share.
 const part_count = 16
 
+// Each test's words have to be in rising order.
 pub fn Suite.new(take tests: List<Test>) -> Suite {
+  highest_block = tests.filter_map(each => each.words.last()?.block).max() else -1
+  word_count = tests.sum(each => each.words.size)
+  if highest_block < word_count { return Suite { tests, block_count: highest_block + 1 } }
+
   original_blocks = blocks_in_use(tests)
   var renumbered = Map<Int, Int>()
   for block, original in original_blocks { renumbered[original] = block }
@@ -23,7 +32,7 @@ pub fn Suite.new(take tests: List<Test>) -> Suite {
     }
   })
 
-  Suite { tests, original_blocks }
+  Suite { tests, block_count: original_blocks.size, original_blocks }
 }
 
 fn blocks_in_use(tests: [Test]) -> List<Int> {
@@ -40,7 +49,7 @@ fn blocks_in_use(tests: [Test]) -> List<Int> {
   blocks.keys().sorted()
 }
 
-pub fn Suite.empty_bitmap(self) -> Bitmap { Bitmap.new(@original_blocks.size) }
+pub fn Suite.empty_bitmap(self) -> Bitmap { Bitmap.new(@block_count) }
 
 // Returns their positions, in the input's order.
 pub fn Suite.required_tests(self) -> List<Int> {
@@ -65,5 +74,6 @@ pub fn Suite.reached_by_required(self) -> Bitmap {
 pub fn Suite.first_checkpoint(self, word: Word) -> Checkpoint {
   require word.bits != 0
 
-  u64(@original_blocks[word.block]) * block_size + u64(word.bits.trailing_zeros())
+  block = if @original_blocks is some(originals) { originals[word.block] } else { word.block }
+  u64(block) * block_size + u64(word.bits.trailing_zeros())
 }
