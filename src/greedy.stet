@@ -4,67 +4,108 @@
 // bound. If the best score of all is fresh, its test is the one that plain greedy selection would
 // pick, and the others needn't be counted again. If it's stale, a batch of the best scores is
 // refreshed, on all cores.
-import parallel
+//
+// Keeping every score in exact order would take one thread longer than the counting takes the rest.
+// So only the highest tier is in a heap, and each lower one is an unsorted list. When the heap runs
+// out, the whole of the next tier is refreshed as one batch.
 import ./bitmap { Bitmap }
 import ./score { Gain, Score }
-import ./suite { Suite }
+import ./suite { Suite, Test }
+import ./tier { Tier, tier_count, tier_of }
 
 pub data Pick { test_index: Size, gain: Gain }
 
 // The score is fresh if no test has been picked since it was counted.
 data Candidate { score: Score, picks_when_counted: Size }
 
-// Batches start with one score after each pick and then double, so that about half of the counting
-// at most is wasted on scores that could have stayed stale.
+type Selection {
+  tests: [Test],
+  reached: Bitmap,
+  picks: List<Pick> = [],
+  current_tier: Tier = tier_count - 1,
+  contenders: Heap<Candidate> = Heap(),  // The tests of the current tier.
+  waiting: List<List<Int>>,              // The other tests' positions, by their last known tier.
+}
+
+// Within a tier, batches start with one score after each pick and then double, so that about half
+// of the counting at most is spent on scores that could have stayed stale.
 const max_batch_size = 4096
+
+// A thread takes this many scores at a time, so a smaller batch stays on one thread.
+const scores_per_job = 16
 
 // Returns the picks in order. The required tests aren't among them, and count as already picked.
 pub fn pick_tests(suite: Suite) -> List<Pick> {
-  var reached = suite.reached_by_required(), picks = List<Pick>()
-  everyone = List.filled_by(suite.tests.size, test_index => test_index)
-  var queue = Heap.of(count_scores(suite, reached, everyone, 0), is_ahead)
-  var batch = List<Int>(), batch_size = 1
+  // Until a test is counted, it could be the best.
+  var waiting = List.filled(tier_count, List<Int>())
+  waiting[tier_count - 1] = List.filled_by(suite.tests.size, test_index => test_index)
 
-  while queue.pop(is_ahead) is some(best) {
-    if best.picks_when_counted == picks.size {
-      reached.add(suite.tests[best.score.test_index].words)
-      picks.push(Pick { test_index: best.score.test_index, gain: best.score.gain })
+  var selection = Selection { tests: suite.tests, reached: suite.reached_by_required(), waiting }
+  for current in reverse 0..tier_count { selection.pick_from_tier(current) }
+  selection.picks
+}
+
+// Every higher tier has to be empty. Afterward this one is too.
+fn Selection.pick_from_tier(edit self, current: Tier) {
+  @current_tier = current
+  @refresh(replace(edit @waiting[current], []))
+
+  var batch_size = 1
+  while @contenders.peek() is some(best) {
+    if best.picks_when_counted == @picks.size {
+      @pick(best.score)
+      @contenders.pop(is_ahead)
       batch_size = 1
-      continue
+    } else {
+      @refresh(@take_stale(batch_size))
+      batch_size = min(2 * batch_size, max_batch_size)
     }
+  }
+}
 
-    // No score behind a fresh one can win this pick, so the batch ends there.
-    batch.clear()
+fn Selection.pick(edit self, best: Score) {
+  @reached.add(@tests[best.test_index].words)
+  @picks.push(Pick { test_index: best.test_index, gain: best.gain })
+}
+
+// It stops at a fresh score, since nothing behind one can win this pick.
+fn Selection.take_stale(edit self, limit: Size) -> List<Int> {
+  var batch = List<Int>()
+  while batch.size < limit
+      and @contenders.peek() is some(best)
+      and best.picks_when_counted < @picks.size {
     batch.push(best.score.test_index)
-    while batch.size < batch_size
-        and queue.peek() is some(next)
-        and next.picks_when_counted < picks.size {
-      batch.push(next.score.test_index)
-      queue.pop(is_ahead)
-    }
-
-    for candidate in count_scores(suite, reached, batch, picks.size) {
-      queue.push(candidate, is_ahead)
-    }
-
-    batch_size = min(2 * batch_size, max_batch_size)
+    @contenders.pop(is_ahead)
   }
 
-  picks
+  batch
+}
+
+// Counts these tests' gains, and files each by its new score. One that adds nothing is dropped.
+fn Selection.refresh(edit self, batch: [Int]) {
+  for counted in count_scores(@tests, @reached, batch) {
+    some((score, new_tier)) = counted else continue
+    if new_tier == @current_tier {
+      @contenders.push(Candidate { score, picks_when_counted: @picks.size }, is_ahead)
+    } else {
+      @waiting[new_tier].push(score.test_index)
+    }
+  }
+}
+
+// This is all that the threads do. They only read what they share, and each score has its own place
+// in the result, so neither their number nor their timing can change it.
+fn count_scores(tests: [Test], reached: Bitmap, batch: [Int]) -> List<(Score, Tier)?> {
+  var counted = List<(Score, Tier)?>.filled(batch.size, none)
+  counted.parallel_chunks(scores_per_job, (start, edit job) => {
+    for i, test_index in batch[start..start + job.size] {
+      gain = Gain.of(reached.count_missing(tests[test_index].words)) else continue
+      score = Score { gain, duration: tests[test_index].duration, test_index }
+      job[i] = (score, tier_of(score))
+    }
+  })
+
+  counted
 }
 
 inline fn is_ahead(a: Candidate, b: Candidate) -> Bool { score.beats(a.score, b.score) }
-
-// Leaves out the tests that have nothing to add.
-fn count_scores(suite: Suite, reached: Bitmap, batch: [Int], pick_count: Size) -> List<Candidate> {
-  parallel
-    .map(batch, test_index => {
-      each = suite.tests[test_index]
-      gain = try Gain.of(reached.count_missing(each.words))
-      some(Candidate {
-        score: Score { gain, duration: each.duration, test_index },
-        picks_when_counted: pick_count,
-      })
-    })
-    .filter_map(candidate => candidate)
-}
