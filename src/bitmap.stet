@@ -45,20 +45,57 @@ simd fn words_of_sorted(checkpoints: [Checkpoint]) -> List<Word> {
 
 pub type Bitmap { blocks: List<u64> }
 
+// For claims, a checkpoint is a block and a bit.
+pub spec fn reaches(words: [Word], block: Int, bit: Int) -> Bool {
+  0 <= bit < block_size and any word in words { word.block == block and has_bit(word.bits, bit) }
+}
+
+pub spec fn Bitmap.has(self, block: Int, bit: Int) -> Bool {
+  0 <= block < @blocks.size and 0 <= bit < block_size and has_bit(@blocks[block], bit)
+}
+
 pub fn Bitmap.new(block_count: Size) -> Bitmap {
+  claim every block: Int, bit: Int { not result.has(block, bit) }
+
   Bitmap { blocks: List.filled(block_count, u64(0)) }
 }
 
 pub fn Bitmap.add(edit self, words: [Word]) {
-  for word in words { @blocks[word.block] |= word.bits }
+  claim every block: Int, bit: Int {
+    @has(block, bit) == ((old self).has(block, bit) or reaches(words, block, bit))
+  }
+
+  for at, word in words {
+    invariant every block: Int, bit: Int {
+      @has(block, bit) == ((old self).has(block, bit) or reaches(words[..at], block, bit))
+    }
+
+    @blocks[word.block] |= word.bits
+  }
 }
 
 pub simd fn Bitmap.count(self) -> Size { @blocks.sum(bits => bits.count_ones()) }
 
 // Counts the checkpoints of `words` that aren't in the bitmap.
 pub simd fn Bitmap.count_missing(self, words: [Word]) -> Size {
+  claim if result == 0 {
+    every block: Int, bit: Int {
+      if reaches(words, block, bit) { @has(block, bit) }
+    }
+  }
+
   var count = 0
-  for word in words { count += (word.bits & ~@blocks[word.block]).count_ones() }
+  for at, word in words {
+    invariant count >= 0
+    invariant if count == 0 {
+      every block: Int, bit: Int {
+        if reaches(words[..at], block, bit) { @has(block, bit) }
+      }
+    }
+
+    count += (word.bits & ~@blocks[word.block]).count_ones()
+  }
+
   count
 }
 

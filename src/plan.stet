@@ -1,6 +1,6 @@
 // The night's plan: which tests stay, in what order, and why.
 import parallel
-import ./bitmap { Bitmap, Checkpoint }
+import ./bitmap { Bitmap, Checkpoint, reaches }
 import ./greedy { Pick }
 import ./redundant
 import ./score { Gain }
@@ -23,14 +23,41 @@ pub data KeptPick {
 // The checkpoints that no other chosen test reaches.
 pub data OnlyBy { count: Size, lowest: Checkpoint }
 
+// The positions in the input of all the tests that stay, in the order of running.
+pub fn Plan.test_indexes(self) -> List<Int> {
+  @required + @picked.map(pick => Int(pick.test_index))
+}
+
+spec fn any_reaches(suite: Suite, test_indexes: [Int], block: Int, bit: Int) -> Bool {
+  any i in test_indexes {
+    0 <= i < suite.tests.size and reaches(suite.tests[i].words, block, bit)
+  }
+}
+
 pub fn make_plan(suite: Suite) -> Plan {
+  // A required test always stays.
+  claim every test_index, each in suite.tests {
+    result.required.has(test_index) == each.is_required
+  }
+
+  // The plan reaches every checkpoint that the suite does. This rests on the check below.
+  claim every each in suite.tests {
+    every block: Int, bit: Int {
+      if reaches(each.words, block, bit) { any_reaches(suite, result.test_indexes(), block, bit) }
+    }
+  }
+
   required = suite.required_tests()
   picks = greedy.pick_tests(suite)
   staying = redundant.picks_that_stay(suite, picks)
   chosen = required + staying.map(position => Int(picks[position].test_index))
 
   var reached = suite.empty_bitmap(), reached_twice = suite.empty_bitmap()
-  for test_index in chosen {
+  for at, test_index in chosen {
+    invariant every block: Int, bit: Int {
+      if reached.has(block, bit) { any_reaches(suite, chosen[..at], block, bit) }
+    }
+
     reached_twice.add_if_in(reached, suite.tests[test_index].words)
     reached.add(suite.tests[test_index].words)
   }
@@ -53,7 +80,15 @@ pub fn make_plan(suite: Suite) -> Plan {
 
 // A gap in coverage wouldn't show in the output, so every run checks for one.
 fn has_every_checkpoint(reached: Bitmap, tests: [Test]) -> Bool {
-  parallel.find_where(tests, each => reached.count_missing(each.words) > 0) is none
+  claim if result {
+    every each in tests {
+      every block: Int, bit: Int {
+        if reaches(each.words, block, bit) { reached.has(block, bit) }
+      }
+    }
+  }
+
+  parallel.map(tests, each => reached.count_missing(each.words)).all(missing => missing == 0)
 }
 
 fn find_only_by(suite: Suite, kept: Test, reached_twice: Bitmap) -> OnlyBy {

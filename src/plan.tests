@@ -1,10 +1,6 @@
 import ./model { PlainTest, plain_only_by, random_tests }
 import ./samples { optional, required, suite_of }
 
-fn chosen_of(plan: Plan) -> List<Int> {
-  plan.required + plan.picked.map(pick => Int(pick.test_index))
-}
-
 test "a plan numbers its picks, and says what only each one reaches" {
   tests = [optional(1, [1, 2]), optional(5, [1, 3, 700]), required(9, [9]), optional(5, [2, 4, 9])]
   expect make_plan(suite_of(tests)) == Plan {
@@ -20,13 +16,13 @@ test "a plan numbers its picks, and says what only each one reaches" {
 
 test "a required test stays even if it's redundant, or reaches nothing" {
   tests = [required(9, [1]), required(9, [1]), optional(1, [1, 2]), required(9, [])]
-  expect chosen_of(make_plan(suite_of(tests))) == [0, 1, 3, 2]
+  expect make_plan(suite_of(tests)).test_indexes() == [0, 1, 3, 2]
 }
 
 test "no checkpoint and no required test is lost, and no test runs twice" (seed: u64) {
   tests = random_tests(seed, 80)
   plan = make_plan(suite_of(tests))
-  chosen = chosen_of(plan)
+  chosen = plan.test_indexes()
   everything = Set.of(tests.flat_map(each => each.checkpoints))
   expect Set.of(chosen.flat_map(index => tests[index].checkpoints)) == everything
   expect plan.checkpoint_count == everything.size
@@ -38,7 +34,7 @@ test "every reason is true" (seed: u64) {
   tests = random_tests(seed, 80)
   plan = make_plan(suite_of(tests))
   for pick in plan.picked {
-    own = plain_only_by(tests, chosen_of(plan), pick.test_index)
+    own = plain_only_by(tests, plan.test_indexes(), pick.test_index)
     expect own.first() == pick.only_by.lowest and own.size == pick.only_by.count
   }
 }

@@ -11,12 +11,11 @@ pub fn list(suite: Suite, plan: Plan) -> Text {
 }
 
 pub fn summary(suite: Suite, plan: Plan) -> Text {
-  kept_time = plan.required.sum(test_index => nanoseconds(suite.tests[test_index]))
-    + plan.picked.sum(pick => nanoseconds(suite.tests[pick.test_index]))
+  kept = plan.test_indexes()
+  kept_time = kept.sum(test_index => nanoseconds(suite.tests[test_index]))
   full_time = suite.tests.sum(each => nanoseconds(each))
-  kept_count = plan.required.size + plan.picked.size
 
-  "kept {kept_count.with_commas()} of {suite.tests.size.with_noun("test")}, "
+  "kept {kept.size.with_commas()} of {suite.tests.size.with_noun("test")}, "
     + "{seconds_text(kept_time)} of {seconds_text(full_time)} seconds, "
     + "reaching {plan.checkpoint_count.with_noun("checkpoint")}; "
     + "removed {plan.removed_count.with_noun("redundant pick")}"

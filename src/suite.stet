@@ -53,8 +53,12 @@ pub fn Suite.empty_bitmap(self) -> Bitmap { Bitmap.new(@block_count) }
 
 // Returns their positions, in the input's order.
 pub fn Suite.required_tests(self) -> List<Int> {
+  claim every test_index, each in @tests { result.has(test_index) == each.is_required }
+
   var required = List<Int>()
   for test_index, each in @tests {
+    invariant every i in required { 0 <= i < test_index and @tests[i].is_required }
+
     if each.is_required { required.push(test_index) }
   }
 
