@@ -65,13 +65,7 @@ pub fn Bitmap.add(edit self, words: [Word]) {
     @has(block, bit) == ((old self).has(block, bit) or reaches(words, block, bit))
   }
 
-  for at, word in words {
-    invariant every block: Int, bit: Int {
-      @has(block, bit) == ((old self).has(block, bit) or reaches(words[..at], block, bit))
-    }
-
-    @blocks[word.block] |= word.bits
-  }
+  for word in words { @blocks[word.block] |= word.bits }
 }
 
 pub simd fn Bitmap.count(self) -> Size { @blocks.sum(bits => bits.count_ones()) }

@@ -57,8 +57,6 @@ pub fn Suite.required_tests(self) -> List<Int> {
 
   var required = List<Int>()
   for test_index, each in @tests {
-    invariant every i in required { 0 <= i < test_index and @tests[i].is_required }
-
     if each.is_required { required.push(test_index) }
   }
 

@@ -48,7 +48,6 @@ proof fn quotient_never_falls(a: Int, b: Int, c: Int, d: Int) {
   claim a / b >= c / d
 
   prove (c / d) * d * b <= a * d
-  prove (c / d) * b <= a
 }
 
 proof fn logarithm_never_falls(high: u64, low: u64) {
@@ -56,7 +55,4 @@ proof fn logarithm_never_falls(high: u64, low: u64) {
   claim logarithm(high) >= logarithm(low)
 
   prove high.bit_width() >= low.bit_width()
-  prove if high.bit_width() == low.bit_width() { logarithm(high) >= logarithm(low) } by {
-    cases high.bit_width()
-  }
 }
