@@ -27,9 +27,10 @@ type Selection {
   waiting: List<List<Int>>,              // The other tests' positions, by their last known tier.
 }
 
-// Within a tier, batches start with one score after each pick and then double, so that about half
-// of the counting at most is spent on scores that could have stayed stale.
-const max_batch_size = 4096
+// Within a tier, batches start with one score after each pick and then double, so that little is
+// counted that could have stayed stale. Once a batch is over 1/32 of the heap, all of the heap is
+// taken, which needs no comparisons. That matters when each pick lowers nearly every score.
+const whole_heap_divisor = 32
 
 // A thread takes this many scores at a time, so a smaller batch stays on one thread.
 const scores_per_job = 16
@@ -57,8 +58,9 @@ fn Selection.pick_from_tier(edit self, current: Tier) {
       @contenders.pop(is_ahead)
       batch_size = 1
     } else {
-      @refresh(@take_stale(batch_size))
-      batch_size = min(2 * batch_size, max_batch_size)
+      takes_all = batch_size > @contenders.size / whole_heap_divisor
+      @refresh(if takes_all { @take_all() } else { @take_stale(batch_size) })
+      batch_size *= 2
     }
   }
 }
@@ -66,6 +68,12 @@ fn Selection.pick_from_tier(edit self, current: Tier) {
 fn Selection.pick(edit self, best: Score) {
   @reached.add(@tests[best.test_index].words)
   @picks.push(Pick { test_index: best.test_index, gain: best.gain })
+}
+
+fn Selection.take_all(edit self) -> List<Int> {
+  batch = @contenders.unordered().map(candidate => Int(candidate.score.test_index))
+  @contenders.clear()
+  batch
 }
 
 // It stops at a fresh score, since nothing behind one can win this pick.

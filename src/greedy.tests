@@ -1,3 +1,4 @@
+import random
 import ./model { PlainTest, plain_picks, random_tests }
 import ./samples { optional, required, suite_of }
 
@@ -25,8 +26,8 @@ test "a test that adds nothing isn't picked, even if it takes no time" {
   expect picks_of([optional(0, []), optional(0, [1]), optional(0, [1])]) == [(1, 1)]
 }
 
-test "more scores go stale at once than a batch holds" {
-  tests = List.filled_by(3 * max_batch_size, i => optional(1, [0, u64(i % 3) + 1]))
+test "thousands of scores go stale at once" {
+  tests = List.filled_by(12_288, i => optional(1, [0, u64(i % 3) + 1]))
   expect picks_of(tests) == [(0, 2), (1, 1), (2, 1)]
 }
 
@@ -36,5 +37,16 @@ test "the picks are the plain version's, on any suite" (tests: List<PlainTest>) 
 
 test "the picks are the plain version's, on suites full of ties and overlap" (seed: u64) {
   tests = random_tests(seed, 80)
+  expect picks_of(tests) == plain_picks(tests)
+}
+
+// The ratios are all within a few percent, so the heap is large and the batches take part of it.
+test "the picks are the plain version's, when hundreds of tests share a tier" (seed: u64) {
+  var rng = random.new(seed)
+  tests = List.filled_by(300, _ => {
+    start = rng.below(100)
+    optional(1000 + rng.below(3), List.filled_by(4, i => u64(start + i)))
+  })
+
   expect picks_of(tests) == plain_picks(tests)
 }
