@@ -106,7 +106,11 @@ fn Selection.refresh(edit self, batch: [Int]) {
 fn count_scores(tests: [Test], reached: Bitmap, batch: [Int]) -> List<(Score, Tier)?> {
   var counted = List<(Score, Tier)?>.filled(batch.size, none)
   counted.parallel_chunks(scores_per_job, (start, edit job) => {
-    for i, test_index in batch[start..start + job.size] {
+    // The tests are scattered in memory, so all of a job's are fetched at once.
+    own = batch[start..start + job.size]
+    for test_index in own { tests[test_index].words.prefetch(0) }
+
+    for i, test_index in own {
       gain = Gain.of(reached.count_missing(tests[test_index].words)) else continue
       score = Score { gain, duration: tests[test_index].duration, test_index }
       job[i] = (score, tier_of(score))
