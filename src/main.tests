@@ -82,3 +82,11 @@ test "a reader that goes away ends the tool with 141" with scenarios {
     expect process.wait_for_exit(1m) == 141
   })
 }
+
+test "a message says what's wrong, and can't send control characters to a terminal" with scenarios {
+  with_tool(() => {
+    expect run_command("", input: "a -1\n").stderr.contains("line 1: \"-1\" isn't a duration")
+    expect run_command("", input: "a{Char(u8(27))}[2J 1\n").stderr
+      == "nightly: line 1: the name \"a\\x1b[2J\" isn't printable UTF-8\n"
+  })
+}
