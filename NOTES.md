@@ -22,3 +22,14 @@ SPEC.md leaves these open. Each has the answer that the program gives today.
 5. No test stays without need. Unless it's required, it reaches a checkpoint that no other chosen
    test does, and its reason names one.
 6. A suite with a mistake in it is refused whole. No list is ever made from a part of the input.
+
+## Other rules
+- Required tests are listed in the input's order, and the picks in the order of picking.
+- Only the first mistake in a suite is reported, with its line number.
+- A test may reach no checkpoints, and then stays only if it's required. An empty suite isn't a
+  mistake, and gets an empty list.
+- A checkpoint that's repeated on a line counts once.
+- A `#` starts a comment only ahead of a line's first field, so a name can't begin with one.
+- A duration may have an exponent, as in `2.5e-3`. It's printed without one, and without trailing
+  zeros.
+- Lines may end in LF or CR LF, the last needs no ending, and a byte order mark is skipped.
