@@ -1,4 +1,5 @@
 """Makes up suites for the scripts. To print one: python3 test/suites.py SHAPE TESTS CHECKPOINTS_EACH"""
+import math
 import random
 import sys
 from collections import namedtuple
@@ -29,7 +30,41 @@ def hashed(rng, universe, size):
 SHAPES = {"clustered": clustered, "scattered": scattered, "hashed": hashed, "tied": clustered}
 
 
+# These shapes are made of modules. With 200000 tests and 2000 checkpoints each, they're the load
+# that the program is tuned for. The two have the same tests, and differ only within each line.
+MODULE_SHAPES = ["modules", "shuffled"]
+MODULE_SIZE = 500
+
+
+def module_tests(count, checkpoints_each, is_shuffled):
+    """Nearly every test reaches the start-up checkpoints, and then parts of a few or many modules."""
+    rng, order = random.Random("modules"), random.Random("order")
+    module_count, most_modules = max(count // 100, 10), max(checkpoints_each // 20, 1)
+
+    # Drawing from a pool is much quicker than deciding on each checkpoint of each test.
+    def pool(size, chance):
+        return [[n for n in range(size) if rng.random() < chance(n)] for _ in range(count // 10 + 1)]
+
+    start_ups = pool(210, lambda _: 0.97)
+    parts = pool(MODULE_SIZE, lambda n: 0.8 * math.exp(-n / 108))
+    for index in range(count):
+        checkpoints = list(rng.choice(start_ups)) if rng.random() < 0.98 else []
+        wanted, modules = min(int((most_modules + 1) ** rng.random()), module_count // 2), {}
+        while len(modules) < wanted:
+            modules[1 + int((module_count - 1) * rng.random() ** 3)] = rng.choice(parts)
+        for module, part in modules.items():
+            checkpoints += [module * MODULE_SIZE + n for n in part]
+        if is_shuffled:
+            order.shuffle(checkpoints)
+        milliseconds = int(10_000 * 1080 ** rng.random())
+        yield Test(f"test_{index}", milliseconds, rng.random() < 0.002, checkpoints)
+
+
 def make(shape, count, checkpoints_each):
+    if shape in MODULE_SHAPES:
+        yield from module_tests(count, checkpoints_each, shape == "shuffled")
+        return
+
     rng = random.Random(shape)
     for index in range(count):
         milliseconds = 1000 if shape == "tied" else int(rng.lognormvariate(9, 1))

@@ -3,7 +3,7 @@
 import reference
 import suites
 
-for shape in suites.SHAPES:
+for shape in [*suites.SHAPES, *suites.MODULE_SHAPES]:
     tests = list(suites.make(shape, 3000, 150))
     picks = list(reference.plain_picks(tests))
     assert picks == list(reference.indexed_picks(tests)), "full_size.py's reference is wrong"
