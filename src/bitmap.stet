@@ -1,110 +1,61 @@
-// Sets of checkpoints, kept as bits. The checkpoints are divided into blocks of 64.
-//
-// A test reaches a small part of them, so it has a list of Words, one for each block that it
-// touches. A set that many tests are compared with is a Bitmap, which has every block.
-import sorted/numbers
+// A set of checkpoints that many tests are compared with. It has a bit for every checkpoint.
+import cpu/simd512
+import ./packed { Packed, Packer }
+import ./row { count_bits, load_row, nonzero_bytes, row_of, store_row, without }
 
-pub type Checkpoint = u64
+pub type Bitmap { bytes: List<u8> }
 
-pub const block_size = 64
+// Its size in bytes has to be enough for every span that it's used with.
+pub fn Bitmap.new(size: Size) -> Bitmap { Bitmap { bytes: List.filled(size, u8(0)) } }
 
-// Bit i stands for checkpoint 64 * block + i.
-pub data Word { block: Int, bits: u64 }
-
-// Returns one word for each block, in rising order. The checkpoints may be in any order, and may
-// repeat.
-pub fn words_of(checkpoints: [Checkpoint]) -> List<Word> {
-  if checkpoints.is_sorted() { return words_of_sorted(checkpoints) }
-
-  var sorted = copy checkpoints
-  numbers.sort_u64s(edit sorted)
-  words_of_sorted(sorted)
+pub simd fn Bitmap.add(edit self, set: Packed) {
+  simd512.enable()
+  set.each_row((start, row) => {
+    had = load_row(@bytes, start)
+    store_row(edit @bytes, start, row_of(k => had[k] | row[k]))
+  })
 }
 
-simd fn words_of_sorted(checkpoints: [Checkpoint]) -> List<Word> {
-  // The words are most of the program's memory, so they're counted first, and get no spare room.
-  var word_count = min(checkpoints.size, 1)
-  for i in 1..checkpoints.size {
-    word_count += Int(checkpoints[i] / block_size != checkpoints[i - 1] / block_size)
-  }
-
-  // Where a block ends can't be predicted, so each checkpoint stores its word, with no branch.
-  var words = List.filled(word_count, Word { block: 0, bits: 0 })
-  var at = -1, last = Word { block: -1, bits: 0 }
-  for checkpoint in checkpoints {
-    block = Int(checkpoint / block_size)
-    starts_word = block != last.block
-    earlier_bits = last.bits * u64(not starts_word)
-    last = Word { block, bits: earlier_bits | (u64(1) << Int(checkpoint % block_size)) }
-    at += Int(starts_word)
-    words[at] = last
-  }
-
-  words
+// Adds the checkpoints of `set` that are also in `other`.
+pub simd fn Bitmap.add_if_in(edit self, other: Bitmap, set: Packed) {
+  simd512.enable()
+  set.each_row((start, row) => {
+    (had, allowed) = (load_row(@bytes, start), load_row(other.bytes, start))
+    store_row(edit @bytes, start, row_of(k => had[k] | (row[k] & allowed[k])))
+  })
 }
 
-pub type Bitmap { blocks: List<u64> }
+pub simd fn Bitmap.count(self) -> Size { @bytes.sum(bits => bits.count_ones()) }
 
-// For claims, a checkpoint is a block and a bit.
-pub spec fn reaches(words: [Word], block: Int, bit: Int) -> Bool {
-  0 <= bit < block_size and any word in words { word.block == block and has_bit(word.bits, bit) }
+// Counts the checkpoints of `set` that aren't in the bitmap.
+pub simd fn Bitmap.count_missing(self, set: Packed) -> Size {
+  simd512.enable()
+  var counts = [u64(0); 8]
+  set.each_row((start, row) => count_bits(without(row, load_row(@bytes, start)), edit counts))
+
+  var count: u64 = 0
+  for k in 0..8 { count +%= counts[k] }
+  Int(count)
 }
 
-pub spec fn Bitmap.has(self, block: Int, bit: Int) -> Bool {
-  0 <= block < @blocks.size and 0 <= bit < block_size and has_bit(@blocks[block], bit)
-}
-
-pub fn Bitmap.new(block_count: Size) -> Bitmap {
-  claim every block: Int, bit: Int { not result.has(block, bit) }
-
-  Bitmap { blocks: List.filled(block_count, u64(0)) }
-}
-
-pub fn Bitmap.add(edit self, words: [Word]) {
-  claim every block: Int, bit: Int {
-    @has(block, bit) == ((old self).has(block, bit) or reaches(words, block, bit))
-  }
-
-  for word in words { @blocks[word.block] |= word.bits }
-}
-
-pub simd fn Bitmap.count(self) -> Size { @blocks.sum(bits => bits.count_ones()) }
-
-// Counts the checkpoints of `words` that aren't in the bitmap.
-pub simd fn Bitmap.count_missing(self, words: [Word]) -> Size {
-  claim if result == 0 {
-    every block: Int, bit: Int {
-      if reaches(words, block, bit) { @has(block, bit) }
+// Returns the position of the lowest of them.
+pub simd fn Bitmap.first_missing(self, set: Packed) -> Size? {
+  simd512.enable()
+  var first: Size? = none
+  set.each_row((start, row) => {
+    missing = without(row, load_row(@bytes, start))
+    found = nonzero_bytes(missing)
+    if first is none and found != 0 {
+      first =
+        8 * (start + found.trailing_zeros()) + missing[found.trailing_zeros()].trailing_zeros()
     }
-  }
+  })
 
-  var count = 0
-  for at, word in words {
-    invariant count >= 0
-    invariant if count == 0 {
-      every block: Int, bit: Int {
-        if reaches(words[..at], block, bit) { @has(block, bit) }
-      }
-    }
-
-    count += (word.bits & ~@blocks[word.block]).count_ones()
-  }
-
-  count
+  first
 }
 
-// Returns the checkpoints of `words` that aren't in the bitmap. No word of the result is empty.
-pub fn Bitmap.missing(self, words: [Word]) -> List<Word> {
-  var missing = List<Word>()
-  for word in words {
-    bits = word.bits & ~@blocks[word.block]
-    if bits != 0 { missing.push(Word { block: word.block, bits }) }
-  }
-
-  missing
-}
-
-// Adds the checkpoints of `words` that are also in `other`.
-pub fn Bitmap.add_if_in(edit self, other: Bitmap, words: [Word]) {
-  for word in words { @blocks[word.block] |= word.bits & other.blocks[word.block] }
+// Adds them to the set that `packer` is making.
+pub simd fn Bitmap.pack_missing(self, set: Packed, edit packer: Packer) {
+  simd512.enable()
+  set.each_row((start, row) => packer.add_row(start, without(row, load_row(@bytes, start))))
 }

@@ -1,18 +1,23 @@
-test "a word holds each of its block's checkpoints once, whatever their order" {
-  expect words_of([]).is_empty()
-  expect words_of([5, 0, 64, 0]) == [Word { block: 0, bits: 0b100001 }, Word { block: 1, bits: 1 }]
-  expect words_of([u64.max_value()]) == [Word { block: (1 << 58) - 1, bits: 1 << 63 }]
-}
-
-fn words_of_bytes(checkpoints: [u8]) -> List<Word> { words_of(checkpoints.map(n => u64(n))) }
+import ./samples { each_width, optional, suite_of }
 
 test "a bitmap counts as the built-in Set does" (tests: List<List<u8>>) {
-  var bitmap = Bitmap.new(4), model = Set<u8>()
-  for checkpoints in tests {
-    words = words_of_bytes(checkpoints)
-    expect bitmap.count_missing(words) == Set.of(checkpoints).difference(model).size
+  // The wider stride gives a test several spans.
+  stride: u64 = each(1, 11)
+  plain = tests.map(checkpoints => optional(1, checkpoints.map(n => u64(n) * stride)))
+  suite = suite_of(plain, each_width())
+  var bitmap = suite.empty_bitmap(), twice = suite.empty_bitmap()
+  var model = Set<u8>(), model_twice = Set<u8>()
+  for test_index, checkpoints in tests {
+    set = suite.checkpoints(test_index)
+    missing = Set.of(checkpoints).difference(model)
+    expect bitmap.count_missing(set) == missing.size
+    expect bitmap.first_missing(set) == missing.keys().min().map(n => Int(u64(n) * stride))
 
-    bitmap.add(words)
+    twice.add_if_in(bitmap, set)
+    model_twice.add_all(Set.of(checkpoints).intersection(model))
+    expect twice.count() == model_twice.size
+
+    bitmap.add(set)
     model.extend(checkpoints)
     expect bitmap.count() == model.size
   }

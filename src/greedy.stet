@@ -10,7 +10,7 @@
 // out, the whole of the next tier is refreshed as one batch.
 import ./bitmap { Bitmap }
 import ./score { Gain, Score }
-import ./suite { Suite, Test }
+import ./suite { Suite }
 import ./tier { Tier, tier_count, tier_of }
 
 pub data Pick { test_index: Size, gain: Gain }
@@ -19,7 +19,7 @@ pub data Pick { test_index: Size, gain: Gain }
 data Candidate { score: Score, picks_when_counted: Size }
 
 type Selection {
-  tests: [Test],
+  suite: read Suite,
   reached: Bitmap,
   picks: List<Pick> = [],
   current_tier: Tier = tier_count - 1,
@@ -41,7 +41,7 @@ pub fn pick_tests(suite: Suite) -> List<Pick> {
   var waiting = List.filled(tier_count, List<Int>())
   waiting[tier_count - 1] = List.filled_by(suite.tests.size, test_index => test_index)
 
-  var selection = Selection { tests: suite.tests, reached: suite.reached_by_required(), waiting }
+  var selection = Selection { suite, reached: suite.reached_by_required(), waiting }
   for current in reverse 0..tier_count { selection.pick_from_tier(current) }
   selection.picks
 }
@@ -66,7 +66,7 @@ fn Selection.pick_from_tier(edit self, current: Tier) {
 }
 
 fn Selection.pick(edit self, best: Score) {
-  @reached.add(@tests[best.test_index].words)
+  @reached.add(@suite.checkpoints(best.test_index))
   @picks.push(Pick { test_index: best.test_index, gain: best.gain })
 }
 
@@ -91,7 +91,7 @@ fn Selection.take_stale(edit self, limit: Size) -> List<Int> {
 
 // Counts these tests' gains, and files each by its new score. One that adds nothing is dropped.
 fn Selection.refresh(edit self, batch: [Int]) {
-  for counted in count_scores(@tests, @reached, batch) {
+  for counted in count_scores(@suite, @reached, batch) {
     some((score, new_tier)) = counted else continue
     if new_tier == @current_tier {
       @contenders.push(Candidate { score, picks_when_counted: @picks.size }, is_ahead)
@@ -103,16 +103,16 @@ fn Selection.refresh(edit self, batch: [Int]) {
 
 // This is all that the threads do. They only read what they share, and each score has its own place
 // in the result, so neither their number nor their timing can change it.
-fn count_scores(tests: [Test], reached: Bitmap, batch: [Int]) -> List<(Score, Tier)?> {
+fn count_scores(suite: Suite, reached: Bitmap, batch: [Int]) -> List<(Score, Tier)?> {
   var counted = List<(Score, Tier)?>.filled(batch.size, none)
   counted.parallel_chunks(scores_per_job, (start, edit job) => {
     // The tests are scattered in memory, so all of a job's are fetched at once.
     own = batch[start..start + job.size]
-    for test_index in own { tests[test_index].words.prefetch(0) }
+    for test_index in own { suite.prefetch(test_index) }
 
     for i, test_index in own {
-      gain = Gain.of(reached.count_missing(tests[test_index].words)) else continue
-      score = Score { gain, duration: tests[test_index].duration, test_index }
+      gain = Gain.of(reached.count_missing(suite.checkpoints(test_index))) else continue
+      score = Score { gain, duration: suite.tests[test_index].duration, test_index }
       job[i] = (score, tier_of(score))
     }
   })

@@ -1,10 +1,11 @@
 // Reads a suite. The text is parsed in pieces, on all cores, and is never held whole.
+import chip { VectorWidth }
 import cores
 import io
 import streams
 import system
 import ./line
-import ./suite { Suite, Test }
+import ./suite { Batch, Draft, Suite }
 
 // The first mistake in the input.
 pub data Mistake { line_number: Int, message: Text }
@@ -16,13 +17,13 @@ type Piece { first_line_number: Int, text: List<u8> }
 
 // A piece's tests, as far as its first mistake. That's held back until they've been added, since
 // one of them may repeat a name, which would be an earlier mistake.
-type ParsedPiece { tests: List<(Int, Test)>, mistake: Mistake? = none }
+type ParsedPiece { batch: Batch, line_numbers: List<Int>, mistake: Mistake? = none }
 
-type Collector { tests: List<Test> = [], line_numbers: Map<Text, Int> = Map() }
+type Collector { draft: Draft = Draft.new(), line_numbers: Map<Text, Int> = Map() }
 
 const byte_order_mark: [u8] = [0xef, 0xbb, 0xbf]
 
-pub fn read_suite(take file: io.Reader, piece_bytes: Size = 1 << 20) -> Suite {
+pub fn read_suite(take file: io.Reader, width: VectorWidth, piece_bytes: Size = 1 << 20) -> Suite {
   source = Source { file, lines: streams.LineReader.new_batching(system.no_limit, piece_bytes) }
   (collector, _) = cores.fold_stream(
     source,
@@ -33,7 +34,7 @@ pub fn read_suite(take file: io.Reader, piece_bytes: Size = 1 << 20) -> Suite {
     Collector.add,
   )
 
-  Suite.new(collector.tests)
+  collector.draft.finish(width)
 }
 
 fn Source.next_piece(edit self) -> Piece? {
@@ -49,28 +50,36 @@ fn Source.next_piece(edit self) -> Piece? {
 fn parse_piece(take piece: Piece) -> ParsedPiece {
   unmarked = piece.text.strip_prefix(byte_order_mark) else piece.text[..]
   text = if piece.first_line_number == 1 { unmarked } else { piece.text[..] }
-  var tests = List<(Int, Test)>()
+  var batch = Batch.new(), line_numbers = List<Int>()
   for offset, content in text.lines() {
     line_number = piece.first_line_number + offset
     found = line.parse(content) catch problem {
-      return ParsedPiece { tests, mistake: Mistake { line_number, message: problem.message() } }
+      return ParsedPiece {
+        batch,
+        line_numbers,
+        mistake: Mistake { line_number, message: problem.message() },
+      }
     }
 
-    if take found is some(parsed) { tests.push((line_number, parsed)) }
+    if take found is some((heading, reached)) {
+      batch.add(heading, reached)
+      line_numbers.push(line_number)
+    }
   }
 
-  ParsedPiece { tests }
+  ParsedPiece { batch, line_numbers }
 }
 
 fn Collector.add(edit self, take piece: ParsedPiece) {
-  for (line_number, parsed) in take piece.tests {
+  for i, parsed in piece.batch.tests {
+    line_number = piece.line_numbers[i]
     if @line_numbers.get(parsed.name) is some(earlier) {
       fail Mistake { line_number, message: "\"{parsed.name}\" is already named on line {earlier}" }
     }
 
     @line_numbers[parsed.name] = line_number
-    @tests.push(parsed)
   }
 
   if piece.mistake is some(mistake) { fail mistake }
+  @draft.add(take piece.batch)
 }

@@ -5,7 +5,8 @@ with Fs, Disk, FileInfo, FileControl = FakeDisk.new()
 // The smaller sizes put the end of a piece inside a line, at its end, and after several.
 fn names_in(text: [u8]) -> List<Text> {
   io.save("suite", text)
-  read_suite(io.reader("suite"), piece_bytes: each(1, 6, 13, 1 << 20)).tests.map(one => one.name)
+  read_suite(io.reader("suite"), :bytes32, piece_bytes: each(1, 6, 13, 1 << 20)).tests
+    .map(one => one.name)
 }
 
 test "tests keep the input's order" {

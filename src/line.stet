@@ -1,7 +1,7 @@
 // Parses one line of a suite: NAME SECONDS [required] CHECKPOINT...
-import ./bitmap { Checkpoint }
 import ./score { Seconds, SignedSeconds }
-import ./suite { Test }
+import ./suite { Heading }
+import ./words { Checkpoint, Word }
 
 pub type Problem = bad_name(Text) | no_duration | bad_duration(Text) | bad_checkpoint(Text)
 
@@ -23,7 +23,7 @@ const window_bytes = 64
 const max_quoted_bytes = 60
 
 // Returns none for a blank line or a comment.
-pub fn parse(line: [u8]) -> Test? {
+pub fn parse(line: [u8]) -> (Heading, List<Word>)? {
   (name_field, after_name) = next_field(line)
   if name_field.is_empty() or name_field.starts_with("#") { return none }
   name = parse_name(name_field) else fail Problem.bad_name(excerpt(name_field))
@@ -35,7 +35,7 @@ pub fn parse(line: [u8]) -> Test? {
   (flag, after_flag) = next_field(after_duration)
   is_required = flag == "required".bytes
   checkpoints = parse_checkpoints(if is_required { after_flag } else { after_duration })
-  Test { name, duration, is_required, words: bitmap.words_of(checkpoints) }
+  (Heading { name, duration, is_required }, words.words_of(checkpoints))
 }
 
 // Returns the first field, which is empty if there's none, and all that follows it.

@@ -1,27 +1,36 @@
-fn parsed(line: Str) -> Test { parse(line) else panic("the line has a test") }
+data Line { name: Text, duration: Seconds, is_required: Bool, words: List<Word> }
+
+fn read_line(line: [u8]) -> Line? {
+  (Heading { name, duration, is_required }, reached) = try parse(line)
+  Line { name, duration, is_required, words: reached }
+}
+
+fn parsed(line: Str) -> Line { read_line(line) else panic("the line has a test") }
 
 test "a line has a name, a duration and checkpoints" {
-  expect parse("alu/add[8] 1.5 70 3 3") == Test {
+  expect read_line("alu/add[8] 1.5 70 3 3") == Line {
     name: "alu/add[8]",
     duration: 1.5,
     is_required: false,
-    words: bitmap.words_of([3, 70]),
+    words: words.words_of([3, 70]),
   }
 }
 
 test "the word after the duration can mark a test as required" {
   expect parsed("boot 2 required 7").is_required
-  expect parsed("boot 2 required 7").words == bitmap.words_of([7])
+  expect parsed("boot 2 required 7").words == words.words_of([7])
   expect parsed("boot 2 required").is_required
   expect not parsed("required 2 7").is_required
 }
 
 test "a test may reach nothing" { expect parsed("idle 2").words.is_empty() }
 
-test "spaces and tabs can be mixed" { expect parse(" \ta\t1  2\t\t3 \t") == parse("a 1 2 3") }
+test "spaces and tabs can be mixed" {
+  expect read_line(" \ta\t1  2\t\t3 \t") == read_line("a 1 2 3")
+}
 
 test "blank lines and comments have no test" {
-  expect parse(each("", " \t", "# a 1 2", "  #")) is none
+  expect read_line(each("", " \t", "# a 1 2", "  #")) is none
 }
 
 test "a duration is read exactly" {
@@ -33,36 +42,36 @@ test "a duration is read exactly" {
 
 test "a bad duration is refused, and never rounded" {
   field = each("-1", "1s", "1,5", "nan", "required", "0.0000000001", "9223372036.854775808")
-  expect parse("a {field} 1") fails Problem.bad_duration(field)
+  expect read_line("a {field} 1") fails Problem.bad_duration(field)
 }
 
-test "a name needs a duration" { expect parse("a ") fails Problem.no_duration }
+test "a name needs a duration" { expect read_line("a ") fails Problem.no_duration }
 
 test "a bad checkpoint is refused" {
   field =
     each("-1", "+1", "1.0", "1-3", "1,2", "x", "#", "1\r2", "18446744073709551616", "required")
-  expect parse("a 1 5 {field} 6") fails Problem.bad_checkpoint(field)
+  expect read_line("a 1 5 {field} 6") fails Problem.bad_checkpoint(field)
 }
 
 test "a misspelled mark is refused, so that its test isn't quietly left out" {
   field = each("Required", "require", "required1")
-  expect parse("a 1 {field} 6") fails Problem.bad_checkpoint(field)
+  expect read_line("a 1 {field} 6") fails Problem.bad_checkpoint(field)
 }
 
 test "a name is printable UTF-8" {
   expect parsed("größe 1").name == "größe"
-  expect parse(concat([[u8(27)], "[2J 1"])) fails Problem.bad_name(_)
-  expect parse(concat([[u8(255)], " 1"])) fails Problem.bad_name(_)
+  expect read_line(concat([[u8(27)], "[2J 1"])) fails Problem.bad_name(_)
+  expect read_line(concat([[u8(255)], " 1"])) fails Problem.bad_name(_)
 }
 
 test "a message quotes only the start of a long field" {
   start = "x".repeat(60) + "..."
-  expect parse("a 1 {"x".repeat(999)}") fails Problem.bad_checkpoint(start)
+  expect read_line("a 1 {"x".repeat(999)}") fails Problem.bad_checkpoint(start)
 }
 
 test "any checkpoints are read back" (checkpoints: List<Checkpoint>) {
   line = "a 1 " + checkpoints.map(checkpoint => "{checkpoint}").join(" ")
-  expect parsed(line).words == bitmap.words_of(checkpoints)
+  expect parsed(line).words == words.words_of(checkpoints)
 }
 
 // The plain version of parse_checkpoints.

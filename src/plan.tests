@@ -42,9 +42,9 @@ test "every reason is true" (seed: u64) {
 test "the check of coverage notices one missing checkpoint" {
   built = suite_of([optional(1, [1, 64]), optional(1, [1, 65])])
   var reached = built.empty_bitmap()
-  reached.add(built.tests[0].words)
-  expect not has_every_checkpoint(reached, built.tests)
+  reached.add(built.checkpoints(0))
+  expect not has_every_checkpoint(reached, built)
 
-  reached.add(built.tests[1].words)
-  expect has_every_checkpoint(reached, built.tests)
+  reached.add(built.checkpoints(1))
+  expect has_every_checkpoint(reached, built)
 }

@@ -1,6 +1,6 @@
 // The final pass, which removes the picks that later ones made redundant.
-import ./bitmap { Word }
 import ./greedy { Pick }
+import ./packed { Packed, Packer, Place }
 import ./suite { Suite }
 
 // Returns the positions in `picks` of those that stay, in rising order.
@@ -11,16 +11,19 @@ import ./suite { Suite }
 pub fn picks_that_stay(suite: Suite, picks: [Pick]) -> List<Int> {
   turns = removal_order(suite, picks)
   var reached_later = suite.reached_by_required()
-  var last_chances = List.filled(picks.size, List<Word>())
+  var last_chances = List.filled(picks.size, Place {}), packer = Packer.new()
   for position in reverse turns {
-    last_chances[position] = reached_later.missing(suite.tests[picks[position].test_index].words)
-    reached_later.add(last_chances[position])
+    checkpoints = suite.checkpoints(picks[position].test_index)
+    reached_later.pack_missing(checkpoints, edit packer)
+    last_chances[position] = packer.end_set()
+    reached_later.add(checkpoints)
   }
 
+  store = packer.take_store()
   var reached_by_staying = suite.empty_bitmap(), staying = List<Int>()
   for position in turns {
-    if reached_by_staying.count_missing(last_chances[position]) > 0 {
-      reached_by_staying.add(suite.tests[picks[position].test_index].words)
+    if reached_by_staying.count_missing(Packed.at(store, last_chances[position], suite.width)) > 0 {
+      reached_by_staying.add(suite.checkpoints(picks[position].test_index))
       staying.push(position)
     }
   }

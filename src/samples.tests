@@ -1,8 +1,10 @@
 // Builds the program's own Suite from the plain version's tests.
-import ./bitmap
+import chip { VectorWidth }
 import ./model { PlainTest }
+import ./packed { Packed }
 import ./score { Seconds }
-import ./suite { Suite, Test }
+import ./suite { Batch, Draft, Heading, Suite }
+import ./words
 
 pub fn optional(nanoseconds: Size, take checkpoints: List<u64>) -> PlainTest {
   PlainTest { nanoseconds, is_required: false, checkpoints }
@@ -12,11 +14,40 @@ pub fn required(nanoseconds: Size, take checkpoints: List<u64>) -> PlainTest {
   PlainTest { nanoseconds, is_required: true, checkpoints }
 }
 
-pub fn suite_of(tests: [PlainTest]) -> Suite {
-  Suite.new(List.filled_by(tests.size, i => Test {
-    name: "t{i}",
-    duration: Seconds.units(tests[i].nanoseconds),
-    is_required: tests[i].is_required,
-    words: bitmap.words_of(tests[i].checkpoints),
-  }))
+// A test that calls this runs both with AVX-512's code and without.
+pub fn each_width() -> VectorWidth { each(VectorWidth.bytes32, VectorWidth.bytes64) }
+
+pub fn suite_of(tests: [PlainTest], width: VectorWidth = :bytes32) -> Suite {
+  var draft = Draft.new()
+  for group in tests.chunks(50) {
+    var batch = Batch.new()
+    for one in group {
+      duration = Seconds.units(one.nanoseconds)
+      heading = Heading { name: "t", duration, is_required: one.is_required }
+      batch.add(heading, words.words_of(one.checkpoints))
+    }
+
+    draft.add(batch)
+  }
+
+  draft.finish(width)
+}
+
+// Returns where a set's checkpoints are in a Bitmap, in rising order.
+pub fn positions_in(set: Packed) -> List<Int> {
+  var positions = List<Int>()
+  set.each_row((start, row) => {
+    for k, byte in row {
+      if byte == 0 { continue }
+      for bit in 0..8 {
+        if (byte >> bit) & 1 == 1 { positions.push(8 * (start + k) + bit) }
+      }
+    }
+  })
+
+  positions
+}
+
+pub fn checkpoints_of(suite: Suite, test_index: Int) -> List<u64> {
+  positions_in(suite.checkpoints(test_index)).map(position => suite.checkpoint_at(position))
 }

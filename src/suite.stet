@@ -1,47 +1,141 @@
 // The full suite of tests, in the form that selection works on.
+import chip { VectorWidth }
 import parallel
-import ./bitmap { Bitmap, Checkpoint, Word, block_size }
+import ./bitmap { Bitmap }
+import ./packed { Packed, Packer, Place }
+import ./row { row_size }
 import ./score { Seconds }
+import ./words { Checkpoint, Word, block_size }
 
-pub data Test { name: Text, duration: Seconds, is_required: Bool, words: List<Word> }
+// What a line says ahead of its checkpoints.
+pub data Heading { name: Text, duration: Seconds, is_required: Bool }
 
-// If the checkpoints are far apart, as addresses and hashes are, a Bitmap of them wouldn't fit in
-// memory. Then the words' blocks are renumbered from 0, in the same order.
+pub data Test { name: Text, duration: Seconds, is_required: Bool, store: Size, place: Place }
+
+// A checkpoint below this limit is near, and its number is its position in a Bitmap.
+pub const near_limit = 1 << 24
+const near_blocks = near_limit / block_size
+
+// If the others are far apart, as addresses and hashes are, a Bitmap of them wouldn't fit in
+// memory. Then their blocks are renumbered from `near_blocks`, in the same order.
 pub type Suite {
   pub readonly tests: List<Test>,
-  block_count: Size,
-  original_blocks: List<Int>? = none,  // It's none if they weren't renumbered.
+  stores: List<List<u8>>,
+  bitmap_size: Size,
+  original_blocks: List<Int>?,  // It's none if they weren't renumbered.
+  pub readonly width: VectorWidth,
+}
+
+// A test with a far checkpoint can't be packed until the whole suite is known.
+data FarTest { test_index: Size, words: List<Word>, place: Place = Place {} }
+
+// Some tests that follow one another, as one thread reads them.
+pub type Batch {
+  pub readonly tests: List<Test> = [],
+  far: List<FarTest> = [],
+  packer: Packer = Packer.new(),
+}
+
+pub fn Batch.new() -> Batch { Batch {} }
+
+pub fn Batch.add(edit self, take heading: Heading, take reached: List<Word>) {
+  if reached.last() is some(last) and last.block >= near_blocks {
+    @far.push(FarTest { test_index: @tests.size, words: reached })
+  } else {
+    @packer.add_words(reached)
+  }
+
+  Heading { name, duration, is_required } = take heading
+  @tests.push(Test { name, duration, is_required, store: 0, place: @packer.end_set() })
+}
+
+// The batches so far.
+pub type Draft {
+  tests: List<Test> = [],
+  stores: List<List<u8>> = [],
+  bitmap_size: Size = row_size,
+  far_groups: List<FarGroup> = [],
+}
+
+// One batch's far tests, and the store that they're packed into.
+data FarGroup { tests: List<FarTest>, store: List<u8> = [], bitmap_size: Size = 0 }
+
+pub fn Draft.new() -> Draft { Draft {} }
+
+pub fn Draft.add(edit self, take batch: Batch) {
+  Batch { tests, far, packer } = take batch
+  var group = FarGroup { tests: far }, rest = packer
+  for edit each in group.tests { each.test_index += @tests.size }
+  if not group.tests.is_empty() { @far_groups.push(group) }
+
+  for each in take tests { @tests.push(Test { ..each, store: @stores.size }) }
+  @bitmap_size = max(@bitmap_size, rest.bitmap_size)
+  @stores.push(rest.take_store())
+}
+
+pub fn Draft.finish(take self, width: VectorWidth) -> Suite {
+  original_blocks = renumber(edit @far_groups)
+  @far_groups.parallel_each((_, edit group) => group.pack())
+  for group in replace(edit @far_groups, []) {
+    for far in group.tests {
+      edit each = @tests[far.test_index]
+      (each.store, each.place) = (@stores.size, far.place)
+    }
+
+    @bitmap_size = max(@bitmap_size, group.bitmap_size)
+    @stores.push(group.store)
+  }
+
+  Suite { tests: @tests, stores: @stores, bitmap_size: @bitmap_size, original_blocks, width }
+}
+
+fn FarGroup.pack(edit self) {
+  var packer = Packer.new()
+  for edit far in @tests {
+    packer.add_words(replace(edit far.words, []))
+    far.place = packer.end_set()
+  }
+
+  (@store, @bitmap_size) = (packer.take_store(), packer.bitmap_size)
+}
+
+// Returns the far blocks' original numbers, or none if they're close enough together to stay.
+fn renumber(edit groups: [FarGroup]) -> List<Int>? {
+  highest_block =
+    groups.flat_map(group => group.tests.filter_map(far => far.words.last()?.block)).max()
+  word_count = groups.sum(group => group.tests.sum(far => far.words.size))
+  if (try highest_block) < near_blocks + word_count { return none }
+
+  original_blocks = far_blocks(groups)
+  var renumbered = Map<Int, Int>()
+  for rank, original in original_blocks { renumbered[original] = near_blocks + rank }
+
+  groups.parallel_each((_, edit group) => {
+    for edit far in group.tests {
+      for edit word in far.words {
+        if word.block < near_blocks { continue }
+        word.block = renumbered.get(word.block) else panic("every far block was listed")
+      }
+    }
+  })
+
+  original_blocks
 }
 
 // How many parts a pass over every test is cut into, for the threads to share.
 const part_count = 16
 
-// Each test's words have to be in rising order.
-pub fn Suite.new(take tests: List<Test>) -> Suite {
-  highest_block = tests.filter_map(each => each.words.last()?.block).max() else -1
-  word_count = tests.sum(each => each.words.size)
-  if highest_block < word_count { return Suite { tests, block_count: highest_block + 1 } }
-
-  original_blocks = blocks_in_use(tests)
-  var renumbered = Map<Int, Int>()
-  for block, original in original_blocks { renumbered[original] = block }
-
-  tests.parallel_each((_, edit each) => {
-    for edit word in each.words {
-      word.block = renumbered.get(word.block) else panic("every block in use was listed")
-    }
-  })
-
-  Suite { tests, block_count: original_blocks.size, original_blocks }
-}
-
-fn blocks_in_use(tests: [Test]) -> List<Int> {
+fn far_blocks(groups: [FarGroup]) -> List<Int> {
   blocks = parallel.fold(
-    tests.size,
+    groups.size,
     part_count,
     Set<Int>(),
     (edit found, i) => {
-      for word in tests[i].words { found.add(word.block) }
+      for far in groups[i].tests {
+        for word in far.words {
+          if word.block >= near_blocks { found.add(word.block) }
+        }
+      }
     },
     (edit found, take later) => found.add_all(later),
   )
@@ -49,7 +143,19 @@ fn blocks_in_use(tests: [Test]) -> List<Int> {
   blocks.keys().sorted()
 }
 
-pub fn Suite.empty_bitmap(self) -> Bitmap { Bitmap.new(@block_count) }
+pub inline fn Suite.checkpoints(self, test_index: Int) -> Packed {
+  each = @tests[test_index]
+  Packed.at(@stores[each.store], each.place, @width)
+}
+
+// Starts to bring a test's checkpoints into the cache.
+pub inline fn Suite.prefetch(self, test_index: Int) {
+  each = @tests[test_index]
+  store = @stores[each.store]
+  for at in each.place.start..each.place.end + row_size by row_size { store.prefetch(at) }
+}
+
+pub fn Suite.empty_bitmap(self) -> Bitmap { Bitmap.new(@bitmap_size) }
 
 // Returns their positions, in the input's order.
 pub fn Suite.required_tests(self) -> List<Int> {
@@ -65,17 +171,13 @@ pub fn Suite.required_tests(self) -> List<Int> {
 
 pub fn Suite.reached_by_required(self) -> Bitmap {
   var reached = @empty_bitmap()
-  for each in @tests {
-    if each.is_required { reached.add(each.words) }
-  }
-
+  for test_index in @required_tests() { reached.add(@checkpoints(test_index)) }
   reached
 }
 
-// Returns the number that the input gave to a word's lowest checkpoint.
-pub fn Suite.first_checkpoint(self, word: Word) -> Checkpoint {
-  require word.bits != 0
-
-  block = if @original_blocks is some(originals) { originals[word.block] } else { word.block }
-  u64(block) * block_size + u64(word.bits.trailing_zeros())
+// Returns the number that the input gave to the checkpoint at a position of a Bitmap.
+pub fn Suite.checkpoint_at(self, position: Size) -> Checkpoint {
+  some(originals) = @original_blocks else return u64(position)
+  if position < near_limit { return u64(position) }
+  u64(originals[position / block_size - near_blocks]) * block_size + u64(position % block_size)
 }

@@ -1,24 +1,26 @@
-fn reaching(checkpoints: [Checkpoint], is_required: Bool = false) -> Test {
-  Test { name: "a", duration: 1, is_required, words: bitmap.words_of(checkpoints) }
-}
+import ./samples { checkpoints_of, optional, positions_in, required, suite_of }
 
 test "checkpoints that are far apart get blocks that are side by side" {
-  suite = Suite.new([reaching([u64.max_value(), 7]), reaching([1 << 40])])
-  expect suite.tests.map(each => each.words.map(word => word.block)) == [[0, 2], [1]]
+  suite = suite_of([optional(1, [u64.max_value(), 7]), optional(1, [1 << 40])])
+  expect positions_in(suite.checkpoints(0)) == [7, near_limit + 127]
+  expect positions_in(suite.checkpoints(1)) == [near_limit]
 }
 
 test "checkpoints that are close together keep their blocks" {
-  suite = Suite.new([reaching([1, 130]), reaching([131])])
-  expect suite.original_blocks is none and suite.block_count == 3
-  expect suite.first_checkpoint(suite.tests[1].words[0]) == 131
+  start: u64 = each(0, near_limit - 64)
+  suite = suite_of([optional(1, [start + 1, start + 130]), optional(1, [start + 131])])
+  expect suite.original_blocks is none and suite.bitmap_size == Int(start) / 8 + 16 + 2 * row_size
+  expect checkpoints_of(suite, 1) == [start + 131]
 }
 
 test "a checkpoint's own number can be found again" (checkpoints: List<Checkpoint>) {
-  suite = Suite.new(checkpoints.map(checkpoint => reaching([checkpoint])))
-  expect suite.tests.map(each => suite.first_checkpoint(each.words[0])) == checkpoints
+  suite = suite_of(checkpoints.map(checkpoint => optional(1, [checkpoint])))
+  for test_index, checkpoint in checkpoints {
+    expect checkpoints_of(suite, test_index) == [checkpoint]
+  }
 }
 
 test "only required tests count toward what they reach" {
-  suite = Suite.new([reaching([1, 2], true), reaching([3, 4]), reaching([2, 900], true)])
+  suite = suite_of([required(1, [1, 2]), optional(1, [3, 4]), required(1, [2, 900])])
   expect suite.reached_by_required().count() == 3
 }

@@ -1,0 +1,147 @@
+// A test's checkpoints, as a bitmap with its zero bytes left out.
+//
+// The bitmap is covered by spans of 64 bytes, each of which starts at the first nonzero byte that
+// the last one didn't reach. A span's header says where it starts, and has a mask of which of its
+// bytes aren't zero. So a span becomes a whole row again in one instruction.
+//
+// Many sets share one store, where each has its nonzero bytes and then its headers.
+import chip { VectorWidth }
+import cpu/filters
+import cpu/simd512
+import ./row { Row, load_row, nonzero_bytes, row_size }
+import ./words { Word }
+
+// A header has the mask in 8 bytes and the start in 5, which is enough for a bitmap of a terabyte.
+const header_size = 13
+
+// Where a set is in its store.
+pub data Place { start: Size = 0, headers: Size = 0, end: Size = 0 }
+
+// `bytes` goes on for at least a row past the set's own.
+pub type Packed { bytes: [u8], headers: [u8], width: VectorWidth }
+
+pub inline fn Packed.at(store: [u8], place: Place, width: VectorWidth) -> Packed {
+  Packed { bytes: store[place.start..], headers: store[place.headers..place.end], width }
+}
+
+// Calls `visit` with each span's start in the bitmap and its bytes, in rising order.
+pub inline fn Packed.each_row(self, visit: fn(Size, Row)) {
+  // Each way has a loop of its own, which lets the row stay in a register.
+  if @width is :bytes64 {
+    @each_span((start, mask, at) => visit(start, simd512.expand_u8x64(load_row(@bytes, at), mask)))
+  } else {
+    @each_span((start, mask, at) => visit(start, spread(@bytes[at..], mask)))
+  }
+}
+
+inline fn Packed.each_span(self, visit: fn(Size, u64, Size)) {
+  var at: Size = 0, header: Size = 0
+  while header + header_size <= @headers.size {
+    mask = @headers.load_le64(header)
+    visit(Int(@headers.load_le64(header + 5) >> 24), mask, at)
+    at += mask.count_ones()
+    header += header_size
+  }
+}
+
+// Puts the first bytes where the mask has its bits, in order.
+inline fn spread(bytes: [u8], mask: u64) -> Row {
+  var row = [u8(0); row_size], left = mask, at = 0
+  while left != 0 {
+    row[left.trailing_zeros()] = bytes[at]
+    at += 1
+    left &= left - 1
+  }
+
+  row
+}
+
+// Fills a store with sets, one after another. A set's rows or words have to be added in rising
+// order, and mustn't overlap.
+pub type Packer {
+  store: List<u8> = [],  // It's longer than what's used, so that whole rows can be written.
+  used: Size = 0,
+  set_start: Size = 0,
+  pieces: List<Span> = [],
+
+  // A bitmap of this size has a whole row at each nonzero byte so far, where a span could start.
+  pub readonly bitmap_size: Size = row_size,
+}
+
+data Span { start: Size, mask: u64 }
+
+pub fn Packer.new() -> Packer { Packer {} }
+
+pub inline fn Packer.add_row(edit self, start: Size, row: Row) {
+  mask = nonzero_bytes(row)
+  @make_room(row_size)
+  @used = filters.append_selected_u8(row, mask, edit @store, @used)
+  @pieces.push(Span { start, mask })
+}
+
+pub fn Packer.add_words(edit self, words: [Word]) {
+  @make_room(8 * words.size)
+  for word in words {
+    var mask: u64 = 0, left = word.bits
+    while left != 0 {
+      k = left.trailing_zeros() / 8
+      @store[@used] = u8.wrap(left >> (8 * k))
+      @used += 1
+      mask |= u64(1) << k
+      left &= ~(u64(255) << (8 * k))
+    }
+
+    @pieces.push(Span { start: 8 * word.block, mask })
+  }
+}
+
+// Joins the set's pieces into as few spans as will cover them.
+pub simd fn Packer.end_set(edit self) -> Place {
+  @make_room(header_size * (@pieces.size + 1))
+  headers = @used
+  var end = headers, open = Span { start: 0, mask: 0 }, open_end = 0
+  for piece in @pieces {
+    // The first `overlap` bytes of the piece are in the open span.
+    overlap = max(open_end - piece.start, 0)
+    inside = piece.mask & ((u64(1) << overlap) - 1)
+    open.mask |= inside.rotate_right(overlap)
+    write_header(edit @store, end, open)
+
+    rest = piece.mask ^ inside
+    if rest != 0 {
+      end += if open.mask != 0 { header_size } else { 0 }
+      open = Span {
+        start: piece.start + rest.trailing_zeros(),
+        mask: rest >> rest.trailing_zeros(),
+      }
+
+      open_end = open.start + row_size
+    }
+  }
+
+  write_header(edit @store, end, open)
+  if open.mask != 0 { end += header_size }
+
+  place = Place { start: @set_start, headers, end }
+  (@used, @set_start, @bitmap_size) = (end, end, max(@bitmap_size, open_end + row_size))
+  @pieces.clear()
+  place
+}
+
+inline fn write_header(edit store: [u8], at: Size, span: Span) {
+  edit header = store[at..at + header_size]
+  header.store_le64(5, u64(span.start) << 24)
+  header.store_le64(0, span.mask)
+}
+
+inline fn Packer.make_room(edit self, size: Size) {
+  if @used + size > @store.size { @store.grow_to(2 * (@used + size), 0) }
+}
+
+// Returns the store, with no more room than it needs, and starts another.
+pub fn Packer.take_store(edit self) -> List<u8> {
+  @make_room(row_size)
+  store = copy @store[..@used + row_size]
+  (@used, @set_start) = (0, 0)
+  store
+}

@@ -1,0 +1,47 @@
+// A row is 64 bytes that are worked on at once, as one vector if the processor has AVX-512.
+
+pub const row_size = 64
+
+pub type Row = [u8; row_size]
+
+pub inline fn row_of(byte: fn(Int) -> u8) -> Row {
+  var row = [u8(0); row_size]
+  for k in 0..row_size { row[k] = byte(k) }
+  row
+}
+
+pub inline fn load_row(bytes: [u8], at: Size) -> Row {
+  part = bytes[at..at + row_size]
+  var row = [u8(0); row_size]
+  for k in 0..row_size { row[k] = part[k] }
+  row
+}
+
+pub inline fn store_row(edit bytes: [u8], at: Size, row: Row) {
+  edit part = bytes[at..at + row_size]
+  for k in 0..row_size { part[k] = row[k] }
+}
+
+// Returns the bits of `row` that aren't in `other`.
+pub inline fn without(row: Row, other: Row) -> Row {
+  var rest = [u8(0); row_size]
+  for k in 0..row_size { rest[k] = row[k] & ~other[k] }
+  rest
+}
+
+// Bit k of the result is set if row[k] isn't 0.
+pub inline fn nonzero_bytes(row: Row) -> u64 {
+  var found: u64 = 0
+  for k in 0..row_size {
+    found |= if row[k] != 0 { u64(1) << k } else { 0 }
+  }
+
+  found
+}
+
+// Adds the number of the row's bits to `counts`, in any of its lanes.
+pub inline fn count_bits(row: Row, edit counts: [u64; 8]) {
+  var words = [u64(0); 8]
+  for k in 0..8 { words[k] = row.load_le64(8 * k) }
+  for k in 0..8 { counts[k] +%= u64(words[k].count_ones()) }
+}

@@ -1,0 +1,41 @@
+// Checkpoints of any size, as a list of Words: one for each block of 64 that has any of them.
+import sorted/numbers
+
+pub type Checkpoint = u64
+
+pub const block_size = 64
+
+// Bit i stands for checkpoint 64 * block + i.
+pub data Word { block: Int, bits: u64 }
+
+// Returns one word for each block, in rising order. The checkpoints may be in any order, and may
+// repeat.
+pub fn words_of(checkpoints: [Checkpoint]) -> List<Word> {
+  if checkpoints.is_sorted() { return words_of_sorted(checkpoints) }
+
+  var sorted = copy checkpoints
+  numbers.sort_u64s(edit sorted)
+  words_of_sorted(sorted)
+}
+
+simd fn words_of_sorted(checkpoints: [Checkpoint]) -> List<Word> {
+  // The words are most of the program's memory, so they're counted first, and get no spare room.
+  var word_count = min(checkpoints.size, 1)
+  for i in 1..checkpoints.size {
+    word_count += Int(checkpoints[i] / block_size != checkpoints[i - 1] / block_size)
+  }
+
+  // Where a block ends can't be predicted, so each checkpoint stores its word, with no branch.
+  var words = List.filled(word_count, Word { block: 0, bits: 0 })
+  var at = -1, last = Word { block: -1, bits: 0 }
+  for checkpoint in checkpoints {
+    block = Int(checkpoint / block_size)
+    starts_word = block != last.block
+    earlier_bits = last.bits * u64(not starts_word)
+    last = Word { block, bits: earlier_bits | (u64(1) << Int(checkpoint % block_size)) }
+    at += Int(starts_word)
+    words[at] = last
+  }
+
+  words
+}
