@@ -4,8 +4,9 @@ import cores
 import io
 import streams
 import system
+import ./batch { Batch }
 import ./line
-import ./suite { Batch, Draft, Suite }
+import ./suite { Draft, Part, Suite }
 
 // The first mistake in the input.
 pub data Mistake { line_number: Int, message: Text }
@@ -17,7 +18,7 @@ type Piece { first_line_number: Int, text: List<u8> }
 
 // A piece's tests, as far as its first mistake. That's held back until they've been added, since
 // one of them may repeat a name, which would be an earlier mistake.
-type ParsedPiece { batch: Batch, line_numbers: List<Int>, mistake: Mistake? = none }
+type ParsedPiece { part: Part, line_numbers: List<Int>, mistake: Mistake? = none }
 
 type Collector { draft: Draft = Draft.new(), line_numbers: Map<Text, Int> = Map() }
 
@@ -55,7 +56,7 @@ fn parse_piece(take piece: Piece) -> ParsedPiece {
     line_number = piece.first_line_number + offset
     found = line.parse(content) catch problem {
       return ParsedPiece {
-        batch,
+        part: batch.take_part(),
         line_numbers,
         mistake: Mistake { line_number, message: problem.message() },
       }
@@ -67,11 +68,11 @@ fn parse_piece(take piece: Piece) -> ParsedPiece {
     }
   }
 
-  ParsedPiece { batch, line_numbers }
+  ParsedPiece { part: batch.take_part(), line_numbers }
 }
 
 fn Collector.add(edit self, take piece: ParsedPiece) {
-  for i, parsed in piece.batch.tests {
+  for i, parsed in piece.part.tests {
     line_number = piece.line_numbers[i]
     if @line_numbers.get(parsed.name) is some(earlier) {
       fail Mistake { line_number, message: "\"{parsed.name}\" is already named on line {earlier}" }
@@ -81,5 +82,5 @@ fn Collector.add(edit self, take piece: ParsedPiece) {
   }
 
   if piece.mistake is some(mistake) { fail mistake }
-  @draft.add(take piece.batch)
+  @draft.add(take piece.part)
 }

@@ -1,7 +1,9 @@
 // Parses one line of a suite: NAME SECONDS [required] CHECKPOINT...
 import ./score { Seconds, SignedSeconds }
-import ./suite { Heading }
-import ./words { Checkpoint, Word }
+import ./words { Checkpoint }
+
+// What a line says ahead of its checkpoints.
+pub data Heading { name: Text, duration: Seconds, is_required: Bool }
 
 pub type Problem = bad_name(Text) | no_duration | bad_duration(Text) | bad_checkpoint(Text)
 
@@ -23,7 +25,7 @@ const window_bytes = 64
 const max_quoted_bytes = 60
 
 // Returns none for a blank line or a comment.
-pub fn parse(line: [u8]) -> (Heading, List<Word>)? {
+pub fn parse(line: [u8]) -> (Heading, List<Checkpoint>)? {
   (name_field, after_name) = next_field(line)
   if name_field.is_empty() or name_field.starts_with("#") { return none }
   name = parse_name(name_field) else fail Problem.bad_name(excerpt(name_field))
@@ -35,7 +37,7 @@ pub fn parse(line: [u8]) -> (Heading, List<Word>)? {
   (flag, after_flag) = next_field(after_duration)
   is_required = flag == "required".bytes
   checkpoints = parse_checkpoints(if is_required { after_flag } else { after_duration })
-  (Heading { name, duration, is_required }, words.words_of(checkpoints))
+  (Heading { name, duration, is_required }, checkpoints)
 }
 
 // Returns the first field, which is empty if there's none, and all that follows it.

@@ -1,8 +1,10 @@
+import ./words { Word }
+
 data Line { name: Text, duration: Seconds, is_required: Bool, words: List<Word> }
 
 fn read_line(line: [u8]) -> Line? {
   (Heading { name, duration, is_required }, reached) = try parse(line)
-  Line { name, duration, is_required, words: reached }
+  Line { name, duration, is_required, words: words.words_of(reached) }
 }
 
 fn parsed(line: Str) -> Line { read_line(line) else panic("the line has a test") }

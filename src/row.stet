@@ -1,6 +1,7 @@
 // A row is 64 bytes that are worked on at once, as one vector if the processor has AVX-512.
 
 pub const row_size = 64
+pub const row_bits = 8 * row_size
 
 pub type Row = [u8; row_size]
 

@@ -1,10 +1,11 @@
 // Builds the program's own Suite from the plain version's tests.
 import chip { VectorWidth }
+import ./batch { Batch }
+import ./line { Heading }
 import ./model { PlainTest }
 import ./packed { Packed }
 import ./score { Seconds }
-import ./suite { Batch, Draft, Heading, Suite }
-import ./words
+import ./suite { Draft, Suite }
 
 pub fn optional(nanoseconds: Size, take checkpoints: List<u64>) -> PlainTest {
   PlainTest { nanoseconds, is_required: false, checkpoints }
@@ -24,10 +25,10 @@ pub fn suite_of(tests: [PlainTest], width: VectorWidth = :bytes32) -> Suite {
     for one in group {
       duration = Seconds.units(one.nanoseconds)
       heading = Heading { name: "t", duration, is_required: one.is_required }
-      batch.add(heading, words.words_of(one.checkpoints))
+      batch.add(heading, one.checkpoints)
     }
 
-    draft.add(batch)
+    draft.add(batch.take_part())
   }
 
   draft.finish(width)

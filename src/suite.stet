@@ -7,9 +7,6 @@ import ./row { row_size }
 import ./score { Seconds }
 import ./words { Checkpoint, Word, block_size }
 
-// What a line says ahead of its checkpoints.
-pub data Heading { name: Text, duration: Seconds, is_required: Bool }
-
 pub data Test { name: Text, duration: Seconds, is_required: Bool, store: Size, place: Place }
 
 // A checkpoint below this limit is near, and its number is its position in a Bitmap.
@@ -27,29 +24,12 @@ pub type Suite {
 }
 
 // A test with a far checkpoint can't be packed until the whole suite is known.
-data FarTest { test_index: Size, words: List<Word>, place: Place = Place {} }
+pub data FarTest { test_index: Size, words: List<Word>, place: Place = Place {} }
 
-// Some tests that follow one another, as one thread reads them.
-pub type Batch {
-  pub readonly tests: List<Test> = [],
-  far: List<FarTest> = [],
-  packer: Packer = Packer.new(),
-}
+// Some tests that follow one another, with the store of those that aren't far.
+pub data Part { tests: List<Test>, far: List<FarTest>, store: List<u8>, bitmap_size: Size }
 
-pub fn Batch.new() -> Batch { Batch {} }
-
-pub fn Batch.add(edit self, take heading: Heading, take reached: List<Word>) {
-  if reached.last() is some(last) and last.block >= near_blocks {
-    @far.push(FarTest { test_index: @tests.size, words: reached })
-  } else {
-    @packer.add_words(reached)
-  }
-
-  Heading { name, duration, is_required } = take heading
-  @tests.push(Test { name, duration, is_required, store: 0, place: @packer.end_set() })
-}
-
-// The batches so far.
+// The parts so far.
 pub type Draft {
   tests: List<Test> = [],
   stores: List<List<u8>> = [],
@@ -57,20 +37,20 @@ pub type Draft {
   far_groups: List<FarGroup> = [],
 }
 
-// One batch's far tests, and the store that they're packed into.
+// One part's far tests, and the store that they're packed into.
 data FarGroup { tests: List<FarTest>, store: List<u8> = [], bitmap_size: Size = 0 }
 
 pub fn Draft.new() -> Draft { Draft {} }
 
-pub fn Draft.add(edit self, take batch: Batch) {
-  Batch { tests, far, packer } = take batch
-  var group = FarGroup { tests: far }, rest = packer
+pub fn Draft.add(edit self, take part: Part) {
+  Part { tests, far, store, bitmap_size } = take part
+  var group = FarGroup { tests: far }
   for edit each in group.tests { each.test_index += @tests.size }
   if not group.tests.is_empty() { @far_groups.push(group) }
 
   for each in take tests { @tests.push(Test { ..each, store: @stores.size }) }
-  @bitmap_size = max(@bitmap_size, rest.bitmap_size)
-  @stores.push(rest.take_store())
+  @bitmap_size = max(@bitmap_size, bitmap_size)
+  @stores.push(store)
 }
 
 pub fn Draft.finish(take self, width: VectorWidth) -> Suite {

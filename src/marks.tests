@@ -1,0 +1,20 @@
+import ./packed { Packed, Place }
+import ./samples { each_width, positions_in }
+
+test "each test's marks come out in order, once, and don't reach the next" (
+  tests: List<List<u16>>,
+) {
+  var marks = Marks.new(), packer = Packer.new(), places = List<Place>()
+  for checkpoints in tests {
+    for some_of_them in checkpoints.chunks(3) { marks.add(some_of_them.map(n => u32(n) * 3)) }
+    marks.move_to(edit packer)
+    places.push(packer.end_set())
+  }
+
+  store = packer.take_store()
+  width = each_width()
+  for i, checkpoints in tests {
+    expected = Set.of(checkpoints.map(n => Int(n) * 3)).keys().sorted()
+    expect positions_in(Packed.at(store, places[i], width)) == expected
+  }
+}
