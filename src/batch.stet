@@ -1,29 +1,62 @@
 // Some tests that follow one another, as one thread reads and packs them.
+import chip { VectorWidth }
 import ./line { Heading }
 import ./marks { Marks }
 import ./packed { Packer }
+import ./scan { Numbers }
 import ./suite { FarTest, Part, Test, near_limit }
-import ./words { Checkpoint }
+import ./words
 
 pub type Batch {
+  width: VectorWidth,
+  pub readonly line_count: Size = 0,         // How many lines have been read without a problem.
+  pub readonly test_lines: List<Size> = [],  // Each test's line, counting from 0.
   tests: List<Test> = [],
   far: List<FarTest> = [],
   packer: Packer = Packer.new(),
   marks: Marks = Marks.new(),
+  numbers: Box<Numbers> = Box.of([0; scan.numbers_size]),
 }
 
-pub fn Batch.new() -> Batch { Batch {} }
+pub fn Batch.new(width: VectorWidth) -> Batch { Batch { width } }
 
-pub fn Batch.add(edit self, take heading: Heading, checkpoints: [Checkpoint]) {
-  if checkpoints.all(checkpoint => checkpoint < near_limit) {
-    @marks.add(checkpoints.map(checkpoint => u32(checkpoint)))
+// Reads whole lines, as far as the first that has a problem.
+pub fn Batch.read_lines(edit self, text: [u8]) {
+  var at: Size = 0
+  while at < text.size {
+    at += @read_line(text[at..]) + 1
+    @line_count += 1
+  }
+}
+
+// Reads the text's first line, and returns its size without the LF. That isn't looked for until
+// nearly all of the line has been read, which saves a pass over it.
+fn Batch.read_line(edit self, text: [u8]) -> Size {
+  (heading, start) = line.parse_heading(text) else return text.find_or_end('\n')
+
+  var at = start
+  while @width is :bytes64 and at < text.size {
+    run = scan.read_run(text, at, edit @numbers)
+    if run.count == 0 { break }
+    @marks.add(@numbers[..run.count])
+    at = run.end
+  }
+
+  end = at + text[at..].find_or_end('\n')
+  rest = line.parse_checkpoints(line.without_cr(text, at, end))
+  if rest.all(checkpoint => checkpoint < near_limit) {
+    @marks.add(rest.map(checkpoint => u32(checkpoint)))
     @marks.move_to(edit @packer)
   } else {
+    if at > start { @marks.clear() }
+    checkpoints = line.parse_checkpoints(text[start..at]) + rest
     @far.push(FarTest { test_index: @tests.size, words: words.words_of(checkpoints) })
   }
 
   Heading { name, duration, is_required } = take heading
   @tests.push(Test { name, duration, is_required, store: 0, place: @packer.end_set() })
+  @test_lines.push(@line_count)
+  end
 }
 
 pub fn Batch.take_part(edit self) -> Part {

@@ -5,7 +5,7 @@ import io
 import streams
 import system
 import ./batch { Batch }
-import ./line
+import ./line { Problem }
 import ./suite { Draft, Part, Suite }
 
 // The first mistake in the input.
@@ -14,13 +14,17 @@ pub data Mistake { line_number: Int, message: Text }
 type Source { file: io.Reader, lines: streams.LineReader }
 
 // Some whole lines of the input.
-type Piece { first_line_number: Int, text: List<u8> }
+type Piece { is_first: Bool, text: List<u8> }
 
-// A piece's tests, as far as its first mistake. That's held back until they've been added, since
+// A piece's tests, as far as its first problem. That's held back until they've been added, since
 // one of them may repeat a name, which would be an earlier mistake.
-type ParsedPiece { part: Part, line_numbers: List<Int>, mistake: Mistake? = none }
+type ParsedPiece { part: Part, test_lines: List<Size>, line_count: Size, problem: Problem? }
 
-type Collector { draft: Draft = Draft.new(), line_numbers: Map<Text, Int> = Map() }
+type Collector {
+  draft: Draft = Draft.new(),
+  line_numbers: Map<Text, Int> = Map(),
+  next_line_number: Int = 1,
+}
 
 const byte_order_mark: [u8] = [0xef, 0xbb, 0xbf]
 
@@ -31,7 +35,7 @@ pub fn read_suite(take file: io.Reader, width: VectorWidth, piece_bytes: Size = 
     Source.next_piece,
     :in_order,
     Collector {},
-    parse_piece,
+    piece => parse_piece(piece, width),
     Collector.add,
   )
 
@@ -39,41 +43,33 @@ pub fn read_suite(take file: io.Reader, width: VectorWidth, piece_bytes: Size = 
 }
 
 fn Source.next_piece(edit self) -> Piece? {
-  first_line_number = @lines.number + 1
+  is_first = @lines.number == 0
   has_more = @lines.next(() => @file.next()) catch streams.LineTooLong(_) {
     panic("lines have no limit")
   }
 
   if not has_more { return none }
-  Piece { first_line_number, text: @lines.take_line_with_ending() }
+  Piece { is_first, text: @lines.take_line_with_ending() }
 }
 
-fn parse_piece(take piece: Piece) -> ParsedPiece {
+fn parse_piece(piece: Piece, width: VectorWidth) -> ParsedPiece {
   unmarked = piece.text.strip_prefix(byte_order_mark) else piece.text[..]
-  text = if piece.first_line_number == 1 { unmarked } else { piece.text[..] }
-  var batch = Batch.new(), line_numbers = List<Int>()
-  for offset, content in text.lines() {
-    line_number = piece.first_line_number + offset
-    found = line.parse(content) catch problem {
-      return ParsedPiece {
-        part: batch.take_part(),
-        line_numbers,
-        mistake: Mistake { line_number, message: problem.message() },
-      }
-    }
-
-    if take found is some((heading, reached)) {
-      batch.add(heading, reached)
-      line_numbers.push(line_number)
-    }
+  var batch = Batch.new(width), problem: Problem? = none
+  batch.read_lines(if piece.is_first { unmarked } else { piece.text[..] }) catch found {
+    problem = found
   }
 
-  ParsedPiece { part: batch.take_part(), line_numbers }
+  ParsedPiece {
+    part: batch.take_part(),
+    test_lines: batch.test_lines,
+    line_count: batch.line_count,
+    problem,
+  }
 }
 
 fn Collector.add(edit self, take piece: ParsedPiece) {
   for i, parsed in piece.part.tests {
-    line_number = piece.line_numbers[i]
+    line_number = @next_line_number + piece.test_lines[i]
     if @line_numbers.get(parsed.name) is some(earlier) {
       fail Mistake { line_number, message: "\"{parsed.name}\" is already named on line {earlier}" }
     }
@@ -81,6 +77,10 @@ fn Collector.add(edit self, take piece: ParsedPiece) {
     @line_numbers[parsed.name] = line_number
   }
 
-  if piece.mistake is some(mistake) { fail mistake }
+  @next_line_number += piece.line_count
+  if piece.problem is some(problem) {
+    fail Mistake { line_number: @next_line_number, message: problem.message() }
+  }
+
   @draft.add(take piece.part)
 }

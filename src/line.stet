@@ -19,32 +19,39 @@ pub fn Problem.message(self) -> Text {
 }
 
 const blanks = ascii_set(" \t")
+const field_ends = ascii_set(" \t\n")
 const window_bytes = 64
 
 // A damaged file can have a field of any length, so a message quotes only its start.
 const max_quoted_bytes = 60
 
-// Returns none for a blank line or a comment.
-pub fn parse(line: [u8]) -> (Heading, List<Checkpoint>)? {
-  (name_field, after_name) = next_field(line)
+// Parses the start of the text's first line, and also returns where its checkpoints start. Returns
+// none for a blank line or a comment.
+pub fn parse_heading(text: [u8]) -> (Heading, Size)? {
+  (name_field, after_name) = next_field(text, 0)
   if name_field.is_empty() or name_field.starts_with("#") { return none }
   name = parse_name(name_field) else fail Problem.bad_name(excerpt(name_field))
 
-  (duration_field, after_duration) = next_field(after_name)
+  (duration_field, after_duration) = next_field(text, after_name)
   if duration_field.is_empty() { fail Problem.no_duration }
   duration = parse_duration(duration_field) else fail Problem.bad_duration(excerpt(duration_field))
 
-  (flag, after_flag) = next_field(after_duration)
+  (flag, after_flag) = next_field(text, after_duration)
   is_required = flag == "required".bytes
-  checkpoints = parse_checkpoints(if is_required { after_flag } else { after_duration })
-  (Heading { name, duration, is_required }, checkpoints)
+  (Heading { name, duration, is_required }, if is_required { after_flag } else { after_duration })
 }
 
-// Returns the first field, which is empty if there's none, and all that follows it.
-fn next_field(text: [u8]) -> ([u8], [u8]) {
-  rest = text[text.skip(0, blanks)..]
-  end = rest.find_in_or_end(blanks)
-  (rest[..end], rest[end..])
+// Returns the line's next field, which is empty if there's none, and where to look for another.
+fn next_field(text: [u8], from: Size) -> ([u8], Size) {
+  start = text.skip(from, blanks)
+  end = start + text[start..].find_in_or_end(field_ends)
+  (without_cr(text, start, end), end)
+}
+
+// Returns text[start..end], but leaves off the CR of a line that ends there in CR LF.
+pub fn without_cr(text: [u8], start: Size, end: Size) -> [u8] {
+  part = text[start..end]
+  if text.get(end) == '\n' { part.strip_suffix("\r") else part } else { part }
 }
 
 // A name is printed as it is, so it can't hold anything that would garble the list.
@@ -55,9 +62,9 @@ fn parse_name(field: [u8]) -> Str? {
 
 fn parse_duration(field: [u8]) -> Seconds? { Seconds.of(try SignedSeconds.read(try field.utf8())) }
 
-// Nearly all of the input is checkpoints. Finding a window's blanks at once lets the processor work
-// on several numbers at a time, as none has to wait to learn where it starts.
-simd fn parse_checkpoints(text: [u8]) -> List<Checkpoint> {
+// Parses checkpoints in any form. Finding a window's blanks at once lets the processor work on
+// several numbers at a time, as none has to wait to learn where it starts.
+pub simd fn parse_checkpoints(text: [u8]) -> List<Checkpoint> {
   var checkpoints = List<Checkpoint>(), start = 0
   checkpoints.reserve(text.size / 2)
   for window in 0..text.size by window_bytes {

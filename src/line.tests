@@ -3,8 +3,8 @@ import ./words { Word }
 data Line { name: Text, duration: Seconds, is_required: Bool, words: List<Word> }
 
 fn read_line(line: [u8]) -> Line? {
-  (Heading { name, duration, is_required }, reached) = try parse(line)
-  Line { name, duration, is_required, words: words.words_of(reached) }
+  (Heading { name, duration, is_required }, start) = try parse_heading(line)
+  Line { name, duration, is_required, words: words.words_of(parse_checkpoints(line[start..])) }
 }
 
 fn parsed(line: Str) -> Line { read_line(line) else panic("the line has a test") }

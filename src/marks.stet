@@ -31,6 +31,11 @@ fn Marks.grow(edit self, highest: Int) {
   @bytes.grow_to(row_count * row_size, 0)
 }
 
+pub fn Marks.clear(edit self) {
+  var unwanted = Packer.new()
+  @move_to(edit unwanted)
+}
+
 // Adds the marks to the set that `packer` is making, and clears them.
 pub simd fn Marks.move_to(edit self, edit packer: Packer) {
   simd512.enable()

@@ -1,7 +1,6 @@
 // Builds the program's own Suite from the plain version's tests.
 import chip { VectorWidth }
 import ./batch { Batch }
-import ./line { Heading }
 import ./model { PlainTest }
 import ./packed { Packed }
 import ./score { Seconds }
@@ -21,17 +20,18 @@ pub fn each_width() -> VectorWidth { each(VectorWidth.bytes32, VectorWidth.bytes
 pub fn suite_of(tests: [PlainTest], width: VectorWidth = :bytes32) -> Suite {
   var draft = Draft.new()
   for group in tests.chunks(50) {
-    var batch = Batch.new()
-    for one in group {
-      duration = Seconds.units(one.nanoseconds)
-      heading = Heading { name: "t", duration, is_required: one.is_required }
-      batch.add(heading, one.checkpoints)
-    }
-
+    var batch = Batch.new(width)
+    batch.read_lines(group.map(line_of).join("")) catch _ { panic("the lines are well formed") }
     draft.add(batch.take_part())
   }
 
   draft.finish(width)
+}
+
+fn line_of(one: PlainTest) -> Text {
+  var line = "t {Seconds.units(one.nanoseconds)}{if one.is_required { " required" } else { "" }}"
+  for checkpoint in one.checkpoints { line.add(" {checkpoint}") }
+  line + "\n"
 }
 
 // Returns where a set's checkpoints are in a Bitmap, in rising order.

@@ -1,0 +1,106 @@
+import random
+import ./line { Problem }
+import ./samples { checkpoints_of, each_width }
+import ./suite { Draft }
+
+data Reading { checkpoints: List<List<u64>>, line_count: Size, bad_field: Text? }
+
+// The plain version, for lines that all begin with this heading.
+const heading = "t 1"
+
+fn plain_reading(text: [u8]) -> Reading {
+  var reading = Reading { checkpoints: [], line_count: 0, bad_field: none }
+  for whole_line in text.lines() {
+    var found = Set<u64>()
+    for field in whole_line[heading.size..].split_in(ascii_set(" \t")) {
+      if field.is_empty() { continue }
+      found.add(field.parse_digits_u64(10)
+        else return Reading { ..reading, bad_field: field.utf8_lossy() })
+    }
+
+    reading.checkpoints.push(found.keys().sorted())
+    reading.line_count += 1
+  }
+
+  reading
+}
+
+fn expect_plain_reading(text: [u8], width: VectorWidth) {
+  var batch = Batch.new(width), bad_field: Text? = none
+  batch.read_lines(text) catch problem {
+    :bad_checkpoint(field) = problem else panic("the headings are well formed")
+    bad_field = field
+  }
+
+  var draft = Draft.new()
+  draft.add(batch.take_part())
+  suite = draft.finish(width)
+  checkpoints = List.filled_by(suite.tests.size, i => checkpoints_of(suite, i))
+  expect Reading { checkpoints, line_count: batch.line_count, bad_field } == plain_reading(text)
+}
+
+// Most of a line is in the usual form, and now and then a field or a blank isn't.
+fn random_line(edit rng: random.Rng) -> Text {
+  var text: Text = heading, rising = rng.below(2000)
+  blank = [" ", " ", "\t"][rng.below(3)]
+  limit = [10, 100, 2000, 20_000, 200_000][rng.below(5)]
+  is_rising = rng.below(3) == 0
+  rarity = [30, 300, 30_000][rng.below(3)]
+  for _ in 0..rng.below([5, 60, 1500][rng.below(3)]) {
+    rising += rng.below(5)
+    number = if is_rising { rising } else { rng.below(limit) }
+    text.add(match rng.below(rarity) {
+      0 => "  {number}"
+      1 => "\t{number}"
+      2 => " {number.zero_pad(1 + rng.below(30))}"
+      3 => " {number + 100_000_000 * rng.below(2)}"
+      else => "{blank}{number}"
+    })
+  }
+
+  text + ["\n", "\n", "\r\n", " \n"][rng.below(4)]
+}
+
+test "lines are read as the plain version reads them" (seed: u64) {
+  var rng = random.new(seed)
+  text = List.filled_by(3, _ => random_line(edit rng)).join("")
+  expect_plain_reading(text[..text.size - rng.below(2)], each_width())
+}
+
+test "a number of any length is read, wherever it is in a window" {
+  width = each_width()
+  for digit_count in 1..=21 {
+    number = "100000000000000000000"[..digit_count - 1] + "7"
+    lines = List.filled_by(64, lead => {
+      "{heading}{" 1".repeat(lead / 2)} {["2", "33"][lead % 2]} {number}{" 4567".repeat(26)}\n"
+    })
+
+    expect_plain_reading(lines.join(""), width)
+  }
+}
+
+test "any byte is treated as the plain version treats it" {
+  width = each_width()
+  for byte in 0..256 {
+    if byte == '\n' { continue }
+    for at in [4, 9, 58, 59, 66, 67] {
+      var text = copy "{heading}{" 123".repeat(50)}\n".bytes
+      text[at] = u8(byte)
+      expect_plain_reading(text, width)
+    }
+  }
+}
+
+test "blank lines and comments are counted, whatever they end in" {
+  var batch = Batch.new(each_width())
+  batch.read_lines("\r\n \r\n# 1 x\r\na 1\r\nb 1 required\r\n\nc 1 \r\n")
+  expect batch.test_lines == [3, 4, 6] and batch.line_count == 7
+  expect batch.tests.map(one => one.is_required) == [false, true, false]
+}
+
+test "a CR is part of a field unless an LF follows it" {
+  var batch = Batch.new(each_width())
+  expect batch.read_lines("a 1\r") fails Problem.bad_duration("1\r")
+  expect batch.read_lines("a 1 2\r\r\n") fails Problem.bad_checkpoint("2\r")
+  expect batch.read_lines("a\r\n1") fails Problem.no_duration
+}
