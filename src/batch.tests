@@ -27,7 +27,7 @@ fn plain_reading(text: [u8]) -> Reading {
 
 fn expect_plain_reading(text: [u8], width: VectorWidth) {
   var batch = Batch.new(width), bad_field: Text? = none
-  batch.read_lines(text) catch problem {
+  batch.read_lines(text, _ => {}) catch problem {
     :bad_checkpoint(field) = problem else panic("the headings are well formed")
     bad_field = field
   }
@@ -93,14 +93,14 @@ test "any byte is treated as the plain version treats it" {
 
 test "blank lines and comments are counted, whatever they end in" {
   var batch = Batch.new(each_width())
-  batch.read_lines("\r\n \r\n# 1 x\r\na 1\r\nb 1 required\r\n\nc 1 \r\n")
+  batch.read_lines("\r\n \r\n# 1 x\r\na 1\r\nb 1 required\r\n\nc 1 \r\n", _ => {})
   expect batch.test_lines == [3, 4, 6] and batch.line_count == 7
   expect batch.tests.map(one => one.is_required) == [false, true, false]
 }
 
 test "a CR is part of a field unless an LF follows it" {
   var batch = Batch.new(each_width())
-  expect batch.read_lines("a 1\r") fails Problem.bad_duration("1\r")
-  expect batch.read_lines("a 1 2\r\r\n") fails Problem.bad_checkpoint("2\r")
-  expect batch.read_lines("a\r\n1") fails Problem.no_duration
+  expect batch.read_lines("a 1\r", _ => {}) fails Problem.bad_duration("1\r")
+  expect batch.read_lines("a 1 2\r\r\n", _ => {}) fails Problem.bad_checkpoint("2\r")
+  expect batch.read_lines("a\r\n1", _ => {}) fails Problem.no_duration
 }

@@ -3,17 +3,18 @@ import chip { VectorWidth }
 import cores
 import io
 import streams
-import system
+import system { Stat }
 import ./batch { Batch }
 import ./line { Problem }
+import ./mapped { Range, Unmappable }
 import ./suite { Draft, Part, Suite }
 
 // The first mistake in the input.
 pub data Mistake { line_number: Int, message: Text }
 
-type Source { file: io.Reader, lines: streams.LineReader }
+type Stream { file: io.Reader, lines: streams.LineReader }
 
-// Some whole lines of the input.
+// Some whole lines of a stream.
 type Piece { is_first: Bool, text: List<u8> }
 
 // A piece's tests, as far as its first problem. That's held back until they've been added, since
@@ -28,21 +29,65 @@ type Collector {
 
 const byte_order_mark: [u8] = [0xef, 0xbb, 0xbf]
 
-pub fn read_suite(take file: io.Reader, width: VectorWidth, piece_bytes: Size = 1 << 20) -> Suite {
-  source = Source { file, lines: streams.LineReader.new_batching(system.no_limit, piece_bytes) }
+// Reads standard input if there's no path.
+pub fn read_suite(path: Path?, width: VectorWidth, piece_bytes: Size = 4 << 20) -> Suite {
+  require piece_bytes > 0
+
+  reader = io.reader_or_stdin(path)
+  if path is some(name)
+      and reader.size() is some(size)
+      and size > piece_bytes
+      and read_mapped(name, width, piece_bytes) is some(collector) {
+    return collector.draft.finish(width)
+  }
+
+  read_stream(reader, width, piece_bytes.ceil_div(4)).draft.finish(width)
+}
+
+// Returns none if the file has to be read as a stream after all.
+fn read_mapped(path: Path, width: VectorWidth, piece_bytes: Size) -> Collector? {
+  stat = try (io.stat(path) catch _ { none })
+  ranges = List.filled_by(stat.size.ceil_div(piece_bytes), i => Range {
+    start: i * piece_bytes,
+    end: min((i + 1) * piece_bytes, stat.size),
+  })
+
+  cores.fold(
+    ranges,
+    :in_order,
+    Collector {},
+    range => parse_range(path, stat, range, width),
+    Collector.add,
+  ) catch Unmappable(_) {
+    return none
+  }
+}
+
+fn parse_range(path: Path, stat: Stat, range: Range, width: VectorWidth) -> ParsedPiece {
+  var batch = Batch.new(width)
+  mapped.read_lines(path, stat, range, (text, is_first, upcoming) => {
+    batch.read_lines(without_mark(text, is_first), offset => { _ = upcoming.load_u8(offset) })
+  }) catch Problem(problem) {
+    return parsed_piece(edit batch, problem)
+  }
+
+  parsed_piece(edit batch, none)
+}
+
+fn read_stream(take file: io.Reader, width: VectorWidth, piece_bytes: Size) -> Collector {
   (collector, _) = cores.fold_stream(
-    source,
-    Source.next_piece,
+    Stream { file, lines: streams.LineReader.new_batching(system.no_limit, piece_bytes) },
+    Stream.next_piece,
     :in_order,
     Collector {},
     piece => parse_piece(piece, width),
     Collector.add,
   )
 
-  collector.draft.finish(width)
+  collector
 }
 
-fn Source.next_piece(edit self) -> Piece? {
+fn Stream.next_piece(edit self) -> Piece? {
   is_first = @lines.number == 0
   has_more = @lines.next(() => @file.next()) catch streams.LineTooLong(_) {
     panic("lines have no limit")
@@ -53,12 +98,19 @@ fn Source.next_piece(edit self) -> Piece? {
 }
 
 fn parse_piece(piece: Piece, width: VectorWidth) -> ParsedPiece {
-  unmarked = piece.text.strip_prefix(byte_order_mark) else piece.text[..]
-  var batch = Batch.new(width), problem: Problem? = none
-  batch.read_lines(if piece.is_first { unmarked } else { piece.text[..] }) catch found {
-    problem = found
+  var batch = Batch.new(width)
+  batch.read_lines(without_mark(piece.text, piece.is_first), _ => {}) catch problem {
+    return parsed_piece(edit batch, problem)
   }
 
+  parsed_piece(edit batch, none)
+}
+
+fn without_mark(text: [u8], is_first: Bool) -> [u8] {
+  if is_first { text.strip_prefix(byte_order_mark) else text } else { text }
+}
+
+fn parsed_piece(edit batch: Batch, take problem: Problem?) -> ParsedPiece {
   ParsedPiece {
     part: batch.take_part(),
     test_lines: batch.test_lines,

@@ -1,12 +1,19 @@
-import system { FakeDisk }
+import shared_memory { FakeMemory }
+import system { FakeDisk, FakeStdin }
 
 with Fs, Disk, FileInfo, FileControl = FakeDisk.new()
+with SharedMemory = FakeMemory.new(), Stdin = FakeStdin.new([])
 
 // The smaller sizes put the end of a piece inside a line, at its end, and after several.
 fn names_in(text: [u8]) -> List<Text> {
   io.save("suite", text)
-  read_suite(io.reader("suite"), :bytes32, piece_bytes: each(1, 6, 13, 1 << 20)).tests
-    .map(one => one.name)
+  piece_bytes = each(1, 6, 13, 1 << 20)
+  collector = match each("mapped", "stream") {
+    "mapped" => read_mapped("suite", :bytes32, piece_bytes) else panic("the file can be mapped")
+    else => read_stream(io.reader("suite"), :bytes32, piece_bytes)
+  }
+
+  collector.draft.finish(:bytes32).tests.map(one => one.name)
 }
 
 test "tests keep the input's order" {
@@ -35,4 +42,10 @@ test "a repeated name is refused, ahead of a later mistake" {
     line_number: 4,
     message: "\"a\" is already named on line 2",
   }
+}
+
+test "a file that can't be mapped is read as a stream" {
+  io.save("suite", "a 1 1\nb 1 2\n")
+  SharedMemory.map_file.answer_next(:failed(:unsupported))
+  expect read_suite("suite", :bytes32, piece_bytes: 4).tests.size == 2
 }

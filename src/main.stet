@@ -29,7 +29,7 @@ fn main() -> u8 {
   options = cli.read<Options>("nightly") catch e { return cli.report(e) }
   if options.threads is some(count) { cores.at_most(count) }
 
-  suite = input.read_suite(io.reader_or_stdin(options.file?.path()), Chip.vector_width()) catch e {
+  suite = input.read_suite(options.file?.path(), Chip.vector_width()) catch e {
     return match e {
       input.Mistake(mistake) => stop(bad_suite, "line {mistake.line_number}: {mistake.message}")
       io.Error(reason) => stop(unreadable_input, "{reason}")
