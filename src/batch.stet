@@ -1,5 +1,6 @@
 // Some tests that follow one another, as one thread reads and packs them.
 import chip { VectorWidth }
+import ./bundles { Bundles }
 import ./line { Heading }
 import ./marks { Marks }
 import ./packed { Packer }
@@ -14,11 +15,17 @@ pub type Batch {
   tests: List<Test> = [],
   far: List<FarTest> = [],
   packer: Packer = Packer.new(),
-  marks: Marks = Marks.new(),
+  marks: Marks,
   numbers: Box<Numbers> = Box.of([0; scan.numbers_size]),
+  bundles: Box<Bundles> = Bundles.new(),
 }
 
-pub fn Batch.new(width: VectorWidth) -> Batch { Batch { width } }
+pub fn Batch.new(width: VectorWidth, take known: List<u8> = []) -> Batch {
+  Batch { width, marks: Marks.new(known) }
+}
+
+// What this batch's required tests reach, along with what was known when it began.
+pub fn Batch.known(self) -> [u8] { @marks.known }
 
 // Reads whole lines, as far as the first that has a problem. It calls `on_progress` as
 // scan.read_run does.
@@ -39,7 +46,8 @@ fn Batch.read_line<E>(edit self, text: [u8], on_progress: fn(Size) fails E) -> S
   while @width is :bytes64 and at < text.size {
     run = scan.read_run(text, at, edit @numbers, on_progress)
     if run.count == 0 { break }
-    @marks.add(@numbers[..run.count])
+    count = @bundles.drop_known(@numbers, run.count, @marks.known)
+    @marks.add_bundles(@bundles.words[..count], @bundles.bits[..count])
     at = run.end
   }
 
@@ -47,7 +55,7 @@ fn Batch.read_line<E>(edit self, text: [u8], on_progress: fn(Size) fails E) -> S
   rest = line.parse_checkpoints(line.without_cr(text, at, end))
   if rest.all(checkpoint => checkpoint < near_limit) {
     @marks.add(rest.map(checkpoint => u32(checkpoint)))
-    @marks.move_to(edit @packer)
+    @marks.move_to(edit @packer, heading.is_required)
   } else {
     if at > start { @marks.clear() }
     checkpoints = line.parse_checkpoints(text[start..at]) + rest

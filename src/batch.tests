@@ -104,3 +104,26 @@ test "a CR is part of a field unless an LF follows it" {
   expect batch.read_lines("a 1 2\r\r\n", _ => {}) fails Problem.bad_checkpoint("2\r")
   expect batch.read_lines("a\r\n1", _ => {}) fails Problem.no_duration
 }
+
+test "a test loses only what an earlier required test reaches, even in another batch" {
+  width = each_width()
+  padding = " 5".repeat(each(0, 100))
+  var first = Batch.new(width), draft = Draft.new()
+  first.read_lines("a 1 1 2 3\nb 1 required 2 5 900{padding}\nc 1 1 2 900 901{padding}\n", _ => {})
+  var second = Batch.new(width, copy first.known())
+  second.read_lines("d 1 required 1 2{padding}\ne 1 1 3 900 70000{padding}\n", _ => {})
+
+  draft.add(first.take_part())
+  draft.add(second.take_part())
+  suite = draft.finish(width)
+  expect List.filled_by(5, i => checkpoints_of(suite, i))
+    == [[1, 2, 3], [2, 5, 900], [1, 901], [1], [3, 70_000]]
+}
+
+test "a required test with a far checkpoint keeps the rest" {
+  var batch = Batch.new(each_width()), draft = Draft.new()
+  batch.read_lines("a 1 required{" 5".repeat(100)} {near_limit}\nb 1 6\nc 1 5\n", _ => {})
+  draft.add(batch.take_part())
+  suite = draft.finish(:bytes32)
+  expect List.filled_by(3, i => checkpoints_of(suite, i)) == [[5, near_limit], [6], [5]]
+}

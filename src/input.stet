@@ -5,6 +5,7 @@ import io
 import streams
 import system { Stat }
 import ./batch { Batch }
+import ./known { Known, KnownBits }
 import ./line { Problem }
 import ./mapped { Range, Unmappable }
 import ./suite { Draft, Part, Suite }
@@ -52,19 +53,21 @@ fn read_mapped(path: Path, width: VectorWidth, piece_bytes: Size) -> Collector? 
     end: min((i + 1) * piece_bytes, stat.size),
   })
 
-  cores.fold(
-    ranges,
-    :in_order,
-    Collector {},
-    range => parse_range(path, stat, range, width),
-    Collector.add,
-  ) catch Unmappable(_) {
-    return none
+  with Known = KnownBits.new() {
+    cores.fold(
+      ranges,
+      :in_order,
+      Collector {},
+      range => parse_range(path, stat, range, width),
+      Collector.add,
+    ) catch Unmappable(_) {
+      return none
+    }
   }
 }
 
 fn parse_range(path: Path, stat: Stat, range: Range, width: VectorWidth) -> ParsedPiece {
-  var batch = Batch.new(width)
+  var batch = Batch.new(width, Known.so_far())
   mapped.read_lines(path, stat, range, (text, is_first, upcoming) => {
     batch.read_lines(without_mark(text, is_first), offset => { _ = upcoming.load_u8(offset) })
   }) catch Problem(problem) {
@@ -75,14 +78,16 @@ fn parse_range(path: Path, stat: Stat, range: Range, width: VectorWidth) -> Pars
 }
 
 fn read_stream(take file: io.Reader, width: VectorWidth, piece_bytes: Size) -> Collector {
-  (collector, _) = cores.fold_stream(
-    Stream { file, lines: streams.LineReader.new_batching(system.no_limit, piece_bytes) },
-    Stream.next_piece,
-    :in_order,
-    Collector {},
-    piece => parse_piece(piece, width),
-    Collector.add,
-  )
+  (collector, _) = with Known = KnownBits.new() {
+    cores.fold_stream(
+      Stream { file, lines: streams.LineReader.new_batching(system.no_limit, piece_bytes) },
+      Stream.next_piece,
+      :in_order,
+      Collector {},
+      piece => parse_piece(piece, width),
+      Collector.add,
+    )
+  }
 
   collector
 }
@@ -98,7 +103,7 @@ fn Stream.next_piece(edit self) -> Piece? {
 }
 
 fn parse_piece(piece: Piece, width: VectorWidth) -> ParsedPiece {
-  var batch = Batch.new(width)
+  var batch = Batch.new(width, Known.so_far())
   batch.read_lines(without_mark(piece.text, piece.is_first), _ => {}) catch problem {
     return parsed_piece(edit batch, problem)
   }
@@ -111,12 +116,9 @@ fn without_mark(text: [u8], is_first: Bool) -> [u8] {
 }
 
 fn parsed_piece(edit batch: Batch, take problem: Problem?) -> ParsedPiece {
-  ParsedPiece {
-    part: batch.take_part(),
-    test_lines: batch.test_lines,
-    line_count: batch.line_count,
-    problem,
-  }
+  part = batch.take_part()
+  if part.tests.any(each => each.is_required) { Known.add(batch.known()) }
+  ParsedPiece { part, test_lines: batch.test_lines, line_count: batch.line_count, problem }
 }
 
 fn Collector.add(edit self, take piece: ParsedPiece) {

@@ -1,5 +1,6 @@
 """Works out the expected list with sets, counts and fractions, and compares the program's with it."""
 import heapq
+import itertools
 import os
 import subprocess
 import time
@@ -86,12 +87,14 @@ def check_program(tests, picks, thread_counts):
         suites.write(tests, file)
 
     expected, longest = expected_list(tests, picks), 0
-    for count in thread_counts:
+    # A named file and standard input are read in different ways.
+    for count, file_name in itertools.product(thread_counts, ["suite.txt", "-"]):
         # STET_CORES allows more threads than this machine may have cores.
         environment = {**os.environ, "STET_CORES": str(max(thread_counts))}
-        command = [os.environ["PROGRAM"], "--threads", str(count), "suite.txt"]
+        command = [os.environ["PROGRAM"], "--threads", str(count), file_name]
         start = time.monotonic()
-        output = subprocess.run(command, env=environment, stdout=subprocess.PIPE, check=True).stdout
+        with open("suite.txt") as file:
+            output = subprocess.check_output(command, env=environment, stdin=file)
         longest = max(longest, time.monotonic() - start)
         lines = output.decode().splitlines()
         for line, wanted in zip(lines, expected):
