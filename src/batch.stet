@@ -46,7 +46,7 @@ fn Batch.read_line<E>(edit self, text: [u8], on_progress: fn(Size) fails E) -> S
   while @width is :bytes64 and at < text.size {
     run = scan.read_run(text, at, edit @numbers, on_progress)
     if run.count == 0 { break }
-    count = @bundles.drop_known(@numbers, run.count, @marks.known)
+    count = @bundles.fill(@numbers, run.count, @marks.known)
     @marks.add_bundles(@bundles.words[..count], @bundles.bits[..count])
     at = run.end
   }

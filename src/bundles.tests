@@ -25,3 +25,24 @@ test "only the known checkpoints are dropped" (some_bytes: List<u8>, drawn: List
   unknown = checkpoints.filter(n => ((known.get(n / 8) else 0) >> Int(n % 8)) & 1 == 0)
   expect bundles.checkpoints(count) == Set.of(unknown) and count == unknown.size
 }
+
+test "neighbors are joined with nothing lost or added, in any order" (start: u16, steps: List<i8>) {
+  // The smaller steps repeat checkpoints, and go back within a word.
+  divisor = each(1, 8, 40)
+  var checkpoints = List<u32>(), checkpoint = Int(start)
+  for step in steps.first_items(1000) {
+    checkpoint = max(checkpoint + step / divisor + 1, 0)
+    checkpoints.push(u32(checkpoint))
+  }
+
+  var bundles = Bundles.new()
+  count = bundles.join_neighbors(numbers_of(checkpoints), checkpoints.size)
+  expect bundles.checkpoints(count) == Set.of(checkpoints)
+}
+
+test "rising checkpoints make one bundle for each word" {
+  checkpoints = List.filled_by(each(47, 48, 49), i => u32(3 * i))
+  var bundles = Bundles.new()
+  count = bundles.fill(numbers_of(checkpoints), checkpoints.size, [0; 4])
+  expect count == 5 and bundles.checkpoints(count) == Set.of(checkpoints)
+}

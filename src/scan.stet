@@ -2,9 +2,8 @@
 // them, and the same blank each time. It stops short of anything else, even the line's end, and
 // leaves that to line.parse_checkpoints.
 //
-// The text is read in windows of 64 bytes, and each gives the numbers that lie between two of its
-// blanks. The windows overlap, so that every number is whole in one of them. A short one may be
-// whole in two, and is then given twice. No window has to wait to learn where it starts.
+// The text is read in windows of 64 bytes, a fixed stride apart, so that none has to wait to learn
+// where it starts. They overlap, and each gives the numbers that start before the next one does.
 import hint
 import masks
 import cpu/simd
@@ -54,14 +53,15 @@ pub simd fn read_run<E>(
     }
 
     first.note_sizes(edit longest)
-    if blanks.count_ones() > lanes + 1 {
+    starting = (blanks <<% (row_size - stride)).count_ones()
+    if starting > lanes {
       hint.cold_path()
       second = fields_between(simd.deposit_bits(~u64(0) <<% lanes, blanks))
       second.note_sizes(edit longest)
       store_numbers(edit numbers, count + lanes, second.values(pairs))
     }
 
-    count += blanks.count_ones() - 1
+    count += starting
     at += stride
   }
 
@@ -69,8 +69,7 @@ pub simd fn read_run<E>(
     return Run { count: 0, end: start }
   }
 
-  end = text[..at - stride + row_size].find_last(blank) else panic("each window has a blank")
-  Run { count, end }
+  Run { count, end: at + text[at..].find_or_end(blank) }
 }
 
 const times_ten = row_of(k => u8(if '0' <= k <= '9' { (k - '0') * 10 } else { 0 }))

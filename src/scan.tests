@@ -8,12 +8,12 @@ test "checkpoints in their usual form are read here, up to the last window" {
   expect run.end > text.size - row_size - stride
 
   expected = text[1..run.end].words().map(word => u32(word.to_int() else panic("it's a number")))
-  expect Set.of(numbers[..run.count]) == Set.of(expected)
+  expect numbers[..run.count] == expected
 }
 
 test "the most numbers that a run can have all fit" {
   var numbers = [u32(0); numbers_size]
   run = read_run("t" + " 7".repeat(max_windows * row_size), 1, edit numbers, _ => {})
-  expect run == Run { count: 31 * max_windows, end: 7 + stride * max_windows }
+  expect run == Run { count: stride / 2 * max_windows, end: 1 + stride * max_windows }
   expect numbers[..run.count].all(number => number == 7)
 }
