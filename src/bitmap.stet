@@ -1,9 +1,14 @@
 // A set of checkpoints that many tests are compared with. It has a bit for every checkpoint.
 import cpu/simd512
-import ./packed { Packed, Packer }
-import ./row { count_bits, load_row, nonzero_bytes, row_of, store_row, without }
+import ./packed { Packed }
+import ./row { count_bits, load_row, row_of, store_row, without, words_of_row }
 
 pub type Bitmap { bytes: List<u8> }
+
+// Some of the bits in the 8 bytes from `start`. A few checkpoints are quickest to work on as these.
+pub data Patch { start: Size, bits: u64 }
+
+pub fn Patch.first_position(self) -> Size { 8 * @start + @bits.trailing_zeros() }
 
 // Its size in bytes has to be enough for every span that it's used with.
 pub fn Bitmap.new(size: Size) -> Bitmap { Bitmap { bytes: List.filled(size, u8(0)) } }
@@ -38,24 +43,38 @@ pub simd fn Bitmap.count_missing(self, set: Packed) -> Size {
   Int(count)
 }
 
-// Returns the position of the lowest of them.
-pub simd fn Bitmap.first_missing(self, set: Packed) -> Size? {
+// Returns them, in rising order. No patch is empty.
+pub simd fn Bitmap.missing(self, set: Packed) -> List<Patch> {
   simd512.enable()
-  var first: Size? = none
+  var missing = List<Patch>()
   set.each_row((start, row) => {
-    missing = without(row, load_row(@bytes, start))
-    found = nonzero_bytes(missing)
-    if first is none and found != 0 {
-      first =
-        8 * (start + found.trailing_zeros()) + missing[found.trailing_zeros()].trailing_zeros()
+    words = words_of_row(without(row, load_row(@bytes, start)))
+    var found: u8 = 0
+    for k in 0..8 {
+      found |= if words[k] != 0 { u8(1) << k } else { 0 }
+    }
+
+    while found != 0 {
+      k = found.trailing_zeros()
+      missing.push(Patch { start: start + 8 * k, bits: words[k] })
+      found &= found - 1
     }
   })
 
-  first
+  missing
 }
 
-// Adds them to the set that `packer` is making.
-pub simd fn Bitmap.pack_missing(self, set: Packed, edit packer: Packer) {
-  simd512.enable()
-  set.each_row((start, row) => packer.add_row(start, without(row, load_row(@bytes, start))))
+pub fn Bitmap.add_patches(edit self, patches: [Patch]) {
+  for patch in patches {
+    @bytes.store_le64(patch.start, @bytes.load_le64(patch.start) | patch.bits)
+  }
+}
+
+pub simd fn Bitmap.count_missing_in_patches(self, patches: [Patch]) -> Size {
+  var count: Size = 0
+  for patch in patches {
+    count += (patch.bits & ~@bytes.load_le64(patch.start)).count_ones()
+  }
+
+  count
 }

@@ -11,7 +11,12 @@ test "a bitmap counts as the built-in Set does" (tests: List<List<u8>>) {
     set = suite.checkpoints(test_index)
     missing = Set.of(checkpoints).difference(model)
     expect bitmap.count_missing(set) == missing.size
-    expect bitmap.first_missing(set) == missing.keys().min().map(n => Int(u64(n) * stride))
+    patches = bitmap.missing(set)
+    expect patches.first()?.first_position() == missing.keys().min().map(n => Int(u64(n) * stride))
+    expect bitmap.count_missing_in_patches(patches) == missing.size
+
+    var patched = copy bitmap
+    patched.add_patches(patches)
 
     twice.add_if_in(bitmap, set)
     model_twice.add_all(Set.of(checkpoints).intersection(model))
@@ -19,6 +24,6 @@ test "a bitmap counts as the built-in Set does" (tests: List<List<u8>>) {
 
     bitmap.add(set)
     model.extend(checkpoints)
-    expect bitmap.count() == model.size
+    expect bitmap.count() == model.size and patched == bitmap
   }
 }

@@ -106,15 +106,12 @@ fn Selection.refresh(edit self, batch: [Int]) {
 fn count_scores(suite: Suite, reached: Bitmap, batch: [Int]) -> List<(Score, Tier)?> {
   var counted = List<(Score, Tier)?>.filled(batch.size, none)
   counted.parallel_chunks(scores_per_job, (start, edit job) => {
-    // The tests are scattered in memory, so all of a job's are fetched at once.
     own = batch[start..start + job.size]
-    for test_index in own { suite.prefetch(test_index) }
-
-    for i, test_index in own {
-      gain = Gain.of(reached.count_missing(suite.checkpoints(test_index))) else continue
-      score = Score { gain, duration: suite.tests[test_index].duration, test_index }
+    suite.each_set(own, (i, checkpoints) => {
+      gain = Gain.of(reached.count_missing(checkpoints)) else return
+      score = Score { gain, duration: suite.tests[own[i]].duration, test_index: own[i] }
       job[i] = (score, tier_of(score))
-    }
+    })
   })
 
   counted

@@ -41,14 +41,14 @@ pub fn make_plan(suite: Suite) -> Plan {
   chosen = required + staying.map(position => Int(picks[position].test_index))
 
   var reached = suite.empty_bitmap(), reached_twice = suite.empty_bitmap()
-  for test_index in chosen {
-    reached_twice.add_if_in(reached, suite.checkpoints(test_index))
-    reached.add(suite.checkpoints(test_index))
-  }
+  suite.each_set(chosen, (_, checkpoints) => {
+    reached_twice.add_if_in(reached, checkpoints)
+    reached.add(checkpoints)
+  })
 
   if not has_every_checkpoint(reached, suite) { panic("the chosen tests miss a checkpoint") }
 
-  picked = staying.map(position => {
+  picked = parallel.map(staying, position => {
     Pick { test_index, gain } = picks[position]
     only_by = find_only_by(suite, test_index, reached_twice)
     KeptPick { number: position + 1, test_index, gain, only_by }
@@ -70,8 +70,10 @@ fn has_every_checkpoint(reached: Bitmap, suite: Suite) -> Bool {
 }
 
 fn find_only_by(suite: Suite, test_index: Size, reached_twice: Bitmap) -> OnlyBy {
-  checkpoints = suite.checkpoints(test_index)
-  first =
-    reached_twice.first_missing(checkpoints) else panic("the final pass left a redundant test")
-  OnlyBy { count: reached_twice.count_missing(checkpoints), lowest: suite.checkpoint_at(first) }
+  own = reached_twice.missing(suite.checkpoints(test_index))
+  first = own.first() else panic("the final pass left a redundant test")
+  OnlyBy {
+    count: own.sum(patch => patch.bits.count_ones()),
+    lowest: suite.checkpoint_at(first.first_position()),
+  }
 }

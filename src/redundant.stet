@@ -1,6 +1,6 @@
 // The final pass, which removes the picks that later ones made redundant.
+import ./bitmap { Patch }
 import ./greedy { Pick }
-import ./packed { Packed, Packer, Place }
 import ./suite { Suite }
 
 // Returns the positions in `picks` of those that stay, in rising order.
@@ -10,31 +10,29 @@ import ./suite { Suite }
 // stayed. One sweep backward and one forward cover them, with no count for each checkpoint.
 pub fn picks_that_stay(suite: Suite, picks: [Pick]) -> List<Int> {
   turns = removal_order(suite, picks)
-  var reached_later = suite.reached_by_required()
-  var last_chances = List.filled(picks.size, Place {}), packer = Packer.new()
-  for position in reverse turns {
-    checkpoints = suite.checkpoints(picks[position].test_index)
-    reached_later.pack_missing(checkpoints, edit packer)
-    last_chances[position] = packer.end_set()
-    reached_later.add(checkpoints)
-  }
+  turn_tests = turns.map(position => Int(picks[position].test_index))
+  var reached_later = suite.reached_by_required(), last_chances = List<List<Patch>>()
+  suite.each_set(turn_tests.reversed(), (_, checkpoints) => {
+    last_chance = reached_later.missing(checkpoints)
+    reached_later.add_patches(last_chance)
+    last_chances.push(last_chance)
+  })
 
-  store = packer.take_store()
+  last_chances.reverse()
   var reached_by_staying = suite.empty_bitmap(), staying = List<Int>()
-  for position in turns {
-    if reached_by_staying.count_missing(Packed.at(store, last_chances[position], suite.width)) > 0 {
-      reached_by_staying.add(suite.checkpoints(picks[position].test_index))
-      staying.push(position)
+  suite.each_set(turn_tests, (turn, checkpoints) => {
+    if reached_by_staying.count_missing_in_patches(last_chances[turn]) > 0 {
+      reached_by_staying.add(checkpoints)
+      staying.push(turns[turn])
     }
-  }
+  })
 
   staying.sorted()
 }
 
 // The longest test goes first, since removing it saves the most. Of equals, the later pick does.
 fn removal_order(suite: Suite, picks: [Pick]) -> List<Int> {
-  List
-    .filled_by(picks.size, position => position)
-    .sorted_by(position => (suite.tests[picks[position].test_index].duration, position))
-    .reversed()
+  var turns = List.filled_by(picks.size, position => position)
+  turns.sort_by_int(position => suite.tests[picks[position].test_index].duration.units)
+  turns.reversed()
 }

@@ -40,9 +40,14 @@ pub inline fn nonzero_bytes(row: Row) -> u64 {
   found
 }
 
-// Adds the number of the row's bits to `counts`, in any of its lanes.
-pub inline fn count_bits(row: Row, edit counts: [u64; 8]) {
+pub inline fn words_of_row(row: Row) -> [u64; 8] {
   var words = [u64(0); 8]
   for k in 0..8 { words[k] = row.load_le64(8 * k) }
+  words
+}
+
+// Adds the number of the row's bits to `counts`, in any of its lanes.
+pub inline fn count_bits(row: Row, edit counts: [u64; 8]) {
+  words = words_of_row(row)
   for k in 0..8 { counts[k] +%= u64(words[k].count_ones()) }
 }

@@ -128,8 +128,19 @@ pub inline fn Suite.checkpoints(self, test_index: Int) -> Packed {
   Packed.at(@stores[each.store], each.place, @width)
 }
 
-// Starts to bring a test's checkpoints into the cache.
-pub inline fn Suite.prefetch(self, test_index: Int) {
+// Calls `visit` with each position in `test_indexes` and that test's checkpoints. The tests are
+// scattered in memory, so it fetches each a little ahead of its turn.
+pub inline fn Suite.each_set(self, test_indexes: [Int], visit: fn(Int, Packed)) {
+  for i in -2 * fetch_distance..test_indexes.size {
+    if test_indexes.get(i + 2 * fetch_distance) is some(test_index) { @tests.prefetch(test_index) }
+    if test_indexes.get(i + fetch_distance) is some(test_index) { @prefetch(test_index) }
+    if i >= 0 { visit(i, @checkpoints(test_indexes[i])) }
+  }
+}
+
+const fetch_distance = 2
+
+inline fn Suite.prefetch(self, test_index: Int) {
   each = @tests[test_index]
   store = @stores[each.store]
   for at in each.place.start..each.place.end + row_size by row_size { store.prefetch(at) }
