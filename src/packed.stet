@@ -17,11 +17,16 @@ const header_size = 13
 // Where a set is in its store.
 pub data Place { start: Size = 0, headers: Size = 0, end: Size = 0 }
 
-// `bytes` goes on for at least a row past the set's own.
-pub type Packed { bytes: [u8], headers: [u8], width: VectorWidth }
+// `bytes` goes on for at least a row past the set's own, and `size` is the memory that it takes.
+pub type Packed { bytes: [u8], headers: [u8], pub readonly size: Size, width: VectorWidth }
 
 pub inline fn Packed.at(store: [u8], place: Place, width: VectorWidth) -> Packed {
-  Packed { bytes: store[place.start..], headers: store[place.headers..place.end], width }
+  Packed {
+    bytes: store[place.start..],
+    headers: store[place.headers..place.end],
+    size: place.end - place.start,
+    width,
+  }
 }
 
 // Calls `visit` with each span's start in the bitmap and its bytes, in rising order.
