@@ -3,7 +3,7 @@ import chip { VectorWidth }
 import ./bundles { Bundles }
 import ./line { Heading }
 import ./marks { Marks }
-import ./packed { Packer }
+import ./packed { Packer, Place }
 import ./scan { Numbers }
 import ./suite { FarTest, Part, Test, near_limit }
 import ./words
@@ -53,17 +53,18 @@ fn Batch.read_line<E>(edit self, text: [u8], on_progress: fn(Size) fails E) -> S
 
   end = at + text[at..].find_or_end('\n')
   rest = line.parse_checkpoints(line.without_cr(text, at, end))
-  if rest.all(checkpoint => checkpoint < near_limit) {
+  place = if rest.all(checkpoint => checkpoint < near_limit) {
     @marks.add(rest.map(checkpoint => u32(checkpoint)))
     @marks.move_to(edit @packer, heading.is_required)
   } else {
     if at > start { @marks.clear() }
     checkpoints = line.parse_checkpoints(text[start..at]) + rest
     @far.push(FarTest { test_index: @tests.size, words: words.words_of(checkpoints) })
+    Place {}
   }
 
   Heading { name, duration, is_required } = take heading
-  @tests.push(Test { name, duration, is_required, store: 0, place: @packer.end_set() })
+  @tests.push(Test { name, duration, is_required, store: 0, place })
   @test_lines.push(@line_count)
   end
 }

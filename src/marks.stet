@@ -3,28 +3,26 @@
 //
 // It leaves out the checkpoints that a required test is known to reach. Those are never new, and
 // never a reason for a pick to stay, so it makes no difference which of them are left out.
+import cpu/filters
 import cpu/simd512
 import ./bundles { word_bits }
-import ./packed { Packer }
+import ./packed { Packer, Place }
 import ./row { load_row, nonzero_bytes, row_bits, row_of, row_size, store_row, without }
 
 const row_words = row_bits / word_bits
 
 pub type Marks {
-  bytes: List<u8>,
+  bytes: List<u8> = [],
   pub readonly known: List<u8>,  // What required tests reach. It's as long as `bytes`.
-  touched: List<u8>,             // It has a byte for each row of `bytes`, and is whole rows itself.
+  touched: List<u8> = [],        // It has a byte for each row of `bytes`, and is whole rows itself.
+  touched_groups: List<u16> = [],
+  touched_rows: List<u16> = [],
 }
 
 // `known` is empty, or comes from other Marks.
 pub fn Marks.new(take known: List<u8>) -> Marks {
-  var marks = Marks {
-    bytes: List.filled(known.size, u8(0)),
-    touched: List.filled(known.size / row_size, u8(0)),
-    known,
-  }
-
-  marks.make_room(0)
+  var marks = Marks { known }
+  marks.grow(max(marks.known.size / 4 - 1, 0))
   marks
 }
 
@@ -78,30 +76,58 @@ inline fn Marks.make_room(edit self, word: Int) {
 fn Marks.grow(edit self, word: Int) {
   row_count = (word / row_words + 1).round_up(row_size)
   @touched.grow_to(row_count, 0)
+  @touched_groups.grow_to(row_count / row_size, 0)
+  @touched_rows.grow_to(row_count + row_size, 0)
   @bytes.grow_to(row_count * row_size, 0)
   @known.grow_to(row_count * row_size, 0)
 }
 
 pub fn Marks.clear(edit self) {
   var unwanted = Packer.new()
-  @move_to(edit unwanted, false)
+  _ = @move_to(edit unwanted, false)
 }
 
-// Adds the marks to the set that `packer` is making, and clears them.
-pub simd fn Marks.move_to(edit self, edit packer: Packer, is_required: Bool) {
+// Packs the marks as a set, and clears them.
+pub simd fn Marks.move_to(edit self, edit packer: Packer, is_required: Bool) -> Place {
   simd512.enable()
-  for first_row in 0..@touched.size by row_size {
-    var rows = nonzero_bytes(load_row(@touched, first_row))
-    store_row(edit @touched, first_row, [0; row_size])
-    while rows != 0 {
-      start = (first_row + rows.trailing_zeros()) * row_size
-      rows &= rows - 1
-      (marked, known) = (load_row(@bytes, start), load_row(@known, start))
-      packer.add_row(start, without(marked, known))
-      store_row(edit @bytes, start, [0; row_size])
-      if is_required {
-        store_row(edit @known, start, row_of(k => marked[k] | known[k]))
-      }
+  count = @take_touched_rows()
+  rows = @touched_rows[..count]
+  edit bytes = @bytes[..]
+  edit known = @known[..]
+  packer.add(count, i => {
+    start = Int(rows[i]) * row_size
+    (marked, reached) = (load_row(bytes, start), load_row(known, start))
+    store_row(edit bytes, start, [0; row_size])
+    if is_required {
+      store_row(edit known, start, row_of(k => marked[k] | reached[k]))
+    }
+
+    (start, without(marked, reached))
+  })
+}
+
+// Clears `touched`, lists its rows in `touched_rows`, and returns how many there are. Which they
+// are can't be predicted, so it lists the groups that have any, and then their rows, with no
+// branch.
+inline fn Marks.take_touched_rows(edit self) -> Size {
+  edit touched = @touched[..]
+  edit groups = @touched_groups[..]
+  edit rows = @touched_rows[..]
+  var group_count: Size = 0, count: Size = 0
+  for first in 0..touched.size by row_size {
+    groups[group_count] = u16(first)
+    group_count += Int(nonzero_bytes(load_row(touched, first)) != 0)
+  }
+
+  for first in groups[..group_count] {
+    found = nonzero_bytes(load_row(touched, first))
+    store_row(edit touched, first, [0; row_size])
+    for half in 0..2 {
+      var numbers = [u16(0); 32]
+      for k in 0..32 { numbers[k] = first +% u16(32 * half + k) }
+      count = filters.append_selected_u16(numbers, u32.wrap(found >> (32 * half)), edit rows, count)
     }
   }
+
+  count
 }

@@ -7,8 +7,7 @@ test "each test's marks come out in order, once, and don't reach the next" (
   var marks = Marks.new([]), packer = Packer.new(), places = List<Place>()
   for checkpoints in tests {
     for some_of_them in checkpoints.chunks(3) { marks.add(some_of_them.map(n => u32(n) * 3)) }
-    marks.move_to(edit packer, false)
-    places.push(packer.end_set())
+    places.push(marks.move_to(edit packer, false))
   }
 
   store = packer.take_store()

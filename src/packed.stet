@@ -8,7 +8,7 @@
 import chip { VectorWidth }
 import cpu/filters
 import cpu/simd512
-import ./row { Row, load_row, nonzero_bytes, row_size }
+import ./row { Row, load_row, nonzero_bytes, row_of_word, row_size }
 import ./words { Word }
 
 // A header has the mask in 8 bytes and the start in 5, which is enough for a bitmap of a terabyte.
@@ -61,15 +61,13 @@ inline fn spread(bytes: [u8], mask: u64) -> Row {
   row
 }
 
-// Fills a store with sets, one after another. A set's rows or words have to be added in rising
-// order, and mustn't overlap.
+// Fills a store with sets, one after another.
 pub type Packer {
   store: List<u8> = [],  // It's longer than what's used, so that whole rows can be written.
   used: Size = 0,
-  set_start: Size = 0,
-  pieces: List<Span> = [],
+  headers: List<u8> = [],  // A set's headers wait here until its bytes are done.
 
-  // A bitmap of this size has a whole row at each nonzero byte so far, where a span could start.
+  // A bitmap of this size has room for every span so far.
   pub readonly bitmap_size: Size = row_size,
 }
 
@@ -77,60 +75,46 @@ data Span { start: Size, mask: u64 }
 
 pub fn Packer.new() -> Packer { Packer {} }
 
-pub inline fn Packer.add_row(edit self, start: Size, row: Row) {
-  mask = nonzero_bytes(row)
-  @make_room(row_size)
-  @used = filters.append_selected_u8(row, mask, edit @store, @used)
-  @pieces.push(Span { start, mask })
-}
+// Adds a set that's made of `count` pieces of a bitmap. `piece` returns one's start and its bytes,
+// and has to start after the last one's nonzero bytes.
+pub inline fn Packer.add(edit self, count: Size, piece: fn(Int) -> (Size, Row)) -> Place {
+  @make_room(count * (row_size + header_size))
+  @headers.grow_to((count + 1) * header_size, 0)
+  edit store = @store[..]
+  edit headers = @headers[..]
 
-pub fn Packer.add_words(edit self, words: [Word]) {
-  @make_room(8 * words.size)
-  for word in words {
-    var mask: u64 = 0, left = word.bits
-    while left != 0 {
-      k = left.trailing_zeros() / 8
-      @store[@used] = u8.wrap(left >> (8 * k))
-      @used += 1
-      mask |= u64(1) << k
-      left &= ~(u64(255) << (8 * k))
-    }
+  // Whether a piece starts a span can't be predicted, so this has no branch. The open span's header
+  // is written again each time, and the first one written belongs to no span.
+  var used = @used, header: Size = 0, open = Span { start: 0, mask: 0 }, open_end: Size = 0
+  for i in 0..count {
+    (start, bytes) = piece(i)
+    mask = nonzero_bytes(bytes)
+    used = filters.append_selected_u8(bytes, mask, edit store, used)
 
-    @pieces.push(Span { start: 8 * word.block, mask })
-  }
-}
-
-// Joins the set's pieces into as few spans as will cover them.
-pub simd fn Packer.end_set(edit self) -> Place {
-  @make_room(header_size * (@pieces.size + 1))
-  headers = @used
-  var end = headers, open = Span { start: 0, mask: 0 }, open_end = 0
-  for piece in @pieces {
     // The first `overlap` bytes of the piece are in the open span.
-    overlap = max(open_end - piece.start, 0)
-    inside = piece.mask & ((u64(1) << overlap) - 1)
+    overlap = max(open_end - start, 0)
+    inside = mask & ((u64(1) << overlap) - 1)
     open.mask |= inside.rotate_right(overlap)
-    write_header(edit @store, end, open)
+    write_header(edit headers, header, open)
 
-    rest = piece.mask ^ inside
-    if rest != 0 {
-      end += if open.mask != 0 { header_size } else { 0 }
-      open = Span {
-        start: piece.start + rest.trailing_zeros(),
-        mask: rest >> rest.trailing_zeros(),
-      }
-
-      open_end = open.start + row_size
-    }
+    rest = mask ^ inside
+    skipped = rest.trailing_zeros() % row_size
+    header += header_size * Int(rest != 0)
+    open.start = if rest != 0 { start + skipped } else { open.start }
+    open.mask = if rest != 0 { rest >> skipped } else { open.mask }
+    open_end = if rest != 0 { start + skipped + row_size } else { open_end }
   }
 
-  write_header(edit @store, end, open)
-  if open.mask != 0 { end += header_size }
-
-  place = Place { start: @set_start, headers, end }
-  (@used, @set_start, @bitmap_size) = (end, end, max(@bitmap_size, open_end + row_size))
-  @pieces.clear()
+  write_header(edit headers, header, open)
+  place = Place { start: @used, headers: used, end: used + header }
+  store[place.headers..place.end].copy_from(headers[header_size..header_size + header])
+  (@used, @bitmap_size) = (place.end, max(@bitmap_size, open_end))
   place
+}
+
+pub simd fn Packer.add_words(edit self, words: [Word]) -> Place {
+  simd512.enable()
+  @add(words.size, i => (8 * words[i].block, row_of_word(words[i].bits)))
 }
 
 inline fn write_header(edit store: [u8], at: Size, span: Span) {
@@ -147,6 +131,6 @@ inline fn Packer.make_room(edit self, size: Size) {
 pub fn Packer.take_store(edit self) -> List<u8> {
   @make_room(row_size)
   store = copy @store[..@used + row_size]
-  (@used, @set_start) = (0, 0)
+  @used = 0
   store
 }

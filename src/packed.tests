@@ -3,8 +3,7 @@ import ./samples { positions_in }
 
 fn span_starts(checkpoints: [u64]) -> List<Int> {
   var packer = Packer.new(), starts = List<Int>()
-  packer.add_words(words.words_of(checkpoints))
-  place = packer.end_set()
+  place = packer.add_words(words.words_of(checkpoints))
   store = packer.take_store()
   Packed.at(store, place, :bytes32).each_row((start, _) => starts.push(start))
   starts
@@ -21,8 +20,7 @@ test "sets of words are read back" (sets: List<List<u16>>, width: VectorWidth) {
   var packer = Packer.new(), places = List<Place>()
   divisor: u16 = each(1, 30)
   for set in sets {
-    packer.add_words(words.words_of(set.map(n => u64(n / divisor))))
-    places.push(packer.end_set())
+    places.push(packer.add_words(words.words_of(set.map(n => u64(n / divisor)))))
   }
 
   store = packer.take_store()
@@ -33,10 +31,10 @@ test "sets of words are read back" (sets: List<List<u16>>, width: VectorWidth) {
 }
 
 test "rows are read back, however they fall across spans" (rows: List<(u8, u64)>) {
-  var packer = Packer.new(), expected = List<Int>(), start = 0
+  var packer = Packer.new(), expected = List<Int>(), pieces = List<(Size, Row)>(), start = 0
   for (gap, mask) in rows {
     start += if gap % 2 == 0 { 0 } else { gap / 2 }
-    packer.add_row(start, row_of(k => if (mask >> k) & 1 == 1 { u8(1) << (k % 8) } else { 0 }))
+    pieces.push((start, row_of(k => if (mask >> k) & 1 == 1 { u8(1) << (k % 8) } else { 0 })))
     for k in 0..row_size {
       if (mask >> k) & 1 == 1 { expected.push(8 * (start + k) + k % 8) }
     }
@@ -44,7 +42,7 @@ test "rows are read back, however they fall across spans" (rows: List<(u8, u64)>
     start += row_size
   }
 
-  place = packer.end_set()
+  place = packer.add(pieces.size, i => pieces[i])
   store = packer.take_store()
   expect positions_in(Packed.at(store, place, each(VectorWidth.all))) == expected
 }

@@ -40,6 +40,16 @@ pub inline fn nonzero_bytes(row: Row) -> u64 {
   found
 }
 
+// The rest of the row is 0.
+pub inline fn row_of_word(word: u64) -> Row {
+  var words = [u64(0); 8]
+  for k in 0..8 {
+    words[k] = if k == 0 { word } else { 0 }
+  }
+
+  row_of(k => u8.wrap(words[k / 8] >> (8 * (k % 8))))
+}
+
 pub inline fn words_of_row(row: Row) -> [u64; 8] {
   var words = [u64(0); 8]
   for k in 0..8 { words[k] = row.load_le64(8 * k) }

@@ -71,10 +71,7 @@ pub fn Draft.finish(take self, width: VectorWidth) -> Suite {
 
 fn FarGroup.pack(edit self) {
   var packer = Packer.new()
-  for edit far in @tests {
-    packer.add_words(replace(edit far.words, []))
-    far.place = packer.end_set()
-  }
+  for edit far in @tests { far.place = packer.add_words(replace(edit far.words, [])) }
 
   (@store, @bitmap_size) = (packer.take_store(), packer.bitmap_size)
 }
