@@ -10,22 +10,30 @@ import ./words
 
 pub type Batch {
   width: VectorWidth,
-  pub readonly line_count: Size = 0,         // How many lines have been read without a problem.
-  pub readonly test_lines: List<Size> = [],  // Each test's line, counting from 0.
+  line_count: Size = 0,
+  test_lines: List<Size> = [],
   tests: List<Test> = [],
   far: List<FarTest> = [],
   packer: Packer = Packer.new(),
-  marks: Marks,
+  marks: Marks = Marks.new(),
   numbers: Box<Numbers> = Box.of([0; scan.numbers_size]),
   bundles: Box<Bundles> = Bundles.new(),
 }
 
-pub fn Batch.new(width: VectorWidth, take known: List<u8> = []) -> Batch {
-  Batch { width, marks: Marks.new(known) }
+// The tests that a batch has read, and where in its text they were.
+pub data Output {
+  part: Part,
+  test_lines: List<Size>,  // Each test's line, counting from 0.
+  line_count: Size,        // How many lines were read without a problem.
 }
 
-// What this batch's required tests reach, along with what was known when it began.
+pub fn Batch.new(width: VectorWidth) -> Batch { Batch { width } }
+
+// What required tests are known to reach, as a bitmap.
 pub fn Batch.known(self) -> [u8] { @marks.known }
+
+// Adds what other batches know.
+pub fn Batch.learn(edit self, known: [u8]) { @marks.learn(known) }
 
 // Reads whole lines, as far as the first that has a problem. It calls `on_progress` as
 // scan.read_run does.
@@ -69,11 +77,14 @@ fn Batch.read_line<E>(edit self, text: [u8], on_progress: fn(Size) fails E) -> S
   end
 }
 
-pub fn Batch.take_part(edit self) -> Part {
-  Part {
+// The batch can then be used for another text.
+pub fn Batch.take_output(edit self) -> Output {
+  part = Part {
     tests: @tests.take(),
     far: @far.take(),
     store: @packer.take_store(),
     bitmap_size: @packer.bitmap_size,
   }
+
+  Output { part, test_lines: @test_lines.take(), line_count: replace(edit @line_count, 0) }
 }

@@ -33,10 +33,11 @@ fn expect_plain_reading(text: [u8], width: VectorWidth) {
   }
 
   var draft = Draft.new()
-  draft.add(batch.take_part())
+  Output { part, line_count, .. } = batch.take_output()
+  draft.add(part)
   suite = draft.finish(width)
   checkpoints = List.filled_by(suite.tests.size, i => checkpoints_of(suite, i))
-  expect Reading { checkpoints, line_count: batch.line_count, bad_field } == plain_reading(text)
+  expect Reading { checkpoints, line_count, bad_field } == plain_reading(text)
 }
 
 // Most of a line is in the usual form, and now and then a field or a blank isn't.
@@ -110,11 +111,12 @@ test "a test loses only what an earlier required test reaches, even in another b
   padding = " 5".repeat(each(0, 100))
   var first = Batch.new(width), draft = Draft.new()
   first.read_lines("a 1 1 2 3\nb 1 required 2 5 900{padding}\nc 1 1 2 900 901{padding}\n", _ => {})
-  var second = Batch.new(width, copy first.known())
+  var second = Batch.new(width)
+  second.learn(first.known())
   second.read_lines("d 1 required 1 2{padding}\ne 1 1 3 900 70000{padding}\n", _ => {})
 
-  draft.add(first.take_part())
-  draft.add(second.take_part())
+  draft.add(first.take_output().part)
+  draft.add(second.take_output().part)
   suite = draft.finish(width)
   expect List.filled_by(5, i => checkpoints_of(suite, i))
     == [[1, 2, 3], [2, 5, 900], [1, 901], [1], [3, 70_000]]
@@ -123,7 +125,7 @@ test "a test loses only what an earlier required test reaches, even in another b
 test "a required test with a far checkpoint keeps the rest" {
   var batch = Batch.new(each_width()), draft = Draft.new()
   batch.read_lines("a 1 required{" 5".repeat(100)} {near_limit}\nb 1 6\nc 1 5\n", _ => {})
-  draft.add(batch.take_part())
+  draft.add(batch.take_output().part)
   suite = draft.finish(:bytes32)
   expect List.filled_by(3, i => checkpoints_of(suite, i)) == [[5, near_limit], [6], [5]]
 }

@@ -4,11 +4,11 @@ import cores
 import io
 import streams
 import system { Stat }
-import ./batch { Batch }
-import ./known { Known, KnownBits }
+import ./batch { Batch, Output }
 import ./line { Problem }
 import ./mapped { Range, Unmappable }
-import ./suite { Draft, Part, Suite }
+import ./pool { Batches, Pool }
+import ./suite { Draft, Suite }
 
 // The first mistake in the input.
 pub data Mistake { line_number: Int, message: Text }
@@ -20,7 +20,7 @@ type Piece { is_first: Bool, text: List<u8> }
 
 // A piece's tests, as far as its first problem. That's held back until they've been added, since
 // one of them may repeat a name, which would be an earlier mistake.
-type ParsedPiece { part: Part, test_lines: List<Size>, line_count: Size, problem: Problem? }
+type ParsedPiece { output: Output, problem: Problem? }
 
 type Collector {
   draft: Draft = Draft.new(),
@@ -53,12 +53,15 @@ fn read_mapped(path: Path, width: VectorWidth, piece_bytes: Size) -> Collector? 
     end: min((i + 1) * piece_bytes, stat.size),
   })
 
-  with Known = KnownBits.new() {
+  // Huge pages save time on the stores, but would be most of a small run's memory.
+  if ranges.size >= 64 { cores.use_huge_pages() }
+
+  with Batches = Pool.new(width) {
     cores.fold(
       ranges,
       :in_order,
       Collector {},
-      range => parse_range(path, stat, range, width),
+      range => parse_range(path, stat, range),
       Collector.add,
     ) catch Unmappable(_) {
       return none
@@ -66,25 +69,25 @@ fn read_mapped(path: Path, width: VectorWidth, piece_bytes: Size) -> Collector? 
   }
 }
 
-fn parse_range(path: Path, stat: Stat, range: Range, width: VectorWidth) -> ParsedPiece {
-  var batch = Batch.new(width, Known.so_far())
+fn parse_range(path: Path, stat: Stat, range: Range) -> ParsedPiece {
+  var batch = Batches.check_out()
   mapped.read_lines(path, stat, range, (text, is_first, upcoming) => {
     batch.read_lines(without_mark(text, is_first), offset => { _ = upcoming.load_u8(offset) })
   }) catch Problem(problem) {
-    return parsed_piece(edit batch, problem)
+    return finish_piece(batch, problem)
   }
 
-  parsed_piece(edit batch, none)
+  finish_piece(batch, none)
 }
 
 fn read_stream(take file: io.Reader, width: VectorWidth, piece_bytes: Size) -> Collector {
-  (collector, _) = with Known = KnownBits.new() {
+  (collector, _) = with Batches = Pool.new(width) {
     cores.fold_stream(
       Stream { file, lines: streams.LineReader.new_batching(system.no_limit, piece_bytes) },
       Stream.next_piece,
       :in_order,
       Collector {},
-      piece => parse_piece(piece, width),
+      piece => parse_piece(piece),
       Collector.add,
     )
   }
@@ -102,28 +105,28 @@ fn Stream.next_piece(edit self) -> Piece? {
   Piece { is_first, text: @lines.take_line_with_ending() }
 }
 
-fn parse_piece(piece: Piece, width: VectorWidth) -> ParsedPiece {
-  var batch = Batch.new(width, Known.so_far())
+fn parse_piece(piece: Piece) -> ParsedPiece {
+  var batch = Batches.check_out()
   batch.read_lines(without_mark(piece.text, piece.is_first), _ => {}) catch problem {
-    return parsed_piece(edit batch, problem)
+    return finish_piece(batch, problem)
   }
 
-  parsed_piece(edit batch, none)
+  finish_piece(batch, none)
 }
 
 fn without_mark(text: [u8], is_first: Bool) -> [u8] {
   if is_first { text.strip_prefix(byte_order_mark) else text } else { text }
 }
 
-fn parsed_piece(edit batch: Batch, take problem: Problem?) -> ParsedPiece {
-  part = batch.take_part()
-  if part.tests.any(each => each.is_required) { Known.add(batch.known()) }
-  ParsedPiece { part, test_lines: batch.test_lines, line_count: batch.line_count, problem }
+fn finish_piece(take batch: Batch, take problem: Problem?) -> ParsedPiece {
+  output = batch.take_output()
+  Batches.check_in(batch)
+  ParsedPiece { output, problem }
 }
 
 fn Collector.add(edit self, take piece: ParsedPiece) {
-  for i, parsed in piece.part.tests {
-    line_number = @next_line_number + piece.test_lines[i]
+  for i, parsed in piece.output.part.tests {
+    line_number = @next_line_number + piece.output.test_lines[i]
     if @line_numbers.get(parsed.name) is some(earlier) {
       fail Mistake { line_number, message: "\"{parsed.name}\" is already named on line {earlier}" }
     }
@@ -131,10 +134,10 @@ fn Collector.add(edit self, take piece: ParsedPiece) {
     @line_numbers[parsed.name] = line_number
   }
 
-  @next_line_number += piece.line_count
+  @next_line_number += piece.output.line_count
   if piece.problem is some(problem) {
     fail Mistake { line_number: @next_line_number, message: problem.message() }
   }
 
-  @draft.add(take piece.part)
+  @draft.add(take piece.output.part)
 }

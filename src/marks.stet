@@ -13,17 +13,22 @@ const row_words = row_bits / word_bits
 
 pub type Marks {
   bytes: List<u8> = [],
-  pub readonly known: List<u8>,  // What required tests reach. It's as long as `bytes`.
-  touched: List<u8> = [],        // It has a byte for each row of `bytes`, and is whole rows itself.
+  pub readonly known: List<u8> = [],  // What required tests reach. It's as long as `bytes`.
+  touched: List<u8> = [],  // It has a byte for each row of `bytes`, and is whole rows itself.
   touched_groups: List<u16> = [],
   touched_rows: List<u16> = [],
 }
 
-// `known` is empty, or comes from other Marks.
-pub fn Marks.new(take known: List<u8>) -> Marks {
-  var marks = Marks { known }
-  marks.grow(max(marks.known.size / 4 - 1, 0))
+pub fn Marks.new() -> Marks {
+  var marks = Marks {}
+  marks.make_room(0)
   marks
+}
+
+// Adds what other Marks know.
+pub fn Marks.learn(edit self, known: [u8]) {
+  if known.size > @known.size { @grow(known.size / 4 - 1) }
+  row.add_bits(edit @known, known)
 }
 
 pub simd fn Marks.add(edit self, checkpoints: [u32]) {

@@ -4,7 +4,7 @@ import ./samples { each_width, positions_in }
 test "each test's marks come out in order, once, and don't reach the next" (
   tests: List<List<u16>>,
 ) {
-  var marks = Marks.new([]), packer = Packer.new(), places = List<Place>()
+  var marks = Marks.new(), packer = Packer.new(), places = List<Place>()
   for checkpoints in tests {
     for some_of_them in checkpoints.chunks(3) { marks.add(some_of_them.map(n => u32(n) * 3)) }
     places.push(marks.move_to(edit packer, false))

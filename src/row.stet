@@ -61,3 +61,10 @@ pub inline fn count_bits(row: Row, edit counts: [u64; 8]) {
   words = words_of_row(row)
   for k in 0..8 { counts[k] +%= u64(words[k].count_ones()) }
 }
+
+// ORs `more` into `bytes`, which grows if it's shorter.
+pub simd fn add_bits(edit bytes: List<u8>, more: [u8]) {
+  bytes.grow_to(more.size, 0)
+  edit part = bytes[..more.size]
+  for i, bits in more { part[i] |= bits }
+}

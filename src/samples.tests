@@ -25,7 +25,7 @@ pub fn suite_of(tests: [PlainTest], width: VectorWidth = :bytes32) -> Suite {
       panic("the lines are well formed")
     }
 
-    draft.add(batch.take_part())
+    draft.add(batch.take_output().part)
   }
 
   draft.finish(width)
