@@ -3,6 +3,7 @@ import chip { VectorWidth }
 import ./bundles { Bundles }
 import ./line { Heading }
 import ./marks { Marks }
+import ./names { Names }
 import ./packed { Packer, Place }
 import ./scan { Numbers }
 import ./suite { FarTest, Part, Test, near_limit }
@@ -13,6 +14,7 @@ pub type Batch {
   line_count: Size = 0,
   test_lines: List<Size> = [],
   tests: List<Test> = [],
+  names: Names = Names.new(),
   far: List<FarTest> = [],
   packer: Packer = Packer.new(),
   marks: Marks = Marks.new(),
@@ -23,6 +25,7 @@ pub type Batch {
 // The tests that a batch has read, and where in its text they were.
 pub data Output {
   part: Part,
+  names: Names,
   test_lines: List<Size>,  // Each test's line, counting from 0.
   line_count: Size,        // How many lines were read without a problem.
 }
@@ -71,8 +74,9 @@ fn Batch.read_line<E>(edit self, text: [u8], on_progress: fn(Size) fails E) -> S
     Place {}
   }
 
-  Heading { name, duration, is_required } = take heading
-  @tests.push(Test { name, duration, is_required, store: 0, place })
+  Heading { name, duration, is_required } = heading
+  @tests.push(Test { duration, is_required, store: 0, place })
+  @names.push(name)
   @test_lines.push(@line_count)
   end
 }
@@ -86,5 +90,10 @@ pub fn Batch.take_output(edit self) -> Output {
     bitmap_size: @packer.bitmap_size,
   }
 
-  Output { part, test_lines: @test_lines.take(), line_count: replace(edit @line_count, 0) }
+  Output {
+    part,
+    names: replace(edit @names, Names.new()),
+    test_lines: @test_lines.take(),
+    line_count: replace(edit @line_count, 0),
+  }
 }

@@ -1,6 +1,7 @@
 import random
 import ./line { Problem }
 import ./samples { checkpoints_of, each_width }
+import ./names { Names }
 import ./suite { Draft }
 
 data Reading { checkpoints: List<List<u64>>, line_count: Size, bad_field: Text? }
@@ -35,7 +36,7 @@ fn expect_plain_reading(text: [u8], width: VectorWidth) {
   var draft = Draft.new()
   Output { part, line_count, .. } = batch.take_output()
   draft.add(part)
-  suite = draft.finish(width)
+  suite = draft.finish(Names.new(), width)
   checkpoints = List.filled_by(suite.tests.size, i => checkpoints_of(suite, i))
   expect Reading { checkpoints, line_count, bad_field } == plain_reading(text)
 }
@@ -117,7 +118,7 @@ test "a test loses only what an earlier required test reaches, even in another b
 
   draft.add(first.take_output().part)
   draft.add(second.take_output().part)
-  suite = draft.finish(width)
+  suite = draft.finish(Names.new(), width)
   expect List.filled_by(5, i => checkpoints_of(suite, i))
     == [[1, 2, 3], [2, 5, 900], [1, 901], [1], [3, 70_000]]
 }
@@ -126,6 +127,6 @@ test "a required test with a far checkpoint keeps the rest" {
   var batch = Batch.new(each_width()), draft = Draft.new()
   batch.read_lines("a 1 required{" 5".repeat(100)} {near_limit}\nb 1 6\nc 1 5\n", _ => {})
   draft.add(batch.take_output().part)
-  suite = draft.finish(:bytes32)
+  suite = draft.finish(Names.new(), :bytes32)
   expect List.filled_by(3, i => checkpoints_of(suite, i)) == [[5, near_limit], [6], [5]]
 }

@@ -7,6 +7,7 @@ import system { Stat }
 import ./batch { Batch, Output }
 import ./line { Problem }
 import ./mapped { Range, Unmappable }
+import ./names { UniqueNames }
 import ./pool { Batches, Pool }
 import ./suite { Draft, Suite }
 
@@ -24,7 +25,8 @@ type ParsedPiece { output: Output, problem: Problem? }
 
 type Collector {
   draft: Draft = Draft.new(),
-  line_numbers: Map<Text, Int> = Map(),
+  names: UniqueNames = UniqueNames.new(),
+  line_numbers: List<Int> = [],  // Each test's.
   next_line_number: Int = 1,
 }
 
@@ -39,10 +41,10 @@ pub fn read_suite(path: Path?, width: VectorWidth, piece_bytes: Size = 4 << 20) 
       and reader.size() is some(size)
       and size > piece_bytes
       and read_mapped(name, width, piece_bytes) is some(collector) {
-    return collector.draft.finish(width)
+    return collector.finish(width)
   }
 
-  read_stream(reader, width, piece_bytes.ceil_div(4)).draft.finish(width)
+  read_stream(reader, width, piece_bytes.ceil_div(4)).finish(width)
 }
 
 // Returns none if the file has to be read as a stream after all.
@@ -125,19 +127,27 @@ fn finish_piece(take batch: Batch, take problem: Problem?) -> ParsedPiece {
 }
 
 fn Collector.add(edit self, take piece: ParsedPiece) {
-  for i, parsed in piece.output.part.tests {
-    line_number = @next_line_number + piece.output.test_lines[i]
-    if @line_numbers.get(parsed.name) is some(earlier) {
-      fail Mistake { line_number, message: "\"{parsed.name}\" is already named on line {earlier}" }
+  Output { part, names, test_lines, line_count } = take piece.output
+  for i, test_line in test_lines {
+    (name, line_number) = (names.at(i), @next_line_number + test_line)
+    if @names.add(name) is some(earlier) {
+      fail Mistake {
+        line_number,
+        message: "\"{name}\" is already named on line {@line_numbers[earlier]}",
+      }
     }
 
-    @line_numbers[parsed.name] = line_number
+    @line_numbers.push(line_number)
   }
 
-  @next_line_number += piece.output.line_count
+  @next_line_number += line_count
   if piece.problem is some(problem) {
     fail Mistake { line_number: @next_line_number, message: problem.message() }
   }
 
-  @draft.add(take piece.output.part)
+  @draft.add(part)
+}
+
+fn Collector.finish(take self, width: VectorWidth) -> Suite {
+  @draft.finish(@names.into_names(), width)
 }

@@ -13,7 +13,8 @@ fn names_in(text: [u8]) -> List<Text> {
     else => read_stream(io.reader("suite"), :bytes32, piece_bytes)
   }
 
-  collector.draft.finish(:bytes32).tests.map(one => one.name)
+  names = collector.finish(:bytes32).names
+  List.filled_by(names.count(), i => copy names.at(i))
 }
 
 test "tests keep the input's order" {

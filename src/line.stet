@@ -3,7 +3,7 @@ import ./score { Seconds, SignedSeconds }
 import ./words { Checkpoint }
 
 // What a line says ahead of its checkpoints.
-pub data Heading { name: Text, duration: Seconds, is_required: Bool }
+pub data Heading { name: Str, duration: Seconds, is_required: Bool }
 
 pub type Problem = bad_name(Text) | no_duration | bad_duration(Text) | bad_checkpoint(Text)
 

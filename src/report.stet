@@ -5,8 +5,8 @@ import ./suite { Suite, Test }
 // One line for each test that stays: its name, its seconds and its reason, with tabs between them.
 pub fn list(suite: Suite, plan: Plan) -> Text {
   var text = ""
-  for test_index in plan.required { text.add(row(suite.tests[test_index], "required")) }
-  for pick in plan.picked { text.add(row(suite.tests[pick.test_index], reason(pick))) }
+  for test_index in plan.required { text.add(row(suite, test_index, "required")) }
+  for pick in plan.picked { text.add(row(suite, pick.test_index, reason(pick))) }
   text
 }
 
@@ -21,7 +21,9 @@ pub fn summary(suite: Suite, plan: Plan) -> Text {
     + "removed {plan.removed_count.with_noun("redundant pick")}"
 }
 
-fn row(kept: Test, why: Str) -> Text { "{kept.name}\t{seconds_text(nanoseconds(kept))}\t{why}\n" }
+fn row(suite: Suite, test_index: Int, why: Str) -> Text {
+  "{suite.names.at(test_index)}\t{seconds_text(nanoseconds(suite.tests[test_index]))}\t{why}\n"
+}
 
 fn reason(pick: KeptPick) -> Text {
   others = if pick.only_by.count > 1 { " and {pick.only_by.count - 1} more" } else { "" }

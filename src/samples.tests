@@ -4,6 +4,7 @@ import ./batch { Batch }
 import ./model { PlainTest }
 import ./packed { Packed }
 import ./score { Seconds }
+import ./names { Names }
 import ./suite { Draft, Suite }
 
 pub fn optional(nanoseconds: Size, take checkpoints: List<u64>) -> PlainTest {
@@ -28,7 +29,7 @@ pub fn suite_of(tests: [PlainTest], width: VectorWidth = :bytes32) -> Suite {
     draft.add(batch.take_output().part)
   }
 
-  draft.finish(width)
+  draft.finish(Names.new(), width)
 }
 
 fn line_of(one: PlainTest) -> Text {

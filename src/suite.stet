@@ -2,12 +2,13 @@
 import chip { VectorWidth }
 import parallel
 import ./bitmap { Bitmap }
+import ./names { Names }
 import ./packed { Packed, Packer, Place }
 import ./row { row_size }
 import ./score { Seconds }
 import ./words { Checkpoint, Word, block_size }
 
-pub data Test { name: Text, duration: Seconds, is_required: Bool, store: Size, place: Place }
+pub data Test { duration: Seconds, is_required: Bool, store: Size, place: Place }
 
 // A checkpoint below this limit is near, and its number is its position in a Bitmap.
 pub const near_limit = 1 << 24
@@ -17,10 +18,11 @@ const near_blocks = near_limit / block_size
 // memory. Then their blocks are renumbered from `near_blocks`, in the same order.
 pub type Suite {
   pub readonly tests: List<Test>,
+  pub readonly names: Names,
   stores: List<List<u8>>,
   bitmap_size: Size,
   original_blocks: List<Int>?,  // It's none if they weren't renumbered.
-  pub readonly width: VectorWidth,
+  width: VectorWidth,
 }
 
 // A test with a far checkpoint can't be packed until the whole suite is known.
@@ -53,7 +55,7 @@ pub fn Draft.add(edit self, take part: Part) {
   @stores.push(store)
 }
 
-pub fn Draft.finish(take self, width: VectorWidth) -> Suite {
+pub fn Draft.finish(take self, take names: Names, width: VectorWidth) -> Suite {
   original_blocks = renumber(edit @far_groups)
   @far_groups.parallel_each((_, edit group) => group.pack())
   for group in replace(edit @far_groups, []) {
@@ -66,7 +68,7 @@ pub fn Draft.finish(take self, width: VectorWidth) -> Suite {
     @stores.push(group.store)
   }
 
-  Suite { tests: @tests, stores: @stores, bitmap_size: @bitmap_size, original_blocks, width }
+  Suite { tests: @tests, names, stores: @stores, bitmap_size: @bitmap_size, original_blocks, width }
 }
 
 fn FarGroup.pack(edit self) {
