@@ -35,6 +35,12 @@ pub simd fn Bitmap.count(self) -> Size { @bytes.sum(bits => bits.count_ones()) }
 // Counts the checkpoints of `set` that aren't in the bitmap.
 pub simd fn Bitmap.count_missing(self, set: Packed) -> Size {
   simd512.enable()
+  if not set.has_quick_rows() {
+    var missing: Size = 0
+    set.each_byte((position, bits) => { missing += (bits & ~@bytes[position]).count_ones() })
+    return missing
+  }
+
   var counts = [u64(0); 8]
   set.each_row((start, row) => count_bits(without(row, load_row(@bytes, start)), edit counts))
 

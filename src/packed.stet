@@ -4,6 +4,9 @@
 // the last one didn't reach. A span's header says where it starts, and has a mask of which of its
 // bytes aren't zero. So a span becomes a whole row again in one instruction.
 //
+// If a set's bytes are so far apart that the masks would be a waste, it's loose instead. Then it
+// has only headers, each of which has one byte and its place.
+//
 // Many sets share one store, where each has its nonzero bytes and then its headers.
 import chip { VectorWidth }
 import cpu/filters
@@ -13,6 +16,9 @@ import ./words { Word }
 
 // A header has the mask in 8 bytes and the start in 5, which is enough for a bitmap of a terabyte.
 const header_size = 13
+
+// A loose set's header has the byte, and then the same 5 bytes.
+const loose_size = 6
 
 // Where a set is in its store.
 pub data Place { start: Size = 0, headers: Size = 0, end: Size = 0 }
@@ -29,15 +35,39 @@ pub inline fn Packed.at(store: [u8], place: Place, width: VectorWidth) -> Packed
   }
 }
 
-// Calls `visit` with each span's start in the bitmap and its bytes, in rising order.
+// Calls `visit` with each span's start in the bitmap and its bytes, in rising order. The rows
+// of a loose set overlap, but none of its checkpoints is in two.
 pub inline fn Packed.each_row(self, visit: fn(Size, Row)) {
   // Each way has a loop of its own, which lets the row stay in a register.
-  if @width is :bytes64 {
+  if @is_loose() {
+    @each_byte((position, bits) => visit(position, row_of_word(bits)))
+  } else if @width is :bytes64 {
     @each_span((start, mask, at) => visit(start, simd512.expand_u8x64(load_row(@bytes, at), mask)))
   } else {
     @each_span((start, mask, at) => visit(start, spread(@bytes[at..], mask)))
   }
 }
+
+// Calls `visit` with each nonzero byte's position in the bitmap and its bits, in rising order.
+pub inline fn Packed.each_byte(self, visit: fn(Size, u8)) {
+  if not @is_loose() {
+    return @each_span(
+      (start, mask, at) => each_in_span(@bytes[at..], mask, (k, bits) => visit(start + k, bits))
+    )
+  }
+
+  var at: Size = 0
+  while at < @headers.size {
+    header = @bytes.load_le64(at)
+    visit(Int((header <<% 16) >> 24), u8.wrap(header))
+    at += loose_size
+  }
+}
+
+// Says whether to count by `each_row` and not by `each_byte`.
+pub inline fn Packed.has_quick_rows(self) -> Bool { @width is :bytes64 and not @is_loose() }
+
+inline fn Packed.is_loose(self) -> Bool { @size == @headers.size }
 
 inline fn Packed.each_span(self, visit: fn(Size, u64, Size)) {
   var at: Size = 0, header: Size = 0
@@ -51,14 +81,17 @@ inline fn Packed.each_span(self, visit: fn(Size, u64, Size)) {
 
 // Puts the first bytes where the mask has its bits, in order.
 inline fn spread(bytes: [u8], mask: u64) -> Row {
-  var row = [u8(0); row_size], left = mask, at = 0
-  while left != 0 {
-    row[left.trailing_zeros()] = bytes[at]
-    at += 1
-    left &= left - 1
-  }
-
+  var row = [u8(0); row_size]
+  each_in_span(bytes, mask, (k, bits) => { row[k] = bits })
   row
+}
+
+inline fn each_in_span(bytes: [u8], mask: u64, visit: fn(Size, u8)) {
+  var left = mask
+  for bits in bytes[..mask.count_ones()] {
+    visit(left.trailing_zeros(), bits)
+    left &= left -% 1
+  }
 }
 
 // Fills a store with sets, one after another.
@@ -66,8 +99,9 @@ pub type Packer {
   store: List<u8> = [],  // It's longer than what's used, so that whole rows can be written.
   used: Size = 0,
   headers: List<u8> = [],  // A set's headers wait here until its bytes are done.
+  loose: List<u8> = [],    // A copy of the bytes of a set that's being made loose.
 
-  // A bitmap of this size has room for every span so far.
+  // A bitmap of this size has room for every row so far.
   pub readonly bitmap_size: Size = row_size,
 }
 
@@ -106,10 +140,32 @@ pub inline fn Packer.add(edit self, count: Size, piece: fn(Int) -> (Size, Row)) 
   }
 
   write_header(edit headers, header, open)
-  place = Place { start: @used, headers: used, end: used + header }
-  store[place.headers..place.end].copy_from(headers[header_size..header_size + header])
-  (@used, @bitmap_size) = (place.end, max(@bitmap_size, open_end))
-  place
+  @bitmap_size = max(@bitmap_size, open_end + row_size)
+  @end_set(used, header)
+}
+
+// The set's bytes are in the store up to `bytes_end`, and its headers are waiting.
+simd fn Packer.end_set(edit self, bytes_end: Size, headers_size: Size) -> Place {
+  (start, byte_count) = (@used, bytes_end - @used)
+  headers = @headers[header_size..header_size + headers_size]
+  if byte_count * loose_size >= byte_count + headers_size {
+    @used = bytes_end + headers_size
+    @store[bytes_end..@used].copy_from(headers)
+    return Place { start, headers: bytes_end, end: @used }
+  }
+
+  @loose.clear()
+  @loose.extend(@store[start..bytes_end])
+  spans = Packed { bytes: @loose, headers, size: byte_count + headers_size, width: :bytes16 }
+  edit store = @store[..]
+  var end = start
+  spans.each_byte((position, bits) => {
+    store.store_le64(end, (u64(position) << 8) | bits)
+    end += loose_size
+  })
+
+  @used = end
+  Place { start, headers: start, end }
 }
 
 pub simd fn Packer.add_words(edit self, words: [Word]) -> Place {

@@ -11,8 +11,13 @@ fn span_starts(checkpoints: [u64]) -> List<Int> {
 
 test "a span starts at the first nonzero byte that the last one didn't reach" {
   expect span_starts([]).is_empty()
-  expect span_starts([24, 535]) == [3]
-  expect span_starts([24, 535, 536, 1047, 9000]) == [3, 67, 1125]
+  expect span_starts([24, 32, 535]) == [3]
+  expect span_starts([24, 32, 40, 48, 56, 535, 536, 1047, 9000]) == [3, 67, 1125]
+  expect span_starts([(1 << 43) - 17, (1 << 43) - 9, (1 << 43) - 1]) == [(1 << 40) - 3]
+}
+
+test "a set with few bytes to a span is loose" {
+  expect span_starts([24, 535, 536, 1047, 9000]) == [3, 66, 67, 130, 1125]
   expect span_starts([(1 << 43) - 1]) == [(1 << 40) - 1]
 }
 
