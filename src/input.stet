@@ -32,19 +32,29 @@ type Collector {
 
 const byte_order_mark: [u8] = [0xef, 0xbb, 0xbf]
 
-// Reads standard input if there's no path.
-pub fn read_suite(path: Path?, width: VectorWidth, piece_bytes: Size = 4 << 20) -> Suite {
-  require piece_bytes > 0
+// A stream is cut into pieces of about this size, and a file that's no larger isn't worth mapping.
+const small_piece = 1 << 20
 
+// Each piece of a file costs a mapping, and is resident while it's read.
+const large_piece = 8 << 20
+
+// Huge pages save time on a large suite's stores, but would be most of a small run's memory.
+const large_file = 256 << 20
+
+// Reads standard input if there's no path.
+pub fn read_suite(path: Path?, width: VectorWidth) -> Suite {
   reader = io.reader_or_stdin(path)
-  if path is some(name)
-      and reader.size() is some(size)
-      and size > piece_bytes
-      and read_mapped(name, width, piece_bytes) is some(collector) {
-    return collector.finish(width)
+  size = reader.size() else 0
+  if size >= large_file { cores.use_huge_pages() }
+
+  piece_bytes = (size / 64).clamp(small_piece, large_piece)
+  if path is some(name) and size > piece_bytes {
+    if take read_mapped(name, width, piece_bytes) is some(collector) {
+      return collector.finish(width)
+    }
   }
 
-  read_stream(reader, width, piece_bytes.ceil_div(4)).finish(width)
+  read_stream(reader, width, small_piece).finish(width)
 }
 
 // Returns none if the file has to be read as a stream after all.
@@ -54,9 +64,6 @@ fn read_mapped(path: Path, width: VectorWidth, piece_bytes: Size) -> Collector? 
     start: i * piece_bytes,
     end: min((i + 1) * piece_bytes, stat.size),
   })
-
-  // Huge pages save time on the stores, but would be most of a small run's memory.
-  if ranges.size >= 64 { cores.use_huge_pages() }
 
   with Batches = Pool.new(width) {
     cores.fold(

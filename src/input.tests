@@ -46,7 +46,8 @@ test "a repeated name is refused, ahead of a later mistake" {
 }
 
 test "a file that can't be mapped is read as a stream" {
-  io.save("suite", "a 1 1\nb 1 2\n")
+  io.save("suite", "a 1 1\n#{" ".repeat(small_piece)}\nb 1 2\n")
   SharedMemory.map_file.answer_next(:failed(:unsupported))
-  expect read_suite("suite", :bytes32, piece_bytes: 4).tests.size == 2
+  expect read_suite("suite", :bytes32).tests.size == 2
+  expect not SharedMemory.map_file.calls.is_empty()
 }
