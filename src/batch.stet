@@ -38,24 +38,23 @@ pub fn Batch.known(self) -> [u8] { @marks.known }
 // Adds what other batches know.
 pub fn Batch.learn(edit self, known: [u8]) { @marks.learn(known) }
 
-// Reads whole lines, as far as the first that has a problem. It calls `on_progress` as
-// scan.read_run does.
-pub fn Batch.read_lines<E>(edit self, text: [u8], on_progress: fn(Size) fails E) {
+// Reads whole lines, as far as the first that has a problem.
+pub fn Batch.read_lines(edit self, text: [u8]) {
   var at: Size = 0
   while at < text.size {
-    at += @read_line(text[at..], offset => on_progress(at + offset)) + 1
+    at += @read_line(text[at..]) + 1
     @line_count += 1
   }
 }
 
 // Reads the text's first line, and returns its size without the LF. That isn't looked for until
 // nearly all of the line has been read, which saves a pass over it.
-fn Batch.read_line<E>(edit self, text: [u8], on_progress: fn(Size) fails E) -> Size {
+fn Batch.read_line(edit self, text: [u8]) -> Size {
   (heading, start) = line.parse_heading(text) else return text.find_or_end('\n')
 
   var at = start
   while @width is :bytes64 and at < text.size {
-    run = scan.read_run(text, at, edit @numbers, on_progress)
+    run = scan.read_run(text, at, edit @numbers)
     if run.count == 0 { break }
     count = @bundles.fill(@numbers, run.count, @marks.known)
     @marks.add_bundles(@bundles.words[..count], @bundles.bits[..count])

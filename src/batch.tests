@@ -28,7 +28,7 @@ fn plain_reading(text: [u8]) -> Reading {
 
 fn expect_plain_reading(text: [u8], width: VectorWidth) {
   var batch = Batch.new(width), bad_field: Text? = none
-  batch.read_lines(text, _ => {}) catch problem {
+  batch.read_lines(text) catch problem {
     :bad_checkpoint(field) = problem else panic("the headings are well formed")
     bad_field = field
   }
@@ -95,26 +95,26 @@ test "any byte is treated as the plain version treats it" {
 
 test "blank lines and comments are counted, whatever they end in" {
   var batch = Batch.new(each_width())
-  batch.read_lines("\r\n \r\n# 1 x\r\na 1\r\nb 1 required\r\n\nc 1 \r\n", _ => {})
+  batch.read_lines("\r\n \r\n# 1 x\r\na 1\r\nb 1 required\r\n\nc 1 \r\n")
   expect batch.test_lines == [3, 4, 6] and batch.line_count == 7
   expect batch.tests.map(one => one.is_required) == [false, true, false]
 }
 
 test "a CR is part of a field unless an LF follows it" {
   var batch = Batch.new(each_width())
-  expect batch.read_lines("a 1\r", _ => {}) fails Problem.bad_duration("1\r")
-  expect batch.read_lines("a 1 2\r\r\n", _ => {}) fails Problem.bad_checkpoint("2\r")
-  expect batch.read_lines("a\r\n1", _ => {}) fails Problem.no_duration
+  expect batch.read_lines("a 1\r") fails Problem.bad_duration("1\r")
+  expect batch.read_lines("a 1 2\r\r\n") fails Problem.bad_checkpoint("2\r")
+  expect batch.read_lines("a\r\n1") fails Problem.no_duration
 }
 
 test "a test loses only what an earlier required test reaches, even in another batch" {
   width = each_width()
   padding = " 5".repeat(each(0, 100))
   var first = Batch.new(width), draft = Draft.new()
-  first.read_lines("a 1 1 2 3\nb 1 required 2 5 900{padding}\nc 1 1 2 900 901{padding}\n", _ => {})
+  first.read_lines("a 1 1 2 3\nb 1 required 2 5 900{padding}\nc 1 1 2 900 901{padding}\n")
   var second = Batch.new(width)
   second.learn(first.known())
-  second.read_lines("d 1 required 1 2{padding}\ne 1 1 3 900 70000{padding}\n", _ => {})
+  second.read_lines("d 1 required 1 2{padding}\ne 1 1 3 900 70000{padding}\n")
 
   draft.add(first.take_output().part)
   draft.add(second.take_output().part)
@@ -125,7 +125,7 @@ test "a test loses only what an earlier required test reaches, even in another b
 
 test "a required test with a far checkpoint keeps the rest" {
   var batch = Batch.new(each_width()), draft = Draft.new()
-  batch.read_lines("a 1 required{" 5".repeat(100)} {near_limit}\nb 1 6\nc 1 5\n", _ => {})
+  batch.read_lines("a 1 required{" 5".repeat(100)} {near_limit}\nb 1 6\nc 1 5\n")
   draft.add(batch.take_output().part)
   suite = draft.finish(Names.new(), :bytes32)
   expect List.filled_by(3, i => checkpoints_of(suite, i)) == [[5, near_limit], [6], [5]]

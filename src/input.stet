@@ -3,12 +3,12 @@ import chip { VectorWidth }
 import cores
 import io
 import streams
-import system { Stat }
+import system
 import ./batch { Batch, Output }
 import ./line { Problem }
-import ./mapped { Range, Unmappable }
 import ./names { UniqueNames }
 import ./pool { Batches, Pool }
+import ./ranges { Range }
 import ./suite { Draft, Suite }
 
 // The first mistake in the input.
@@ -32,10 +32,10 @@ type Collector {
 
 const byte_order_mark: [u8] = [0xef, 0xbb, 0xbf]
 
-// A stream is cut into pieces of about this size, and a file that's no larger isn't worth mapping.
+// A stream is cut into pieces of about this size, and a file that's no larger is read as one.
 const small_piece = 1 << 20
 
-// Each piece of a file costs a mapping, and is resident while it's read.
+// The threads take turns at the pool for each piece, so a large file has larger ones.
 const large_piece = 8 << 20
 
 // Huge pages save time on a large suite's stores, but would be most of a small run's memory.
@@ -43,45 +43,41 @@ const large_file = 256 << 20
 
 // Reads standard input if there's no path.
 pub fn read_suite(path: Path?, width: VectorWidth) -> Suite {
-  reader = io.reader_or_stdin(path)
-  size = reader.size() else 0
+  file = regular_file(path) else return read_stream(io.reader_or_stdin(path), width).finish(width)
+  size = file.size()
+  if size <= small_piece { return read_stream(file.into_reader(), width).finish(width) }
+
   if size >= large_file { cores.use_huge_pages() }
-
-  piece_bytes = (size / 64).clamp(small_piece, large_piece)
-  if path is some(name) and size > piece_bytes {
-    if take read_mapped(name, width, piece_bytes) is some(collector) {
-      return collector.finish(width)
-    }
-  }
-
-  read_stream(reader, width, small_piece).finish(width)
+  read_file(file, size, width, (size / 64).clamp(small_piece, large_piece)).finish(width)
 }
 
-// Returns none if the file has to be read as a stream after all.
-fn read_mapped(path: Path, width: VectorWidth, piece_bytes: Size) -> Collector? {
-  stat = try (io.stat(path) catch _ { none })
-  ranges = List.filled_by(stat.size.ceil_div(piece_bytes), i => Range {
+// Returns none for anything that has to be read in order, such as a pipe.
+fn regular_file(path: Path?) -> io.File? {
+  name = path else return io.open_stdin()
+  if io.stat(name)?.kind == :file { io.open(name) } else { none }
+}
+
+fn read_file(file: io.File, size: Size, width: VectorWidth, piece_bytes: Size) -> Collector {
+  pieces = List.filled_by(size.ceil_div(piece_bytes), i => Range {
     start: i * piece_bytes,
-    end: min((i + 1) * piece_bytes, stat.size),
+    end: min((i + 1) * piece_bytes, size),
   })
 
   with Batches = Pool.new(width) {
     cores.fold(
-      ranges,
+      pieces,
       :in_order,
       Collector {},
-      range => parse_range(path, stat, range),
+      range => parse_range(file, size, range),
       Collector.add,
-    ) catch Unmappable(_) {
-      return none
-    }
+    )
   }
 }
 
-fn parse_range(path: Path, stat: Stat, range: Range) -> ParsedPiece {
+fn parse_range(file: io.File, size: Size, range: Range) -> ParsedPiece {
   var batch = Batches.check_out()
-  mapped.read_lines(path, stat, range, (text, is_first, upcoming) => {
-    batch.read_lines(without_mark(text, is_first), offset => { _ = upcoming.load_u8(offset) })
+  ranges.read_lines(file, size, range, (text, is_first) => {
+    batch.read_lines(without_mark(text, is_first))
   }) catch Problem(problem) {
     return finish_piece(batch, problem)
   }
@@ -89,7 +85,11 @@ fn parse_range(path: Path, stat: Stat, range: Range) -> ParsedPiece {
   finish_piece(batch, none)
 }
 
-fn read_stream(take file: io.Reader, width: VectorWidth, piece_bytes: Size) -> Collector {
+fn read_stream(
+  take file: io.Reader,
+  width: VectorWidth,
+  piece_bytes: Size = small_piece,
+) -> Collector {
   (collector, _) = with Batches = Pool.new(width) {
     cores.fold_stream(
       Stream { file, lines: streams.LineReader.new_batching(system.no_limit, piece_bytes) },
@@ -116,7 +116,7 @@ fn Stream.next_piece(edit self) -> Piece? {
 
 fn parse_piece(piece: Piece) -> ParsedPiece {
   var batch = Batches.check_out()
-  batch.read_lines(without_mark(piece.text, piece.is_first), _ => {}) catch problem {
+  batch.read_lines(without_mark(piece.text, piece.is_first)) catch problem {
     return finish_piece(batch, problem)
   }
 

@@ -1,15 +1,13 @@
-import shared_memory { FakeMemory }
-import system { FakeDisk, FakeStdin }
+import system { FakeDisk }
 
 with Fs, Disk, FileInfo, FileControl = FakeDisk.new()
-with SharedMemory = FakeMemory.new(), Stdin = FakeStdin.new([])
 
 // The smaller sizes put the end of a piece inside a line, at its end, and after several.
 fn names_in(text: [u8]) -> List<Text> {
   io.save("suite", text)
   piece_bytes = each(1, 6, 13, 1 << 20)
-  collector = match each("mapped", "stream") {
-    "mapped" => read_mapped("suite", :bytes32, piece_bytes) else panic("the file can be mapped")
+  collector = match each("file", "stream") {
+    "file" => read_file(io.open("suite"), text.size, :bytes32, piece_bytes)
     else => read_stream(io.reader("suite"), :bytes32, piece_bytes)
   }
 
@@ -43,11 +41,4 @@ test "a repeated name is refused, ahead of a later mistake" {
     line_number: 4,
     message: "\"a\" is already named on line 2",
   }
-}
-
-test "a file that can't be mapped is read as a stream" {
-  io.save("suite", "a 1 1\n#{" ".repeat(small_piece)}\nb 1 2\n")
-  SharedMemory.map_file.answer_next(:failed(:unsupported))
-  expect read_suite("suite", :bytes32).tests.size == 2
-  expect not SharedMemory.map_file.calls.is_empty()
 }

@@ -10,7 +10,7 @@ test "batches that are out together learn from each other once they've been back
   ] {
     var out = [pool.check_out(), pool.check_out()].list()
     for i, edit batch in out {
-      batch.read_lines(lines[i], _ => {})
+      batch.read_lines(lines[i])
       output = batch.take_output()
       expect output.line_count == 1 and output.test_lines == [0]
       draft.add(output.part)

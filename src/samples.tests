@@ -22,9 +22,7 @@ pub fn suite_of(tests: [PlainTest], width: VectorWidth = :bytes32) -> Suite {
   var draft = Draft.new()
   for group in tests.chunks(50) {
     var batch = Batch.new(width)
-    batch.read_lines(group.map(line_of).join(""), _ => {}) catch _ {
-      panic("the lines are well formed")
-    }
+    batch.read_lines(group.map(line_of).join("")) catch _ { panic("the lines are well formed") }
 
     draft.add(batch.take_output().part)
   }

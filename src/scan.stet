@@ -27,21 +27,14 @@ pub type Numbers = [u32; numbers_size]
 // The first `count` numbers are all of the checkpoints that come before text[end].
 pub data Run { count: Size, end: Size }
 
-// Reads from the blank at text[start], which can't be the first byte. The run may be empty. Each
-// window's offset is passed to `on_progress`.
-pub simd fn read_run<E>(
-  text: [u8],
-  start: Size,
-  edit numbers: Numbers,
-  on_progress: fn(Size) fails E,
-) -> Run {
+// Reads from the blank at text[start], which can't be the first byte. The run may be empty.
+pub simd fn read_run(text: [u8], start: Size, edit numbers: Numbers) -> Run {
   require 0 < start < text.size
 
   blank = if text[start] == '\t' { u8('\t') } else { ' ' }
   last_window = min(text.size - row_size, start + stride * (max_windows - 1))
   var at = start, count: Size = 0, longest = [u8(0); row_size]
   while at <= last_window {
-    on_progress(at)
     (window, earlier) = (load_row(text, at), load_row(text, at - 1))
     blanks = masks.bitmask_x64(k => window[k] == blank)
     digits = masks.bitmask_x64(k => window[k] -% '0' < 10)

@@ -2,6 +2,7 @@
 import heapq
 import itertools
 import os
+import pathlib
 import subprocess
 import time
 from collections import Counter, defaultdict
@@ -86,15 +87,16 @@ def check_program(tests, picks, thread_counts):
     with open("suite.txt", "w") as file:
         suites.write(tests, file)
 
+    text = pathlib.Path("suite.txt").read_bytes()
     expected, longest = expected_list(tests, picks), 0
-    # A named file and standard input are read in different ways.
+    # A file and a pipe are read in different ways.
     for count, file_name in itertools.product(thread_counts, ["suite.txt", "-"]):
         # STET_CORES allows more threads than this machine may have cores.
         environment = {**os.environ, "STET_CORES": str(max(thread_counts))}
         command = [os.environ["PROGRAM"], "--threads", str(count), file_name]
         start = time.monotonic()
-        with open("suite.txt") as file:
-            output = subprocess.check_output(command, env=environment, stdin=file)
+        piped = text if file_name == "-" else None
+        output = subprocess.check_output(command, env=environment, input=piped)
         longest = max(longest, time.monotonic() - start)
         lines = output.decode().splitlines()
         for line, wanted in zip(lines, expected):

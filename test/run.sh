@@ -28,6 +28,9 @@ expect_text err 'kept 2 of 3 tests, 3.25 of 12.25 seconds'
 cat in | "$PROGRAM" > out 2> err
 diff expected out
 
+"$PROGRAM" < in > out 2> err
+diff expected out
+
 printf 'broken\n' >> in
 expect_exit 1 "$PROGRAM" in
 expect_text err 'line 4: the name has no duration'

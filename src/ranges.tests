@@ -1,21 +1,19 @@
-import shared_memory { FakeMemory }
 import system { FakeDisk }
 
 with Fs, Disk, FileInfo, FileControl = FakeDisk.new()
-with SharedMemory = FakeMemory.new()
 
-fn saved(text: [u8]) -> Stat {
+fn saved(text: [u8]) -> io.File {
   io.save("suite", text)
-  io.stat("suite") else panic("it was just saved")
+  io.open("suite")
 }
 
 fn expect_whole_lines(text: [u8], range_bytes: Size) {
-  stat = saved(text)
+  file = saved(text)
   var seen = List<u8>()
   for start in 0..text.size by range_bytes {
     range = Range { start, end: min(start + range_bytes, text.size) }
-    read_lines("suite", stat, range, (lines, is_first, upcoming) => {
-      expect is_first == seen.is_empty() and upcoming.size >= lines.size
+    read_lines(file, text.size, range, (lines, is_first) => {
+      expect is_first == seen.is_empty()
       seen.extend(lines)
       expect lines.ends_with("\n") or seen.size == text.size
     })
@@ -33,8 +31,15 @@ test "a line may be longer than the buffer, and than a range" {
   expect_whole_lines(text, each(buffer_bytes / 2, 1 << 20))
 }
 
-test "lines aren't taken from a file that has replaced the first" {
-  stat = saved("a 1\n")
-  _ = saved("b 1\n")
-  expect read_lines("suite", stat, Range { start: 0, end: 4 }, (_, _, _) => {}) fails Unmappable {}
+test "what's added to a file during the run is left out" {
+  read_lines(saved("a 1\nb 1"), 4, Range { start: 0, end: 4 }, (lines, _) => {
+    expect lines == "a 1\n".bytes
+  })
+}
+
+test "a file that has become shorter isn't taken for a whole one" {
+  expect read_lines(saved("a 1\n"), 8, Range { start: 0, end: 8 }, (_, _) => {}) fails io.Error {
+    reason: :busy,
+    ..,
+  }
 }
