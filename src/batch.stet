@@ -1,16 +1,13 @@
 // Some tests that follow one another, as one thread reads and packs them.
-import chip { VectorWidth }
-import ./bundles { Bundles }
 import ./line { Heading }
 import ./marks { Marks }
 import ./names { Names }
 import ./packed { Packer, Place }
-import ./scan { Numbers }
+import ./scan { Scanner }
 import ./suite { FarTest, Part, Test, near_limit }
 import ./words
 
 pub type Batch {
-  width: VectorWidth,
   line_count: Size = 0,
   test_lines: List<Size> = [],
   tests: List<Test> = [],
@@ -18,8 +15,7 @@ pub type Batch {
   far: List<FarTest> = [],
   packer: Packer = Packer.new(),
   marks: Marks = Marks.new(),
-  numbers: Box<Numbers> = Box.of([0; scan.numbers_size]),
-  bundles: Box<Bundles> = Bundles.new(),
+  scanner: Box<Scanner> = Scanner.new(),
 }
 
 // The tests that a batch has read, and where in its text they were.
@@ -30,7 +26,7 @@ pub data Output {
   line_count: Size,        // How many lines were read without a problem.
 }
 
-pub fn Batch.new(width: VectorWidth) -> Batch { Batch { width } }
+pub fn Batch.new() -> Batch { Batch {} }
 
 // What required tests are known to reach, as a bitmap.
 pub fn Batch.known(self) -> [u8] { @marks.known }
@@ -42,22 +38,23 @@ pub fn Batch.learn(edit self, known: [u8]) { @marks.learn(known) }
 pub fn Batch.read_lines(edit self, text: [u8]) {
   var at: Size = 0
   while at < text.size {
-    at += @read_line(text[at..]) + 1
+    at = @read_line(text, at) + 1
     @line_count += 1
   }
 }
 
-// Reads the text's first line, and returns its size without the LF. That isn't looked for until
-// nearly all of the line has been read, which saves a pass over it.
-fn Batch.read_line(edit self, text: [u8]) -> Size {
-  (heading, start) = line.parse_heading(text) else return text.find_or_end('\n')
+// Returns where the line ends. That isn't looked for until nearly all of the line has been read,
+// which saves a pass over it.
+fn Batch.read_line(edit self, text: [u8], line_start: Size) -> Size {
+  (heading, heading_size) = line.parse_heading(text[line_start..])
+    else return line_start + text[line_start..].find_or_end('\n')
 
+  start = line_start + heading_size
   var at = start
-  while @width is :bytes64 and at < text.size {
-    run = scan.read_run(text, at, edit @numbers)
+  loop {
+    run = @scanner.read_run(text, at)
     if run.count == 0 { break }
-    count = @bundles.fill(@numbers, run.count, @marks.known)
-    @marks.add_bundles(@bundles.words[..count], @bundles.bits[..count])
+    @marks.add_run(@scanner.numbers, run.count)
     at = run.end
   }
 

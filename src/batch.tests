@@ -1,3 +1,4 @@
+import chip { VectorWidth }
 import random
 import ./line { Problem }
 import ./samples { checkpoints_of, each_width }
@@ -7,7 +8,7 @@ import ./suite { Draft }
 data Reading { checkpoints: List<List<u64>>, line_count: Size, bad_field: Text? }
 
 // The plain version, for lines that all begin with this heading.
-const heading = "t 1"
+const heading = "test_0 1"
 
 fn plain_reading(text: [u8]) -> Reading {
   var reading = Reading { checkpoints: [], line_count: 0, bad_field: none }
@@ -27,7 +28,7 @@ fn plain_reading(text: [u8]) -> Reading {
 }
 
 fn expect_plain_reading(text: [u8], width: VectorWidth) {
-  var batch = Batch.new(width), bad_field: Text? = none
+  var batch = Batch.new(), bad_field: Text? = none
   batch.read_lines(text) catch problem {
     :bad_checkpoint(field) = problem else panic("the headings are well formed")
     bad_field = field
@@ -85,7 +86,7 @@ test "any byte is treated as the plain version treats it" {
   width = each_width()
   for byte in 0..256 {
     if byte == '\n' { continue }
-    for at in [4, 9, 58, 59, 66, 67] {
+    for at in [9, 14, 70, 71, 72, 73] {
       var text = copy "{heading}{" 123".repeat(50)}\n".bytes
       text[at] = u8(byte)
       expect_plain_reading(text, width)
@@ -94,14 +95,14 @@ test "any byte is treated as the plain version treats it" {
 }
 
 test "blank lines and comments are counted, whatever they end in" {
-  var batch = Batch.new(each_width())
+  var batch = Batch.new()
   batch.read_lines("\r\n \r\n# 1 x\r\na 1\r\nb 1 required\r\n\nc 1 \r\n")
   expect batch.test_lines == [3, 4, 6] and batch.line_count == 7
   expect batch.tests.map(one => one.is_required) == [false, true, false]
 }
 
 test "a CR is part of a field unless an LF follows it" {
-  var batch = Batch.new(each_width())
+  var batch = Batch.new()
   expect batch.read_lines("a 1\r") fails Problem.bad_duration("1\r")
   expect batch.read_lines("a 1 2\r\r\n") fails Problem.bad_checkpoint("2\r")
   expect batch.read_lines("a\r\n1") fails Problem.no_duration
@@ -110,9 +111,9 @@ test "a CR is part of a field unless an LF follows it" {
 test "a test loses only what an earlier required test reaches, even in another batch" {
   width = each_width()
   padding = " 5".repeat(each(0, 100))
-  var first = Batch.new(width), draft = Draft.new()
+  var first = Batch.new(), draft = Draft.new()
   first.read_lines("a 1 1 2 3\nb 1 required 2 5 900{padding}\nc 1 1 2 900 901{padding}\n")
-  var second = Batch.new(width)
+  var second = Batch.new()
   second.learn(first.known())
   second.read_lines("d 1 required 1 2{padding}\ne 1 1 3 900 70000{padding}\n")
 
@@ -124,7 +125,7 @@ test "a test loses only what an earlier required test reaches, even in another b
 }
 
 test "a required test with a far checkpoint keeps the rest" {
-  var batch = Batch.new(each_width()), draft = Draft.new()
+  var batch = Batch.new(), draft = Draft.new()
   batch.read_lines("a 1 required{" 5".repeat(100)} {near_limit}\nb 1 6\nc 1 5\n")
   draft.add(batch.take_output().part)
   suite = draft.finish(Names.new(), :bytes32)

@@ -1,73 +1,53 @@
-// Turns a run of checkpoints into as few changes to a bitmap as it cheaply can, since those are
-// made one at a time. It's only fast with AVX-512.
-import cpu/simd
-import cpu/simd512
+// Joins rising checkpoints into bundles, each of which is one change to a word of a bitmap. Made
+// singly, each change to a word would have to wait for the last.
 import ./scan { Numbers, lanes }
 
 pub const word_bits = 32
 
-// Bundle i stands for the checkpoints `bits[i]` of the bitmap's word number `words[i]`.
-pub type Bundles {
-  pub readonly words: Numbers = [0; scan.numbers_size],
-  pub readonly bits: Numbers = [0; scan.numbers_size],
-}
-
-pub fn Bundles.new() -> Box<Bundles> { Box.of(Bundles {}) }
-
 type Lanes = [u32; lanes]
 
-// Bundles the first `count` numbers, and returns how many bundles that makes. It may drop any that
-// are in `known`, whose last word has to be 0.
-pub fn Bundles.fill(edit self, numbers: Numbers, count: Size, known: [u8]) -> Size {
-  if seems_to_rise(numbers, count) {
-    @join_neighbors(numbers, count)
-  } else {
-    @drop_known(numbers, count, known)
-  }
-}
-
 // This only chooses the quicker way, so a sample will do.
-simd fn seems_to_rise(numbers: Numbers, count: Size) -> Bool {
-  simd512.enable()
+pub inline fn seem_to_rise(numbers: Numbers, count: Size) -> Bool {
   (sample, next) = (load_lanes(numbers, count / 2), load_lanes(numbers, count / 2 + 1))
   lanes_where(k => sample[k] < next[k]).count_ones() >= lanes - 2
 }
 
-// Makes a bundle of each stretch of checkpoints that rise within one word.
+const group_size = 64
+
+// Of the first `count` numbers, in any order, passes on each stretch that rises within one word. It
+// gives the word's number and the stretch's bits.
 //
 // No bit is repeated in a stretch. So if all of the checkpoints' bits are XORed in turn, a
 // stretch's bits are those that differ between the total at its end and at the last one's.
-simd fn Bundles.join_neighbors(edit self, numbers: Numbers, count: Size) -> Size {
-  require count < numbers.size - lanes
+pub inline fn each_bundle(numbers: Numbers, count: Size, visit: fn(u32, u32)) {
+  require count < numbers.size - group_size
 
-  simd512.enable()
-  var made: Size = 0, running = RunningXor {}
-  for at in 0..count by lanes {
-    (checkpoints, next) = (load_lanes(numbers, at), load_lanes(numbers, at + 1))
-    steps = lanes_of(k => next[k] -% checkpoints[k] -% 1)
-    room = lanes_of(k => ~checkpoints[k] % word_bits)
-    var ends = lanes_where(k => steps[k] >= room[k])
-    if count - at <= lanes {
-      ends = (ends & lanes_before(count - at)) | (u64(1) << (count - at - 1))
+  var running = RunningXor {}, totals = [u32(0); group_size], last_total: u32 = 0
+  for first in 0..count by group_size {
+    var ends: u64 = 0
+    for part in 0..group_size / lanes {
+      at = first + part * lanes
+      (checkpoints, next) = (load_lanes(numbers, at), load_lanes(numbers, at + 1))
+      steps = lanes_of(k => next[k] -% checkpoints[k] -% 1)
+      room = lanes_of(k => ~checkpoints[k] % word_bits)
+      ends |= lanes_where(k => steps[k] >= room[k]) << (part * lanes)
+
+      so_far = running.add(lanes_of(k => u32(1) << Int(checkpoints[k] % word_bits)))
+      for k in 0..lanes { totals[part * lanes + k] = so_far[k] }
     }
 
-    store_lanes(
-      edit @words,
-      made,
-      simd512.compress_u32x16(lanes_of(k => checkpoints[k] / word_bits), ends),
-    )
-    store_lanes(edit @bits, made, simd512.compress_u32x16(running.add(bits_of(checkpoints)), ends))
-    made += ends.count_ones()
-  }
+    if count - first <= group_size {
+      last = u64(1) << (count - first - 1)
+      ends = (ends & (last - 1)) | last
+    }
 
-  var earlier = [u32(0); lanes]
-  for at in 0..made by lanes {
-    totals = load_lanes(@bits, at)
-    store_lanes(edit @bits, at, xor_with_earlier(totals, earlier, 1))
-    earlier = totals
+    while ends != 0 {
+      k = ends.trailing_zeros()
+      visit(numbers[first + k] / word_bits, totals[k] ^ last_total)
+      last_total = totals[k]
+      ends &= ends - 1
+    }
   }
-
-  made
 }
 
 // For the last row, each lane's XOR of the 1, 2, 4 and 8 values that end there, and of them all.
@@ -98,36 +78,6 @@ inline fn xor_with_earlier(row: Lanes, last_row: Lanes, distance: Int) -> Lanes 
   lanes_of(k => row[k] ^ both[lanes + k - distance])
 }
 
-// Makes a bundle of each checkpoint that isn't in `known`.
-simd fn Bundles.drop_known(edit self, numbers: Numbers, count: Size, known: [u8]) -> Size {
-  require count <= numbers.size - lanes, 4 <= known.size <= 1 << 30
-
-  simd512.enable()
-  simd.enable_gathers()
-  last_word = u32(known.size / 4 - 1)
-  var made: Size = 0
-  for at in 0..count by lanes {
-    checkpoints = load_lanes(numbers, at)
-    places = lanes_of(k => min(checkpoints[k] / word_bits, last_word))
-    found = lanes_of(k => known.load_le32(4 * Int(places[k])))
-    bits = bits_of(checkpoints)
-    unknown = lanes_where(k => found[k] & bits[k] == 0) & lanes_before(count - at)
-    kept = simd512.compress_u32x16(checkpoints, unknown)
-    store_lanes(edit @words, made, lanes_of(k => kept[k] / word_bits))
-    store_lanes(edit @bits, made, bits_of(kept))
-    made += unknown.count_ones()
-  }
-
-  made
-}
-
-inline fn bits_of(checkpoints: Lanes) -> Lanes {
-  lanes_of(k => u32(1) << Int(checkpoints[k] % word_bits))
-}
-
-// The mask of the first `count` lanes, or of all of them.
-inline fn lanes_before(count: Int) -> u64 { (u64(1) << min(count, lanes)) - 1 }
-
 inline fn lanes_where(is_set: fn(Int) -> Bool) -> u64 {
   var found: u16 = 0
   for k in 0..lanes {
@@ -146,9 +96,4 @@ inline fn lanes_of(lane: fn(Int) -> u32) -> Lanes {
 inline fn load_lanes(numbers: Numbers, at: Size) -> Lanes {
   part = numbers[at..at + lanes]
   lanes_of(k => part[k])
-}
-
-inline fn store_lanes(edit numbers: Numbers, at: Size, row: Lanes) {
-  edit part = numbers[at..at + lanes]
-  for k in 0..lanes { part[k] = row[k] }
 }

@@ -43,12 +43,12 @@ const large_file = 256 << 20
 
 // Reads standard input if there's no path.
 pub fn read_suite(path: Path?, width: VectorWidth) -> Suite {
-  file = regular_file(path) else return read_stream(io.reader_or_stdin(path), width).finish(width)
+  file = regular_file(path) else return read_stream(io.reader_or_stdin(path)).finish(width)
   size = file.size()
-  if size <= small_piece { return read_stream(file.into_reader(), width).finish(width) }
+  if size <= small_piece { return read_stream(file.into_reader()).finish(width) }
 
   if size >= large_file { cores.use_huge_pages() }
-  read_file(file, size, width, (size / 64).clamp(small_piece, large_piece)).finish(width)
+  read_file(file, size, (size / 64).clamp(small_piece, large_piece)).finish(width)
 }
 
 // Returns none for anything that has to be read in order, such as a pipe.
@@ -57,13 +57,13 @@ fn regular_file(path: Path?) -> io.File? {
   if io.stat(name)?.kind == :file { io.open(name) } else { none }
 }
 
-fn read_file(file: io.File, size: Size, width: VectorWidth, piece_bytes: Size) -> Collector {
+fn read_file(file: io.File, size: Size, piece_bytes: Size) -> Collector {
   pieces = List.filled_by(size.ceil_div(piece_bytes), i => Range {
     start: i * piece_bytes,
     end: min((i + 1) * piece_bytes, size),
   })
 
-  with Batches = Pool.new(width) {
+  with Batches = Pool.new() {
     cores.fold(
       pieces,
       :in_order,
@@ -85,12 +85,8 @@ fn parse_range(file: io.File, size: Size, range: Range) -> ParsedPiece {
   finish_piece(batch, none)
 }
 
-fn read_stream(
-  take file: io.Reader,
-  width: VectorWidth,
-  piece_bytes: Size = small_piece,
-) -> Collector {
-  (collector, _) = with Batches = Pool.new(width) {
+fn read_stream(take file: io.Reader, piece_bytes: Size = small_piece) -> Collector {
+  (collector, _) = with Batches = Pool.new() {
     cores.fold_stream(
       Stream { file, lines: streams.LineReader.new_batching(system.no_limit, piece_bytes) },
       Stream.next_piece,

@@ -7,8 +7,8 @@ fn names_in(text: [u8]) -> List<Text> {
   io.save("suite", text)
   piece_bytes = each(1, 6, 13, 1 << 20)
   collector = match each("file", "stream") {
-    "file" => read_file(io.open("suite"), text.size, :bytes32, piece_bytes)
-    else => read_stream(io.reader("suite"), :bytes32, piece_bytes)
+    "file" => read_file(io.open("suite"), text.size, piece_bytes)
+    else => read_stream(io.reader("suite"), piece_bytes)
   }
 
   names = collector.finish(:bytes32).names

@@ -8,6 +8,7 @@ import cpu/simd512
 import ./bundles { word_bits }
 import ./packed { Packer, Place }
 import ./row { load_row, nonzero_bytes, row_bits, row_of, row_size, store_row, without }
+import ./scan { Numbers }
 
 const row_words = row_bits / word_bits
 
@@ -19,11 +20,7 @@ pub type Marks {
   touched_rows: List<u16> = [],
 }
 
-pub fn Marks.new() -> Marks {
-  var marks = Marks {}
-  marks.make_room(0)
-  marks
-}
+pub fn Marks.new() -> Marks { Marks {} }
 
 // Adds what other Marks know.
 pub fn Marks.learn(edit self, known: [u8]) {
@@ -33,33 +30,39 @@ pub fn Marks.learn(edit self, known: [u8]) {
 
 pub simd fn Marks.add(edit self, checkpoints: [u32]) {
   @make_room(highest(checkpoints) / word_bits)
-  edit bytes = @bytes[..]
-  edit touched = @touched[..]
-  for checkpoint in checkpoints {
-    mark(edit bytes, edit touched, checkpoint / word_bits, u32(1) << Int(checkpoint % word_bits))
+  mark_each(edit @bytes, edit @touched, checkpoints)
+}
+
+// Adds the first `count` numbers.
+pub simd fn Marks.add_run(edit self, numbers: Numbers, count: Size) {
+  @make_room(highest(numbers[..count]) / word_bits)
+  if bundles.seem_to_rise(numbers, count) {
+    mark_bundles(edit @bytes, edit @touched, numbers, count)
+  } else {
+    mark_each(edit @bytes, edit @touched, numbers[..count])
   }
 }
 
-pub simd fn Marks.add_bundles(edit self, words: [u32], bits: [u32]) {
-  require words.size == bits.size
+inline fn mark_bundles(edit bytes: [u8], edit touched: [u8], numbers: Numbers, count: Size) {
+  require bytes.size == touched.size * row_size
 
-  simd512.enable()
-  @make_room(highest(words))
-  edit bytes = @bytes[..]
-  edit touched = @touched[..]
-  mark_all(edit bytes, edit touched, words, bits)
+  bundles.each_bundle(numbers, count, (word, bits) => mark(edit bytes, edit touched, word, bits))
 }
 
-inline fn mark_all(edit bytes: [u8], edit touched: [u8], words: [u32], bits: [u32]) {
-  require words.size == bits.size, bytes.size == touched.size * row_size
+inline fn mark_each(edit bytes: [u8], edit touched: [u8], checkpoints: [u32]) {
+  require bytes.size == touched.size * row_size
 
   var at: Size = 0
-  while at + 4 <= words.size {
-    for k in 0..4 { mark(edit bytes, edit touched, words[at + k], bits[at + k]) }
+  while at + 4 <= checkpoints.size {
+    for k in 0..4 { mark_one(edit bytes, edit touched, checkpoints[at + k]) }
     at += 4
   }
 
-  for i in at..words.size { mark(edit bytes, edit touched, words[i], bits[i]) }
+  for checkpoint in checkpoints[at..] { mark_one(edit bytes, edit touched, checkpoint) }
+}
+
+inline fn mark_one(edit bytes: [u8], edit touched: [u8], checkpoint: u32) {
+  mark(edit bytes, edit touched, checkpoint / word_bits, u32(1) << Int(checkpoint % word_bits))
 }
 
 inline fn mark(edit bytes: [u8], edit touched: [u8], word: u32, bits: u32) {
@@ -73,9 +76,8 @@ inline fn highest(numbers: [u32]) -> u32 {
   found
 }
 
-// There's always a word to spare, so that the last one stays 0.
 inline fn Marks.make_room(edit self, word: Int) {
-  if word + 1 >= @touched.size * row_words { @grow(word + 1) }
+  if word >= @touched.size * row_words { @grow(word) }
 }
 
 fn Marks.grow(edit self, word: Int) {

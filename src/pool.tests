@@ -3,7 +3,7 @@ import ./names { Names }
 import ./suite { Draft }
 
 test "batches that are out together learn from each other once they've been back" {
-  var pool = Pool.new(:bytes32), draft = Draft.new()
+  var pool = Pool.new(), draft = Draft.new()
   for lines in [
     ["a 1 required 1\n", "b 1 required 1 70000\n"],
     ["c 1 1 2 70000\n", "d 1 1 3 70000\n"],

@@ -47,6 +47,10 @@ pub inline fn row_of_word(word: u64) -> Row {
     words[k] = if k == 0 { word } else { 0 }
   }
 
+  row_of_words(words)
+}
+
+pub inline fn row_of_words(words: [u64; 8]) -> Row {
   row_of(k => u8.wrap(words[k / 8] >> (8 * (k % 8))))
 }
 

@@ -21,7 +21,7 @@ pub fn each_width() -> VectorWidth { each(VectorWidth.bytes32, VectorWidth.bytes
 pub fn suite_of(tests: [PlainTest], width: VectorWidth = :bytes32) -> Suite {
   var draft = Draft.new()
   for group in tests.chunks(50) {
-    var batch = Batch.new(width)
+    var batch = Batch.new()
     batch.read_lines(group.map(line_of).join("")) catch _ { panic("the lines are well formed") }
 
     draft.add(batch.take_output().part)

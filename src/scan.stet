@@ -1,121 +1,119 @@
-// Reads a run of checkpoints in their usual form: numbers of up to 7 digits, with one blank between
-// them, and the same blank each time. It stops short of anything else, even the line's end, and
-// leaves that to line.parse_checkpoints.
+// Reads a run of checkpoints in their usual form, which is numbers of up to 7 digits. It stops
+// short of anything else, even the line's end, and leaves that to line.parse_checkpoints.
 //
-// The text is read in windows of 64 bytes, a fixed stride apart, so that none has to wait to learn
-// where it starts. They overlap, and each gives the numbers that start before the next one does.
-import hint
+// One loop finds the blanks that end numbers, 64 bytes at a time, and copies out the 8 bytes ahead
+// of each. Another turns those fields into numbers, 16 at a time.
 import masks
-import cpu/simd
-import cpu/simd512
-import ./row { Row, load_row, row_of, row_size }
+import ./row { load_row, row_of, row_of_words, row_size, words_of_row }
 
-const max_digits = 7
+const field_size = 8
 
-// A number whose leading blank is within the stride has its trailing blank within the window.
-const stride = row_size - max_digits - 1
+// One call reads only so much, which keeps its fields in the fastest cache.
+const max_windows = 64
 
-// One call reads only so much, which keeps its numbers in the fastest cache.
-const max_windows = 128
-
-// A row of results has 16 numbers, and a window has at most two rows of them.
 pub const lanes = 16
 
-pub const numbers_size = max_windows * 2 * lanes + lanes
-pub type Numbers = [u32; numbers_size]
+// A window has at most 32 numbers, and whole rows are read and written past the last.
+pub const capacity = max_windows * row_size / 2 + row_size + lanes
+
+pub type Numbers = [u32; capacity]
+
+pub type Scanner {
+  fields: [u8; capacity * field_size] = [0; capacity * field_size],
+  pub readonly numbers: Numbers = [0; capacity],
+}
+
+pub fn Scanner.new() -> Box<Scanner> { Box.of(Scanner {}) }
 
 // The first `count` numbers are all of the checkpoints that come before text[end].
 pub data Run { count: Size, end: Size }
 
-// Reads from the blank at text[start], which can't be the first byte. The run may be empty.
-pub simd fn read_run(text: [u8], start: Size, edit numbers: Numbers) -> Run {
-  require 0 < start < text.size
-
-  blank = if text[start] == '\t' { u8('\t') } else { ' ' }
-  last_window = min(text.size - row_size, start + stride * (max_windows - 1))
-  var at = start, count: Size = 0, longest = [u8(0); row_size]
-  while at <= last_window {
-    (window, earlier) = (load_row(text, at), load_row(text, at - 1))
-    blanks = masks.bitmask_x64(k => window[k] == blank)
-    digits = masks.bitmask_x64(k => window[k] -% '0' < 10)
-    pairs = digit_pairs(window, earlier, blank)
-    first = fields_between(blanks)
-    store_numbers(edit numbers, count, first.values(pairs))
-    if (blanks | digits) != ~u64(0) or blanks < 1 << stride or blanks & (blanks <<% 1) != 0 {
-      break
-    }
-
-    first.note_sizes(edit longest)
-    starting = (blanks <<% (row_size - stride)).count_ones()
-    if starting > lanes {
-      hint.cold_path()
-      second = fields_between(simd.deposit_bits(~u64(0) <<% lanes, blanks))
-      second.note_sizes(edit longest)
-      store_numbers(edit numbers, count + lanes, second.values(pairs))
-    }
-
-    count += starting
-    at += stride
-  }
-
-  if at == start or masks.bitmask_x64(k => longest[k] > max_digits + 1) != 0 {
+// Reads the checkpoints after text[start], which is a blank or ends the line. The run may be empty.
+pub fn Scanner.read_run(edit self, text: [u8], start: Size) -> Run {
+  if start < field_size or start >= text.size or text[start] == '\n' {
     return Run { count: 0, end: start }
   }
 
-  Run { count, end: at + text[at..].find_or_end(blank) }
+  run = @copy_fields(text, start)
+  if run.count > 0 and @convert_fields(run.count) { run } else { Run { count: 0, end: start } }
 }
 
-const times_ten = row_of(k => u8(if '0' <= k <= '9' { (k - '0') * 10 } else { 0 }))
+// A branch on how many numbers a window has can't be predicted, so at least this many are copied.
+const usual_count = 12
 
-// Each digit becomes the two-digit number that ends with it, and each blank becomes 0.
-inline fn digit_pairs(window: Row, earlier: Row, blank: u8) -> Row {
-  tens = simd512.permute_u8x64(times_ten, earlier)
-  row_of(k => if window[k] == blank { 0 } else { tens[k] +% (window[k] -% '0') })
+simd fn Scanner.copy_fields(edit self, text: [u8], start: Size) -> Run {
+  require field_size <= start < text.size
+
+  last_window = min(text.size - row_size, start + row_size * (max_windows - 1))
+  var at = start, count: Size = 0, follows_digit: u64 = 0
+  while at <= last_window {
+    window = load_row(text, at)
+    digits = masks.bitmask_x64(k => window[k] -% '0' < 10)
+    blanks = masks.bitmask_x64(k => (window[k] == ' ') | (window[k] == '\t'))
+    if digits != ~blanks { break }
+
+    var ends = blanks & ((digits <<% 1) | follows_digit)
+    found = ends.count_ones()
+    source = text[at - field_size..at + row_size]
+    edit target = @fields[count * field_size..(count + row_size / 2) * field_size]
+    copy_some(source, edit ends, edit target, 0, usual_count)
+    if found > usual_count {
+      copy_some(source, edit ends, edit target, usual_count, 17)
+      if found > 17 { copy_some(source, edit ends, edit target, 17, row_size / 2) }
+    }
+
+    count += found
+    follows_digit = digits >> 63
+    at += row_size
+  }
+
+  while at > start and text[at - 1].is_digit() { at -= 1 }
+  Run { count, end: max(at - 1, start) }
 }
 
-// The positions of the blanks on each side of up to 16 numbers. Each is there four times.
-data Fields { before: Row, after: Row }
-
-const positions = row_of(k => u8(k))
-const own_lane = row_of(k => u8(k / 4))
-const next_lane = row_of(k => u8(k / 4 + 1))
-
-inline fn fields_between(blanks: u64) -> Fields {
-  found = simd512.compress_u8x64(positions, blanks)
-  Fields {
-    before: simd512.permute_u8x64(found, own_lane),
-    after: simd512.permute_u8x64(found, next_lane),
+// Once `ends` has no more bits, it copies bytes that won't be used.
+inline fn copy_some(source: [u8], edit ends: u64, edit target: [u8], first: Size, limit: Size) {
+  for i in first..limit {
+    target.store_le64(i * field_size, source.load_le64(ends.trailing_zeros()))
+    ends &= ends -% 1
   }
 }
 
-inline fn Fields.note_sizes(self, edit longest: Row) {
-  for k in 0..row_size {
-    longest[k] = max(longest[k], @after[k].saturating_sub(@before[k]))
+// Returns false if a field is all digits, since its number may be longer.
+simd fn Scanner.convert_fields(edit self, count: Size) -> Bool {
+  require 0 < count <= capacity - lanes
+
+  @fields[count * field_size..(count + lanes) * field_size].fill(' ')
+  var all_kept = [u64(0); 8]
+  for at in 0..count by lanes {
+    low = four_digit_parts(@fields, at * field_size, edit all_kept)
+    high = four_digit_parts(@fields, at * field_size + row_size, edit all_kept)
+    var parts = [i16(0); 2 * lanes], sums = [i32(0); lanes]
+    for k in 0..lanes { parts[k] = i16.wrap(low[k]) }
+    for k in 0..lanes { parts[lanes + k] = i16.wrap(high[k]) }
+    for k in 0..lanes { sums[k] = i32(parts[2 * k]) + i32(parts[2 * k + 1]) * 10_000 }
+    for k in 0..lanes { @numbers[at + k] = u32.wrap(sums[k]) }
   }
+
+  all_kept.all(kept => kept >> 63 == 0)
 }
 
-// A number's four pairs of digits end this far ahead of the blank that follows it.
-const pair_distances = row_of(k => u8(7 - 2 * (k % 4)))
+// For each of 8 fields, returns the value of its last four digits and then of those before them.
+inline fn four_digit_parts(fields: [u8], at: Size, edit all_kept: [u64; 8]) -> [i32; lanes] {
+  // Once a field is reversed, its number's digits are below its lowest blank. Every digit has the
+  // bit 0x10 and no blank does, so subtracting 1 from those bits sets the low half of just those
+  // digits' bytes.
+  row = load_row(fields, at)
+  reversed = row_of(k => row[k ^ 7])
+  words = words_of_row(reversed)
+  var kept = [u64(0); 8]
+  for k in 0..8 { kept[k] = (~words[k] & 0x1010_1010_1010_1010) -% 1 }
+  for k in 0..8 { all_kept[k] |= kept[k] }
+  mask = row_of_words(kept)
+  digits = row_of(k => reversed[k].saturating_sub('0') & mask[k] & 0x0f)
 
-const pair_weights = weights_of_pairs()
-
-fn weights_of_pairs() -> [i8; row_size] {
-  var weights = [i8(1); row_size]
-  for k in 0..row_size by 2 { weights[k] = 100 }
-  weights
-}
-
-inline fn Fields.values(self, pairs: Row) -> [u32; lanes] {
-  // In place of a pair that a short number lacks, this takes the 0 at its leading blank.
-  places = row_of(k => max(@after[k].saturating_sub(pair_distances[k]), @before[k]))
-  fours = simd512.mul_add_pairs_u8x64(simd512.permute_u8x64(pairs, places), pair_weights)
-  var sums = [i32(0); lanes], values = [u32(0); lanes]
-  for k in 0..lanes { sums[k] = i32(fours[2 * k]) * 10_000 + i32(fours[2 * k + 1]) }
-  for k in 0..lanes { values[k] = u32.wrap(sums[k]) }
-  values
-}
-
-inline fn store_numbers(edit numbers: Numbers, at: Size, values: [u32; lanes]) {
-  edit part = numbers[at..at + lanes]
-  for k in 0..lanes { part[k] = values[k] }
+  var pairs = [i16(0); 2 * lanes], parts = [i32(0); lanes]
+  for k in 0..2 * lanes { pairs[k] = i16(digits[2 * k]) + i16(digits[2 * k + 1]) * 10 }
+  for k in 0..lanes { parts[k] = i32(pairs[2 * k]) + i32(pairs[2 * k + 1]) * 100 }
+  parts
 }
