@@ -1,7 +1,6 @@
-import chip { VectorWidth }
 import random
 import ./line { Problem }
-import ./samples { checkpoints_of, each_width }
+import ./samples { checkpoints_of }
 import ./names { Names }
 import ./suite { Draft }
 
@@ -27,7 +26,7 @@ fn plain_reading(text: [u8]) -> Reading {
   reading
 }
 
-fn expect_plain_reading(text: [u8], width: VectorWidth) {
+fn expect_plain_reading(text: [u8]) {
   var batch = Batch.new(), bad_field: Text? = none
   batch.read_lines(text) catch problem {
     :bad_checkpoint(field) = problem else panic("the headings are well formed")
@@ -37,7 +36,7 @@ fn expect_plain_reading(text: [u8], width: VectorWidth) {
   var draft = Draft.new()
   Output { part, line_count, .. } = batch.take_output()
   draft.add(part)
-  suite = draft.finish(Names.new(), width)
+  suite = draft.finish(Names.new())
   checkpoints = List.filled_by(suite.tests.size, i => checkpoints_of(suite, i))
   expect Reading { checkpoints, line_count, bad_field } == plain_reading(text)
 }
@@ -67,29 +66,27 @@ fn random_line(edit rng: random.Rng) -> Text {
 test "lines are read as the plain version reads them" (seed: u64) {
   var rng = random.new(seed)
   text = List.filled_by(3, _ => random_line(edit rng)).join("")
-  expect_plain_reading(text[..text.size - rng.below(2)], each_width())
+  expect_plain_reading(text[..text.size - rng.below(2)])
 }
 
 test "a number of any length is read, wherever it is in a window" {
-  width = each_width()
   for digit_count in 1..=21 {
     number = "100000000000000000000"[..digit_count - 1] + "7"
     lines = List.filled_by(64, lead => {
       "{heading}{" 1".repeat(lead / 2)} {["2", "33"][lead % 2]} {number}{" 4567".repeat(26)}\n"
     })
 
-    expect_plain_reading(lines.join(""), width)
+    expect_plain_reading(lines.join(""))
   }
 }
 
 test "any byte is treated as the plain version treats it" {
-  width = each_width()
   for byte in 0..256 {
     if byte == '\n' { continue }
     for at in [9, 14, 70, 71, 72, 73] {
       var text = copy "{heading}{" 123".repeat(50)}\n".bytes
       text[at] = u8(byte)
-      expect_plain_reading(text, width)
+      expect_plain_reading(text)
     }
   }
 }
@@ -109,7 +106,6 @@ test "a CR is part of a field unless an LF follows it" {
 }
 
 test "a test loses only what an earlier required test reaches, even in another batch" {
-  width = each_width()
   padding = " 5".repeat(each(0, 100))
   var first = Batch.new(), draft = Draft.new()
   first.read_lines("a 1 1 2 3\nb 1 required 2 5 900{padding}\nc 1 1 2 900 901{padding}\n")
@@ -119,7 +115,7 @@ test "a test loses only what an earlier required test reaches, even in another b
 
   draft.add(first.take_output().part)
   draft.add(second.take_output().part)
-  suite = draft.finish(Names.new(), width)
+  suite = draft.finish(Names.new())
   expect List.filled_by(5, i => checkpoints_of(suite, i))
     == [[1, 2, 3], [2, 5, 900], [1, 901], [1], [3, 70_000]]
 }
@@ -128,6 +124,6 @@ test "a required test with a far checkpoint keeps the rest" {
   var batch = Batch.new(), draft = Draft.new()
   batch.read_lines("a 1 required{" 5".repeat(100)} {near_limit}\nb 1 6\nc 1 5\n")
   draft.add(batch.take_output().part)
-  suite = draft.finish(Names.new(), :bytes32)
+  suite = draft.finish(Names.new())
   expect List.filled_by(3, i => checkpoints_of(suite, i)) == [[5, near_limit], [6], [5]]
 }

@@ -1,5 +1,4 @@
 // A set of checkpoints that many tests are compared with. It has a bit for every checkpoint.
-import cpu/simd512
 import ./packed { Packed }
 import ./row { count_bits, load_row, row_of, store_row, without, words_of_row }
 
@@ -14,7 +13,6 @@ pub fn Patch.first_position(self) -> Size { 8 * @start + @bits.trailing_zeros() 
 pub fn Bitmap.new(size: Size) -> Bitmap { Bitmap { bytes: List.filled(size, u8(0)) } }
 
 pub simd fn Bitmap.add(edit self, set: Packed) {
-  simd512.enable()
   set.each_row((start, row) => {
     had = load_row(@bytes, start)
     store_row(edit @bytes, start, row_of(k => had[k] | row[k]))
@@ -23,7 +21,6 @@ pub simd fn Bitmap.add(edit self, set: Packed) {
 
 // Adds the checkpoints of `set` that are also in `other`.
 pub simd fn Bitmap.add_if_in(edit self, other: Bitmap, set: Packed) {
-  simd512.enable()
   set.each_row((start, row) => {
     (had, allowed) = (load_row(@bytes, start), load_row(other.bytes, start))
     store_row(edit @bytes, start, row_of(k => had[k] | (row[k] & allowed[k])))
@@ -34,8 +31,7 @@ pub simd fn Bitmap.count(self) -> Size { @bytes.sum(bits => bits.count_ones()) }
 
 // Counts the checkpoints of `set` that aren't in the bitmap.
 pub simd fn Bitmap.count_missing(self, set: Packed) -> Size {
-  simd512.enable()
-  if not set.has_quick_rows() {
+  if set.is_loose() {
     var missing: Size = 0
     set.each_byte((position, bits) => { missing += (bits & ~@bytes[position]).count_ones() })
     return missing
@@ -51,7 +47,6 @@ pub simd fn Bitmap.count_missing(self, set: Packed) -> Size {
 
 // Returns them, in rising order. No patch is empty.
 pub simd fn Bitmap.missing(self, set: Packed) -> List<Patch> {
-  simd512.enable()
   var missing = List<Patch>()
   set.each_row((start, row) => {
     words = words_of_row(without(row, load_row(@bytes, start)))

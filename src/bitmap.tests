@@ -1,10 +1,10 @@
-import ./samples { each_width, optional, suite_of }
+import ./samples { optional, suite_of }
 
 test "a bitmap counts as the built-in Set does" (tests: List<List<u8>>) {
   // The wider stride gives a test several spans.
   stride: u64 = each(1, 11)
   plain = tests.map(checkpoints => optional(1, checkpoints.map(n => u64(n) * stride)))
-  suite = suite_of(plain, each_width())
+  suite = suite_of(plain)
   var bitmap = suite.empty_bitmap(), twice = suite.empty_bitmap()
   var model = Set<u8>(), model_twice = Set<u8>()
   for test_index, checkpoints in tests {

@@ -1,5 +1,4 @@
 // Reads a suite. The text is parsed in pieces, on all cores, and is never held whole.
-import chip { VectorWidth }
 import cores
 import io
 import streams
@@ -42,13 +41,13 @@ const large_piece = 8 << 20
 const large_file = 256 << 20
 
 // Reads standard input if there's no path.
-pub fn read_suite(path: Path?, width: VectorWidth) -> Suite {
-  file = regular_file(path) else return read_stream(io.reader_or_stdin(path)).finish(width)
+pub fn read_suite(path: Path?) -> Suite {
+  file = regular_file(path) else return read_stream(io.reader_or_stdin(path)).finish()
   size = file.size()
-  if size <= small_piece { return read_stream(file.into_reader()).finish(width) }
+  if size <= small_piece { return read_stream(file.into_reader()).finish() }
 
   if size >= large_file { cores.use_huge_pages() }
-  read_file(file, size, (size / 64).clamp(small_piece, large_piece)).finish(width)
+  read_file(file, size, (size / 64).clamp(small_piece, large_piece)).finish()
 }
 
 // Returns none for anything that has to be read in order, such as a pipe.
@@ -151,6 +150,4 @@ fn Collector.add(edit self, take piece: ParsedPiece) {
   @draft.add(part)
 }
 
-fn Collector.finish(take self, width: VectorWidth) -> Suite {
-  @draft.finish(@names.into_names(), width)
-}
+fn Collector.finish(take self) -> Suite { @draft.finish(@names.into_names()) }

@@ -11,7 +11,7 @@ fn names_in(text: [u8]) -> List<Text> {
     else => read_stream(io.reader("suite"), piece_bytes)
   }
 
-  names = collector.finish(:bytes32).names
+  names = collector.finish().names
   List.filled_by(names.count(), i => copy names.at(i))
 }
 

@@ -1,7 +1,6 @@
 // nightly [--threads N] [FILE]
 //
 // Reads a suite, and prints the tests to run on standard output and a summary on standard error.
-import chip { Chip }
 import cli
 import cores
 import io
@@ -29,7 +28,7 @@ fn main() -> u8 {
   options = cli.read<Options>("nightly") catch e { return cli.report(e) }
   if options.threads is some(count) { cores.at_most(count) }
 
-  suite = input.read_suite(options.file?.path(), Chip.vector_width()) catch e {
+  suite = input.read_suite(options.file?.path()) catch e {
     return match e {
       input.Mistake(mistake) => stop(bad_suite, "line {mistake.line_number}: {mistake.message}")
       io.Error(reason) => stop(unreadable_input, "{reason}")

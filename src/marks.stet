@@ -3,8 +3,6 @@
 //
 // It leaves out the checkpoints that a required test is known to reach. Those are never new, and
 // never a reason for a pick to stay, so it makes no difference which of them are left out.
-import cpu/filters
-import cpu/simd512
 import ./bundles { word_bits }
 import ./packed { Packer, Place }
 import ./row { load_row, nonzero_bytes, row_bits, row_of, row_size, store_row, without }
@@ -96,7 +94,6 @@ pub fn Marks.clear(edit self) {
 
 // Packs the marks as a set, and clears them.
 pub simd fn Marks.move_to(edit self, edit packer: Packer, is_required: Bool) -> Place {
-  simd512.enable()
   count = @take_touched_rows()
   rows = @touched_rows[..count]
   edit bytes = @bytes[..]
@@ -114,8 +111,7 @@ pub simd fn Marks.move_to(edit self, edit packer: Packer, is_required: Bool) -> 
 }
 
 // Clears `touched`, lists its rows in `touched_rows`, and returns how many there are. Which they
-// are can't be predicted, so it lists the groups that have any, and then their rows, with no
-// branch.
+// are can't be predicted, so it lists the groups that have any, and then their rows in fours.
 inline fn Marks.take_touched_rows(edit self) -> Size {
   edit touched = @touched[..]
   edit groups = @touched_groups[..]
@@ -127,12 +123,15 @@ inline fn Marks.take_touched_rows(edit self) -> Size {
   }
 
   for first in groups[..group_count] {
-    found = nonzero_bytes(load_row(touched, first))
+    var found = nonzero_bytes(load_row(touched, first))
     store_row(edit touched, first, [0; row_size])
-    for half in 0..2 {
-      var numbers = [u16(0); 32]
-      for k in 0..32 { numbers[k] = first +% u16(32 * half + k) }
-      count = filters.append_selected_u16(numbers, u32.wrap(found >> (32 * half)), edit rows, count)
+    while found != 0 {
+      edit four = rows[count..count + 4]
+      count += min(found.count_ones(), 4)
+      for k in 0..4 {
+        four[k] = first +% u16(found.trailing_zeros())
+        found &= found -% 1
+      }
     }
   }
 

@@ -1,5 +1,5 @@
 import ./packed { Packed, Place }
-import ./samples { each_width, positions_in }
+import ./samples { positions_in }
 
 test "each test's marks come out in order, once, and don't reach the next" (
   tests: List<List<u16>>,
@@ -11,9 +11,8 @@ test "each test's marks come out in order, once, and don't reach the next" (
   }
 
   store = packer.take_store()
-  width = each_width()
   for i, checkpoints in tests {
     expected = Set.of(checkpoints.map(n => Int(n) * 3)).keys().sorted()
-    expect positions_in(Packed.at(store, places[i], width)) == expected
+    expect positions_in(Packed.at(store, places[i])) == expected
   }
 }

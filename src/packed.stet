@@ -2,16 +2,14 @@
 //
 // The bitmap is covered by spans of 64 bytes, each of which starts at the first nonzero byte that
 // the last one didn't reach. A span's header says where it starts, and has a mask of which of its
-// bytes aren't zero. So a span becomes a whole row again in one instruction.
+// bytes aren't zero. So a span becomes a whole row again in a few vector instructions.
 //
 // If a set's bytes are so far apart that the masks would be a waste, it's loose instead. Then it
 // has only headers, each of which has one byte and its place.
 //
 // Many sets share one store, where each has its nonzero bytes and then its headers.
-import chip { VectorWidth }
-import cpu/filters
-import cpu/simd512
 import ./row { Row, load_row, nonzero_bytes, row_of_word, row_size }
+import ./squeeze { spread, squeeze }
 import ./words { Word }
 
 // A header has the mask in 8 bytes and the start in 5, which is enough for a bitmap of a terabyte.
@@ -24,37 +22,29 @@ const loose_size = 6
 pub data Place { start: Size = 0, headers: Size = 0, end: Size = 0 }
 
 // `bytes` goes on for at least a row past the set's own, and `size` is the memory that it takes.
-pub type Packed { bytes: [u8], headers: [u8], pub readonly size: Size, width: VectorWidth }
+pub type Packed { bytes: [u8], headers: [u8], pub readonly size: Size }
 
-pub inline fn Packed.at(store: [u8], place: Place, width: VectorWidth) -> Packed {
+pub inline fn Packed.at(store: [u8], place: Place) -> Packed {
   Packed {
     bytes: store[place.start..],
     headers: store[place.headers..place.end],
     size: place.end - place.start,
-    width,
   }
 }
 
 // Calls `visit` with each span's start in the bitmap and its bytes, in rising order. The rows
 // of a loose set overlap, but none of its checkpoints is in two.
 pub inline fn Packed.each_row(self, visit: fn(Size, Row)) {
-  // Each way has a loop of its own, which lets the row stay in a register.
   if @is_loose() {
     @each_byte((position, bits) => visit(position, row_of_word(bits)))
-  } else if @width is :bytes64 {
-    @each_span((start, mask, at) => visit(start, simd512.expand_u8x64(load_row(@bytes, at), mask)))
   } else {
-    @each_span((start, mask, at) => visit(start, spread(@bytes[at..], mask)))
+    @each_span((start, mask, at) => visit(start, spread(load_row(@bytes, at), mask)))
   }
 }
 
-// Calls `visit` with each nonzero byte's position in the bitmap and its bits, in rising order.
+// Calls `visit` with each byte of a loose set, and its position in the bitmap.
 pub inline fn Packed.each_byte(self, visit: fn(Size, u8)) {
-  if not @is_loose() {
-    return @each_span(
-      (start, mask, at) => each_in_span(@bytes[at..], mask, (k, bits) => visit(start + k, bits))
-    )
-  }
+  require @is_loose()
 
   var at: Size = 0
   while at < @headers.size {
@@ -64,10 +54,7 @@ pub inline fn Packed.each_byte(self, visit: fn(Size, u8)) {
   }
 }
 
-// Says whether to count by `each_row` and not by `each_byte`.
-pub inline fn Packed.has_quick_rows(self) -> Bool { @width is :bytes64 and not @is_loose() }
-
-inline fn Packed.is_loose(self) -> Bool { @size == @headers.size }
+pub inline fn Packed.is_loose(self) -> Bool { @size == @headers.size }
 
 inline fn Packed.each_span(self, visit: fn(Size, u64, Size)) {
   var at: Size = 0, header: Size = 0
@@ -76,21 +63,6 @@ inline fn Packed.each_span(self, visit: fn(Size, u64, Size)) {
     visit(Int(@headers.load_le64(header + 5) >> 24), mask, at)
     at += mask.count_ones()
     header += header_size
-  }
-}
-
-// Puts the first bytes where the mask has its bits, in order.
-inline fn spread(bytes: [u8], mask: u64) -> Row {
-  var row = [u8(0); row_size]
-  each_in_span(bytes, mask, (k, bits) => { row[k] = bits })
-  row
-}
-
-inline fn each_in_span(bytes: [u8], mask: u64, visit: fn(Size, u8)) {
-  var left = mask
-  for bits in bytes[..mask.count_ones()] {
-    visit(left.trailing_zeros(), bits)
-    left &= left -% 1
   }
 }
 
@@ -123,7 +95,8 @@ pub inline fn Packer.add(edit self, count: Size, piece: fn(Int) -> (Size, Row)) 
   for i in 0..count {
     (start, bytes) = piece(i)
     mask = nonzero_bytes(bytes)
-    used = filters.append_selected_u8(bytes, mask, edit store, used)
+    squeeze(bytes, mask, edit store[used..used + row_size])
+    used += mask.count_ones()
 
     // The first `overlap` bytes of the piece are in the open span.
     overlap = max(open_end - start, 0)
@@ -156,12 +129,16 @@ simd fn Packer.end_set(edit self, bytes_end: Size, headers_size: Size) -> Place 
 
   @loose.clear()
   @loose.extend(@store[start..bytes_end])
-  spans = Packed { bytes: @loose, headers, size: byte_count + headers_size, width: :bytes16 }
+  spans = Packed { bytes: @loose, headers, size: byte_count + headers_size }
   edit store = @store[..]
   var end = start
-  spans.each_byte((position, bits) => {
-    store.store_le64(end, (u64(position) << 8) | bits)
-    end += loose_size
+  spans.each_span((span_start, mask, at) => {
+    var left = mask
+    for bits in spans.bytes[at..at + mask.count_ones()] {
+      store.store_le64(end, (u64(span_start + left.trailing_zeros()) << 8) | bits)
+      end += loose_size
+      left &= left -% 1
+    }
   })
 
   @used = end
@@ -169,7 +146,6 @@ simd fn Packer.end_set(edit self, bytes_end: Size, headers_size: Size) -> Place 
 }
 
 pub simd fn Packer.add_words(edit self, words: [Word]) -> Place {
-  simd512.enable()
   @add(words.size, i => (8 * words[i].block, row_of_word(words[i].bits)))
 }
 

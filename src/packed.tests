@@ -5,7 +5,7 @@ fn span_starts(checkpoints: [u64]) -> List<Int> {
   var packer = Packer.new(), starts = List<Int>()
   place = packer.add_words(words.words_of(checkpoints))
   store = packer.take_store()
-  Packed.at(store, place, :bytes32).each_row((start, _) => starts.push(start))
+  Packed.at(store, place).each_row((start, _) => starts.push(start))
   starts
 }
 
@@ -21,7 +21,7 @@ test "a set with few bytes to a span is loose" {
   expect span_starts([(1 << 43) - 1]) == [(1 << 40) - 1]
 }
 
-test "sets of words are read back" (sets: List<List<u16>>, width: VectorWidth) {
+test "sets of words are read back" (sets: List<List<u16>>) {
   var packer = Packer.new(), places = List<Place>()
   divisor: u16 = each(1, 30)
   for set in sets {
@@ -31,7 +31,7 @@ test "sets of words are read back" (sets: List<List<u16>>, width: VectorWidth) {
   store = packer.take_store()
   for i, set in sets {
     expected = Set.of(set.map(n => Int(n / divisor))).keys().sorted()
-    expect positions_in(Packed.at(store, places[i], width)) == expected
+    expect positions_in(Packed.at(store, places[i])) == expected
   }
 }
 
@@ -49,5 +49,5 @@ test "rows are read back, however they fall across spans" (rows: List<(u8, u64)>
 
   place = packer.add(pieces.size, i => pieces[i])
   store = packer.take_store()
-  expect positions_in(Packed.at(store, place, each(VectorWidth.all))) == expected
+  expect positions_in(Packed.at(store, place)) == expected
 }

@@ -19,6 +19,6 @@ test "batches that are out together learn from each other once they've been back
     for batch in take out { pool.check_in(batch) }
   }
 
-  suite = draft.finish(Names.new(), :bytes32)
+  suite = draft.finish(Names.new())
   expect List.filled_by(4, i => checkpoints_of(suite, i)) == [[1], [1, 70_000], [2], [3]]
 }

@@ -1,5 +1,4 @@
 // Builds the program's own Suite from the plain version's tests.
-import chip { VectorWidth }
 import ./batch { Batch }
 import ./model { PlainTest }
 import ./packed { Packed }
@@ -15,10 +14,7 @@ pub fn required(nanoseconds: Size, take checkpoints: List<u64>) -> PlainTest {
   PlainTest { nanoseconds, is_required: true, checkpoints }
 }
 
-// A test that calls this runs both with AVX-512's code and without.
-pub fn each_width() -> VectorWidth { each(VectorWidth.bytes32, VectorWidth.bytes64) }
-
-pub fn suite_of(tests: [PlainTest], width: VectorWidth = :bytes32) -> Suite {
+pub fn suite_of(tests: [PlainTest]) -> Suite {
   var draft = Draft.new()
   for group in tests.chunks(50) {
     var batch = Batch.new()
@@ -27,7 +23,7 @@ pub fn suite_of(tests: [PlainTest], width: VectorWidth = :bytes32) -> Suite {
     draft.add(batch.take_output().part)
   }
 
-  draft.finish(Names.new(), width)
+  draft.finish(Names.new())
 }
 
 fn line_of(one: PlainTest) -> Text {

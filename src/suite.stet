@@ -1,5 +1,4 @@
 // The full suite of tests, in the form that selection works on.
-import chip { VectorWidth }
 import parallel
 import ./bitmap { Bitmap }
 import ./names { Names }
@@ -22,7 +21,6 @@ pub type Suite {
   stores: List<List<u8>>,
   bitmap_size: Size,
   original_blocks: List<Int>?,  // It's none if they weren't renumbered.
-  width: VectorWidth,
 }
 
 // A test with a far checkpoint can't be packed until the whole suite is known.
@@ -55,7 +53,7 @@ pub fn Draft.add(edit self, take part: Part) {
   @stores.push(store)
 }
 
-pub fn Draft.finish(take self, take names: Names, width: VectorWidth) -> Suite {
+pub fn Draft.finish(take self, take names: Names) -> Suite {
   original_blocks = renumber(edit @far_groups)
   @far_groups.parallel_each((_, edit group) => group.pack())
   for group in replace(edit @far_groups, []) {
@@ -68,7 +66,7 @@ pub fn Draft.finish(take self, take names: Names, width: VectorWidth) -> Suite {
     @stores.push(group.store)
   }
 
-  Suite { tests: @tests, names, stores: @stores, bitmap_size: @bitmap_size, original_blocks, width }
+  Suite { tests: @tests, names, stores: @stores, bitmap_size: @bitmap_size, original_blocks }
 }
 
 fn FarGroup.pack(edit self) {
@@ -124,7 +122,7 @@ fn far_blocks(groups: [FarGroup]) -> List<Int> {
 
 pub inline fn Suite.checkpoints(self, test_index: Int) -> Packed {
   each = @tests[test_index]
-  Packed.at(@stores[each.store], each.place, @width)
+  Packed.at(@stores[each.store], each.place)
 }
 
 // Calls `visit` with each position in `test_indexes` and that test's checkpoints. The tests are
