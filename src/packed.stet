@@ -8,7 +8,7 @@
 // has only headers, each of which has one byte and its place.
 //
 // Many sets share one store, where each has its nonzero bytes and then its headers.
-import ./row { Row, load_row, nonzero_bytes, row_of_word, row_size }
+import ./row { Row, load_row, nonzero_bytes, row_of_word, row_size, store_row }
 import ./squeeze { spread, squeeze }
 import ./words { Word }
 
@@ -95,7 +95,7 @@ pub inline fn Packer.add(edit self, count: Size, piece: fn(Int) -> (Size, Row)) 
   for i in 0..count {
     (start, bytes) = piece(i)
     mask = nonzero_bytes(bytes)
-    squeeze(bytes, mask, edit store[used..used + row_size])
+    store_row(edit store, used, squeeze(bytes, mask))
     used += mask.count_ones()
 
     // The first `overlap` bytes of the piece are in the open span.

@@ -1,8 +1,7 @@
 test "the selected bytes are squeezed together, and spread out again" (mask: u64, other: u64) {
   chosen = each(mask, ~mask, mask *% 0x9e37_79b9_7f4a_7c15, (mask *% 0x9e37_79b9_7f4a_7c15) & other)
   row = row_of(k => u8(k + 1))
-  var out = [u8(255); row_size]
-  squeeze(row, chosen, edit out)
+  out = squeeze(row, chosen)
 
   expected = row.filter(byte => (chosen >> Int(byte - 1)) & 1 == 1)
   expect out[..expected.size] == expected
