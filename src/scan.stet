@@ -8,13 +8,13 @@ import ./row { load_row, row_of, row_of_words, row_size, words_of_row }
 
 const field_size = 8
 
-// One call reads only so much, which keeps its fields in the fastest cache.
-const max_windows = 64
+// A run ends once it has this many numbers, which keeps its fields in the fastest cache.
+const enough_numbers = 1024
 
 pub const lanes = 16
 
 // A window has at most 32 numbers, and whole rows are read and written past the last.
-pub const capacity = max_windows * row_size / 2 + row_size + lanes
+pub const capacity = enough_numbers + 2 * row_size
 
 pub type Numbers = [u32; capacity]
 
@@ -44,15 +44,16 @@ const usual_count = 12
 simd fn Scanner.copy_fields(edit self, text: [u8], start: Size) -> Run {
   require field_size <= start < text.size
 
-  last_window = min(text.size - row_size, start + row_size * (max_windows - 1))
   var at = start, count: Size = 0, follows_digit: u64 = 0
-  while at <= last_window {
+  while at + row_size <= text.size and count < enough_numbers {
+    invariant field_size <= at <= text.size, count >= 0
+
     window = load_row(text, at)
     digits = masks.bitmask_x64(k => window[k] -% '0' < 10)
     blanks = masks.bitmask_x64(k => (window[k] == ' ') | (window[k] == '\t'))
-    if digits != ~blanks { break }
+    if (digits | blanks) != ~u64(0) { break }
 
-    var ends = blanks & ((digits <<% 1) | follows_digit)
+    var ends = ~digits & ((digits <<% 1) | follows_digit)
     found = ends.count_ones()
     source = text[at - field_size..at + row_size]
     edit target = @fields[count * field_size..(count + row_size / 2) * field_size]

@@ -13,8 +13,8 @@ test "checkpoints in their usual form are read here, up to the last window" {
 
 test "the most numbers that a run can have all fit" {
   var scanner = Scanner.new()
-  run = scanner.read_run("test_0 1" + " 7".repeat(max_windows * row_size), 8)
-  expect run == Run { count: max_windows * row_size / 2 - 1, end: 6 + max_windows * row_size }
+  run = scanner.read_run("test_0 1" + " 7".repeat(2 * enough_numbers), 8)
+  expect run == Run { count: enough_numbers + 31, end: 8 + 2 * run.count }
   expect scanner.numbers[..run.count].all(number => number == 7)
 }
 
