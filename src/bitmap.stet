@@ -10,9 +10,22 @@ pub data Patch { start: Size, bits: u64 }
 pub fn Patch.first_position(self) -> Size { 8 * @start + @bits.trailing_zeros() }
 
 // Its size in bytes has to be enough for every span that it's used with.
-pub fn Bitmap.new(size: Size) -> Bitmap { Bitmap { bytes: List.filled(size, u8(0)) } }
+pub fn Bitmap.new(size: Size) -> Bitmap {
+  claim every position: Int { not result.has(position) }
+
+  Bitmap { bytes: List.filled(size, u8(0)) }
+}
+
+pub spec fn Bitmap.has(self, position: Int) -> Bool {
+  0 <= position < 8 * @bytes.size and has_bit(@bytes[position / 8], position % 8)
+}
 
 pub simd fn Bitmap.add(edit self, set: Packed) {
+  // It gains the set's checkpoints, and no others.
+  tested claim every position in set.positions() { @has(position) }
+  tested claim @count()
+    == (old self).count() + Set.of(set.positions()).count(position => not (old self).has(position))
+
   set.each_row((start, row) => {
     had = load_row(@bytes, start)
     store_row(edit @bytes, start, row_of(k => had[k] | row[k]))
@@ -31,6 +44,8 @@ pub simd fn Bitmap.count(self) -> Size { @bytes.sum(bits => bits.count_ones()) }
 
 // Counts the checkpoints of `set` that aren't in the bitmap.
 pub simd fn Bitmap.count_missing(self, set: Packed) -> Size {
+  tested claim result == set.positions().count(position => not @has(position))
+
   if set.is_loose() {
     var missing: Size = 0
     set.each_byte((position, bits) => { missing += (bits & ~@bytes[position]).count_ones() })

@@ -32,6 +32,35 @@ pub inline fn Packed.at(store: [u8], place: Place) -> Packed {
   }
 }
 
+// For claims, this is where the set's checkpoints are in a Bitmap, worked out the plain way.
+pub spec fn Packed.positions(self) -> List<Int> {
+  var positions = List<Int>()
+  if @is_loose() {
+    for at in 0..@headers.size by loose_size {
+      positions.extend(
+        positions_in_byte(Int(@bytes[at + 1..at + loose_size].load_le64_padded()), @bytes[at])
+      )
+    }
+
+    return positions
+  }
+
+  var at = 0
+  for header in @headers[..@headers.size - @headers.size % header_size].chunks(header_size) {
+    for k in 0..row_size {
+      if not has_bit(header.load_le64(0), k) { continue }
+      positions.extend(positions_in_byte(Int(header[8..].load_le64_padded()) + k, @bytes[at]))
+      at += 1
+    }
+  }
+
+  positions
+}
+
+spec fn positions_in_byte(place: Int, bits: u8) -> List<Int> {
+  List.filled_by(8, bit => 8 * place + bit).filter(position => has_bit(bits, position % 8))
+}
+
 // Calls `visit` with each span's start in the bitmap and its bytes, in rising order. The rows
 // of a loose set overlap, but none of its checkpoints is in two.
 pub inline fn Packed.each_row(self, visit: fn(Size, Row)) {
