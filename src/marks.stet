@@ -14,6 +14,7 @@ pub type Marks {
   bytes: List<u8> = [],
   pub readonly known: List<u8> = [],  // What required tests reach. It's as long as `bytes`.
   touched: List<u8> = [],  // It has a byte for each row of `bytes`, and is whole rows itself.
+  added_count: Size = 0,  // It includes any repeats.
   touched_groups: List<u16> = [],
   touched_rows: List<u16> = [],
 }
@@ -28,12 +29,14 @@ pub fn Marks.learn(edit self, known: [u8]) {
 
 pub simd fn Marks.add(edit self, checkpoints: [u32]) {
   @make_room(highest(checkpoints) / word_bits)
+  @added_count += checkpoints.size
   mark_each(edit @bytes, edit @touched, checkpoints)
 }
 
 // Adds the first `count` numbers.
 pub simd fn Marks.add_run(edit self, numbers: Numbers, count: Size) {
   @make_room(highest(numbers[..count]) / word_bits)
+  @added_count += count
   if bundles.seem_to_rise(numbers, count) {
     mark_bundles(edit @bytes, edit @touched, numbers, count)
   } else {
@@ -98,7 +101,7 @@ pub simd fn Marks.move_to(edit self, edit packer: Packer, is_required: Bool) -> 
   rows = @touched_rows[..count]
   edit bytes = @bytes[..]
   edit known = @known[..]
-  packer.add(count, i => {
+  packer.add(count, replace(edit @added_count, 0), i => {
     start = Int(rows[i]) * row_size
     (marked, reached) = (load_row(bytes, start), load_row(known, start))
     store_row(edit bytes, start, [0; row_size])

@@ -100,7 +100,6 @@ pub type Packer {
   store: List<u8> = [],  // It's longer than what's used, so that whole rows can be written.
   used: Size = 0,
   headers: List<u8> = [],  // A set's headers wait here until its bytes are done.
-  loose: List<u8> = [],    // A copy of the bytes of a set that's being made loose.
 
   // A bitmap of this size has room for every row so far.
   pub readonly bitmap_size: Size = row_size,
@@ -111,8 +110,46 @@ data Span { start: Size, mask: u64 }
 pub fn Packer.new() -> Packer { Packer {} }
 
 // Adds a set that's made of `count` pieces of a bitmap. `piece` returns one's start and its bytes,
-// and has to start after the last one's nonzero bytes.
-pub inline fn Packer.add(edit self, count: Size, piece: fn(Int) -> (Size, Row)) -> Place {
+// and has to start after the last one's nonzero bytes. The set has at most `most_bits` checkpoints.
+pub inline fn Packer.add(
+  edit self,
+  count: Size,
+  most_bits: Size,
+  piece: fn(Int) -> (Size, Row),
+) -> Place {
+  if most_bits <= 2 * count {
+    @add_loose(count, most_bits, piece)
+  } else {
+    @add_spans(count, piece)
+  }
+}
+
+inline fn Packer.add_loose(
+  edit self,
+  count: Size,
+  most_bits: Size,
+  piece: fn(Int) -> (Size, Row),
+) -> Place {
+  @make_room(most_bits * loose_size + 8)
+  edit store = @store[..]
+  var end = @used, last_position: Size = 0
+  for i in 0..count {
+    (start, bytes) = piece(i)
+    var left = nonzero_bytes(bytes)
+    while left != 0 {
+      last_position = start + left.trailing_zeros()
+      store.store_le64(end, (u64(last_position) << 8) | bytes[left.trailing_zeros()])
+      end += loose_size
+      left &= left - 1
+    }
+  }
+
+  place = Place { start: @used, headers: @used, end }
+  (@used, @bitmap_size) = (end, max(@bitmap_size, last_position + row_size))
+  place
+}
+
+inline fn Packer.add_spans(edit self, count: Size, piece: fn(Int) -> (Size, Row)) -> Place {
   @make_room(count * (row_size + header_size))
   @headers.grow_to((count + 1) * header_size, 0)
   edit store = @store[..]
@@ -142,40 +179,15 @@ pub inline fn Packer.add(edit self, count: Size, piece: fn(Int) -> (Size, Row)) 
   }
 
   write_header(edit headers, header, open)
-  @bitmap_size = max(@bitmap_size, open_end + row_size)
-  @end_set(used, header)
-}
-
-// The set's bytes are in the store up to `bytes_end`, and its headers are waiting.
-simd fn Packer.end_set(edit self, bytes_end: Size, headers_size: Size) -> Place {
-  (start, byte_count) = (@used, bytes_end - @used)
-  headers = @headers[header_size..header_size + headers_size]
-  if byte_count * loose_size >= byte_count + headers_size {
-    @used = bytes_end + headers_size
-    @store[bytes_end..@used].copy_from(headers)
-    return Place { start, headers: bytes_end, end: @used }
-  }
-
-  @loose.clear()
-  @loose.extend(@store[start..bytes_end])
-  spans = Packed { bytes: @loose, headers, size: byte_count + headers_size }
-  edit store = @store[..]
-  var end = start
-  spans.each_span((span_start, mask, at) => {
-    var left = mask
-    for bits in spans.bytes[at..at + mask.count_ones()] {
-      store.store_le64(end, (u64(span_start + left.trailing_zeros()) << 8) | bits)
-      end += loose_size
-      left &= left -% 1
-    }
-  })
-
-  @used = end
-  Place { start, headers: start, end }
+  place = Place { start: @used, headers: used, end: used + header }
+  store[place.headers..place.end].copy_from(headers[header_size..header_size + header])
+  (@used, @bitmap_size) = (place.end, max(@bitmap_size, open_end))
+  place
 }
 
 pub simd fn Packer.add_words(edit self, words: [Word]) -> Place {
-  @add(words.size, i => (8 * words[i].block, row_of_word(words[i].bits)))
+  bit_count = words.sum(word => word.bits.count_ones())
+  @add(words.size, bit_count, i => (8 * words[i].block, row_of_word(words[i].bits)))
 }
 
 inline fn write_header(edit store: [u8], at: Size, span: Span) {

@@ -11,12 +11,12 @@ fn span_starts(checkpoints: [u64]) -> List<Int> {
 
 test "a span starts at the first nonzero byte that the last one didn't reach" {
   expect span_starts([]).is_empty()
-  expect span_starts([24, 32, 535]) == [3]
-  expect span_starts([24, 32, 40, 48, 56, 535, 536, 1047, 9000]) == [3, 67, 1125]
+  expect span_starts([24, 25, 26, 27, 535]) == [3]
+  expect span_starts([24, 25, 26, 27, 32, 40, 48, 56, 535, 536, 1047, 9000]) == [3, 67, 1125]
   expect span_starts([(1 << 43) - 17, (1 << 43) - 9, (1 << 43) - 1]) == [(1 << 40) - 3]
 }
 
-test "a set with few bytes to a span is loose" {
+test "a set with few checkpoints to a word is loose" {
   expect span_starts([24, 535, 536, 1047, 9000]) == [3, 66, 67, 130, 1125]
   expect span_starts([(1 << 43) - 1]) == [(1 << 40) - 1]
 }
@@ -47,7 +47,7 @@ test "rows are read back, however they fall across spans" (rows: List<(u8, u64)>
     start += row_size
   }
 
-  place = packer.add(pieces.size, i => pieces[i])
+  place = packer.add(pieces.size, expected.size, i => pieces[i])
   store = packer.take_store()
   expect positions_in(Packed.at(store, place)) == expected
 }

@@ -9,7 +9,7 @@ test "checkpoints that are far apart get blocks that are side by side" {
 test "checkpoints that are close together keep their blocks" {
   start: u64 = each(0, near_limit - 64)
   suite = suite_of([optional(1, [start + 1, start + 130]), optional(1, [start + 131])])
-  expect suite.original_blocks is none and suite.bitmap_size == Int(start) / 8 + 16 + 2 * row_size
+  expect suite.original_blocks is none and suite.bitmap_size == Int(start) / 8 + 16 + row_size
   expect checkpoints_of(suite, 1) == [start + 131]
 }
 
