@@ -124,7 +124,9 @@ fn without_mark(text: [u8], is_first: Bool) -> [u8] {
 
 fn finish_piece(take batch: Batch, take problem: Problem?) -> ParsedPiece {
   output = batch.take_output()
-  Batches.check_in(batch)
+
+  // After a problem, the batch may still hold some of that line's checkpoints.
+  if problem is none { Batches.check_in(batch) }
   ParsedPiece { output, problem }
 }
 
