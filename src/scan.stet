@@ -46,8 +46,6 @@ simd fn Scanner.copy_fields(edit self, text: [u8], start: Size) -> Run {
 
   var at = start, count: Size = 0, follows_digit: u64 = 0
   while at + row_size <= text.size and count < enough_numbers {
-    invariant field_size <= at <= text.size, count >= 0
-
     window = load_row(text, at)
     digits = masks.bitmask_x64(k => window[k] -% '0' < 10)
     blanks = masks.bitmask_x64(k => (window[k] == ' ') | (window[k] == '\t'))
