@@ -38,19 +38,25 @@ others. Above, `smoke` was pick 1, and was removed. The summary goes to standard
 if the list couldn't be written.
 
 ## Speed
-These are whole runs on 200,000 tests, reading included, on a Xeon with four cores. To make the
-first suite, run `python3 test/suites.py clustered 200000 1000`.
+These are whole runs on 200,000 tests, with the file already in the system's cache, on a shared Xeon
+with four cores and AVX-512. Each is the best of a few runs, and a busy moment adds up to half. To
+make the first suite, run `python3 test/suites.py modules 200000 2000`.
 
 | Checkpoints in a typical test | Input | 1 thread | 4 threads | Memory |
 |-|-|-|-|-|
-| 1,000, in runs (`clustered`) | 1.2 GB | 3.2 s | 1.1 s | 0.26 GB |
-| 8,000, in runs | 9.9 GB | | 11 s | 1.7 GB |
-| 300, at random (`scattered`) | 0.4 GB | 3.2 s | 1.3 s | 1.1 GB |
-| 300, numbered by 64-bit hashes (`hashed`) | 1.3 GB | 18 s | 5.7 s | 1.5 GB |
+| 2,000, rising within each module (`modules`) | 2.5 GB | 1.8 s | 0.56 s | 0.21 GB |
+| The same in no order (`shuffled`) | 2.5 GB | 1.9 s | 0.60 s | 0.21 GB |
+| 1,000, in runs (`clustered`) | 1.2 GB | 1.1 s | 0.39 s | 0.19 GB |
+| 300, at random (`scattered`) | 0.4 GB | 1.8 s | 0.67 s | 0.48 GB |
+| 300, numbered by 64-bit hashes (`hashed`) | 1.3 GB | 13 s | 4.3 s | 1.6 GB |
 
-A test takes 16 bytes for each block of 64 checkpoints that it touches, so numbering related
-checkpoints together saves time and memory. Laziness is no help if every pick lowers every score. A
-suite built to do that for 1,000 picks took 13 s on four threads.
+With only AVX2, the first two take about 3.1 s and 1.0 s. A pipe has to be read in order, so the
+first takes about 2 s through one, even on four threads.
+
+Numbering related checkpoints together saves time and memory, and numbers of up to 7 digits are read
+fastest. A test takes a byte for each 8 neighboring checkpoints that it reaches any of, and 13 more
+for each 512. What an earlier required test reaches mostly isn't stored at all. Laziness is no help
+if every pick lowers every score, which makes selection much slower.
 
 ## What's proved, checked and tested
 **Proved:**
@@ -61,8 +67,7 @@ suite built to do that for 1,000 picks took 13 s on four threads.
 - The plan has every test that was read as required.
 
 **Checked on every run,** before anything is printed: the plan reaches every checkpoint that was
-read, and each pick that stays has a checkpoint of its own. The program panics otherwise. It's
-proved that the first check can't pass a plan with a gap.
+stored, and each pick that stays has a checkpoint of its own. The program panics otherwise.
 
 **Only tested:**
 - That each pick is the one plain sequential greedy selection would make, that the final pass
@@ -70,13 +75,20 @@ proved that the first check can't pass a plan with a gap.
   version in src/model.tests.
 - That the list is the same at any thread count. The scripts in test/ compare the built program with
   a reference in Python, on 1 to 16 threads, and on 200,000 tests with 1 to 7.
-- Reading the input, turning it into bitmaps, renumbering them and printing the list.
+- That the check of coverage can't pass a plan with a gap, and the adding and counting of bitmaps
+  that it rests on. These are the five claims marked `tested`, in bitmap.stet and plan.stet.
+- That a checkpoint is left out of a test only if a required test reaches it. The check of coverage
+  doesn't see those.
+- Reading the input, packing it, renumbering far checkpoints and printing the list.
 
 ## Where things are
 | File in src/ | What it has |
 |-|-|
-| line.stet, input.stet | Parsing a line, and reading the input on all cores |
-| bitmap.stet, suite.stet | Checkpoints as bits, and the suite |
+| input.stet, ranges.stet, pool.stet | Reading the input in pieces, on all cores |
+| batch.stet, line.stet, names.stet | Parsing a piece's lines, and keeping their names |
+| scan.stet, bundles.stet, marks.stet | The fast way from a line's digits to its bitmap |
+| packed.stet, squeeze.stet, row.stet | A test's bitmap without its zero bytes, 64 bytes at a time |
+| bitmap.stet, words.stet, suite.stet | Whole bitmaps, checkpoints of any size, and the suite |
 | score.stet, tier.stet | The exact order of scores, and a rough one |
 | greedy.stet, redundant.stet | Lazy greedy selection, and the final pass |
 | plan.stet, report.stet, main.stet | The reasons and checks, their text, and the command |
