@@ -4,19 +4,23 @@ import ./samples { checkpoints_of }
 import ./names { Names }
 import ./suite { Draft }
 
-data Reading { checkpoints: List<List<u64>>, line_count: Size, bad_field: Text? }
+data Reading { checkpoints: List<List<u64>>, line_count: Size, problem: Problem? }
 
 // The plain version, for lines that all begin with this heading.
 const heading = "test_0 1"
 
 fn plain_reading(text: [u8]) -> Reading {
-  var reading = Reading { checkpoints: [], line_count: 0, bad_field: none }
+  var reading = Reading { checkpoints: [], line_count: 0, problem: none }
   for whole_line in text.lines() {
+    fields = whole_line.split_in(ascii_set(" \t")).filter(field => not field.is_empty())
+    if fields[1] != "1".bytes {
+      return Reading { ..reading, problem: :bad_duration(fields[1].utf8_lossy()) }
+    }
+
     var found = Set<u64>()
-    for field in whole_line[heading.size..].split_in(ascii_set(" \t")) {
-      if field.is_empty() { continue }
+    for field in fields[2..] {
       found.add(field.parse_digits_u64(10)
-        else return Reading { ..reading, bad_field: field.utf8_lossy() })
+        else return Reading { ..reading, problem: :bad_checkpoint(field.utf8_lossy()) })
     }
 
     reading.checkpoints.push(found.keys().sorted())
@@ -27,18 +31,15 @@ fn plain_reading(text: [u8]) -> Reading {
 }
 
 fn expect_plain_reading(text: [u8]) {
-  var batch = Batch.new(), bad_field: Text? = none
-  batch.read_lines(text) catch problem {
-    :bad_checkpoint(field) = problem else panic("the headings are well formed")
-    bad_field = field
-  }
+  var batch = Batch.new(), problem: Problem? = none
+  batch.read_lines(text) catch found { problem = found }
 
   var draft = Draft.new()
   Output { part, line_count, .. } = batch.take_output()
   draft.add(part)
   suite = draft.finish(Names.new())
   checkpoints = List.filled_by(suite.tests.size, i => checkpoints_of(suite, i))
-  expect Reading { checkpoints, line_count, bad_field } == plain_reading(text)
+  expect Reading { checkpoints, line_count, problem } == plain_reading(text)
 }
 
 // Most of a line is in the usual form, and now and then a field or a blank isn't.
@@ -67,6 +68,10 @@ test "lines are read as the plain version reads them" (seed: u64) {
   var rng = random.new(seed)
   text = List.filled_by(3, _ => random_line(edit rng)).join("")
   expect_plain_reading(text[..text.size - rng.below(2)])
+}
+
+test "a last line may be cut between its CR and its LF" {
+  expect_plain_reading("{heading}{each("", " 5")}\r")
 }
 
 test "a number of any length is read, wherever it is in a window" {
