@@ -1,0 +1,83 @@
+// The words that claims use for sets of bits, and what's true of them. None of this is compiled.
+
+// Says whether a bitmap has a bit. Position 0 is the lowest bit of its first byte.
+pub spec fn has_position(bytes: [u8], position: Int) -> Bool {
+  0 <= position < 8 * bytes.size and has_bit(bytes[position / 8], position % 8)
+}
+
+// Every position of every bitmap is below this.
+pub const position_limit = 1 << 60
+
+pub spec fn count_in(from: Int, to: Int, is_counted: fn(Int) -> Bool) -> Int {
+  decreases to - from
+  claim 0 <= result <= max(to - from, 0)
+
+  if to <= from { 0 } else { count_in(from, to - 1, is_counted) + Int(is_counted(to - 1)) }
+}
+
+pub spec fn count_positions(is_counted: fn(Int) -> Bool) -> Int {
+  count_in(0, position_limit, is_counted)
+}
+
+pub proof fn count_splits(from: Int, middle: Int, to: Int, f: fn(Int) -> Bool) {
+  require from <= middle <= to
+  claim count_in(from, to, f) == count_in(from, middle, f) + count_in(middle, to, f)
+}
+
+pub proof fn count_is_zero(from: Int, to: Int, f: fn(Int) -> Bool) {
+  claim (count_in(from, to, f) == 0) == every position in from..to { not f(position) }
+}
+
+pub proof fn count_is_at_most(from: Int, to: Int, f: fn(Int) -> Bool, g: fn(Int) -> Bool) {
+  require every position in from..to {
+    if f(position) { g(position) }
+  }
+
+  claim count_in(from, to, f) <= count_in(from, to, g)
+}
+
+pub proof fn count_is_same(from: Int, to: Int, f: fn(Int) -> Bool, g: fn(Int) -> Bool) {
+  require every position in from..to { f(position) == g(position) }
+  claim count_in(from, to, f) == count_in(from, to, g)
+}
+
+// The processor's count of a word's bits is the count of the positions that they stand for.
+pub proof fn word_counts_positions(word: u64, start: Int, width: Int, f: fn(Int) -> Bool) {
+  require 0 <= width <= 64
+  require every position in start..start + width { f(position) == has_bit(word, position - start) }
+  decreases width
+  claim count_in(start, start + width, f) == count_ones(word, width)
+
+  if width > 0 { word_counts_positions(word, start, width - 1, f) }
+}
+
+pub proof fn counts_ones(word: u64, byte: u8) {
+  claim word.count_ones() == count_ones(word, 64)
+  claim byte.count_ones() == count_ones(byte, 8)
+}
+
+pub proof fn byte_has_word_bit(word: u64, byte: Int, bit: Int) {
+  require 0 <= byte < 8, 0 <= bit < 8
+  claim has_bit(u8.wrap(word >> (8 * byte)), bit) == has_bit(word, 8 * byte + bit) by { cases byte }
+}
+
+pub proof fn loaded_word_has_positions(bytes: [u8], at: Int) {
+  require 0 <= at <= bytes.size - 8
+  claim every position in 8 * at..8 * at + 64 {
+    has_position(bytes, position) == has_bit(bytes.load_le64(at), position - 8 * at)
+  } by {
+    loaded_word_has_bytes(bytes, at)
+    byte_has_word_bit(bytes.load_le64(at), position / 8 - at, position % 8)
+  }
+}
+
+// A later bit has a higher rank than any set bit before it.
+pub proof fn ranks_rise(mask: u64, low: Int, high: Int) {
+  require 0 <= low < high <= 64
+  decreases high
+  claim count_ones(mask, low) + Int(has_bit(mask, low))
+    <= count_ones(mask, high)
+    <= count_ones(mask, low) + high - low
+
+  if low + 1 < high { ranks_rise(mask, low, high - 1) }
+}
