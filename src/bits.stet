@@ -5,6 +5,15 @@ pub spec fn has_position(bytes: [u8], position: Int) -> Bool {
   0 <= position < 8 * bytes.size and has_bit(bytes[position / 8], position % 8)
 }
 
+// A bitmap is taken to be 0 outside its bytes.
+pub spec fn byte_at(bytes: [u8], at: Int) -> u8 {
+  if 0 <= at < bytes.size { bytes[at] } else { 0 }
+}
+
+pub spec fn is_blank(bytes: [u8], from: Int, to: Int) -> Bool {
+  every at in from..to { byte_at(bytes, at) == 0 }
+}
+
 // Every position of every bitmap is below this.
 pub const position_limit = 1 << 60
 
@@ -80,4 +89,22 @@ pub proof fn ranks_rise(mask: u64, low: Int, high: Int) {
     <= count_ones(mask, low) + high - low
 
   if low + 1 < high { ranks_rise(mask, low, high - 1) }
+}
+
+// This is one step of a loop over a word's bits.
+pub proof fn lowest_bit_is_cleared(word: u64) {
+  require word != 0
+  claim word.trailing_zeros() < 64 and has_bit(word, word.trailing_zeros())
+  claim every k in 0..word.trailing_zeros() { not has_bit(word, k) }
+  claim every k in 0..64 {
+    has_bit(word & (word - 1), k) == (has_bit(word, k) and k != word.trailing_zeros())
+  }
+}
+
+pub proof fn clear_bits_add_nothing(mask: u64, low: Int, high: Int) {
+  require 0 <= low <= high <= 64, every k in low..high { not has_bit(mask, k) }
+  decreases high
+  claim count_ones(mask, high) == count_ones(mask, low)
+
+  if low < high { clear_bits_add_nothing(mask, low, high - 1) }
 }

@@ -3,9 +3,12 @@
 //
 // It leaves out the checkpoints that a required test is known to reach. Those are never new, and
 // never a reason for a pick to stay, so it makes no difference which of them are left out.
+part proofs/marks
+
+import ./bits as bit_facts { byte_at, has_position, is_blank }
 import ./bundles { word_bits }
-import ./packed { Packer, Place }
-import ./row { load_row, nonzero_bytes, row_bits, row_of, row_size, store_row, without }
+import ./packed { Cutting, Packer, Place, is_stored }
+import ./row { Row, load_row, nonzero_bytes, row_bits, row_of, row_size, store_row, without }
 import ./scan { Numbers }
 
 const row_words = row_bits / word_bits
@@ -18,12 +21,29 @@ pub type Marks {
   touched_groups: List<u16> = [],
   touched_rows: List<u16> = [],
 }
+  claim @bytes.size == @known.size and @touched.size % row_size == 0
+  claim is_tracked(@bytes, @touched)
+
+// Every row that has a mark has been touched.
+spec fn is_tracked(bytes: [u8], touched: [u8]) -> Bool {
+  bytes.size == touched.size * row_size
+    and every at, byte in bytes { byte == 0 or touched[at / row_size] != 0 }
+}
+
+pub spec fn Marks.has(self, checkpoint: Int) -> Bool { has_position(@bytes, checkpoint) }
+
+pub spec fn Marks.knows(self, checkpoint: Int) -> Bool { has_position(@known, checkpoint) }
 
 pub fn Marks.new() -> Marks { Marks {} }
 
 // Adds what other Marks know.
 pub fn Marks.learn(edit self, known: [u8]) {
-  if known.size > @known.size { @grow(known.size / 4 - 1) }
+  claim every checkpoint: Int { @has(checkpoint) == (old self).has(checkpoint) }
+  claim every checkpoint: Int {
+    @knows(checkpoint) == ((old self).knows(checkpoint) or has_position(known, checkpoint))
+  }
+
+  if known.size > @known.size { @grow((known.size - 1) / 4) }
   row.add_bits(edit @known, known)
 }
 
@@ -46,12 +66,20 @@ pub simd fn Marks.add_run(edit self, numbers: Numbers, count: Size) {
 
 inline fn mark_bundles(edit bytes: [u8], edit touched: [u8], numbers: Numbers, count: Size) {
   require bytes.size == touched.size * row_size
+  proved require is_tracked(bytes, touched)
+  claim is_tracked(bytes, touched)
 
-  bundles.each_bundle(numbers, count, (word, bits) => mark(edit bytes, edit touched, word, bits))
+  bundles.each_bundle(numbers, count, (word, bits) => {
+    invariant is_tracked(bytes, touched)
+
+    mark(edit bytes, edit touched, word, bits)
+  })
 }
 
 inline fn mark_each(edit bytes: [u8], edit touched: [u8], checkpoints: [u32]) {
   require bytes.size == touched.size * row_size
+  proved require is_tracked(bytes, touched)
+  claim is_tracked(bytes, touched)
 
   var at: Size = 0
   while at + 4 <= checkpoints.size {
@@ -63,10 +91,16 @@ inline fn mark_each(edit bytes: [u8], edit touched: [u8], checkpoints: [u32]) {
 }
 
 inline fn mark_one(edit bytes: [u8], edit touched: [u8], checkpoint: u32) {
+  proved require is_tracked(bytes, touched)
+  claim is_tracked(bytes, touched)
+
   mark(edit bytes, edit touched, checkpoint / word_bits, u32(1) << Int(checkpoint % word_bits))
 }
 
 inline fn mark(edit bytes: [u8], edit touched: [u8], word: u32, bits: u32) {
+  proved require is_tracked(bytes, touched)
+  claim is_tracked(bytes, touched)
+
   touched[word / row_words] = 1
   bytes.store_le32(4 * Int(word), bytes.load_le32(4 * Int(word)) | bits)
 }
@@ -82,6 +116,10 @@ inline fn Marks.make_room(edit self, word: Int) {
 }
 
 fn Marks.grow(edit self, word: Int) {
+  claim word < @touched.size * row_words
+  claim every checkpoint: Int { @has(checkpoint) == (old self).has(checkpoint) }
+  claim every checkpoint: Int { @knows(checkpoint) == (old self).knows(checkpoint) }
+
   row_count = (word / row_words + 1).round_up(row_size)
   @touched.grow_to(row_count, 0)
   @touched_groups.grow_to(row_count / row_size, 0)
@@ -97,45 +135,136 @@ pub fn Marks.clear(edit self) {
 
 // Packs the marks as a set, and clears them.
 pub simd fn Marks.move_to(edit self, edit packer: Packer, is_required: Bool) -> Place {
-  count = @take_touched_rows()
+  claim is_stored(packer.stored(), result) and (old packer).stored().is_prefix_of(packer.stored())
+  claim every checkpoint: Int {
+    has_position(result.bitmap, checkpoint)
+      == ((old self).has(checkpoint) and not (old self).knows(checkpoint))
+  }
+
+  // Only a required test adds to what's known, and no mark reaches the next test.
+  claim every checkpoint: Int {
+    @knows(checkpoint)
+      == ((old self).knows(checkpoint) or is_required and (old self).has(checkpoint))
+  }
+
+  claim every checkpoint: Int { not @has(checkpoint) }
+
+  count = take_touched_rows(edit @touched, edit @touched_groups, edit @touched_rows)
   rows = @touched_rows[..count]
   edit bytes = @bytes[..]
   edit known = @known[..]
-  packer.add(count, replace(edit @added_count, 0), i => {
-    start = Int(rows[i]) * row_size
-    (marked, reached) = (load_row(bytes, start), load_row(known, start))
-    store_row(edit bytes, start, [0; row_size])
-    if is_required {
-      store_row(edit known, start, row_of(k => marked[k] | reached[k]))
-    }
+  proof rows_are_pieces(bytes, known, old @touched, rows)
+  prove every row in rows { Int(row) * row_size + row_size <= bytes.size }
+  place = packer.add(
+    count,
+    replace(edit @added_count, 0),
+    proof_only(cutting_of(bytes, known, rows)),
+    i => piece_of(bytes, known, rows[i]),
+  )
 
-    (start, without(marked, reached))
-  })
+  clear_rows(edit bytes, edit known, rows, is_required)
+  place
 }
 
-// Clears `touched`, lists its rows in `touched_rows`, and returns how many there are. Which they
-// are can't be predicted, so it lists the groups that have any, and then their rows in fours.
-inline fn Marks.take_touched_rows(edit self) -> Size {
-  edit touched = @touched[..]
-  edit groups = @touched_groups[..]
-  edit rows = @touched_rows[..]
-  var group_count: Size = 0, count: Size = 0
-  for first in 0..touched.size by row_size {
-    groups[group_count] = u16(first)
-    group_count += Int(nonzero_bytes(load_row(touched, first)) != 0)
+inline fn piece_of(bytes: [u8], known: [u8], row: u16) -> (Size, Row) {
+  require Int(row) * row_size + row_size <= min(bytes.size, known.size)
+  claim never panics
+  claim is_piece(bytes, known, row, result)
+
+  start = Int(row) * row_size
+  (start, without(load_row(bytes, start), load_row(known, start)))
+}
+
+inline fn clear_rows(edit bytes: [u8], edit known: [u8], rows: [u16], is_required: Bool) {
+  proved require bytes.size == known.size
+  proved require every at, byte in bytes {
+    byte == 0 or any row in rows { row == at / row_size }
   }
 
-  for first in groups[..group_count] {
+  claim every byte in bytes { byte == 0 }
+  claim every at, byte in known {
+    byte == if is_required { (old known)[at] | (old bytes)[at] } else { (old known)[at] }
+  }
+
+  if is_required {
+    for i, row in rows {
+      invariant every at, byte in known {
+        byte == (old known)[at] | bytes[at]
+          or byte == (old known)[at] and every j in 0..i { rows[j] != at / row_size }
+      }
+
+      start = Int(row) * row_size
+      (marked, reached) = (load_row(bytes, start), load_row(known, start))
+      store_row(edit known, start, row_of(k => marked[k] | reached[k]))
+    }
+  }
+
+  for i, row in rows {
+    invariant every at, byte in bytes {
+      byte == 0 or byte == (old bytes)[at] and every j in 0..i { rows[j] != at / row_size }
+    }
+
+    store_row(edit bytes, Int(row) * row_size, [0; row_size])
+  }
+}
+
+// Clears `touched`, lists its rows in `rows`, and returns how many there are. Which they are can't
+// be predicted, so it lists the groups that have any, and then their rows in fours.
+inline fn take_touched_rows(edit touched: [u8], edit groups: [u16], edit rows: [u16]) -> Size {
+  claim result <= rows.size and lists_rows(rows[..result], old touched, touched.size)
+
+  group_count = list_groups(touched, edit groups)
+  var count: Size = 0
+  for i, first in groups[..group_count] {
+    spec done = after_group(groups[..group_count], i)
+
+    invariant done <= touched.size
+      and every at in done..touched.size { touched[at] == (old touched)[at] }
+    invariant count <= rows.size and lists_rows(rows[..count], old touched, done)
+
     var found = nonzero_bytes(load_row(touched, first))
     store_row(edit touched, first, [0; row_size])
     while found != 0 {
-      edit four = rows[count..count + 4]
-      count += min(found.count_ones(), 4)
-      for k in 0..4 {
-        four[k] = first +% u16(found.trailing_zeros())
-        found &= found -% 1
-      }
+      invariant count <= rows.size and is_listing(rows[..count], old touched, first, found)
+
+      spec (listed, was_found) = (rows[..count], found)
+      found_count = min(found.count_ones(), 4)
+      list_four(edit rows[count..count + 4], first, edit found)
+      count += found_count
+      proof some_are_listed(listed, old touched, first, was_found, 4)
+      prove rows[..count] == listed + four_rows(first, was_found)[..found_count]
     }
+  }
+
+  count
+}
+
+// Once `found` has no more bits, it lists rows that won't be used.
+inline fn list_four(edit four: [u16], first: u16, edit found: u64) {
+  require four.size == 4
+  claim four == four_rows(first, old found)
+  claim found == without_first(old found, 4)
+
+  for k in 0..4 {
+    invariant found == without_first(old found, k)
+    invariant every j in 0..k { four[j] == lowest_row(first, without_first(old found, j)) }
+
+    four[k] = first +% u16(found.trailing_zeros())
+    found &= found -% 1
+  }
+}
+
+inline fn list_groups(touched: [u8], edit groups: [u16]) -> Size {
+  claim result <= groups.size and lists_groups(groups[..result], touched, touched.size)
+
+  var count: Size = 0
+  for group in 0..touched.size.ceil_div(row_size) {
+    invariant count <= groups.size and lists_groups(groups[..count], touched, group * row_size)
+    invariant group * row_size <= touched.size
+
+    first = group * row_size
+    groups[count] = u16(first)
+    count += Int(nonzero_bytes(load_row(touched, first)) != 0)
   }
 
   count

@@ -47,7 +47,13 @@ test "rows are read back, however they fall across spans" (rows: List<(u8, u64)>
     start += row_size
   }
 
-  place = packer.add(pieces.size, expected.size, i => pieces[i])
+  // Only proofs read a Cutting, so a test can pass any.
+  place = packer.add(
+    pieces.size,
+    expected.size,
+    proof_only(Cutting { bitmap: [], cuts: [] }),
+    i => pieces[i],
+  )
   store = packer.take_store()
   expect positions_in(Packed.at(store, place)) == expected
 }

@@ -1,10 +1,19 @@
 // A row is 64 bytes that are worked on at once, as one vector if the processor has AVX-512.
-import ./bits { has_position, count_in }
+import ./bits { byte_at, has_position, is_blank }
 
 pub const row_size = 64
 pub const row_bits = 8 * row_size
 
 pub type Row = [u8; row_size]
+
+// Says that a row, placed at `start`, is exactly the part of a bitmap in the bytes from..to.
+pub spec fn is_part(bitmap: [u8], from: Int, to: Int, start: Int, row: Row) -> Bool {
+  0 <= from <= start < to <= start + row_size
+    and is_blank(bitmap, from, start)
+    and every k in 0..row_size {
+      row[k] == if start + k < to { byte_at(bitmap, start + k) } else { 0 }
+    }
+}
 
 pub inline fn row_of(byte: fn(Int) -> u8) -> Row {
   var row = [u8(0); row_size]
@@ -55,6 +64,9 @@ pub inline fn nonzero_bytes(row: Row) -> u64 {
 // The rest of the row is 0.
 pub inline fn row_of_word(word: u64) -> Row {
   claim every position: Int { has_position(result, position) == has_bit(word, position) }
+  claim every k in 0..row_size {
+    result[k] == if k < 8 { u8.wrap(word >> (8 * k)) } else { 0 }
+  }
 
   var words = [u64(0); 8]
   for k in 0..8 {

@@ -8,6 +8,16 @@ pub const block_size = 64
 // Bit i stands for checkpoint 64 * block + i.
 pub data Word { block: Int, bits: u64 }
 
+pub spec fn words_have(words: [Word], checkpoint: Int) -> Bool {
+  any word in words { has_bit(word.bits, checkpoint - block_size * word.block) }
+}
+
+pub spec fn are_rising(words: [Word]) -> Bool {
+  every j, word in words {
+    word.block >= 0 and every i in 0..j { words[i].block < word.block }
+  }
+}
+
 // Returns one word for each block, in rising order. The checkpoints may be in any order, and may
 // repeat.
 pub fn words_of(checkpoints: [Checkpoint]) -> List<Word> {
