@@ -14,6 +14,11 @@ pub spec fn is_blank(bytes: [u8], from: Int, to: Int) -> Bool {
   every at in from..to { byte_at(bytes, at) == 0 }
 }
 
+// Says whether a number is among numbers[from..to].
+pub spec fn is_among(numbers: [u32], from: Int, to: Int, number: Int) -> Bool {
+  any i in from..to { 0 <= i < numbers.size and numbers[i] == number }
+}
+
 // Every position of every bitmap is below this.
 pub const position_limit = 1 << 60
 
@@ -107,4 +112,9 @@ pub proof fn clear_bits_add_nothing(mask: u64, low: Int, high: Int) {
   claim count_ones(mask, high) == count_ones(mask, low)
 
   if low < high { clear_bits_add_nothing(mask, low, high - 1) }
+}
+
+pub proof fn one_bit_is_set(bit: Int) {
+  require 0 <= bit < 32
+  claim every k in 0..64 { has_bit(u32(1) << bit, k) == (k == bit) }
 }

@@ -8,7 +8,7 @@ fn numbers_of(checkpoints: [u32]) -> Numbers {
 // Returns the checkpoints of each bundle.
 fn bundles_of(checkpoints: [u32]) -> List<List<u32>> {
   var bundles = List<List<u32>>()
-  each_bundle(numbers_of(checkpoints), checkpoints.size, (word, bits) => {
+  each_bundle(numbers_of(checkpoints), checkpoints.size, (_, _, word, bits) => {
     whole_word = List.filled_by(word_bits, bit => word * word_bits + u32(bit))
     bundles.push(whole_word.filter(n => (bits >> Int(n % word_bits)) & 1 == 1))
   })

@@ -5,7 +5,7 @@
 // never a reason for a pick to stay, so it makes no difference which of them are left out.
 part proofs/marks
 
-import ./bits as bit_facts { byte_at, has_position, is_blank }
+import ./bits as bit_facts { byte_at, has_position, is_among, is_blank }
 import ./bundles { word_bits }
 import ./packed { Cutting, Packer, Place, is_stored }
 import ./row { Row, load_row, nonzero_bytes, row_bits, row_of, row_size, store_row, without }
@@ -34,7 +34,11 @@ pub spec fn Marks.has(self, checkpoint: Int) -> Bool { has_position(@bytes, chec
 
 pub spec fn Marks.knows(self, checkpoint: Int) -> Bool { has_position(@known, checkpoint) }
 
-pub fn Marks.new() -> Marks { Marks {} }
+pub fn Marks.new() -> Marks {
+  claim every checkpoint: Int { not result.has(checkpoint) and not result.knows(checkpoint) }
+
+  Marks {}
+}
 
 // Adds what other Marks know.
 pub fn Marks.learn(edit self, known: [u8]) {
@@ -48,6 +52,12 @@ pub fn Marks.learn(edit self, known: [u8]) {
 }
 
 pub simd fn Marks.add(edit self, checkpoints: [u32]) {
+  claim every checkpoint: Int { @knows(checkpoint) == (old self).knows(checkpoint) }
+  claim every checkpoint: Int {
+    @has(checkpoint)
+      == ((old self).has(checkpoint) or is_among(checkpoints, 0, checkpoints.size, checkpoint))
+  }
+
   @make_room(highest(checkpoints) / word_bits)
   @added_count += checkpoints.size
   mark_each(edit @bytes, edit @touched, checkpoints)
@@ -55,6 +65,11 @@ pub simd fn Marks.add(edit self, checkpoints: [u32]) {
 
 // Adds the first `count` numbers.
 pub simd fn Marks.add_run(edit self, numbers: Numbers, count: Size) {
+  claim every checkpoint: Int { @knows(checkpoint) == (old self).knows(checkpoint) }
+  claim every checkpoint: Int {
+    @has(checkpoint) == ((old self).has(checkpoint) or is_among(numbers, 0, count, checkpoint))
+  }
+
   @make_room(highest(numbers[..count]) / word_bits)
   @added_count += count
   if bundles.seem_to_rise(numbers, count) {
@@ -64,45 +79,79 @@ pub simd fn Marks.add_run(edit self, numbers: Numbers, count: Size) {
   }
 }
 
+// Says that the first `count` numbers have been marked, and nothing else has changed.
+spec fn has_marked(before: [u8], after: [u8], numbers: [u32], count: Int) -> Bool {
+  every checkpoint: Int {
+    has_position(after, checkpoint)
+      == (has_position(before, checkpoint) or is_among(numbers, 0, count, checkpoint))
+  }
+}
+
 inline fn mark_bundles(edit bytes: [u8], edit touched: [u8], numbers: Numbers, count: Size) {
   require bytes.size == touched.size * row_size
   proved require is_tracked(bytes, touched)
-  claim is_tracked(bytes, touched)
+  claim is_tracked(bytes, touched) and has_marked(old bytes, bytes, numbers, count)
 
-  bundles.each_bundle(numbers, count, (word, bits) => {
+  bundles.each_bundle(numbers, count, (from, _to, word, bits) => {
     invariant is_tracked(bytes, touched)
+      and from >= 0
+      and has_marked(old bytes, bytes, numbers, from)
 
+    prove bundles.is_bundle(numbers, from, _to, word, bits)
     mark(edit bytes, edit touched, word, bits)
+    prove has_marked(old bytes, bytes, numbers, _to) by {
+      unfold bundles.is_bundle(numbers, from, _to, word, bits)
+    }
   })
 }
 
 inline fn mark_each(edit bytes: [u8], edit touched: [u8], checkpoints: [u32]) {
   require bytes.size == touched.size * row_size
   proved require is_tracked(bytes, touched)
-  claim is_tracked(bytes, touched)
+  claim is_tracked(bytes, touched) and has_marked(old bytes, bytes, checkpoints, checkpoints.size)
 
   var at: Size = 0
   while at + 4 <= checkpoints.size {
-    for k in 0..4 { mark_one(edit bytes, edit touched, checkpoints[at + k]) }
+    invariant is_tracked(bytes, touched) and has_marked(old bytes, bytes, checkpoints, at)
+
+    for k in 0..4 {
+      invariant is_tracked(bytes, touched) and has_marked(old bytes, bytes, checkpoints, at + k)
+
+      mark_one(edit bytes, edit touched, checkpoints[at + k])
+    }
+
     at += 4
   }
 
-  for checkpoint in checkpoints[at..] { mark_one(edit bytes, edit touched, checkpoint) }
+  for i in at..checkpoints.size {
+    invariant is_tracked(bytes, touched) and has_marked(old bytes, bytes, checkpoints, i)
+
+    mark_one(edit bytes, edit touched, checkpoints[i])
+  }
 }
 
 inline fn mark_one(edit bytes: [u8], edit touched: [u8], checkpoint: u32) {
   proved require is_tracked(bytes, touched)
   claim is_tracked(bytes, touched)
+  claim every other: Int {
+    has_position(bytes, other) == (has_position(old bytes, other) or other == checkpoint)
+  }
 
+  proof bit_facts.one_bit_is_set(Int(checkpoint % word_bits))
   mark(edit bytes, edit touched, checkpoint / word_bits, u32(1) << Int(checkpoint % word_bits))
 }
 
 inline fn mark(edit bytes: [u8], edit touched: [u8], word: u32, bits: u32) {
   proved require is_tracked(bytes, touched)
   claim is_tracked(bytes, touched)
+  claim every checkpoint: Int {
+    has_position(bytes, checkpoint)
+      == (has_position(old bytes, checkpoint) or has_bit(bits, checkpoint - word_bits * word))
+  }
 
   touched[word / row_words] = 1
   bytes.store_le32(4 * Int(word), bytes.load_le32(4 * Int(word)) | bits)
+  proof word_is_marked(old bytes, bytes, word, bits)
 }
 
 inline fn highest(numbers: [u32]) -> u32 {
@@ -112,6 +161,9 @@ inline fn highest(numbers: [u32]) -> u32 {
 }
 
 inline fn Marks.make_room(edit self, word: Int) {
+  claim every checkpoint: Int { @has(checkpoint) == (old self).has(checkpoint) }
+  claim every checkpoint: Int { @knows(checkpoint) == (old self).knows(checkpoint) }
+
   if word >= @touched.size * row_words { @grow(word) }
 }
 
@@ -129,6 +181,10 @@ fn Marks.grow(edit self, word: Int) {
 }
 
 pub fn Marks.clear(edit self) {
+  claim every checkpoint: Int {
+    not @has(checkpoint) and @knows(checkpoint) == (old self).knows(checkpoint)
+  }
+
   var unwanted = Packer.new()
   _ = @move_to(edit unwanted, false)
 }

@@ -156,3 +156,32 @@ proof fn rows_are_pieces(bytes: [u8], known: [u8], touched: [u8], rows: [u16]) {
   prove every at, byte in set.bitmap { byte == 0 or byte_at(touched, at / row_size) != 0 }
   prove every i, row in rows { is_blank(set.bitmap, set.cuts[i], row * row_size) }
 }
+
+proof fn word_is_marked(before: [u8], after: [u8], word: u32, bits: u32) {
+  spec at = 4 * word
+
+  require at + 4 <= before.size, after.size == before.size
+  require every i, byte in after { at <= i < at + 4 or byte == before[i] }
+  require after.load_le32(at) == before.load_le32(at) | bits
+
+  claim every checkpoint: Int {
+    has_position(after, checkpoint)
+      == (has_position(before, checkpoint) or has_bit(bits, checkpoint - word_bits * word))
+  } by {
+    if 8 * at <= checkpoint < 8 * at + word_bits {
+      short_word_has_position(before, at, checkpoint - 8 * at)
+      short_word_has_position(after, at, checkpoint - 8 * at)
+    }
+  }
+}
+
+proof fn short_word_has_position(bytes: [u8], at: Int, bit: Int) {
+  require 0 <= at <= bytes.size - 4, 0 <= bit < word_bits
+  claim has_position(bytes, 8 * at + bit) == has_bit(bytes.load_le32(at), bit)
+
+  prove u8.wrap(u64(bytes.load_le32(at)) >> (8 * (bit / 8))) == bytes[at + bit / 8] by {
+    cases bit / 8
+  }
+
+  bit_facts.byte_has_word_bit(bytes.load_le32(at), bit / 8, bit % 8)
+}
