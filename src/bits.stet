@@ -118,3 +118,41 @@ pub proof fn one_bit_is_set(bit: Int) {
   require 0 <= bit < 32
   claim every k in 0..64 { has_bit(u32(1) << bit, k) == (k == bit) }
 }
+
+// The word without its lowest `count` set bits.
+pub spec fn without_first(word: u64, count: Int) -> u64 {
+  decreases count
+
+  if count <= 0 { word } else { without_lowest(without_first(word, count - 1)) }
+}
+
+pub spec fn without_lowest(word: u64) -> u64 { word & (word -% 1) }
+
+proof fn lower_bits_go_first(word: u64, n: Int) {
+  require 0 <= n <= 64
+  decreases n
+  claim every k in 0..64 {
+    has_bit(without_first(word, count_ones(word, n)), k) == (k >= n and has_bit(word, k))
+  }
+
+  if n == 0 { return }
+  lower_bits_go_first(word, n - 1)
+  left = without_first(word, count_ones(word, n - 1))
+  if has_bit(word, n - 1) {
+    prove has_bit(left, n - 1) and left != 0
+    lowest_bit_is_cleared(left)
+    prove left.trailing_zeros() == n - 1
+    prove without_first(word, count_ones(word, n)) == left & (left - 1)
+  }
+}
+
+// A loop over a word's bits comes to each one after as many steps as there are bits below it.
+pub proof fn bit_comes_in_turn(word: u64, bit: Int) {
+  require has_bit(word, bit)
+  claim without_first(word, count_ones(word, bit)).trailing_zeros() == bit
+
+  lower_bits_go_first(word, bit)
+  left = without_first(word, count_ones(word, bit))
+  prove has_bit(left, bit) and left != 0
+  lowest_bit_is_cleared(left)
+}

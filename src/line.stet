@@ -1,4 +1,10 @@
 // Parses one line of a suite: NAME SECONDS [required] CHECKPOINT...
+part proofs/line
+
+import ./bits
+import ./digits {
+  has_number, has_number_in, has_only_numbers, numbers_fit, is_blank_at, is_digit_at, number_before,
+}
 import ./score { Seconds, SignedSeconds }
 import ./words { Checkpoint }
 
@@ -65,24 +71,56 @@ fn parse_duration(field: [u8]) -> Seconds? { Seconds.of(try SignedSeconds.read(t
 // Parses checkpoints in any form. Finding a window's blanks at once lets the processor work on
 // several numbers at a time, as none has to wait to learn where it starts.
 pub simd fn parse_checkpoints(text: [u8]) -> List<Checkpoint> {
+  claim if succeeds { has_only_numbers(text, 0, text.size) }
+  claim if succeeds {
+    every number: u64 { result.has(number) == has_number(text, number) }
+  }
+
+  claim if succeeds { numbers_fit(text, 0, text.size) }
+
   var checkpoints = List<Checkpoint>(), start = 0
   checkpoints.reserve(text.size / 2)
-  for window in 0..text.size by window_bytes {
+  for index in 0..text.size.ceil_div(window_bytes) {
+    invariant has_read(text, start, checkpoints) and has_no_blank(text, start, index * window_bytes)
+    invariant start <= index * window_bytes
+
+    window = index * window_bytes
     var ends = blanks_in_window(text, window)
     while ends != 0 {
+      invariant has_read(text, start, checkpoints) and has_no_blank(text, start, window)
+      invariant start <= window + window_bytes
+      invariant every k in 0..window_bytes {
+        has_bit(ends, k) == (window + k >= start and is_blank_at(text, window + k))
+      }
+
+      proof bits.lowest_bit_is_cleared(ends)
       end = window + ends.trailing_zeros()
+      prove every at in start..end { not is_blank_at(text, at) } by {
+        if at >= window { prove not has_bit(ends, at - window) }
+      }
+
       ends &= ends - 1
+      spec before = checkpoints
       if end > start { checkpoints.push(parse_checkpoint(text, start, end)) }
+      proof field_is_read(text, start, end, before, checkpoints)
       start = end + 1
+    }
+
+    prove every at in start..window + window_bytes { not is_blank_at(text, at) } by {
+      if at >= window { prove not has_bit(ends, at - window) }
     }
   }
 
+  spec before = checkpoints
   if start < text.size { checkpoints.push(parse_checkpoint(text, start, text.size)) }
+  proof field_is_read(text, start, text.size, before, checkpoints)
   checkpoints
 }
 
 // Bit k is set if text[window + k] is a blank.
 inline fn blanks_in_window(text: [u8], window: Size) -> u64 {
+  claim every k in 0..window_bytes { has_bit(result, k) == is_blank_at(text, window + k) }
+
   var found: u64 = 0
   if window + window_bytes <= text.size {
     for k in 0..window_bytes {
@@ -90,7 +128,14 @@ inline fn blanks_in_window(text: [u8], window: Size) -> u64 {
       found |= if (byte == ' ') | (byte == '\t') { u64(1) << k } else { 0 }
     }
   } else {
-    for k, byte in text[window..] { found |= u64(blanks.has(byte)) << k }
+    for k, byte in text[window..] {
+      invariant every j in 0..window_bytes {
+        has_bit(found, j) == (j < k and is_blank_at(text, window + j))
+      }
+
+      proof set_bit_if(found, k, blanks.has(byte))
+      found |= if blanks.has(byte) { u64(1) << k } else { 0 }
+    }
   }
 
   found
@@ -98,10 +143,12 @@ inline fn blanks_in_window(text: [u8], window: Size) -> u64 {
 
 inline fn parse_checkpoint(text: [u8], start: Int, end: Int) -> Checkpoint {
   require 0 <= start < end <= text.size
+  claim if succeeds { spells(text[start..end], result) }
 
   if end - start <= 8
       and start + 8 <= text.size
       and short_number(text.load_le64(start), end - start) is some(number) {
+    proof word_has_field(text, start, end - start)
     return number
   }
 
@@ -112,13 +159,34 @@ inline fn parse_checkpoint(text: [u8], start: Int, end: Int) -> Checkpoint {
 // Reads the lowest `size` bytes of a word as digits, all at once. Returns none if any isn't one.
 inline fn short_number(bytes: u64, size: Int) -> u64? {
   require 1 <= size <= 8
+  claim if result is some(number) { spells(low_bytes(bytes, size), number) }
 
   // The shift drops the bytes that follow the number, and gives it leading zeros.
   digits = (bytes ^ 0x3030_3030_3030_3030) <<% (64 - 8 * size)
-  if (digits | (digits +% 0x7676_7676_7676_7676)) & 0x8080_8080_8080_8080 != 0 { return none }
+  if not are_digits(digits) { return none }
+
+  proof shift_keeps_number(bytes, size, digits)
+  number_of(digits)
+}
+
+inline fn are_digits(digits: u64) -> Bool {
+  claim if result {
+    every k in 0..8 { byte_of(digits, k) < 10 }
+  } by bits
+
+  (digits | (digits +% 0x7676_7676_7676_7676)) & 0x8080_8080_8080_8080 == 0
+}
+
+inline fn number_of(digits: u64) -> u64 {
+  proved require every k in 0..8 { byte_of(digits, k) < 10 }
+  claim result == first_digits(digits, 8)
 
   pairs = ((digits *% 10) +% (digits >> 8)) & 0x00ff_00ff_00ff_00ff
+  proof pairs_are_joined(digits, pairs)
   fours = ((pairs *% 100) +% (pairs >> 16)) & 0x0000_ffff_0000_ffff
+  proof fours_are_joined(pairs, fours)
+  proof eights_are_joined(fours)
+  proof unfold first_digits(digits, 8) 9
   ((fours *% 10_000) +% (fours >> 32)) & 0xffff_ffff
 }
 

@@ -5,7 +5,9 @@
 // never a reason for a pick to stay, so it makes no difference which of them are left out.
 part proofs/marks
 
-import ./bits as bit_facts { byte_at, has_position, is_among, is_blank }
+import ./bits as bit_facts {
+  byte_at, has_position, is_among, is_blank, without_first, without_lowest,
+}
 import ./bundles { word_bits }
 import ./packed { Cutting, Packer, Place, is_stored }
 import ./row { Row, load_row, nonzero_bytes, row_bits, row_of, row_size, store_row, without }

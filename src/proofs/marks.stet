@@ -41,14 +41,6 @@ spec fn is_listing(rows: [u16], touched: [u8], first: u16, found: u64) -> Bool {
     }
 }
 
-spec fn without_lowest(found: u64) -> u64 { found & (found -% 1) }
-
-spec fn without_first(found: u64, count: Int) -> u64 {
-  decreases count
-
-  if count <= 0 { found } else { without_lowest(without_first(found, count - 1)) }
-}
-
 spec fn four_rows(first: u16, found: u64) -> List<u16> {
   range_list(0, 4).map(j => lowest_row(first, without_first(found, j)))
 }
