@@ -11,7 +11,9 @@
 part proofs/packed
 
 import ./bits { byte_at, count_in, has_position, is_blank }
-import ./row { Row, is_part, load_row, nonzero_bytes, row_of_word, row_size, store_row }
+import ./row {
+  Row, is_part, load_row, nonzero_bytes, row_of_byte, row_of_word, row_size, store_row,
+}
 import ./squeeze { spread, squeeze }
 import ./words { Word, are_rising, words_have }
 
@@ -48,77 +50,103 @@ pub proof fn stays_stored(store: [u8], longer: [u8], place: Place) {
 }
 
 // `bytes` goes on for at least a row past the set's own, and `size` is the memory that it takes.
-pub type Packed { bytes: [u8], headers: [u8], pub readonly size: Size }
+pub type Packed {
+  bytes: [u8],
+  headers: [u8],
+  pub readonly size: Size,
+  pub readonly bitmap: ProofOnly<List<u8>>,
+}
+  claim @headers.size <= @size <= @bytes.size and @headers == @bytes[@size - @headers.size..@size]
+  claim is_packed(@bytes[..@size - @headers.size], @headers, @bitmap)
 
 pub inline fn Packed.at(store: [u8], place: Place) -> Packed {
+  proved require is_stored(store, place)
+  claim result.bitmap == place.bitmap
+
+  prove store[place.start..][..place.headers - place.start] == store[place.start..place.headers]
   Packed {
     bytes: store[place.start..],
     headers: store[place.headers..place.end],
     size: place.end - place.start,
+    bitmap: place.bitmap,
   }
 }
 
-// For claims, this is where the set's checkpoints are in a Bitmap, worked out the plain way.
-pub spec fn Packed.positions(self) -> List<Int> {
-  var positions = List<Int>()
-  if @is_loose() {
-    for at in 0..@headers.size by loose_size {
-      positions.extend(
-        positions_in_byte(Int(@bytes[at + 1..at + loose_size].load_le64_padded()), @bytes[at])
-      )
-    }
-
-    return positions
-  }
-
-  var at = 0
-  for header in @headers[..@headers.size - @headers.size % header_size].chunks(header_size) {
-    for k in 0..row_size {
-      if not has_bit(header.load_le64(0), k) { continue }
-      positions.extend(positions_in_byte(Int(header[8..].load_le64_padded()) + k, @bytes[at]))
-      at += 1
-    }
-  }
-
-  positions
-}
-
-spec fn positions_in_byte(place: Int, bits: u8) -> List<Int> {
-  List.filled_by(8, bit => 8 * place + bit).filter(position => has_bit(bits, position % 8))
-}
+// For claims, this says whether the set has the checkpoint at a position of a Bitmap.
+pub spec fn Packed.has(self, position: Int) -> Bool { has_position(@bitmap, position) }
 
 // Calls `visit` with each span's start in the bitmap and its bytes, in rising order. The rows
 // of a loose set overlap, but none of its checkpoints is in two.
-pub inline fn Packed.each_row(self, visit: fn(Size, Row)) {
+//
+// The first two arguments are for proofs. They say which of the bitmap's bytes the row accounts
+// for.
+pub inline fn Packed.each_row(self, visit: fn(Int, Int, Size, Row)) {
   if @is_loose() {
-    @each_byte((position, bits) => visit(position, row_of_word(bits)))
+    @each_byte((from, to, position, bits) => visit(from, to, position, row_of_byte(bits)))
   } else {
-    @each_span((start, mask, at) => visit(start, spread(load_row(@bytes, at), mask)))
+    @each_span(visit)
   }
 }
 
 // Calls `visit` with each byte of a loose set, and its position in the bitmap.
-pub inline fn Packed.each_byte(self, visit: fn(Size, u8)) {
+pub inline fn Packed.each_byte(self, visit: fn(Int, Int, Size, u8)) {
   require @is_loose()
 
-  var at: Size = 0
+  var at: Size = 0, done = 0
   while at < @headers.size {
-    header = @bytes.load_le64(at)
-    visit(Int((header <<% 16) >> 24), u8.wrap(header))
-    at += loose_size
+    invariant @is_at_byte(at, done)
+
+    (position, bits) = @byte_from(at, proof_only(done))
+    visit(done, position + 1, position, bits)
+    (at, done) = (at + loose_size, position + 1)
   }
+
+  proof last_byte_is_last(self, at, done)
+}
+
+inline fn Packed.byte_from(self, at: Size, done: ProofOnly<Int>) -> (Size, u8) {
+  proved require @is_at_byte(at, done), at < @headers.size
+  claim 0 <= done <= result.0
+    and is_blank(@bitmap, done, result.0)
+    and result.1 == byte_at(@bitmap, result.0)
+  claim @is_at_byte(at + loose_size, result.0 + 1)
+
+  header = @bytes.load_le64(at)
+  proof loose_header_is_loaded(@bytes, at)
+  proof next_byte_is_next(self, at, done)
+  (Int((header <<% 16) >> 24), u8.wrap(header))
 }
 
 pub inline fn Packed.is_loose(self) -> Bool { @size == @headers.size }
 
-inline fn Packed.each_span(self, visit: fn(Size, u64, Size)) {
-  var at: Size = 0, header: Size = 0
+inline fn Packed.each_span(self, visit: fn(Int, Int, Size, Row)) {
+  require not @is_loose()
+
+  var at: Size = 0, header: Size = 0, done = 0
   while header + header_size <= @headers.size {
-    mask = @headers.load_le64(header)
-    visit(Int(@headers.load_le64(header + 5) >> 24), mask, at)
-    at += mask.count_ones()
-    header += header_size
+    invariant @is_at_span(header, at, done)
+
+    (start, row) = @span_from(header, edit at, proof_only(done))
+    visit(done, start + row_size, start, row)
+    (header, done) = (header + header_size, start + row_size)
   }
+
+  proof last_span_is_last(self, header, at, done)
+}
+
+// Returns the span's start and its row, and moves `at` past its bytes.
+inline fn Packed.span_from(self, header: Size, edit at: Size, done: ProofOnly<Int>) -> (Size, Row) {
+  proved require @is_at_span(header, at, done), header + header_size <= @headers.size
+  claim is_part(@bitmap, done, result.0 + row_size, result.0, result.1)
+  claim @is_at_span(header + header_size, at, result.0 + row_size)
+
+  mask = @headers.load_le64(header)
+  start = Int(@headers.load_le64(header + 5) >> 24)
+  prove span_at(@headers, header / header_size) == Span { start, mask }
+  proof next_span_is_next(self, header, at, done)
+  row = spread(load_row(@bytes, at), mask)
+  at += mask.count_ones()
+  (start, row)
 }
 
 // Fills a store with sets, one after another.
@@ -352,6 +380,7 @@ inline fn SpanWriter.add(
 pub simd fn Packer.add_words(edit self, words: [Word]) -> Place {
   proved require are_rising(words)
   claim is_stored(@stored(), result) and (old self).stored().is_prefix_of(@stored())
+  claim every word in words { word.block < start_limit / 8 }
   claim every position: Int {
     has_position(result.bitmap, position) == words_have(words, position)
   }

@@ -5,7 +5,7 @@ fn span_starts(checkpoints: [u64]) -> List<Int> {
   var packer = Packer.new(), starts = List<Int>()
   place = packer.add_words(words.words_of(checkpoints))
   store = packer.take_store()
-  Packed.at(store, place).each_row((start, _) => starts.push(start))
+  Packed.at(store, place).each_row((_, _, start, _) => starts.push(start))
   starts
 }
 

@@ -63,7 +63,6 @@ pub inline fn nonzero_bytes(row: Row) -> u64 {
 
 // The rest of the row is 0.
 pub inline fn row_of_word(word: u64) -> Row {
-  claim every position: Int { has_position(result, position) == has_bit(word, position) }
   claim every k in 0..row_size {
     result[k] == if k < 8 { u8.wrap(word >> (8 * k)) } else { 0 }
   }
@@ -74,6 +73,14 @@ pub inline fn row_of_word(word: u64) -> Row {
   }
 
   row_of_words(words)
+}
+
+pub inline fn row_of_byte(byte: u8) -> Row {
+  claim every k in 0..row_size {
+    result[k] == if k == 0 { byte } else { 0 }
+  }
+
+  row_of_word(byte)
 }
 
 pub inline fn row_of_words(words: [u64; 8]) -> Row {

@@ -35,7 +35,7 @@ fn line_of(one: PlainTest) -> Text {
 // Returns where a set's checkpoints are in a Bitmap, in rising order.
 pub fn positions_in(set: Packed) -> List<Int> {
   var positions = List<Int>()
-  set.each_row((start, row) => {
+  set.each_row((_, _, start, row) => {
     for k, byte in row {
       if byte == 0 { continue }
       for bit in 0..8 {

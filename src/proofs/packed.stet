@@ -251,6 +251,82 @@ proof fn spans_are_packed(
   }
 }
 
+// Reading a set
+
+// The headers before `at` account for the bitmap's bytes below `done`.
+spec fn Packed.is_at_byte(self, at: Int, done: Int) -> Bool {
+  opaque
+  @size == @headers.size
+    and 0 <= at <= @headers.size
+    and at % loose_size == 0
+    and done == after_place(loose_places(@headers), at / loose_size)
+}
+
+proof fn loose_header_is_loaded(bytes: [u8], at: Int) {
+  require 0 <= at <= bytes.size - 8
+  claim (bytes.load_le64(at) <<% 16) >> 24 == loose_place(bytes, at)
+    and u8.wrap(bytes.load_le64(at)) == bytes[at]
+}
+
+proof fn next_byte_is_next(set: Packed, at: Int, done: Int) {
+  spec place = loose_place(set.bytes, at)
+
+  require set.is_at_byte(at, done), at < set.headers.size
+
+  claim 0 <= done <= place
+    and is_blank(set.bitmap, done, place)
+    and byte_at(set.bytes, at) == byte_at(set.bitmap, place)
+  claim set.is_at_byte(at + loose_size, place + 1)
+
+  unfold set.is_at_byte(at, done)
+  prove loose_place(set.headers, at) == place
+  prove loose_places(set.headers)[at / loose_size] == place
+}
+
+proof fn last_byte_is_last(set: Packed, at: Int, done: Int) {
+  require set.is_at_byte(at, done), at >= set.headers.size
+  claim done >= 0 and is_blank(set.bitmap, done, set.bitmap.size)
+}
+
+// The spans before `header`, and the bytes before `at`, account for the bitmap's bytes below
+// `done`.
+spec fn Packed.is_at_span(self, header: Int, at: Int, done: Int) -> Bool {
+  opaque
+  @size != @headers.size
+    and 0 <= header <= @headers.size
+    and header % header_size == 0
+    and done == end_before(@headers, 0, header / header_size)
+    and at == rank(@bitmap, done)
+}
+
+proof fn next_span_is_next(set: Packed, header: Int, at: Int, done: Int) {
+  spec span = span_at(set.headers, header / header_size)
+
+  require set.is_at_span(header, at, done), header + header_size <= set.headers.size
+
+  claim 0 <= done <= span.start and is_blank(set.bitmap, done, span.start)
+  claim every k in 0..row_size {
+    byte_at(set.bitmap, span.start + k)
+      == if has_bit(span.mask, k) { byte_at(set.bytes, at + count_ones(span.mask, k)) } else { 0 }
+  } by {
+    mask_gives_rank(set.bitmap, span.start, span.mask, k)
+  }
+
+  claim set.is_at_span(header + header_size, at + span.mask.count_ones(), span.start + row_size)
+
+  unfold set.is_at_span(header, at, done)
+  prove span.is_next(set.bitmap, done)
+  unfold span.is_next(set.bitmap, done)
+  blank_keeps_rank(set.bitmap, done, span.start)
+  mask_gives_rank(set.bitmap, span.start, span.mask, row_size)
+  bits.counts_ones(span.mask, 0)
+}
+
+proof fn last_span_is_last(set: Packed, header: Int, at: Int, done: Int) {
+  require set.is_at_span(header, at, done), header + header_size > set.headers.size
+  claim done >= 0 and is_blank(set.bitmap, done, set.bitmap.size)
+}
+
 // Words
 
 spec fn byte_in_words(words: [Word], at: Int) -> u8 {

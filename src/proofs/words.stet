@@ -1,0 +1,49 @@
+// Why sorted checkpoints make one word for each block.
+part of words
+
+// How many blocks the first `count` checkpoints are in, if they're sorted.
+spec fn blocks_in(checkpoints: [u64], count: Int) -> Int {
+  decreases count
+  claim result >= 0
+
+  if not (0 < count <= checkpoints.size) { return 0 }
+  is_new = count == 1 or checkpoints[count - 1] / block_size != checkpoints[count - 2] / block_size
+  blocks_in(checkpoints, count - 1) + Int(is_new)
+}
+
+spec fn are_words_of(words: [Word], checkpoints: [u64]) -> Bool {
+  are_rising(words)
+    and (every word in words { word.block < block_limit })
+    and every checkpoint: u64 { words_have(words, checkpoint) == checkpoints.has(checkpoint) }
+}
+
+proof fn bit_is_added(word: u64, bit: Int) {
+  require 0 <= bit < block_size
+  claim every k in 0..block_size {
+    has_bit(word | (u64(1) << bit), k) == (has_bit(word, k) or k == bit)
+  }
+}
+
+proof fn checkpoint_is_added(before: [Word], after: [Word], earlier: [u64], checkpoint: u64) {
+  spec (block, bit) = (Int(checkpoint / block_size), Int(checkpoint % block_size))
+
+  require are_words_of(before, earlier)
+  require if before.last() is some(last) and last.block >= block {
+    last.block == block
+      and after == before[..before.size - 1] + [Word { block, bits: last.bits | (u64(1) << bit) }]
+  } else {
+    after == before + [Word { block, bits: u64(1) << bit }]
+  }
+
+  claim are_words_of(after, earlier + [checkpoint])
+
+  had: u64 = if after.size == before.size { before[before.size - 1].bits } else { 0 }
+  bit_is_added(had, bit)
+  prove every other: u64 {
+    words_have(after, other) == (words_have(before, other) or other == checkpoint)
+  } by {
+    prove has_bit(after[after.size - 1].bits, other - block_size * block)
+      == (has_bit(had, other - block_size * block) or other == checkpoint)
+    prove every i in 0..after.size - 1 { after[i] == before[i] }
+  }
+}
