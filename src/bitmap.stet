@@ -10,10 +10,55 @@ import ./row {
 
 pub type Bitmap { bytes: List<u8> }
 
-// Some of the bits in the 8 bytes from `start`. A few checkpoints are quickest to work on as these.
-pub data Patch { start: Size, bits: u64 }
+// A set of a few checkpoints, which are quickest to work on a word at a time.
+pub type Patches { list: List<Patch> }
+  claim are_in_order(@list)
 
-pub fn Patch.first_position(self) -> Size { 8 * @start + @bits.trailing_zeros() }
+// Some of the bits in the 8 bytes from `start`.
+data Patch { start: Size, bits: u64 }
+
+spec fn Patch.has(self, position: Int) -> Bool { has_bit(@bits, position - 8 * @start) }
+
+spec fn any_has(patches: [Patch], position: Int) -> Bool {
+  any patch in patches { patch.has(position) }
+}
+
+// No patch is empty, and each begins after all of the earlier ones' checkpoints.
+spec fn are_in_order(patches: [Patch]) -> Bool {
+  opaque
+  every j, patch in patches {
+    patch.bits != 0
+      and patch.start <= Size.max_items()
+      and every i in 0..j { patches[i].is_below(patch.first_position()) }
+  }
+}
+
+spec fn Patch.is_below(self, limit: Int) -> Bool {
+  every position in 8 * @start..8 * @start + 64 { position < limit or not @has(position) }
+}
+
+spec fn Patch.first_position(self) -> Int { 8 * @start + @bits.trailing_zeros() }
+
+pub spec fn Patches.has(self, position: Int) -> Bool { any_has(@list, position) }
+
+pub fn Patches.count(self) -> Size {
+  claim result == count_positions(position => @has(position))
+
+  proof patches_are_counted(self)
+  @list.sum(patch => patch.bits.count_ones())
+}
+
+pub fn Patches.lowest(self) -> Size? {
+  claim match result {
+    some(lowest) => @has(lowest)
+      and every position: Int { position >= lowest or not @has(position) }
+    none => every position: Int { not @has(position) }
+  }
+
+  first = try @list.first()
+  proof first_patch_is_lowest(@list)
+  8 * first.start + first.bits.trailing_zeros()
+}
 
 // Its size in bytes has to be enough for every span that it's used with.
 pub fn Bitmap.new(size: Size) -> Bitmap {
@@ -136,37 +181,129 @@ pub simd fn Bitmap.count_missing(self, set: Packed) -> Size {
   Int(count)
 }
 
-// Returns them, in rising order. No patch is empty.
-pub simd fn Bitmap.missing(self, set: Packed) -> List<Patch> {
+// Returns the checkpoints of `set` that aren't in the bitmap.
+pub simd fn Bitmap.missing(self, set: Packed) -> Patches {
+  claim every position: Int {
+    result.has(position) == (set.has(position) and not @has(position))
+  }
+
   var missing = List<Patch>()
-  set.each_row((_, _, start, row) => {
-    words = words_of_row(without(row, load_row(@bytes, start)))
-    var found: u8 = 0
-    for k in 0..8 {
-      found |= if words[k] != 0 { u8(1) << k } else { 0 }
+  set.each_row((from, _to, start, row) => {
+    invariant from >= 0 and are_in_order(missing) and every position: Int {
+      any_has(missing, position)
+        == (position < 8 * from and set.has(position) and not @has(position))
     }
 
-    while found != 0 {
-      k = found.trailing_zeros()
-      missing.push(Patch { start: start + 8 * k, bits: words[k] })
-      found &= found - 1
-    }
+    proof part_has_positions(set.bitmap, from, _to, start, row)
+    push_patches(edit missing, start, missing_in_row(@bytes, start, row))
   })
 
-  missing
+  Patches { list: missing }
 }
 
-pub fn Bitmap.add_patches(edit self, patches: [Patch]) {
-  for patch in patches {
-    @bytes.store_le64(patch.start, @bytes.load_le64(patch.start) | patch.bits)
+inline fn push_patches(edit patches: List<Patch>, start: Size, row: Row) {
+  proved require are_in_order(patches), start + row_size <= Size.max_items()
+  proved require every earlier: Int, position: Int {
+    if any_has(patches, earlier) and has_position(row, position - 8 * start) { earlier < position }
+  }
+
+  claim are_in_order(patches)
+  claim every position: Int {
+    any_has(patches, position)
+      == (any_has(old patches, position) or has_position(row, position - 8 * start))
+  }
+
+  words = words_of_row(row)
+  var found = nonzero_words(words)
+  spec var done = 0
+  proof words_have_positions(row, start)
+  while found != 0 {
+    invariant 0 <= done <= 8
+      and every k in 0..64 { has_bit(found, k) == (done <= k < 8 and words[k] != 0) }
+    invariant are_in_order(patches) and every position: Int {
+      any_has(patches, position)
+        == (any_has(old patches, position)
+          or position < 8 * start + 64 * done and has_position(row, position - 8 * start))
+    }
+
+    k = found.trailing_zeros()
+    proof bits.lowest_bit_is_cleared(found)
+    prove k == u64(found).trailing_zeros()
+      and u64(found & (found - 1)) == u64(found) & (u64(found) - 1)
+    prove every j in done..k { words[j] == 0 } by { prove not has_bit(found, j) }
+    patch = Patch { start: start + 8 * k, bits: words[k] }
+    prove every position: Int {
+      patch.has(position)
+        == (8 * start + 64 * done <= position < 8 * start + 64 * (k + 1)
+          and has_position(row, position - 8 * start))
+    }
+
+    proof patch_is_pushed(patches, patch)
+    patches.push(patch)
+    found &= found - 1
+    spec done = k + 1
+  }
+
+  prove every j in done..8 { words[j] == 0 } by { prove not has_bit(found, j) }
+}
+
+// Bit k of the result is set if words[k] isn't 0.
+inline fn nonzero_words(words: [u64; 8]) -> u8 {
+  claim every k in 0..8 { has_bit(result, k) == (words[k] != 0) }
+
+  var found: u8 = 0
+  for k in 0..8 {
+    found |= if words[k] != 0 { u8(1) << k } else { 0 }
+  }
+
+  found
+}
+
+pub fn Bitmap.add_patches(edit self, patches: Patches) {
+  claim every position: Int {
+    @has(position) == ((old self).has(position) or patches.has(position))
+  }
+
+  for i, patch in patches.list {
+    invariant every position: Int {
+      @has(position) == ((old self).has(position) or any_has(patches.list[..i], position))
+    }
+
+    add_patch(edit @bytes, patch)
   }
 }
 
-pub simd fn Bitmap.count_missing_in_patches(self, patches: [Patch]) -> Size {
+inline fn add_patch(edit bytes: [u8], patch: Patch) {
+  claim every position: Int {
+    has_position(bytes, position) == (has_position(old bytes, position) or patch.has(position))
+  }
+
+  bytes.store_le64(patch.start, bytes.load_le64(patch.start) | patch.bits)
+  proof bits.loaded_word_has_positions(old bytes, patch.start)
+  proof bits.loaded_word_has_positions(bytes, patch.start)
+}
+
+// Counts the checkpoints of `patches` that aren't in the bitmap.
+pub simd fn Bitmap.count_missing_in_patches(self, patches: Patches) -> Size {
+  claim result == count_positions(position => patches.has(position) and not @has(position))
+
   var count: Size = 0
-  for patch in patches {
-    count += (patch.bits & ~@bytes.load_le64(patch.start)).count_ones()
+  proof no_patches_have_none(@bytes, patches.list[..0])
+  for i, patch in patches.list {
+    invariant count == missing_in(@bytes, patches.list[..i])
+
+    missing = patch.bits & ~@bytes.load_le64(patch.start)
+    proof loaded_word_gives_missing(@bytes, patch)
+    proof patch_is_counted(@bytes, patches.list, i, missing)
+    count += missing.count_ones()
   }
 
+  proof bits.count_is_same(
+    0,
+    position_limit,
+    position => any_has(patches.list, position) and not has_position(@bytes, position),
+    position => patches.has(position) and not @has(position),
+  )
+  prove patches.list[..patches.list.size] == patches.list
   count
 }

@@ -12,8 +12,9 @@ test "a bitmap counts as the built-in Set does" (tests: List<List<u8>>) {
     missing = Set.of(checkpoints).difference(model)
     expect bitmap.count_missing(set) == missing.size
     patches = bitmap.missing(set)
-    expect patches.first()?.first_position() == missing.keys().min().map(n => Int(u64(n) * stride))
+    expect patches.lowest() == missing.keys().min().map(n => Int(u64(n) * stride))
     expect bitmap.count_missing_in_patches(patches) == missing.size
+      and patches.count() == missing.size
 
     var patched = copy bitmap
     patched.add_patches(patches)

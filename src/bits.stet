@@ -55,6 +55,17 @@ pub proof fn count_is_same(from: Int, to: Int, f: fn(Int) -> Bool, g: fn(Int) ->
   claim count_in(from, to, f) == count_in(from, to, g)
 }
 
+pub proof fn counts_add_up(
+  from: Int,
+  to: Int,
+  f: fn(Int) -> Bool,
+  g: fn(Int) -> Bool,
+  both: fn(Int) -> Bool,
+) {
+  require every position in from..to { Int(f(position)) + Int(g(position)) == Int(both(position)) }
+  claim count_in(from, to, f) + count_in(from, to, g) == count_in(from, to, both)
+}
+
 // The processor's count of a word's bits is the count of the positions that they stand for.
 pub proof fn word_counts_positions(word: u64, start: Int, width: Int, f: fn(Int) -> Bool) {
   require 0 <= width <= 64

@@ -8,7 +8,7 @@
 // So only the highest tier is in a heap, and each lower one is an unsorted list. When the heap runs
 // out, the whole of the next tier is refreshed as one batch, on all cores.
 import parallel
-import ./bitmap { Bitmap, Patch }
+import ./bitmap { Bitmap, Patches }
 import ./score { Gain, Score }
 import ./suite { Suite }
 import ./tier { Tier, tier_count, tier_of }
@@ -22,7 +22,7 @@ data Candidate {
 
   // The checkpoints that were new when it joined the tier, unless they'd take more memory than the
   // whole test does. Counting just these is what keeps one thread's share of the work small.
-  remainder: List<Patch>? = none,
+  remainder: Patches? = none,
 }
 
 type Selection {

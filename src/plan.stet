@@ -73,9 +73,6 @@ fn has_every_checkpoint(reached: Bitmap, suite: Suite) -> Bool {
 
 fn find_only_by(suite: Suite, test_index: Size, reached_twice: Bitmap) -> OnlyBy {
   own = reached_twice.missing(suite.checkpoints(test_index))
-  first = own.first() else panic("the final pass left a redundant test")
-  OnlyBy {
-    count: own.sum(patch => patch.bits.count_ones()),
-    lowest: suite.checkpoint_at(first.first_position()),
-  }
+  lowest = own.lowest() else panic("the final pass left a redundant test")
+  OnlyBy { count: own.count(), lowest: suite.checkpoint_at(lowest) }
 }

@@ -136,3 +136,162 @@ proof fn row_is_counted(
   row_counts_positions(missing, 8 * start, 8, position => is_missing(bytes, set, position))
   bits.count_splits(0, 8 * start, 8 * to, position => is_missing(bytes, set, position))
 }
+
+// Patches
+
+proof fn words_have_positions(row: Row, start: Int) {
+  claim every position in 8 * start..8 * start + row_bits {
+    has_position(row, position - 8 * start)
+      == has_bit(row.load_le64((position - 8 * start) / 64 * 8), (position - 8 * start) % 64)
+  } by {
+    bits.loaded_word_has_positions(row, (position - 8 * start) / 64 * 8)
+  }
+}
+
+proof fn patch_is_pushed(patches: [Patch], patch: Patch) {
+  require are_in_order(patches), patch.bits != 0, patch.start <= Size.max_items()
+  require every earlier: Int, position: Int {
+    if any_has(patches, earlier) and patch.has(position) { earlier < position }
+  }
+
+  claim are_in_order(patches + [patch])
+  claim every position: Int {
+    any_has(patches + [patch], position) == (any_has(patches, position) or patch.has(position))
+  }
+
+  unfold are_in_order(patches)
+  bits.lowest_bit_is_cleared(patch.bits)
+  prove patch.has(patch.first_position())
+  prove every earlier in patches { earlier.is_below(patch.first_position()) }
+}
+
+proof fn first_patch_is_lowest(patches: [Patch]) {
+  require are_in_order(patches), patches.size > 0
+
+  spec lowest = patches[0].first_position()
+  claim any_has(patches, lowest)
+    and every position: Int { position >= lowest or not any_has(patches, position) }
+
+  unfold are_in_order(patches)
+  bits.lowest_bit_is_cleared(patches[0].bits)
+  prove patches[0].has(lowest)
+  prove every patch in patches {
+    every position in 0..lowest { not patch.has(position) }
+  } by {
+    bits.lowest_bit_is_cleared(patch.bits)
+    prove patch.first_position() >= lowest
+  }
+}
+
+spec fn missing_in(bytes: [u8], patches: [Patch]) -> Int {
+  opaque
+  count_positions(position => any_has(patches, position) and not has_position(bytes, position))
+}
+
+proof fn no_patches_have_none(bytes: [u8], patches: [Patch]) {
+  require patches.is_empty()
+  claim missing_in(bytes, patches) == 0
+
+  bits.count_is_zero(
+    0,
+    position_limit,
+    position => any_has(patches, position) and not has_position(bytes, position),
+  )
+}
+
+proof fn word_counts_all(word: u64, start: Int, f: fn(Int) -> Bool) {
+  require 0 <= start <= position_limit - 64
+  require every position in 0..position_limit { f(position) == has_bit(word, position - start) }
+  claim count_positions(f) == word.count_ones()
+
+  rest_is_uncounted(start + 64, f)
+  bits.count_splits(0, start, start + 64, f)
+  bits.count_is_zero(0, start, f)
+  bits.word_counts_positions(word, start, 64, f)
+  bits.counts_ones(word, 0)
+}
+
+proof fn patch_is_counted(bytes: [u8], patches: [Patch], i: Int, missing: u64) {
+  require are_in_order(patches), 0 <= i < patches.size
+  require is_missing_part(bytes, patches[i], missing)
+  claim missing_in(bytes, patches[..i + 1])
+    == missing_in(bytes, patches[..i]) + missing.count_ones()
+
+  unfold are_in_order(patches)
+  bits.lowest_bit_is_cleared(patches[i].bits)
+  prove patches[..i + 1] == patches[..i] + [patches[i]]
+  new_patch_is_counted(bytes, patches[..i], patches[i], missing)
+}
+
+spec fn is_missing_part(bytes: [u8], patch: Patch, missing: u64) -> Bool {
+  every position in 8 * patch.start..8 * patch.start + 64 {
+    has_bit(missing, position - 8 * patch.start)
+      == (patch.has(position) and not has_position(bytes, position))
+  }
+}
+
+proof fn loaded_word_gives_missing(bytes: [u8], patch: Patch) {
+  require patch.start + 8 <= bytes.size
+  claim is_missing_part(bytes, patch, patch.bits & ~bytes.load_le64(patch.start))
+
+  word = bytes.load_le64(patch.start)
+  bits.loaded_word_has_positions(bytes, patch.start)
+  prove every k in 0..64 {
+    has_bit(patch.bits & ~word, k) == (has_bit(patch.bits, k) and not has_bit(word, k))
+  }
+}
+
+proof fn new_patch_is_counted(bytes: [u8], earlier: [Patch], patch: Patch, missing: u64) {
+  require patch.start <= Size.max_items(), is_missing_part(bytes, patch, missing)
+  require every position in 0..position_limit {
+    not (any_has(earlier, position) and patch.has(position))
+  }
+
+  claim missing_in(bytes, earlier + [patch]) == missing_in(bytes, earlier) + missing.count_ones()
+
+  all = earlier + [patch]
+  prove every position in 0..position_limit {
+    any_has(all, position) == (any_has(earlier, position) or patch.has(position))
+  }
+
+  word_counts_all(
+    missing,
+    8 * patch.start,
+    position => patch.has(position) and not has_position(bytes, position),
+  )
+  bits.counts_add_up(
+    0,
+    position_limit,
+    position => any_has(earlier, position) and not has_position(bytes, position),
+    position => patch.has(position) and not has_position(bytes, position),
+    position => any_has(all, position) and not has_position(bytes, position),
+  )
+}
+
+proof fn first_patches_are_counted(patches: [Patch], count: Int) {
+  require are_in_order(patches), 0 <= count <= patches.size
+  decreases count
+  claim patches[..count].sum(patch => patch.bits.count_ones()) == missing_in([], patches[..count])
+
+  if count == 0 {
+    no_patches_have_none([], patches[..0])
+    return
+  }
+
+  first_patches_are_counted(patches, count - 1)
+  patch_is_counted([], patches, count - 1, patches[count - 1].bits)
+}
+
+proof fn patches_are_counted(patches: Patches) {
+  claim patches.list.sum(patch => patch.bits.count_ones())
+    == count_positions(position => patches.has(position))
+
+  first_patches_are_counted(patches.list, patches.list.size)
+  prove patches.list[..patches.list.size] == patches.list
+  bits.count_is_same(
+    0,
+    position_limit,
+    position => any_has(patches.list, position) and not has_position([], position),
+    position => patches.has(position),
+  )
+}
