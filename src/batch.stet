@@ -1,22 +1,26 @@
 // Some tests that follow one another, as one thread reads and packs them.
+import ./digits { has_number, has_number_in }
 import ./line { Heading }
 import ./marks { Marks }
 import ./names { Names }
+import ./numbering { near_limit }
 import ./packed { Packer, Place }
 import ./scan { Scanner }
-import ./suite { FarTest, Part, Test, near_limit }
-import ./words
+import ./suite { FarTest, Part, Test, are_read }
+import ./words { Checkpoint }
 
 pub type Batch {
   line_count: Size = 0,
   test_lines: List<Size> = [],
-  tests: List<Test> = [],
+  pub readonly tests: List<Test> = [],
   names: Names = Names.new(),
   far: List<FarTest> = [],
   packer: Packer = Packer.new(),
   marks: Marks = Marks.new(),
   scanner: Box<Scanner> = Scanner.new(),
 }
+  claim are_read(@tests, @far, @packer.stored(), @marks.known)
+  claim every checkpoint: Int { not @marks.has(checkpoint) }
 
 // The tests that a batch has read, and where in its text they were.
 pub data Output {
@@ -32,7 +36,17 @@ pub fn Batch.new() -> Batch { Batch {} }
 pub fn Batch.known(self) -> [u8] { @marks.known }
 
 // Adds what other batches know.
-pub fn Batch.learn(edit self, known: [u8]) { @marks.learn(known) }
+pub fn Batch.learn(edit self, known: [u8]) {
+  @marks.learn(known)
+  proof suite.stay_read(
+    @tests,
+    @far,
+    @packer.stored(),
+    @packer.stored(),
+    old @marks.known,
+    @marks.known,
+  )
+}
 
 // Reads whole lines, as far as the first that has a problem.
 pub fn Batch.read_lines(edit self, text: [u8]) {
@@ -46,48 +60,119 @@ pub fn Batch.read_lines(edit self, text: [u8]) {
 // Returns where the line ends. That isn't looked for until nearly all of the line has been read,
 // which saves a pass over it.
 fn Batch.read_line(edit self, text: [u8], line_start: Size) -> Size {
+  // The line adds a test just if it has a heading, and the rest of the line is that test's text.
+  claim if succeeds and line.parse_heading(text[line_start..]) returns found {
+    match found {
+      none => @tests == old @tests
+      some((heading, size)) => result
+          == line_start + size + text[line_start + size..].find_or_end('\n')
+        and @tests.last() is some(added)
+        and @tests == old @tests + [added]
+        and added.duration == heading.duration
+        and added.is_required == heading.is_required
+        and added.text == text[line_start + size..result]
+    }
+  }
+
   (heading, heading_size) = line.parse_heading(text[line_start..])
     else return line_start + text[line_start..].find_or_end('\n')
 
+  Heading { name, duration, is_required } = heading
   start = line_start + heading_size
-  var at = start
-  loop {
-    run = @scanner.read_run(text, at)
-    if run.count == 0 { break }
-    @marks.add_run(@scanner.numbers, run.count)
-    at = run.end
+  spec (store, known) = (@packer.stored(), @marks.known)
+  at = mark_runs(text, start, edit @scanner, edit @marks)
+  end = at + text[at..].find_or_end('\n')
+  rest_text = line.without_cr(text, at, end)
+  proof digits.line_has_two_parts(text, start, at, at + rest_text.size, end)
+  prove rest_text == text[at..at + rest_text.size]
+  rest = line.parse_checkpoints(rest_text) catch problem {
+    @marks.clear()
+    proof suite.stay_read(@tests, @far, store, store, known, @marks.known)
+    fail problem
   }
 
-  end = at + text[at..].find_or_end('\n')
-  rest = line.parse_checkpoints(line.without_cr(text, at, end))
-  place = if rest.all(checkpoint => checkpoint < near_limit) {
-    @marks.add(rest.map(checkpoint => u32(checkpoint)))
-    @marks.move_to(edit @packer, heading.is_required)
+  var added = Test {
+    duration,
+    is_required,
+    text: proof_only(text[start..end]),
+    store: 0,
+    place: Place {},
+  }
+
+  if rest.all(checkpoint => checkpoint < near_limit) {
+    mark_near(rest, edit @marks)
+    added.place = @marks.move_to(edit @packer, is_required)
+    proof suite.stay_read(@tests, @far, store, @packer.stored(), known, @marks.known)
+    proof suite.near_test_is_read(@tests, @far, @packer.stored(), @marks.known, added)
   } else {
     if at > start { @marks.clear() }
-    checkpoints = line.parse_checkpoints(text[start..at]) + rest
-    @far.push(FarTest { test_index: @tests.size, words: words.words_of(checkpoints) })
-    Place {}
+    proof suite.stay_read(@tests, @far, store, store, known, @marks.known)
+    first = line.parse_checkpoints(text[start..at])
+    far = FarTest.new(@tests.size, first + rest, added.text)
+    proof suite.far_test_is_read(@tests, @far, store, @marks.known, added, far)
+    @far.push(far)
   }
 
-  Heading { name, duration, is_required } = heading
-  @tests.push(Test { duration, is_required, store: 0, place })
+  @tests.push(added)
   @names.push(name)
   @test_lines.push(@line_count)
   end
 }
 
-// The batch can then be used for another text.
-pub fn Batch.take_output(edit self) -> Output {
-  part = Part {
-    tests: @tests.take(),
-    far: @far.take(),
-    store: @packer.take_store(),
-    bitmap_size: @packer.bitmap_size,
+// Marks the checkpoints from `start` for as long as they're in their usual form, and returns where
+// that ends.
+inline fn mark_runs(text: [u8], start: Size, edit scanner: Scanner, edit marks: Marks) -> Size {
+  proved require line.ends_field(text, start), every checkpoint: Int { not marks.has(checkpoint) }
+  claim has_marked(old marks, marks, text, start, result)
+
+  var at = start
+  loop {
+    invariant has_marked(old marks, marks, text, start, at)
+
+    run = scanner.read_run(text, at)
+    if run.count == 0 { return at }
+    marks.add_run(scanner.numbers, run.count)
+    at = run.end
+  }
+}
+
+spec fn has_marked(before: Marks, after: Marks, text: [u8], start: Int, end: Int) -> Bool {
+  start <= end
+    and line.ends_field(text, end)
+    and digits.has_only_numbers(text, start, end)
+    and (every checkpoint: Int { after.knows(checkpoint) == before.knows(checkpoint) })
+    and (every checkpoint: Int {
+      after.has(checkpoint) == has_number_in(text, start, end, checkpoint)
+    })
+    and (every checkpoint: Int { checkpoint < near_limit or not after.has(checkpoint) })
+    and every checkpoint: u64 {
+      checkpoint < near_limit or not has_number_in(text, start, end, checkpoint)
+    }
+}
+
+inline fn mark_near(checkpoints: [Checkpoint], edit marks: Marks) {
+  claim every checkpoint: Int { marks.knows(checkpoint) == (old marks).knows(checkpoint) }
+  claim every checkpoint: Int {
+    marks.has(checkpoint)
+      == ((old marks).has(checkpoint) or checkpoint >= 0 and checkpoints.has(u64(checkpoint)))
   }
 
+  near = checkpoints.map(checkpoint => u32(checkpoint))
+  prove near.size == checkpoints.size
+    and every i, checkpoint in checkpoints { near[i] == checkpoint }
+  marks.add(near)
+}
+
+// The batch can then be used for another text.
+pub fn Batch.take_output(edit self) -> Output {
+  claim result.part.tests == old @tests and @tests.is_empty()
+
+  spec stored = @packer.stored()
+  store = @packer.take_store()
+  proof suite.stay_read(@tests, @far, stored, store, @marks.known, @marks.known)
+  proof suite.none_are_read(@packer.stored(), @marks.known)
   Output {
-    part,
+    part: Part.new(@tests.take(), @far.take(), store, @packer.bitmap_size, @marks.known),
     names: replace(edit @names, Names.new()),
     test_lines: @test_lines.take(),
     line_count: replace(edit @line_count, 0),

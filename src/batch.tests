@@ -1,8 +1,10 @@
 import random
+import sim
+import tasks
 import ./line { Problem }
 import ./samples { checkpoints_of }
 import ./names { Names }
-import ./suite { Draft }
+import ./suite { Draft, Suite }
 
 data Reading { checkpoints: List<List<u64>>, line_count: Size, problem: Problem? }
 
@@ -131,4 +133,34 @@ test "a required test with a far checkpoint keeps the rest" {
   draft.add(batch.take_output().part)
   suite = draft.finish(Names.new())
   expect List.filled_by(3, i => checkpoints_of(suite, i)) == [[5, near_limit], [6], [5]]
+}
+
+test "a line with a problem leaves no checkpoint behind for the next test" {
+  var batch = Batch.new(), draft = Draft.new()
+  expect batch.read_lines("test_0 1{" 5".repeat(100)} x\n") fails Problem.bad_checkpoint("x")
+  batch.read_lines("b 1 6\n")
+  draft.add(batch.take_output().part)
+  expect checkpoints_of(draft.finish(Names.new()), 0) == [6]
+}
+
+// The first line is read by one batch, and the second by another that has learned from it.
+fn suite_from_second_batch(first_line: Str, keeps_first: Bool) -> Suite {
+  var first = Batch.new(), second = Batch.new(), draft = Draft.new()
+  first.read_lines(first_line)
+  second.learn(first.known())
+  second.read_lines("b 1 1 70000\n")
+  part = first.take_output().part
+  if keeps_first { draft.add(part) }
+  draft.add(second.take_output().part)
+  draft.finish(Names.new())
+}
+
+test "no suite is made if a checkpoint was left out that no required test in it reaches" {
+  line = "a 1 required {each(1, 70_000)}\n"
+  expect suite_from_second_batch(line, true).tests.size == 2
+
+  sim.allow_panics(1)
+  expect tasks.isolated(
+    () => suite_from_second_batch(line, false).tests.size
+  ) fails tasks.StopReport { .. }
 }

@@ -135,6 +135,23 @@ inline fn shared_in_row(bytes: [u8], start: Size, row: Row) -> Row {
   row_of(k => row[k] & had[k])
 }
 
+// Says whether it has all of another bitmap, which may be of any size.
+pub fn Bitmap.has_all(self, other: [u8]) -> Bool {
+  claim if result {
+    every position: Int {
+      if has_position(other, position) { @has(position) }
+    }
+  }
+
+  for at, byte in other {
+    invariant every i in 0..at { other[i] & ~bits.byte_at(@bytes, i) == 0 }
+
+    if byte & ~(@bytes.get(at) else 0) != 0 { return false }
+  }
+
+  true
+}
+
 pub simd fn Bitmap.count(self) -> Size {
   claim result == count_positions(position => @has(position))
 

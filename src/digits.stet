@@ -68,6 +68,27 @@ pub proof fn part_has_its_numbers(text: [u8], from: Int, to: Int) {
   }
 }
 
+// A line's numbers are read in two parts, of which the second may stop short of a CR.
+pub proof fn line_has_two_parts(text: [u8], start: Int, middle: Int, last: Int, end: Int) {
+  require 0 <= start <= middle <= last <= end <= text.size, end <= last + 1
+  require not is_digit_at(text, start),
+    not is_digit_at(text, middle),
+    not is_digit_at(text, last),
+    not is_digit_at(text, end)
+  claim every number: u64 {
+    has_number(text[start..middle], number) == has_number_in(text, start, middle, number)
+  }
+
+  claim every number: u64 {
+    has_number(text[start..end], number)
+      == (has_number(text[start..middle], number) or has_number(text[middle..last], number))
+  }
+
+  part_has_its_numbers(text, start, middle)
+  part_has_its_numbers(text, middle, last)
+  part_has_its_numbers(text, start, end)
+}
+
 proof fn part_has_same_number(text: [u8], from: Int, to: Int, end: Int) {
   require 0 <= from < end <= to <= text.size, not is_digit_at(text, from)
   decreases end

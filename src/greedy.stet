@@ -50,7 +50,7 @@ pub fn pick_tests(suite: Suite) -> List<Pick> {
   var waiting = List.filled(tier_count, List<Int>())
   waiting[tier_count - 1] = List.filled_by(suite.tests.size, test_index => test_index)
 
-  var selection = Selection { suite, reached: suite.reached_by_required(), waiting }
+  var selection = Selection { suite, reached: suite.reached_by_required, waiting }
   for current in reverse 0..tier_count { selection.pick_from_tier(current) }
   selection.picks
 }

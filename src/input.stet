@@ -124,9 +124,7 @@ fn without_mark(text: [u8], is_first: Bool) -> [u8] {
 
 fn finish_piece(take batch: Batch, take problem: Problem?) -> ParsedPiece {
   output = batch.take_output()
-
-  // After a problem, the batch may still hold some of that line's checkpoints.
-  if problem is none { Batches.check_in(batch) }
+  Batches.check_in(batch)
   ParsedPiece { output, problem }
 }
 

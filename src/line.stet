@@ -34,6 +34,8 @@ const max_quoted_bytes = 60
 // Parses the start of the text's first line, and also returns where its checkpoints start. Returns
 // none for a blank line or a comment.
 pub fn parse_heading(text: [u8]) -> (Heading, Size)? {
+  claim if succeeds and result is some((_, size)) { ends_field(text, size) }
+
   (name_field, after_name) = next_field(text, 0)
   if name_field.is_empty() or name_field.starts_with("#") { return none }
   name = parse_name(name_field) else fail Problem.bad_name(excerpt(name_field))
@@ -47,8 +49,14 @@ pub fn parse_heading(text: [u8]) -> (Heading, Size)? {
   (Heading { name, duration, is_required }, if is_required { after_flag } else { after_duration })
 }
 
+pub spec fn ends_field(text: [u8], at: Int) -> Bool {
+  at == text.size or 0 <= at < text.size and (text[at] == '\n' or is_blank_at(text, at))
+}
+
 // Returns the line's next field, which is empty if there's none, and where to look for another.
 fn next_field(text: [u8], from: Size) -> ([u8], Size) {
+  claim ends_field(text, result.1)
+
   start = text.skip(from, blanks)
   end = start + text[start..].find_in_or_end(field_ends)
   (without_cr(text, start, end), end)
@@ -56,6 +64,8 @@ fn next_field(text: [u8], from: Size) -> ([u8], Size) {
 
 // Returns text[start..end], but leaves off the CR of a line that ends there in CR LF.
 pub fn without_cr(text: [u8], start: Size, end: Size) -> [u8] {
+  claim result == text[start..end] or result + "\r" == text[start..end]
+
   part = text[start..end]
   if text.get(end) == '\n' { part.strip_suffix("\r") else part } else { part }
 }

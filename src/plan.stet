@@ -74,5 +74,5 @@ fn has_every_checkpoint(reached: Bitmap, suite: Suite) -> Bool {
 fn find_only_by(suite: Suite, test_index: Size, reached_twice: Bitmap) -> OnlyBy {
   own = reached_twice.missing(suite.checkpoints(test_index))
   lowest = own.lowest() else panic("the final pass left a redundant test")
-  OnlyBy { count: own.count(), lowest: suite.checkpoint_at(lowest) }
+  OnlyBy { count: own.count(), lowest: suite.numbering.checkpoint_at(lowest) }
 }

@@ -11,7 +11,7 @@ import ./suite { Suite }
 pub fn picks_that_stay(suite: Suite, picks: [Pick]) -> List<Int> {
   turns = removal_order(suite, picks)
   turn_tests = turns.map(position => Int(picks[position].test_index))
-  var reached_later = suite.reached_by_required(), last_chances = List<Patches>()
+  var reached_later = suite.reached_by_required, last_chances = List<Patches>()
   suite.each_set(turn_tests.reversed(), (_, checkpoints) => {
     last_chance = reached_later.missing(checkpoints)
     reached_later.add_patches(last_chance)

@@ -48,5 +48,6 @@ pub fn positions_in(set: Packed) -> List<Int> {
 }
 
 pub fn checkpoints_of(suite: Suite, test_index: Int) -> List<u64> {
-  positions_in(suite.checkpoints(test_index)).map(position => suite.checkpoint_at(position))
+  positions_in(suite.checkpoints(test_index))
+    .map(position => suite.numbering.checkpoint_at(position))
 }

@@ -1,126 +1,91 @@
 // The full suite of tests, in the form that selection works on.
+part draft, proofs/draft
+
 import parallel
 import ./bitmap { Bitmap }
+import ./bits { has_position }
+import ./digits { has_number }
 import ./names { Names }
-import ./packed { Packed, Packer, Place }
+import ./numbering as positions { FarBlock, Numbering, Renumberer, near_blocks, near_limit }
+import ./packed { Packed, Packer, Place, is_stored }
 import ./row { row_size }
 import ./score { Seconds }
-import ./words { Checkpoint, Word, block_size }
+import ./words { Checkpoint, Word, are_rising, words_have }
 
-pub data Test { duration: Seconds, is_required: Bool, store: Size, place: Place }
+pub data Test {
+  duration: Seconds,
+  is_required: Bool,
+  // For claims, this is the part of its line that lists its checkpoints.
+  text: ProofOnly<List<u8>>,
+  store: Size,
+  place: Place,
+}
 
-// A checkpoint below this limit is near, and its number is its position in a Bitmap.
-pub const near_limit = 1 << 24
-const near_blocks = near_limit / block_size
+// Says that two lists have the same tests, wherever they're stored.
+pub spec fn are_alike(a: [Test], b: [Test]) -> Bool {
+  a.size == b.size and every i, each in a {
+    each.duration == b[i].duration
+      and each.is_required == b[i].is_required
+      and each.text == b[i].text
+  }
+}
 
-// If the others are far apart, as addresses and hashes are, a Bitmap of them wouldn't fit in
-// memory. Then their blocks are renumbered from `near_blocks`, in the same order.
 pub type Suite {
   pub readonly tests: List<Test>,
   pub readonly names: Names,
+  pub readonly numbering: Numbering,
+  pub readonly reached_by_required: Bitmap,
   stores: List<List<u8>>,
   bitmap_size: Size,
-  original_blocks: List<Int>?,  // It's none if they weren't renumbered.
+  left_out: ProofOnly<List<u8>>,
 }
-
-// A test with a far checkpoint can't be packed until the whole suite is known.
-pub data FarTest { test_index: Size, words: List<Word>, place: Place = Place {} }
-
-// Some tests that follow one another, with the store of those that aren't far.
-pub data Part { tests: List<Test>, far: List<FarTest>, store: List<u8>, bitmap_size: Size }
-
-// The parts so far.
-pub type Draft {
-  tests: List<Test> = [],
-  stores: List<List<u8>> = [],
-  bitmap_size: Size = row_size,
-  far_groups: List<FarGroup> = [],
-}
-
-// One part's far tests, and the store that they're packed into.
-data FarGroup { tests: List<FarTest>, store: List<u8> = [], bitmap_size: Size = 0 }
-
-pub fn Draft.new() -> Draft { Draft {} }
-
-pub fn Draft.add(edit self, take part: Part) {
-  Part { tests, far, store, bitmap_size } = take part
-  var group = FarGroup { tests: far }
-  for edit each in group.tests { each.test_index += @tests.size }
-  if not group.tests.is_empty() { @far_groups.push(group) }
-
-  for each in take tests { @tests.push(Test { ..each, store: @stores.size }) }
-  @bitmap_size = max(@bitmap_size, bitmap_size)
-  @stores.push(store)
-}
-
-pub fn Draft.finish(take self, take names: Names) -> Suite {
-  original_blocks = renumber(edit @far_groups)
-  @far_groups.parallel_each((_, edit group) => group.pack())
-  for group in replace(edit @far_groups, []) {
-    for far in group.tests {
-      edit each = @tests[far.test_index]
-      (each.store, each.place) = (@stores.size, far.place)
-    }
-
-    @bitmap_size = max(@bitmap_size, group.bitmap_size)
-    @stores.push(group.store)
+  // What's stored of each test is what its line lists, less some of what required tests reach.
+  claim every each in @tests { each.is_finished(@stores, @numbering, @left_out) }
+  claim every position: Int {
+    if has_position(@left_out, position) { @reached_by_required.has(position) }
+  }
+  claim every position: Int {
+    @reached_by_required.has(position) == is_stored_by_required(@tests, position)
   }
 
-  Suite { tests: @tests, names, stores: @stores, bitmap_size: @bitmap_size, original_blocks }
+spec fn Test.is_finished(self, stores: [List<u8>], numbering: Numbering, left_out: [u8]) -> Bool {
+  @is_stored_in(stores) and is_faithful(@text, @place.bitmap, numbering, left_out)
 }
 
-fn FarGroup.pack(edit self) {
-  var packer = Packer.new()
-  for edit far in @tests { far.place = packer.add_words(replace(edit far.words, [])) }
-
-  (@store, @bitmap_size) = (packer.take_store(), packer.bitmap_size)
+spec fn Test.is_stored_in(self, stores: [List<u8>]) -> Bool {
+  @store < stores.size and is_stored(stores[@store], @place)
 }
 
-// Returns the far blocks' original numbers, or none if they're close enough together to stay.
-fn renumber(edit groups: [FarGroup]) -> List<Int>? {
-  highest_block =
-    groups.flat_map(group => group.tests.filter_map(far => far.words.last()?.block)).max()
-  word_count = groups.sum(group => group.tests.sum(far => far.words.size))
-  if (try highest_block) < near_blocks + word_count { return none }
-
-  original_blocks = far_blocks(groups)
-  var renumbered = Map<Int, Int>()
-  for rank, original in original_blocks { renumbered[original] = near_blocks + rank }
-
-  groups.parallel_each((_, edit group) => {
-    for edit far in group.tests {
-      for edit word in far.words {
-        if word.block < near_blocks { continue }
-        word.block = renumbered.get(word.block) else panic("every far block was listed")
+// Each number in the text has a position. The bitmap has no others, and lacks only some that are in
+// `left_out`.
+spec fn is_faithful(text: [u8], bitmap: [u8], numbering: Numbering, left_out: [u8]) -> Bool {
+  opaque
+  (every checkpoint: u64 {
+    if has_number(text, checkpoint) { numbering.has_place_for(checkpoint) }
+  })
+    and every position: Int {
+      if 0 <= position < numbering.end() and has_number(text, numbering.checkpoint_of(position)) {
+        has_position(bitmap, position) or has_position(left_out, position)
+      } else {
+        not has_position(bitmap, position)
       }
     }
-  })
-
-  original_blocks
 }
 
-// How many parts a pass over every test is cut into, for the threads to share.
-const part_count = 16
+spec fn is_stored_by_required(tests: [Test], position: Int) -> Bool {
+  any each in tests {
+    each.is_required and has_position(each.place.bitmap, position)
+  }
+}
 
-fn far_blocks(groups: [FarGroup]) -> List<Int> {
-  blocks = parallel.fold(
-    groups.size,
-    part_count,
-    Set<Int>(),
-    (edit found, i) => {
-      for far in groups[i].tests {
-        for word in far.words {
-          if word.block >= near_blocks { found.add(word.block) }
-        }
-      }
-    },
-    (edit found, take later) => found.add_all(later),
-  )
-
-  blocks.keys().sorted()
+// For claims, this says whether a test's stored set has a position.
+pub spec fn Suite.holds(self, test_index: Int, position: Int) -> Bool {
+  0 <= test_index < @tests.size and has_position(@tests[test_index].place.bitmap, position)
 }
 
 pub inline fn Suite.checkpoints(self, test_index: Int) -> Packed {
+  claim 0 <= test_index < @tests.size and result.bitmap == @tests[test_index].place.bitmap
+
   each = @tests[test_index]
   Packed.at(@stores[each.store], each.place)
 }
@@ -143,7 +108,11 @@ inline fn Suite.prefetch(self, test_index: Int) {
   for at in each.place.start..each.place.end + row_size by row_size { store.prefetch(at) }
 }
 
-pub fn Suite.empty_bitmap(self) -> Bitmap { Bitmap.new(@bitmap_size) }
+pub fn Suite.empty_bitmap(self) -> Bitmap {
+  claim every position: Int { not result.has(position) }
+
+  Bitmap.new(@bitmap_size)
+}
 
 // Returns their positions, in the input's order.
 pub fn Suite.required_tests(self) -> List<Int> {
@@ -155,17 +124,4 @@ pub fn Suite.required_tests(self) -> List<Int> {
   }
 
   required
-}
-
-pub fn Suite.reached_by_required(self) -> Bitmap {
-  var reached = @empty_bitmap()
-  for test_index in @required_tests() { reached.add(@checkpoints(test_index)) }
-  reached
-}
-
-// Returns the number that the input gave to the checkpoint at a position of a Bitmap.
-pub fn Suite.checkpoint_at(self, position: Size) -> Checkpoint {
-  some(originals) = @original_blocks else return u64(position)
-  if position < near_limit { return u64(position) }
-  u64(originals[position / block_size - near_blocks]) * block_size + u64(position % block_size)
 }

@@ -9,7 +9,8 @@ test "checkpoints that are far apart get blocks that are side by side" {
 test "checkpoints that are close together keep their blocks" {
   start: u64 = each(0, near_limit - 64)
   suite = suite_of([optional(1, [start + 1, start + 130]), optional(1, [start + 131])])
-  expect suite.original_blocks is none and suite.bitmap_size == Int(start) / 8 + 16 + row_size
+  expect suite.numbering.original_blocks is none
+    and suite.bitmap_size == Int(start) / 8 + 16 + row_size
   expect checkpoints_of(suite, 1) == [start + 131]
 }
 
@@ -22,5 +23,5 @@ test "a checkpoint's own number can be found again" (checkpoints: List<Checkpoin
 
 test "only required tests count toward what they reach" {
   suite = suite_of([required(1, [1, 2]), optional(1, [3, 4]), required(1, [2, 900])])
-  expect suite.reached_by_required().count() == 3
+  expect suite.reached_by_required.count() == 3
 }

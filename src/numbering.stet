@@ -1,0 +1,152 @@
+// Which checkpoint each position of a Bitmap stands for.
+import ./bits { position_limit }
+import ./words { Checkpoint, Word, are_rising, block_limit, block_size, words_have }
+
+// A checkpoint below this limit is near, and its number is its position.
+pub const near_limit = 1 << 24
+pub const near_blocks = near_limit / block_size
+
+pub type FarBlock = Int where near_blocks <= it < block_limit
+
+// If the others are far apart, as addresses and hashes are, a Bitmap of them wouldn't fit in
+// memory. Then their blocks are renumbered from `near_blocks`, in the same order.
+pub type Numbering { pub readonly original_blocks: List<FarBlock>? }
+  claim if @original_blocks is some(blocks) {
+    every j, block in blocks {
+      every i in 0..j { blocks[i] < block }
+    }
+  }
+
+pub fn Numbering.unchanged() -> Numbering { Numbering { original_blocks: none } }
+
+pub fn Numbering.of(far_blocks: Set<FarBlock>) -> Numbering {
+  Numbering { original_blocks: far_blocks.keys().sorted() }
+}
+
+// The positions below this stand for checkpoints.
+pub spec fn Numbering.end(self) -> Int {
+  claim near_limit <= result <= position_limit
+
+  some(blocks) = @original_blocks else return position_limit
+  min(near_limit + block_size * blocks.size, position_limit)
+}
+
+pub spec fn Numbering.original_block(self, block: Int) -> Int {
+  some(blocks) = @original_blocks else return block
+  if near_blocks <= block < near_blocks + blocks.size { blocks[block - near_blocks] } else { block }
+}
+
+pub spec fn Numbering.checkpoint_of(self, position: Int) -> Int {
+  opaque
+
+  claim if position < near_limit { result == position }
+  claim if 0 <= position < @end() { 0 <= result <= u64.max_value() }
+
+  block_size * @original_block(position / block_size) + position % block_size
+}
+
+pub spec fn Numbering.has_place_for(self, checkpoint: Int) -> Bool {
+  any position in 0..@end() { @checkpoint_of(position) == checkpoint }
+}
+
+// Different positions stand for different checkpoints, in the same order.
+pub proof fn order_is_kept(numbering: Numbering, low: Int, high: Int) {
+  require 0 <= low < high < numbering.end()
+  claim numbering.checkpoint_of(low) < numbering.checkpoint_of(high)
+}
+
+// Returns the number that the input gave to the checkpoint at a position.
+pub fn Numbering.checkpoint_at(self, position: Size) -> Checkpoint {
+  claim result == @checkpoint_of(position)
+
+  some(originals) = @original_blocks else return u64(position)
+  if position < near_limit { return u64(position) }
+  u64(originals[position / block_size - near_blocks]) * block_size + u64(position % block_size)
+}
+
+// A Numbering, with an index that goes the other way.
+pub type Renumberer { pub readonly numbering: Numbering, new_blocks: Map<Int, Int> }
+  claim every original, block in @new_blocks { @numbering.puts(original, block) }
+
+spec fn Numbering.puts(self, original: Int, block: Int) -> Bool {
+  block >= 0
+    and @original_block(block) == original
+    and if @original_blocks is some(blocks) { block < near_blocks + blocks.size }
+}
+
+pub fn Renumberer.new(take numbering: Numbering) -> Renumberer {
+  var new_blocks = Map<Int, Int>()
+  if numbering.original_blocks is some(blocks) {
+    for rank, original in blocks {
+      invariant every earlier, block in new_blocks { numbering.puts(earlier, block) }
+
+      new_blocks[original] = near_blocks + rank
+    }
+  }
+
+  Renumberer { numbering, new_blocks }
+}
+
+pub spec fn Numbering.renumbers(self, before: [Word], after: [Word]) -> Bool {
+  after.size == before.size and every i, word in after {
+    word.bits == before[i].bits and @puts(before[i].block, word.block)
+  }
+}
+
+pub fn Renumberer.renumber(self, edit words: [Word]) {
+  proved require are_rising(words)
+  claim @numbering.renumbers(old words, words) and are_rising(words)
+
+  if @numbering.original_blocks is none { return }
+  for i in 0..words.size {
+    invariant every j, word in words {
+      word.bits == (old words)[j].bits
+        and if j < i {
+          @numbering.puts((old words)[j].block, word.block)
+        } else {
+          word == (old words)[j]
+        }
+    }
+
+    if words[i].block < near_blocks { continue }
+    words[i].block = @new_blocks.get(words[i].block) else panic("every far block was listed")
+  }
+}
+
+// Renumbered words have a position just if the original ones had its checkpoint, and none is lost.
+pub proof fn checkpoints_are_kept(numbering: Numbering, before: [Word], after: [Word]) {
+  require numbering.renumbers(before, after)
+  require every word in after { word.block < position_limit / block_size }
+  claim every position: Int {
+    words_have(after, position)
+      == (0 <= position < numbering.end() and words_have(before, numbering.checkpoint_of(position)))
+  } by {
+    position_is_kept(numbering, before, after, position)
+  }
+
+  claim every checkpoint: u64 {
+    if words_have(before, checkpoint) { numbering.has_place_for(checkpoint) }
+  } by {
+    if before.find_where(word => has_bit(word.bits, checkpoint - block_size * word.block))
+        is some(i) {
+      position = block_size * after[i].block + (checkpoint - block_size * before[i].block)
+      prove numbering.checkpoint_of(position) == checkpoint and 0 <= position < numbering.end()
+    }
+  }
+}
+
+proof fn position_is_kept(numbering: Numbering, before: [Word], after: [Word], position: Int) {
+  require numbering.renumbers(before, after)
+  require every word in after { word.block < position_limit / block_size }
+
+  spec checkpoint = numbering.checkpoint_of(position)
+  claim words_have(after, position)
+    == (0 <= position < numbering.end() and words_have(before, checkpoint))
+
+  unfold numbering.checkpoint_of(position)
+  prove every i, word in after {
+    has_bit(word.bits, position - block_size * word.block)
+      == (0 <= position < numbering.end()
+        and has_bit(before[i].bits, checkpoint - block_size * before[i].block))
+  }
+}
