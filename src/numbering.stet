@@ -1,5 +1,7 @@
 // Which checkpoint each position of a Bitmap stands for.
-import ./bits { position_limit }
+part proofs/numbering
+
+import ./bits { count_in, count_positions, position_limit }
 import ./words { Checkpoint, Word, are_rising, block_limit, block_size, words_have }
 
 // A checkpoint below this limit is near, and its number is its position.
@@ -110,43 +112,5 @@ pub fn Renumberer.renumber(self, edit words: [Word]) {
 
     if words[i].block < near_blocks { continue }
     words[i].block = @new_blocks.get(words[i].block) else panic("every far block was listed")
-  }
-}
-
-// Renumbered words have a position just if the original ones had its checkpoint, and none is lost.
-pub proof fn checkpoints_are_kept(numbering: Numbering, before: [Word], after: [Word]) {
-  require numbering.renumbers(before, after)
-  require every word in after { word.block < position_limit / block_size }
-  claim every position: Int {
-    words_have(after, position)
-      == (0 <= position < numbering.end() and words_have(before, numbering.checkpoint_of(position)))
-  } by {
-    position_is_kept(numbering, before, after, position)
-  }
-
-  claim every checkpoint: u64 {
-    if words_have(before, checkpoint) { numbering.has_place_for(checkpoint) }
-  } by {
-    if before.find_where(word => has_bit(word.bits, checkpoint - block_size * word.block))
-        is some(i) {
-      position = block_size * after[i].block + (checkpoint - block_size * before[i].block)
-      prove numbering.checkpoint_of(position) == checkpoint and 0 <= position < numbering.end()
-    }
-  }
-}
-
-proof fn position_is_kept(numbering: Numbering, before: [Word], after: [Word], position: Int) {
-  require numbering.renumbers(before, after)
-  require every word in after { word.block < position_limit / block_size }
-
-  spec checkpoint = numbering.checkpoint_of(position)
-  claim words_have(after, position)
-    == (0 <= position < numbering.end() and words_have(before, checkpoint))
-
-  unfold numbering.checkpoint_of(position)
-  prove every i, word in after {
-    has_bit(word.bits, position - block_size * word.block)
-      == (0 <= position < numbering.end()
-        and has_bit(before[i].bits, checkpoint - block_size * before[i].block))
   }
 }

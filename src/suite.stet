@@ -1,14 +1,15 @@
 // The full suite of tests, in the form that selection works on.
-part draft, proofs/draft
+part draft, proofs/draft, proofs/suite
 
 import parallel
 import ./bitmap { Bitmap }
-import ./bits { has_position }
+import ./bits { count_positions, has_position, position_limit }
 import ./digits { has_number }
 import ./names { Names }
 import ./numbering as positions { FarBlock, Numbering, Renumberer, near_blocks, near_limit }
 import ./packed { Packed, Packer, Place, is_stored }
 import ./row { row_size }
+import ./rules { Entry }
 import ./score { Seconds }
 import ./words { Checkpoint, Word, are_rising, words_have }
 
@@ -78,9 +79,47 @@ spec fn is_stored_by_required(tests: [Test], position: Int) -> Bool {
   }
 }
 
+// The tests as the input gives them.
+pub spec fn Suite.entries(self) -> List<Entry> {
+  opaque
+
+  claim result.size == @tests.size and every i, each in @tests { result[i] == each.entry() }
+
+  @tests.map(each => each.entry())
+}
+
+pub spec fn Test.entry(self) -> Entry {
+  Entry { nanoseconds: @duration.units, is_required: @is_required, text: @text }
+}
+
 // For claims, this says whether a test's stored set has a position.
 pub spec fn Suite.holds(self, test_index: Int, position: Int) -> Bool {
   0 <= test_index < @tests.size and has_position(@tests[test_index].place.bitmap, position)
+}
+
+// A required test or one of `others` has the position.
+pub spec fn Suite.covers(self, others: [Int], position: Int) -> Bool {
+  @reached_by_required.has(position) or any other in others { @holds(other, position) }
+}
+
+// Counts the checkpoints that a test would add to `reached`, which has those of `others`.
+pub inline fn Suite.gain(
+  self,
+  reached: Bitmap,
+  others: ProofOnly<List<Int>>,
+  test_index: Int,
+) -> Size {
+  proved require every position: Int { reached.has(position) == @covers(others, position) }
+  claim 0 <= test_index < @tests.size and result == rules.gain(@entries(), others, test_index)
+
+  set = @checkpoints(test_index)
+  proof gain_is_counted(
+    self,
+    others,
+    test_index,
+    position => set.has(position) and not reached.has(position),
+  )
+  reached.count_missing(set)
 }
 
 pub inline fn Suite.checkpoints(self, test_index: Int) -> Packed {
@@ -93,11 +132,16 @@ pub inline fn Suite.checkpoints(self, test_index: Int) -> Packed {
 // Calls `visit` with each position in `test_indexes` and that test's checkpoints. The tests are
 // scattered in memory, so it fetches each a little ahead of its turn.
 pub inline fn Suite.each_set(self, test_indexes: [Int], visit: fn(Int, Packed)) {
-  for i in -2 * fetch_distance..test_indexes.size {
-    if test_indexes.get(i + 2 * fetch_distance) is some(test_index) { @tests.prefetch(test_index) }
-    if test_indexes.get(i + fetch_distance) is some(test_index) { @prefetch(test_index) }
-    if i >= 0 { visit(i, @checkpoints(test_indexes[i])) }
+  for i in -2 * fetch_distance..0 { @fetch_ahead(test_indexes, i) }
+  for i, test_index in test_indexes {
+    @fetch_ahead(test_indexes, i)
+    visit(i, @checkpoints(test_index))
   }
+}
+
+inline fn Suite.fetch_ahead(self, test_indexes: [Int], i: Int) {
+  if test_indexes.get(i + 2 * fetch_distance) is some(test_index) { @tests.prefetch(test_index) }
+  if test_indexes.get(i + fetch_distance) is some(test_index) { @prefetch(test_index) }
 }
 
 const fetch_distance = 2

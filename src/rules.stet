@@ -1,0 +1,85 @@
+// What SPEC.md and NOTES.md ask for, in terms of the input alone. It says nothing of bitmaps, tiers
+// or threads. Claims use it, and none of it is compiled.
+import ./bits { count_in }
+import ./digits { has_number }
+
+// A test as its line gives it. `text` is the part of the line that lists its checkpoints.
+pub spec data Entry { nanoseconds: Int, is_required: Bool, text: List<u8> }
+
+// A test is named by its position in the input.
+pub spec fn reaches(suite: [Entry], test: Int, checkpoint: Int) -> Bool {
+  0 <= test < suite.size
+    and 0 <= checkpoint <= u64.max_value()
+    and has_number(suite[test].text, checkpoint)
+}
+
+pub spec fn nanoseconds(suite: [Entry], test: Int) -> Int {
+  if 0 <= test < suite.size { suite[test].nanoseconds } else { 0 }
+}
+
+pub spec fn required_reach(suite: [Entry], checkpoint: Int) -> Bool {
+  any test, entry in suite { entry.is_required and reaches(suite, test, checkpoint) }
+}
+
+// The test reaches the checkpoint, and neither a required test nor any of `others` does.
+pub spec fn adds(suite: [Entry], others: [Int], test: Int, checkpoint: Int) -> Bool {
+  reaches(suite, test, checkpoint)
+    and not required_reach(suite, checkpoint)
+    and every other in others { not reaches(suite, other, checkpoint) }
+}
+
+pub spec fn count_checkpoints(is_counted: fn(Int) -> Bool) -> Int {
+  count_in(0, 1 << 64, is_counted)
+}
+
+pub spec fn gain(suite: [Entry], others: [Int], test: Int) -> Int {
+  opaque
+
+  claim result >= 0
+
+  count_checkpoints(checkpoint => adds(suite, others, test, checkpoint))
+}
+
+// Test `a` adds more checkpoints per second than `b`, or as many and comes first in the input.
+pub spec fn is_better(suite: [Entry], picked: [Int], a: Int, b: Int) -> Bool {
+  left = gain(suite, picked, a) * nanoseconds(suite, b)
+  right = gain(suite, picked, b) * nanoseconds(suite, a)
+  left > right or left == right and a < b
+}
+
+// It adds something, and is better than every other test that does.
+pub spec fn is_next_pick(suite: [Entry], picked: [Int], test: Int) -> Bool {
+  opaque
+  0 <= test < suite.size and gain(suite, picked, test) > 0 and every other in 0..suite.size {
+    other == test or gain(suite, picked, other) == 0 or is_better(suite, picked, test, other)
+  }
+}
+
+// Plain sequential greedy selection picks these, in order, and then no test adds anything.
+pub spec fn are_greedy_picks(suite: [Entry], picks: [Int]) -> Bool {
+  (every i, test in picks { is_next_pick(suite, picks[..i], test) })
+    and every test in 0..suite.size { gain(suite, picks, test) == 0 }
+}
+
+pub proof fn gain_only_falls(suite: [Entry], picked: [Int], next: Int, test: Int) {
+  claim gain(suite, picked + [next], test) <= gain(suite, picked, test)
+
+  more = picked + [next]
+  prove every checkpoint in 0..1 << 64 {
+    if adds(suite, more, test, checkpoint) { adds(suite, picked, test, checkpoint) }
+  }
+
+  bits.count_is_at_most(
+    0,
+    1 << 64,
+    checkpoint => adds(suite, more, test, checkpoint),
+    checkpoint => adds(suite, picked, test, checkpoint),
+  )
+}
+
+pub proof fn no_gain_adds_nothing(suite: [Entry], others: [Int], test: Int) {
+  claim (gain(suite, others, test) == 0)
+    == every checkpoint: u64 { not adds(suite, others, test, checkpoint) }
+
+  bits.count_is_zero(0, 1 << 64, checkpoint => adds(suite, others, test, checkpoint))
+}
