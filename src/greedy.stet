@@ -7,31 +7,21 @@
 // Keeping every score in exact order would take one thread longer than the counting takes the rest.
 // So only the highest tier is in a heap, and each lower one is an unsorted list. When the heap runs
 // out, the whole of the next tier is refreshed as one batch, on all cores.
+part proofs/greedy
+
 import parallel
-import ./bitmap { Bitmap, Patches }
+import ./contenders { Contenders }
+import ./progress { Candidate, Pick, Progress, tests_of }
+import ./rules
 import ./score { Gain, Score }
 import ./suite { Suite }
 import ./tier { Tier, tier_count, tier_of }
 
-pub data Pick { test_index: Size, gain: Gain }
-
-// A test of the current tier. Its score is fresh if no test has been picked since it was counted.
-data Candidate {
-  score: Score,
-  picks_when_counted: Size,
-
-  // The checkpoints that were new when it joined the tier, unless they'd take more memory than the
-  // whole test does. Counting just these is what keeps one thread's share of the work small.
-  remainder: Patches? = none,
-}
-
 type Selection {
-  suite: read Suite,
-  reached: Bitmap,
-  picks: List<Pick> = [],
+  progress: Progress,
   current_tier: Tier = tier_count - 1,
-  contenders: Heap<Candidate> = Heap(),  // The tests of the current tier.
-  waiting: List<List<Int>>,              // The other tests' positions, by their last known tier.
+  contenders: Contenders,    // The tests of the current tier.
+  waiting: List<List<Int>>,  // The other tests' positions, by their last known tier.
 }
 
 // Within a tier, stale scores are refreshed one at a time, as they come to the top of the heap.
@@ -42,111 +32,235 @@ fn most_single_refreshes(heap_size: Size) -> Size { 16 + heap_size / 32 }
 // A thread takes this many scores at a time, so a smaller batch stays on one thread.
 const scores_per_job = 32
 
-const patch_bytes = 16
-
 // Returns the picks in order. The required tests aren't among them, and count as already picked.
 pub fn pick_tests(suite: Suite) -> List<Pick> {
+  // They're the picks that plain sequential greedy selection would make, with their true gains.
+  claim rules.are_greedy_picks(suite.entries(), tests_of(result))
+  claim every i, pick in result {
+    pick.gain == rules.gain(suite.entries(), tests_of(result)[..i], pick.test_index)
+  }
+
   // Until a test is counted, it could be the best.
   var waiting = List.filled(tier_count, List<Int>())
   waiting[tier_count - 1] = List.filled_by(suite.tests.size, test_index => test_index)
+  prove every test_index in 0..suite.tests.size {
+    waiting[tier_count - 1][test_index] == test_index and waiting[tier_count - 1].has(test_index)
+  }
 
-  var selection = Selection { suite, reached: suite.reached_by_required, waiting }
-  for current in reverse 0..tier_count { selection.pick_from_tier(current) }
-  selection.picks
+  var selection = Selection { progress: Progress.new(suite), contenders: Contenders.new(), waiting }
+  proof all_are_within_top(selection.progress)
+  for current in reverse 0..tier_count {
+    invariant identical(selection.progress.suite, suite) and selection.all_wait(current)
+
+    selection.pick_from_tier(current)
+  }
+
+  proof unfold progress.are_right(suite.entries(), selection.progress.picks)
+  selection.progress.into_picks()
 }
 
 // Every higher tier has to be empty. Afterward this one is too.
 fn Selection.pick_from_tier(edit self, current: Tier) {
-  @current_tier = current
-  @refresh_waiting(replace(edit @waiting[current], []))
+  proved require @all_wait(current + 1)
+  claim identical(@progress.suite, old @progress.suite) and @all_wait(current)
 
+  @current_tier = current
+  batch = replace(edit @waiting[current], [])
+  prove every test_index in 0..@progress.suite.tests.size {
+    @has_filed(test_index) or batch.has(test_index) and is_within(@progress, test_index, current)
+  }
+
+  @refresh_waiting(batch)
   var refresh_count = 0
   loop {
-    best = @contenders.pop(is_ahead) else return
-    if best.picks_when_counted == @picks.size {
-      @pick(best)
+    invariant identical(@progress.suite, old @progress.suite) and @current_tier == current
+    invariant @is_sound() and @has_filed_all()
+
+    best = @take_best() else return
+    if best.picks_when_counted == @progress.picks.size {
+      spec before = self
+      proof best_is_next_pick(self, best)
+      @progress.pick(best)
+      proof pick_keeps_the_rest(before, self, best.score.test_index)
       refresh_count = 0
     } else {
-      gain = @gain_of(best)
+      gain = @progress.gain_of(best)
       @file(best, gain)
       refresh_count += 1
-      if refresh_count > most_single_refreshes(@contenders.size) { @refresh_contenders() }
+      if refresh_count > most_single_refreshes(@contenders.count()) { @refresh_contenders() }
     }
   }
 }
 
-fn Selection.pick(edit self, best: Candidate) {
-  match best.remainder {
-    some(patches) => @reached.add_patches(patches)
-    none => @reached.add(@suite.checkpoints(best.score.test_index))
+inline fn Selection.take_best(edit self) -> Candidate? {
+  proved require @is_sound() and @has_filed_all()
+  claim identical(@progress, old @progress) and @current_tier == old @current_tier and @is_sound()
+  claim match result {
+    some(best) => can_contend(@progress, @current_tier, best)
+      and (every other in @contenders.all() { not score.beats(other.score, best.score) })
+      and every other in 0..@progress.suite.tests.size {
+        other == best.score.test_index or @has_filed(other)
+      }
+    none => @all_wait(@current_tier)
   }
 
-  @picks.push(Pick { test_index: best.score.test_index, gain: best.score.gain })
+  @contenders.pop()
 }
 
 // The threads only read what they share, and each job has its own place in the result. So neither
 // their number nor their timing can change it, here or in `refresh_contenders`.
 fn Selection.refresh_waiting(edit self, batch: [Int]) {
-  jobs = parallel.map(batch.chunks(scores_per_job).list(), job => @count_job(job))
-  for CountedJob { contenders, lowered } in take jobs {
-    for candidate in take contenders { @contenders.push(candidate, is_ahead) }
-    for (lower_tier, test_index) in lowered { @waiting[lower_tier].push(test_index) }
+  proved require @is_sound()
+  claim @is_sound() and @keeps(old self) and @has_filed_within(batch)
+
+  jobs = parallel.filled_by(
+    batch.size.ceil_div(scores_per_job),
+    j => count_job(@progress, @current_tier, job_in(batch, j)),
+  )
+  spec counted = jobs
+  prove every j, job in counted {
+    job.has_counted(@progress, @current_tier, jobs_part(batch, j))
   }
+
+  for j, job in take jobs {
+    invariant @is_sound() and @keeps(old self)
+    invariant @has_filed_within(batch[..min(j * scores_per_job, batch.size)])
+
+    prove job == counted[j]
+    @file_job(job, proof_only(jobs_part(batch, j)))
+    prove batch[..min((j + 1) * scores_per_job, batch.size)]
+      == batch[..j * scores_per_job] + jobs_part(batch, j)
+  }
+}
+
+spec fn jobs_part(batch: [Int], j: Int) -> [Int] {
+  batch[(j * scores_per_job).clamp(0, batch.size)..((j + 1) * scores_per_job).clamp(0, batch.size)]
+}
+
+inline fn job_in(batch: [Int], j: Int) -> [Int] {
+  batch[j * scores_per_job..min((j + 1) * scores_per_job, batch.size)]
 }
 
 // A test that adds nothing is in neither list.
 data CountedJob { contenders: List<Candidate> = [], lowered: List<(Tier, Size)> = [] }
 
-fn Selection.count_job(self, job: [Int]) -> CountedJob {
+fn count_job(so_far: Progress, current: Tier, job: [Int]) -> CountedJob {
+  claim result.has_counted(so_far, current, job)
+
   var counted = CountedJob {}
   counted.lowered.reserve(job.size)
-  @suite.each_set(job, (i, checkpoints) => {
-    gain = Gain.of(@reached.count_missing(checkpoints)) else return
-    score = Score { gain, duration: @suite.tests[job[i]].duration, test_index: job[i] }
-    new_tier = tier_of(score)
-    if new_tier != @current_tier {
-      counted.lowered.push((new_tier, score.test_index))
-      return
-    }
+  so_far.suite.each_set(job, (i, _) => {
+    invariant 0 <= i <= job.size and counted.is_sound(so_far, current)
+    invariant every j in 0..i { counted.has_filed(so_far, current, job[j]) }
 
-    var candidate = Candidate { score, picks_when_counted: @picks.size }
-    if gain <= checkpoints.size / patch_bytes {
-      candidate.remainder = @reached.missing(checkpoints)
+    fresh = so_far.score_of(job[i]) else return
+    new_tier = tier_of(fresh)
+    proof fresh_score_is_within(so_far, fresh, current)
+    proof fresh_score_is_within(so_far, fresh, new_tier)
+    if new_tier == current {
+      counted.contenders.push(so_far.candidate(fresh))
+    } else {
+      counted.lowered.push((new_tier, fresh.test_index))
     }
-
-    counted.contenders.push(candidate)
   })
 
   counted
 }
 
-fn Selection.refresh_contenders(edit self) {
-  batch = replace(edit @contenders, Heap()).into_list()
-  var gains = List.filled(batch.size, Size(0))
-  gains.parallel_chunks(scores_per_job, (start, edit job) => {
-    for i, edit gain in job { gain = @gain_of(batch[start + i]) }
-  })
+fn Selection.file_job(edit self, take counted: CountedJob, job: ProofOnly<List<Int>>) {
+  proved require @is_sound() and counted.has_counted(@progress, @current_tier, job)
+  claim @is_sound() and @keeps(old self) and @has_filed_within(job)
 
-  for i, candidate in take batch { @file(candidate, gains[i]) }
+  proof unfold counted.has_counted(@progress, @current_tier, job)
+  CountedJob { contenders, lowered } = take counted
+  spec candidates = contenders
+  for i, candidate in take contenders {
+    invariant @is_sound()
+      and @keeps(old self)
+      and every j in 0..i { @has_filed(candidates[j].score.test_index) }
+
+    @contend(candidate)
+  }
+
+  for i, (lower_tier, test_index) in lowered {
+    invariant @is_sound()
+      and @keeps(old self)
+      and every each in candidates { @has_filed(each.score.test_index) }
+    invariant every j in 0..i { lowered[j].0 >= @current_tier or @has_filed(lowered[j].1) }
+
+    @put_off(test_index, lower_tier)
+  }
 }
 
-fn Selection.gain_of(self, candidate: Candidate) -> Size {
-  match candidate.remainder {
-    some(patches) => @reached.count_missing_in_patches(patches)
-    none => @reached.count_missing(@suite.checkpoints(candidate.score.test_index))
+fn Selection.refresh_contenders(edit self) {
+  proved require @is_sound() and @has_filed_all()
+  claim identical(@progress, old @progress) and @current_tier == old @current_tier
+  claim @is_sound() and @has_filed_all()
+
+  batch = @contenders.take_all()
+  spec (emptied, candidates) = (self, batch)
+  prove every test_index in 0..@progress.suite.tests.size {
+    @has_filed(test_index) or has_test(batch, test_index)
   }
+
+  gains = gains_of(@progress, batch)
+  for i, candidate in take batch {
+    invariant @is_sound()
+      and @keeps(emptied)
+      and every j in 0..i { @has_filed(candidates[j].score.test_index) }
+
+    @file(candidate, gains[i])
+  }
+}
+
+fn gains_of(so_far: Progress, batch: [Candidate]) -> List<Size> {
+  proved require every candidate in batch { so_far.is_sound(candidate) }
+  claim result.size == batch.size
+    and every i, gain in result { gain == so_far.true_gain(batch[i].score.test_index) }
+
+  var gains = List.filled(batch.size, Size(0))
+  gains.parallel_chunks(scores_per_job, (start, edit job) => {
+    for i, edit gain in job { gain = so_far.gain_of(batch[start + i]) }
+  })
+
+  gains
 }
 
 // Files a test by the gain that it has now. One that adds nothing is dropped.
 fn Selection.file(edit self, take candidate: Candidate, gain: Size) {
+  proved require @is_sound() and can_contend(@progress, @current_tier, candidate)
+  proved require gain == @progress.true_gain(candidate.score.test_index)
+  claim @is_sound() and @keeps(old self) and @has_filed(candidate.score.test_index)
+
   if gain != candidate.score.gain {
+    proof bound_is_within(@progress, candidate.score)
     candidate.score.gain = Gain.of(gain) else return
     new_tier = tier_of(candidate.score)
-    if new_tier != @current_tier { return @waiting[new_tier].push(candidate.score.test_index) }
+    proof fresh_score_is_within(@progress, candidate.score, @current_tier)
+    proof fresh_score_is_within(@progress, candidate.score, new_tier)
+    if new_tier != @current_tier { return @put_off(candidate.score.test_index, new_tier) }
   }
 
-  candidate.picks_when_counted = @picks.size
-  @contenders.push(candidate, is_ahead)
+  candidate.picks_when_counted = @progress.picks.size
+  @contend(candidate)
 }
 
-inline fn is_ahead(a: Candidate, b: Candidate) -> Bool { score.beats(a.score, b.score) }
+inline fn Selection.contend(edit self, take candidate: Candidate) {
+  proved require @is_sound() and can_contend(@progress, @current_tier, candidate)
+  claim @is_sound() and @keeps(old self) and @has_filed(candidate.score.test_index)
+
+  @contenders.push(candidate)
+}
+
+inline fn Selection.put_off(edit self, test_index: Size, lower_tier: Tier) {
+  proved require @is_sound() and is_within(@progress, test_index, lower_tier)
+  claim @is_sound()
+    and @keeps(old self)
+    and if lower_tier < @current_tier { @has_filed(test_index) }
+
+  @waiting[lower_tier].push(test_index)
+  prove @waiting[lower_tier].has(test_index)
+  prove every k, tests in old @waiting {
+    every other in tests { @waiting[k].has(other) }
+  }
+}

@@ -1,7 +1,8 @@
 // The night's plan: which tests stay, in what order, and why.
 import parallel
 import ./bitmap { Bitmap }
-import ./greedy { Pick }
+import ./greedy
+import ./progress { Pick }
 import ./redundant
 import ./score { Gain }
 import ./suite { Suite }

@@ -1,6 +1,6 @@
 // The final pass, which removes the picks that later ones made redundant.
 import ./bitmap { Patches }
-import ./greedy { Pick }
+import ./progress { Pick }
 import ./suite { Suite }
 
 // Returns the positions in `picks` of those that stay, in rising order.

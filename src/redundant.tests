@@ -1,3 +1,4 @@
+import ./greedy
 import ./model { PlainTest, plain_survivors, random_tests }
 import ./samples { optional, required, suite_of }
 

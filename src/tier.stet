@@ -9,7 +9,11 @@ pub const tier_count = 64 << step_bits
 
 pub type Tier = Int where 0 <= it < tier_count
 
-pub fn tier_of(score: Score) -> Tier { logarithm(rate_of(score)) }
+pub fn tier_of(score: Score) -> Tier {
+  claim never panics
+
+  logarithm(rate_of(score))
+}
 
 pub proof fn winner_is_never_in_a_lower_tier(a: Score, b: Score) {
   require score.beats(a, b)
@@ -17,6 +21,16 @@ pub proof fn winner_is_never_in_a_lower_tier(a: Score, b: Score) {
 
   rate_never_falls(a, b)
   logarithm_never_falls(rate_of(a), rate_of(b))
+}
+
+pub proof fn higher_tier_has_better_ratio(a: Score, b: Score) {
+  require tier_of(a) > tier_of(b)
+  claim a.gain * b.duration.units > b.gain * a.duration.units
+
+  if b.gain * a.duration.units >= a.gain * b.duration.units {
+    rate_never_falls(b, a)
+    logarithm_never_falls(rate_of(b), rate_of(a))
+  }
 }
 
 // The ratio in fixed point, rounded down. All ratios above 4,096 checkpoints a nanosecond get the

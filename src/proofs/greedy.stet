@@ -1,0 +1,219 @@
+// Why the best fresh score of the highest tier is the best of all.
+part of greedy
+
+// Every score in a higher tier has a better ratio than this gain and duration have.
+spec fn is_at_most(gain: Int, nanoseconds: Int, limit: Int) -> Bool {
+  opaque
+  every higher: Score {
+    if tier_of(higher) > limit { higher.gain * nanoseconds > gain * higher.duration.units }
+  }
+}
+
+proof fn score_is_at_most(own: Score, limit: Int) {
+  claim is_at_most(own.gain, own.duration.units, limit) == (tier_of(own) <= limit)
+
+  unfold is_at_most(own.gain, own.duration.units, limit)
+  prove every higher: Score {
+    if tier_of(higher) > tier_of(own) {
+      higher.gain * own.duration.units > own.gain * higher.duration.units
+    }
+  } by {
+    tier.higher_tier_has_better_ratio(higher, own)
+  }
+}
+
+proof fn lower_gain_is_at_most(gain: Int, lower: Int, nanoseconds: Int, limit: Int) {
+  require is_at_most(gain, nanoseconds, limit), lower <= gain
+  claim is_at_most(lower, nanoseconds, limit)
+
+  unfold is_at_most(gain, nanoseconds, limit)
+  prove every higher: Score {
+    lower * higher.duration.units <= gain * higher.duration.units
+  }
+}
+
+// The test's true score is in this tier or a lower one.
+spec fn is_within(progress: Progress, test_index: Int, limit: Int) -> Bool {
+  is_at_most(
+    progress.true_gain(test_index),
+    rules.nanoseconds(progress.suite.entries(), test_index),
+    limit,
+  )
+}
+
+proof fn all_are_within_top(progress: Progress) {
+  claim every test_index: Int { is_within(progress, test_index, tier_count - 1) }
+}
+
+proof fn fresh_score_is_within(progress: Progress, fresh: Score, limit: Int) {
+  require progress.is_fresh(fresh)
+  claim is_within(progress, fresh.test_index, limit) == (tier_of(fresh) <= limit)
+
+  score_is_at_most(fresh, limit)
+}
+
+proof fn bound_is_within(progress: Progress, bound: Score) {
+  require progress.is_bound(bound)
+  claim is_within(progress, bound.test_index, tier_of(bound))
+
+  score_is_at_most(bound, tier_of(bound))
+  lower_gain_is_at_most(
+    bound.gain,
+    progress.true_gain(bound.test_index),
+    bound.duration.units,
+    tier_of(bound),
+  )
+}
+
+// It waits in a tier below `limit`, which is no lower than its true one.
+spec fn is_waiting(progress: Progress, waiting: [List<Int>], limit: Int, test_index: Int) -> Bool {
+  any k, tests in waiting {
+    k < limit and tests.has(test_index) and is_within(progress, test_index, k)
+  }
+}
+
+spec fn has_test(candidates: [Candidate], test_index: Int) -> Bool {
+  any candidate in candidates { candidate.score.test_index == test_index }
+}
+
+spec fn can_contend(progress: Progress, current: Int, candidate: Candidate) -> Bool {
+  progress.is_sound(candidate) and tier_of(candidate.score) == current
+}
+
+spec fn Selection.is_sound(self) -> Bool {
+  every candidate in @contenders.all() { can_contend(@progress, @current_tier, candidate) }
+}
+
+// The test adds nothing, or it's a contender, or it waits in a lower tier.
+spec fn Selection.has_filed(self, test_index: Int) -> Bool {
+  opaque
+  @progress.true_gain(test_index) == 0
+    or has_test(@contenders.all(), test_index)
+    or is_waiting(@progress, @waiting, @current_tier, test_index)
+}
+
+spec fn Selection.has_filed_all(self) -> Bool {
+  every test_index in 0..@progress.suite.tests.size { @has_filed(test_index) }
+}
+
+// Nothing has been picked since, and no test has been forgotten.
+spec fn Selection.keeps(self, before: Selection) -> Bool {
+  identical(@progress, before.progress)
+    and @current_tier == before.current_tier
+    and every test_index: Int {
+      if before.has_filed(test_index) { @has_filed(test_index) }
+    }
+}
+
+// Each test that adds anything waits in a tier below `limit`.
+spec fn Selection.all_wait(self, limit: Int) -> Bool {
+  @contenders.all().is_empty() and every test_index in 0..@progress.suite.tests.size {
+    @progress.true_gain(test_index) == 0 or is_waiting(@progress, @waiting, limit, test_index)
+  }
+}
+
+// The job has filed the test, if that's in the current tier or a lower one.
+spec fn CountedJob.has_filed(self, progress: Progress, current: Int, test_index: Int) -> Bool {
+  progress.true_gain(test_index) == 0
+    or not is_within(progress, test_index, current)
+    or has_test(@contenders, test_index)
+    or any entry in @lowered { entry.1 == test_index and entry.0 < current }
+}
+
+spec fn CountedJob.is_sound(self, progress: Progress, current: Int) -> Bool {
+  (every candidate in @contenders { can_contend(progress, current, candidate) })
+    and every entry in @lowered { is_within(progress, entry.1, entry.0) }
+}
+
+spec fn CountedJob.has_counted(self, progress: Progress, current: Int, job: [Int]) -> Bool {
+  opaque
+  @is_sound(progress, current)
+    and every test_index in job { @has_filed(progress, current, test_index) }
+}
+
+spec fn Selection.has_filed_within(self, batch: [Int]) -> Bool {
+  every test_index in batch {
+    if is_within(@progress, test_index, @current_tier) { @has_filed(test_index) }
+  }
+}
+
+// `rest` is the selection with its best contender taken out.
+proof fn best_is_next_pick(rest: Selection, best: Candidate) {
+  spec (entries, picked, index) =
+    (rest.progress.suite.entries(), tests_of(rest.progress.picks), best.score.test_index)
+
+  require rest.is_sound(),
+    can_contend(rest.progress, rest.current_tier, best),
+    rest.progress.is_fresh(best.score)
+  require every other in rest.contenders.all() { not score.beats(other.score, best.score) }
+  require every other in 0..entries.size { other == index or rest.has_filed(other) }
+
+  claim rules.is_next_pick(entries, picked, index)
+
+  prove every other in 0..entries.size {
+    other == index
+      or rules.gain(entries, picked, other) == 0
+      or rules.is_better(entries, picked, index, other)
+  } by {
+    unfold rest.has_filed(other)
+    if rest.contenders.all().first_where(each => each.score.test_index == other) is some(rival) {
+      best_beats_rival(rest.progress, best.score, rival.score)
+    } else {
+      best_beats_waiting(rest.progress, rest.waiting, best.score, other)
+    }
+  }
+}
+
+proof fn best_beats_rival(progress: Progress, best: Score, rival: Score) {
+  require progress.is_fresh(best), progress.is_bound(rival), best.test_index != rival.test_index
+  require not score.beats(rival, best), progress.true_gain(rival.test_index) > 0
+  claim rules.is_better(
+    progress.suite.entries(),
+    tests_of(progress.picks),
+    best.test_index,
+    rival.test_index,
+  )
+
+  gain_now = progress.true_gain(rival.test_index)
+  score.one_of_two_tests_wins(best, rival)
+  score.stale_score_is_a_bound(best, rival, gain_now)
+}
+
+proof fn best_beats_waiting(progress: Progress, waiting: [List<Int>], best: Score, other: Int) {
+  require progress.is_fresh(best), is_waiting(progress, waiting, tier_of(best), other)
+  claim rules.is_better(progress.suite.entries(), tests_of(progress.picks), best.test_index, other)
+
+  (gain, nanoseconds) =
+    (progress.true_gain(other), rules.nanoseconds(progress.suite.entries(), other))
+  prove every k in 0..tier_of(best) {
+    if is_at_most(gain, nanoseconds, k) { best.gain * nanoseconds > gain * best.duration.units }
+  } by {
+    unfold is_at_most(gain, nanoseconds, k)
+  }
+}
+
+proof fn pick_keeps_the_rest(before: Selection, after: Selection, picked: Int) {
+  require after.progress.follows(before.progress, picked), before.is_sound()
+  require after.current_tier == before.current_tier, after.waiting == before.waiting
+  require identical(after.contenders, before.contenders)
+  require every other in 0..before.progress.suite.tests.size {
+    other == picked or before.has_filed(other)
+  }
+
+  claim after.is_sound() and after.has_filed_all()
+
+  progress.pick_keeps_bounds(before.progress, after.progress, picked)
+  prove every other in 0..before.progress.suite.tests.size { after.has_filed(other) } by {
+    unfold before.has_filed(other)
+    prove every k in 0..before.waiting.size {
+      if is_within(before.progress, other, k) { is_within(after.progress, other, k) }
+    } by {
+      lower_gain_is_at_most(
+        before.progress.true_gain(other),
+        after.progress.true_gain(other),
+        rules.nanoseconds(before.progress.suite.entries(), other),
+        k,
+      )
+    }
+  }
+}
