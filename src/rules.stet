@@ -61,6 +61,52 @@ pub spec fn are_greedy_picks(suite: [Entry], picks: [Int]) -> Bool {
     and every test in 0..suite.size { gain(suite, picks, test) == 0 }
 }
 
+// The final pass. A pick is named by its position in `picks`.
+
+// The longer pick has its turn to be removed first, or the later one if they take the same time.
+pub spec fn goes_first(suite: [Entry], picks: [Int], a: Int, b: Int) -> Bool {
+  if not (0 <= a < picks.size and 0 <= b < picks.size) { return false }
+  (left, right) = (nanoseconds(suite, picks[a]), nanoseconds(suite, picks[b]))
+  left > right or left == right and a > b
+}
+
+// At the pick's turn, no other test that's left reaches this checkpoint of its. Those are the
+// required tests, the picks that stay, and the ones whose turn is still to come.
+pub spec fn is_last_to_reach(
+  suite: [Entry],
+  picks: [Int],
+  staying: [Int],
+  pick: Int,
+  checkpoint: Int,
+) -> Bool {
+  0 <= pick < picks.size
+    and reaches(suite, picks[pick], checkpoint)
+    and not required_reach(suite, checkpoint)
+    and every other, test in picks {
+      if other != pick and (staying.has(other) or goes_first(suite, picks, pick, other)) {
+        not reaches(suite, test, checkpoint)
+      }
+    }
+}
+
+pub spec fn is_needed(suite: [Entry], picks: [Int], staying: [Int], pick: Int) -> Bool {
+  opaque
+  any checkpoint: u64 { is_last_to_reach(suite, picks, staying, pick, checkpoint) }
+}
+
+// Just the picks that are needed at their turn stay, in the order of picking.
+pub spec fn are_staying(suite: [Entry], picks: [Int], staying: [Int]) -> Bool {
+  lists_in_order(staying, picks.size)
+    and every pick in 0..picks.size { staying.has(pick) == is_needed(suite, picks, staying, pick) }
+}
+
+// The numbers rise, and are all in 0..limit.
+pub spec fn lists_in_order(numbers: [Int], limit: Int) -> Bool {
+  every j, number in numbers {
+    0 <= number < limit and every i in 0..j { numbers[i] < number }
+  }
+}
+
 pub proof fn gain_only_falls(suite: [Entry], picked: [Int], next: Int, test: Int) {
   claim gain(suite, picked + [next], test) <= gain(suite, picked, test)
 
