@@ -1,5 +1,7 @@
 // What SPEC.md and NOTES.md ask for, in terms of the input alone. It says nothing of bitmaps, tiers
 // or threads. Claims use it, and none of it is compiled.
+part proofs/rules
+
 import ./bits { count_in }
 import ./digits { has_number }
 
@@ -107,25 +109,33 @@ pub spec fn lists_in_order(numbers: [Int], limit: Int) -> Bool {
   }
 }
 
-pub proof fn gain_only_falls(suite: [Entry], picked: [Int], next: Int, test: Int) {
-  claim gain(suite, picked + [next], test) <= gain(suite, picked, test)
-
-  more = picked + [next]
-  prove every checkpoint in 0..1 << 64 {
-    if adds(suite, more, test, checkpoint) { adds(suite, picked, test, checkpoint) }
-  }
-
-  bits.count_is_at_most(
-    0,
-    1 << 64,
-    checkpoint => adds(suite, more, test, checkpoint),
-    checkpoint => adds(suite, picked, test, checkpoint),
-  )
+// The picks that stay, as positions in the input.
+pub spec fn kept_tests(picks: [Int], staying: [Int]) -> List<Int> {
+  staying.map(pick => picks.get(pick) else -1)
 }
 
-pub proof fn no_gain_adds_nothing(suite: [Entry], others: [Int], test: Int) {
-  claim (gain(suite, others, test) == 0)
-    == every checkpoint: u64 { not adds(suite, others, test, checkpoint) }
+// Every checkpoint that the suite reaches is reached by a required test or one of `kept`.
+pub spec fn lose_nothing(suite: [Entry], kept: [Int]) -> Bool {
+  every test in 0..suite.size {
+    every checkpoint: u64 { not adds(suite, kept, test, checkpoint) }
+  }
+}
 
-  bits.count_is_zero(0, 1 << 64, checkpoint => adds(suite, others, test, checkpoint))
+// No required test and no other of `kept` reaches `count` of the test's checkpoints, of which this
+// is the lowest.
+pub spec fn alone_reaches(suite: [Entry], kept: [Int], test: Int, count: Int, lowest: Int) -> Bool {
+  opaque
+  others = kept.filter(other => other != test)
+  count == gain(suite, others, test)
+    and adds(suite, others, test, lowest)
+    and every lower in 0..lowest { not adds(suite, others, test, lower) }
+}
+
+pub spec fn checkpoint_count(suite: [Entry]) -> Int {
+  opaque
+  count_checkpoints(checkpoint => is_reached(suite, checkpoint))
+}
+
+pub spec fn is_reached(suite: [Entry], checkpoint: Int) -> Bool {
+  any test in 0..suite.size { reaches(suite, test, checkpoint) }
 }

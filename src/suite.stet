@@ -161,6 +161,7 @@ pub fn Suite.empty_bitmap(self) -> Bitmap {
 // Returns their positions, in the input's order.
 pub fn Suite.required_tests(self) -> List<Int> {
   claim every test_index, each in @tests { result.has(test_index) == each.is_required }
+  claim rules.lists_in_order(result, @tests.size)
 
   var required = List<Int>()
   for test_index, each in @tests {
