@@ -62,6 +62,22 @@ pub spec fn Plan.is_right_for(self, suite: [Entry]) -> Bool {
     and @checkpoint_count == rules.checkpoint_count(suite)
 }
 
+// An input has just one right plan. So the plan can't depend on the number of threads, or on which
+// checkpoints their timing left out.
+pub proof fn plan_is_decided(suite: [Entry], a: Plan, b: Plan) {
+  require a.is_right_for(suite), b.is_right_for(suite)
+  claim a == b
+
+  rules.order_is_decided(a.required, b.required, suite.size)
+  prove every picks: List<Int>, staying: List<Int>, other_picks: List<Int>, other_staying: List<Int> {
+    if a.has_picks(suite, picks, staying) and b.has_picks(suite, other_picks, other_staying) {
+      a.picked == b.picked and a.removed_count == b.removed_count
+    }
+  } by {
+    picked_is_decided(suite, a, picks, staying, b, other_picks, other_staying)
+  }
+}
+
 pub fn make_plan(suite: Suite) -> Plan {
   spec entries = suite.entries()
   claim result.is_right_for(entries)

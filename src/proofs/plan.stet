@@ -106,3 +106,41 @@ proof fn list_loses_nothing(suite: [Entry], required: [Int], kept: [Int]) {
   prove every chosen in required { (required + kept).has(chosen) }
   prove every chosen in kept { (required + kept).has(chosen) }
 }
+
+proof fn picked_is_decided(
+  suite: [Entry],
+  a: Plan,
+  picks: [Int],
+  staying: [Int],
+  b: Plan,
+  other_picks: [Int],
+  other_staying: [Int],
+) {
+  require a.is_right_for(suite), a.has_picks(suite, picks, staying)
+  require b.is_right_for(suite), b.has_picks(suite, other_picks, other_staying)
+  claim a.picked == b.picked and a.removed_count == b.removed_count
+
+  unfold a.has_picks(suite, picks, staying)
+  unfold b.has_picks(suite, other_picks, other_staying)
+  rules.picks_are_decided(suite, picks, other_picks)
+  rules.staying_is_decided(suite, picks, staying, other_staying)
+  prove a.kept() == b.kept() and a.picked.size == b.picked.size
+  prove every j, pick in a.picked { pick == b.picked[j] } by {
+    other = b.picked[j]
+    prove pick.test_index == a.kept()[j] == other.test_index
+    unfold rules.alone_reaches(
+      suite,
+      a.kept(),
+      pick.test_index,
+      pick.only_by.count,
+      pick.only_by.lowest,
+    )
+    unfold rules.alone_reaches(
+      suite,
+      a.kept(),
+      pick.test_index,
+      other.only_by.count,
+      other.only_by.lowest,
+    )
+  }
+}

@@ -136,3 +136,74 @@ pub proof fn each_kept_test_is_needed(suite: [Entry], picks: [Int], staying: [In
 
   no_gain_adds_nothing(suite, others, test)
 }
+
+// The rules leave no choice.
+
+pub proof fn picks_are_decided(suite: [Entry], a: [Int], b: [Int]) {
+  require are_greedy_picks(suite, a), are_greedy_picks(suite, b)
+  claim a == b
+
+  shorter = min(a.size, b.size)
+  first_picks_are_decided(suite, a, b, shorter)
+  prove a[..a.size] == a and b[..b.size] == b
+  if shorter < a.size {
+    unfold is_next_pick(suite, a[..shorter], a[shorter])
+    prove gain(suite, b, a[shorter]) > 0
+  }
+
+  if shorter < b.size {
+    unfold is_next_pick(suite, b[..shorter], b[shorter])
+    prove gain(suite, a, b[shorter]) > 0
+  }
+}
+
+proof fn first_picks_are_decided(suite: [Entry], a: [Int], b: [Int], count: Int) {
+  require are_greedy_picks(suite, a), are_greedy_picks(suite, b), 0 <= count <= min(a.size, b.size)
+  decreases count
+  claim a[..count] == b[..count]
+
+  if count == 0 { return }
+  first_picks_are_decided(suite, a, b, count - 1)
+  unfold is_next_pick(suite, a[..count - 1], a[count - 1])
+  unfold is_next_pick(suite, b[..count - 1], b[count - 1])
+  prove a[count - 1] == b[count - 1]
+}
+
+// If two final passes differed, there'd be a first turn at which they did.
+pub proof fn staying_is_decided(suite: [Entry], picks: [Int], a: [Int], b: [Int]) {
+  require are_staying(suite, picks, a), are_staying(suite, picks, b)
+  claim a == b
+
+  first = outermost(suite, picks, pick => a.has(pick) != b.has(pick), true, picks.size)
+  if first >= 0 {
+    prove every other in 0..picks.size {
+      other == first or a.has(other) == b.has(other) or goes_first(suite, picks, first, other)
+    }
+
+    prove every checkpoint: u64 {
+      is_last_to_reach(suite, picks, a, first, checkpoint)
+        == is_last_to_reach(suite, picks, b, first, checkpoint)
+    }
+
+    prove is_needed(suite, picks, a, first) == is_needed(suite, picks, b, first)
+  }
+
+  order_is_decided(a, b, picks.size)
+}
+
+pub proof fn order_is_decided(a: [Int], b: [Int], limit: Int) {
+  require lists_in_order(a, limit), lists_in_order(b, limit)
+  require every number in 0..limit { a.has(number) == b.has(number) }
+  decreases a.size
+  claim a == b
+
+  if a.is_empty() or b.is_empty() {
+    prove a.is_empty() or b.has(a[0])
+    prove b.is_empty() or a.has(b[0])
+    return
+  }
+
+  prove b.has(a[a.size - 1]) and a.has(b[b.size - 1])
+  prove a[a.size - 1] == b[b.size - 1]
+  order_is_decided(a[..a.size - 1], b[..b.size - 1], a[a.size - 1])
+}
