@@ -74,6 +74,8 @@ fn read_file(file: io.File, size: Size, piece_bytes: Size) -> Collector {
 }
 
 fn parse_range(file: io.File, size: Size, range: Range) -> ParsedPiece {
+  claim if succeeds and Batch.read_lines failed _ { result.problem is not none }
+
   var batch = Batches.check_out()
   ranges.read_lines(file, size, range, (text, is_first) => {
     batch.read_lines(without_mark(text, is_first))
@@ -110,6 +112,8 @@ fn Stream.next_piece(edit self) -> Piece? {
 }
 
 fn parse_piece(piece: Piece) -> ParsedPiece {
+  claim if Batch.read_lines failed _ { result.problem is not none }
+
   var batch = Batches.check_out()
   batch.read_lines(without_mark(piece.text, piece.is_first)) catch problem {
     return finish_piece(batch, problem)
@@ -129,6 +133,12 @@ fn finish_piece(take batch: Batch, take problem: Problem?) -> ParsedPiece {
 }
 
 fn Collector.add(edit self, take piece: ParsedPiece) {
+  // A piece with a problem is refused. Otherwise its tests all follow the earlier ones.
+  claim if piece.problem is not none { fails }
+  claim if succeeds {
+    suite.are_alike(@draft.tests, old @draft.tests + piece.output.part.tests)
+  }
+
   Output { part, names, test_lines, line_count } = take piece.output
   for i, test_line in test_lines {
     (name, line_number) = (names.at(i), @next_line_number + test_line)

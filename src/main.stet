@@ -25,6 +25,13 @@ const unreadable_input: u8 = 2
 const lost_output: u8 = 3
 
 fn main() -> u8 {
+  // The list is printed only once the suite has been read without a mistake, and it's that suite's.
+  claim before io.with_stdout(_) { input.read_suite returned _ and plan.make_plan returned _ }
+  claim before report.list(listed, chosen) { chosen.is_right_for(listed.entries()) }
+  claim before report.list(listed, _) {
+    any input.read_suite(_) returned whole { identical(whole, listed) }
+  }
+
   options = cli.read<Options>("nightly") catch e { return cli.report(e) }
   if options.threads is some(count) { cores.at_most(count) }
 

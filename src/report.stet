@@ -4,6 +4,10 @@ import ./suite { Suite, Test }
 
 // One line for each test that stays: its name, its seconds and its reason, with tabs between them.
 pub fn list(suite: Suite, plan: Plan) -> Text {
+  claim result
+    == plan.required.flat_map(test_index => row(suite, test_index, "required").bytes)
+      + plan.picked.flat_map(pick => row(suite, pick.test_index, reason(pick)).bytes)
+
   var text = ""
   for test_index in plan.required { text.add(row(suite, test_index, "required")) }
   for pick in plan.picked { text.add(row(suite, pick.test_index, reason(pick))) }
