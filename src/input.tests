@@ -1,4 +1,9 @@
+import random
 import system { FakeDisk }
+import ./model { PlainTest, plain_list }
+import ./plan
+import ./report
+import ./samples { line_of, text_of }
 
 with Fs, Disk, FileInfo, FileControl = FakeDisk.new()
 
@@ -40,5 +45,51 @@ test "a repeated name is refused, ahead of a later mistake" {
   expect names_in("\na 1 1\nb 1 2\na 1 3\nc\n") fails Mistake {
     line_number: 4,
     message: "\"a\" is already named on line 2",
+  }
+}
+
+// Many are required, and they share few checkpoints, so what's left out of a test depends on which
+// pieces were read first. A few have a far checkpoint.
+fn overlapping_tests(seed: u64) -> List<PlainTest> {
+  var rng = random.new(seed)
+  List.filled_by(10, _ => PlainTest {
+    nanoseconds: rng.below(4),
+    is_required: rng.below(3) == 0,
+    checkpoints: List.filled_by(rng.below(8), _ => {
+      if rng.below(20) == 0 { u64(1 + rng.below(2)) << 40 } else { u64(rng.below(30) * 40) }
+    }),
+  })
+}
+
+// Reads the text a line or two at a time, with the threads' turns in many orders.
+fn read_on_threads(text: Str, is_file: Bool) -> Suite {
+  io.save("suite", text)
+  piece_bytes = 40
+  collector = simulate(only: [], () => {
+    if is_file {
+      read_file(io.open("suite"), text.size, piece_bytes)
+    } else {
+      read_stream(io.reader("suite"), piece_bytes)
+    }
+  })
+
+  collector.finish()
+}
+
+test "the list is the plain version's, however the threads take turns" (seed: u64, is_file: Bool) {
+  tests = overlapping_tests(seed)
+  whole = read_on_threads(text_of(tests), is_file)
+  expect report.list(whole, plan.make_plan(whole)) == plain_list(tests)
+}
+
+test "the first mistake is reported, however the threads take turns" (seed: u64, is_file: Bool) {
+  tests = overlapping_tests(seed)
+  var lines = List.filled_by(tests.size, i => line_of(i, tests[i])), rng = random.new(seed)
+  first = rng.below(lines.size)
+  lines.insert(first + rng.below(lines.size - first + 1), "later x\n")
+  lines.insert(first, "first\n")
+  expect read_on_threads(lines.join(""), is_file) fails Mistake {
+    line_number: first + 1,
+    message: "the name has no duration after it",
   }
 }

@@ -1,5 +1,7 @@
 // These tests run the real main on a simulated machine.
 import server/scenarios { CommandResult, run_command, start_command }
+import ./model { plain_list, random_tests }
+import ./samples { text_of }
 
 const sample = """
   # name  seconds  checkpoints
@@ -33,6 +35,14 @@ test "it lists the tests that stay, with their reasons" with scenarios {
 test "it reads standard input if there's no file" with scenarios {
   with_tool(() => {
     expect run_command(each("", "-"), input: sample) == sample_result()
+  })
+}
+
+test "the whole list is the plain version's" (seed: u64) with scenarios {
+  tests = random_tests(seed, 20)
+  with_tool(() => {
+    run = run_command("", input: text_of(tests))
+    expect run.exit_code == 0 and run.stdout == plain_list(tests)
   })
 }
 

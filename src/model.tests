@@ -49,6 +49,33 @@ pub fn plain_only_by(tests: [PlainTest], chosen: [Int], index: Int) -> List<u64>
   own.keys().sorted()
 }
 
+// Returns the whole list that should be printed, if each test is named for its position.
+pub fn plain_list(tests: [PlainTest]) -> Text {
+  var text = ""
+  for index, each in tests {
+    if each.is_required {
+      text.add("t{index}\t{plain_seconds(each.nanoseconds)}\trequired\n")
+    }
+  }
+
+  survivors = plain_survivors(tests)
+  for i, (index, gain) in plain_picks(tests) {
+    if not survivors.has(index) { continue }
+    own = plain_only_by(tests, survivors, index)
+    text.add("t{index}\t{plain_seconds(tests[index].nanoseconds)}\tpick {i + 1} added {gain}; ")
+    text.add("only it reaches checkpoint {own[0]}")
+    text.add(if own.size == 1 { "\n" } else { " and {own.size - 1} more\n" })
+  }
+
+  text
+}
+
+fn plain_seconds(nanoseconds: Int) -> Text {
+  var text = "{nanoseconds / 1_000_000_000}.{(nanoseconds % 1_000_000_000).zero_pad(9)}"
+  while text.ends_with("0") { _ = text.pop() }
+  text.trim_suffix(".")
+}
+
 // Few durations make for many ties, and few checkpoints for much overlap. A large stride puts each
 // checkpoint in a block of its own.
 pub fn random_tests(seed: u64, max_tests: Size) -> List<PlainTest> {

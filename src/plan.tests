@@ -39,6 +39,20 @@ test "every reason is true" (seed: u64) {
   }
 }
 
+test "far checkpoints that share a block, or lie at either side of the near limit, are told apart" {
+  limit: u64 = numbering.near_limit
+  far: u64 = each(limit + 64, 1 << 40, u64.max_value() - 1)
+  tests = [
+    required(1, [limit - 1, far]),
+    optional(1, [limit - 1, limit, far]),
+    optional(1, [far, far + 1]),
+  ]
+  plan = make_plan(suite_of(tests))
+  expect plan.checkpoint_count == 4
+  expect plan.picked.map(pick => pick.only_by)
+    == [OnlyBy { count: 1, lowest: limit }, OnlyBy { count: 1, lowest: far + 1 }]
+}
+
 test "the check of coverage notices one missing checkpoint" {
   built = suite_of([optional(1, [1, 64]), optional(1, [1, 65])])
   var reached = built.empty_bitmap()

@@ -18,7 +18,7 @@ pub fn suite_of(tests: [PlainTest]) -> Suite {
   var draft = Draft.new()
   for group in tests.chunks(50) {
     var batch = Batch.new()
-    batch.read_lines(group.map(line_of).join("")) catch _ { panic("the lines are well formed") }
+    batch.read_lines(text_of(group)) catch _ { panic("the lines are well formed") }
 
     draft.add(batch.take_output().part)
   }
@@ -26,8 +26,14 @@ pub fn suite_of(tests: [PlainTest]) -> Suite {
   draft.finish(Names.new())
 }
 
-fn line_of(one: PlainTest) -> Text {
-  var line = "t {Seconds.units(one.nanoseconds)}{if one.is_required { " required" } else { "" }}"
+// Each test is named for its position, as in t0.
+pub fn text_of(tests: [PlainTest]) -> Text {
+  List.filled_by(tests.size, i => line_of(i, tests[i])).join("")
+}
+
+pub fn line_of(index: Int, one: PlainTest) -> Text {
+  var line =
+    "t{index} {Seconds.units(one.nanoseconds)}{if one.is_required { " required" } else { "" }}"
   for checkpoint in one.checkpoints { line.add(" {checkpoint}") }
   line + "\n"
 }

@@ -26,8 +26,24 @@ def hashed(rng, universe, size):
     return [n * 0x9E3779B97F4A7C15 % 2**64 for n in clustered(rng, universe, size)]
 
 
+def mixed(rng, universe, size):
+    """Most tests are near. One in ten also has a few far checkpoints, anywhere in its line."""
+    checkpoints = clustered(rng, universe, size)
+    if rng.random() < 0.1:
+        for _ in range(3):
+            far = rng.choice([10**7, 2**24, 2**40, 2**64 - 200]) + rng.randrange(-200, 200)
+            checkpoints.insert(rng.randint(0, len(checkpoints)), far)
+    return checkpoints
+
+
 # The shape "tied" gives every test the same duration.
-SHAPES = {"clustered": clustered, "scattered": scattered, "hashed": hashed, "tied": clustered}
+SHAPES = {
+    "clustered": clustered,
+    "scattered": scattered,
+    "hashed": hashed,
+    "mixed": mixed,
+    "tied": clustered,
+}
 
 
 # These shapes are made of modules. With 200000 tests and 2000 checkpoints each, they're the load
