@@ -36,17 +36,7 @@ pub fn Batch.new() -> Batch { Batch {} }
 pub fn Batch.known(self) -> [u8] { @marks.known }
 
 // Adds what other batches know.
-pub fn Batch.learn(edit self, known: [u8]) {
-  @marks.learn(known)
-  proof suite.stay_read(
-    @tests,
-    @far,
-    @packer.stored(),
-    @packer.stored(),
-    old @marks.known,
-    @marks.known,
-  )
-}
+pub fn Batch.learn(edit self, known: [u8]) { @marks.learn(known) }
 
 // Reads whole lines, as far as the first that has a problem.
 pub fn Batch.read_lines(edit self, text: [u8]) {
@@ -84,7 +74,6 @@ fn Batch.read_line(edit self, text: [u8], line_start: Size) -> Size {
   end = at + text[at..].find_or_end('\n')
   rest_text = line.without_cr(text, at, end)
   proof digits.line_has_two_parts(text, start, at, at + rest_text.size, end)
-  prove rest_text == text[at..at + rest_text.size]
   rest = line.parse_checkpoints(rest_text) catch problem {
     @marks.clear()
     proof suite.stay_read(@tests, @far, store, store, known, @marks.known)
@@ -127,8 +116,6 @@ inline fn mark_runs(text: [u8], start: Size, edit scanner: Scanner, edit marks: 
 
   var at = start
   loop {
-    invariant has_marked(old marks, marks, text, start, at)
-
     run = scanner.read_run(text, at)
     if run.count == 0 { return at }
     marks.add_run(scanner.numbers, run.count)
@@ -157,20 +144,14 @@ inline fn mark_near(checkpoints: [Checkpoint], edit marks: Marks) {
       == ((old marks).has(checkpoint) or checkpoint >= 0 and checkpoints.has(u64(checkpoint)))
   }
 
-  near = checkpoints.map(checkpoint => u32(checkpoint))
-  prove near.size == checkpoints.size
-    and every i, checkpoint in checkpoints { near[i] == checkpoint }
-  marks.add(near)
+  marks.add(checkpoints.map(checkpoint => u32(checkpoint)))
 }
 
 // The batch can then be used for another text.
 pub fn Batch.take_output(edit self) -> Output {
   claim result.part.tests == old @tests and @tests.is_empty()
 
-  spec stored = @packer.stored()
   store = @packer.take_store()
-  proof suite.stay_read(@tests, @far, stored, store, @marks.known, @marks.known)
-  proof suite.none_are_read(@packer.stored(), @marks.known)
   Output {
     part: Part.new(@tests.take(), @far.take(), store, @packer.bitmap_size, @marks.known),
     names: replace(edit @names, Names.new()),

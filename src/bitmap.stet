@@ -137,16 +137,17 @@ inline fn shared_in_row(bytes: [u8], start: Size, row: Row) -> Row {
 
 // Says whether it has all of another bitmap, which may be of any size.
 pub fn Bitmap.has_all(self, other: [u8]) -> Bool {
-  claim if result {
-    every position: Int {
-      if has_position(other, position) { @has(position) }
-    }
+  claim result == every position: Int {
+    if has_position(other, position) { @has(position) }
   }
 
   for at, byte in other {
-    invariant every i in 0..at { other[i] & ~bits.byte_at(@bytes, i) == 0 }
-
-    if byte & ~(@bytes.get(at) else 0) != 0 { return false }
+    missing = byte & ~(@bytes.get(at) else 0)
+    if missing != 0 {
+      prove has_position(other, 8 * at + missing.trailing_zeros())
+        and not @has(8 * at + missing.trailing_zeros())
+      return false
+    }
   }
 
   true
@@ -244,9 +245,6 @@ inline fn push_patches(edit patches: List<Patch>, start: Size, row: Row) {
     }
 
     k = found.trailing_zeros()
-    proof bits.lowest_bit_is_cleared(found)
-    prove k == u64(found).trailing_zeros()
-      and u64(found & (found - 1)) == u64(found) & (u64(found) - 1)
     prove every j in done..k { words[j] == 0 } by { prove not has_bit(found, j) }
     patch = Patch { start: start + 8 * k, bits: words[k] }
     prove every position: Int {
@@ -260,8 +258,6 @@ inline fn push_patches(edit patches: List<Patch>, start: Size, row: Row) {
     found &= found - 1
     spec done = k + 1
   }
-
-  prove every j in done..8 { words[j] == 0 } by { prove not has_bit(found, j) }
 }
 
 // Bit k of the result is set if words[k] isn't 0.
@@ -281,13 +277,7 @@ pub fn Bitmap.add_patches(edit self, patches: Patches) {
     @has(position) == ((old self).has(position) or patches.has(position))
   }
 
-  for i, patch in patches.list {
-    invariant every position: Int {
-      @has(position) == ((old self).has(position) or any_has(patches.list[..i], position))
-    }
-
-    add_patch(edit @bytes, patch)
-  }
+  for patch in patches.list { add_patch(edit @bytes, patch) }
 }
 
 inline fn add_patch(edit bytes: [u8], patch: Patch) {
@@ -305,7 +295,6 @@ pub simd fn Bitmap.count_missing_in_patches(self, patches: Patches) -> Size {
   claim result == count_positions(position => patches.has(position) and not @has(position))
 
   var count: Size = 0
-  proof no_patches_have_none(@bytes, patches.list[..0])
   for i, patch in patches.list {
     invariant count == missing_in(@bytes, patches.list[..i])
 
@@ -315,12 +304,5 @@ pub simd fn Bitmap.count_missing_in_patches(self, patches: Patches) -> Size {
     count += missing.count_ones()
   }
 
-  proof bits.count_is_same(
-    0,
-    position_limit,
-    position => any_has(patches.list, position) and not has_position(@bytes, position),
-    position => patches.has(position) and not @has(position),
-  )
-  prove patches.list[..patches.list.size] == patches.list
   count
 }

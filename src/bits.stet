@@ -42,14 +42,6 @@ pub proof fn count_is_zero(from: Int, to: Int, f: fn(Int) -> Bool) {
   claim (count_in(from, to, f) == 0) == every position in from..to { not f(position) }
 }
 
-pub proof fn count_is_at_most(from: Int, to: Int, f: fn(Int) -> Bool, g: fn(Int) -> Bool) {
-  require every position in from..to {
-    if f(position) { g(position) }
-  }
-
-  claim count_in(from, to, f) <= count_in(from, to, g)
-}
-
 pub proof fn count_is_same(from: Int, to: Int, f: fn(Int) -> Bool, g: fn(Int) -> Bool) {
   require every position in from..to { f(position) == g(position) }
   claim count_in(from, to, f) == count_in(from, to, g)
@@ -83,7 +75,7 @@ pub proof fn counts_ones(word: u64, byte: u8) {
 
 pub proof fn byte_has_word_bit(word: u64, byte: Int, bit: Int) {
   require 0 <= byte < 8, 0 <= bit < 8
-  claim has_bit(u8.wrap(word >> (8 * byte)), bit) == has_bit(word, 8 * byte + bit) by { cases byte }
+  claim has_bit(u8.wrap(word >> (8 * byte)), bit) == has_bit(word, 8 * byte + bit)
 }
 
 pub proof fn loaded_word_has_positions(bytes: [u8], at: Int) {
@@ -91,7 +83,6 @@ pub proof fn loaded_word_has_positions(bytes: [u8], at: Int) {
   claim every position in 8 * at..8 * at + 64 {
     has_position(bytes, position) == has_bit(bytes.load_le64(at), position - 8 * at)
   } by {
-    loaded_word_has_bytes(bytes, at)
     byte_has_word_bit(bytes.load_le64(at), position / 8 - at, position % 8)
   }
 }
@@ -125,11 +116,6 @@ pub proof fn clear_bits_add_nothing(mask: u64, low: Int, high: Int) {
   if low < high { clear_bits_add_nothing(mask, low, high - 1) }
 }
 
-pub proof fn one_bit_is_set(bit: Int) {
-  require 0 <= bit < 32
-  claim every k in 0..64 { has_bit(u32(1) << bit, k) == (k == bit) }
-}
-
 // The word without its lowest `count` set bits.
 pub spec fn without_first(word: u64, count: Int) -> u64 {
   decreases count
@@ -150,9 +136,7 @@ proof fn lower_bits_go_first(word: u64, n: Int) {
   lower_bits_go_first(word, n - 1)
   left = without_first(word, count_ones(word, n - 1))
   if has_bit(word, n - 1) {
-    prove has_bit(left, n - 1) and left != 0
     lowest_bit_is_cleared(left)
-    prove left.trailing_zeros() == n - 1
     prove without_first(word, count_ones(word, n)) == left & (left - 1)
   }
 }
@@ -163,7 +147,4 @@ pub proof fn bit_comes_in_turn(word: u64, bit: Int) {
   claim without_first(word, count_ones(word, bit)).trailing_zeros() == bit
 
   lower_bits_go_first(word, bit)
-  left = without_first(word, count_ones(word, bit))
-  prove has_bit(left, bit) and left != 0
-  lowest_bit_is_cleared(left)
 }

@@ -62,9 +62,7 @@ pub inline fn each_bundle(numbers: Numbers, count: Size, visit: fn(Int, Int, u32
 
       k = ends.trailing_zeros()
       proof bits.lowest_bit_is_cleared(ends)
-      prove every i in from..first + k { goes_on(numbers, i) } by {
-        if i >= first { prove not has_bit(ends, i - first) }
-      }
+      prove every i in from..first + k { goes_on(numbers, i) }
 
       proof stretch_is_bundle(numbers, from, first + k)
       visit(from, first + k + 1, numbers[first + k] / word_bits, totals[k] ^ last_total)
@@ -73,9 +71,7 @@ pub inline fn each_bundle(numbers: Numbers, count: Size, visit: fn(Int, Int, u32
     }
 
     prove count - first > group_size or not has_bit(ends, count - first - 1)
-    prove every i in from..min(first + group_size, count) { goes_on(numbers, i) } by {
-      if i >= first { prove not has_bit(ends, i - first) }
-    }
+    prove every i in from..min(first + group_size, count) { goes_on(numbers, i) }
   }
 }
 
@@ -93,15 +89,12 @@ inline fn find_ends(
 
   var ends: u64 = 0
   for part in 0..group_size / lanes {
-    invariant running.is_at(numbers, first + part * lanes)
-    invariant every k in 0..part * lanes { totals[k] == xor_before(numbers, first + k + 1) }
     invariant every k in 0..group_size {
       has_bit(ends, k) == (k < part * lanes and not goes_on(numbers, first + k))
     }
 
     at = first + part * lanes
     more_ends = ends_in_lanes(numbers, at)
-    proof lanes_are_joined(ends, more_ends, part)
     ends |= more_ends << (part * lanes)
 
     so_far = running.add(numbers, at)
@@ -118,9 +111,7 @@ inline fn ends_in_lanes(numbers: Numbers, at: Size) -> u64 {
   (checkpoints, next) = (load_lanes(numbers, at), load_lanes(numbers, at + 1))
   steps = lanes_of(k => next[k] -% checkpoints[k] -% 1)
   room = lanes_of(k => ~checkpoints[k] % word_bits)
-  prove every k in 0..lanes { (steps[k] >= room[k]) == not goes_on(numbers, at + k) } by {
-    step_fits_in_word(checkpoints[k], next[k])
-  }
+  prove every k in 0..lanes { (steps[k] >= room[k]) == not goes_on(numbers, at + k) }
 
   lanes_where(k => steps[k] >= room[k])
 }
@@ -145,7 +136,6 @@ inline fn RunningXor.add(edit self, numbers: Numbers, at: Size) -> Lanes {
   twos = xor_with_earlier(ones, @ones, 1)
   proof windows_double(twos, ones, @ones, numbers, at, 1)
   fours = xor_with_earlier(twos, @twos, 2)
-  proof windows_double(fours, twos, @twos, numbers, at, 2)
   eights = xor_with_earlier(fours, @fours, 4)
   proof windows_double(eights, fours, @fours, numbers, at, 4)
   sixteens = xor_with_earlier(eights, @eights, 8)

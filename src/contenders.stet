@@ -1,6 +1,6 @@
 // The candidates of one tier, in the exact order of their scores.
 import ./progress { Candidate }
-import ./score { Score }
+import ./score
 
 pub type Contenders { heap: Heap<Candidate> }
   claim is_heap(@heap.items(), is_ahead)
@@ -18,10 +18,7 @@ pub inline fn Contenders.count(self) -> Size { @heap.size }
 pub fn Contenders.push(edit self, take candidate: Candidate) {
   claim are_joined(@all(), (old self).all(), candidate)
 
-  proof order_is_strict(@all() + [candidate])
-  spec (before, added) = (@all(), candidate)
   @heap.push(candidate, is_ahead)
-  proof permutation_is_joined(@all(), before, added)
 }
 
 // Removes the one whose score no other beats.
@@ -32,11 +29,7 @@ pub fn Contenders.pop(edit self) -> Candidate? {
     none => @all().is_empty() and (old self).all().is_empty()
   }
 
-  proof order_is_strict(@all())
-  spec before = @all()
-  best = try @heap.pop(is_ahead)
-  proof permutation_is_joined(before, @heap.items(), best)
-  best
+  @heap.pop(is_ahead)
 }
 
 pub fn Contenders.take_all(edit self) -> List<Candidate> {
@@ -53,18 +46,3 @@ pub spec fn are_joined(all: [Candidate], rest: [Candidate], one: Candidate) -> B
 }
 
 inline fn is_ahead(a: Candidate, b: Candidate) -> Bool { score.beats(a.score, b.score) }
-
-proof fn permutation_is_joined(all: [Candidate], rest: [Candidate], one: Candidate) {
-  require is_permutation(all, rest + [one]) or is_permutation(rest + [one], all)
-  claim are_joined(all, rest, one)
-}
-
-proof fn order_is_strict(candidates: [Candidate]) {
-  claim is_strict_weak_order(candidates, is_ahead)
-
-  prove every a: Score, b: Score, c: Score {
-    not score.beats(a, c) or score.beats(a, b) or score.beats(b, c)
-  } by {
-    score.order_has_no_gaps(a, b, c)
-  }
-}

@@ -56,15 +56,6 @@ pub proof fn part_has_its_numbers(text: [u8], from: Int, to: Int) {
   prove every end in from + 1..to + 1 {
     ends_number(part, end - from) == ends_number(text, end)
       and number_before(part, end - from) == number_before(text, end)
-  } by {
-    part_has_same_number(text, from, to, end)
-  }
-
-  prove every end in 1..part.size + 1 {
-    ends_number(part, end) == ends_number(text, from + end)
-      and number_before(part, end) == number_before(text, from + end)
-  } by {
-    part_has_same_number(text, from, to, from + end)
   }
 }
 
@@ -89,14 +80,6 @@ pub proof fn line_has_two_parts(text: [u8], start: Int, middle: Int, last: Int, 
   part_has_its_numbers(text, start, end)
 }
 
-proof fn part_has_same_number(text: [u8], from: Int, to: Int, end: Int) {
-  require 0 <= from < end <= to <= text.size, not is_digit_at(text, from)
-  decreases end
-  claim number_before(text[from..to], end - from) == number_before(text, end)
-
-  if end > from + 1 { part_has_same_number(text, from, to, end - 1) }
-}
-
 // This ties number_before to the value that std reads.
 pub proof fn digits_spell_number(text: [u8], start: Int, end: Int) {
   require 0 <= start <= end <= text.size, not is_digit_at(text, start - 1)
@@ -104,8 +87,5 @@ pub proof fn digits_spell_number(text: [u8], start: Int, end: Int) {
   decreases end
   claim number_before(text, end) == value_of_digits(text[start..end], 10)
 
-  if start < end {
-    digits_spell_number(text, start, end - 1)
-    prove text[start..end][..end - start - 1] == text[start..end - 1]
-  }
+  if start < end { digits_spell_number(text, start, end - 1) }
 }

@@ -87,8 +87,6 @@ pub fn Draft.add(edit self, take part: Part) {
   claim are_alike(@tests, old @tests + part.tests)
 
   Part { tests, far, store, bitmap_size, left_out } = take part
-  spec before = self
-  spec (added, group) = (tests, FarGroup { first_test: @tests.size, waiting: far })
   if not far.is_empty() {
     @far_groups.push(FarGroup { first_test: @tests.size, waiting: far })
   }
@@ -96,7 +94,6 @@ pub fn Draft.add(edit self, take part: Part) {
   push_tests(edit @tests, tests, @stores.size)
   @bitmap_size = max(@bitmap_size, bitmap_size)
   row.add_bits(edit @left_out, left_out)
-  proof part_is_added(before, added, group, store, left_out, @tests, @far_groups, @left_out)
   @stores.push(store)
 }
 
@@ -117,7 +114,7 @@ pub fn Draft.finish(take self, take names: Names) -> Suite {
   spec packed_groups = far_groups
   proof near_tests_are_finished(draft, numbering)
   for g, group in take far_groups {
-    invariant are_alike(tests, draft.tests)
+    // Each test is finished, or else it's in a group that's still to be placed.
     invariant every i, each in tests {
       each.is_finished(stores, numbering, left_out) or is_in_any(draft.far_groups[g..], i)
     }
@@ -161,11 +158,7 @@ fn reach_of_required(tests: [Test], stores: [List<u8>], bitmap_size: Size) -> Bi
   }
 
   var reached = Bitmap.new(bitmap_size)
-  for i, each in tests {
-    invariant every position: Int {
-      reached.has(position) == is_stored_by_required(tests[..i], position)
-    }
-
+  for each in tests {
     if each.is_required { reached.add(Packed.at(stores[each.store], each.place)) }
   }
 
@@ -194,10 +187,7 @@ fn FarGroup.pack(edit self, renumberer: Renumberer) {
   var packer = Packer.new(), packed = List<(Size, Place)>()
   waiting = replace(edit @waiting, [])
   for i, far in take waiting {
-    invariant are_packed(packed, (old @waiting)[..i], packer.stored(), renumberer.numbering)
-
     spec (earlier, earlier_store) = (packed, packer.stored())
-    prove far == (old @waiting)[i]
     packed.push((far.test_index, far.pack(renumberer, edit packer)))
     proof stay_packed(
       earlier,
@@ -208,9 +198,7 @@ fn FarGroup.pack(edit self, renumberer: Renumberer) {
     )
   }
 
-  spec stored = packer.stored()
   (@packed, @store, @bitmap_size) = (packed, packer.take_store(), packer.bitmap_size)
-  proof stay_packed(@packed, old @waiting, stored, @store, renumberer.numbering)
 }
 
 fn FarTest.pack(take self, renumberer: Renumberer, edit packer: Packer) -> Place {
@@ -228,9 +216,7 @@ fn FarTest.pack(take self, renumberer: Renumberer, edit packer: Packer) -> Place
 fn place_tests(edit tests: [Test], group: FarGroup, store: Size) {
   claim are_placed(old tests, tests, group.first_test, group.packed, store)
 
-  for j, (test_index, place) in group.packed {
-    invariant are_placed(old tests, tests, group.first_test, group.packed[..j], store)
-
+  for (test_index, place) in group.packed {
     edit each = tests[group.first_test + test_index]
     (each.store, each.place) = (store, place)
   }

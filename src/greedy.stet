@@ -48,14 +48,13 @@ pub fn pick_tests(suite: Suite) -> List<Pick> {
   }
 
   var selection = Selection { progress: Progress.new(suite), contenders: Contenders.new(), waiting }
-  proof all_are_within_top(selection.progress)
   for current in reverse 0..tier_count {
+    // Each test that still adds anything waits in a tier that's to come.
     invariant identical(selection.progress.suite, suite) and selection.all_wait(current)
 
     selection.pick_from_tier(current)
   }
 
-  proof unfold progress.are_right(suite.entries(), selection.progress.picks)
   selection.progress.into_picks()
 }
 
@@ -73,7 +72,7 @@ fn Selection.pick_from_tier(edit self, current: Tier) {
   @refresh_waiting(batch)
   var refresh_count = 0
   loop {
-    invariant identical(@progress.suite, old @progress.suite) and @current_tier == current
+    // Every contender's score is a bound on its true one, and no test has been forgotten.
     invariant @is_sound() and @has_filed_all()
 
     best = @take_best() else return
@@ -117,19 +116,11 @@ fn Selection.refresh_waiting(edit self, batch: [Int]) {
     batch.size.ceil_div(scores_per_job),
     j => count_job(@progress, @current_tier, job_in(batch, j)),
   )
-  spec counted = jobs
-  prove every j, job in counted {
-    job.has_counted(@progress, @current_tier, jobs_part(batch, j))
-  }
 
   for j, job in take jobs {
-    invariant @is_sound() and @keeps(old self)
     invariant @has_filed_within(batch[..min(j * scores_per_job, batch.size)])
 
-    prove job == counted[j]
     @file_job(job, proof_only(jobs_part(batch, j)))
-    prove batch[..min((j + 1) * scores_per_job, batch.size)]
-      == batch[..j * scores_per_job] + jobs_part(batch, j)
   }
 }
 
@@ -150,7 +141,6 @@ fn count_job(so_far: Progress, current: Tier, job: [Int]) -> CountedJob {
   var counted = CountedJob {}
   counted.lowered.reserve(job.size)
   so_far.suite.each_set(job, (i, _) => {
-    invariant 0 <= i <= job.size and counted.is_sound(so_far, current)
     invariant every j in 0..i { counted.has_filed(so_far, current, job[j]) }
 
     fresh = so_far.score_of(job[i]) else return
@@ -171,16 +161,9 @@ fn Selection.file_job(edit self, take counted: CountedJob, job: ProofOnly<List<I
   proved require @is_sound() and counted.has_counted(@progress, @current_tier, job)
   claim @is_sound() and @keeps(old self) and @has_filed_within(job)
 
-  proof unfold counted.has_counted(@progress, @current_tier, job)
   CountedJob { contenders, lowered } = take counted
   spec candidates = contenders
-  for i, candidate in take contenders {
-    invariant @is_sound()
-      and @keeps(old self)
-      and every j in 0..i { @has_filed(candidates[j].score.test_index) }
-
-    @contend(candidate)
-  }
+  for candidate in take contenders { @contend(candidate) }
 
   for i, (lower_tier, test_index) in lowered {
     invariant @is_sound()
@@ -198,19 +181,12 @@ fn Selection.refresh_contenders(edit self) {
   claim @is_sound() and @has_filed_all()
 
   batch = @contenders.take_all()
-  spec (emptied, candidates) = (self, batch)
   prove every test_index in 0..@progress.suite.tests.size {
     @has_filed(test_index) or has_test(batch, test_index)
   }
 
   gains = gains_of(@progress, batch)
-  for i, candidate in take batch {
-    invariant @is_sound()
-      and @keeps(emptied)
-      and every j in 0..i { @has_filed(candidates[j].score.test_index) }
-
-    @file(candidate, gains[i])
-  }
+  for i, candidate in take batch { @file(candidate, gains[i]) }
 }
 
 fn gains_of(so_far: Progress, batch: [Candidate]) -> List<Size> {
@@ -237,7 +213,6 @@ fn Selection.file(edit self, take candidate: Candidate, gain: Size) {
     candidate.score.gain = Gain.of(gain) else return
     new_tier = tier_of(candidate.score)
     proof fresh_score_is_within(@progress, candidate.score, @current_tier)
-    proof fresh_score_is_within(@progress, candidate.score, new_tier)
     if new_tier != @current_tier { return @put_off(candidate.score.test_index, new_tier) }
   }
 
@@ -259,8 +234,4 @@ inline fn Selection.put_off(edit self, test_index: Size, lower_tier: Tier) {
     and if lower_tier < @current_tier { @has_filed(test_index) }
 
   @waiting[lower_tier].push(test_index)
-  prove @waiting[lower_tier].has(test_index)
-  prove every k, tests in old @waiting {
-    every other in tests { @waiting[k].has(other) }
-  }
 }

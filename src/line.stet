@@ -91,33 +91,23 @@ pub simd fn parse_checkpoints(text: [u8]) -> List<Checkpoint> {
   var checkpoints = List<Checkpoint>(), start = 0
   checkpoints.reserve(text.size / 2)
   for index in 0..text.size.ceil_div(window_bytes) {
-    invariant has_read(text, start, checkpoints) and has_no_blank(text, start, index * window_bytes)
     invariant start <= index * window_bytes
 
     window = index * window_bytes
     var ends = blanks_in_window(text, window)
     while ends != 0 {
-      invariant has_read(text, start, checkpoints) and has_no_blank(text, start, window)
-      invariant start <= window + window_bytes
       invariant every k in 0..window_bytes {
         has_bit(ends, k) == (window + k >= start and is_blank_at(text, window + k))
       }
 
       proof bits.lowest_bit_is_cleared(ends)
       end = window + ends.trailing_zeros()
-      prove every at in start..end { not is_blank_at(text, at) } by {
-        if at >= window { prove not has_bit(ends, at - window) }
-      }
 
       ends &= ends - 1
       spec before = checkpoints
       if end > start { checkpoints.push(parse_checkpoint(text, start, end)) }
       proof field_is_read(text, start, end, before, checkpoints)
       start = end + 1
-    }
-
-    prove every at in start..window + window_bytes { not is_blank_at(text, at) } by {
-      if at >= window { prove not has_bit(ends, at - window) }
     }
   }
 
@@ -143,7 +133,6 @@ inline fn blanks_in_window(text: [u8], window: Size) -> u64 {
         has_bit(found, j) == (j < k and is_blank_at(text, window + j))
       }
 
-      proof set_bit_if(found, k, blanks.has(byte))
       found |= if blanks.has(byte) { u64(1) << k } else { 0 }
     }
   }
@@ -196,7 +185,6 @@ inline fn number_of(digits: u64) -> u64 {
   fours = ((pairs *% 100) +% (pairs >> 16)) & 0x0000_ffff_0000_ffff
   proof fours_are_joined(pairs, fours)
   proof eights_are_joined(fours)
-  proof unfold first_digits(digits, 8) 9
   ((fours *% 10_000) +% (fours >> 32)) & 0xffff_ffff
 }
 

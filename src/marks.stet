@@ -125,11 +125,7 @@ inline fn mark_each(edit bytes: [u8], edit touched: [u8], checkpoints: [u32]) {
     at += 4
   }
 
-  for i in at..checkpoints.size {
-    invariant is_tracked(bytes, touched) and has_marked(old bytes, bytes, checkpoints, i)
-
-    mark_one(edit bytes, edit touched, checkpoints[i])
-  }
+  for i in at..checkpoints.size { mark_one(edit bytes, edit touched, checkpoints[i]) }
 }
 
 inline fn mark_one(edit bytes: [u8], edit touched: [u8], checkpoint: u32) {
@@ -139,7 +135,6 @@ inline fn mark_one(edit bytes: [u8], edit touched: [u8], checkpoint: u32) {
     has_position(bytes, other) == (has_position(old bytes, other) or other == checkpoint)
   }
 
-  proof bit_facts.one_bit_is_set(Int(checkpoint % word_bits))
   mark(edit bytes, edit touched, checkpoint / word_bits, u32(1) << Int(checkpoint % word_bits))
 }
 
@@ -212,7 +207,6 @@ pub simd fn Marks.move_to(edit self, edit packer: Packer, is_required: Bool) -> 
   edit bytes = @bytes[..]
   edit known = @known[..]
   proof rows_are_pieces(bytes, known, old @touched, rows)
-  prove every row in rows { Int(row) * row_size + row_size <= bytes.size }
   place = packer.add(
     count,
     replace(edit @added_count, 0),
@@ -257,13 +251,7 @@ inline fn clear_rows(edit bytes: [u8], edit known: [u8], rows: [u16], is_require
     }
   }
 
-  for i, row in rows {
-    invariant every at, byte in bytes {
-      byte == 0 or byte == (old bytes)[at] and every j in 0..i { rows[j] != at / row_size }
-    }
-
-    store_row(edit bytes, Int(row) * row_size, [0; row_size])
-  }
+  for row in rows { store_row(edit bytes, Int(row) * row_size, [0; row_size]) }
 }
 
 // Clears `touched`, lists its rows in `rows`, and returns how many there are. Which they are can't
@@ -290,7 +278,6 @@ inline fn take_touched_rows(edit touched: [u8], edit groups: [u16], edit rows: [
       list_four(edit rows[count..count + 4], first, edit found)
       count += found_count
       proof some_are_listed(listed, old touched, first, was_found, 4)
-      prove rows[..count] == listed + four_rows(first, was_found)[..found_count]
     }
   }
 
@@ -305,7 +292,6 @@ inline fn list_four(edit four: [u16], first: u16, edit found: u64) {
 
   for k in 0..4 {
     invariant found == without_first(old found, k)
-    invariant every j in 0..k { four[j] == lowest_row(first, without_first(old found, j)) }
 
     four[k] = first +% u16(found.trailing_zeros())
     found &= found -% 1
@@ -318,7 +304,6 @@ inline fn list_groups(touched: [u8], edit groups: [u16]) -> Size {
   var count: Size = 0
   for group in 0..touched.size.ceil_div(row_size) {
     invariant count <= groups.size and lists_groups(groups[..count], touched, group * row_size)
-    invariant group * row_size <= touched.size
 
     first = group * row_size
     groups[count] = u16(first)

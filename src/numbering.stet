@@ -79,11 +79,7 @@ spec fn Numbering.puts(self, original: Int, block: Int) -> Bool {
 pub fn Renumberer.new(take numbering: Numbering) -> Renumberer {
   var new_blocks = Map<Int, Int>()
   if numbering.original_blocks is some(blocks) {
-    for rank, original in blocks {
-      invariant every earlier, block in new_blocks { numbering.puts(earlier, block) }
-
-      new_blocks[original] = near_blocks + rank
-    }
+    for rank, original in blocks { new_blocks[original] = near_blocks + rank }
   }
 
   Renumberer { numbering, new_blocks }
@@ -101,15 +97,6 @@ pub fn Renumberer.renumber(self, edit words: [Word]) {
 
   if @numbering.original_blocks is none { return }
   for i in 0..words.size {
-    invariant every j, word in words {
-      word.bits == (old words)[j].bits
-        and if j < i {
-          @numbering.puts((old words)[j].block, word.block)
-        } else {
-          word == (old words)[j]
-        }
-    }
-
     if words[i].block < near_blocks { continue }
     words[i].block = @new_blocks.get(words[i].block) else panic("every far block was listed")
   }

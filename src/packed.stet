@@ -41,14 +41,6 @@ pub spec fn is_stored(store: [u8], place: Place) -> Bool {
     and is_packed(store[place.start..place.headers], store[place.headers..place.end], place.bitmap)
 }
 
-pub proof fn stays_stored(store: [u8], longer: [u8], place: Place) {
-  require is_stored(store, place), store.is_prefix_of(longer)
-  claim is_stored(longer, place)
-
-  prove longer[place.start..place.headers] == store[place.start..place.headers]
-  prove longer[place.headers..place.end] == store[place.headers..place.end]
-}
-
 // `bytes` goes on for at least a row past the set's own, and `size` is the memory that it takes.
 pub type Packed {
   bytes: [u8],
@@ -63,7 +55,6 @@ pub inline fn Packed.at(store: [u8], place: Place) -> Packed {
   proved require is_stored(store, place)
   claim result.bitmap == place.bitmap
 
-  prove store[place.start..][..place.headers - place.start] == store[place.start..place.headers]
   Packed {
     bytes: store[place.start..],
     headers: store[place.headers..place.end],
@@ -94,14 +85,10 @@ pub inline fn Packed.each_byte(self, visit: fn(Int, Int, Size, u8)) {
 
   var at: Size = 0, done = 0
   while at < @headers.size {
-    invariant @is_at_byte(at, done)
-
     (position, bits) = @byte_from(at, proof_only(done))
     visit(done, position + 1, position, bits)
     (at, done) = (at + loose_size, position + 1)
   }
-
-  proof last_byte_is_last(self, at, done)
 }
 
 inline fn Packed.byte_from(self, at: Size, done: ProofOnly<Int>) -> (Size, u8) {
@@ -112,7 +99,6 @@ inline fn Packed.byte_from(self, at: Size, done: ProofOnly<Int>) -> (Size, u8) {
   claim @is_at_byte(at + loose_size, result.0 + 1)
 
   header = @bytes.load_le64(at)
-  proof loose_header_is_loaded(@bytes, at)
   proof next_byte_is_next(self, at, done)
   (Int((header <<% 16) >> 24), u8.wrap(header))
 }
@@ -124,14 +110,10 @@ inline fn Packed.each_span(self, visit: fn(Int, Int, Size, Row)) {
 
   var at: Size = 0, header: Size = 0, done = 0
   while header + header_size <= @headers.size {
-    invariant @is_at_span(header, at, done)
-
     (start, row) = @span_from(header, edit at, proof_only(done))
     visit(done, start + row_size, start, row)
     (header, done) = (header + header_size, start + row_size)
   }
-
-  proof last_span_is_last(self, header, at, done)
 }
 
 // Returns the span's start and its row, and moves `at` past its bytes.
@@ -225,11 +207,6 @@ inline fn Packer.add_loose(
   for i in 0..count {
     invariant before.is_prefix_of(store)
       and end == before.size + loose_size * places.size <= store.size
-    invariant lists_bytes(places, set.bitmap, set.cuts[i])
-    invariant every place in places { place <= last_position }
-    invariant if last_position < start_limit {
-      has_loose_headers(store, before.size, places, set.bitmap)
-    }
 
     (start, bytes) = piece(i)
     prove set.has_piece(i, (start, bytes))
@@ -240,7 +217,6 @@ inline fn Packer.add_loose(
         and end == before.size + loose_size * places.size <= store.size
       invariant set.cuts[i] <= done <= set.cuts[i + 1] and lists_bytes(places, set.bitmap, done)
       invariant every k in 0..row_size { has_bit(left, k) == (start + k >= done and bytes[k] != 0) }
-      invariant every place in places { place <= last_position }
       invariant places.is_empty() or last_position < done
       invariant if last_position < start_limit {
         has_loose_headers(store, before.size, places, set.bitmap)
@@ -292,11 +268,8 @@ inline fn Packer.add_spans(
   var used = @used, spans = SpanWriter {}
   for i in 0..count {
     invariant before.is_prefix_of(store) and before.size <= used <= store.size
-    invariant has_bytes(store[before.size..used], set.bitmap, set.cuts[i])
-    invariant spans.has_written(headers, set.bitmap, set.cuts[i])
 
     (start, bytes) = piece(i)
-    prove set.has_piece(i, (start, bytes))
     mask = nonzero_bytes(bytes)
     spec earlier = store[before.size..used]
     squeezed = squeeze(bytes, mask)
@@ -334,8 +307,6 @@ inline fn Packer.add_spans(
   store[place.headers..place.end].copy_from(headers[header_size..header_size + spans.header])
   proof spans_are_packed(own_bytes, spans, earlier_headers, headers, set.bitmap, set.cuts[count])
   prove store[..place.end][place.start..place.headers] == own_bytes
-  prove store[..place.end][place.headers..place.end]
-    == headers[header_size..header_size + spans.header]
   (@used, @bitmap_size) = (place.end, max(@bitmap_size, spans.open_end))
   place
 }
@@ -366,10 +337,7 @@ inline fn SpanWriter.add(
 
   rest = mask ^ inside
   skipped = rest.trailing_zeros() % row_size
-  proof if rest != 0 {
-    bits.lowest_bit_is_cleared(rest)
-    mask_is_shifted(rest, skipped)
-  }
+  proof if rest != 0 { bits.lowest_bit_is_cleared(rest) }
 
   @header += header_size * Int(rest != 0)
   @open.start = if rest != 0 { start + skipped } else { @open.start }
@@ -389,7 +357,6 @@ pub simd fn Packer.add_words(edit self, words: [Word]) -> Place {
     panic("a bitmap is too large for its headers")
   }
 
-  prove every word in words { 0 <= word.block < start_limit }
   bit_count = words.sum(word => word.bits.count_ones())
   proof words_are_pieces(words)
   @add(words.size, bit_count, proof_only(cutting_of(words)), i => piece_of(words[i]))

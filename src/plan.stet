@@ -3,9 +3,8 @@ part proofs/plan
 
 import parallel
 import ./bitmap { Bitmap }
-import ./greedy
 import ./bits { count_positions, position_limit }
-import ./numbering
+import ./greedy
 import ./progress { Pick, tests_of }
 import ./redundant
 import ./rules { Entry }
@@ -69,12 +68,12 @@ pub proof fn plan_is_decided(suite: [Entry], a: Plan, b: Plan) {
   claim a == b
 
   rules.order_is_decided(a.required, b.required, suite.size)
-  prove every picks: List<Int>, staying: List<Int>, other_picks: List<Int>, other_staying: List<Int> {
-    if a.has_picks(suite, picks, staying) and b.has_picks(suite, other_picks, other_staying) {
+  prove every a_picks: List<Int>, a_staying: List<Int>, b_picks: List<Int>, b_staying: List<Int> {
+    if a.has_picks(suite, a_picks, a_staying) and b.has_picks(suite, b_picks, b_staying) {
       a.picked == b.picked and a.removed_count == b.removed_count
     }
   } by {
-    picked_is_decided(suite, a, picks, staying, b, other_picks, other_staying)
+    picked_is_decided(suite, a, a_picks, a_staying, b, b_picks, b_staying)
   }
 }
 
@@ -110,7 +109,6 @@ pub fn make_plan(suite: Suite) -> Plan {
   proof rules.rules_lose_nothing(entries, tests_of(picks), staying)
 
   (reached, reached_twice) = reach_of(suite, kept)
-  proof nothing_is_missing(suite, kept, reached)
   if not has_every_checkpoint(reached, suite) { panic("the chosen tests miss a checkpoint") }
 
   all_kept: ProofOnly<List<Int>> = proof_only(kept)
@@ -143,11 +141,7 @@ fn reach_of(suite: Suite, kept: [Int]) -> (Bitmap, Bitmap) {
 
   var reached = copy suite.reached_by_required, reached_twice = copy reached
   suite.each_set(kept, (i, checkpoints) => {
-    invariant 0 <= i <= kept.size
     invariant every position: Int { reached.has(position) == suite.covers(kept[..i], position) }
-    invariant every position: Int {
-      reached_twice.has(position) == is_shared(suite, kept, i, position)
-    }
 
     reached_twice.add_if_in(reached, checkpoints)
     reached.add(checkpoints)
@@ -161,9 +155,9 @@ fn reach_of(suite: Suite, kept: [Int]) -> (Bitmap, Bitmap) {
 fn has_every_checkpoint(reached: Bitmap, suite: Suite) -> Bool {
   claim result == every test_index in 0..suite.tests.size { has_test(reached, suite, test_index) }
 
-  found = parallel.filled_by(suite.tests.size, i => has_all_of(reached, suite, i))
-  prove every i in 0..suite.tests.size { found[i] == has_test(reached, suite, i) }
-  found.all(is_reached => is_reached)
+  parallel
+    .filled_by(suite.tests.size, i => has_all_of(reached, suite, i))
+    .all(is_reached => is_reached)
 }
 
 spec fn has_test(reached: Bitmap, suite: Suite, test_index: Int) -> Bool {
@@ -183,8 +177,6 @@ fn has_all_of(reached: Bitmap, suite: Suite, test_index: Int) -> Bool {
   )
   prove every position: Int {
     if suite.holds(test_index, position) { position < position_limit }
-  } by {
-    suites.position_is_checkpoint(suite, position)
   }
 
   reached.count_missing(set) == 0
@@ -205,7 +197,6 @@ fn find_only_by(
   claim rules.alone_reaches(suite.entries(), kept, test_index, result.count, result.lowest)
 
   own = reached_twice.missing(suite.checkpoints(test_index))
-  proof unshared_is_own(suite, kept, test_index)
   proof suites.gain_is_counted(suite, others, test_index, position => own.has(position))
   lowest = own.lowest() else panic("the final pass left a redundant test")
   proof lowest_is_lowest(suite, others, test_index, lowest)

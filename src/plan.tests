@@ -1,4 +1,5 @@
 import ./model { PlainTest, plain_only_by, random_tests }
+import ./numbering { near_limit }
 import ./samples { optional, required, suite_of }
 
 test "a plan numbers its picks, and says what only each one reaches" {
@@ -40,7 +41,7 @@ test "every reason is true" (seed: u64) {
 }
 
 test "far checkpoints that share a block, or lie at either side of the near limit, are told apart" {
-  limit: u64 = numbering.near_limit
+  limit: u64 = near_limit
   far: u64 = each(limit + 64, 1 << 40, u64.max_value() - 1)
   tests = [
     required(1, [limit - 1, far]),

@@ -131,7 +131,6 @@ pub fn Progress.pick(edit self, best: Candidate) {
 
   pick = Pick { test_index: best.score.test_index, gain: best.score.gain }
   proof pick_is_right(before, pick)
-  proof unfold before.is_remainder(best.remainder, pick.test_index)
   @picks.push(pick)
 }
 
@@ -143,26 +142,12 @@ pub spec fn Progress.follows(self, before: Progress, test_index: Int) -> Bool {
 // A pick lowers gains, so every score is still a bound, and every remainder is still right.
 pub proof fn pick_keeps_bounds(before: Progress, after: Progress, picked: Int) {
   require after.follows(before, picked)
-  claim every test_index: Int { after.true_gain(test_index) <= before.true_gain(test_index) } by {
-    rules.gain_only_falls(before.suite.entries(), tests_of(before.picks), picked, test_index)
-  }
+  claim every test_index: Int { after.true_gain(test_index) <= before.true_gain(test_index) }
 
   claim after.true_gain(picked) == 0
   claim every candidate: Candidate {
     if before.is_sound(candidate) { after.is_sound(candidate) }
-  } by {
-    unfold before.is_remainder(candidate.remainder, candidate.score.test_index)
-    prove after.is_remainder(candidate.remainder, candidate.score.test_index)
   }
-
-  prove after.picks.size == tests_of(after.picks).size == before.picks.size + 1
-  prove every position: Int {
-    if before.reached.has(position) { after.reached.has(position) }
-  }
-
-  prove tests_of(after.picks)[before.picks.size] == picked
-
-  rules.no_gain_adds_nothing(after.suite.entries(), tests_of(after.picks), picked)
 }
 
 pub fn Progress.into_picks(take self) -> List<Pick> { @picks }

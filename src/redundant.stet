@@ -19,7 +19,6 @@ pub fn picks_that_stay(suite: Suite, picks: [Pick]) -> List<Int> {
   turn_tests = turns.map(position => Int(picks[position].test_index))
   staying_turns = turns_that_stay(suite, turn_tests)
   staying = staying_turns.map(turn => turns[turn]).sorted()
-  proof turns_are_sorted(turns, staying_turns, staying, picks.size)
   proof turns_are_picks(suite, tests_of(picks), turns, turn_tests, staying_turns, staying)
   staying
 }
@@ -34,12 +33,10 @@ fn turns_that_stay(suite: Suite, turn_tests: [Int]) -> List<Int> {
   var reached = suite.empty_bitmap(), staying = List<Int>()
   suite.each_set(turn_tests, (turn, checkpoints) => {
     invariant 0 <= turn <= turn_tests.size and lists_in_order(staying, turn)
+
+    // The last chances cover the later turns, and `reached` covers the earlier ones that stayed.
     invariant every position: Int {
       reached.has(position) == is_held(suite, turn_tests, staying, turn, position)
-    }
-
-    invariant every earlier in 0..turn {
-      staying.has(earlier) == is_needed_at(suite, turn_tests, staying, earlier)
     }
 
     last_chance = last_chances[turn]
@@ -73,9 +70,7 @@ fn find_last_chances(suite: Suite, turn_tests: [Int]) -> List<Patches> {
       are_last_chances(suite, turn_tests, turn_tests.size - 1 - i, patches)
     }
 
-    prove backward[done] == turn_tests[turn_tests.size - 1 - done]
     last_chance = reached_later.missing(checkpoints)
-    prove are_last_chances(suite, turn_tests, turn_tests.size - 1 - done, last_chance)
     reached_later.add_patches(last_chance)
     last_chances.push(last_chance)
   })
@@ -89,10 +84,6 @@ fn removal_order(suite: Suite, picks: [Pick]) -> List<Int> {
   claim is_removal_order(suite.entries(), tests_of(picks), result)
 
   durations = picks.map(pick => suite.tests[pick.test_index].duration.units)
-  prove every i, pick in picks {
-    durations[i] == rules.nanoseconds(suite.entries(), tests_of(picks)[i])
-      and pick.test_index < suite.tests.size
-  }
 
   var turns = shortest_first(durations)
   turns.reverse()
@@ -109,10 +100,6 @@ fn shortest_first(durations: [Int]) -> List<Int> {
   }
 
   var positions = List.filled_by(durations.size, position => position)
-  spec unsorted = positions
-  prove every position in 0..durations.size {
-    unsorted[position] == position and unsorted.has(position)
-  }
 
   positions.sort_by_int(position => durations[position])
   positions

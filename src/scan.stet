@@ -82,7 +82,6 @@ simd fn copy_fields(edit fields: Fields, text: [u8], start: Size) -> Run {
   var at = start, count: Size = 0, follows_digit: u64 = 0
   while at + row_size <= text.size and count < enough_numbers {
     invariant start <= at <= text.size and has_only_numbers(text, start, at)
-    invariant follows_digit == u64(at > start and is_digit_at(text, at - 1))
     invariant count == count_ends(text, start, at) and has_fields(fields, text, start, at)
 
     window = load_row(text, at)
@@ -91,8 +90,6 @@ simd fn copy_fields(edit fields: Fields, text: [u8], start: Size) -> Run {
     if (digits | blanks) != ~u64(0) { break }
 
     ends = ~digits & ((digits <<% 1) | follows_digit)
-    prove every k in 0..row_size { has_bit(digits, k) == is_digit_at(text, at + k) }
-    prove every k in 0..row_size { has_bit(blanks, k) == is_blank_at(text, at + k) }
     proof window_has_ends(text, start, at, digits, blanks, follows_digit)
     spec before = fields
     copy_window(
@@ -107,13 +104,7 @@ simd fn copy_fields(edit fields: Fields, text: [u8], start: Size) -> Run {
     at += row_size
   }
 
-  spec last_window_end = at
-  while at > start and text[at - 1].is_digit() {
-    invariant start <= at <= last_window_end and count == count_ends(text, start, at)
-    invariant at > start or last_window_end == start
-
-    at -= 1
-  }
+  while at > start and text[at - 1].is_digit() { at -= 1 }
 
   Run { count, end: max(at - 1, start) }
 }
@@ -147,8 +138,6 @@ inline fn copy_some(
   claim left == without_first(ends, limit) and has_copied(source, ends, target, limit)
 
   for i in first..limit {
-    invariant left == without_first(ends, i) and has_copied(source, ends, target, i)
-
     spec before = target
     copy_field(source, left.trailing_zeros(), edit target, i * field_size)
     prove every j in 0..i {
@@ -164,9 +153,6 @@ inline fn copy_field(source: [u8], from: Size, edit target: [u8], to: Size) {
   claim field_at(target, to) == field_at(source, from)
 
   target.store_le64(to, source.load_le64(from))
-  prove target[to..to + field_size] == source[from..from + field_size] by {
-    loads_same(target, to, source, from)
-  }
 }
 
 // Returns false if a field is all digits, since its number may be longer.
@@ -185,11 +171,6 @@ simd fn convert_fields(edit fields: Fields, edit numbers: Numbers, count: Size) 
 
   var all_kept = [u64(0); 8]
   for group in 0..count.ceil_div(lanes) {
-    invariant group * lanes <= capacity
-    invariant if are_short(all_kept) {
-      every i in 0..group * lanes { is_converted(field_at(fields, i * field_size), numbers[i]) }
-    }
-
     at = group * lanes
     converted = convert_lanes(fields, at, edit all_kept)
     for k in 0..lanes { numbers[at + k] = converted[k] }
@@ -212,19 +193,6 @@ inline fn convert_lanes(fields: Fields, at: Size, edit all_kept: [u64; 8]) -> [u
   for k in 0..lanes { parts[lanes + k] = i16.wrap(high[k]) }
   for k in 0..lanes { sums[k] = i32(parts[2 * k]) + i32(parts[2 * k + 1]) * 10_000 }
   for k in 0..lanes { numbers[k] = u32.wrap(sums[k]) }
-  prove every k in 0..8 { numbers[k] == low[2 * k] + 10_000 * low[2 * k + 1] }
-  prove every k in 0..8 { numbers[8 + k] == high[2 * k] + 10_000 * high[2 * k + 1] }
-  prove if are_short(all_kept) {
-    every i in at..at + lanes {
-      is_converted(field_at(fields, i * field_size), numbers[i - at])
-    }
-  } by {
-    prove every i in at..at + lanes {
-      is_converted(field_at(fields, i * field_size), numbers[i - at])
-    } by {
-      cases i - at
-    }
-  }
 
   numbers
 }
@@ -251,8 +219,6 @@ inline fn four_digit_parts(fields: [u8], at: Size, edit all_kept: [u64; 8]) -> [
   var kept = [u64(0); 8]
   for k in 0..8 { kept[k] = (~words[k] & 0x1010_1010_1010_1010) -% 1 }
   for k in 0..8 { all_kept[k] |= kept[k] }
-  prove every k in 0..8 { kept[k] == kept_of(words[k]) }
-  prove every k in 0..8 { all_kept[k] == (old all_kept)[k] | kept[k] }
   mask = row_of_words(kept)
   digits = row_of(k => reversed[k].saturating_sub('0') & mask[k] & 0x0f)
   prove every k in 0..row_size { digits[k] == digit_in(words[k / 8], k % 8) } by {
@@ -264,8 +230,6 @@ inline fn four_digit_parts(fields: [u8], at: Size, edit all_kept: [u64; 8]) -> [
   parts = join_in_fours(digits)
   prove every k in 0..8 {
     parts[2 * k] == four_digits(words[k], 0) and parts[2 * k + 1] == four_digits(words[k], 4)
-  } by {
-    cases k
   }
 
   parts
@@ -274,8 +238,6 @@ inline fn four_digit_parts(fields: [u8], at: Size, edit all_kept: [u64; 8]) -> [
 inline fn reversed_fields(fields: [u8], at: Size) -> Row {
   claim every k in 0..8 {
     result.load_le64(8 * k) == field_at(fields, at + k * field_size)
-  } by {
-    cases k
   }
 
   row = load_row(fields, at)

@@ -40,11 +40,6 @@ pub proof fn winning_is_transitive(a: Score, b: Score, c: Score) {
   claim beats(a, c)
 }
 
-// A heap needs this too.
-pub proof fn order_has_no_gaps(a: Score, b: Score, c: Score) {
-  claim not beats(a, c) or beats(a, b) or beats(b, c)
-}
-
 // Gains only fall as tests are picked. So a score that beats a stale one beats its true one too,
 // which is why the stale one needn't be refreshed.
 pub proof fn stale_score_is_a_bound(best: Score, stale: Score, gain_now: Gain) {

@@ -59,14 +59,11 @@ simd fn words_of_sorted(checkpoints: [Checkpoint]) -> List<Word> {
   var words = List.filled(word_count, Word { block: 0, bits: 0 })
   var at = -1, last = Word { block: -1, bits: 0 }
   for i, checkpoint in checkpoints {
-    invariant words.size == word_count and at + 1 == blocks_in(checkpoints, i) <= words.size
     invariant if i == 0 {
       last.block == -1
     } else {
       last == words[at] and last.block == checkpoints[i - 1] / block_size
     }
-
-    invariant are_words_of(words[..at + 1], checkpoints[..i])
 
     spec before = words[..at + 1]
     block = Int(checkpoint / block_size)
@@ -76,7 +73,6 @@ simd fn words_of_sorted(checkpoints: [Checkpoint]) -> List<Word> {
     at += Int(starts_word)
     words[at] = last
     proof checkpoint_is_added(before, words[..at + 1], checkpoints[..i], checkpoint)
-    prove checkpoints[..i + 1] == checkpoints[..i] + [checkpoint]
   }
 
   words

@@ -6,13 +6,6 @@ proof fn part_has_positions(bitmap: [u8], from: Int, to: Int, start: Int, row: R
   claim every position: Int {
     has_position(row, position - 8 * start)
       == (8 * from <= position < 8 * to and has_position(bitmap, position))
-  } by {
-    if 8 * start <= position < 8 * start + row_bits {
-      prove (position - 8 * start) / 8 == position / 8 - start
-        and (position - 8 * start) % 8 == position % 8
-      prove row[position / 8 - start]
-        == if position / 8 < to { bits.byte_at(bitmap, position / 8) } else { 0 }
-    }
   }
 }
 
@@ -21,9 +14,6 @@ proof fn part_has_positions(bitmap: [u8], from: Int, to: Int, start: Int, row: R
 proof fn rest_is_uncounted(end: Int, f: fn(Int) -> Bool) {
   require 0 <= end <= position_limit, every position in end..position_limit { not f(position) }
   claim count_positions(f) == count_in(0, end, f)
-
-  bits.count_splits(0, end, position_limit, f)
-  bits.count_is_zero(end, position_limit, f)
 }
 
 proof fn bytes_count_positions(bytes: [u8], count: Int) {
@@ -34,14 +24,12 @@ proof fn bytes_count_positions(bytes: [u8], count: Int) {
 
   if count == 0 { return }
   bytes_count_positions(bytes, count - 1)
-  bits.counts_ones(0, bytes[count - 1])
   bits.word_counts_positions(
     bytes[count - 1],
     8 * (count - 1),
     8,
     position => has_position(bytes, position),
   )
-  bits.count_splits(0, 8 * (count - 1), 8 * count, position => has_position(bytes, position))
 }
 
 spec fn is_missing(bytes: [u8], set: [u8], position: Int) -> Bool {
@@ -77,9 +65,6 @@ proof fn missing_is_defined(bitmap: Bitmap, set: Packed) {
 proof fn blank_is_uncounted(bytes: [u8], set: [u8], from: Int, to: Int) {
   require 0 <= from <= to, is_blank(set, from, to)
   claim missing_below(bytes, set, to) == missing_below(bytes, set, from)
-
-  bits.count_splits(0, 8 * from, 8 * to, position => is_missing(bytes, set, position))
-  bits.count_is_zero(8 * from, 8 * to, position => is_missing(bytes, set, position))
 }
 
 proof fn byte_is_counted(bytes: [u8], set: [u8], from: Int, at: Int) {
@@ -89,7 +74,6 @@ proof fn byte_is_counted(bytes: [u8], set: [u8], from: Int, at: Int) {
 
   missing = bits.byte_at(set, at) & ~bytes[at]
   blank_is_uncounted(bytes, set, from, at)
-  bits.counts_ones(0, missing)
   bits.word_counts_positions(missing, 8 * at, 8, position => is_missing(bytes, set, position))
   bits.count_splits(0, 8 * at, 8 * at + 8, position => is_missing(bytes, set, position))
 }
@@ -131,7 +115,6 @@ proof fn row_is_counted(
 
   claim missing_below(bytes, set, to) == missing_below(bytes, set, from) + ones_in(missing)
 
-  part_has_positions(set, from, to, start, row)
   blank_is_uncounted(bytes, set, from, start)
   row_counts_positions(missing, 8 * start, 8, position => is_missing(bytes, set, position))
   bits.count_splits(0, 8 * start, 8 * to, position => is_missing(bytes, set, position))
@@ -159,10 +142,7 @@ proof fn patch_is_pushed(patches: [Patch], patch: Patch) {
     any_has(patches + [patch], position) == (any_has(patches, position) or patch.has(position))
   }
 
-  unfold are_in_order(patches)
-  bits.lowest_bit_is_cleared(patch.bits)
   prove patch.has(patch.first_position())
-  prove every earlier in patches { earlier.is_below(patch.first_position()) }
 }
 
 proof fn first_patch_is_lowest(patches: [Patch]) {
@@ -171,32 +151,11 @@ proof fn first_patch_is_lowest(patches: [Patch]) {
   spec lowest = patches[0].first_position()
   claim any_has(patches, lowest)
     and every position: Int { position >= lowest or not any_has(patches, position) }
-
-  unfold are_in_order(patches)
-  bits.lowest_bit_is_cleared(patches[0].bits)
-  prove patches[0].has(lowest)
-  prove every patch in patches {
-    every position in 0..lowest { not patch.has(position) }
-  } by {
-    bits.lowest_bit_is_cleared(patch.bits)
-    prove patch.first_position() >= lowest
-  }
 }
 
 spec fn missing_in(bytes: [u8], patches: [Patch]) -> Int {
   opaque
   count_positions(position => any_has(patches, position) and not has_position(bytes, position))
-}
-
-proof fn no_patches_have_none(bytes: [u8], patches: [Patch]) {
-  require patches.is_empty()
-  claim missing_in(bytes, patches) == 0
-
-  bits.count_is_zero(
-    0,
-    position_limit,
-    position => any_has(patches, position) and not has_position(bytes, position),
-  )
 }
 
 proof fn word_counts_all(word: u64, start: Int, f: fn(Int) -> Bool) {
@@ -208,7 +167,6 @@ proof fn word_counts_all(word: u64, start: Int, f: fn(Int) -> Bool) {
   bits.count_splits(0, start, start + 64, f)
   bits.count_is_zero(0, start, f)
   bits.word_counts_positions(word, start, 64, f)
-  bits.counts_ones(word, 0)
 }
 
 proof fn patch_is_counted(bytes: [u8], patches: [Patch], i: Int, missing: u64) {
@@ -217,9 +175,6 @@ proof fn patch_is_counted(bytes: [u8], patches: [Patch], i: Int, missing: u64) {
   claim missing_in(bytes, patches[..i + 1])
     == missing_in(bytes, patches[..i]) + missing.count_ones()
 
-  unfold are_in_order(patches)
-  bits.lowest_bit_is_cleared(patches[i].bits)
-  prove patches[..i + 1] == patches[..i] + [patches[i]]
   new_patch_is_counted(bytes, patches[..i], patches[i], missing)
 }
 
@@ -234,11 +189,7 @@ proof fn loaded_word_gives_missing(bytes: [u8], patch: Patch) {
   require patch.start + 8 <= bytes.size
   claim is_missing_part(bytes, patch, patch.bits & ~bytes.load_le64(patch.start))
 
-  word = bytes.load_le64(patch.start)
   bits.loaded_word_has_positions(bytes, patch.start)
-  prove every k in 0..64 {
-    has_bit(patch.bits & ~word, k) == (has_bit(patch.bits, k) and not has_bit(word, k))
-  }
 }
 
 proof fn new_patch_is_counted(bytes: [u8], earlier: [Patch], patch: Patch, missing: u64) {
@@ -273,10 +224,7 @@ proof fn first_patches_are_counted(patches: [Patch], count: Int) {
   decreases count
   claim patches[..count].sum(patch => patch.bits.count_ones()) == missing_in([], patches[..count])
 
-  if count == 0 {
-    no_patches_have_none([], patches[..0])
-    return
-  }
+  if count == 0 { return }
 
   first_patches_are_counted(patches, count - 1)
   patch_is_counted([], patches, count - 1, patches[count - 1].bits)
@@ -287,7 +235,6 @@ proof fn patches_are_counted(patches: Patches) {
     == count_positions(position => patches.has(position))
 
   first_patches_are_counted(patches.list, patches.list.size)
-  prove patches.list[..patches.list.size] == patches.list
   bits.count_is_same(
     0,
     position_limit,

@@ -53,8 +53,6 @@ proof fn first_windows(ones: Lanes, numbers: Numbers, at: Int) {
   require every k in 0..lanes { ones[k] == u32(1) << Int(numbers[at + k] % word_bits) }
   claim every k in 0..lanes {
     ones[k] == xor_before(numbers, at + k + 1) ^ xor_before(numbers, at + k)
-  } by {
-    xor_cancels(xor_before(numbers, at + k), ones[k], 0)
   }
 }
 
@@ -69,32 +67,6 @@ proof fn windows_double(
   require is_xor_with_earlier(both, row, last_row, width)
   require has_windows(row, numbers, at, width), has_windows(last_row, numbers, at - lanes, width)
   claim has_windows(both, numbers, at, 2 * width)
-
-  prove every k in 0..lanes {
-    both[k] == xor_before(numbers, at + k + 1) ^ xor_before(numbers, at + k + 1 - 2 * width)
-  } by {
-    end = at + k + 1
-    xor_cancels(
-      xor_before(numbers, end),
-      xor_before(numbers, end - width),
-      xor_before(numbers, end - 2 * width),
-    )
-  }
-}
-
-proof fn step_fits_in_word(number: u32, next: u32) {
-  claim (next -% number -% 1 < ~number % word_bits)
-    == (number < next and number / word_bits == next / word_bits)
-}
-
-proof fn lanes_are_joined(low: u64, high: u64, part: Int) {
-  require 0 <= part < group_size / lanes, high < 1 << lanes
-  claim every k in 0..group_size {
-    has_bit(low | (high <<% (part * lanes)), k)
-      == (has_bit(low, k) or k < (part + 1) * lanes and has_bit(high, k - part * lanes))
-  } by {
-    cases part
-  }
 }
 
 proof fn group_is_cut_short(ends: u64, last: Int) {
@@ -102,13 +74,6 @@ proof fn group_is_cut_short(ends: u64, last: Int) {
   claim every k in 0..group_size {
     has_bit((ends & ((u64(1) << last) - 1)) | (u64(1) << last), k)
       == (k == last or k < last and has_bit(ends, k))
-  }
-}
-
-proof fn xor_flips_bit(total: u32, earlier: u32, bit: Int) {
-  require 0 <= bit < word_bits
-  claim every k in 0..64 {
-    has_bit((total ^ (u32(1) << bit)) ^ earlier, k) == (has_bit(total ^ earlier, k) != (k == bit))
   }
 }
 
@@ -121,30 +86,8 @@ proof fn stretch_is_bundle(numbers: Numbers, from: Int, last: Int) {
   claim every i in from..last { numbers[i] < numbers[last] }
   claim is_bundle(numbers, from, last + 1, numbers[last] / word_bits, total)
 
-  word = numbers[last] / word_bits
-  earlier = xor_before(numbers, last) ^ xor_before(numbers, from)
-  xor_flips_bit(
-    xor_before(numbers, last),
-    xor_before(numbers, from),
-    Int(numbers[last] % word_bits),
-  )
   if from < last {
     stretch_is_bundle(numbers, from, last - 1)
     unfold goes_on(numbers, last - 1)
-    unfold is_bundle(numbers, from, last, word, earlier)
-  } else {
-    prove earlier == 0
-  }
-
-  prove every checkpoint: Int {
-    has_bit(earlier, checkpoint - word_bits * word) == is_among(numbers, from, last, checkpoint)
-  }
-
-  prove not is_among(numbers, from, last, numbers[last])
-  prove every checkpoint: Int {
-    has_bit(total, checkpoint - word_bits * word) == is_among(numbers, from, last + 1, checkpoint)
-  } by {
-    prove has_bit(total, checkpoint - word_bits * word)
-      == (has_bit(earlier, checkpoint - word_bits * word) != (checkpoint == numbers[last]))
   }
 }

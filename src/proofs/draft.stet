@@ -31,21 +31,9 @@ pub spec fn is_within(bitmap: [u8], larger: [u8]) -> Bool {
   }
 }
 
-proof fn stays_near(each: Test, store: [u8], longer: [u8], left_out: [u8], more: [u8]) {
-  require store.is_prefix_of(longer), is_within(left_out, more)
-  claim if each.is_near(store, left_out) { each.is_near(longer, more) }
-
-  if each.is_near(store, left_out) {
-    unfold each.is_near(store, left_out)
-    packed.stays_stored(store, longer, each.place)
-  }
-}
-
 spec fn is_waiting(far: [FarTest], test_index: Int) -> Bool {
   any waiting in far { waiting.test_index == test_index }
 }
-
-pub proof fn none_are_read(store: [u8], left_out: [u8]) { claim are_read([], [], store, left_out) }
 
 pub proof fn stay_read(
   tests: [Test],
@@ -59,13 +47,6 @@ pub proof fn stay_read(
     store.is_prefix_of(longer),
     is_within(left_out, more)
   claim are_read(tests, far, longer, more)
-
-  unfold are_read(tests, far, store, left_out)
-  prove every each in tests {
-    if each.is_near(store, left_out) { each.is_near(longer, more) }
-  } by {
-    stays_near(each, store, longer, left_out, more)
-  }
 }
 
 pub proof fn near_test_is_read(
@@ -78,9 +59,6 @@ pub proof fn near_test_is_read(
   require are_read(tests, far, store, left_out)
   require is_stored(store, added.place), is_near_set(added.text, added.place.bitmap, left_out)
   claim are_read(tests + [added], far, store, left_out)
-
-  unfold are_read(tests, far, store, left_out)
-  prove added.is_near(store, left_out)
 }
 
 pub proof fn far_test_is_read(
@@ -95,11 +73,6 @@ pub proof fn far_test_is_read(
     waiting.test_index == tests.size,
     waiting.text == added.text
   claim are_read(tests + [added], far + [waiting], store, left_out)
-
-  unfold are_read(tests, far, store, left_out)
-  prove every i in 0..tests.size + 1 {
-    is_waiting(far + [waiting], i) == (is_waiting(far, i) or i == tests.size)
-  }
 }
 
 // Joining the parts
@@ -118,51 +91,6 @@ spec fn FarGroup.belongs_to(self, tests: [Test]) -> Bool {
     @first_test + far.test_index < tests.size
       and tests[@first_test + far.test_index].text == far.text
   }
-}
-
-proof fn part_is_added(
-  before: Draft,
-  added: [Test],
-  group: FarGroup,
-  store: [u8],
-  left_out: [u8],
-  tests: [Test],
-  groups: [FarGroup],
-  all_left_out: [u8],
-) {
-  require are_read(added, group.waiting, store, left_out), group.first_test == before.tests.size
-  require tests == before.tests + added.map(each => Test { ..each, store: before.stores.size })
-  require groups
-    == if group.waiting.is_empty() { before.far_groups } else { before.far_groups + [group] }
-  require is_within(before.left_out, all_left_out), is_within(left_out, all_left_out)
-  claim every i, each in tests {
-    each.is_near_in(before.stores + [store], all_left_out) or is_in_any(groups, i)
-  } by {
-    if i < before.tests.size {
-      if each.is_near_in(before.stores, before.left_out) {
-        stays_near(
-          each,
-          before.stores[each.store],
-          before.stores[each.store],
-          before.left_out,
-          all_left_out,
-        )
-      }
-    } else {
-      own = added[i - before.tests.size]
-      stays_near(own, store, store, left_out, all_left_out)
-      prove each.is_near(store, all_left_out) == own.is_near(store, all_left_out)
-      prove own.is_near(store, left_out) or group.has(i)
-      prove if group.has(i) {
-        not group.waiting.is_empty() and groups[groups.size - 1].has(i)
-      }
-    }
-  }
-
-  claim every each in groups { each.belongs_to(tests) }
-
-  unfold are_read(added, group.waiting, store, left_out)
-  prove group.belongs_to(tests)
 }
 
 // Packing the far tests
@@ -189,10 +117,6 @@ proof fn stay_packed(
 ) {
   require are_packed(places, far, store, numbering), store.is_prefix_of(longer)
   claim are_packed(places, far, longer, numbering)
-
-  prove every entry in places { is_stored(longer, entry.1) } by {
-    packed.stays_stored(store, longer, entry.1)
-  }
 }
 
 spec fn FarGroup.is_packed_from(self, before: FarGroup, numbering: Numbering) -> Bool {
@@ -223,7 +147,6 @@ proof fn near_tests_are_finished(draft: Draft, numbering: Numbering) {
     each.is_finished(draft.stores, numbering, draft.left_out) or is_in_any(draft.far_groups, i)
   } by {
     if each.is_near_in(draft.stores, draft.left_out) {
-      unfold each.is_near(draft.stores[each.store], draft.left_out)
       near_set_is_faithful(each.text, each.place.bitmap, numbering, draft.left_out)
     }
   }
@@ -232,18 +155,6 @@ proof fn near_tests_are_finished(draft: Draft, numbering: Numbering) {
 proof fn near_set_is_faithful(text: [u8], bitmap: [u8], numbering: Numbering, left_out: [u8]) {
   require is_near_set(text, bitmap, left_out)
   claim is_faithful(text, bitmap, numbering, left_out)
-
-  prove every checkpoint: u64 {
-    if has_number(text, checkpoint) { numbering.has_place_for(checkpoint) }
-  } by {
-    prove numbering.checkpoint_of(checkpoint) == checkpoint
-  }
-
-  prove every position in near_limit..numbering.end() {
-    numbering.checkpoint_of(position) >= near_limit
-  } by {
-    positions.order_is_kept(numbering, near_limit - 1, position)
-  }
 }
 
 proof fn whole_set_is_faithful(text: [u8], bitmap: [u8], numbering: Numbering, left_out: [u8]) {
@@ -271,22 +182,9 @@ proof fn group_is_placed(
     each.is_finished(stores + [group.store], numbering, draft.left_out)
       or is_in_any(draft.far_groups[g + 1..], i)
   } by {
-    waiting = draft.far_groups[g].waiting
     if group.packed.find_where(entry => group.first_test + entry.0 == i and entry.1 == each.place)
         is some(j) {
-      prove each.text == waiting[j].text
       whole_set_is_faithful(each.text, each.place.bitmap, numbering, draft.left_out)
-      prove each.is_finished(stores + [group.store], numbering, draft.left_out)
-    } else {
-      prove each == before[i]
-      prove every j, far in waiting {
-        group.packed[j].0 == far.test_index and group.first_test + far.test_index != i
-      }
-
-      prove not draft.far_groups[g].has(i)
     }
   }
-
-  unfold group.is_packed_from(draft.far_groups[g], numbering)
-  prove draft.far_groups[g].belongs_to(draft.tests)
 }

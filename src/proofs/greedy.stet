@@ -12,23 +12,12 @@ spec fn is_at_most(gain: Int, nanoseconds: Int, limit: Int) -> Bool {
 proof fn score_is_at_most(own: Score, limit: Int) {
   claim is_at_most(own.gain, own.duration.units, limit) == (tier_of(own) <= limit)
 
-  unfold is_at_most(own.gain, own.duration.units, limit)
   prove every higher: Score {
     if tier_of(higher) > tier_of(own) {
       higher.gain * own.duration.units > own.gain * higher.duration.units
     }
   } by {
     tier.higher_tier_has_better_ratio(higher, own)
-  }
-}
-
-proof fn lower_gain_is_at_most(gain: Int, lower: Int, nanoseconds: Int, limit: Int) {
-  require is_at_most(gain, nanoseconds, limit), lower <= gain
-  claim is_at_most(lower, nanoseconds, limit)
-
-  unfold is_at_most(gain, nanoseconds, limit)
-  prove every higher: Score {
-    lower * higher.duration.units <= gain * higher.duration.units
   }
 }
 
@@ -39,10 +28,6 @@ spec fn is_within(progress: Progress, test_index: Int, limit: Int) -> Bool {
     rules.nanoseconds(progress.suite.entries(), test_index),
     limit,
   )
-}
-
-proof fn all_are_within_top(progress: Progress) {
-  claim every test_index: Int { is_within(progress, test_index, tier_count - 1) }
 }
 
 proof fn fresh_score_is_within(progress: Progress, fresh: Score, limit: Int) {
@@ -57,12 +42,6 @@ proof fn bound_is_within(progress: Progress, bound: Score) {
   claim is_within(progress, bound.test_index, tier_of(bound))
 
   score_is_at_most(bound, tier_of(bound))
-  lower_gain_is_at_most(
-    bound.gain,
-    progress.true_gain(bound.test_index),
-    bound.duration.units,
-    tier_of(bound),
-  )
 }
 
 // It waits in a tier below `limit`, which is no lower than its true one.
@@ -155,11 +134,8 @@ proof fn best_is_next_pick(rest: Selection, best: Candidate) {
       or rules.gain(entries, picked, other) == 0
       or rules.is_better(entries, picked, index, other)
   } by {
-    unfold rest.has_filed(other)
     if rest.contenders.all().first_where(each => each.score.test_index == other) is some(rival) {
       best_beats_rival(rest.progress, best.score, rival.score)
-    } else {
-      best_beats_waiting(rest.progress, rest.waiting, best.score, other)
     }
   }
 }
@@ -174,22 +150,8 @@ proof fn best_beats_rival(progress: Progress, best: Score, rival: Score) {
     rival.test_index,
   )
 
-  gain_now = progress.true_gain(rival.test_index)
-  score.one_of_two_tests_wins(best, rival)
-  score.stale_score_is_a_bound(best, rival, gain_now)
-}
-
-proof fn best_beats_waiting(progress: Progress, waiting: [List<Int>], best: Score, other: Int) {
-  require progress.is_fresh(best), is_waiting(progress, waiting, tier_of(best), other)
-  claim rules.is_better(progress.suite.entries(), tests_of(progress.picks), best.test_index, other)
-
-  (gain, nanoseconds) =
-    (progress.true_gain(other), rules.nanoseconds(progress.suite.entries(), other))
-  prove every k in 0..tier_of(best) {
-    if is_at_most(gain, nanoseconds, k) { best.gain * nanoseconds > gain * best.duration.units }
-  } by {
-    unfold is_at_most(gain, nanoseconds, k)
-  }
+  // The rival's score may be stale, but its true one is no better.
+  score.stale_score_is_a_bound(best, rival, progress.true_gain(rival.test_index))
 }
 
 proof fn pick_keeps_the_rest(before: Selection, after: Selection, picked: Int) {
@@ -204,16 +166,8 @@ proof fn pick_keeps_the_rest(before: Selection, after: Selection, picked: Int) {
 
   progress.pick_keeps_bounds(before.progress, after.progress, picked)
   prove every other in 0..before.progress.suite.tests.size { after.has_filed(other) } by {
-    unfold before.has_filed(other)
     prove every k in 0..before.waiting.size {
       if is_within(before.progress, other, k) { is_within(after.progress, other, k) }
-    } by {
-      lower_gain_is_at_most(
-        before.progress.true_gain(other),
-        after.progress.true_gain(other),
-        rules.nanoseconds(before.progress.suite.entries(), other),
-        k,
-      )
     }
   }
 }

@@ -5,10 +5,6 @@ spec fn spells(field: [u8], number: u64) -> Bool {
   (every byte in field { '0' <= byte <= '9' }) and number == value_of_digits(field, 10)
 }
 
-spec fn has_no_blank(text: [u8], from: Int, to: Int) -> Bool {
-  every at in from..to { not is_blank_at(text, at) }
-}
-
 spec fn has_read_to(text: [u8], end: Int, checkpoints: [u64]) -> Bool {
   has_only_numbers(text, 0, end) and numbers_fit(text, 0, end) and every number: u64 {
     checkpoints.has(number) == has_number_in(text, 0, end, number)
@@ -33,18 +29,7 @@ proof fn field_is_read(text: [u8], start: Int, end: Int, before: [u64], after: [
   claim has_read_to(text, end, after)
   claim if is_blank_at(text, end) { has_read(text, end + 1, after) }
 
-  if start < end {
-    prove every at in start..end { is_digit_at(text, at) } by {
-      prove text[at] == text[start..end][at - start]
-    }
-
-    digits.digits_spell_number(text, start, end)
-    prove digits.ends_number(text, end)
-    prove every number: u64 {
-      has_number_in(text, 0, end, number)
-        == (has_number_in(text, 0, start, number) or number == number_before(text, end))
-    }
-  }
+  if start < end { digits.digits_spell_number(text, start, end) }
 }
 
 spec fn low_bytes(word: u64, size: Int) -> List<u8> {
@@ -72,9 +57,7 @@ spec fn first_digits(word: u64, count: Int) -> Int {
 proof fn shift_moves_byte(bytes: u64, size: Int, k: Int) {
   require 1 <= size <= 8, 0 <= k < 8
   claim byte_of((bytes ^ 0x3030_3030_3030_3030) <<% (64 - 8 * size), k)
-      == if k < 8 - size { 0 } else { byte_of(bytes, k - (8 - size)) ^ 0x30 } by {
-    cases size, k
-  }
+    == if k < 8 - size { 0 } else { byte_of(bytes, k - (8 - size)) ^ 0x30 }
 }
 
 proof fn first_digits_are_spelled(bytes: u64, size: Int, word: u64, count: Int) {
@@ -93,8 +76,6 @@ proof fn first_digits_are_spelled(bytes: u64, size: Int, word: u64, count: Int) 
   shift_moves_byte(bytes, size, count - 1)
   if count > 8 - size {
     byte = byte_of(bytes, count - 1 - (8 - size))
-    prove field == low_bytes(bytes, count - 1 - (8 - size)) + [byte]
-    prove field[..field.size - 1] == low_bytes(bytes, count - 1 - (8 - size))
     prove byte ^ 0x30 < 10
     prove '0' <= byte <= '9' and byte ^ 0x30 == byte - '0'
   }

@@ -52,11 +52,8 @@ proof fn one_is_listed(rows: [u16], touched: [u8], first: u16, found: u64) {
   claim is_listing(rows + [lowest_row(first, found)], touched, first, without_lowest(found))
 
   bit_facts.lowest_bit_is_cleared(found)
-  prove lowest_row(first, found) == first + found.trailing_zeros()
   prove every at in after_row(rows, rows.size)..lowest_row(first, found) {
     byte_at(touched, at) == 0
-  } by {
-    if at >= first { prove not has_bit(found, at - first) }
   }
 }
 
@@ -136,17 +133,13 @@ proof fn rows_are_pieces(bytes: [u8], known: [u8], touched: [u8], rows: [u16]) {
     byte == 0 or any row in rows { row == at / row_size }
   }
 
-  unfold cutting_of(bytes, known, rows)
   prove every at, byte in bytes {
     byte == 0 or any row in rows { row == at / row_size }
   } by {
     if byte != 0 { touched_row_is_listed(rows, touched, at / row_size) }
   }
 
-  prove every i in 0..rows.size + 1 { set.cuts[i] == after_row(rows, i) * row_size }
   prove every at, byte in bytes { byte_at(set.bitmap, at) == byte & ~known[at] }
-  prove every at, byte in set.bitmap { byte == 0 or byte_at(touched, at / row_size) != 0 }
-  prove every i, row in rows { is_blank(set.bitmap, set.cuts[i], row * row_size) }
 }
 
 proof fn word_is_marked(before: [u8], after: [u8], word: u32, bits: u32) {
@@ -170,10 +163,6 @@ proof fn word_is_marked(before: [u8], after: [u8], word: u32, bits: u32) {
 proof fn short_word_has_position(bytes: [u8], at: Int, bit: Int) {
   require 0 <= at <= bytes.size - 4, 0 <= bit < word_bits
   claim has_position(bytes, 8 * at + bit) == has_bit(bytes.load_le32(at), bit)
-
-  prove u8.wrap(u64(bytes.load_le32(at)) >> (8 * (bit / 8))) == bytes[at + bit / 8] by {
-    cases bit / 8
-  }
 
   bit_facts.byte_has_word_bit(bytes.load_le32(at), bit / 8, bit % 8)
 }

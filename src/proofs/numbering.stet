@@ -8,8 +8,6 @@ pub proof fn checkpoints_are_kept(numbering: Numbering, before: [Word], after: [
   claim every position: Int {
     words_have(after, position)
       == (0 <= position < numbering.end() and words_have(before, numbering.checkpoint_of(position)))
-  } by {
-    position_is_kept(numbering, before, after, position)
   }
 
   claim every checkpoint: u64 {
@@ -20,22 +18,6 @@ pub proof fn checkpoints_are_kept(numbering: Numbering, before: [Word], after: [
       position = block_size * after[i].block + (checkpoint - block_size * before[i].block)
       prove numbering.checkpoint_of(position) == checkpoint and 0 <= position < numbering.end()
     }
-  }
-}
-
-proof fn position_is_kept(numbering: Numbering, before: [Word], after: [Word], position: Int) {
-  require numbering.renumbers(before, after)
-  require every word in after { word.block < position_limit / block_size }
-
-  spec checkpoint = numbering.checkpoint_of(position)
-  claim words_have(after, position)
-    == (0 <= position < numbering.end() and words_have(before, checkpoint))
-
-  unfold numbering.checkpoint_of(position)
-  prove every i, word in after {
-    has_bit(word.bits, position - block_size * word.block)
-      == (0 <= position < numbering.end()
-        and has_bit(before[i].bits, checkpoint - block_size * before[i].block))
   }
 }
 
@@ -56,12 +38,7 @@ pub proof fn counts_agree(numbering: Numbering, f: fn(Int) -> Bool, g: fn(Int) -
   first_counts_agree(numbering, f, g, end)
   bits.count_splits(0, end, position_limit, f)
   bits.count_is_zero(end, position_limit, f)
-  prove every position in 0..end - 1 { numbering.checkpoint_of(position) < after } by {
-    order_is_kept(numbering, position, end - 1)
-  }
-
-  bits.count_splits(0, after, 1 << 64, g)
-  bits.count_is_zero(after, 1 << 64, g)
+  prove every position in 0..end - 1 { numbering.checkpoint_of(position) < after }
 }
 
 proof fn first_counts_agree(
@@ -85,12 +62,8 @@ proof fn first_counts_agree(
   if count == 0 { return }
   first_counts_agree(numbering, f, g, count - 1)
   (from, last) = (numbering.checkpoint_of(count - 2) + 1, numbering.checkpoint_of(count - 1))
-  if count > 1 { order_is_kept(numbering, count - 2, count - 1) }
   prove every position in 0..numbering.end() {
     not (from <= numbering.checkpoint_of(position) < last)
-  } by {
-    if position < count - 2 { order_is_kept(numbering, position, count - 2) }
-    if position > count - 1 { order_is_kept(numbering, count - 1, position) }
   }
 
   bits.count_splits(0, from, last, g)

@@ -60,10 +60,6 @@ proof fn loose_set_is_stored(store: [u8], place: Place, places: [Int]) {
   require has_loose_headers(store, place.start, places, place.bitmap)
   require lists_bytes(places, place.bitmap, place.bitmap.size)
   claim is_stored(store, place)
-
-  headers = store[place.headers..place.end]
-  prove has_loose_headers(headers, 0, places, place.bitmap)
-  prove loose_places(headers) == places
 }
 
 // A set's bytes
@@ -122,14 +118,12 @@ proof fn bytes_are_added(
 
   blank_keeps_rank(bitmap, from, start)
   mask_gives_rank(bitmap, start, mask, to - start)
-  bits.counts_ones(mask, 0)
   bits.clear_bits_add_nothing(mask, to - start, 64)
   prove every at in start..to {
     if byte_at(bitmap, at) != 0 { byte_at(after, rank(bitmap, at)) == byte_at(bitmap, at) }
   } by {
     mask_gives_rank(bitmap, start, mask, at - start)
     bits.ranks_rise(mask, at - start, 64)
-    prove row[at - start] == byte_at(bitmap, at)
   }
 }
 
@@ -206,14 +200,7 @@ proof fn mask_is_divided(open: u64, mask: u64, overlap: Int) {
   claim every k in 0..64 {
     has_bit(open | inside.rotate_right(overlap), k)
       == (has_bit(open, k) or has_bit(mask, k + overlap - 64))
-  } by {
-    cases overlap
   }
-}
-
-proof fn mask_is_shifted(mask: u64, by_bits: Int) {
-  require 0 <= by_bits < 64
-  claim every k in 0..64 { has_bit(mask >> by_bits, k) == has_bit(mask, k + by_bits) }
 }
 
 proof fn spans_are_packed(
@@ -233,21 +220,9 @@ proof fn spans_are_packed(
 
   headers = after[header_size..header_size + writer.header]
   count = writer.header / header_size
-  if done <= bitmap.size {
-    blank_keeps_rank(bitmap, done, bitmap.size)
-  } else {
-    blank_keeps_rank(bitmap, bitmap.size, done)
-  }
 
-  prove has_bytes(bytes, bitmap, bitmap.size)
-  if count == 0 {
-    blank_keeps_rank(bitmap, 0, bitmap.size)
-  } else {
-    prove not bytes.is_empty()
+  if count == 0 {} else {
     prove every j in 0..count - 1 { span_at(headers, j) == span_at(before, j + 1) }
-    prove span_at(headers, count - 1) == writer.open
-    prove writer.open.is_next(bitmap, end_before(headers, 0, count - 1))
-    prove has_spans(headers, 0, count, bitmap)
   }
 }
 
@@ -262,12 +237,6 @@ spec fn Packed.is_at_byte(self, at: Int, done: Int) -> Bool {
     and done == after_place(loose_places(@headers), at / loose_size)
 }
 
-proof fn loose_header_is_loaded(bytes: [u8], at: Int) {
-  require 0 <= at <= bytes.size - 8
-  claim (bytes.load_le64(at) <<% 16) >> 24 == loose_place(bytes, at)
-    and u8.wrap(bytes.load_le64(at)) == bytes[at]
-}
-
 proof fn next_byte_is_next(set: Packed, at: Int, done: Int) {
   spec place = loose_place(set.bytes, at)
 
@@ -277,15 +246,6 @@ proof fn next_byte_is_next(set: Packed, at: Int, done: Int) {
     and is_blank(set.bitmap, done, place)
     and byte_at(set.bytes, at) == byte_at(set.bitmap, place)
   claim set.is_at_byte(at + loose_size, place + 1)
-
-  unfold set.is_at_byte(at, done)
-  prove loose_place(set.headers, at) == place
-  prove loose_places(set.headers)[at / loose_size] == place
-}
-
-proof fn last_byte_is_last(set: Packed, at: Int, done: Int) {
-  require set.is_at_byte(at, done), at >= set.headers.size
-  claim done >= 0 and is_blank(set.bitmap, done, set.bitmap.size)
 }
 
 // The spans before `header`, and the bytes before `at`, account for the bitmap's bytes below
@@ -314,17 +274,8 @@ proof fn next_span_is_next(set: Packed, header: Int, at: Int, done: Int) {
 
   claim set.is_at_span(header + header_size, at + span.mask.count_ones(), span.start + row_size)
 
-  unfold set.is_at_span(header, at, done)
-  prove span.is_next(set.bitmap, done)
-  unfold span.is_next(set.bitmap, done)
   blank_keeps_rank(set.bitmap, done, span.start)
   mask_gives_rank(set.bitmap, span.start, span.mask, row_size)
-  bits.counts_ones(span.mask, 0)
-}
-
-proof fn last_span_is_last(set: Packed, header: Int, at: Int, done: Int) {
-  require set.is_at_span(header, at, done), header + header_size > set.headers.size
-  claim done >= 0 and is_blank(set.bitmap, done, set.bitmap.size)
 }
 
 // Words
@@ -365,50 +316,5 @@ proof fn words_are_pieces(words: [Word]) {
 
   claim every position: Int {
     has_position(set.bitmap, position) == words_have(words, position)
-  } by {
-    word_has_position(words, position)
-  }
-
-  unfold cutting_of(words)
-  prove every at in 0..end_of_words(words, words.size) {
-    byte_at(set.bitmap, at) == byte_in_words(words, at)
-  }
-
-  prove every i, word in words {
-    every piece: (Size, Row) {
-      if is_piece(word, piece) { set.has_piece(i, piece) }
-    }
-  } by {
-    word_is_piece(words, i)
-  }
-}
-
-proof fn word_is_piece(words: [Word], i: Int) {
-  require are_rising(words), 0 <= i < words.size
-
-  spec (bitmap, start) = (cutting_of(words).bitmap, 8 * words[i].block)
-  claim end_of_words(words, i) <= start and is_blank(bitmap, end_of_words(words, i), start)
-  claim every k in 0..8 {
-    byte_at(bitmap, start + k) == u8.wrap(words[i].bits >> (8 * k))
-  }
-
-  unfold cutting_of(words)
-  prove words[i].block <= words[words.size - 1].block
-  prove every at in 0..start + 8 { byte_at(bitmap, at) == byte_in_words(words, at) }
-}
-
-proof fn word_has_position(words: [Word], position: Int) {
-  require are_rising(words)
-  claim has_position(cutting_of(words).bitmap, position) == words_have(words, position)
-
-  unfold cutting_of(words)
-  if position >= 0 and words.find_where(word => word.block == position / 64) is some(i) {
-    word_is_piece(words, i)
-    bits.byte_has_word_bit(words[i].bits, position / 8 % 8, position % 8)
-    prove byte_at(cutting_of(words).bitmap, position / 8)
-      == u8.wrap(words[i].bits >> (8 * (position / 8 % 8)))
-    prove words_have(words, position) == has_bit(words[i].bits, position % 64)
-  } else {
-    prove not words_have(words, position)
   }
 }

@@ -1,3 +1,4 @@
+// Why a remainder counts as its whole test does, and a pick keeps the earlier ones right.
 part of progress
 
 proof fn remainder_is_counted(progress: Progress, patches: Patches, test_index: Int) {
@@ -7,7 +8,6 @@ proof fn remainder_is_counted(progress: Progress, patches: Patches, test_index: 
   claim count_positions(position => patches.has(position) and not reached.has(position))
     == progress.true_gain(test_index)
 
-  unfold progress.is_remainder(patches, test_index)
   suite.gain_is_counted(
     progress.suite,
     tests_of(progress.picks),
@@ -24,9 +24,4 @@ proof fn pick_is_right(progress: Progress, pick: Pick) {
 
   claim tests_of(picks + [pick]) == tests_of(picks) + [Int(pick.test_index)]
   claim are_right(entries, picks + [pick])
-
-  unfold are_right(entries, picks)
-  prove tests_of(picks + [pick]) == tests_of(picks) + [Int(pick.test_index)]
-  prove every i in 0..picks.size + 1 { tests_of(picks + [pick])[..i] == tests_of(picks)[..i] }
-  prove tests_of(picks)[..picks.size] == tests_of(picks)
 }

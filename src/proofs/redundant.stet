@@ -79,47 +79,13 @@ proof fn count_says_if_needed(
 
   claim (bits.count_positions(position => patches.has(position) and not reached.has(position)) > 0)
     == is_needed_at(suite, turn_tests, staying, turn)
-
-  unfold are_last_chances(suite, turn_tests, turn, patches)
-  unfold is_needed_at(suite, turn_tests, staying, turn)
-  bits.count_is_zero(
-    0,
-    position_limit,
-    position => patches.has(position) and not reached.has(position),
-  )
 }
 
 proof fn later_turn_changes_nothing(suite: Suite, turn_tests: [Int], staying: [Int], turn: Int) {
   claim every earlier in 0..turn + 1 {
     is_needed_at(suite, turn_tests, staying + [turn], earlier)
       == is_needed_at(suite, turn_tests, staying, earlier)
-  } by {
-    prove every position in 0..position_limit {
-      is_held(suite, turn_tests, staying + [turn], earlier, position)
-        == is_held(suite, turn_tests, staying, earlier, position)
-    }
   }
-}
-
-proof fn turns_are_sorted(turns: [Int], staying_turns: [Int], staying: [Int], count: Int) {
-  require is_order_of(turns, count), lists_in_order(staying_turns, count)
-
-  spec unsorted = staying_turns.map(turn => turns[turn])
-
-  require is_permutation(staying, unsorted), staying.sorted((a, b) => a < b)
-
-  claim lists_in_order(staying, count)
-  claim every turn, pick in turns { staying.has(pick) == staying_turns.has(turn) }
-
-  prove every j, pick in unsorted {
-    every i in 0..j { unsorted[i] != pick }
-  }
-
-  prove every j, pick in staying {
-    every i in 0..j { staying[i] != pick }
-  }
-
-  prove every turn, pick in turns { unsorted.has(pick) == staying_turns.has(turn) }
 }
 
 spec fn are_turns(
@@ -175,8 +141,6 @@ proof fn turn_is_needed_alike(
   claim is_needed_at(suite, turn_tests, staying_turns, turn)
     == rules.is_needed(suite.entries(), picks, staying, turns[turn])
 
-  unfold is_needed_at(suite, turn_tests, staying_turns, turn)
-  unfold rules.is_needed(suite.entries(), picks, staying, turns[turn])
   prove every position in 0..position_limit {
     is_needed_for(suite, turn_tests, staying_turns, turn, position)
       == (position < suite.numbering.end()
@@ -191,14 +155,6 @@ proof fn turn_is_needed_alike(
     position_is_needed_alike(
       suite, picks, turns, turn_tests, staying_turns, staying, turn, position,
     )
-  }
-
-  prove every checkpoint: u64 {
-    if rules.is_last_to_reach(suite.entries(), picks, staying, turns[turn], checkpoint) {
-      suite.numbering.has_place_for(checkpoint)
-    }
-  } by {
-    suites.checkpoint_has_position(suite, picks[turns[turn]], checkpoint)
   }
 }
 

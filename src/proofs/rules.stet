@@ -1,38 +1,11 @@
 // What follows from the rules, whatever code keeps them.
 part of rules
 
-pub proof fn gain_only_falls(suite: [Entry], picked: [Int], next: Int, test: Int) {
-  claim gain(suite, picked + [next], test) <= gain(suite, picked, test)
-
-  more = picked + [next]
-  prove every checkpoint in 0..1 << 64 {
-    if adds(suite, more, test, checkpoint) { adds(suite, picked, test, checkpoint) }
-  }
-
-  bits.count_is_at_most(
-    0,
-    1 << 64,
-    checkpoint => adds(suite, more, test, checkpoint),
-    checkpoint => adds(suite, picked, test, checkpoint),
-  )
-}
-
-pub proof fn no_gain_adds_nothing(suite: [Entry], others: [Int], test: Int) {
-  claim (gain(suite, others, test) == 0)
-    == every checkpoint: u64 { not adds(suite, others, test, checkpoint) }
-
-  bits.count_is_zero(0, 1 << 64, checkpoint => adds(suite, others, test, checkpoint))
-}
-
 // A pick isn't required, and wasn't picked before.
 pub proof fn picks_are_new(suite: [Entry], picks: [Int]) {
   require are_greedy_picks(suite, picks)
   claim every j, test in picks {
     0 <= test < suite.size and not suite[test].is_required and every i in 0..j { picks[i] != test }
-  } by {
-    unfold is_next_pick(suite, picks[..j], test)
-    no_gain_adds_nothing(suite, picks[..j], test)
-    prove not picks[..j].has(test)
   }
 }
 
@@ -45,7 +18,6 @@ pub proof fn kept_tests_are_new(suite: [Entry], picks: [Int], staying: [Int]) {
   }
 
   picks_are_new(suite, picks)
-  prove every j, test in kept { test == picks[staying[j]] }
 }
 
 // Of the picks below `count` that `is_among` accepts, this has the first turn or else the last.
@@ -87,7 +59,6 @@ pub proof fn rules_lose_nothing(suite: [Entry], picks: [Int], staying: [Int]) {
       not adds(suite, kept_tests(picks, staying), test, checkpoint)
     }
   } by {
-    no_gain_adds_nothing(suite, picks, test)
     some_reacher_stays(suite, picks, staying, checkpoint)
   }
 }
@@ -108,11 +79,6 @@ proof fn some_reacher_stays(suite: [Entry], picks: [Int], staying: [Int], checkp
     picks.size,
   )
   unfold is_needed(suite, picks, staying, last)
-  prove every j, pick in staying { kept_tests(picks, staying)[j] == picks[pick] }
-  prove last == -1
-    or required_reach(suite, checkpoint)
-    or is_last_to_reach(suite, picks, staying, last, checkpoint)
-    or any pick in staying { reaches(suite, picks[pick], checkpoint) }
 }
 
 // No pick stays without need: each has a checkpoint that no other test of the list reaches.
@@ -125,16 +91,11 @@ pub proof fn each_kept_test_is_needed(suite: [Entry], picks: [Int], staying: [In
 
   test = kept[j]
   others = kept.filter(other => other != test)
-  prove staying.has(staying[j])
-    and every i, pick in staying { kept[i] == picks[pick] and staying.has(pick) }
-  unfold is_needed(suite, picks, staying, staying[j])
   prove every checkpoint: u64 {
     if is_last_to_reach(suite, picks, staying, staying[j], checkpoint) {
       adds(suite, others, test, checkpoint)
     }
   }
-
-  no_gain_adds_nothing(suite, others, test)
 }
 
 // The rules leave no choice.
@@ -145,16 +106,9 @@ pub proof fn picks_are_decided(suite: [Entry], a: [Int], b: [Int]) {
 
   shorter = min(a.size, b.size)
   first_picks_are_decided(suite, a, b, shorter)
-  prove a[..a.size] == a and b[..b.size] == b
-  if shorter < a.size {
-    unfold is_next_pick(suite, a[..shorter], a[shorter])
-    prove gain(suite, b, a[shorter]) > 0
-  }
+  if shorter < a.size { unfold is_next_pick(suite, a[..shorter], a[shorter]) }
 
-  if shorter < b.size {
-    unfold is_next_pick(suite, b[..shorter], b[shorter])
-    prove gain(suite, a, b[shorter]) > 0
-  }
+  if shorter < b.size { unfold is_next_pick(suite, b[..shorter], b[shorter]) }
 }
 
 proof fn first_picks_are_decided(suite: [Entry], a: [Int], b: [Int], count: Int) {
@@ -164,9 +118,6 @@ proof fn first_picks_are_decided(suite: [Entry], a: [Int], b: [Int], count: Int)
 
   if count == 0 { return }
   first_picks_are_decided(suite, a, b, count - 1)
-  unfold is_next_pick(suite, a[..count - 1], a[count - 1])
-  unfold is_next_pick(suite, b[..count - 1], b[count - 1])
-  prove a[count - 1] == b[count - 1]
 }
 
 // If two final passes differed, there'd be a first turn at which they did.
@@ -176,15 +127,6 @@ pub proof fn staying_is_decided(suite: [Entry], picks: [Int], a: [Int], b: [Int]
 
   first = outermost(suite, picks, pick => a.has(pick) != b.has(pick), true, picks.size)
   if first >= 0 {
-    prove every other in 0..picks.size {
-      other == first or a.has(other) == b.has(other) or goes_first(suite, picks, first, other)
-    }
-
-    prove every checkpoint: u64 {
-      is_last_to_reach(suite, picks, a, first, checkpoint)
-        == is_last_to_reach(suite, picks, b, first, checkpoint)
-    }
-
     prove is_needed(suite, picks, a, first) == is_needed(suite, picks, b, first)
   }
 
@@ -204,6 +146,5 @@ pub proof fn order_is_decided(a: [Int], b: [Int], limit: Int) {
   }
 
   prove b.has(a[a.size - 1]) and a.has(b[b.size - 1])
-  prove a[a.size - 1] == b[b.size - 1]
   order_is_decided(a[..a.size - 1], b[..b.size - 1], a[a.size - 1])
 }

@@ -65,24 +65,9 @@ proof fn window_has_ends(
   require every k in 0..row_size { has_bit(blanks, k) == is_blank_at(text, at + k) }
   require digits | blanks == ~u64(0)
   claim marks_ends(~digits & ((digits <<% 1) | follows_digit), text, start, at)
-  claim every i in at..at + row_size { is_digit_at(text, i) or is_blank_at(text, i) } by {
-    prove has_bit(digits, i - at) or has_bit(blanks, i - at)
-  }
+  claim every i in at..at + row_size { is_digit_at(text, i) or is_blank_at(text, i) }
 
   claim digits >> 63 == u64(is_digit_at(text, at + row_size - 1))
-
-  prove has_bit(digits, 63) == is_digit_at(text, at + row_size - 1)
-
-  ends_follow_digits(digits, follows_digit)
-}
-
-proof fn ends_follow_digits(digits: u64, follows_digit: u64) {
-  require follows_digit <= 1
-  claim every k in 0..64 {
-    has_bit(~digits & ((digits <<% 1) | follows_digit), k)
-      == (not has_bit(digits, k)
-        and if k == 0 { follows_digit == 1 } else { has_bit(digits, k - 1) })
-  }
 }
 
 proof fn window_counts_ends(ends: u64, text: [u8], start: Int, at: Int, n: Int) {
@@ -140,8 +125,6 @@ proof fn window_is_copied(before: [u8], after: [u8], text: [u8], start: Int, at:
       bits.ranks_rise(ends, end - at, 64)
       bits.bit_comes_in_turn(ends, end - at)
       prove without_first(ends, rank).trailing_zeros() == end - at
-      part_has_field(text, at - field_size, at + row_size, end - at)
-      part_has_field(after, first, first + row_size / 2 * field_size, rank * field_size)
     }
   }
 }
@@ -210,14 +193,6 @@ spec fn digit_count(text: [u8], end: Int, most: Int) -> Int {
   if most > 0 and is_digit_at(text, end - 1) { digit_count(text, end - 1, most - 1) + 1 } else { 0 }
 }
 
-proof fn field_has_byte(bytes: [u8], at: Int, k: Int) {
-  require 0 <= k < 8
-  claim byte_of(field_at(bytes, at), k) == byte_at(bytes, at + 7 - k) by {
-    unfold field_at(bytes, at)
-    cases k
-  }
-}
-
 proof fn field_is_number(text: [u8], start: Int, end: Int, number: u32) {
   require start < end, is_blank_at(text, start), has_only_numbers(text, start, end)
   require is_converted(field_at(text, end - field_size), number)
@@ -225,24 +200,11 @@ proof fn field_is_number(text: [u8], start: Int, end: Int, number: u32) {
 
   field = field_at(text, end - field_size)
   size = digit_count(text, end, 8)
-  prove every k in 0..8 { byte_of(field, k) == byte_at(text, end - 1 - k) } by {
-    field_has_byte(text, end - field_size, k)
-  }
+  prove every k in 0..8 { byte_of(field, k) == byte_at(text, end - 1 - k) }
 
-  prove not is_digit_at(text, start) and end - size > start
-  prove every k in 0..size { is_digit_in(field, k) } by { prove is_digit_at(text, end - 1 - k) }
-  prove has_digits(field, size)
-  unfold is_converted(field, number)
   digits_are_kept(field, size)
-  prove every k in 0..8 {
-    digit_in(field, k) == if k < size { byte_at(text, end - 1 - k) - '0' } else { 0 }
-  } by {
-    unfold digit_in(field, k)
-  }
 
   digits_add_up(text, end, field, size, 0)
-  unfold digits_from(field, 0) 9
-  prove every k in 0..8 { digit_in(field, k) < 10 } and digit_in(field, 7) == 0
 }
 
 spec fn digits_from(field: u64, k: Int) -> Int {
@@ -261,7 +223,6 @@ proof fn digits_add_up(text: [u8], end: Int, field: u64, size: Int, from: Int) {
   claim digits_from(field, from) == if from <= size { number_before(text, end - from) } else { 0 }
 
   if from < 8 { digits_add_up(text, end, field, size, from + 1) }
-  if from < size { prove is_digit_at(text, end - from - 1) }
 }
 
 // The numbers that end in start + 1..=last are the first ones of `numbers`, in order.

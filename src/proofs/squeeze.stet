@@ -1,3 +1,4 @@
+// Why each lane finds its rank, and its binary search finds the right byte.
 part of squeeze
 
 proof fn rank_has_two_parts(mask: u64, k: Int) {
@@ -16,7 +17,7 @@ proof fn rank_has_two_parts(mask: u64, k: Int) {
 
 proof fn low_bits_are_counted(byte: u8, n: Int) {
   require 0 <= n < 8
-  claim (byte & ((u8(1) << n) - 1)).count_ones() == count_ones(byte, n) by { cases n }
+  claim (byte & ((u8(1) << n) - 1)).count_ones() == count_ones(byte, n)
 }
 
 proof fn ranks_add_up(mask: u64, byte: Int, n: Int) {

@@ -19,33 +19,11 @@ pub proof fn position_is_checkpoint(suite: Suite, position: Int) {
       suite.holds(test, position) or suite.reached_by_required.has(position)
     }
   }
-
-  prove every test in 0..suite.tests.size {
-    if is_used and rules.reaches(suite.entries(), test, checkpoint) {
-      suite.holds(test, position) or has_position(suite.left_out, position)
-    } else {
-      not suite.holds(test, position)
-    }
-  } by {
-    unfold is_faithful(
-      suite.tests[test].text,
-      suite.tests[test].place.bitmap,
-      suite.numbering,
-      suite.left_out,
-    )
-  }
 }
 
 pub proof fn checkpoint_has_position(suite: Suite, test: Int, checkpoint: Int) {
   require rules.reaches(suite.entries(), test, checkpoint)
   claim suite.numbering.has_place_for(checkpoint)
-
-  unfold is_faithful(
-    suite.tests[test].text,
-    suite.tests[test].place.bitmap,
-    suite.numbering,
-    suite.left_out,
-  )
 }
 
 pub proof fn adds_the_same(suite: Suite, others: [Int], test: Int, position: Int) {
@@ -53,8 +31,6 @@ pub proof fn adds_the_same(suite: Suite, others: [Int], test: Int, position: Int
   claim (suite.holds(test, position) and not suite.covers(others, position))
     == (0 <= position < suite.numbering.end()
       and rules.adds(suite.entries(), others, test, suite.numbering.checkpoint_of(position)))
-
-  position_is_checkpoint(suite, position)
 }
 
 // Any count of the positions that a test would add is its gain.
@@ -72,12 +48,6 @@ pub proof fn gain_is_counted(suite: Suite, others: [Int], test: Int, f: fn(Int) 
         and rules.adds(entries, others, test, suite.numbering.checkpoint_of(position)))
   } by {
     adds_the_same(suite, others, test, position)
-  }
-
-  prove every checkpoint in 0..1 << 64 {
-    if rules.adds(entries, others, test, checkpoint) { suite.numbering.has_place_for(checkpoint) }
-  } by {
-    checkpoint_has_position(suite, test, checkpoint)
   }
 
   positions.counts_agree(

@@ -17,13 +17,6 @@ spec fn are_words_of(words: [Word], checkpoints: [u64]) -> Bool {
     and every checkpoint: u64 { words_have(words, checkpoint) == checkpoints.has(checkpoint) }
 }
 
-proof fn bit_is_added(word: u64, bit: Int) {
-  require 0 <= bit < block_size
-  claim every k in 0..block_size {
-    has_bit(word | (u64(1) << bit), k) == (has_bit(word, k) or k == bit)
-  }
-}
-
 proof fn checkpoint_is_added(before: [Word], after: [Word], earlier: [u64], checkpoint: u64) {
   spec (block, bit) = (Int(checkpoint / block_size), Int(checkpoint % block_size))
 
@@ -37,13 +30,7 @@ proof fn checkpoint_is_added(before: [Word], after: [Word], earlier: [u64], chec
 
   claim are_words_of(after, earlier + [checkpoint])
 
-  had: u64 = if after.size == before.size { before[before.size - 1].bits } else { 0 }
-  bit_is_added(had, bit)
   prove every other: u64 {
     words_have(after, other) == (words_have(before, other) or other == checkpoint)
-  } by {
-    prove has_bit(after[after.size - 1].bits, other - block_size * block)
-      == (has_bit(had, other - block_size * block) or other == checkpoint)
-    prove every i in 0..after.size - 1 { after[i] == before[i] }
   }
 }
