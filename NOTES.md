@@ -33,3 +33,5 @@ SPEC.md leaves these open. Each has the answer that the program gives today.
 - A duration may have an exponent, as in `2.5e-3`. It's printed without one, and without trailing
   zeros.
 - Lines may end in LF or CR LF, the last needs no ending, and a byte order mark is skipped.
+- A file that's over 1 MiB is read as far as the size that it had at the start. If it becomes
+  shorter meanwhile, the run fails as it does for unreadable input.

@@ -59,27 +59,46 @@ for each 512. What an earlier required test reaches mostly isn't stored at all. 
 if every pick lowers every score, which makes selection much slower.
 
 ## What's proved, checked and tested
-**Proved:**
-- Two tests' ratios are compared exactly, with no overflow, and the earlier test wins a tie. Any set
-  of tests has just one best.
-- A score that beats a stale score also beats any lower one that it could be refreshed to, and the
-  rough sorting into tiers never puts a better score below a worse one.
-- The plan has every test that was read as required.
+src/rules.stet states the rules on the input alone: each test's duration, whether it's required, and
+the text that lists its checkpoints. The proofs are about runs that finish. They take the library's
+claims as given, and that a parallel loop gives a plain loop's result.
 
-**Checked on every run,** before anything is printed: the plan reaches every checkpoint that was
-stored, and each pick that stays has a checkpoint of its own. The program panics otherwise.
+**Proved,** for the tests that were read:
+- The plan reaches every checkpoint that any test's line lists. It has every required test, in the
+  input's order, and no test twice.
+- Each pick is the one that plain sequential greedy selection would make, with ratios compared
+  exactly and the earlier test winning a tie, and picking goes on until no test adds anything. This
+  covers the loop that picks, with its stale scores, tiers, heap and remainders.
+- The final pass removes just the picks that aren't needed at their turn, longest first. Each pick
+  that stays reaches a checkpoint that no other test in the plan does.
+- Every number in a reason is true: which pick it was, what it added, how many checkpoints only it
+  reaches, and the lowest of those. So are the counts of checkpoints and of removed picks.
+- The same tests have just one right plan. So it can't depend on the number of threads, or on which
+  checkpoints their timing left out.
+- No checkpoint is lost, added or altered between a line's digits and selection, in scanning,
+  bundling, marking, packing, joining the parts or renumbering. The only exception is one that's
+  left out because a required test is known to reach it, which is checked, as below.
+- The list is made from that plan, with a row for each of its tests in order, and only after reading
+  has ended with no mistake reported.
+
+**Checked on every run,** before anything is printed. The program panics otherwise.
+- Every checkpoint that was left out of a test is one that a required test in the suite reaches. The
+  proofs above rest on this check, since the threads' sharing of what they know isn't proved.
+- The plan reaches every stored checkpoint, and each pick that stays has one of its own. Both are
+  proved too, without the check.
 
 **Only tested:**
-- That each pick is the one plain sequential greedy selection would make, that the final pass
-  removes the right ones, and that the reasons are true. Generated suites are compared with a plain
-  version in src/model.tests.
-- That the list is the same at any thread count. The scripts in test/ compare the built program with
-  a reference in Python, on 1 to 16 threads, and on 200,000 tests with 1 to 7.
-- That the check of coverage can't pass a plan with a gap, and the adding and counting of bitmaps
-  that it rests on. These are the five claims marked `tested`, in bitmap.stet and plan.stet.
-- That a checkpoint is left out of a test only if a required test reaches it. The check of coverage
-  doesn't see those.
-- Reading the input, packing it, renumbering far checkpoints and printing the list.
+- That every line of the input is read once, in order: cutting a file or a pipe into pieces and
+  lines, and collecting the pieces from the threads. Tests vary the threads' turns, and the scripts
+  in test/ compare the built program with a reference in Python, on 1 to 16 threads, and on 200,000
+  tests with 1 to 7.
+- Reading a line's name, its seconds and the word `required`, finding where its checkpoints start,
+  and keeping each name with its test.
+- That a valid suite is accepted, that one with a mistake is refused, and that the first mistake is
+  the one reported.
+- The wording of the list and the summary, the totals of seconds, and the exit codes. The whole list
+  is compared with a plain version in src/model.tests, which shares nothing with src/rules.stet.
+- That a run finishes, in seconds, with no panic.
 
 ## Where things are
 | File in src/ | What it has |
@@ -88,7 +107,11 @@ stored, and each pick that stays has a checkpoint of its own. The program panics
 | batch.stet, line.stet, names.stet | Parsing a piece's lines, and keeping their names |
 | scan.stet, bundles.stet, marks.stet | The fast way from a line's digits to its bitmap |
 | packed.stet, squeeze.stet, row.stet | A test's bitmap without its zero bytes, 64 bytes at a time |
-| bitmap.stet, words.stet, suite.stet | Whole bitmaps, checkpoints of any size, and the suite |
+| bitmap.stet, words.stet, numbering.stet | Whole bitmaps, and checkpoints of any size |
+| draft.stet, suite.stet | Joining the pieces, and the suite that selection works on |
 | score.stet, tier.stet | The exact order of scores, and a rough one |
-| greedy.stet, redundant.stet | Lazy greedy selection, and the final pass |
+| greedy.stet, progress.stet, contenders.stet | Lazy greedy selection, its picks so far, and its heap |
+| redundant.stet | The final pass |
 | plan.stet, report.stet, main.stet | The reasons and checks, their text, and the command |
+| rules.stet, digits.stet, bits.stet | The rules, and the other words that claims use |
+| proofs/ | Each module's lemmas |
