@@ -109,6 +109,9 @@ pub fn make_plan(suite: Suite) -> Plan {
   proof rules.rules_lose_nothing(entries, tests_of(picks), staying)
 
   (reached, reached_twice) = reach_of(suite, kept)
+
+  // This shows that the check passes, so that no claim rests on it.
+  proof nothing_is_missing(suite, kept, reached)
   if not has_every_checkpoint(reached, suite) { panic("the chosen tests miss a checkpoint") }
 
   all_kept: ProofOnly<List<Int>> = proof_only(kept)

@@ -32,6 +32,18 @@ proof fn lowest_is_lowest(suite: Suite, others: [Int], test: Int, lowest: Size) 
   suites.adds_the_same(suite, others, test, lowest)
 }
 
+proof fn nothing_is_missing(suite: Suite, kept: [Int], reached: Bitmap) {
+  require rules.lose_nothing(suite.entries(), kept)
+  require every position: Int { reached.has(position) == suite.covers(kept, position) }
+  claim every test in 0..suite.tests.size { has_test(reached, suite, test) } by {
+    prove every position: Int {
+      if suite.holds(test, position) { reached.has(position) }
+    } by {
+      suites.adds_the_same(suite, kept, test, position)
+    }
+  }
+}
+
 proof fn all_are_counted(suite: Suite, kept: [Int], reached: Bitmap) {
   require every test in 0..suite.tests.size { has_test(reached, suite, test) }
   require every position: Int { reached.has(position) == suite.covers(kept, position) }
