@@ -1,5 +1,7 @@
 // These tests run the real main on a simulated machine.
-import server/scenarios { CommandResult, run_command, start_command }
+import sim
+import tasks
+import server/scenarios { CommandResult, run_command, start_command, write_file }
 import ./model { plain_list, random_tests }
 import ./samples { text_of }
 
@@ -98,5 +100,37 @@ test "a message says what's wrong, and can't send control characters to a termin
     expect run_command("", input: "a -1\n").stderr.contains("line 1: \"-1\" isn't a duration")
     expect run_command("", input: "a{Char(u8(27))}[2J 1\n").stderr
       == "nightly: line 1: the name \"a\\x1b[2J\" isn't printable UTF-8\n"
+  })
+}
+
+// With this comment in it, a file is large enough to be read in pieces.
+fn long_comment() -> Text { "#{"x".repeat(1 << 20)}\n" }
+
+// Runs the tool once for each of its file operations. The file has `before` until just ahead of
+// that one, when `after` is written over it.
+fn runs_with_change(before: Str, after: Str) -> List<CommandResult> {
+  var runs = List<CommandResult>()
+  loop {
+    write_file("in", before)
+    _ = tasks.sleep(1s)
+    (run, change) = sim.pause_at_file_operation(
+      runs.size + 1,
+      1m,
+      () => run_command("in"),
+      _ => write_file("in", after),
+    )
+
+    if change is none { return runs }
+    runs.push(run)
+  }
+}
+
+test "a file that's written again during the run gets no list that mixes the two" with scenarios {
+  before = "a 1 required\n{long_comment()}b 1 required\n"
+  after = "c 1 required\n{long_comment()}d 1 required\n"
+  with_tool(() => {
+    for run in runs_with_change(before, after) {
+      expect run.stdout != "a\t1\trequired\nd\t1\trequired\n"
+    }
   })
 }
