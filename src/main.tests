@@ -134,3 +134,34 @@ test "a file that's written again during the run gets no list that mixes the two
     }
   })
 }
+
+test "whenever a file changes, it gets the new suite's list or none" with scenarios {
+  middle = each("", long_comment())
+  before = "a 1 1\n{middle}b 1 12"
+  after = each(
+    "{before}345\nc 1 required\n",
+    "c 1 2\n{middle}d 1 34",
+    "c 1 required 1 2 3\n{middle}b 1 12\nd 1 4\n",
+    "c 1 1\n{middle}",
+    "",
+  )
+
+  refusal = CommandResult {
+    exit_code: 2,
+    stderr: "nightly: \"in\": it has changed since it was read\n",
+  }
+
+  with_tool(() => {
+    expected = run_command("", input: after)
+    runs = runs_with_change(before, after)
+    expect runs[0] == expected and expected.exit_code == 0
+    for run in runs { expect run == expected or run == refusal }
+  })
+}
+
+test "a line that's only half written isn't called a mistake once it's finished" with scenarios {
+  before = "a 1 1\n{each("", long_comment())}b 1 requ"
+  with_tool(() => {
+    for run in runs_with_change(before, "{before}ired\n") { expect run.exit_code is 0 | 2 }
+  })
+}
