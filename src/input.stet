@@ -43,11 +43,28 @@ const large_file = 256 << 20
 // Reads standard input if there's no path.
 pub fn read_suite(path: Path?) -> Suite {
   file = regular_file(path) else return read_stream(io.reader_or_stdin(path)).finish()
-  size = file.size()
-  if size <= small_piece { return read_stream(file.into_reader()).finish() }
+  at_start = file.stat()
+  collector = read_regular_file(file, at_start.size) catch e {
+    // What looks like a mistake may only be a line that was half written.
+    check_unchanged(file, at_start)
+    fail e
+  }
+
+  check_unchanged(file, at_start)
+  collector.finish()
+}
+
+// What's been read of a file that has changed may be a part of one suite, or a mix of two.
+fn check_unchanged(file: io.File, at_start: io.Stat) {
+  now = file.stat()
+  if now.size != at_start.size or now.modified != at_start.modified { fail file.error(:changed) }
+}
+
+fn read_regular_file(file: io.File, size: Size) -> Collector {
+  if size <= small_piece { return read_stream(file.reader()) }
 
   if size >= large_file { cores.use_huge_pages() }
-  read_file(file, size, (size / 64).clamp(small_piece, large_piece)).finish()
+  read_file(file, size, (size / 64).clamp(small_piece, large_piece))
 }
 
 // Returns none for anything that has to be read in order, such as a pipe.
