@@ -30,6 +30,10 @@ test "lines may end in CR LF, and the last needs no ending" {
   expect names_in("a 1 1\r\nb 1\r\nc 1 2") == ["a", "b", "c"]
 }
 
+test "a suite whose lines end in CR alone isn't taken for one long comment" {
+  expect names_in("# name seconds\ra 1 1\rb 1 required 2\r") fails Mistake { line_number: 1, .. }
+}
+
 test "a byte order mark isn't part of the first line" {
   expect names_in(concat([byte_order_mark, "# note\na 1 1\n"])) == ["a"]
 }
