@@ -34,6 +34,24 @@ test "a suite whose lines end in CR alone isn't taken for one long comment" {
   expect names_in("# name seconds\ra 1 1\rb 1 required 2\r") fails Mistake { line_number: 1, .. }
 }
 
+test "no test is quietly lost, however two lines of any kind end" {
+  var text = "", expected = List<Text>(), has_lone_cr = false
+  for name in ["a", "b"] {
+    content = each("", " ", "# 1 2", "{name} 1", "{name} 1 required 2")
+    ending = each("\n", "\r\n", "\r")
+    text.add(content + ending)
+    if content.starts_with(name) { expected.push(name) }
+    if ending == "\r" { has_lone_cr = true }
+  }
+
+  names = names_in(text) catch Mistake(_) {
+    expect has_lone_cr
+    return
+  }
+
+  expect names == expected
+}
+
 test "a byte order mark isn't part of the first line" {
   expect names_in(concat([byte_order_mark, "# note\na 1 1\n"])) == ["a"]
 }
