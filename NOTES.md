@@ -33,5 +33,6 @@ SPEC.md leaves these open. Each has the answer that the program gives today.
 - A duration may have an exponent, as in `2.5e-3`. It's printed without one, and without trailing
   zeros.
 - Lines may end in LF or CR LF, the last needs no ending, and a byte order mark is skipped.
+- A CR with no LF after it is a mistake, even in a comment.
 - A file whose size or modification time changes while it's being read is refused, as unreadable
   input is. Renaming another file over it does no harm, and the list is the old one's.

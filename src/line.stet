@@ -11,10 +11,16 @@ import ./words { Checkpoint }
 // What a line says ahead of its checkpoints.
 pub data Heading { name: Str, duration: Seconds, is_required: Bool }
 
-pub type Problem = bad_name(Text) | no_duration | bad_duration(Text) | bad_checkpoint(Text)
+pub type Problem =
+  | cr_in_comment
+  | bad_name(Text)
+  | no_duration
+  | bad_duration(Text)
+  | bad_checkpoint(Text)
 
 pub fn Problem.message(self) -> Text {
   match self {
+    :cr_in_comment => "the comment has a CR with no LF after it: lines have to end in LF or CR LF"
     :bad_name(name) => "the name \"{name}\" isn't printable UTF-8"
     :no_duration => "the name has no duration after it"
     :bad_duration(field) =>
@@ -37,7 +43,13 @@ pub fn parse_heading(text: [u8]) -> (Heading, Size)? {
   claim if succeeds and result is some((_, size)) { ends_field(text, size) }
 
   (name_field, after_name) = next_field(text, 0)
-  if name_field.is_empty() or name_field.starts_with("#") { return none }
+  if name_field.is_empty() { return none }
+  if name_field.starts_with("#") {
+    // If a CR was meant to end the line, there may be tests after it.
+    if without_cr(text, 0, text.find_or_end('\n')).has('\r') { fail Problem.cr_in_comment }
+    return none
+  }
+
   name = parse_name(name_field) else fail Problem.bad_name(excerpt(name_field))
 
   (duration_field, after_duration) = next_field(text, after_name)
