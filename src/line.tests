@@ -66,6 +66,17 @@ test "a name is printable UTF-8" {
   expect read_line(concat([[u8(255)], " 1"])) fails Problem.bad_name(_)
 }
 
+test "a space that isn't ASCII can't join a name to its duration" {
+  space = each("\u{a0}", "\u{2003}", "\u{202f}", "\u{3000}")
+  expect read_line("boot{space}30 1 2") fails Problem.bad_name(_)
+}
+
+// Joining two files leaves the second one's byte order mark at the start of a line.
+test "an invisible mark can't disguise a name, or turn a comment into a test" {
+  mark = each("\u{feff}", "\u{200b}")
+  expect read_line(mark + each("boot 30 1", "# 2027 01 07")) fails Problem.bad_name(_)
+}
+
 test "a message quotes only the start of a long field" {
   start = "x".repeat(60) + "..."
   expect read_line("a 1 {"x".repeat(999)}") fails Problem.bad_checkpoint(start)
