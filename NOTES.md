@@ -32,7 +32,10 @@ SPEC.md leaves these open. Each has the answer that the program gives today.
 - A `#` starts a comment only ahead of a line's first field, so a name can't begin with one.
 - A duration may have an exponent, as in `2.5e-3`. It's printed without one, and without trailing
   zeros.
-- Lines may end in LF or CR LF, the last needs no ending, and a byte order mark is skipped.
+- A name has only letters, marks, numbers, punctuation and symbols, as Unicode has them. So a
+  no-break space, a zero-width space or a joiner in one is a mistake.
+- Lines may end in LF or CR LF, and the last needs no ending. A byte order mark is skipped at the
+  start of the input, but not where files have been joined.
 - A CR with no LF after it is a mistake, even in a comment.
 - A file whose size or modification time changes while it's being read is refused, as unreadable
   input is. Renaming another file over it does no harm, and the list is the old one's.

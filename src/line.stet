@@ -1,6 +1,7 @@
 // Parses one line of a suite: NAME SECONDS [required] CHECKPOINT...
 part proofs/line
 
+import unicode
 import ./bits
 import ./digits {
   has_number, has_number_in, has_only_numbers, numbers_fit, is_blank_at, is_digit_at, number_before,
@@ -82,10 +83,11 @@ pub fn without_cr(text: [u8], start: Size, end: Size) -> [u8] {
   if text.get(end) == '\n' { part.strip_suffix("\r") else part } else { part }
 }
 
-// A name is printed as it is, so it can't hold anything that would garble the list.
+// A name is printed as it is, so it can't hold anything that would garble the list, or that looks
+// like a blank or like nothing.
 fn parse_name(field: [u8]) -> Str? {
   name = try field.utf8()
-  if name.chars.any(c => c.is_unsafe_to_print()) { none } else { name }
+  if name.chars.all(c => unicode.is_printable(c)) { name } else { none }
 }
 
 fn parse_duration(field: [u8]) -> Seconds? { Seconds.of(try SignedSeconds.read(try field.utf8())) }

@@ -66,6 +66,13 @@ test "a name is printable UTF-8" {
   expect read_line(concat([[u8(255)], " 1"])) fails Problem.bad_name(_)
 }
 
+test "no name has a space, or anything that's unsafe to print" {
+  for code in 0..0x11_0000 {
+    c = Char.of(u32(code)) else continue
+    if c != ' ' and (c.is_space() or c.is_unsafe_to_print()) { expect parse_name("a{c}") is none }
+  }
+}
+
 test "a space that isn't ASCII can't join a name to its duration" {
   space = each("\u{a0}", "\u{2003}", "\u{202f}", "\u{3000}")
   expect read_line("boot{space}30 1 2") fails Problem.bad_name(_)
