@@ -22,13 +22,25 @@ pub type Problem =
 pub fn Problem.message(self) -> Text {
   match self {
     :cr_in_comment => "the comment has a CR with no LF after it: lines have to end in LF or CR LF"
-    :bad_name(name) => "the name \"{name}\" isn't printable UTF-8"
+    :bad_name(name) => "the name \"{visible(name)}\" isn't printable UTF-8"
     :no_duration => "the name has no duration after it"
-    :bad_duration(field) =>
-      "\"{field}\" isn't a duration: expected seconds from 0 to 9.2e9, with up to 9 decimal places"
+    :bad_duration(field) => "\"{visible(field)}\" isn't a duration: "
+      + "expected seconds from 0 to 9.2e9, with up to 9 decimal places"
     :bad_checkpoint(field) =>
-      "\"{field}\" isn't a checkpoint: expected a whole number from 0 to {u64.max_value()}"
+      "\"{visible(field)}\" isn't a checkpoint: expected a whole number from 0 to {u64.max_value()}"
   }
+}
+
+// Spells out the characters that would look like a blank or like nothing. Those that are unsafe to
+// print are escaped later, with the rest of the message.
+fn visible(field: Str) -> Text {
+  var text = ""
+  for c in field.chars {
+    is_hidden = not unicode.is_printable(c) and not c.is_unsafe_to_print()
+    if is_hidden { text.add("\\u\{{Int(c).hex(4)}}") } else { text.push_char(c) }
+  }
+
+  text
 }
 
 const blanks = ascii_set(" \t")

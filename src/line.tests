@@ -84,6 +84,12 @@ test "an invisible mark can't disguise a name, or turn a comment into a test" {
   expect read_line(mark + each("boot 30 1", "# 2027 01 07")) fails Problem.bad_name(_)
 }
 
+test "a message shows a character that can't be seen" {
+  expect Problem.bad_name("\u{feff}größe").message().contains(`"\u{feff}größe"`)
+  expect Problem.bad_duration("30\u{a0}1").message().contains(`"30\u{00a0}1"`)
+  expect Problem.bad_checkpoint("1\u{200b}").message().contains(`"1\u{200b}"`)
+}
+
 test "a message quotes only the start of a long field" {
   start = "x".repeat(60) + "..."
   expect read_line("a 1 {"x".repeat(999)}") fails Problem.bad_checkpoint(start)
