@@ -11,7 +11,15 @@ SPEC.md leaves these open. Each has the answer that the program gives today.
 - **If either of two tests could be removed, but not both, which goes?** The longer one, or the one
   that was picked later if they take the same time.
 - **How fine is a duration?** A nanosecond. A finer one is refused, because rounding it could
-  change a pick.
+  change a pick. That includes a float that's printed in full, such as 0.30000000000000004.
+- **Should a suite have to show that it's complete?** It needn't. If its writer dies or pauses, what
+  it has written gets a list and exit code 0, even if that's nothing, or ends in the middle of a
+  number. Refusing an empty suite or a last line with no ending would catch most such cases, and a
+  closing line would catch them all.
+- **Must selection take seconds on every suite?** It takes up to a minute and a half on the slow
+  suites in README.md, where nearly all the time goes on refreshing scores. An index from each
+  checkpoint to its tests would avoid that, but takes more memory, and isn't the lazy selection that
+  SPEC.md asks for.
 
 ## Rules that must always hold
 1. The chosen tests reach every checkpoint that the full suite reaches.
@@ -38,4 +46,5 @@ SPEC.md leaves these open. Each has the answer that the program gives today.
   start of the input, but not where files have been joined.
 - A CR with no LF after it is a mistake, even in a comment.
 - A file whose size or modification time changes while it's being read is refused, as unreadable
-  input is. Renaming another file over it does no harm, and the list is the old one's.
+  input is. Renaming another file over it does no harm, and the list is the old one's. Standard
+  input is checked only after a plain `< FILE`, with none of it read yet.

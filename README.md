@@ -34,8 +34,11 @@ between them. `pick 2 added 2` means that it was the second pick, and reached 2 
 then. The rest names the lowest checkpoint that no other test in the list reaches, and counts the
 others. Above, `smoke` was pick 1, and was removed. The summary goes to standard error.
 
-**The exit code** is 1 for a mistake in the suite, 2 for a wrong option or unreadable input, and 3
-if the list couldn't be written.
+**The exit code** is 1 for a mistake in the suite, 2 for a wrong option, unreadable input or a file
+that changed while it was being read, and 3 if the list couldn't be written.
+
+Input that stops early looks like a smaller suite, so check that whatever wrote it finished. In a
+pipeline, use `set -o pipefail`.
 
 ## Speed
 These are whole runs on 200,000 tests, with the file already in the system's cache, on a shared Xeon
@@ -55,8 +58,16 @@ first takes about 2 s through one, even on four threads.
 
 Numbering related checkpoints together saves time and memory, and numbers of up to 7 digits are read
 fastest. A test takes a byte for each 8 neighboring checkpoints that it reaches any of, and 13 more
-for each 512. What an earlier required test reaches mostly isn't stored at all. Laziness is no help
-if every pick lowers every score, which makes selection much slower.
+for each 512. What an earlier required test reaches mostly isn't stored at all.
+
+Laziness is little help if each pick lowers many scores that are close together. These suites have
+200,000 tests that all take the same time, and each reaches 2,000 checkpoints at random.
+
+| Checkpoints to draw from | Input | 4 threads | Memory |
+|-|-|-|-|
+| 1 million | 2.8 GB | 13 s | 2.5 GB |
+| 9 million | 3.2 GB | 29 s | 2.8 GB |
+| 50 million | 3.5 GB | 89 s | 6.8 GB |
 
 ## What's proved, checked and tested
 src/rules.stet states the rules on the input alone: each test's duration, whether it's required, and
@@ -71,15 +82,15 @@ claims as given, and that a parallel loop gives a plain loop's result.
   covers the loop that picks, with its stale scores, tiers, heap and remainders.
 - The final pass removes just the picks that aren't needed at their turn, longest first. Each pick
   that stays reaches a checkpoint that no other test in the plan does.
-- Every number in a reason is true: which pick it was, what it added, how many checkpoints only it
-  reaches, and the lowest of those. So are the counts of checkpoints and of removed picks.
+- The plan's numbers are true: which pick each test was, what it added, how many checkpoints only it
+  reaches, the lowest of those, and the counts of checkpoints and of removed picks. Printing them is
+  only tested.
 - The same tests have just one right plan. So it can't depend on the number of threads, or on which
   checkpoints their timing left out.
 - No checkpoint is lost, added or altered between a line's digits and selection, in scanning,
   bundling, marking, packing, joining the parts or renumbering. The only exception is one that's
   left out because a required test is known to reach it, which is checked, as below.
-- The list is made from that plan, with a row for each of its tests in order, and only after reading
-  has ended with no mistake reported.
+- The list is made from that plan, and only after reading has ended with no mistake reported.
 
 **Checked on every run,** before anything is printed. The program panics otherwise.
 - Every checkpoint that was left out of a test is one that a required test in the suite reaches. The
@@ -96,9 +107,12 @@ claims as given, and that a parallel loop gives a plain loop's result.
   and keeping each name with its test.
 - That a valid suite is accepted, that one with a mistake is refused, and that the first mistake is
   the one reported.
-- The wording of the list and the summary, the totals of seconds, and the exit codes. The whole list
-  is compared with a plain version in src/model.tests, which shares nothing with src/rules.stet.
-- That a run finishes, in seconds, with no panic.
+- That a file that changes while it's being read is refused.
+- That what's printed says what the plan does: each row's name, seconds and reason, that the whole
+  list is written, the summary with its totals of seconds, and the exit codes. The whole list is
+  compared with a plain version in src/model.tests, which shares nothing with src/rules.stet.
+- That a run finishes with no panic, and takes seconds on 200,000 small tests. Some suites take
+  longer, as "Speed" says.
 
 ## Where things are
 | File in src/ | What it has |
