@@ -75,6 +75,40 @@ test "a suite with a mistake gets no list" with scenarios {
   })
 }
 
+fn cut_short_at(line_number: Int) -> CommandResult {
+  message = "the line has no line ending, so the input may have been cut short"
+  CommandResult { exit_code: 1, stderr: "nightly: line {line_number}: {message}\n" }
+}
+
+test "a suite that stops in the middle of a number gets no list" with scenarios {
+  with_tool(() => {
+    write_file("in", "alu 4 3 5\ncache 6 12")
+    expect run_command("in") == cut_short_at(2)
+
+    write_file("in", "alu 4 3 5\r\ncache 6 12345\r\nboot 30 required 1 2\r\n")
+    expect run_command("in") == CommandResult {
+      stdout: "boot\t30\trequired\n"
+        + "alu\t4\tpick 1 added 2; only it reaches checkpoint 3 and 1 more\n"
+        + "cache\t6\tpick 2 added 1; only it reaches checkpoint 12345\n",
+      stderr: "nightly: kept 3 of 3 tests, 40 of 40 seconds, reaching 5 checkpoints; "
+        + "removed 0 redundant picks\n",
+    }
+  })
+}
+
+test "a cut replaces any mistake on its own line, but not an earlier one" with scenarios {
+  with_tool(() => {
+    expect run_command("--threads 4", input: "# name seconds checkpoints\nalu 4 3 5\nboot 30 requ")
+      == cut_short_at(3)
+    expect run_command("", input: "alu 4 3 5\n\n# the cache te") == cut_short_at(3)
+    expect run_command("", input: "alu 4 3 5\nalu 6 12") == cut_short_at(2)
+
+    run = run_command("", input: "alu four 3 5\ncache 6 12")
+    expect run.exit_code == 1 and run.stdout == ""
+    expect run.stderr.starts_with("nightly: line 1: \"four\" isn't a duration")
+  })
+}
+
 test "a missing file and a bad option exit with 2" with scenarios {
   with_tool(() => {
     expect run_command("x")
