@@ -40,6 +40,9 @@ pub fn Batch.learn(edit self, known: [u8]) { @marks.learn(known) }
 
 // Reads whole lines, as far as the first that has a problem.
 pub fn Batch.read_lines(edit self, text: [u8]) {
+  // A text that stops in the middle of a line is never accepted.
+  claim if succeeds { text.is_empty() or text.last() == '\n' }
+
   var at: Size = 0
   while at < text.size {
     at = @read_line(text, at) + 1
@@ -50,6 +53,9 @@ pub fn Batch.read_lines(edit self, text: [u8]) {
 // Returns where the line ends. That isn't looked for until nearly all of the line has been read,
 // which saves a pass over it.
 fn Batch.read_line(edit self, text: [u8], line_start: Size) -> Size {
+  // A line with no ending may have been cut short, so nothing in it can be trusted.
+  proved require text[line_start..].has('\n')
+
   // The line adds a test just if it has a heading, and the rest of the line is that test's text.
   claim if succeeds and line.parse_heading(text[line_start..]) returns found {
     match found {

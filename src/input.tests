@@ -52,6 +52,21 @@ test "no test is quietly lost, however two lines of any kind end" {
   expect names == expected
 }
 
+test "a suite may stop just after a line's ending, and nowhere else" {
+  text = "\u{feff}# note\r\nä 1.5 required 12\n \t\r\n\nb 2 345 6\r\n# more\nbb 3\n".bytes
+  kept = text[..each(1..=text.size)]
+  line_count = kept.count(byte => byte == '\n')
+  if kept.ends_with("\n") or kept == byte_order_mark {
+    names_by_line: List<Text> = ["", "ä", "", "", "b", "", "bb"]
+    expect names_in(kept) == names_by_line[..line_count].filter(name => not name.is_empty())
+  } else {
+    expect names_in(kept) fails Mistake {
+      line_number: line_count + 1,
+      message: "the line has no line ending, so the input may have been cut short",
+    }
+  }
+}
+
 test "a byte order mark isn't part of the first line" {
   expect names_in(concat([byte_order_mark, "# note\na 1 1\n"])) == ["a"]
 }
