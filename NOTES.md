@@ -12,10 +12,6 @@ SPEC.md leaves these open. Each has the answer that the program gives today.
   that was picked later if they take the same time.
 - **How fine is a duration?** A nanosecond. A finer one is refused, because rounding it could
   change a pick. That includes a float that's printed in full, such as 0.30000000000000004.
-- **Should a suite have to show that it's complete?** It needn't. If its writer dies or pauses, what
-  it has written gets a list and exit code 0, even if that's nothing, or ends in the middle of a
-  number. Refusing an empty suite or a last line with no ending would catch most such cases, and a
-  closing line would catch them all.
 - **Must selection take seconds on every suite?** It takes up to a minute and a half on the slow
   suites in README.md, where nearly all the time goes on refreshing scores. An index from each
   checkpoint to its tests would avoid that, but takes more memory, and isn't the lazy selection that
@@ -30,6 +26,7 @@ SPEC.md leaves these open. Each has the answer that the program gives today.
 5. No test stays without need. Unless it's required, it reaches a checkpoint that no other chosen
    test does, and its reason names one.
 6. A suite with a mistake in it is refused whole. No list is ever made from a part of the input.
+7. No list is ever made from an input that stops in the middle of a line.
 
 ## Other rules
 - Required tests are listed in the input's order, and the picks in the order of picking.
@@ -42,8 +39,11 @@ SPEC.md leaves these open. Each has the answer that the program gives today.
   zeros.
 - A name has only letters, marks, numbers, punctuation and symbols, as Unicode has them. So a
   no-break space, a zero-width space or a joiner in one is a mistake.
-- Lines may end in LF or CR LF, and the last needs no ending. A byte order mark is skipped at the
-  start of the input, but not where files have been joined.
+- A last line with no ending is reported as cut short, whatever it holds, even if that's a comment,
+  only blanks or a CR at its end. That replaces any other mistake on the line, but not an
+  earlier one.
+- A suite needs no closing line, so a cut just after a line's ending goes unnoticed.
+- A byte order mark is skipped at the start of the input, but not where files have been joined.
 - A CR with no LF after it is a mistake, even in a comment.
 - A file whose size or modification time changes while it's being read is refused, as unreadable
   input is. Renaming another file over it does no harm, and the list is the old one's. Standard

@@ -25,6 +25,8 @@ With no file, it reads standard input. It uses every core, or at most N with `--
 
 **The input** has a line for each test, `NAME SECONDS [required] CHECKPOINT...`, with spaces or tabs
 between the fields. Blank lines, and lines that begin with `#`, are skipped.
+- Every line ends in LF or CR LF, the last one too. Otherwise the input may have been cut short, and
+  is refused.
 - A name is printable UTF-8 with no spaces, and no two tests may share one.
 - Seconds go from 0 to 9.2e9, with up to 9 decimal places.
 - Checkpoints are whole numbers from 0 to 2^64 - 1, in any order. They needn't be close together.
@@ -37,8 +39,8 @@ others. Above, `smoke` was pick 1, and was removed. The summary goes to standard
 **The exit code** is 1 for a mistake in the suite, 2 for a wrong option, unreadable input or a file
 that changed while it was being read, and 3 if the list couldn't be written.
 
-Input that stops early looks like a smaller suite, so check that whatever wrote it finished. In a
-pipeline, use `set -o pipefail`.
+Input that's cut just after a line's ending can't be told from a smaller suite, and gets that
+suite's list. So check that whatever wrote it finished. In a pipeline, use `set -o pipefail`.
 
 ## Speed
 These are whole runs on 200,000 tests, with the file already in the system's cache, on a shared Xeon

@@ -1,6 +1,6 @@
 // Some tests that follow one another, as one thread reads and packs them.
 import ./digits { has_number, has_number_in }
-import ./line { Heading }
+import ./line { Heading, Problem }
 import ./marks { Marks }
 import ./names { Names }
 import ./numbering { near_limit }
@@ -43,11 +43,14 @@ pub fn Batch.read_lines(edit self, text: [u8]) {
   // A text that stops in the middle of a line is never accepted.
   claim if succeeds { text.is_empty() or text.last() == '\n' }
 
+  last_ending = text.find_last('\n') else -1
   var at: Size = 0
-  while at < text.size {
+  while at <= last_ending {
     at = @read_line(text, at) + 1
     @line_count += 1
   }
+
+  if last_ending < text.size - 1 { fail Problem.cut_short }
 }
 
 // Returns where the line ends. That isn't looked for until nearly all of the line has been read,

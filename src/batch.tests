@@ -1,7 +1,6 @@
 import random
 import sim
 import tasks
-import ./line { Problem }
 import ./samples { checkpoints_of }
 import ./names { Names }
 import ./suite { Draft, Suite }
@@ -13,7 +12,9 @@ const heading = "test_0 1"
 
 fn plain_reading(text: [u8]) -> Reading {
   var reading = Reading { checkpoints: [], line_count: 0, problem: none }
-  for whole_line in text.lines() {
+  for i, whole_line in text.lines() {
+    if i == text.count(byte => byte == '\n') { return Reading { ..reading, problem: :cut_short } }
+
     fields = whole_line.split_in(ascii_set(" \t")).filter(field => not field.is_empty())
     if fields[1] != "1".bytes {
       return Reading { ..reading, problem: :bad_duration(fields[1].utf8_lossy()) }
@@ -72,7 +73,7 @@ test "lines are read as the plain version reads them" (seed: u64) {
   expect_plain_reading(text[..text.size - rng.below(2)])
 }
 
-test "a last line may be cut between its CR and its LF" {
+test "a last line that's cut between its CR and its LF has no ending" {
   expect_plain_reading("{heading}{each("", " 5")}\r")
 }
 
@@ -107,7 +108,8 @@ test "blank lines and comments are counted, whatever they end in" {
 
 test "a CR is part of a field unless an LF follows it" {
   var batch = Batch.new()
-  expect batch.read_lines("a 1\r") fails Problem.bad_duration("1\r")
+  expect batch.read_lines("a 1\r") fails Problem.cut_short
+  expect batch.read_lines("a 1\r \n") fails Problem.bad_duration("1\r")
   expect batch.read_lines("a 1 2\r\r\n") fails Problem.bad_checkpoint("2\r")
   expect batch.read_lines("a\r\n1") fails Problem.no_duration
 }

@@ -15,7 +15,7 @@ pub data Mistake { line_number: Int, message: Text }
 
 type Stream { file: io.Reader, lines: streams.LineReader }
 
-// Some whole lines of a stream.
+// Some lines of a stream. Only the stream's last line can lack its ending.
 type Piece { is_first: Bool, text: List<u8> }
 
 // A piece's tests, as far as its first problem. That's held back until they've been added, since

@@ -26,12 +26,14 @@ test "tests keep the input's order" {
 
 test "an empty input is an empty suite" { expect names_in("").is_empty() }
 
-test "lines may end in CR LF, and the last needs no ending" {
-  expect names_in("a 1 1\r\nb 1\r\nc 1 2") == ["a", "b", "c"]
+test "lines may end in CR LF, and the last needs an ending too" {
+  expect names_in("a 1 1\r\nb 1\r\nc 1 2\r\n") == ["a", "b", "c"]
+  expect names_in("a 1 1\r\nb 1\r\nc 1 2") fails Mistake { line_number: 3, .. }
 }
 
 test "a suite whose lines end in CR alone isn't taken for one long comment" {
-  expect names_in("# name seconds\ra 1 1\rb 1 required 2\r") fails Mistake { line_number: 1, .. }
+  text = "# name seconds\ra 1 1\rb 1 required 2\r{each("", "\n")}"
+  expect names_in(text) fails Mistake { line_number: 1, .. }
 }
 
 test "no test is quietly lost, however two lines of any kind end" {

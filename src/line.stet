@@ -13,6 +13,7 @@ import ./words { Checkpoint }
 pub data Heading { name: Str, duration: Seconds, is_required: Bool }
 
 pub type Problem =
+  | cut_short
   | cr_in_comment
   | bad_name(Text)
   | no_duration
@@ -21,6 +22,7 @@ pub type Problem =
 
 pub fn Problem.message(self) -> Text {
   match self {
+    :cut_short => "the line has no line ending, so the input may have been cut short"
     :cr_in_comment => "the comment has a CR with no LF after it: lines have to end in LF or CR LF"
     :bad_name(name) => "the name \"{visible(name)}\" isn't printable UTF-8"
     :no_duration => "the name has no duration after it"

@@ -12,6 +12,7 @@ const sample = """
   alu     4        3 5 6
   cache   6        4 7 8 900
   soak    3600     1 2 3 4 5 6 7 8 900
+
   """
 
 fn sample_result() -> CommandResult {
@@ -171,10 +172,11 @@ test "a file that's written again during the run gets no list that mixes the two
 
 test "whenever a file changes, it gets the new suite's list or none" with scenarios {
   middle = each("", long_comment())
-  before = "a 1 1\n{middle}b 1 12"
+  ending = each("\n", "")
+  before = "a 1 1\n{middle}b 1 12{ending}"
   after = each(
-    "{before}345\nc 1 required\n",
-    "c 1 2\n{middle}d 1 34",
+    "a 1 1\n{middle}b 1 12345\nc 1 required\n",
+    "c 1 2\n{middle}d 1 34{ending}",
     "c 1 required 1 2 3\n{middle}b 1 12\nd 1 4\n",
     "c 1 1\n{middle}",
     "",
@@ -188,7 +190,8 @@ test "whenever a file changes, it gets the new suite's list or none" with scenar
   with_tool(() => {
     expected = run_command("", input: after)
     runs = runs_with_change(before, after)
-    expect runs[0] == expected and expected.exit_code == 0
+    expect runs[0] == expected
+    expect expected.exit_code == if after == "" or after.ends_with("\n") { 0 } else { 1 }
     for run in runs { expect run == expected or run == refusal }
   })
 }
