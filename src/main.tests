@@ -49,10 +49,23 @@ test "the whole list is the plain version's" (seed: u64) with scenarios {
   })
 }
 
-test "an empty suite has an empty list" with scenarios {
-  summary = "kept 0 of 0 tests, 0 of 0 seconds, reaching 0 checkpoints; removed 0 redundant picks"
+fn no_tests() -> CommandResult {
+  CommandResult { exit_code: 1, stderr: "nightly: the suite has no tests\n" }
+}
+
+test "an empty suite gets no list" with scenarios {
   with_tool(() => {
-    expect run_command("", input: "") == CommandResult { stderr: "nightly: {summary}\n" }
+    expect run_command("", input: "") == no_tests()
+
+    write_file("in", "# name seconds checkpoints\n\n")
+    expect run_command("in") == no_tests()
+  })
+}
+
+test "a suite whose tests reach nothing has an empty list" with scenarios {
+  summary = "kept 0 of 1 test, 0 of 2 seconds, reaching 0 checkpoints; removed 0 redundant picks"
+  with_tool(() => {
+    expect run_command("", input: "idle 2\n") == CommandResult { stderr: "nightly: {summary}\n" }
   })
 }
 
