@@ -32,6 +32,9 @@ fn main() -> u8 {
     any input.read_suite(_) returned whole { identical(whole, listed) }
   }
 
+  // A night must never pass because its suite was empty.
+  claim before report.list(listed, _) { not listed.tests.is_empty() }
+
   options = cli.read<Options>("nightly") catch e { return cli.report(e) }
   if options.threads is some(count) { cores.at_most(count) }
 

@@ -62,6 +62,23 @@ test "an empty suite gets no list" with scenarios {
   })
 }
 
+test "a suite is refused as empty just if it has no test and no other mistake" with scenarios {
+  start = each("", "\u{feff}") + each("", "\n", " \t\r\n# a 1 2\n", long_comment())
+  (end, expected) = each(
+    ("", no_tests()),
+    ("\r\n#\n", no_tests()),
+    ("# a", cut_short_at(start.count("\n") + 1)),
+    (" ", cut_short_at(start.count("\n") + 1)),
+    (sample, sample_result()),
+  )
+
+  with_tool(() => {
+    write_file("in", start + end)
+    expect run_command("in") == expected
+    expect run_command("", input: start + end) == expected
+  })
+}
+
 test "a suite whose tests reach nothing has an empty list" with scenarios {
   summary = "kept 0 of 1 test, 0 of 2 seconds, reaching 0 checkpoints; removed 0 redundant picks"
   with_tool(() => {

@@ -1,5 +1,5 @@
 #!/usr/bin/env python3
-"""A large suite that stops in the middle of a line gets no list, however it's passed in."""
+"""A large suite that stops in the middle of a line or has no tests gets no list, however it's read."""
 import io
 import itertools
 import os
@@ -45,3 +45,8 @@ for size in [*near_pieces, len(whole) * 6 // 10, len(whole) - 1]:
 # The last line may be longer than a piece.
 for last_line in [b"last 1" + b" 12345" * 2**19, b"#" * 3 * 2**20, b" " * 3 * 2**20 + b"\r"]:
     expect_cut_short(whole + last_line)
+
+comments = b"# name seconds checkpoints\r\n \n" * 200_000
+for text in [b"", b"\xef\xbb\xbf", comments]:
+    expect_refusal(text, "the suite has no tests")
+expect_cut_short(comments + b"#")
