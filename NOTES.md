@@ -26,13 +26,15 @@ SPEC.md leaves these open. Each has the answer that the program gives today.
 5. No test stays without need. Unless it's required, it reaches a checkpoint that no other chosen
    test does, and its reason names one.
 6. A suite with a mistake in it is refused whole. No list is ever made from a part of the input.
-7. No list is ever made from an input that stops in the middle of a line.
+7. No list is ever made from an input that stops in the middle of a line, or that has no tests.
 
 ## Other rules
 - Required tests are listed in the input's order, and the picks in the order of picking.
 - Only the first mistake in a suite is reported, with its line number.
-- A test may reach no checkpoints, and then stays only if it's required. An empty suite isn't a
-  mistake, and gets an empty list.
+- A test may reach no checkpoints, and then stays only if it's required. A suite whose tests
+  all reach none is valid, and may get an empty list.
+- An input with no bytes, only a byte order mark, or only comments and blank lines is refused as
+  having no tests. Any other mistake, including a last line with no ending, is reported instead.
 - A checkpoint that's repeated on a line counts once.
 - A `#` starts a comment only ahead of a line's first field, so a name can't begin with one.
 - A duration may have an exponent, as in `2.5e-3`. It's printed without one, and without trailing

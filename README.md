@@ -27,6 +27,7 @@ With no file, it reads standard input. It uses every core, or at most N with `--
 between the fields. Blank lines, and lines that begin with `#`, are skipped.
 - Every line ends in LF or CR LF, the last one too. Otherwise the input may have been cut short, and
   is refused.
+- There has to be at least one test.
 - A name is printable UTF-8 with no spaces, and no two tests may share one.
 - Seconds go from 0 to 9.2e9, with up to 9 decimal places.
 - Checkpoints are whole numbers from 0 to 2^64 - 1, in any order. They needn't be close together.
@@ -36,8 +37,9 @@ between them. `pick 2 added 2` means that it was the second pick, and reached 2 
 then. The rest names the lowest checkpoint that no other test in the list reaches, and counts the
 others. Above, `smoke` was pick 1, and was removed. The summary goes to standard error.
 
-**The exit code** is 1 for a mistake in the suite, 2 for a wrong option, unreadable input or a file
-that changed while it was being read, and 3 if the list couldn't be written.
+**The exit code** is 1 for a mistake in the suite, including one that was cut short or has no tests.
+It's 2 for a wrong option, unreadable input or a file that changed while it was being read, and 3 if
+the list couldn't be written.
 
 Input that's cut just after a line's ending can't be told from a smaller suite, and gets that
 suite's list. So check that whatever wrote it finished. In a pipeline, use `set -o pipefail`.

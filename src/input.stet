@@ -13,6 +13,9 @@ import ./suite { Draft, Suite }
 // The first mistake in the input.
 pub data Mistake { line_number: Int, message: Text }
 
+// The input has no other mistake, but no test either, as when its writer died at the start.
+pub data NoTests {}
+
 type Stream { file: io.Reader, lines: streams.LineReader }
 
 // Some lines of a stream. Only the stream's last line can lack its ending.
@@ -42,6 +45,8 @@ const large_file = 256 << 20
 
 // Reads standard input if there's no path.
 pub fn read_suite(path: Path?) -> Suite {
+  claim if succeeds { not result.tests.is_empty() }
+
   file = regular_file(path) else return read_stream(io.reader_or_stdin(path)).finish()
   at_start = file.stat()
   collector = read_regular_file(file, at_start.size) catch e {
@@ -177,4 +182,7 @@ fn Collector.add(edit self, take piece: ParsedPiece) {
   @draft.add(part)
 }
 
-fn Collector.finish(take self) -> Suite { @draft.finish(@names.into_names()) }
+fn Collector.finish(take self) -> Suite {
+  if @draft.tests.is_empty() { fail NoTests {} }
+  @draft.finish(@names.into_names())
+}

@@ -24,7 +24,7 @@ test "tests keep the input's order" {
   expect names_in("c 1 1\n\n# note\na 1 2 3 4 5 6 7\nb 1 3\nd 1 4\n") == ["c", "a", "b", "d"]
 }
 
-test "an empty input is an empty suite" { expect names_in("").is_empty() }
+test "an empty input has no tests" { expect names_in("") fails NoTests {} }
 
 test "lines may end in CR LF, and the last needs an ending too" {
   expect names_in("a 1 1\r\nb 1\r\nc 1 2\r\n") == ["a", "b", "c"]
@@ -46,12 +46,17 @@ test "no test is quietly lost, however two lines of any kind end" {
     if ending == "\r" { has_lone_cr = true }
   }
 
-  names = names_in(text) catch Mistake(_) {
-    expect has_lone_cr
+  names = names_in(text) catch e {
+    match e {
+      Mistake(_) => expect has_lone_cr
+      NoTests(_) => expect expected.is_empty()
+      io.Error(reason) => fail reason
+    }
+
     return
   }
 
-  expect names == expected
+  expect names == expected and not names.is_empty()
 }
 
 test "a suite may stop just after a line's ending, and nowhere else" {
@@ -60,7 +65,12 @@ test "a suite may stop just after a line's ending, and nowhere else" {
   line_count = kept.count(byte => byte == '\n')
   if kept.ends_with("\n") or kept == byte_order_mark {
     names_by_line: List<Text> = ["", "ä", "", "", "b", "", "bb"]
-    expect names_in(kept) == names_by_line[..line_count].filter(name => not name.is_empty())
+    names = names_by_line[..line_count].filter(name => not name.is_empty())
+    if names.is_empty() {
+      expect names_in(kept) fails NoTests {}
+    } else {
+      expect names_in(kept) == names
+    }
   } else {
     expect names_in(kept) fails Mistake {
       line_number: line_count + 1,

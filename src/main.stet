@@ -41,6 +41,7 @@ fn main() -> u8 {
   suite = input.read_suite(options.file?.path()) catch e {
     return match e {
       input.Mistake(mistake) => stop(bad_suite, "line {mistake.line_number}: {mistake.message}")
+      input.NoTests(_) => stop(bad_suite, "the suite has no tests")
       io.Error(reason) => stop(unreadable_input, "{reason}")
     }
   }

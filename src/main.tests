@@ -45,7 +45,11 @@ test "the whole list is the plain version's" (seed: u64) with scenarios {
   tests = random_tests(seed, 20)
   with_tool(() => {
     run = run_command("", input: text_of(tests))
-    expect run.exit_code == 0 and run.stdout == plain_list(tests)
+    if tests.is_empty() {
+      expect run == no_tests()
+    } else {
+      expect run.exit_code == 0 and run.stdout == plain_list(tests)
+    }
   })
 }
 
@@ -221,7 +225,7 @@ test "whenever a file changes, it gets the new suite's list or none" with scenar
     expected = run_command("", input: after)
     runs = runs_with_change(before, after)
     expect runs[0] == expected
-    expect expected.exit_code == if after == "" or after.ends_with("\n") { 0 } else { 1 }
+    expect expected.exit_code == if after.ends_with("\n") { 0 } else { 1 }
     for run in runs { expect run == expected or run == refusal }
   })
 }
