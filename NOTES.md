@@ -1,21 +1,7 @@
 # Notes
 
 ## Open questions
-SPEC.md leaves these open. Each has the answer that the program gives today.
-
-- **Which test wins a tie?** The one that comes first in the input.
-- **Do required tests count before the picking starts?** Yes. They run anyway, so a checkpoint that
-  one of them reaches is never new.
-- **Is a duration of 0 allowed?** Yes, since a coarse timer gives it. Such a test beats every test
-  that takes time, as long as it adds a checkpoint. All such tests tie.
-- **If either of two tests could be removed, but not both, which goes?** The longer one, or the one
-  that was picked later if they take the same time.
-- **How fine is a duration?** A nanosecond. A finer one is refused, because rounding it could
-  change a pick. That includes a float that's printed in full, such as 0.30000000000000004.
-- **Must selection take seconds on every suite?** It takes up to a minute and a half on the slow
-  suites in README.md, where nearly all the time goes on refreshing scores. An index from each
-  checkpoint to its tests would avoid that, but takes more memory, and isn't the lazy selection that
-  SPEC.md asks for.
+None.
 
 ## Rules that must always hold
 1. The chosen tests reach every checkpoint that the full suite reaches.
@@ -29,6 +15,13 @@ SPEC.md leaves these open. Each has the answer that the program gives today.
 7. No list is ever made from an input that stops in the middle of a line, or that has no tests.
 
 ## Other rules
+- The test that comes first in the input wins a tie.
+- Required tests count before the picking starts, so a checkpoint that one reaches is never new.
+- A duration may be 0. Such a test beats every test that takes time, as long as it adds a
+  checkpoint. All such tests tie.
+- If either of two tests could be removed, but not both, the longer one goes, or the one that was
+  picked later if they take the same time.
+- Selection stays lazy, though that takes up to a minute and a half on the slow suites in README.md.
 - Required tests are listed in the input's order, and the picks in the order of picking.
 - Only the first mistake in a suite is reported, with its line number.
 - A test may reach no checkpoints, and then stays only if it's required. A suite whose tests
@@ -39,6 +32,8 @@ SPEC.md leaves these open. Each has the answer that the program gives today.
 - A `#` starts a comment only ahead of a line's first field, so a name can't begin with one.
 - A duration may have an exponent, as in `2.5e-3`. It's printed without one, and without trailing
   zeros.
+- A duration that's finer than a nanosecond is refused, because rounding it could change a pick.
+  That includes a float that's printed in full, such as 0.30000000000000004.
 - A name has only letters, marks, numbers, punctuation and symbols, as Unicode has them. So a
   no-break space, a zero-width space or a joiner in one is a mistake.
 - A last line with no ending is reported as cut short, whatever it holds, even if that's a comment,
