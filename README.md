@@ -95,6 +95,9 @@ claims as given, and that a parallel loop gives a plain loop's result.
   bundling, marking, packing, joining the parts or renumbering. The only exception is one that's
   left out because a required test is known to reach it, which is checked, as below.
 - The list is made from that plan, and only after reading has ended with no mistake reported.
+- No list is made unless at least one test was read.
+- A line with no ending is never parsed, and a piece of input that stops in the middle of a line
+  fails to parse. That the last piece is passed on and its failure is reported is only tested.
 
 **Checked on every run,** before anything is printed. The program panics otherwise.
 - Every checkpoint that was left out of a test is one that a required test in the suite reaches. The
@@ -110,7 +113,8 @@ claims as given, and that a parallel loop gives a plain loop's result.
 - Reading a line's name, its seconds and the word `required`, finding where its checkpoints start,
   and keeping each name with its test.
 - That a valid suite is accepted, that one with a mistake is refused, and that the first mistake is
-  the one reported.
+  the one reported. Tests cut a small suite at every byte, and a script cuts one of 200,000 tests,
+  and passes it by name, by a redirect and by a pipe.
 - That a file that changes while it's being read is refused.
 - That what's printed says what the plan does: each row's name, seconds and reason, that the whole
   list is written, the summary with its totals of seconds, and the exit codes. The whole list is
