@@ -1,18 +1,26 @@
 # Notes
 
 ## Open questions
-None.
+1. Should a timetable stop as soon as no pick waits? Now and then the picks that wait don't all fit
+   longest first, yet do in the list's order. Picks of 3, 2, 2, 3 and 2 seconds do that, with
+   `--machines 2 --night 6`. As the ticket has it, only a night whose waiting picks fit longest
+   first is the last, and "that holds too when none waits". So one more night follows, with just the
+   required tests, or with none, and it counts toward the 365.
 
 ## Rules that must always hold
 1. The chosen tests reach every checkpoint that the full suite reaches.
 2. A required test always stays.
 3. Each pick is the one that plain sequential greedy selection would make, with ratios compared
    exactly.
-4. The output is the same at any thread count.
+4. The output is the same at any thread count, whether it's a list or a timetable.
 5. No test stays without need. Unless it's required, it reaches a checkpoint that no other chosen
    test does, and its reason names one.
 6. A suite with a mistake in it is refused whole. No list is ever made from a part of the input.
 7. No list is ever made from an input that stops in the middle of a line, or that has no tests.
+8. In a timetable, no machine runs two tests at once, or runs past the night's end.
+9. Each required test runs once every night, and each other test in the list on exactly one night.
+   So the nights together reach every checkpoint.
+10. Each night's numbers are true.
 
 ## Other rules
 - The test that comes first in the input wins a tie.
@@ -45,3 +53,18 @@ None.
 - A file whose size or modification time changes while it's being read is refused, as unreadable
   input is. Renaming another file over it does no harm, and the list is the old one's. Standard
   input is checked only after a plain `< FILE`, with none of it read yet.
+- A timetable has the list's tests and reasons. A reason speaks of the whole list, not of its night.
+- To place a test is to start it on the machine that's free first, the lowest-numbered on a tie, as
+  soon as that's free. It fits if it ends at or before the night's end. Times are exact.
+- Each night starts with every machine free at 0, and the required tests are placed longest first.
+  If the picks that wait then all fit longest first, or none waits, that's the last night. Otherwise
+  they're tried in the list's order, and each that doesn't fit waits for the next night.
+- In "longest first", equal tests keep the list's order.
+- A test of 0 seconds leaves its machine free, so the next test goes to the same one.
+- There's no timetable if a required test doesn't fit, or a pick wouldn't straight after the required
+  tests. The first such test in the list is named, with the time when it would end. For that time,
+  every required test is placed, even one that doesn't fit.
+- There's no timetable of more than 365 nights. A test that doesn't fit is reported ahead of that,
+  and a mistake in the suite ahead of both.
+- An empty list gets one night, which ends at 0.
+- A night's line says "seconds" even for 1, and puts commas only in counts, as the summary does.
