@@ -76,6 +76,62 @@ fn plain_seconds(nanoseconds: Int) -> Text {
   text.trim_suffix(".")
 }
 
+pub data PlainSlot { position: Int, machine: Int, start: i128, end: i128 }
+
+// Each night has all of its tests, in the order of placing.
+pub type PlainTimetable = nights(List<List<PlainSlot>>) | misfit(Int, i128) | too_long
+
+// Plans a list whose tests take these nanoseconds, and whose first `required` are required. It
+// starts each night afresh, and looks at every machine for each test.
+pub fn plain_timetable(list: [Int], required: Int, machines: Int, length: Int?) -> PlainTimetable {
+  limit: i128 = if length is some(nanoseconds) { nanoseconds } else { i128.max_value() }
+  positions = List.filled_by(list.size, position => position)
+  var waiting = copy positions[required..], nights = List<List<PlainSlot>>()
+  loop {
+    var night = List<PlainSlot>()
+    for position in positions[..required].sorted_by(position => (-list[position], position)) {
+      night.push(plain_place(list, machines, night, position))
+    }
+
+    for position in positions {
+      slot = night.first_where(each => each.position == position)
+        else plain_place(list, machines, night, position)
+      if slot.end > limit { return :misfit(position, slot.end) }
+    }
+
+    var trial = copy night
+    for position in waiting.sorted_by(position => (-list[position], position)) {
+      trial.push(plain_place(list, machines, trial, position))
+    }
+
+    if trial.all(slot => slot.end <= limit) {
+      nights.push(trial)
+      return if nights.size > 365 { :too_long } else { :nights(nights) }
+    }
+
+    for position in waiting {
+      slot = plain_place(list, machines, night, position)
+      if slot.end <= limit { night.push(slot) }
+    }
+
+    waiting.retain(position => night.all(slot => slot.position != position))
+    nights.push(night)
+  }
+}
+
+fn plain_place(list: [Int], machines: Int, night: [PlainSlot], position: Int) -> PlainSlot {
+  var free_at = List.filled(machines, i128(0))
+  for slot in night { free_at[slot.machine - 1] += list[slot.position] }
+
+  var best = 0
+  for machine, time in free_at {
+    if time < free_at[best] { best = machine }
+  }
+
+  start = free_at[best]
+  PlainSlot { position, machine: best + 1, start, end: start + list[position] }
+}
+
 // Few durations make for many ties, and few checkpoints for much overlap. A large stride puts each
 // checkpoint in a block of its own.
 pub fn random_tests(seed: u64, max_tests: Size) -> List<PlainTest> {
