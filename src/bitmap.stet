@@ -290,6 +290,14 @@ inline fn add_patch(edit bytes: [u8], patch: Patch) {
   proof bits.loaded_word_has_positions(bytes, patch.start)
 }
 
+pub fn Bitmap.remove_patches(edit self, patches: Patches) {
+  for patch in patches.list { remove_patch(edit @bytes, patch) }
+}
+
+inline fn remove_patch(edit bytes: [u8], patch: Patch) {
+  bytes.store_le64(patch.start, bytes.load_le64(patch.start) & ~patch.bits)
+}
+
 // Counts the checkpoints of `patches` that aren't in the bitmap.
 pub simd fn Bitmap.count_missing_in_patches(self, patches: Patches) -> Size {
   claim result == count_positions(position => patches.has(position) and not @has(position))

@@ -19,6 +19,10 @@ test "a bitmap counts as the built-in Set does" (tests: List<List<u8>>) {
     var patched = copy bitmap
     patched.add_patches(patches)
 
+    var restored = copy patched
+    restored.remove_patches(patches)
+    expect restored == bitmap
+
     twice.add_if_in(bitmap, set)
     model_twice.add_all(Set.of(checkpoints).intersection(model))
     expect twice.count() == model_twice.size

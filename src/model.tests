@@ -132,6 +132,16 @@ fn plain_place(list: [Int], machines: Int, night: [PlainSlot], position: Int) ->
   PlainSlot { position, machine: best + 1, start, end: start + list[position] }
 }
 
+// Returns what the required tests and those of `chosen` reach.
+pub fn plain_reach(tests: [PlainTest], chosen: [Int]) -> Set<u64> {
+  var reached = Set<u64>()
+  for index, each in tests {
+    if each.is_required or chosen.has(index) { reached.extend(each.checkpoints) }
+  }
+
+  reached
+}
+
 // Few durations make for many ties, and few checkpoints for much overlap. A large stride puts each
 // checkpoint in a block of its own.
 pub fn random_tests(seed: u64, max_tests: Size) -> List<PlainTest> {
