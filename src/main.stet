@@ -1,28 +1,42 @@
-// nightly [--threads N] [FILE]
+// nightly [--threads N] [--machines M] [--night SECONDS] [FILE]
 //
 // Reads a suite, and prints the tests to run on standard output and a summary on standard error.
 import cli
 import cores
 import io
 import system
+import ./coverage
 import ./input
-import ./plan
+import ./machines { MachineCount }
+import ./plan { Plan }
 import ./report
+import ./score { SignedSeconds }
+import ./suite { Suite }
+import ./timetable { Capacity, Workload }
 
 // Picks a cheap subset of a test suite that reaches the same checkpoints.
 // Each line of FILE, or of standard input, is: NAME SECONDS [required] CHECKPOINT...
 data Options {
   file: cli.FileOrDash?,
-  threads: ThreadCount?,  // use at most N threads, instead of one for each core
+  threads: ThreadCount?,    // use at most N threads, instead of one for each core
+  machines: MachineCount?,  // print a timetable for M machines, instead of a list
+  night: NightLength?,      // print a timetable for nights of this length, instead of a list
 }
 
 type ThreadCount = Int where it >= 1
+type NightLength = SignedSeconds where it > 0
 
-Options is cli.Cli { file as "FILE", threads as "-j --threads N" }
+Options is cli.Cli {
+  file as "FILE",
+  threads as "-j --threads N",
+  machines as "--machines M",
+  night as "--night SECONDS"
+}
 
 const bad_suite: u8 = 1
 const unreadable_input: u8 = 2
 const lost_output: u8 = 3
+const no_timetable: u8 = 4
 
 fn main() -> u8 {
   // The list is printed only once the suite has been read without a mistake, and it's that suite's.
@@ -47,6 +61,11 @@ fn main() -> u8 {
   }
 
   chosen = plan.make_plan(suite)
+  if options.machines is not none or options.night is not none {
+    capacity = Capacity { machine_count: options.machines else 1, night_length: options.night }
+    return print_timetable(suite, chosen, capacity)
+  }
+
   io.with_stdout(add => add(report.list(suite, chosen))) catch e {
     return stop(lost_output, "the list is incomplete: {e}")
   }
@@ -54,7 +73,25 @@ fn main() -> u8 {
   stop(0, report.summary(suite, chosen))
 }
 
-// Prints the message on standard error, with any control characters escaped, and returns the code.
-fn stop(exit_code: u8, message: Str) -> u8 {
-  io.report(exit_code, "nightly: {system.unquoted_line(message)}")
+fn print_timetable(suite: Suite, chosen: Plan, capacity: Capacity) -> u8 {
+  planned = timetable.make_timetable(Workload.of(suite, chosen), capacity) catch e {
+    return stop(no_timetable, report.refusal(suite, chosen, e))
+  }
+
+  coverages = coverage.of_timetable(suite, chosen, planned)
+  io.with_stdout(add => report.timetable(suite, chosen, planned, add)) catch e {
+    return stop(lost_output, "the timetable is incomplete: {e}")
+  }
+
+  say(report.summary(suite, chosen))
+  for line in report.night_summaries(planned, coverages) { say(line) }
+  0
 }
+
+fn stop(exit_code: u8, message: Str) -> u8 {
+  say(message)
+  exit_code
+}
+
+// Prints the message on standard error, with any control characters escaped.
+fn say(message: Str) { Log.line("nightly: {system.unquoted_line(message)}") }

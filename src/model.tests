@@ -70,8 +70,8 @@ pub fn plain_list(tests: [PlainTest]) -> Text {
   text
 }
 
-fn plain_seconds(nanoseconds: Int) -> Text {
-  var text = "{nanoseconds / 1_000_000_000}.{(nanoseconds % 1_000_000_000).zero_pad(9)}"
+fn plain_seconds(nanoseconds: i128) -> Text {
+  var text = "{nanoseconds / 1_000_000_000}.{Int(nanoseconds % 1_000_000_000).zero_pad(9)}"
   while text.ends_with("0") { _ = text.pop() }
   text.trim_suffix(".")
 }
@@ -140,6 +140,37 @@ pub fn plain_reach(tests: [PlainTest], chosen: [Int]) -> Set<u64> {
   }
 
   reached
+}
+
+// Returns the rows and the nights' lines that should be printed, or none if there's no timetable.
+pub fn plain_printed(tests: [PlainTest], machines: Int, length: Int?) -> (Text, Text)? {
+  required = List.filled_by(tests.size, index => index).filter(index => tests[index].is_required)
+  listed = required + plain_survivors(tests)
+  list = listed.map(index => Int(tests[index].nanoseconds))
+  :nights(nights) = plain_timetable(list, required.size, machines, length) else return none
+
+  list_text = plain_list(tests)
+  list_rows = list_text.lines()
+  total = Set.of(tests.flat_map(each => each.checkpoints)).size
+  var rows = "", lines = "", have_run = List<Int>()
+  for n, night in nights {
+    var end = i128(0)
+    for machine in 1..=machines {
+      for slot in night.filter(each => each.machine == machine) {
+        rows.add("{n + 1}\t{machine}\t{plain_seconds(slot.start)}\t{list_rows[slot.position]}\n")
+        end = max(end, slot.end)
+      }
+    }
+
+    tonight = night.map(slot => listed[slot.position])
+    have_run.extend(tonight)
+    reached = plain_reach(tests, tonight).size
+    lines.add("nightly: night {n + 1}: {night.size.with_noun("test")}, ")
+    lines.add("ends at {plain_seconds(end)} seconds, reaches {reached.with_noun("checkpoint")}, ")
+    lines.add("{total - plain_reach(tests, have_run).size} still unreached\n")
+  }
+
+  (rows, lines)
 }
 
 // Few durations make for many ties, and few checkpoints for much overlap. A large stride puts each

@@ -1,6 +1,10 @@
 // The text that a run prints.
+import io
+import ./coverage { Coverage }
+import ./machines { Slot, Time }
 import ./plan { KeptPick, Plan }
 import ./suite { Suite, Test }
+import ./timetable { Refusal, Timetable, max_nights }
 
 // One line for each test that stays: its name, its seconds and its reason, with tabs between them.
 pub fn list(suite: Suite, plan: Plan) -> Text {
@@ -23,6 +27,76 @@ pub fn summary(suite: Suite, plan: Plan) -> Text {
     + "{seconds_text(kept_time)} of {seconds_text(full_time)} seconds, "
     + "reaching {plan.checkpoint_count.with_noun("checkpoint")}; "
     + "removed {plan.removed_count.with_noun("redundant pick")}"
+}
+
+// Passes the rows to `add` a night at a time, since every night repeats the required tests.
+pub fn timetable(suite: Suite, plan: Plan, planned: Timetable, add: fn([u8]) fails io.Error) {
+  required = slot_rows(suite, plan, planned.required)
+  for night, picks in planned.nights {
+    add(night_text(night + 1, required, slot_rows(suite, plan, picks)))
+  }
+}
+
+// One line for each night.
+pub fn night_summaries(planned: Timetable, coverages: [Coverage]) -> List<Text> {
+  required_end = last_end(planned.required)
+  List.filled_by(planned.nights.size, night => {
+    picks = planned.nights[night]
+    "night {night + 1}: {(planned.required.size + picks.size).with_noun("test")}, "
+      + "ends at {seconds_text(max(required_end, last_end(picks)))} seconds, "
+      + "reaches {coverages[night].reached.with_noun("checkpoint")}, "
+      + "{coverages[night].unreached.with_commas()} still unreached"
+  })
+}
+
+pub fn refusal(suite: Suite, plan: Plan, why: Refusal) -> Text {
+  match why {
+    :does_not_fit(position, end) => {
+      name = suite.names.at(plan.test_indexes()[position])
+      "\"{name}\" does not fit in a night: it would end at {seconds_text(end)} seconds"
+    }
+    :too_many_nights => "the timetable would take more than {max_nights} nights"
+  }
+}
+
+// A row of the timetable, without its night.
+data SlotRow { machine: Int, text: Text }
+
+// They go by machine, and then in the slots' order.
+fn slot_rows(suite: Suite, plan: Plan, slots: [Slot]) -> List<SlotRow> {
+  slots.sorted_by(slot => slot.machine).map(slot => SlotRow {
+    machine: slot.machine,
+    text: "{slot.machine}\t{seconds_text(slot.start)}\t{row_at(suite, plan, slot.position)}",
+  })
+}
+
+// Merges the rows by machine. On each one, the required tests come first.
+fn night_text(number: Int, required: [SlotRow], picks: [SlotRow]) -> Text {
+  prefix = "{number}\t"
+  var text = "", next_required = 0, next_pick = 0
+  while next_required < required.size or next_pick < picks.size {
+    text.add(prefix)
+    if next_pick == picks.size
+        or next_required < required.size
+          and required[next_required].machine <= picks[next_pick].machine {
+      text.add(required[next_required].text)
+      next_required += 1
+    } else {
+      text.add(picks[next_pick].text)
+      next_pick += 1
+    }
+  }
+
+  text
+}
+
+fn last_end(slots: [Slot]) -> Time { slots.map(slot => slot.end).max() else 0 }
+
+// Returns the list's row at a position.
+fn row_at(suite: Suite, plan: Plan, position: Size) -> Text {
+  if position < plan.required.size { return row(suite, plan.required[position], "required") }
+  pick = plan.picked[position - plan.required.size]
+  row(suite, pick.test_index, reason(pick))
 }
 
 fn row(suite: Suite, test_index: Int, why: Str) -> Text {

@@ -1,6 +1,8 @@
 // Shares the list among machines and nights.
 import ./machines { MachineCount, Machines, Slot, Time }
+import ./plan { Plan }
 import ./score { Seconds }
+import ./suite { Suite }
 
 pub const max_nights = 365
 
@@ -9,6 +11,13 @@ pub data Workload {
   durations: List<Seconds>,
   required_count: Size,  // The required tests come first, and the rest are the picks.
 } where required_count <= durations.size
+
+pub fn Workload.of(suite: Suite, plan: Plan) -> Workload {
+  Workload {
+    durations: plan.test_indexes().map(test_index => suite.tests[test_index].duration),
+    required_count: plan.required.size,
+  }
+}
 
 // With no length, a night has no limit.
 pub data Capacity { machine_count: MachineCount, night_length: Seconds? }
@@ -56,12 +65,12 @@ fn plan_nights(work: Workload, capacity: Capacity, after_required: Machines) -> 
   var is_waiting = List.filled_by(work.durations.size, position => position >= work.required_count)
   var nights = List<List<Slot>>()
   for _ in 0..max_nights {
-    if place_all(work, capacity, after_required, picks, is_waiting) is some(last_night) {
+    if place_all(work, capacity, copy after_required, picks, is_waiting) is some(last_night) {
       nights.push(last_night)
       return nights
     }
 
-    nights.push(place_those_that_fit(work, capacity, after_required, edit is_waiting))
+    nights.push(place_those_that_fit(work, capacity, copy after_required, edit is_waiting))
   }
 
   fail Refusal.too_many_nights
