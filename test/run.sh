@@ -39,6 +39,8 @@ test ! -s out
 if [ -w /dev/full ]; then
   expect_exit 3 sh -c 'echo "a 1 1" | "$PROGRAM" > /dev/full'
   expect_text err 'the list is incomplete'
+  expect_exit 3 sh -c 'echo "a 1 1" | "$PROGRAM" --machines 2 > /dev/full'
+  expect_text err 'the timetable is incomplete'
 fi
 
 expect_exit 2 "$PROGRAM" missing
