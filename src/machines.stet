@@ -14,13 +14,37 @@ pub data Slot {
   end: Time,
 }
 
-pub type Machines { heap: Heap<Machine> }
+// Each slot is on one of the machines, and starts once the earlier ones there have ended.
+pub spec fn never_clash(slots: [Slot], machine_count: Int) -> Bool {
+  every j, slot in slots {
+    1 <= slot.machine <= machine_count and 0 <= slot.start <= slot.end and every i in 0..j {
+      slots[i].machine != slot.machine or slots[i].end <= slot.start
+    }
+  }
+}
+
+pub type Machines { heap: Heap<Machine>, pub readonly placed: ProofOnly<List<Slot>> }
+  claim never_clash(@placed, @heap.size)
+  claim every j, machine in @heap.items() {
+    every i in 0..j { @heap.items()[i].number != machine.number }
+  }
+  claim every machine in @heap.items() { machine.is_free_after(@placed, @heap.size) }
+
+pub spec fn Machines.count(self) -> Int { @heap.size }
 
 data Machine { number: Int, free_at: Time }
 
+spec fn Machine.is_free_after(self, placed: [Slot], machine_count: Int) -> Bool {
+  1 <= @number <= machine_count
+    and @free_at >= 0
+    and every slot in placed { slot.machine != @number or slot.end <= @free_at }
+}
+
 pub fn Machines.new(count: MachineCount) -> Machines {
+  claim result.count() == count and result.placed.is_empty()
+
   idle = List.filled_by(count, i => Machine { number: i + 1, free_at: 0 })
-  Machines { heap: Heap.of(idle, is_ahead) }
+  Machines { heap: Heap.of(idle, is_ahead), placed: proof_only([]) }
 }
 
 // Returns when a test would end if it were placed next.
@@ -30,10 +54,16 @@ pub inline fn Machines.end_of(self, duration: Seconds) -> Time {
 
 // Gives the test to the machine that's free first, to start as soon as it's free.
 pub fn Machines.place(edit self, position: Size, duration: Seconds) -> Slot {
+  claim @placed == old @placed + [result] and @count() == (old self).count()
+  claim result.position == position and result.end == result.start + duration.units
+  claim result.end == (old self).end_of(duration)
+
   Machine { number, free_at } = @free_first()
   end = @end_of(duration)
   @heap.replace_first(Machine { number, free_at: end }, is_ahead)
-  Slot { position, machine: number, start: free_at, end }
+  slot = Slot { position, machine: number, start: free_at, end }
+  @placed = proof_only(@placed + [slot])
+  slot
 }
 
 inline fn Machines.free_first(self) -> Machine { @heap.peek() else panic("there is a machine") }

@@ -1,6 +1,7 @@
 // Shares the list among machines and nights.
-import ./machines { MachineCount, Machines, Slot, Time }
+import ./machines { MachineCount, Machines, Slot, Time, never_clash }
 import ./plan { Plan }
+import ./rules
 import ./score { Seconds }
 import ./suite { Suite }
 
@@ -13,6 +14,12 @@ pub data Workload {
 } where required_count <= durations.size
 
 pub fn Workload.of(suite: Suite, plan: Plan) -> Workload {
+  claim result.required_count == plan.required.size
+  claim result.durations.size == plan.required.size + plan.picked.size
+  claim every position, test_index in plan.required + plan.kept() {
+    result.durations[position].units == rules.nanoseconds(suite.entries(), test_index)
+  }
+
   Workload {
     durations: plan.test_indexes().map(test_index => suite.tests[test_index].duration),
     required_count: plan.required.size,
@@ -30,11 +37,44 @@ pub data Timetable {
 
 pub type Refusal = does_not_fit(position: Size, end: Time) | too_many_nights
 
-pub fn make_timetable(work: Workload, capacity: Capacity) -> Timetable {
-  var after_required = Machines.new(capacity.machine_count)
-  required = longest_first(work, 0, work.required_count)
-    .map(position => after_required.place(position, work.durations[position]))
+// Each test has its whole duration, and ends within the night.
+pub spec fn are_in_time(slots: [Slot], work: Workload, capacity: Capacity) -> Bool {
+  every slot in slots {
+    slot.position < work.durations.size
+      and slot.end == slot.start + work.durations[slot.position].units
+      and if capacity.night_length is some(length) { slot.end <= length.units }
+  }
+}
 
+// No machine runs two tests at once, or runs past the night's end.
+pub spec fn can_run(night: [Slot], work: Workload, capacity: Capacity) -> Bool {
+  never_clash(night, capacity.machine_count) and are_in_time(night, work, capacity)
+}
+
+pub spec fn times_run(slots: [Slot], position: Int) -> Int {
+  slots.count(slot => slot.position == position)
+}
+
+pub spec fn times_run_in(nights: [List<Slot>], position: Int) -> Int {
+  nights.sum(slots => times_run(slots, position))
+}
+
+// Every night can be run. Each required test runs once every night, and each pick once in all.
+pub spec fn Timetable.is_sound_for(self, work: Workload, capacity: Capacity) -> Bool {
+  1 <= @nights.size <= 365
+    and (every picks in @nights { can_run(@required + picks, work, capacity) })
+    and every position in 0..work.durations.size {
+      times_run(@required, position) == Int(position < work.required_count)
+        and times_run_in(@nights, position) == Int(position >= work.required_count)
+    }
+}
+
+pub fn make_timetable(work: Workload, capacity: Capacity) -> Timetable {
+  claim if succeeds { result.is_sound_for(work, capacity) }
+  claim if capacity.night_length is none { succeeds and result.nights.size == 1 }
+
+  var after_required = Machines.new(capacity.machine_count)
+  required = place_required(work, edit after_required)
   if required.filter(slot => not capacity.fits(slot.end)).min_by(slot => slot.position)
       is some(slot) {
     fail Refusal.does_not_fit(slot.position, slot.end)
@@ -48,6 +88,29 @@ pub fn make_timetable(work: Workload, capacity: Capacity) -> Timetable {
   Timetable { required, nights: plan_nights(work, capacity, after_required) }
 }
 
+fn place_required(work: Workload, edit machines: Machines) -> List<Slot> {
+  claim machines.placed == old machines.placed + result
+    and machines.count() == (old machines).count()
+  claim every slot in result {
+    slot.position < work.required_count
+      and slot.end == slot.start + work.durations[slot.position].units
+  }
+
+  claim every position: Int {
+    times_run(result, position) == Int(0 <= position < work.required_count)
+  }
+
+  order = longest_first(work, 0, work.required_count)
+  var slots = List<Slot>()
+  for i, position in order {
+    invariant every other: Int { times_run(slots, other) == order[..i].count_of(other) }
+
+    slots.push(machines.place(position, work.durations[position]))
+  }
+
+  slots
+}
+
 inline fn Capacity.fits(self, end: Time) -> Bool {
   some(length) = @night_length else return true
   end <= length.units
@@ -55,16 +118,36 @@ inline fn Capacity.fits(self, end: Time) -> Bool {
 
 // Returns the positions in from..to. Equal tests keep the list's order.
 fn longest_first(work: Workload, from: Size, to: Size) -> List<Int> {
+  claim every position in result { from <= position < to }
+  claim every position: Int { result.count_of(position) == Int(from <= position < to) }
+
   var positions = List.filled_by(to - from, i => from + i)
   positions.sort_by_int(position => -work.durations[position].units)
   positions
 }
 
 fn plan_nights(work: Workload, capacity: Capacity, after_required: Machines) -> List<List<Slot>> {
+  claim if capacity.night_length is none { succeeds and result.size == 1 }
+  claim if succeeds { 1 <= result.size <= max_nights }
+  claim if succeeds {
+    every slots in result { can_follow(after_required, slots, work, capacity) }
+  }
+
+  claim if succeeds {
+    every position in 0..work.durations.size {
+      times_run_in(result, position) == Int(position >= work.required_count)
+    }
+  }
+
   picks = longest_first(work, work.required_count, work.durations.size)
   var is_waiting = List.filled_by(work.durations.size, position => position >= work.required_count)
   var nights = List<List<Slot>>()
   for _ in 0..max_nights {
+    invariant is_waiting.size == work.durations.size and every position, waits in is_waiting {
+      times_run_in(nights, position) + Int(waits) == Int(position >= work.required_count)
+        and times_run_in(nights, position) >= 0
+    }
+
     if place_all(work, capacity, copy after_required, picks, is_waiting) is some(last_night) {
       nights.push(last_night)
       return nights
@@ -76,6 +159,10 @@ fn plan_nights(work: Workload, capacity: Capacity, after_required: Machines) -> 
   fail Refusal.too_many_nights
 }
 
+spec fn can_follow(machines: Machines, slots: [Slot], work: Workload, capacity: Capacity) -> Bool {
+  never_clash(machines.placed + slots, machines.count()) and are_in_time(slots, work, capacity)
+}
+
 // Places the picks that wait, in the order given. Returns none if one of them doesn't fit.
 fn place_all(
   work: Workload,
@@ -84,8 +171,23 @@ fn place_all(
   order: [Int],
   is_waiting: [Bool],
 ) -> List<Slot>? {
+  claim if capacity.night_length is none { result is not none }
+  claim if result is some(slots) { can_follow(old machines, slots, work, capacity) }
+  claim if result is some(slots) {
+    every position, waits in is_waiting {
+      times_run(slots, position) == if waits { order.count_of(position) } else { 0 }
+    }
+  }
+
   var slots = List<Slot>()
-  for position in order {
+  for i, position in order {
+    invariant machines.placed == (old machines).placed + slots
+      and machines.count() == (old machines).count()
+    invariant are_in_time(slots, work, capacity)
+    invariant every other, waits in is_waiting {
+      times_run(slots, other) == if waits { order[..i].count_of(other) } else { 0 }
+    }
+
     if not is_waiting[position] { continue }
     slot = machines.place(position, work.durations[position])
     if not capacity.fits(slot.end) { return none }
@@ -102,8 +204,20 @@ fn place_those_that_fit(
   take machines: Machines,
   edit is_waiting: [Bool],
 ) -> List<Slot> {
+  claim can_follow(old machines, result, work, capacity)
+  claim every position, waits in is_waiting {
+    times_run(result, position) + Int(waits) == Int((old is_waiting)[position])
+  }
+
   var slots = List<Slot>()
   for position, duration in work.durations {
+    invariant machines.placed == (old machines).placed + slots
+      and machines.count() == (old machines).count()
+    invariant are_in_time(slots, work, capacity)
+    invariant every other, waits in is_waiting {
+      times_run(slots, other) + Int(waits) == Int((old is_waiting)[other])
+    }
+
     if is_waiting[position] and capacity.fits(machines.end_of(duration)) {
       slots.push(machines.place(position, duration))
       is_waiting[position] = false
