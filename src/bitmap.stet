@@ -291,11 +291,21 @@ inline fn add_patch(edit bytes: [u8], patch: Patch) {
 }
 
 pub fn Bitmap.remove_patches(edit self, patches: Patches) {
+  claim every position: Int {
+    @has(position) == ((old self).has(position) and not patches.has(position))
+  }
+
   for patch in patches.list { remove_patch(edit @bytes, patch) }
 }
 
 inline fn remove_patch(edit bytes: [u8], patch: Patch) {
+  claim every position: Int {
+    has_position(bytes, position) == (has_position(old bytes, position) and not patch.has(position))
+  }
+
   bytes.store_le64(patch.start, bytes.load_le64(patch.start) & ~patch.bits)
+  proof bits.loaded_word_has_positions(old bytes, patch.start)
+  proof bits.loaded_word_has_positions(bytes, patch.start)
 }
 
 // Counts the checkpoints of `patches` that aren't in the bitmap.

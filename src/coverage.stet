@@ -1,7 +1,10 @@
 // What each night reaches, and what's still unreached after it.
+part proofs/coverage
+
 import ./bitmap { Bitmap }
 import ./plan { Plan }
-import ./suite { Suite }
+import ./rules { Entry }
+import ./suite as suites { Suite }
 import ./timetable { Timetable }
 
 pub data Coverage {
@@ -9,24 +12,58 @@ pub data Coverage {
   unreached: Size,  // By this night and all the earlier ones.
 }
 
+// Each night has the positions in the input of the tests that it runs, besides the required ones.
+pub spec fn are_true(coverages: [Coverage], suite: [Entry], nights: [List<Int>]) -> Bool {
+  coverages.size == nights.size and every night, each in coverages {
+    each.reached == rules.reached_count(suite, nights[night])
+      and each.unreached
+        == rules.unreached_count(suite, nights[..night + 1].flat_map(tests => tests))
+  }
+}
+
+pub spec fn picks_by_night(plan: Plan, planned: Timetable) -> List<List<Int>> {
+  listed = plan.required + plan.kept()
+  planned.nights.map(slots => slots.map(slot => listed.get(slot.position) else -1))
+}
+
 pub fn of_timetable(suite: Suite, plan: Plan, planned: Timetable) -> List<Coverage> {
+  proved require plan.is_right_for(suite.entries())
+  claim are_true(result, suite.entries(), picks_by_night(plan, planned))
+
   listed = plan.test_indexes()
   nights = planned.nights.map(slots => slots.map(slot => listed[slot.position]))
   of_nights(suite, plan.checkpoint_count, nights)
 }
 
-// Each night has the positions in the input of the tests that it runs, besides the required ones.
 fn of_nights(suite: Suite, checkpoint_count: Size, nights: [List<Int>]) -> List<Coverage> {
+  claim if checkpoint_count == rules.checkpoint_count(suite.entries()) {
+    are_true(result, suite.entries(), nights)
+  }
+
   by_required = suite.reached_by_required.count()
   var tonight = copy suite.reached_by_required, so_far = copy suite.reached_by_required
   var unreached = checkpoint_count - by_required, coverages = List<Coverage>()
-  for tests in nights {
+  for night, tests in nights {
+    invariant is_reach_of(tonight, suite, []) and size_of(tonight) == by_required
+    invariant is_reach_of(so_far, suite, nights[..night].flat_map(each => each))
+    invariant unreached == checkpoint_count - size_of(so_far)
+    invariant if checkpoint_count == rules.checkpoint_count(suite.entries()) {
+      are_true(coverages, suite.entries(), nights[..night])
+    }
+
+    spec have_run = nights[..night + 1].flat_map(each => each)
+    prove have_run == nights[..night].flat_map(each => each) + tests
     reached = by_required + add_tests(suite, edit tonight, tests)
     unreached -= add_tests(suite, edit so_far, tests)
+    proof reach_is_counted(suite, tests, tonight)
+    proof reach_is_counted(suite, have_run, so_far)
+    proof the_rest_is_unreached(suite.entries(), have_run)
     coverages.push(Coverage { reached, unreached })
 
     // A whole bitmap can be too large to copy for each night.
     remove_tests(suite, edit tonight, tests)
+    proof reach_is_counted(suite, [], tonight)
+    proof reach_is_counted(suite, [], suite.reached_by_required)
   }
 
   coverages
@@ -34,11 +71,21 @@ fn of_nights(suite: Suite, checkpoint_count: Size, nights: [List<Int>]) -> List<
 
 // Returns the number of checkpoints that were new.
 fn add_tests(suite: Suite, edit reached: Bitmap, tests: [Int]) -> Size {
+  claim result == size_of(reached) - size_of(old reached)
+  claim every position: Int {
+    reached.has(position)
+      == ((old reached).has(position) or any test in tests { suite.holds(test, position) })
+  }
+
   var added: Size = 0
   for test_index in tests {
+    invariant added == size_of(reached) - size_of(old reached)
+
+    spec before = reached
     checkpoints = suite.checkpoints(test_index)
     added += reached.count_missing(checkpoints)
     reached.add(checkpoints)
+    proof missing_is_added(before, checkpoints, reached)
   }
 
   added
@@ -46,6 +93,13 @@ fn add_tests(suite: Suite, edit reached: Bitmap, tests: [Int]) -> Size {
 
 // What the required tests reach stays.
 fn remove_tests(suite: Suite, edit reached: Bitmap, tests: [Int]) {
+  claim every position: Int {
+    reached.has(position)
+      == ((old reached).has(position)
+        and (suite.reached_by_required.has(position)
+          or every test in tests { not suite.holds(test, position) }))
+  }
+
   for test_index in tests {
     reached.remove_patches(suite.reached_by_required.missing(suite.checkpoints(test_index)))
   }

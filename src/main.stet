@@ -46,6 +46,10 @@ fn main() -> u8 {
     any input.read_suite(_) returned whole { identical(whole, listed) }
   }
 
+  claim before print_timetable(listed, _, _) {
+    any input.read_suite(_) returned whole { identical(whole, listed) }
+  }
+
   // A night must never pass because its suite was empty.
   claim before report.list(listed, _) { not listed.tests.is_empty() }
 
@@ -74,6 +78,22 @@ fn main() -> u8 {
 }
 
 fn print_timetable(suite: Suite, chosen: Plan, capacity: Capacity) -> u8 {
+  proved require chosen.is_right_for(suite.entries()), not suite.tests.is_empty()
+
+  // What's printed is a sound timetable for this list, with its true counts of checkpoints.
+  claim before report.timetable(listed, kept, printed, _) {
+    identical(listed, suite)
+      and kept == chosen
+      and printed.is_sound_for(Workload.of(suite, chosen), capacity)
+  }
+
+  claim before report.night_summaries(printed, counts) {
+    coverage.are_true(counts, suite.entries(), coverage.picks_by_night(chosen, printed))
+  }
+
+  // A refusal prints nothing on standard output.
+  claim before io.with_stdout(_) { timetable.make_timetable returned _ }
+
   planned = timetable.make_timetable(Workload.of(suite, chosen), capacity) catch e {
     return stop(no_timetable, report.refusal(suite, chosen, e))
   }

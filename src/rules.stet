@@ -139,3 +139,20 @@ pub spec fn checkpoint_count(suite: [Entry]) -> Int {
 pub spec fn is_reached(suite: [Entry], checkpoint: Int) -> Bool {
   any test in 0..suite.size { reaches(suite, test, checkpoint) }
 }
+
+// A required test or one of `tests` reaches the checkpoint.
+pub spec fn run_reaches(suite: [Entry], tests: [Int], checkpoint: Int) -> Bool {
+  required_reach(suite, checkpoint) or any test in tests { reaches(suite, test, checkpoint) }
+}
+
+pub spec fn reached_count(suite: [Entry], tests: [Int]) -> Int {
+  opaque
+  count_checkpoints(checkpoint => run_reaches(suite, tests, checkpoint))
+}
+
+pub spec fn unreached_count(suite: [Entry], tests: [Int]) -> Int {
+  opaque
+  count_checkpoints(
+    checkpoint => is_reached(suite, checkpoint) and not run_reaches(suite, tests, checkpoint)
+  )
+}
