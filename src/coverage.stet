@@ -5,7 +5,7 @@ import ./bitmap { Bitmap }
 import ./plan { Plan }
 import ./rules { Entry }
 import ./suite as suites { Suite }
-import ./timetable { Timetable }
+import ./timetable { Capacity, Timetable, Workload }
 
 pub data Coverage {
   reached: Size,    // By the night's own tests, including the required ones.
@@ -24,6 +24,41 @@ pub spec fn are_true(coverages: [Coverage], suite: [Entry], nights: [List<Int>])
 pub spec fn picks_by_night(plan: Plan, planned: Timetable) -> List<List<Int>> {
   listed = plan.required + plan.kept()
   planned.nights.map(slots => slots.map(slot => listed.get(slot.position) else -1))
+}
+
+// Between them, the nights reach every checkpoint that the suite does.
+pub proof fn nights_lose_nothing(
+  suite: [Entry],
+  plan: Plan,
+  work: Workload,
+  capacity: Capacity,
+  planned: Timetable,
+) {
+  spec have_run = picks_by_night(plan, planned).flat_map(tests => tests)
+
+  require plan.is_right_for(suite), planned.is_sound_for(work, capacity)
+  require work.required_count == plan.required.size,
+    work.durations.size == plan.required.size + plan.picked.size
+
+  claim rules.unreached_count(suite, have_run) == 0
+
+  prove every picks: List<Int>, staying: List<Int> {
+    if plan.has_picks(suite, picks, staying) { rules.lose_nothing(suite, plan.kept()) }
+  } by {
+    rules.rules_lose_nothing(suite, picks, staying)
+  }
+
+  prove every j, test in plan.kept() { have_run.has(test) } by {
+    prove timetable.times_run_in(planned.nights, plan.required.size + j) == 1
+    prove any slots in planned.nights { timetable.times_run(slots, plan.required.size + j) > 0 }
+  }
+
+  bits.count_is_zero(
+    0,
+    1 << 64,
+    checkpoint => rules.is_reached(suite, checkpoint)
+      and not rules.run_reaches(suite, have_run, checkpoint),
+  )
 }
 
 pub fn of_timetable(suite: Suite, plan: Plan, planned: Timetable) -> List<Coverage> {

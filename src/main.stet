@@ -91,13 +91,18 @@ fn print_timetable(suite: Suite, chosen: Plan, capacity: Capacity) -> u8 {
     coverage.are_true(counts, suite.entries(), coverage.picks_by_night(chosen, printed))
   }
 
+  // Nothing is still unreached after the last night.
+  claim before report.night_summaries(_, counts) { counts.last()?.unreached == 0 }
+
   // A refusal prints nothing on standard output.
   claim before io.with_stdout(_) { timetable.make_timetable returned _ }
 
-  planned = timetable.make_timetable(Workload.of(suite, chosen), capacity) catch e {
+  work = Workload.of(suite, chosen)
+  planned = timetable.make_timetable(work, capacity) catch e {
     return stop(no_timetable, report.refusal(suite, chosen, e))
   }
 
+  proof coverage.nights_lose_nothing(suite.entries(), chosen, work, capacity, planned)
   coverages = coverage.of_timetable(suite, chosen, planned)
   io.with_stdout(add => report.timetable(suite, chosen, planned, add)) catch e {
     return stop(lost_output, "the timetable is incomplete: {e}")
