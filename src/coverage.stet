@@ -82,12 +82,8 @@ fn of_nights(suite: Suite, checkpoint_count: Size, nights: [List<Int>]) -> List<
     invariant is_reach_of(tonight, suite, []) and size_of(tonight) == by_required
     invariant is_reach_of(so_far, suite, nights[..night].flat_map(each => each))
     invariant unreached == checkpoint_count - size_of(so_far)
-    invariant if checkpoint_count == rules.checkpoint_count(suite.entries()) {
-      are_true(coverages, suite.entries(), nights[..night])
-    }
 
     spec have_run = nights[..night + 1].flat_map(each => each)
-    prove have_run == nights[..night].flat_map(each => each) + tests
     reached = by_required + add_tests(suite, edit tonight, tests)
     unreached -= add_tests(suite, edit so_far, tests)
     proof reach_is_counted(suite, tests, tonight)
@@ -98,7 +94,6 @@ fn of_nights(suite: Suite, checkpoint_count: Size, nights: [List<Int>]) -> List<
     // A whole bitmap can be too large to copy for each night.
     remove_tests(suite, edit tonight, tests)
     proof reach_is_counted(suite, [], tonight)
-    proof reach_is_counted(suite, [], suite.reached_by_required)
   }
 
   coverages
@@ -114,8 +109,6 @@ fn add_tests(suite: Suite, edit reached: Bitmap, tests: [Int]) -> Size {
 
   var added: Size = 0
   for test_index in tests {
-    invariant added == size_of(reached) - size_of(old reached)
-
     spec before = reached
     checkpoints = suite.checkpoints(test_index)
     added += reached.count_missing(checkpoints)

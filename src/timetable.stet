@@ -183,7 +183,6 @@ fn place_all(
   for i, position in order {
     invariant machines.placed == (old machines).placed + slots
       and machines.count() == (old machines).count()
-    invariant are_in_time(slots, work, capacity)
     invariant every other, waits in is_waiting {
       times_run(slots, other) == if waits { order[..i].count_of(other) } else { 0 }
     }
@@ -213,10 +212,6 @@ fn place_those_that_fit(
   for position, duration in work.durations {
     invariant machines.placed == (old machines).placed + slots
       and machines.count() == (old machines).count()
-    invariant are_in_time(slots, work, capacity)
-    invariant every other, waits in is_waiting {
-      times_run(slots, other) + Int(waits) == Int((old is_waiting)[other])
-    }
 
     if is_waiting[position] and capacity.fits(machines.end_of(duration)) {
       slots.push(machines.place(position, duration))

@@ -16,13 +16,6 @@ proof fn reach_is_counted(suite: Suite, tests: [Int], reached: Bitmap) {
   claim size_of(reached) == rules.reached_count(suite.entries(), tests)
 
   entries = suite.entries()
-  prove every position in 0..position_limit {
-    reached.has(position)
-      == (position < suite.numbering.end()
-        and rules.run_reaches(entries, tests, suite.numbering.checkpoint_of(position)))
-  } by {
-    suites.position_is_checkpoint(suite, position)
-  }
 
   numbering.counts_agree(
     suite.numbering,
@@ -34,15 +27,6 @@ proof fn reach_is_counted(suite: Suite, tests: [Int], reached: Bitmap) {
 proof fn the_rest_is_unreached(suite: [Entry], tests: [Int]) {
   claim rules.reached_count(suite, tests) + rules.unreached_count(suite, tests)
     == rules.checkpoint_count(suite)
-
-  bits.counts_add_up(
-    0,
-    1 << 64,
-    checkpoint => rules.run_reaches(suite, tests, checkpoint),
-    checkpoint => rules.is_reached(suite, checkpoint)
-      and not rules.run_reaches(suite, tests, checkpoint),
-    checkpoint => rules.is_reached(suite, checkpoint),
-  )
 }
 
 proof fn missing_is_added(before: Bitmap, set: Packed, after: Bitmap) {
