@@ -38,11 +38,43 @@ then. The rest names the lowest checkpoint that no other test in the list reache
 others. Above, `smoke` was pick 1, and was removed. The summary goes to standard error.
 
 **The exit code** is 1 for a mistake in the suite, including one that was cut short or has no tests.
-It's 2 for a wrong option, unreadable input or a file that changed while it was being read, and 3 if
-the list couldn't be written.
+It's 2 for a wrong option, unreadable input or a file that changed while it was being read, 3 if the
+list or the timetable couldn't be written, and 4 if there's no timetable.
 
 Input that's cut just after a line's ending can't be told from a smaller suite, and gets that
 suite's list. So check that whatever wrote it finished. In a pipeline, use `set -o pipefail`.
+
+## Timetables
+With either of these options, it prints a timetable that shares the list among machines and nights.
+- `--machines M` is how many tests can run at once, from 1 to 1,000,000. The default is 1.
+- `--night SECONDS` is a night's length, above 0 and written as a test's seconds are. The default is
+  no limit, so there's one night.
+
+The required tests run every night, and each pick on one night, the most valuable soonest. NOTES.md
+says just how they're placed.
+
+    $ tmp/nightly --night 36 sample.txt > timetable.tsv
+    nightly: kept 3 of 5 tests, 40 of 3640.5 seconds, reaching 9 checkpoints; removed 1 redundant pick
+    nightly: night 1: 2 tests, ends at 34 seconds, reaches 5 checkpoints, 4 still unreached
+    nightly: night 2: 2 tests, ends at 36 seconds, reaches 6 checkpoints, 0 still unreached
+    $ cat timetable.tsv
+    1	1	0	boot	30	required
+    1	1	30	alu	4	pick 2 added 2; only it reaches checkpoint 3 and 2 more
+    2	1	0	boot	30	required
+    2	1	30	cache	6	pick 3 added 3; only it reaches checkpoint 4 and 3 more
+
+A row has a test's night, its machine and its start in seconds, and then the list's three fields.
+Rows go by night, then machine, then the order of running. A night's line counts the checkpoints
+that its tests reach, and those that neither it nor an earlier night does.
+
+**To get one machine's tests for one night,** here machine 1's for night 2, in the order to run them:
+
+    $ awk -F '\t' '$1 == 2 && $2 == 1 { print $4 }' timetable.tsv
+    boot
+    cache
+
+There's no timetable if the required tests don't fit in a night, if a pick doesn't fit straight
+after them, or if it would take more than 365 nights. Nothing is printed on standard output then.
 
 ## Speed
 These are whole runs on 200,000 tests, with the file already in the system's cache, on a shared Xeon
@@ -59,6 +91,9 @@ make the first suite, run `python3 test/suites.py modules 200000 2000`.
 
 With only AVX2, the first two take about 3.1 s and 1.0 s. A pipe has to be read in order, so the
 first takes about 2 s through one, even on four threads.
+
+A timetable adds a few tenths of a second at most, besides the time to write it. The longest, with
+nearly 200,000 required tests on each of 365 nights, has 73 million rows and takes 2 s into a pipe.
 
 Numbering related checkpoints together saves time and memory, and numbers of up to 7 digits are read
 fastest. A test takes a byte for each 8 neighboring checkpoints that it reaches any of, and 13 more
@@ -98,6 +133,12 @@ claims as given, and that a parallel loop gives a plain loop's result.
 - No list is made unless at least one test was read.
 - A line with no ending is never parsed, and a piece of input that stops in the middle of a line
   fails to parse. That the last piece is passed on and its failure is reported is only tested.
+- A timetable is made from that same plan. No machine runs two tests at once, each test gets its
+  whole duration, and none ends after the night does. It uses no more machines than it's given, and
+  from 1 to 365 nights. With no limit on a night, there's always a timetable, of one night.
+- Each required test runs once every night, and each other test in the list once, on one night.
+- Each night's counts of checkpoints, reached and still unreached, are true, and none is unreached
+  after the last night. Printing a timetable and its counts is only tested.
 
 **Checked on every run,** before anything is printed. The program panics otherwise.
 - Every checkpoint that was left out of a test is one that a required test in the suite reaches. The
@@ -119,6 +160,10 @@ claims as given, and that a parallel loop gives a plain loop's result.
 - That what's printed says what the plan does: each row's name, seconds and reason, that the whole
   list is written, the summary with its totals of seconds, and the exit codes. The whole list is
   compared with a plain version in src/model.tests, which shares nothing with src/rules.stet.
+- That a timetable is the one that NOTES.md describes: which machine and night each test gets, when
+  there's none, and which test is named then. Also reading the two options, the rows and their
+  order, and each night's count of tests and its end. These are compared with the plain version, and
+  test/timetable.py compares timetables of 200,000 tests with a reference, on 1 and 4 threads.
 - That a run finishes with no panic, and takes seconds on 200,000 small tests. Some suites take
   longer, as "Speed" says.
 
@@ -134,6 +179,8 @@ claims as given, and that a parallel loop gives a plain loop's result.
 | score.stet, tier.stet | The exact order of scores, and a rough one |
 | greedy.stet, progress.stet, contenders.stet | Lazy greedy selection, its picks so far, and its heap |
 | redundant.stet | The final pass |
-| plan.stet, report.stet, main.stet | The reasons and checks, their text, and the command |
+| plan.stet | The reasons and checks |
+| machines.stet, timetable.stet, coverage.stet | Placing a test, planning the nights, and what each reaches |
+| report.stet, main.stet | The text that's printed, and the command |
 | rules.stet, digits.stet, bits.stet | The rules, and the other words that claims use |
 | proofs/ | Each module's lemmas |
