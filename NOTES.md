@@ -1,17 +1,18 @@
 # Notes
 
 ## Open questions
-1. Should a timetable stop as soon as no pick waits? Now and then the picks that wait don't all fit
-   longest first, yet do in the list's order. Picks of 3, 2, 2, 3 and 2 seconds do that, with
-   `--machines 2 --night 6`. As the ticket has it, only a night whose waiting picks fit longest
-   first is the last, and "that holds too when none waits". So one more night follows, with just the
-   required tests, or with none, and it counts toward the 365.
+1. May a test that's over `--max-seconds` stay when it can't be done without? The ticket passes over
+   every such test, but it doesn't lift rules 1 and 2 below, so they win where they clash with it. A
+   required test stays however long it is. If only tests over the limit reach a checkpoint, one of
+   them is picked, last: `quick 1 1` and `soak 99 2` both stay with `--max-seconds 10`. It gets an
+   ordinary row, with no warning, and can still be too long for a night. The other choices are to
+   refuse such a suite, or to give up those checkpoints and rule 1.
 
 ## Rules that must always hold
 1. The chosen tests reach every checkpoint that the full suite reaches.
 2. A required test always stays.
 3. Each pick is the one that plain sequential greedy selection would make, with ratios compared
-   exactly.
+   exactly. With `--max-seconds`, that's among the tests within the limit, while any adds something.
 4. The output is the same at any thread count, whether it's a list or a timetable.
 5. No test stays without need. Unless it's required, it reaches a checkpoint that no other chosen
    test does, and its reason names one.
@@ -21,6 +22,8 @@
 9. Each required test runs once every night, and each other test in the list on exactly one night.
    So the nights together reach every checkpoint.
 10. Each night's numbers are true.
+11. A test over `--max-seconds` is picked only if it reaches a checkpoint that no required test does,
+    nor any test within the limit. A limit that no test exceeds changes nothing.
 
 ## Other rules
 - The test that comes first in the input wins a tie.
@@ -29,6 +32,9 @@
   checkpoint. All such tests tie.
 - If either of two tests could be removed, but not both, the longer one goes, or the one that was
   picked later if they take the same time.
+- Once no test within `--max-seconds` adds anything, picking goes on in the same way among the longer
+  ones, and so does the numbering. The final pass then takes all the picks, so it removes a short one
+  that a long one has made redundant.
 - Selection stays lazy, though that takes up to a minute and a half on the slow suites in README.md.
 - Required tests are listed in the input's order, and the picks in the order of picking.
 - Only the first mistake in a suite is reported, with its line number.
@@ -58,7 +64,8 @@
   soon as that's free. It fits if it ends at or before the night's end. Times are exact.
 - Each night starts with every machine free at 0, and the required tests are placed longest first.
   If the picks that wait then all fit longest first, or none waits, that's the last night. Otherwise
-  they're tried in the list's order, and each that doesn't fit waits for the next night.
+  they're tried in the list's order, and each that doesn't fit waits for the next night. If they all
+  fit, that's the last night too, and it keeps that order.
 - In "longest first", equal tests keep the list's order.
 - A test of 0 seconds leaves its machine free, so the next test goes to the same one.
 - There's no timetable if a required test doesn't fit, or a pick wouldn't straight after the required
