@@ -314,6 +314,26 @@ test "picks that all fit longest first take one night" with scenarios {
   )
 }
 
+test "no spare night follows picks that all fit in the list's order" with scenarios {
+  with_tool(
+    () => expect_timetable(
+      "--machines 2 --night 7",
+      "boot 1 required 1\nreset 1 required 2\nalu 3 10 11 12 13 14 15 16\nfpu 2 20 21 22 23\n"
+        + "dma 2 30 31 32\nmmu 3 40 41 42\nuart 2 50\n",
+      [
+        "1\t1\t0\tboot\t1\trequired",
+        "1\t1\t1\talu\t3\tpick 1 added 7; only it reaches checkpoint 10 and 6 more",
+        "1\t1\t4\tmmu\t3\tpick 4 added 3; only it reaches checkpoint 40 and 2 more",
+        "1\t2\t0\treset\t1\trequired",
+        "1\t2\t1\tfpu\t2\tpick 2 added 4; only it reaches checkpoint 20 and 3 more",
+        "1\t2\t3\tdma\t2\tpick 3 added 3; only it reaches checkpoint 30 and 2 more",
+        "1\t2\t5\tuart\t2\tpick 5 added 1; only it reaches checkpoint 50",
+      ],
+      ["1: 7 tests, ends at 7 seconds, reaches 20 checkpoints, 0 still unreached"],
+    )
+  )
+}
+
 test "fractions of a second add up exactly" with scenarios {
   with_tool(
     () => expect_timetable(

@@ -116,6 +116,9 @@ pub fn plain_timetable(list: [Int], required: Int, machines: Int, length: Int?) 
 
     waiting.retain(position => night.all(slot => slot.position != position))
     nights.push(night)
+    if waiting.is_empty() {
+      return if nights.size > 365 { :too_long } else { :nights(nights) }
+    }
   }
 }
 

@@ -154,6 +154,7 @@ fn plan_nights(work: Workload, capacity: Capacity, after_required: Machines) -> 
     }
 
     nights.push(place_those_that_fit(work, capacity, copy after_required, edit is_waiting))
+    if not is_waiting.has(true) { return nights }
   }
 
   fail Refusal.too_many_nights

@@ -41,9 +41,14 @@ test "a list with no picks gets one night" {
   expect positions(planned([4], 1, 3, 4)) == [[0]]
 }
 
-// NOTES.md asks the owner about this.
-test "a night that's filled in the list's order is never the last" {
-  expect positions(planned([3, 2, 2, 3, 2], 0, 2, 6)) == [[0, 1, 2, 3, 4], []]
+test "a night that takes every waiting pick in the list's order is the last" {
+  expect positions(planned([3, 2, 2, 3, 2], 0, 2, 6)) == [[0, 1, 2, 3, 4]]
+}
+
+test "the 365th night may be one that's filled in the list's order" {
+  nights = positions(planned(List.filled(2 * 364, 6) + [3, 2, 2, 3, 2], 0, 2, 6))
+  expect nights.size == 365 and nights[364] == [728, 729, 730, 731, 732]
+  expect planned(List.filled(2 * 365, 6) + [3, 2, 2, 3, 2], 0, 2, 6) == :too_long
 }
 
 test "the test that's refused is the first in the list, and not the first to be placed" {

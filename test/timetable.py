@@ -49,6 +49,8 @@ def plan_nights(listed, machines, length):
         yield required + picks
         placed = {test.name for _, _, test in picks}
         waiting = [test for test in waiting if test.name not in placed]
+        if not waiting:
+            return
 
 
 def check(tests, capacities):
