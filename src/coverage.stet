@@ -4,6 +4,7 @@ part proofs/coverage
 import ./bitmap { Bitmap }
 import ./plan { Plan }
 import ./rules { Entry }
+import ./score { Seconds }
 import ./suite as suites { Suite }
 import ./timetable { Capacity, Timetable, Workload }
 
@@ -29,6 +30,7 @@ pub spec fn picks_by_night(plan: Plan, planned: Timetable) -> List<List<Int>> {
 // Between them, the nights reach every checkpoint that the suite does.
 pub proof fn nights_lose_nothing(
   suite: [Entry],
+  limit: Seconds?,
   plan: Plan,
   work: Workload,
   capacity: Capacity,
@@ -36,16 +38,16 @@ pub proof fn nights_lose_nothing(
 ) {
   spec have_run = picks_by_night(plan, planned).flat_map(tests => tests)
 
-  require plan.is_right_for(suite), planned.is_sound_for(work, capacity)
+  require plan.is_right_for(suite, limit), planned.is_sound_for(work, capacity)
   require work.required_count == plan.required.size,
     work.durations.size == plan.required.size + plan.picked.size
 
   claim rules.unreached_count(suite, have_run) == 0
 
   prove every picks: List<Int>, staying: List<Int> {
-    if plan.has_picks(suite, picks, staying) { rules.lose_nothing(suite, plan.kept()) }
+    if plan.has_picks(suite, limit, picks, staying) { rules.lose_nothing(suite, plan.kept()) }
   } by {
-    rules.rules_lose_nothing(suite, picks, staying)
+    rules.rules_lose_nothing(suite, limit, picks, staying)
   }
 
   prove every j, test in plan.kept() { have_run.has(test) } by {
@@ -62,7 +64,7 @@ pub proof fn nights_lose_nothing(
 }
 
 pub fn of_timetable(suite: Suite, plan: Plan, planned: Timetable) -> List<Coverage> {
-  proved require plan.is_right_for(suite.entries())
+  proved require plan.checkpoint_count == rules.checkpoint_count(suite.entries())
   claim are_true(result, suite.entries(), picks_by_night(plan, planned))
 
   listed = plan.test_indexes()

@@ -13,7 +13,7 @@ import parallel
 import ./contenders { Contenders }
 import ./progress { Candidate, Pick, Progress, tests_of }
 import ./rules
-import ./score { Gain, Score }
+import ./score { Gain, Score, Seconds }
 import ./suite { Suite }
 import ./tier { Tier, tier_count, tier_of }
 
@@ -33,35 +33,52 @@ fn most_single_refreshes(heap_size: Size) -> Size { 16 + heap_size / 32 }
 const scores_per_job = 32
 
 // Returns the picks in order. The required tests aren't among them, and count as already picked.
-pub fn pick_tests(suite: Suite) -> List<Pick> {
+pub fn pick_tests(suite: Suite, limit: Seconds? = none) -> List<Pick> {
   // They're the picks that plain sequential greedy selection would make, with their true gains.
-  claim rules.are_greedy_picks(suite.entries(), tests_of(result))
+  claim rules.are_greedy_picks(suite.entries(), limit, tests_of(result))
   claim every i, pick in result {
     pick.gain == rules.gain(suite.entries(), tests_of(result)[..i], pick.test_index)
   }
 
+  var so_far = pick_all(Progress.new(suite, limit))
+
+  // No checkpoint may be lost, so the tests over the limit are picked for what only they reach.
+  if suite.tests.any(each => each.is_over(limit)) {
+    so_far.lift_limit()
+    so_far = pick_all(so_far)
+  }
+
+  so_far.into_picks()
+}
+
+// Goes on picking until no test adds anything, apart from those that are passed over.
+fn pick_all(take so_far: Progress) -> Progress {
+  claim result.has_same_choice(old so_far)
+  claim every test_index in 0..result.suite.tests.size { result.true_gain(test_index) == 0 }
+
   // Until a test is counted, it could be the best.
+  test_count = so_far.suite.tests.size
   var waiting = List.filled(tier_count, List<Int>())
-  waiting[tier_count - 1] = List.filled_by(suite.tests.size, test_index => test_index)
-  prove every test_index in 0..suite.tests.size {
+  waiting[tier_count - 1] = List.filled_by(test_count, test_index => test_index)
+  prove every test_index in 0..test_count {
     waiting[tier_count - 1][test_index] == test_index and waiting[tier_count - 1].has(test_index)
   }
 
-  var selection = Selection { progress: Progress.new(suite), contenders: Contenders.new(), waiting }
+  var selection = Selection { progress: so_far, contenders: Contenders.new(), waiting }
   for current in reverse 0..tier_count {
     // Each test that still adds anything waits in a tier that's to come.
-    invariant identical(selection.progress.suite, suite) and selection.all_wait(current)
+    invariant selection.progress.has_same_choice(old so_far) and selection.all_wait(current)
 
     selection.pick_from_tier(current)
   }
 
-  selection.progress.into_picks()
+  selection.progress
 }
 
 // Every higher tier has to be empty. Afterward this one is too.
 fn Selection.pick_from_tier(edit self, current: Tier) {
   proved require @all_wait(current + 1)
-  claim identical(@progress.suite, old @progress.suite) and @all_wait(current)
+  claim @progress.has_same_choice(old @progress) and @all_wait(current)
 
   @current_tier = current
   batch = replace(edit @waiting[current], [])

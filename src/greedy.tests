@@ -1,9 +1,10 @@
 import random
-import ./model { PlainTest, plain_picks, random_tests }
+import ./model { PlainTest, plain_picks, random_limit, random_tests }
 import ./samples { optional, required, suite_of }
 
-fn picks_of(tests: [PlainTest]) -> List<(Int, Int)> {
-  pick_tests(suite_of(tests)).map(pick => (Int(pick.test_index), Int(pick.gain)))
+fn picks_of(tests: [PlainTest], limit: Int? = none) -> List<(Int, Int)> {
+  pick_tests(suite_of(tests), limit.map(each => Seconds.units(each)))
+    .map(pick => (Int(pick.test_index), Int(pick.gain)))
 }
 
 test "a score that has gone stale doesn't win" {
@@ -49,4 +50,27 @@ test "the picks are the plain version's, when hundreds of tests share a tier" (s
   })
 
   expect picks_of(tests) == plain_picks(tests)
+}
+
+test "a test over the limit is passed over, and one of just that length isn't" {
+  tests = [optional(10, [1, 2, 3]), optional(9, [1]), optional(9, [2, 3])]
+  expect picks_of(tests, 9) == [(2, 2), (1, 1)]
+  expect picks_of(tests, 10) == [(0, 3)]
+}
+
+test "tests over the limit come last, and are scored by what only they reach" {
+  tests = [optional(10, [1, 2, 3, 4]), optional(11, [4, 5]), optional(9, [1, 2]), optional(9, [3])]
+  expect picks_of(tests, 9) == [(2, 2), (3, 1), (1, 2)]
+}
+
+test "a limit that every test exceeds, or none does, changes no pick" (seed: u64) {
+  tests = random_tests(seed, 80).filter(each => each.nanoseconds > 1)
+  longest = tests.map(each => Int(each.nanoseconds)).max() else return
+  expect picks_of(tests, each(1, longest)) == picks_of(tests)
+}
+
+test "the picks are the plain version's, with a limit" (seed: u64) {
+  tests = random_tests(seed, 80)
+  limit = random_limit(seed, tests)
+  expect picks_of(tests, limit) == plain_picks(tests, limit)
 }

@@ -10,7 +10,7 @@ import ./input
 import ./machines { MachineCount }
 import ./plan { Plan }
 import ./report
-import ./score { SignedSeconds }
+import ./score { Seconds, SignedSeconds }
 import ./suite { Suite }
 import ./timetable { Capacity, Workload }
 
@@ -41,12 +41,12 @@ const no_timetable: u8 = 4
 fn main() -> u8 {
   // The list is printed only once the suite has been read without a mistake, and it's that suite's.
   claim before io.with_stdout(_) { input.read_suite returned _ and plan.make_plan returned _ }
-  claim before report.list(listed, chosen) { chosen.is_right_for(listed.entries()) }
+  claim before report.list(listed, chosen) { chosen.is_right_for(listed.entries(), none) }
   claim before report.list(listed, _) {
     any input.read_suite(_) returned whole { identical(whole, listed) }
   }
 
-  claim before print_timetable(listed, _, _) {
+  claim before print_timetable(listed, _, _, _) {
     any input.read_suite(_) returned whole { identical(whole, listed) }
   }
 
@@ -67,7 +67,7 @@ fn main() -> u8 {
   chosen = plan.make_plan(suite)
   if options.machines is not none or options.night is not none {
     capacity = Capacity { machine_count: options.machines else 1, night_length: options.night }
-    return print_timetable(suite, chosen, capacity)
+    return print_timetable(suite, proof_only(none), chosen, capacity)
   }
 
   io.with_stdout(add => add(report.list(suite, chosen))) catch e {
@@ -77,8 +77,13 @@ fn main() -> u8 {
   stop(0, report.summary(suite, chosen))
 }
 
-fn print_timetable(suite: Suite, chosen: Plan, capacity: Capacity) -> u8 {
-  proved require chosen.is_right_for(suite.entries()), not suite.tests.is_empty()
+fn print_timetable(
+  suite: Suite,
+  limit: ProofOnly<Seconds?>,
+  chosen: Plan,
+  capacity: Capacity,
+) -> u8 {
+  proved require chosen.is_right_for(suite.entries(), limit), not suite.tests.is_empty()
 
   // What's printed is a sound timetable for this list, with its true counts of checkpoints.
   claim before report.timetable(listed, kept, printed, _) {
@@ -102,7 +107,7 @@ fn print_timetable(suite: Suite, chosen: Plan, capacity: Capacity) -> u8 {
     return stop(no_timetable, report.refusal(suite, chosen, e))
   }
 
-  proof coverage.nights_lose_nothing(suite.entries(), chosen, work, capacity, planned)
+  proof coverage.nights_lose_nothing(suite.entries(), limit, chosen, work, capacity, planned)
   coverages = coverage.of_timetable(suite, chosen, planned)
   io.with_stdout(add => report.timetable(suite, chosen, planned, add)) catch e {
     return stop(lost_output, "the timetable is incomplete: {e}")

@@ -5,29 +5,36 @@ import random
 pub data PlainTest { nanoseconds: Size, is_required: Bool, checkpoints: List<u64> }
 
 // Returns the position and the gain of each pick, in order.
-pub fn plain_picks(tests: [PlainTest]) -> List<(Int, Int)> {
+pub fn plain_picks(tests: [PlainTest], limit: Int? = none) -> List<(Int, Int)> {
   var reached = Set<u64>(), picks = List<(Int, Int)>()
   for each in tests {
     if each.is_required { reached.extend(each.checkpoints) }
   }
 
   loop {
-    var best = 0, best_gain = 0
-    for index, each in tests {
-      gain = Set.of(each.checkpoints.filter(checkpoint => not reached.has(checkpoint))).size
-      is_better = i128(gain) * tests[best].nanoseconds > i128(best_gain) * each.nanoseconds
-      if gain > 0 and (best_gain == 0 or is_better) { (best, best_gain) = (index, gain) }
-    }
-
-    if best_gain == 0 { return picks }
-    picks.push((best, best_gain))
+    some((best, gain)) = plain_best(tests, reached, limit) else return picks
+    picks.push((best, gain))
     reached.extend(tests[best].checkpoints)
   }
 }
 
+// Returns the next pick and its gain. The limit is ignored if no test within it adds anything.
+fn plain_best(tests: [PlainTest], reached: Set<u64>, limit: Int?) -> (Int, Int)? {
+  var best = 0, best_gain = 0
+  for index, each in tests {
+    if limit is some(longest) and each.nanoseconds > longest { continue }
+    gain = Set.of(each.checkpoints.filter(checkpoint => not reached.has(checkpoint))).size
+    is_better = i128(gain) * tests[best].nanoseconds > i128(best_gain) * each.nanoseconds
+    if gain > 0 and (best_gain == 0 or is_better) { (best, best_gain) = (index, gain) }
+  }
+
+  if best_gain > 0 { return (best, best_gain) }
+  if limit is none { none } else { plain_best(tests, reached, none) }
+}
+
 // Returns the positions of the picked tests that survive the final pass, in the order of picking.
-pub fn plain_survivors(tests: [PlainTest]) -> List<Int> {
-  var survivors = plain_picks(tests).map(pick => pick.0)
+pub fn plain_survivors(tests: [PlainTest], limit: Int? = none) -> List<Int> {
+  var survivors = plain_picks(tests, limit).map(pick => pick.0)
   for index in survivors.reversed().sorted_by(index => -tests[index].nanoseconds) {
     if plain_only_by(tests, survivors, index).is_empty() {
       survivors.retain(other => other != index)
@@ -174,6 +181,13 @@ pub fn plain_printed(tests: [PlainTest], machines: Int, length: Int?) -> (Text, 
   }
 
   (rows, lines)
+}
+
+// Returns the length of one of the tests, or a nanosecond less, but never less than one nanosecond.
+pub fn random_limit(seed: u64, tests: [PlainTest]) -> Int {
+  var rng = random.new(seed)
+  some(one) = rng.choice(tests) else return 1
+  max(one.nanoseconds - rng.below(2), 1)
 }
 
 // Few durations make for many ties, and few checkpoints for much overlap. A large stride puts each

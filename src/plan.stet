@@ -8,7 +8,7 @@ import ./greedy
 import ./progress { Pick, tests_of }
 import ./redundant
 import ./rules { Entry }
-import ./score { Gain }
+import ./score { Gain, Seconds }
 import ./suite as suites { Suite }
 import ./words { Checkpoint }
 
@@ -38,9 +38,15 @@ pub spec fn Plan.kept(self) -> List<Int> { @picked.map(pick => Int(pick.test_ind
 
 // The plan lists the picks that the rules keep, and says truly when each was made and what it
 // added.
-pub spec fn Plan.has_picks(self, suite: [Entry], picks: [Int], staying: [Int]) -> Bool {
+pub spec fn Plan.has_picks(
+  self,
+  suite: [Entry],
+  limit: Seconds?,
+  picks: [Int],
+  staying: [Int],
+) -> Bool {
   opaque
-  rules.are_greedy_picks(suite, picks)
+  rules.are_greedy_picks(suite, limit, picks)
     and rules.are_staying(suite, picks, staying)
     and @kept() == rules.kept_tests(picks, staying)
     and @removed_count == picks.size - staying.size
@@ -51,10 +57,10 @@ pub spec fn Plan.has_picks(self, suite: [Entry], picks: [Int], staying: [Int]) -
 }
 
 // All that a plan says is what the rules give for this input.
-pub spec fn Plan.is_right_for(self, suite: [Entry]) -> Bool {
+pub spec fn Plan.is_right_for(self, suite: [Entry], limit: Seconds?) -> Bool {
   rules.lists_in_order(@required, suite.size)
     and (every test_index, entry in suite { @required.has(test_index) == entry.is_required })
-    and (any picks: List<Int>, staying: List<Int> { @has_picks(suite, picks, staying) })
+    and (any picks: List<Int>, staying: List<Int> { @has_picks(suite, limit, picks, staying) })
     and (every pick in @picked {
       rules.alone_reaches(suite, @kept(), pick.test_index, pick.only_by.count, pick.only_by.lowest)
     })
@@ -63,23 +69,25 @@ pub spec fn Plan.is_right_for(self, suite: [Entry]) -> Bool {
 
 // An input has just one right plan. So the plan can't depend on the number of threads, or on which
 // checkpoints their timing left out.
-pub proof fn plan_is_decided(suite: [Entry], a: Plan, b: Plan) {
-  require a.is_right_for(suite), b.is_right_for(suite)
+pub proof fn plan_is_decided(suite: [Entry], limit: Seconds?, a: Plan, b: Plan) {
+  require a.is_right_for(suite, limit), b.is_right_for(suite, limit)
   claim a == b
 
   rules.order_is_decided(a.required, b.required, suite.size)
   prove every a_picks: List<Int>, a_staying: List<Int>, b_picks: List<Int>, b_staying: List<Int> {
-    if a.has_picks(suite, a_picks, a_staying) and b.has_picks(suite, b_picks, b_staying) {
+    if a.has_picks(suite, limit, a_picks, a_staying)
+        and b.has_picks(suite, limit, b_picks, b_staying) {
       a.picked == b.picked and a.removed_count == b.removed_count
     }
   } by {
-    picked_is_decided(suite, a, a_picks, a_staying, b, b_picks, b_staying)
+    picked_is_decided(suite, limit, a, a_picks, a_staying, b, b_picks, b_staying)
   }
 }
 
-pub fn make_plan(suite: Suite) -> Plan {
+// A test that takes longer than `limit` is picked only as a last resort.
+pub fn make_plan(suite: Suite, limit: Seconds? = none) -> Plan {
   spec entries = suite.entries()
-  claim result.is_right_for(entries)
+  claim result.is_right_for(entries, limit)
 
   // A required test always stays.
   claim every test_index, each in suite.tests {
@@ -101,12 +109,12 @@ pub fn make_plan(suite: Suite) -> Plan {
       and every i in 0..j { (result.required + result.kept())[i] != chosen }
   }
 
-  picks = greedy.pick_tests(suite)
+  picks = greedy.pick_tests(suite, limit)
   staying = redundant.picks_that_stay(suite, picks)
   kept = staying.map(position => Int(picks[position].test_index))
   prove kept == rules.kept_tests(tests_of(picks), staying)
-  proof rules.kept_tests_are_new(entries, tests_of(picks), staying)
-  proof rules.rules_lose_nothing(entries, tests_of(picks), staying)
+  proof rules.kept_tests_are_new(entries, limit, tests_of(picks), staying)
+  proof rules.rules_lose_nothing(entries, limit, tests_of(picks), staying)
 
   (reached, reached_twice) = reach_of(suite, kept)
 
@@ -128,7 +136,7 @@ pub fn make_plan(suite: Suite) -> Plan {
   }
 
   prove plan.kept() == kept
-  prove plan.has_picks(entries, tests_of(picks), staying)
+  prove plan.has_picks(entries, limit, tests_of(picks), staying)
   proof all_are_counted(suite, kept, reached)
   proof list_loses_nothing(entries, plan.required, kept)
   plan

@@ -1,4 +1,4 @@
-import ./model { PlainTest, plain_only_by, random_tests }
+import ./model { PlainTest, plain_only_by, plain_survivors, random_limit, random_tests }
 import ./numbering { near_limit }
 import ./samples { optional, required, suite_of }
 
@@ -62,4 +62,24 @@ test "the check of coverage notices one missing checkpoint" {
 
   reached.add(built.checkpoints(1))
   expect has_every_checkpoint(reached, built)
+}
+
+test "a limit loses no checkpoint and no required test, and keeps no long test without need" (
+  seed: u64,
+) {
+  tests = random_tests(seed, 80)
+  limit = random_limit(seed, tests)
+  plan = make_plan(suite_of(tests), Seconds.units(limit))
+  chosen = plan.test_indexes()
+  expect Set.of(chosen.flat_map(index => tests[index].checkpoints))
+    == Set.of(tests.flat_map(each => each.checkpoints))
+  for index, each in tests { expect plan.required.has(index) == each.is_required }
+  expect chosen[plan.required.size..] == plain_survivors(tests, limit)
+
+  within = List.filled_by(tests.size, i => i).filter(i => tests[i].nanoseconds <= limit)
+  for pick in plan.picked {
+    if not within.has(pick.test_index) {
+      expect not plain_only_by(tests, within + chosen, pick.test_index).is_empty()
+    }
+  }
 }

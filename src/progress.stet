@@ -4,7 +4,7 @@ part proofs/progress
 import ./bitmap { Bitmap, Patches }
 import ./bits { count_positions }
 import ./rules
-import ./score { Gain, Score }
+import ./score { Gain, Score, Seconds }
 import ./suite { Suite }
 
 pub data Pick { test_index: Size, gain: Gain }
@@ -12,20 +12,23 @@ pub data Pick { test_index: Size, gain: Gain }
 pub spec fn tests_of(picks: [Pick]) -> List<Int> { picks.map(pick => Int(pick.test_index)) }
 
 // Each is the pick that plain greedy selection makes after the earlier ones, with its true gain.
-pub spec fn are_right(entries: [rules.Entry], picks: [Pick]) -> Bool {
+pub spec fn are_right(entries: [rules.Entry], limit: Seconds?, picks: [Pick]) -> Bool {
   opaque
   every i, pick in picks {
-    rules.is_next_pick(entries, tests_of(picks)[..i], pick.test_index)
+    rules.is_next_pick(entries, limit, tests_of(picks)[..i], pick.test_index)
       and pick.gain == rules.gain(entries, tests_of(picks)[..i], pick.test_index)
   }
 }
 
 pub type Progress {
   pub readonly suite: read Suite,
+  pub readonly limit: Seconds?,
+  pub readonly is_limit_lifted: Bool = false,
   reached: Bitmap,
   pub readonly picks: List<Pick>,
 }
-  claim are_right(@suite.entries(), @picks)
+  claim are_right(@suite.entries(), @limit, @picks)
+  claim if @is_limit_lifted { @needs_none_within_limit() }
   claim every position: Int {
     @reached.has(position) == @suite.covers(tests_of(@picks), position)
   }
@@ -43,7 +46,21 @@ pub data Candidate {
 
 const patch_bytes = 16
 
+// No test within the limit adds anything.
+pub spec fn Progress.needs_none_within_limit(self) -> Bool {
+  every test_index in 0..@suite.tests.size {
+    rules.is_over(@suite.entries(), @limit, test_index)
+      or rules.gain(@suite.entries(), tests_of(@picks), test_index) == 0
+  }
+}
+
+pub spec fn Progress.passes_over(self, test_index: Int) -> Bool {
+  not @is_limit_lifted and rules.is_over(@suite.entries(), @limit, test_index)
+}
+
+// To selection, a test that's passed over adds nothing.
 pub spec fn Progress.true_gain(self, test_index: Int) -> Int {
+  if @passes_over(test_index) { return 0 }
   rules.gain(@suite.entries(), tests_of(@picks), test_index)
 }
 
@@ -54,6 +71,7 @@ pub spec fn Progress.is_fresh(self, score: Score) -> Bool {
 // It's the test's score, or one that it had earlier.
 pub spec fn Progress.is_bound(self, score: Score) -> Bool {
   score.test_index < @suite.tests.size
+    and not @passes_over(score.test_index)
     and score.duration == @suite.tests[score.test_index].duration
     and score.gain >= @true_gain(score.test_index)
 }
@@ -75,21 +93,31 @@ pub spec fn Progress.is_sound(self, candidate: Candidate) -> Bool {
 }
 
 // The required tests count as already picked.
-pub fn Progress.new(suite: Suite) -> Progress {
-  claim identical(result.suite, suite) and result.picks.is_empty()
+pub fn Progress.new(suite: Suite, limit: Seconds?) -> Progress {
+  claim identical(result.suite, suite) and result.limit == limit and result.picks.is_empty()
 
-  Progress { suite, reached: suite.reached_by_required, picks: [] }
+  Progress { suite, limit, reached: suite.reached_by_required, picks: [] }
 }
 
-// A test that adds nothing has no score.
+// Lets the tests that are over the limit be picked too.
+pub fn Progress.lift_limit(edit self) {
+  proved require @needs_none_within_limit()
+  claim identical(@suite, old @suite) and @limit == old @limit and @is_limit_lifted
+
+  @is_limit_lifted = true
+}
+
+// A test that adds nothing, or is passed over, has no score.
 pub inline fn Progress.score_of(self, test_index: Int) -> Score? {
   claim match result {
     some(found) => found.test_index == test_index and @is_fresh(found)
     none => @true_gain(test_index) == 0
   }
 
+  each = @suite.tests[test_index]
+  if not @is_limit_lifted and each.is_over(@limit) { return none }
   gain = try Gain.of(@suite.gain(@reached, proof_only(tests_of(@picks)), test_index))
-  Score { gain, duration: @suite.tests[test_index].duration, test_index }
+  Score { gain, duration: each.duration, test_index }
 }
 
 pub fn Progress.candidate(self, fresh: Score) -> Candidate {
@@ -120,7 +148,12 @@ pub fn Progress.gain_of(self, candidate: Candidate) -> Size {
 
 pub fn Progress.pick(edit self, best: Candidate) {
   proved require @is_sound(best) and @is_fresh(best.score)
-  proved require rules.is_next_pick(@suite.entries(), tests_of(@picks), best.score.test_index)
+  proved require rules.is_next_pick(
+    @suite.entries(),
+    @limit,
+    tests_of(@picks),
+    best.score.test_index,
+  )
   claim @follows(old self, best.score.test_index)
 
   spec before = self
@@ -134,9 +167,16 @@ pub fn Progress.pick(edit self, best: Candidate) {
   @picks.push(pick)
 }
 
+// It picks from the same tests.
+pub spec fn Progress.has_same_choice(self, before: Progress) -> Bool {
+  identical(@suite, before.suite)
+    and @limit == before.limit
+    and @is_limit_lifted == before.is_limit_lifted
+}
+
 // It has one more pick than it had.
 pub spec fn Progress.follows(self, before: Progress, test_index: Int) -> Bool {
-  identical(@suite, before.suite) and tests_of(@picks) == tests_of(before.picks) + [test_index]
+  @has_same_choice(before) and tests_of(@picks) == tests_of(before.picks) + [test_index]
 }
 
 // A pick lowers gains, so every score is still a bound, and every remainder is still right.

@@ -4,6 +4,7 @@ part proofs/rules
 
 import ./bits { count_in }
 import ./digits { has_number }
+import ./score { Seconds }
 
 // A test as its line gives it. `text` is the part of the line that lists its checkpoints.
 pub spec data Entry { nanoseconds: Int, is_required: Bool, text: List<u8> }
@@ -17,6 +18,11 @@ pub spec fn reaches(suite: [Entry], test: Int, checkpoint: Int) -> Bool {
 
 pub spec fn nanoseconds(suite: [Entry], test: Int) -> Int {
   if 0 <= test < suite.size { suite[test].nanoseconds } else { 0 }
+}
+
+// The test takes longer than `--max-seconds` allows.
+pub spec fn is_over(suite: [Entry], limit: Seconds?, test: Int) -> Bool {
+  limit is some(longest) and nanoseconds(suite, test) > longest.units
 }
 
 pub spec fn required_reach(suite: [Entry], checkpoint: Int) -> Bool {
@@ -49,17 +55,23 @@ pub spec fn is_better(suite: [Entry], picked: [Int], a: Int, b: Int) -> Bool {
   left > right or left == right and a < b
 }
 
-// It adds something, and is better than every other test that does.
-pub spec fn is_next_pick(suite: [Entry], picked: [Int], test: Int) -> Bool {
+// A test within the limit goes ahead of any that's over it. Otherwise the better one does.
+pub spec fn is_ahead(suite: [Entry], limit: Seconds?, picked: [Int], a: Int, b: Int) -> Bool {
+  if is_over(suite, limit, a) != is_over(suite, limit, b) { return is_over(suite, limit, b) }
+  is_better(suite, picked, a, b)
+}
+
+// It adds something, and goes ahead of every other test that does.
+pub spec fn is_next_pick(suite: [Entry], limit: Seconds?, picked: [Int], test: Int) -> Bool {
   opaque
   0 <= test < suite.size and gain(suite, picked, test) > 0 and every other in 0..suite.size {
-    other == test or gain(suite, picked, other) == 0 or is_better(suite, picked, test, other)
+    other == test or gain(suite, picked, other) == 0 or is_ahead(suite, limit, picked, test, other)
   }
 }
 
 // Plain sequential greedy selection picks these, in order, and then no test adds anything.
-pub spec fn are_greedy_picks(suite: [Entry], picks: [Int]) -> Bool {
-  (every i, test in picks { is_next_pick(suite, picks[..i], test) })
+pub spec fn are_greedy_picks(suite: [Entry], limit: Seconds?, picks: [Int]) -> Bool {
+  (every i, test in picks { is_next_pick(suite, limit, picks[..i], test) })
     and every test in 0..suite.size { gain(suite, picks, test) == 0 }
 }
 

@@ -127,12 +127,12 @@ proof fn best_is_next_pick(rest: Selection, best: Candidate) {
   require every other in rest.contenders.all() { not score.beats(other.score, best.score) }
   require every other in 0..entries.size { other == index or rest.has_filed(other) }
 
-  claim rules.is_next_pick(entries, picked, index)
+  claim rules.is_next_pick(entries, rest.progress.limit, picked, index)
 
   prove every other in 0..entries.size {
     other == index
       or rules.gain(entries, picked, other) == 0
-      or rules.is_better(entries, picked, index, other)
+      or rules.is_ahead(entries, rest.progress.limit, picked, index, other)
   } by {
     if rest.contenders.all().first_where(each => each.score.test_index == other) is some(rival) {
       best_beats_rival(rest.progress, best.score, rival.score)

@@ -73,6 +73,7 @@ proof fn list_loses_nothing(suite: [Entry], required: [Int], kept: [Int]) {
 
 proof fn picked_is_decided(
   suite: [Entry],
+  limit: Seconds?,
   a: Plan,
   picks: [Int],
   staying: [Int],
@@ -80,10 +81,10 @@ proof fn picked_is_decided(
   other_picks: [Int],
   other_staying: [Int],
 ) {
-  require a.is_right_for(suite), a.has_picks(suite, picks, staying)
-  require b.is_right_for(suite), b.has_picks(suite, other_picks, other_staying)
+  require a.is_right_for(suite, limit), a.has_picks(suite, limit, picks, staying)
+  require b.is_right_for(suite, limit), b.has_picks(suite, limit, other_picks, other_staying)
   claim a.picked == b.picked and a.removed_count == b.removed_count
 
-  rules.picks_are_decided(suite, picks, other_picks)
+  rules.picks_are_decided(suite, limit, picks, other_picks)
   rules.staying_is_decided(suite, picks, staying, other_staying)
 }

@@ -2,7 +2,7 @@
 part of progress
 
 proof fn remainder_is_counted(progress: Progress, patches: Patches, test_index: Int) {
-  require progress.is_remainder(patches, test_index)
+  require progress.is_remainder(patches, test_index), not progress.passes_over(test_index)
 
   spec reached = progress.reached
   claim count_positions(position => patches.has(position) and not reached.has(position))
@@ -19,9 +19,9 @@ proof fn remainder_is_counted(progress: Progress, patches: Patches, test_index: 
 proof fn pick_is_right(progress: Progress, pick: Pick) {
   spec (entries, picks) = (progress.suite.entries(), progress.picks)
 
-  require rules.is_next_pick(entries, tests_of(picks), pick.test_index),
+  require rules.is_next_pick(entries, progress.limit, tests_of(picks), pick.test_index),
     pick.gain == progress.true_gain(pick.test_index)
 
   claim tests_of(picks + [pick]) == tests_of(picks) + [Int(pick.test_index)]
-  claim are_right(entries, picks + [pick])
+  claim are_right(entries, progress.limit, picks + [pick])
 }

@@ -2,22 +2,22 @@
 part of rules
 
 // A pick isn't required, and wasn't picked before.
-pub proof fn picks_are_new(suite: [Entry], picks: [Int]) {
-  require are_greedy_picks(suite, picks)
+pub proof fn picks_are_new(suite: [Entry], limit: Seconds?, picks: [Int]) {
+  require are_greedy_picks(suite, limit, picks)
   claim every j, test in picks {
     0 <= test < suite.size and not suite[test].is_required and every i in 0..j { picks[i] != test }
   }
 }
 
-pub proof fn kept_tests_are_new(suite: [Entry], picks: [Int], staying: [Int]) {
-  require are_greedy_picks(suite, picks), lists_in_order(staying, picks.size)
+pub proof fn kept_tests_are_new(suite: [Entry], limit: Seconds?, picks: [Int], staying: [Int]) {
+  require are_greedy_picks(suite, limit, picks), lists_in_order(staying, picks.size)
 
   spec kept = kept_tests(picks, staying)
   claim every j, test in kept {
     0 <= test < suite.size and not suite[test].is_required and every i in 0..j { kept[i] != test }
   }
 
-  picks_are_new(suite, picks)
+  picks_are_new(suite, limit, picks)
 }
 
 // Of the picks below `count` that `is_among` accepts, this has the first turn or else the last.
@@ -50,8 +50,8 @@ spec fn outermost(
 }
 
 // Greedy selection and the final pass never lose a checkpoint.
-pub proof fn rules_lose_nothing(suite: [Entry], picks: [Int], staying: [Int]) {
-  require are_greedy_picks(suite, picks), are_staying(suite, picks, staying)
+pub proof fn rules_lose_nothing(suite: [Entry], limit: Seconds?, picks: [Int], staying: [Int]) {
+  require are_greedy_picks(suite, limit, picks), are_staying(suite, picks, staying)
   claim lose_nothing(suite, kept_tests(picks, staying))
 
   prove every test in 0..suite.size {
@@ -100,24 +100,26 @@ pub proof fn each_kept_test_is_needed(suite: [Entry], picks: [Int], staying: [In
 
 // The rules leave no choice.
 
-pub proof fn picks_are_decided(suite: [Entry], a: [Int], b: [Int]) {
-  require are_greedy_picks(suite, a), are_greedy_picks(suite, b)
+pub proof fn picks_are_decided(suite: [Entry], limit: Seconds?, a: [Int], b: [Int]) {
+  require are_greedy_picks(suite, limit, a), are_greedy_picks(suite, limit, b)
   claim a == b
 
   shorter = min(a.size, b.size)
-  first_picks_are_decided(suite, a, b, shorter)
-  if shorter < a.size { unfold is_next_pick(suite, a[..shorter], a[shorter]) }
+  first_picks_are_decided(suite, limit, a, b, shorter)
+  if shorter < a.size { unfold is_next_pick(suite, limit, a[..shorter], a[shorter]) }
 
-  if shorter < b.size { unfold is_next_pick(suite, b[..shorter], b[shorter]) }
+  if shorter < b.size { unfold is_next_pick(suite, limit, b[..shorter], b[shorter]) }
 }
 
-proof fn first_picks_are_decided(suite: [Entry], a: [Int], b: [Int], count: Int) {
-  require are_greedy_picks(suite, a), are_greedy_picks(suite, b), 0 <= count <= min(a.size, b.size)
+proof fn first_picks_are_decided(suite: [Entry], limit: Seconds?, a: [Int], b: [Int], count: Int) {
+  require are_greedy_picks(suite, limit, a),
+    are_greedy_picks(suite, limit, b),
+    0 <= count <= min(a.size, b.size)
   decreases count
   claim a[..count] == b[..count]
 
   if count == 0 { return }
-  first_picks_are_decided(suite, a, b, count - 1)
+  first_picks_are_decided(suite, limit, a, b, count - 1)
 }
 
 // If two final passes differed, there'd be a first turn at which they did.
