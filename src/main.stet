@@ -1,4 +1,4 @@
-// nightly [--threads N] [--machines M] [--night SECONDS] [FILE]
+// nightly [--threads N] [--max-seconds SECONDS] [--machines M] [--night SECONDS] [FILE]
 //
 // Reads a suite, and prints the tests to run on standard output and a summary on standard error.
 import cli
@@ -19,16 +19,18 @@ import ./timetable { Capacity, Workload }
 data Options {
   file: cli.FileOrDash?,
   threads: ThreadCount?,    // use at most N threads, instead of one for each core
+  max_seconds: Length?,     // pass over longer tests, unless required or needed for a checkpoint
   machines: MachineCount?,  // print a timetable for M machines, instead of a list
-  night: NightLength?,      // print a timetable for nights of this length, instead of a list
+  night: Length?,           // print a timetable for nights of this length, instead of a list
 }
 
 type ThreadCount = Int where it >= 1
-type NightLength = SignedSeconds where it > 0
+type Length = SignedSeconds where it > 0
 
 Options is cli.Cli {
   file as "FILE",
   threads as "-j --threads N",
+  max_seconds as "--max-seconds SECONDS",
   machines as "--machines M",
   night as "--night SECONDS"
 }
@@ -41,7 +43,16 @@ const no_timetable: u8 = 4
 fn main() -> u8 {
   // The list is printed only once the suite has been read without a mistake, and it's that suite's.
   claim before io.with_stdout(_) { input.read_suite returned _ and plan.make_plan returned _ }
-  claim before report.list(listed, chosen) { chosen.is_right_for(listed.entries(), none) }
+  claim before report.list(listed, chosen) {
+    any cli.read<Options>(_) returned given {
+      chosen.is_right_for(listed.entries(), given.max_seconds)
+    }
+  }
+
+  claim before print_timetable(_, limit, _, _) {
+    any cli.read<Options>(_) returned given { limit == given.max_seconds }
+  }
+
   claim before report.list(listed, _) {
     any input.read_suite(_) returned whole { identical(whole, listed) }
   }
@@ -64,10 +75,10 @@ fn main() -> u8 {
     }
   }
 
-  chosen = plan.make_plan(suite)
+  chosen = plan.make_plan(suite, options.max_seconds)
   if options.machines is not none or options.night is not none {
     capacity = Capacity { machine_count: options.machines else 1, night_length: options.night }
-    return print_timetable(suite, proof_only(none), chosen, capacity)
+    return print_timetable(suite, proof_only(options.max_seconds), chosen, capacity)
   }
 
   io.with_stdout(add => add(report.list(suite, chosen))) catch e {

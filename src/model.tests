@@ -57,7 +57,7 @@ pub fn plain_only_by(tests: [PlainTest], chosen: [Int], index: Int) -> List<u64>
 }
 
 // Returns the whole list that should be printed, if each test is named for its position.
-pub fn plain_list(tests: [PlainTest]) -> Text {
+pub fn plain_list(tests: [PlainTest], limit: Int? = none) -> Text {
   var text = ""
   for index, each in tests {
     if each.is_required {
@@ -65,8 +65,8 @@ pub fn plain_list(tests: [PlainTest]) -> Text {
     }
   }
 
-  survivors = plain_survivors(tests)
-  for i, (index, gain) in plain_picks(tests) {
+  survivors = plain_survivors(tests, limit)
+  for i, (index, gain) in plain_picks(tests, limit) {
     if not survivors.has(index) { continue }
     own = plain_only_by(tests, survivors, index)
     text.add("t{index}\t{plain_seconds(tests[index].nanoseconds)}\tpick {i + 1} added {gain}; ")
@@ -153,13 +153,18 @@ pub fn plain_reach(tests: [PlainTest], chosen: [Int]) -> Set<u64> {
 }
 
 // Returns the rows and the nights' lines that should be printed, or none if there's no timetable.
-pub fn plain_printed(tests: [PlainTest], machines: Int, length: Int?) -> (Text, Text)? {
+pub fn plain_printed(
+  tests: [PlainTest],
+  machines: Int,
+  length: Int?,
+  limit: Int? = none,
+) -> (Text, Text)? {
   required = List.filled_by(tests.size, index => index).filter(index => tests[index].is_required)
-  listed = required + plain_survivors(tests)
+  listed = required + plain_survivors(tests, limit)
   list = listed.map(index => Int(tests[index].nanoseconds))
   :nights(nights) = plain_timetable(list, required.size, machines, length) else return none
 
-  list_text = plain_list(tests)
+  list_text = plain_list(tests, limit)
   list_rows = list_text.lines()
   total = Set.of(tests.flat_map(each => each.checkpoints)).size
   var rows = "", lines = "", have_run = List<Int>()
