@@ -82,7 +82,7 @@ def expected_list(tests, picks):
     return [f"{test.name}\t{suites.seconds(test.milliseconds)}\t{reason}" for test, reason in rows]
 
 
-def check_program(tests, picks, thread_counts):
+def check_program(tests, picks, thread_counts, options=()):
     """Returns the longest time that a run took, in seconds."""
     with open("suite.txt", "w") as file:
         suites.write(tests, file)
@@ -93,7 +93,7 @@ def check_program(tests, picks, thread_counts):
     for count, file_name in itertools.product(thread_counts, ["suite.txt", "-"]):
         # STET_CORES allows more threads than this machine may have cores.
         environment = {**os.environ, "STET_CORES": str(max(thread_counts))}
-        command = [os.environ["PROGRAM"], "--threads", str(count), file_name]
+        command = [os.environ["PROGRAM"], *options, "--threads", str(count), file_name]
         start = time.monotonic()
         piped = text if file_name == "-" else None
         output = subprocess.check_output(command, env=environment, input=piped)
