@@ -84,6 +84,26 @@ pub proof fn plan_is_decided(suite: [Entry], limit: Seconds?, a: Plan, b: Plan) 
   }
 }
 
+// A limit that no test exceeds changes nothing.
+pub proof fn high_limit_changes_nothing(
+  suite: [Entry],
+  limit: Seconds,
+  limited: Plan,
+  plain: Plan,
+) {
+  require every entry in suite { entry.nanoseconds <= limit.units }
+  require limited.is_right_for(suite, limit), plain.is_right_for(suite, none)
+  claim limited == plain
+
+  prove every picks: List<Int>, staying: List<Int> {
+    if limited.has_picks(suite, limit, picks, staying) {
+      limited.has_picks(suite, none, picks, staying)
+    }
+  }
+
+  plan_is_decided(suite, none, limited, plain)
+}
+
 // A test that takes longer than `limit` is picked only as a last resort.
 pub fn make_plan(suite: Suite, limit: Seconds? = none) -> Plan {
   spec entries = suite.entries()
@@ -103,6 +123,11 @@ pub fn make_plan(suite: Suite, limit: Seconds? = none) -> Plan {
     }
   }
 
+  // A pick is over the limit only if a checkpoint would be lost with just the tests within it.
+  claim every chosen in result.kept() {
+    if rules.is_over(entries, limit, chosen) { rules.is_last_resort(entries, limit, chosen) }
+  }
+
   // It has only the suite's tests, and runs none twice.
   claim every j, chosen in result.required + result.kept() {
     0 <= chosen < entries.size
@@ -114,6 +139,7 @@ pub fn make_plan(suite: Suite, limit: Seconds? = none) -> Plan {
   kept = staying.map(position => Int(picks[position].test_index))
   prove kept == rules.kept_tests(tests_of(picks), staying)
   proof rules.kept_tests_are_new(entries, limit, tests_of(picks), staying)
+  proof rules.long_picks_are_last_resorts(entries, limit, tests_of(picks))
   proof rules.rules_lose_nothing(entries, limit, tests_of(picks), staying)
 
   (reached, reached_twice) = reach_of(suite, kept)

@@ -75,6 +75,17 @@ pub spec fn are_greedy_picks(suite: [Entry], limit: Seconds?, picks: [Int]) -> B
     and every test in 0..suite.size { gain(suite, picks, test) == 0 }
 }
 
+// The test reaches a checkpoint that no required test does, nor any test within the limit.
+pub spec fn is_last_resort(suite: [Entry], limit: Seconds?, test: Int) -> Bool {
+  any checkpoint: u64 {
+    reaches(suite, test, checkpoint)
+      and not required_reach(suite, checkpoint)
+      and every other in 0..suite.size {
+        is_over(suite, limit, other) or not reaches(suite, other, checkpoint)
+      }
+  }
+}
+
 // The final pass. A pick is named by its position in `picks`.
 
 // The longer pick has its turn to be removed first, or the later one if they take the same time.

@@ -69,8 +69,16 @@ pub spec fn Timetable.is_sound_for(self, work: Workload, capacity: Capacity) -> 
     }
 }
 
+// The last of several nights runs a pick.
+spec fn has_no_spare_night(nights: [List<Slot>]) -> Bool {
+  nights.size <= 1 or not nights[nights.size - 1].is_empty()
+}
+
 pub fn make_timetable(work: Workload, capacity: Capacity) -> Timetable {
-  claim if succeeds { result.is_sound_for(work, capacity) }
+  claim if succeeds {
+    result.is_sound_for(work, capacity) and has_no_spare_night(result.nights)
+  }
+
   claim if capacity.night_length is none { succeeds and result.nights.size == 1 }
 
   var after_required = Machines.new(capacity.machine_count)
@@ -128,7 +136,10 @@ fn longest_first(work: Workload, from: Size, to: Size) -> List<Int> {
 
 fn plan_nights(work: Workload, capacity: Capacity, after_required: Machines) -> List<List<Slot>> {
   claim if capacity.night_length is none { succeeds and result.size == 1 }
-  claim if succeeds { 1 <= result.size <= max_nights }
+  claim if succeeds {
+    1 <= result.size <= max_nights and has_no_spare_night(result)
+  }
+
   claim if succeeds {
     every slots in result { can_follow(after_required, slots, work, capacity) }
   }
@@ -147,6 +158,8 @@ fn plan_nights(work: Workload, capacity: Capacity, after_required: Machines) -> 
       times_run_in(nights, position) + Int(waits) == Int(position >= work.required_count)
         and times_run_in(nights, position) >= 0
     }
+
+    invariant nights.is_empty() or is_waiting.has(true)
 
     if place_all(work, capacity, copy after_required, picks, is_waiting) is some(last_night) {
       nights.push(last_night)

@@ -20,6 +20,43 @@ pub proof fn kept_tests_are_new(suite: [Entry], limit: Seconds?, picks: [Int], s
   picks_are_new(suite, limit, picks)
 }
 
+// A test over the limit is never picked, even to be removed later, unless it's needed.
+pub proof fn long_picks_are_last_resorts(suite: [Entry], limit: Seconds?, picks: [Int]) {
+  require are_greedy_picks(suite, limit, picks)
+  claim every i, test in picks {
+    if is_over(suite, limit, test) { is_last_resort(suite, limit, test) }
+  } by {
+    long_pick_is_last_resort(suite, limit, picks[..i], test)
+  }
+}
+
+proof fn long_pick_is_last_resort(suite: [Entry], limit: Seconds?, picked: [Int], test: Int) {
+  require is_next_pick(suite, limit, picked, test)
+  claim if is_over(suite, limit, test) { is_last_resort(suite, limit, test) }
+
+  if not is_over(suite, limit, test) { return }
+
+  // What it adds is new, and no test within the limit adds anything.
+  prove every other in 0..suite.size {
+    is_over(suite, limit, other) or gain(suite, picked, other) == 0
+  }
+
+  gain_is_zero(suite, picked, test)
+  prove every other in 0..suite.size {
+    is_over(suite, limit, other)
+      or every checkpoint: u64 { not adds(suite, picked, other, checkpoint) }
+  } by {
+    gain_is_zero(suite, picked, other)
+  }
+}
+
+proof fn gain_is_zero(suite: [Entry], picked: [Int], test: Int) {
+  claim (gain(suite, picked, test) == 0)
+    == every checkpoint: u64 { not adds(suite, picked, test, checkpoint) }
+
+  bits.count_is_zero(0, 1 << 64, checkpoint => adds(suite, picked, test, checkpoint))
+}
+
 // Of the picks below `count` that `is_among` accepts, this has the first turn or else the last.
 // It's
 // -1 if there are none.
