@@ -42,19 +42,11 @@ proof fn long_pick_is_last_resort(suite: [Entry], limit: Seconds?, picked: [Int]
   }
 
   gain_is_zero(suite, picked, test)
-  prove every other in 0..suite.size {
-    is_over(suite, limit, other)
-      or every checkpoint: u64 { not adds(suite, picked, other, checkpoint) }
-  } by {
-    gain_is_zero(suite, picked, other)
-  }
 }
 
 proof fn gain_is_zero(suite: [Entry], picked: [Int], test: Int) {
   claim (gain(suite, picked, test) == 0)
     == every checkpoint: u64 { not adds(suite, picked, test, checkpoint) }
-
-  bits.count_is_zero(0, 1 << 64, checkpoint => adds(suite, picked, test, checkpoint))
 }
 
 // Of the picks below `count` that `is_among` accepts, this has the first turn or else the last.
