@@ -101,6 +101,7 @@ fn print_timetable(
     identical(listed, suite)
       and kept == chosen
       and printed.is_sound_for(Workload.of(suite, chosen), capacity)
+      and timetable.has_no_spare_night(printed.nights)
   }
 
   claim before report.night_summaries(printed, counts) {

@@ -70,7 +70,7 @@ pub spec fn Timetable.is_sound_for(self, work: Workload, capacity: Capacity) -> 
 }
 
 // The last of several nights runs a pick.
-spec fn has_no_spare_night(nights: [List<Slot>]) -> Bool {
+pub spec fn has_no_spare_night(nights: [List<Slot>]) -> Bool {
   nights.size <= 1 or not nights[nights.size - 1].is_empty()
 }
 
