@@ -44,14 +44,34 @@ list or the timetable couldn't be written, and 4 if there's no timetable.
 Input that's cut just after a line's ending can't be told from a smaller suite, and gets that
 suite's list. So check that whatever wrote it finished. In a pipeline, use `set -o pipefail`.
 
+## Passing over long tests
+`--max-seconds SECONDS` passes over the tests that take longer than that. The value is above 0, and
+written as a test's seconds are. A test of exactly that length is within the limit, and the default
+is no limit. A test that's passed over takes no pick number, and isn't a removed pick, but the
+summary's totals still count it.
+
+    $ printf 'soak 12 1 2 3 4 5\nalu 5 1 2\ncache 8 3 4 5\n' | tmp/nightly --max-seconds 10
+    alu	5	pick 1 added 2; only it reaches checkpoint 1 and 1 more
+    cache	8	pick 2 added 3; only it reaches checkpoint 3 and 2 more
+    nightly: kept 2 of 3 tests, 13 of 25 seconds, reaching 5 checkpoints; removed 0 redundant picks
+
+Without the limit, `soak` alone would stay.
+
+**The limit never costs a required test or a checkpoint,** so the list can still have a longer test.
+A required one always stays. And if only longer tests reach some checkpoints, picking goes on among
+those once no test within the limit adds anything. Such a test's row looks like any other.
+
+With `--machines` or `--night`, the timetable is planned from this list. `--night` doesn't set the
+limit by itself.
+
 ## Timetables
 With either of these options, it prints a timetable that shares the list among machines and nights.
 - `--machines M` is how many tests can run at once, from 1 to 1,000,000. The default is 1.
 - `--night SECONDS` is a night's length, above 0 and written as a test's seconds are. The default is
   no limit, so there's one night.
 
-The required tests run every night, and each pick on one night, the most valuable soonest. NOTES.md
-says just how they're placed.
+The required tests run every night, and each pick on one night, the most valuable soonest. The
+timetable stops as soon as no pick waits. NOTES.md says just how they're placed.
 
     $ tmp/nightly --night 36 sample.txt > timetable.tsv
     nightly: kept 3 of 5 tests, 40 of 3640.5 seconds, reaching 9 checkpoints; removed 1 redundant pick
@@ -95,6 +115,8 @@ first takes about 2 s through one, even on four threads.
 A timetable adds a few tenths of a second at most, besides the time to write it. The longest, with
 nearly 200,000 required tests on each of 365 nights, has 73 million rows and takes 2 s into a pipe.
 
+`--max-seconds` makes little difference to the times.
+
 Numbering related checkpoints together saves time and memory, and numbers of up to 7 digits are read
 fastest. A test takes a byte for each 8 neighboring checkpoints that it reaches any of, and 13 more
 for each 512. What an earlier required test reaches mostly isn't stored at all.
@@ -118,14 +140,17 @@ claims as given, and that a parallel loop gives a plain loop's result.
   input's order, and no test twice.
 - Each pick is the one that plain sequential greedy selection would make, with ratios compared
   exactly and the earlier test winning a tie, and picking goes on until no test adds anything. This
-  covers the loop that picks, with its stale scores, tiers, heap and remainders.
+  covers the loop that picks, with its stale scores, tiers, heap and remainders. With
+  `--max-seconds`, it's the best test within the limit, for as long as any of those adds something.
+- A test over the limit is picked only if it reaches a checkpoint that no required test does, nor
+  any test within the limit. A limit that no test exceeds gives the same plan as no limit.
 - The final pass removes just the picks that aren't needed at their turn, longest first. Each pick
   that stays reaches a checkpoint that no other test in the plan does.
 - The plan's numbers are true: which pick each test was, what it added, how many checkpoints only it
   reaches, the lowest of those, and the counts of checkpoints and of removed picks. Printing them is
   only tested.
-- The same tests have just one right plan. So it can't depend on the number of threads, or on which
-  checkpoints their timing left out.
+- The same tests and limit have just one right plan. So it can't depend on the number of threads, or
+  on which checkpoints their timing left out.
 - No checkpoint is lost, added or altered between a line's digits and selection, in scanning,
   bundling, marking, packing, joining the parts or renumbering. The only exception is one that's
   left out because a required test is known to reach it, which is checked, as below.
@@ -137,6 +162,7 @@ claims as given, and that a parallel loop gives a plain loop's result.
   whole duration, and none ends after the night does. It uses no more machines than it's given, and
   from 1 to 365 nights. With no limit on a night, there's always a timetable, of one night.
 - Each required test runs once every night, and each other test in the list once, on one night.
+  The last of several nights runs a pick, so no spare night follows.
 - Each night's counts of checkpoints, reached and still unreached, are true, and none is unreached
   after the last night. Printing a timetable and its counts is only tested.
 
@@ -156,6 +182,8 @@ claims as given, and that a parallel loop gives a plain loop's result.
 - That a valid suite is accepted, that one with a mistake is refused, and that the first mistake is
   the one reported. Tests cut a small suite at every byte, and a script cuts one of 200,000 tests,
   and passes it by name, by a redirect and by a pipe.
+- Reading the value of `--max-seconds`. test/max_seconds.py compares a limited list for 200,000 tests
+  with the reference, on 1 to 7 threads.
 - That a file that changes while it's being read is refused.
 - That what's printed says what the plan does: each row's name, seconds and reason, that the whole
   list is written, the summary with its totals of seconds, and the exit codes. The whole list is
