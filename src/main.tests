@@ -590,7 +590,7 @@ test "with a limit, the whole list and timetable are the plain version's" (seed:
   tests = random_tests(seed, 20)
   longest = tests.map(each => each.nanoseconds).max() else return
   limit = random_limit(seed, tests)
-  length = 1 + 2 * longest
+  length = 1 + each(longest / 2, 2 * longest)
   option = "--max-seconds {Seconds.units(limit)}"
   with_tool(() => {
     list = run_command(option, input: text_of(tests))
