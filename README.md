@@ -131,45 +131,46 @@ Laziness is little help if each pick lowers many scores that are close together.
 | 50 million | 3.5 GB | 89 s | 6.8 GB |
 
 ## What's proved, checked and tested
-src/rules.stet states the rules on the input alone: each test's duration, whether it's required, and
-the text that lists its checkpoints. The proofs are about runs that finish. They take the library's
-claims as given, and that a parallel loop gives a plain loop's result.
+The proofs start from the tests as they were read, and end at the list or timetable that's ready to
+print. Printing is only tested, and so is most of reading. The proofs are about runs that finish.
+They take the library's claims as given, and that a parallel loop gives a plain loop's result.
+src/rules.stet states the rules for a list, and src/timetable.stet those for a timetable.
 
-**Proved,** for the tests that were read:
-- The plan reaches every checkpoint that any test's line lists. It has every required test, in the
-  input's order, and no test twice.
+**Proved of a list:**
+- It reaches every checkpoint that any test's line lists. It has every required test, in the input's
+  order, and no test twice.
 - Each pick is the one that plain sequential greedy selection would make, with ratios compared
-  exactly and the earlier test winning a tie, and picking goes on until no test adds anything. This
-  covers the loop that picks, with its stale scores, tiers, heap and remainders. With
-  `--max-seconds`, it's the best test within the limit, for as long as any of those adds something.
-- A test over the limit is picked only if it reaches a checkpoint that no required test does, nor
-  any test within the limit. A limit that no test exceeds gives the same plan as no limit.
-- The final pass removes just the picks that aren't needed at their turn, longest first. Each pick
-  that stays reaches a checkpoint that no other test in the plan does.
-- The plan's numbers are true: which pick each test was, what it added, how many checkpoints only it
-  reaches, the lowest of those, and the counts of checkpoints and of removed picks. Printing them is
-  only tested.
-- The same tests and limit have just one right plan. So it can't depend on the number of threads, or
-  on which checkpoints their timing left out.
-- No checkpoint is lost, added or altered between a line's digits and selection, in scanning,
-  bundling, marking, packing, joining the parts or renumbering. The only exception is one that's
-  left out because a required test is known to reach it, which is checked, as below.
-- The list is made from that plan, and only after reading has ended with no mistake reported.
-- No list is made unless at least one test was read.
-- A line with no ending is never parsed, and a piece of input that stops in the middle of a line
-  fails to parse. That the last piece is passed on and its failure is reported is only tested.
-- A timetable is made from that same plan. No machine runs two tests at once, each test gets its
-  whole duration, and none ends after the night does. It uses no more machines than it's given, and
-  from 1 to 365 nights. With no limit on a night, there's always a timetable, of one night.
-- Each required test runs once every night, and each other test in the list once, on one night.
-  The last of several nights runs a pick, so no spare night follows.
+  exactly and the earlier test winning a tie. Picking goes on until no test adds anything.
+- With `--max-seconds`, the tests within the limit are picked first. A longer test is picked only if
+  it reaches a checkpoint that none of those does, nor any required test. It needn't be the shortest
+  test that reaches it. A limit that no test exceeds changes nothing.
+- The final pass goes through the picks longest first, and removes one just when the tests that are
+  left reach all that it does. Each pick that stays reaches a checkpoint that no other test in the
+  list does.
+- Each reason's numbers are true, and so are the summary's counts of checkpoints and removed picks.
+- The same tests, in the same order and with the same limit, get the same list on any number of
+  threads.
+- No list or timetable is made if reading reported a mistake, or found no test.
+- A line with no ending is never taken for a test. That the whole suite is then refused is only
+  tested.
+
+**Proved of a timetable:**
+- It has the list's tests. Each required test runs once every night, and each pick once in all.
+- No machine runs two tests at once, each test gets its whole duration, and none ends after the night
+  does. It uses no more machines than there are. That the night's length and the number of machines
+  are the ones that you gave is only tested.
+- It takes from 1 to 365 nights, and the last of several nights always runs a pick.
 - Each night's counts of checkpoints, reached and still unreached, are true, and none is unreached
-  after the last night. Printing a timetable and its counts is only tested.
+  after the last night.
+- With no limit on a night, there's always a timetable, of one night. With a limit, it's only tested
+  that you get one whenever NOTES.md says so. Its way of placing tests can fail where another would
+  fit them.
 
 **Checked on every run,** before anything is printed. The program panics otherwise.
-- Every checkpoint that was left out of a test is one that a required test in the suite reaches. The
-  proofs above rest on this check, since the threads' sharing of what they know isn't proved.
-- The plan reaches every stored checkpoint, and each pick that stays has one of its own. Both are
+- To save memory, a test is stored without the checkpoints that required tests are already known to
+  reach. It's checked that a required test does reach each of those. The proofs above rest on this
+  check.
+- The list reaches every stored checkpoint, and each pick that stays has one of its own. Both are
   proved too, without the check.
 
 **Only tested:**
@@ -185,7 +186,7 @@ claims as given, and that a parallel loop gives a plain loop's result.
 - Reading the value of `--max-seconds`. test/max_seconds.py compares a limited list for 200,000 tests
   with the reference, on 1 to 7 threads.
 - That a file that changes while it's being read is refused.
-- That what's printed says what the plan does: each row's name, seconds and reason, that the whole
+- That what's printed says what was chosen: each row's name, seconds and reason, that the whole
   list is written, the summary with its totals of seconds, and the exit codes. The whole list is
   compared with a plain version in src/model.tests, which shares nothing with src/rules.stet.
 - That a timetable is the one that NOTES.md describes: which machine and night each test gets, when
