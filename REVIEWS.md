@@ -46,3 +46,54 @@ The program does what NOTES.md says in each of these, but they could hurt. The w
   removed during the run.
 - 200,000 tests that are identical, nested, overlapping, all needed or all of 0 seconds.
   Also 5 million tests, and one line of 50 million checkpoints. Each of those took 5 s at most.
+
+## 2027-01-07, at b968081
+**No bug found.** This review looked where the one above didn't, and its five points are still open.
+
+### For the owner to decide
+Neither README.md nor NOTES.md rules these out, but they could hurt. The worst is first.
+
+1. **A test with an empty duration loses a checkpoint, with no warning.** A table that's exported
+   with tabs could have one, for a new test that hasn't been timed yet:
+
+       printf 'alu\t\t3\t5\t6\ncache\t6\t5\t6\n' | tmp/main
+
+   It exits with 0. `alu` is taken to last 3 seconds, so checkpoint 3 is gone and `cache` is dropped.
+   A name that ends in a space and a number slips likewise: `alu 7 3600 1 2` is a test of 7 seconds
+   that reaches checkpoint 3600. The second can't be seen. Should two tabs after a name be refused?
+2. **A comment can hide a damaged stretch of the file.** A crash can leave a block of zero bytes.
+   Write `# test N` and `tN 5 required N` on two lines, for N from 0 to 999, and zero the 4,096 bytes
+   from offset 12,288. That starts in a comment, so it exits with 0 and says `kept 868 of 868 tests`.
+   132 required tests are lost. Zeros that start in a test's line are refused. Should a zero byte in
+   a comment be a mistake, as a lone CR is?
+3. **The slow suites go on getting slower past the end of README.md's table.** Each of these has
+   200,000 tests with about 2,000 checkpoints each, and is under 4 GB. The last column is a short C
+   program that keeps every gain up to date through an index from checkpoints to tests.
+
+   | Checkpoints | Seconds for a test | 4 threads | Index, 1 thread |
+   |-|-|-|-|
+   | At random from 50 million (the table's 89 s) | 60 | 59 s | not run |
+   | At random from 200 million | 60 | 196 s and 229 s | 49 s |
+   | The same | 60 to 64 | 134 s | 42 s |
+   | The same | 60 to 659 | 52 s | 45 s |
+   | Each pair of 64 random settings, of 256 values each | 60 | 146 s | 43 s |
+
+   The two programs printed the same lists. It isn't counted as a bug, since you chose to keep lazy
+   selection and the index isn't quick either. But the worst is over three times the slowest suite
+   that you accepted, and the durations needn't be quite equal. Is that acceptable too?
+4. **One stalled read ends the run.** If a read of the suite's file takes over about 30 seconds, as
+   it might on a network disk, it exits with 2 and says only `it's busy`. With `strace` holding up a
+   read, 28 s got the list and 35 s didn't. A pipe that paused for 70 s was waited for. Should a file
+   be too?
+
+### What was tried
+- Each shape in test/suites.py, at 6,000 tests, as a file and through a pipe, against
+  test/reference.py: under valgrind, which has no AVX-512, and with `STET_CORES` at 64, 256 and 1,000.
+- Input from `<(…)`, /dev/stdin, a removed file, a socket, a terminal, tmpfs, and a file that's only
+  partly in the system's cache. Odd paths, other spellings of the options, and closed or nonblocking
+  standard streams. A writer that sends a line at a time, and a writer or reader that pauses.
+- 14 signals in the middle of reading, and 4 in the middle of writing. A connection that's reset, a
+  terminal that hangs up, a limit on the output's size, and errors injected into reads, writes and
+  the starting of threads. No run exited with 0 unless it had printed the whole, right list.
+- 200,000 tests with checkpoints that are multiples of 2^16, 2^32 or 2^48, in sliding windows, in
+  pairs of settings, or very unevenly shared. A timetable of 365 nights on 199,636 machines.
