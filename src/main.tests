@@ -113,8 +113,7 @@ test "a suite with a mistake gets no list" with scenarios {
 }
 
 fn cut_short_at(line_number: Int) -> CommandResult {
-  message = "the line has no line ending, so the input may have been cut short"
-  CommandResult { exit_code: 1, stderr: "nightly: line {line_number}: {message}\n" }
+  mistake_at(line_number, "the line has no line ending, so the input may have been cut short")
 }
 
 test "a suite that stops in the middle of a number gets no list" with scenarios {
@@ -143,6 +142,26 @@ test "a cut replaces any mistake on its own line, but not an earlier one" with s
     run = run_command("", input: "alu four 3 5\ncache 6 12")
     expect run.exit_code == 1 and run.stdout == ""
     expect run.stderr.starts_with("nightly: line 1: \"four\" isn't a duration")
+  })
+}
+
+fn mistake_at(line_number: Int, message: Str) -> CommandResult {
+  CommandResult { exit_code: 1, stderr: "nightly: line {line_number}: {message}\n" }
+}
+
+test "zeros that start in a comment can't hide the tests that they overwrote" with scenarios {
+  message = "the comment has a zero byte, so the input may be damaged"
+  var damaged = List.filled_by(1000, n => "# test {n}\nt{n} 5 required {n}\n").join("").into_bytes()
+  for edit byte in damaged[12_288..12_288 + 4096] { byte = 0 }
+
+  with_tool(() => {
+    write_file("in", damaged)
+    expect run_command("in")
+      == mistake_at(damaged[..12_288].count(byte => byte == '\n') + 1, message)
+
+    zeros = "\u{0}".repeat(12)
+    write_file("in", "# test 1\nt1 5 required 1\n# te{zeros}quired 2\n# test 3\nt3 5 required 3\n")
+    expect run_command("in") == mistake_at(3, message)
   })
 }
 
