@@ -79,6 +79,16 @@ test "a suite may stop just after a line's ending, and nowhere else" {
   }
 }
 
+test "a suite with zero bytes anywhere is refused, at the line where they start" {
+  var text = copy "\u{feff}# a\r\nä 1.5e1 required 12\n \t\r\n\n\t# b c\nb\t2 345 6\r\n#\n".bytes
+  start = each(0..text.size)
+  end = min(start + each(1, 2, 5, 16, text.size), text.size)
+  for edit byte in text[start..end] { byte = 0 }
+
+  line_count = text[..start].count(byte => byte == '\n')
+  expect names_in(text) fails Mistake { line_number: line_count + 1, .. }
+}
+
 test "a byte order mark isn't part of the first line" {
   expect names_in(concat([byte_order_mark, "# note\na 1 1\n"])) == ["a"]
 }

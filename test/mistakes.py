@@ -21,6 +21,8 @@ for index in [1, across, across + 1, len(lines) - 1]:
         f"{line} 12x": '"12x" isn\'t a checkpoint',
         f"{line} {2**64}{' 7' * 100}": f'"{2**64}" isn\'t a checkpoint',
         f"test_0 {line.partition(' ')[2]}": '"test_0" is already named on line 1',
+        f"# {line}\0": "the comment has a zero byte",
+        "#" + "\0" * 2**21: "the comment has a zero byte",
     }
 
     for wrong, message in mistakes.items():
