@@ -24,6 +24,7 @@
 10. Each night's numbers are true.
 11. A test over `--max-seconds` is picked only if it reaches a checkpoint that no required test does,
     nor any test within the limit. A limit that no test exceeds changes nothing.
+12. A suite with a zero byte anywhere is refused.
 
 ## Other rules
 - The test that comes first in the input wins a tie.
@@ -55,7 +56,8 @@
   earlier one.
 - A suite needs no closing line, so a cut just after a line's ending goes unnoticed.
 - A byte order mark is skipped at the start of the input, but not where files have been joined.
-- A CR with no LF after it is a mistake, even in a comment.
+- A CR with no LF after it is a mistake, even in a comment. In a comment, it's reported ahead of a
+  zero byte.
 - A file whose size or modification time changes while it's being read is refused, as unreadable
   input is. Renaming another file over it does no harm, and the list is the old one's. Standard
   input is checked only after a plain `< FILE`, with none of it read yet.

@@ -28,6 +28,7 @@ between the fields. Blank lines, and lines that begin with `#`, are skipped.
 - Every line ends in LF or CR LF, the last one too. Otherwise the input may have been cut short, and
   is refused.
 - There has to be at least one test.
+- A zero byte is a mistake, even in a comment, since a crash can leave zeros where tests were.
 - A name is printable UTF-8 with no spaces, and no two tests may share one.
 - Seconds go from 0 to 9.2e9, with up to 9 decimal places.
 - Checkpoints are whole numbers from 0 to 2^64 - 1, in any order. They needn't be close together.
@@ -182,7 +183,7 @@ src/rules.stet states the rules for a list, and src/timetable.stet those for a t
   and keeping each name with its test.
 - That a valid suite is accepted, that one with a mistake is refused, and that the first mistake is
   the one reported. Tests cut a small suite at every byte, and a script cuts one of 200,000 tests,
-  and passes it by name, by a redirect and by a pipe.
+  and passes it by name, by a redirect and by a pipe. Tests also put zeros at every byte of a suite.
 - Reading the value of `--max-seconds`. test/max_seconds.py compares a limited list for 200,000 tests
   with the reference, on 1 to 7 threads.
 - That a file that changes while it's being read is refused.

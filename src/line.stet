@@ -15,6 +15,7 @@ pub data Heading { name: Str, duration: Seconds, is_required: Bool }
 pub type Problem =
   | cut_short
   | cr_in_comment
+  | zero_in_comment
   | bad_name(Text)
   | no_duration
   | bad_duration(Text)
@@ -24,6 +25,7 @@ pub fn Problem.message(self) -> Text {
   match self {
     :cut_short => "the line has no line ending, so the input may have been cut short"
     :cr_in_comment => "the comment has a CR with no LF after it: lines have to end in LF or CR LF"
+    :zero_in_comment => "the comment has a zero byte, so the input may be damaged"
     :bad_name(name) => "the name \"{visible(name)}\" isn't printable UTF-8"
     :no_duration => "the name has no duration after it"
     :bad_duration(field) => "\"{visible(field)}\" isn't a duration: "
@@ -60,8 +62,10 @@ pub fn parse_heading(text: [u8]) -> (Heading, Size)? {
   (name_field, after_name) = next_field(text, 0)
   if name_field.is_empty() { return none }
   if name_field.starts_with("#") {
-    // If a CR was meant to end the line, there may be tests after it.
-    if without_cr(text, 0, text.find_or_end('\n')).has('\r') { fail Problem.cr_in_comment }
+    // Tests may be hidden after a CR that was meant to end the line, or under a crash's zeros.
+    comment = without_cr(text, 0, text.find_or_end('\n'))
+    if comment.has('\r') { fail Problem.cr_in_comment }
+    if comment.has(0) { fail Problem.zero_in_comment }
     return none
   }
 

@@ -35,6 +35,11 @@ test "blank lines and comments have no test" {
   expect read_line(each("", " \t", "# a 1 2", "  #")) is none
 }
 
+test "a comment's lone CR is reported ahead of its zero byte" {
+  expect parse_heading(each("# \u{0} \r a\n", "# \r \u{0}\r\n")) fails Problem.cr_in_comment
+  expect parse_heading(" # \u{0}\r\n") fails Problem.zero_in_comment
+}
+
 test "a duration is read exactly" {
   expect parsed("a 0").duration == 0
   expect parsed("a 0.000000001").duration.units == 1
