@@ -165,6 +165,23 @@ test "zeros that start in a comment can't hide the tests that they overwrote" wi
   })
 }
 
+test "an empty cell for a duration can't turn a checkpoint into one" with scenarios {
+  message = "the name is followed by an empty duration: "
+    + "put just one tab, or spaces, between a name and its seconds"
+  with_tool(() => {
+    expect run_command("", input: "cache\t6\t5\t6\nalu\t\t3\t5\t6\n") == mistake_at(2, message)
+  })
+}
+
+test "several tabs are fine anywhere but after a name" with scenarios {
+  expect_list(
+    "",
+    "#\t\tname\t\tseconds\nalu \t 4\t\t3\t\t5\t\t\n\t\tboot\t6\t\trequired\t\t7\n",
+    ["boot\t6\trequired", "alu\t4\tpick 1 added 2; only it reaches checkpoint 3 and 1 more"],
+    "kept 2 of 2 tests, 10 of 10 seconds, reaching 3 checkpoints; removed 0 redundant picks",
+  )
+}
+
 test "a missing file and a bad option exit with 2" with scenarios {
   with_tool(() => {
     expect run_command("x")
