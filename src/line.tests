@@ -54,6 +54,24 @@ test "a bad duration is refused, and never rounded" {
 
 test "a name needs a duration" { expect read_line("a ") fails Problem.no_duration }
 
+test "a table's row is read by its columns or refused, whichever cells after the name are empty" {
+  padding = each("", " ")
+  (duration, flag) = (each("", "4"), each("", "required"))
+  checkpoints = [each("", "3"), each("", "5")]
+  cells: List<Str> = ["alu", duration, flag, checkpoints[0], checkpoints[1]]
+  row = cells.map(cell => "{padding}{cell}{padding}").join("\t")
+  if duration.is_empty() {
+    expect read_line(row) fails _
+  } else {
+    expect read_line(row) == Line {
+      name: "alu",
+      duration: 4,
+      is_required: not flag.is_empty(),
+      words: words.words_of(checkpoints.filter_map(cell => cell.to_u64())),
+    }
+  }
+}
+
 test "a bad checkpoint is refused" {
   field =
     each("-1", "+1", "1.0", "1-3", "1,2", "x", "#", "1\r2", "18446744073709551616", "required")
