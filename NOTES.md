@@ -51,6 +51,8 @@
   That includes a float that's printed in full, such as 0.30000000000000004.
 - A name has only letters, marks, numbers, punctuation and symbols, as Unicode has them. So a
   no-break space, a zero-width space or a joiner in one is a mistake.
+- A forbidden character in a name is reported ahead of an empty duration. A name with only blanks
+  after it has no duration, however many of them are tabs.
 - A last line with no ending is reported as cut short, whatever it holds, even if that's a comment,
   only blanks or a CR at its end. That replaces any other mistake on the line, but not an
   earlier one.

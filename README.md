@@ -31,6 +31,9 @@ between the fields. Blank lines, and lines that begin with `#`, are skipped.
 - A zero byte is a mistake, even in a comment, since a crash can leave zeros where tests were.
 - A name is printable UTF-8 with no spaces, and no two tests may share one.
 - Seconds go from 0 to 9.2e9, with up to 9 decimal places.
+- Two or more tabs between a name and the next field are an empty duration, which is a mistake, even
+  with spaces among them. To line durations up, use one tab or spaces. An empty duration between
+  spaces can't be seen: the first checkpoint is then taken for the seconds.
 - Checkpoints are whole numbers from 0 to 2^64 - 1, in any order. They needn't be close together.
 
 **The output** has a line for each test that stays: its name, its seconds and its reason, with tabs

@@ -18,6 +18,7 @@ pub type Problem =
   | zero_in_comment
   | bad_name(Text)
   | no_duration
+  | empty_duration
   | bad_duration(Text)
   | bad_checkpoint(Text)
 
@@ -28,6 +29,8 @@ pub fn Problem.message(self) -> Text {
     :zero_in_comment => "the comment has a zero byte, so the input may be damaged"
     :bad_name(name) => "the name \"{visible(name)}\" isn't printable UTF-8"
     :no_duration => "the name has no duration after it"
+    :empty_duration => "the name is followed by an empty duration: "
+      + "put just one tab, or spaces, between a name and its seconds"
     :bad_duration(field) => "\"{visible(field)}\" isn't a duration: "
       + "expected seconds from 0 to 9.2e9, with up to 9 decimal places"
     :bad_checkpoint(field) =>
@@ -73,6 +76,12 @@ pub fn parse_heading(text: [u8]) -> (Heading, Size)? {
 
   (duration_field, after_duration) = next_field(text, after_name)
   if duration_field.is_empty() { fail Problem.no_duration }
+
+  // In a table with tabs, the field after an empty cell belongs to a later column.
+  if text[after_name..after_duration].count(byte => byte == '\t') > 1 {
+    fail Problem.empty_duration
+  }
+
   duration = parse_duration(duration_field) else fail Problem.bad_duration(excerpt(duration_field))
 
   (flag, after_flag) = next_field(text, after_duration)

@@ -54,6 +54,13 @@ test "a bad duration is refused, and never rounded" {
 
 test "a name needs a duration" { expect read_line("a ") fails Problem.no_duration }
 
+test "two tabs after a name are an empty duration, whatever field follows" {
+  gap = each("\t\t", " \t  \t ", "\t\t\t")
+  expect read_line("a{gap}{each("3 5", "required 5", "x")}") fails Problem.empty_duration
+  expect read_line("a\u{a0}{gap}3 5") fails Problem.bad_name(_)
+  expect read_line("a{gap}{each("", "\r\n\t3")}") fails Problem.no_duration
+}
+
 test "a table's row is read by its columns or refused, whichever cells after the name are empty" {
   padding = each("", " ")
   (duration, flag) = (each("", "4"), each("", "required"))
