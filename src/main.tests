@@ -606,6 +606,18 @@ test "a timetable is planned from the limited list, and a night sets no limit" w
   })
 }
 
+test "a limit doesn't bring in a longer test that nothing needs" with scenarios {
+  input = "quick 10 1 2\na 11 1 3 4\nb 11 2 5 6\nsoak 21 3 4 5 6\n"
+  with_tool(() => {
+    run = run_command("--max-seconds 10 --night 20", input: input)
+    expect run.exit_code == 0
+      and run.stdout.lines() == [
+        "1\t1\t0\ta\t11\tpick 2 added 2; only it reaches checkpoint 1 and 2 more",
+        "2\t1\t0\tb\t11\tpick 3 added 2; only it reaches checkpoint 2 and 2 more",
+      ]
+  })
+}
+
 test "a bad limit exits with 2" with scenarios {
   value = each("0", "-1", "8h", "1e10", "1.0000000001")
   with_tool(() => {
