@@ -128,6 +128,13 @@ pub fn make_plan(suite: Suite, limit: Seconds? = none) -> Plan {
     if rules.is_over(entries, limit, chosen) { rules.is_last_resort(entries, limit, chosen) }
   }
 
+  // Nor is it there if the required tests and the shorter ones would reach everything.
+  claim every chosen in result.kept() {
+    if rules.is_over(entries, limit, chosen) {
+      rules.needs_length(entries, rules.nanoseconds(entries, chosen))
+    }
+  }
+
   // It has only the suite's tests, and runs none twice.
   claim every j, chosen in result.required + result.kept() {
     0 <= chosen < entries.size

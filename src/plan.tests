@@ -83,3 +83,16 @@ test "a limit loses no checkpoint and no required test, and keeps no long test w
     }
   }
 }
+
+test "a pick is over the limit only if the required and the shorter tests would lose a checkpoint" (
+  seed: u64,
+) {
+  tests = random_tests(seed, 80)
+  limit = each(1, random_limit(seed, tests))
+  everything = Set.of(tests.flat_map(each => each.checkpoints))
+  for pick in make_plan(suite_of(tests), Seconds.units(limit)).picked {
+    length = tests[pick.test_index].nanoseconds
+    others = tests.filter(each => each.is_required or each.nanoseconds < length)
+    expect length <= limit or Set.of(others.flat_map(each => each.checkpoints)) != everything
+  }
+}

@@ -86,6 +86,17 @@ pub spec fn is_last_resort(suite: [Entry], limit: Seconds?, test: Int) -> Bool {
   }
 }
 
+// Some checkpoint is reached by no required test, and only by tests that take at least this long.
+pub spec fn needs_length(suite: [Entry], length: Int) -> Bool {
+  any checkpoint: u64 {
+    is_reached(suite, checkpoint)
+      and not required_reach(suite, checkpoint)
+      and every other in 0..suite.size {
+        nanoseconds(suite, other) >= length or not reaches(suite, other, checkpoint)
+      }
+  }
+}
+
 // The final pass. A pick is named by its position in `picks`.
 
 // The longer pick has its turn to be removed first, or the later one if they take the same time.
