@@ -12,7 +12,8 @@
 1. The chosen tests reach every checkpoint that the full suite reaches.
 2. A required test always stays.
 3. Each pick is the one that plain sequential greedy selection would make, with ratios compared
-   exactly. With `--max-seconds`, that's among the tests within the limit, while any adds something.
+   exactly. With `--max-seconds`, that's among the tests within the limit, while any adds something,
+   and then among those within the raised limit.
 4. The output is the same at any thread count, whether it's a list or a timetable.
 5. No test stays without need. Unless it's required, it reaches a checkpoint that no other chosen
    test does, and its reason names one.
@@ -23,7 +24,8 @@
    So the nights together reach every checkpoint.
 10. Each night's numbers are true.
 11. A test over `--max-seconds` is picked only if it reaches a checkpoint that no required test does,
-    nor any test within the limit. A limit that no test exceeds changes nothing.
+    nor any test within the limit. And it's picked only if some checkpoint can't be reached by any
+    required test or any shorter test. A limit that no test exceeds changes nothing.
 12. A suite with a zero byte anywhere is refused.
 
 ## Other rules
@@ -33,9 +35,8 @@
   checkpoint. All such tests tie.
 - If either of two tests could be removed, but not both, the longer one goes, or the one that was
   picked later if they take the same time.
-- Once no test within `--max-seconds` adds anything, picking goes on in the same way among the longer
-  ones, and so does the numbering. The final pass then takes all the picks, so it removes a short one
-  that a long one has made redundant.
+- The final pass takes the picks from before and after `--max-seconds` was raised together, so it
+  removes a short one that a long one has made redundant.
 - Selection stays lazy, though that takes up to a minute and a half on the slow suites in README.md.
 - Required tests are listed in the input's order, and the picks in the order of picking.
 - Only the first mistake in a suite is reported, with its line number.

@@ -62,8 +62,11 @@ summary's totals still count it.
 Without the limit, `soak` alone would stay.
 
 **The limit never costs a required test or a checkpoint,** so the list can still have a longer test.
-A required one always stays. And if only longer tests reach some checkpoints, picking goes on among
-those once no test within the limit adds anything. Such a test's row looks like any other.
+A required one always stays. And if checkpoints are still unreached once no test within the limit
+adds anything, the limit is raised, once, to the least length at which the tests within it reach them
+all. Picking and its numbering go on among those tests, and longer ones are still passed over. A
+required test's length doesn't raise the limit. The list may take longer in total than it would with
+no limit. A long test's row looks like any other.
 
 With `--machines` or `--night`, the timetable is planned from this list. `--night` doesn't set the
 limit by itself.
@@ -119,7 +122,8 @@ first takes about 2 s through one, even on four threads.
 A timetable adds a few tenths of a second at most, besides the time to write it. The longest, with
 nearly 200,000 required tests on each of 365 nights, has 73 million rows and takes 2 s into a pipe.
 
-`--max-seconds` makes little difference to the times.
+`--max-seconds` makes little difference to the times. If most tests are over it, finding how far to
+raise it adds a tenth to a quarter.
 
 Numbering related checkpoints together saves time and memory, and numbers of up to 7 digits are read
 fastest. A test takes a byte for each 8 neighboring checkpoints that it reaches any of, and 13 more
@@ -146,8 +150,11 @@ src/rules.stet states the rules for a list, and src/timetable.stet those for a t
 - Each pick is the one that plain sequential greedy selection would make, with ratios compared
   exactly and the earlier test winning a tie. Picking goes on until no test adds anything.
 - With `--max-seconds`, the tests within the limit are picked first. A longer test is picked only if
-  it reaches a checkpoint that none of those does, nor any required test. It needn't be the shortest
-  test that reaches it. A limit that no test exceeds changes nothing.
+  it reaches a checkpoint that none of those does, nor any required test. A limit that no test
+  exceeds changes nothing.
+- The limit is raised to just the least length that reaches everything. So a pick is over the limit
+  only if some checkpoint can't be reached by any required test or any shorter test. That checkpoint
+  needn't be one of its own.
 - The final pass goes through the picks longest first, and removes one just when the tests that are
   left reach all that it does. Each pick that stays reaches a checkpoint that no other test in the
   list does.

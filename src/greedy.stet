@@ -42,10 +42,11 @@ pub fn pick_tests(suite: Suite, limit: Seconds? = none) -> List<Pick> {
 
   var so_far = pick_all(Progress.new(suite, limit))
 
-  // No checkpoint may be lost, so the tests over the limit are picked for what only they reach.
-  if suite.tests.any(each => each.is_over(limit)) {
-    so_far.lift_limit()
+  // No checkpoint may be lost, so the limit is raised if some are still unreached.
+  if suite.tests.any(each => each.is_over(limit)) and so_far.needed_length() is some(length) {
+    so_far.raise_limit(length)
     so_far = pick_all(so_far)
+    proof rules.longer_tests_add_nothing(suite.entries(), tests_of(so_far.picks), length.units)
   }
 
   so_far.into_picks()

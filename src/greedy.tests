@@ -63,10 +63,29 @@ test "tests over the limit come last, and are scored by what only they reach" {
   expect picks_of(tests, 9) == [(2, 2), (3, 1), (1, 2)]
 }
 
-test "a limit that every test exceeds, or none does, changes no pick" (seed: u64) {
+test "the limit is raised once, and no further than the checkpoints need" {
+  // Test 2 is as long as the one that sets the limit, and goes ahead of shorter ones.
+  tests = [optional(12, [1]), optional(20, [2]), optional(20, [1, 2, 3]), optional(11, [3])]
+  expect picks_of(tests + [optional(21, [1, 2, 3])], 10) == [(2, 3)]
+
+  long = [optional(12, [1]), optional(12, [2]), optional(13, [1, 2])]
+  expect picks_of(long + [required(99, [3])], 10) == [(0, 1), (1, 1)]
+  expect picks_of(long + [optional(99, [3])], 10) == [(2, 2), (3, 1)]
+}
+
+test "a limit that no test exceeds changes no pick" (seed: u64) {
   tests = random_tests(seed, 80).filter(each => each.nanoseconds > 1)
   longest = tests.map(each => Int(each.nanoseconds)).max() else return
-  expect picks_of(tests, each(1, longest)) == picks_of(tests)
+  expect picks_of(tests, longest) == picks_of(tests)
+}
+
+test "a limit that every test exceeds changes no pick, if the longest is needed" (seed: u64) {
+  var tests = random_tests(seed, 80).filter(each => each.nanoseconds > 1)
+  expect picks_of(tests, 1) == plain_picks(tests, 1)
+
+  longest = tests.map(each => each.nanoseconds).max() else return
+  tests.push(optional(longest, [u64.max_value()]))
+  expect picks_of(tests, 1) == picks_of(tests)
 }
 
 test "the picks are the plain version's, with a limit" (seed: u64) {

@@ -11,14 +11,30 @@ pub fn plain_picks(tests: [PlainTest], limit: Int? = none) -> List<(Int, Int)> {
     if each.is_required { reached.extend(each.checkpoints) }
   }
 
-  loop {
-    some((best, gain)) = plain_best(tests, reached, limit) else return picks
-    picks.push((best, gain))
-    reached.extend(tests[best].checkpoints)
+  for longest in [limit, limit.map(given => plain_raised_limit(tests, given))] {
+    while plain_best(tests, reached, longest) is some((best, gain)) {
+      picks.push((best, gain))
+      reached.extend(tests[best].checkpoints)
+    }
   }
+
+  picks
 }
 
-// Returns the next pick and its gain. The limit is ignored if no test within it adds anything.
+// Returns the least length, from the limit up, at which the required tests and those within it
+// reach every checkpoint.
+fn plain_raised_limit(tests: [PlainTest], limit: Int) -> Int {
+  total = Set.of(tests.flat_map(each => each.checkpoints)).size
+  lengths = tests.map(each => Int(each.nanoseconds)).filter(length => length > limit)
+  for length in [limit] + lengths.sorted() {
+    allowed = tests.filter(each => each.is_required or each.nanoseconds <= length)
+    if Set.of(allowed.flat_map(each => each.checkpoints)).size == total { return length }
+  }
+
+  panic("the whole suite reaches every checkpoint")
+}
+
+// Returns the next pick among the tests within the limit, and its gain.
 fn plain_best(tests: [PlainTest], reached: Set<u64>, limit: Int?) -> (Int, Int)? {
   var best = 0, best_gain = 0
   for index, each in tests {
@@ -28,8 +44,7 @@ fn plain_best(tests: [PlainTest], reached: Set<u64>, limit: Int?) -> (Int, Int)?
     if gain > 0 and (best_gain == 0 or is_better) { (best, best_gain) = (index, gain) }
   }
 
-  if best_gain > 0 { return (best, best_gain) }
-  if limit is none { none } else { plain_best(tests, reached, none) }
+  if best_gain > 0 { (best, best_gain) } else { none }
 }
 
 // Returns the positions of the picked tests that survive the final pass, in the order of picking.

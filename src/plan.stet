@@ -104,7 +104,8 @@ pub proof fn high_limit_changes_nothing(
   plan_is_decided(suite, none, limited, plain)
 }
 
-// A test that takes longer than `limit` is picked only as a last resort.
+// A test that takes longer than `limit` is picked only as a last resort, and the limit is then
+// raised no further than it has to be.
 pub fn make_plan(suite: Suite, limit: Seconds? = none) -> Plan {
   spec entries = suite.entries()
   claim result.is_right_for(entries, limit)

@@ -1,6 +1,7 @@
 // The picks so far, and what a test would add to them. Only the right pick can be made here.
 part proofs/progress
 
+import parallel
 import ./bitmap { Bitmap, Patches }
 import ./bits { count_positions }
 import ./rules
@@ -23,12 +24,13 @@ pub spec fn are_right(entries: [rules.Entry], limit: Seconds?, picks: [Pick]) ->
 pub type Progress {
   pub readonly suite: read Suite,
   pub readonly limit: Seconds?,
-  pub readonly is_limit_lifted: Bool = false,
+  pub readonly raised_limit: Seconds? = none,
   reached: Bitmap,
   pub readonly picks: List<Pick>,
 }
   claim are_right(@suite.entries(), @limit, @picks)
-  claim if @is_limit_lifted { @needs_none_within_limit() }
+  claim if @raised_limit is some(length) { @can_raise_limit_to(length) }
+  claim every test_index in tests_of(@picks) { not @passes_over(test_index) }
   claim every position: Int {
     @reached.has(position) == @suite.covers(tests_of(@picks), position)
   }
@@ -54,8 +56,15 @@ pub spec fn Progress.needs_none_within_limit(self) -> Bool {
   }
 }
 
+pub spec fn Progress.can_raise_limit_to(self, length: Seconds) -> Bool {
+  @needs_none_within_limit()
+    and @limit is some(given)
+    and length > given
+    and rules.is_least_length(@suite.entries(), length.units)
+}
+
 pub spec fn Progress.passes_over(self, test_index: Int) -> Bool {
-  not @is_limit_lifted and rules.is_over(@suite.entries(), @limit, test_index)
+  rules.is_over(@suite.entries(), @raised_limit else @limit, test_index)
 }
 
 // To selection, a test that's passed over adds nothing.
@@ -95,16 +104,89 @@ pub spec fn Progress.is_sound(self, candidate: Candidate) -> Bool {
 // The required tests count as already picked.
 pub fn Progress.new(suite: Suite, limit: Seconds?) -> Progress {
   claim identical(result.suite, suite) and result.limit == limit and result.picks.is_empty()
+  claim result.raised_limit is none
 
   Progress { suite, limit, reached: suite.reached_by_required, picks: [] }
 }
 
-// Lets the tests that are over the limit be picked too.
-pub fn Progress.lift_limit(edit self) {
-  proved require @needs_none_within_limit()
-  claim identical(@suite, old @suite) and @limit == old @limit and @is_limit_lifted
+// Returns the least length at which the tests within it reach all that's still unreached, or none
+// if nothing is. Going from the shortest test up, it's that of the last one to add anything.
+pub fn Progress.needed_length(self) -> Seconds? {
+  proved require @raised_limit is none and @needs_none_within_limit()
+  claim match result {
+    some(length) => @can_raise_limit_to(length)
+    none => every test_index in 0..@suite.tests.size {
+      rules.gain(@suite.entries(), tests_of(@picks), test_index) == 0
+    }
+  }
 
-  @is_limit_lifted = true
+  useful = @useful_tests()
+  var reached = copy @reached, length: Seconds? = none
+  spec var taken = tests_of(@picks)
+  @suite.each_set(useful, (i, checkpoints) => {
+    invariant every position: Int { reached.has(position) == @suite.covers(taken, position) }
+    invariant @has_taken(taken, length, useful[i..])
+
+    proof suite.gain_is_counted(
+      @suite,
+      taken,
+      useful[i],
+      position => checkpoints.has(position) and not reached.has(position),
+    )
+    proof next_is_taken(self, taken, length, useful, i)
+    if reached.count_missing(checkpoints) > 0 {
+      reached.add(checkpoints)
+      length = @suite.tests[useful[i]].duration
+      spec taken = taken + [useful[i]]
+    }
+  })
+
+  proof all_are_taken(self, taken, length)
+  length
+}
+
+// Returns the tests that add anything, shortest first. They're counted on all cores.
+fn Progress.useful_tests(self) -> List<Int> {
+  proved require @needs_none_within_limit()
+  claim @are_long_and_sorted(result)
+  claim every test_index in 0..@suite.tests.size {
+    result.has(test_index) == (rules.gain(@suite.entries(), tests_of(@picks), test_index) > 0)
+  }
+
+  picked: ProofOnly<List<Int>> = proof_only(tests_of(@picks))
+  is_useful = parallel.filled_by(@suite.tests.size, test_index => {
+    @suite.tests[test_index].is_over(@limit) and @suite.gain(@reached, picked, test_index) > 0
+  })
+
+  var useful = List<Int>()
+  for test_index in 0..is_useful.size {
+    if is_useful[test_index] { useful.push(test_index) }
+  }
+
+  prove every test_index in 0..is_useful.size { useful.has(test_index) == is_useful[test_index] }
+  prove every test_index in useful { 0 <= test_index < is_useful.size and is_useful[test_index] }
+  parallel.sort_by_int(edit useful, test_index => @suite.tests[test_index].duration.units)
+  prove every test_index in useful { 0 <= test_index < is_useful.size and is_useful[test_index] }
+  prove every test_index in useful { rules.is_over(@suite.entries(), @limit, test_index) }
+  prove every j, later in useful {
+    every i in 0..j {
+      @suite.tests[useful[i]].duration.units <= @suite.tests[later].duration.units
+    }
+  }
+
+  prove every test_index in 0..is_useful.size { useful.has(test_index) == is_useful[test_index] }
+  prove every test_index in 0..is_useful.size {
+    is_useful[test_index] or rules.gain(@suite.entries(), picked, test_index) == 0
+  }
+
+  useful
+}
+
+pub fn Progress.raise_limit(edit self, length: Seconds) {
+  proved require @raised_limit is none and @can_raise_limit_to(length)
+  claim identical(@suite, old @suite) and @limit == old @limit and @raised_limit == length
+
+  @raised_limit = length
 }
 
 // A test that adds nothing, or is passed over, has no score.
@@ -115,7 +197,7 @@ pub inline fn Progress.score_of(self, test_index: Int) -> Score? {
   }
 
   each = @suite.tests[test_index]
-  if not @is_limit_lifted and each.is_over(@limit) { return none }
+  if each.is_over(@raised_limit else @limit) { return none }
   gain = try Gain.of(@suite.gain(@reached, proof_only(tests_of(@picks)), test_index))
   Score { gain, duration: each.duration, test_index }
 }
@@ -164,6 +246,7 @@ pub fn Progress.pick(edit self, best: Candidate) {
 
   pick = Pick { test_index: best.score.test_index, gain: best.score.gain }
   proof pick_is_right(before, pick)
+  proof rules.gains_stay_zero(@suite.entries(), tests_of(@picks), pick.test_index)
   @picks.push(pick)
 }
 
@@ -171,7 +254,7 @@ pub fn Progress.pick(edit self, best: Candidate) {
 pub spec fn Progress.has_same_choice(self, before: Progress) -> Bool {
   identical(@suite, before.suite)
     and @limit == before.limit
-    and @is_limit_lifted == before.is_limit_lifted
+    and @raised_limit == before.raised_limit
 }
 
 // It has one more pick than it had.

@@ -61,12 +61,18 @@ pub spec fn is_ahead(suite: [Entry], limit: Seconds?, picked: [Int], a: Int, b: 
   is_better(suite, picked, a, b)
 }
 
-// It adds something, and goes ahead of every other test that does.
+// It adds something and isn't too long, and goes ahead of every other such test.
 pub spec fn is_next_pick(suite: [Entry], limit: Seconds?, picked: [Int], test: Int) -> Bool {
   opaque
-  0 <= test < suite.size and gain(suite, picked, test) > 0 and every other in 0..suite.size {
-    other == test or gain(suite, picked, other) == 0 or is_ahead(suite, limit, picked, test, other)
-  }
+  0 <= test < suite.size
+    and gain(suite, picked, test) > 0
+    and not is_too_long(suite, limit, test)
+    and every other in 0..suite.size {
+      other == test
+        or gain(suite, picked, other) == 0
+        or is_too_long(suite, limit, other)
+        or is_ahead(suite, limit, picked, test, other)
+    }
 }
 
 // Plain sequential greedy selection picks these, in order, and then no test adds anything.
@@ -95,6 +101,16 @@ pub spec fn needs_length(suite: [Entry], length: Int) -> Bool {
         nanoseconds(suite, other) >= length or not reaches(suite, other, checkpoint)
       }
   }
+}
+
+// With the required tests, those within this length reach everything, and no lower one would do.
+pub spec fn is_least_length(suite: [Entry], length: Int) -> Bool {
+  needs_length(suite, length) and not needs_length(suite, length + 1)
+}
+
+// The test is over the limit, even once that's been raised to the least length that would do.
+pub spec fn is_too_long(suite: [Entry], limit: Seconds?, test: Int) -> Bool {
+  is_over(suite, limit, test) and not needs_length(suite, nanoseconds(suite, test))
 }
 
 // The final pass. A pick is named by its position in `picks`.

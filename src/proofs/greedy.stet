@@ -132,6 +132,7 @@ proof fn best_is_next_pick(rest: Selection, best: Candidate) {
   prove every other in 0..entries.size {
     other == index
       or rules.gain(entries, picked, other) == 0
+      or rules.is_too_long(entries, rest.progress.limit, other)
       or rules.is_ahead(entries, rest.progress.limit, picked, index, other)
   } by {
     if rest.contenders.all().first_where(each => each.score.test_index == other) is some(rival) {

@@ -49,6 +49,46 @@ proof fn gain_is_zero(suite: [Entry], picked: [Int], test: Int) {
     == every checkpoint: u64 { not adds(suite, picked, test, checkpoint) }
 }
 
+// A test that adds nothing never will, and nor will one that's been picked.
+pub proof fn gains_stay_zero(suite: [Entry], picked: [Int], next: Int) {
+  claim every test: Int {
+    if test == next or gain(suite, picked, test) == 0 { gain(suite, picked + [next], test) == 0 }
+  } by {
+    gain_is_zero(suite, picked, test)
+    gain_is_zero(suite, picked + [next], test)
+  }
+}
+
+pub proof fn shortest_useful_test_is_needed(suite: [Entry], picked: [Int], test: Int) {
+  require gain(suite, picked, test) > 0
+  require every other in 0..suite.size {
+    nanoseconds(suite, other) >= nanoseconds(suite, test) or gain(suite, picked, other) == 0
+  }
+
+  claim needs_length(suite, nanoseconds(suite, test))
+
+  gain_is_zero(suite, picked, test)
+}
+
+// If tests within a length reach everything, no checkpoint needs a longer one.
+pub proof fn length_is_enough(suite: [Entry], picked: [Int], length: Int) {
+  require every test in 0..suite.size { gain(suite, picked, test) == 0 }
+  require every test in picked { nanoseconds(suite, test) <= length }
+  claim not needs_length(suite, length + 1)
+}
+
+// Once no test within a length that's enough adds anything, no longer one does.
+pub proof fn longer_tests_add_nothing(suite: [Entry], picked: [Int], length: Int) {
+  require not needs_length(suite, length + 1)
+  require every test in 0..suite.size {
+    nanoseconds(suite, test) > length or gain(suite, picked, test) == 0
+  }
+
+  claim every test in 0..suite.size { gain(suite, picked, test) == 0 } by {
+    gain_is_zero(suite, picked, test)
+  }
+}
+
 // Of the picks below `count` that `is_among` accepts, this has the first turn or else the last.
 // It's
 // -1 if there are none.
