@@ -496,11 +496,13 @@ test "the whole timetable is the plain version's" (seed: u64) with scenarios {
 const with_soak =
   "boot 3 required 1\nsoak 12 1 2 3 4 5 6 7 8 9\nalu 5 2 3 4\ncache 8 5 6 7\nfpu 4 8 9\n"
 
-// Checks that a run prints these rows and this summary, from a file and from standard input.
-fn expect_list(options: Str, input: Str, rows: [Str], summary: Str) {
+// Checks that a run prints these rows, this summary and any line about what's over the limit, from
+// a file and from standard input.
+fn expect_list(options: Str, input: Str, rows: [Str], summary: Str, over: Str = "") {
+  over_line = if over.is_empty() { "" } else { "nightly: over --max-seconds: {over}\n" }
   expected = CommandResult {
     stdout: rows.map(row => "{row}\n").join(""),
-    stderr: "nightly: {summary}\n",
+    stderr: "nightly: {summary}\n{over_line}",
   }
 
   with_tool(() => {
@@ -568,6 +570,7 @@ test "a required test stays though it's over the limit, and what it reaches isn'
     "smoke 1 1\nboot 30 required 1 2\nalu 4 2 3\n",
     ["boot\t30\trequired", "alu\t4\tpick 1 added 1; only it reaches checkpoint 3"],
     "kept 2 of 3 tests, 34 of 35 seconds, reaching 3 checkpoints; removed 0 redundant picks",
+    over: "1 required test and 0 picks; the longest takes 30 seconds",
   )
 }
 
@@ -581,6 +584,7 @@ test "a long test stays for a checkpoint that no short one reaches, and may repl
       "soak\t20\tpick 3 added 1; only it reaches checkpoint 1 and 3 more",
     ],
     "kept 2 of 4 tests, 30 of 69 seconds, reaching 5 checkpoints; removed 1 redundant pick",
+    over: "0 required tests and 1 pick; the longest takes 20 seconds",
   )
 }
 
@@ -615,6 +619,63 @@ test "a limit doesn't bring in a longer test that nothing needs" with scenarios 
         "1\t1\t0\ta\t11\tpick 2 added 2; only it reaches checkpoint 1 and 2 more",
         "2\t1\t0\tb\t11\tpick 3 added 2; only it reaches checkpoint 2 and 2 more",
       ]
+    expect run.stderr.contains(
+      "nightly: over --max-seconds: 0 required tests and 2 picks; the longest takes 11 seconds\n"
+        + "nightly: night 1:"
+    )
+  })
+}
+
+test "a required test doesn't raise the limit, but is counted as over it" with scenarios {
+  expect_list(
+    "--max-seconds 10 --threads 4",
+    "boot 50 required 1\nalu 12 2\ncache 20 2 3 4\nfpu 15 5\nsmoke 10 6\n"
+      + "soak 20.000000001 1 2 3 4 5 6\n",
+    [
+      "boot\t50\trequired",
+      "smoke\t10\tpick 1 added 1; only it reaches checkpoint 6",
+      "cache\t20\tpick 2 added 3; only it reaches checkpoint 2 and 2 more",
+      "fpu\t15\tpick 3 added 1; only it reaches checkpoint 5",
+    ],
+    "kept 4 of 6 tests, 95 of 127.000000001 seconds, reaching 6 checkpoints; "
+      + "removed 0 redundant picks",
+    over: "1 required test and 2 picks; the longest takes 50 seconds",
+  )
+}
+
+test "a removed pick isn't counted as over the limit" with scenarios {
+  expect_list(
+    "--max-seconds 10",
+    "quick 1 1\nmid 11 2 3\nsoak 99.50 2 3 4\nhuge 100 2 3 4\n",
+    [
+      "quick\t1\tpick 1 added 1; only it reaches checkpoint 1",
+      "soak\t99.5\tpick 3 added 1; only it reaches checkpoint 2 and 2 more",
+    ],
+    "kept 2 of 4 tests, 100.5 of 211.5 seconds, reaching 4 checkpoints; removed 1 redundant pick",
+    over: "0 required tests and 1 pick; the longest takes 99.5 seconds",
+  )
+}
+
+test "a long test is counted once, however many nights it runs" with scenarios {
+  input = "boot 6 required 1\nalu 4 2 3\nfpu 3 4\n"
+  with_tool(() => {
+    run = run_command("--max-seconds 5 --night 10", input: input)
+    expect run.exit_code == 0 and run.stdout == run_command("--night 10", input: input).stdout
+    expect run.stderr.lines()[1..] == [
+      "nightly: over --max-seconds: 1 required test and 0 picks; the longest takes 6 seconds",
+      "nightly: night 1: 2 tests, ends at 10 seconds, reaches 3 checkpoints, 1 still unreached",
+      "nightly: night 2: 2 tests, ends at 9 seconds, reaches 2 checkpoints, 0 still unreached",
+    ]
+  })
+}
+
+test "the counts of long tests have commas, and the longest always takes \"seconds\""
+    with scenarios {
+  (seconds, limit) = each((1, "0.5"), (1200, "600"))
+  input = List.filled_by(1000, i => "r{i} {seconds} required\np{i} {seconds} {i}\n").join("")
+  with_tool(() => {
+    expect run_command("--max-seconds {limit}", input: input).stderr
+      .ends_with(": 1,000 required tests and 1,000 picks; the longest takes {seconds} seconds\n")
   })
 }
 
