@@ -3,7 +3,7 @@ import random
 import sim
 import tasks
 import server/scenarios { CommandResult, run_command, start_command, write_file }
-import ./model { plain_list, plain_printed, random_limit, random_tests }
+import ./model { plain_list, plain_over_line, plain_printed, random_limit, random_tests }
 import ./samples { text_of }
 import ./score { Seconds }
 
@@ -704,6 +704,7 @@ test "with a limit, the whole list and timetable are the plain version's" (seed:
   with_tool(() => {
     list = run_command(option, input: text_of(tests))
     expect list.exit_code == 0 and list.stdout == plain_list(tests, limit)
+    expect list.stderr.cut('\n').1 == plain_over_line(tests, limit)
 
     run = run_command(
       "{option} --machines 2 --night {Seconds.units(length)}",
@@ -712,7 +713,7 @@ test "with a limit, the whole list and timetable are the plain version's" (seed:
     if plain_printed(tests, 2, length, limit) is some((rows, lines)) {
       expect run == CommandResult { stdout: rows, stderr: list.stderr + lines }
     } else {
-      expect run.exit_code == 4 and run.stdout == ""
+      expect run.exit_code == 4 and run.stdout == "" and run.stderr.lines().size == 1
     }
   })
 }

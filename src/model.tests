@@ -92,6 +92,22 @@ pub fn plain_list(tests: [PlainTest], limit: Int? = none) -> Text {
   text
 }
 
+// Returns the line about the list's tests that are over the limit, which is empty if there are
+// none.
+pub fn plain_over_line(tests: [PlainTest], limit: Int) -> Text {
+  survivors = plain_survivors(tests, limit)
+  var required = 0, picks = 0, longest = 0
+  for index, each in tests {
+    if each.nanoseconds <= limit or not (each.is_required or survivors.has(index)) { continue }
+    if each.is_required { required += 1 } else { picks += 1 }
+    longest = max(longest, each.nanoseconds)
+  }
+
+  if longest == 0 { return "" }
+  "nightly: over --max-seconds: {required.with_noun("required test")} and "
+    + "{picks.with_noun("pick")}; the longest takes {plain_seconds(longest)} seconds\n"
+}
+
 fn plain_seconds(nanoseconds: i128) -> Text {
   var text = "{nanoseconds / 1_000_000_000}.{Int(nanoseconds % 1_000_000_000).zero_pad(9)}"
   while text.ends_with("0") { _ = text.pop() }

@@ -1,5 +1,9 @@
 #!/usr/bin/env python3
 """With a limit, two hundred thousand tests get exactly the right list, in seconds."""
+import os
+import subprocess
+from decimal import Decimal
+
 import reference
 import suites
 
@@ -43,3 +47,12 @@ assert last_picks != list(reference.indexed_picks(rest)), "the raised limit shou
 options = ["--max-seconds", str(LIMIT_SECONDS)]
 longest = reference.check_program(tests, first_picks + last_picks, [1, 2, 4, 7], options)
 assert longest < 20, f"a run took {longest:.1f} seconds"
+
+run = subprocess.run([os.environ["PROGRAM"], *options, "suite.txt"], capture_output=True, text=True)
+rows = [row.split("\t") for row in run.stdout.splitlines()]
+over = [row for row in rows if Decimal(row[1]) > LIMIT_SECONDS]
+required = sum(row[2] == "required" for row in over)
+assert run.stderr.splitlines()[1:] == [
+    f"nightly: over --max-seconds: {required:,} required tests and {len(over) - required:,} picks; "
+    f"the longest takes {max((row[1] for row in over), key=Decimal)} seconds"
+], run.stderr

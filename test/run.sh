@@ -41,6 +41,12 @@ if [ -w /dev/full ]; then
   expect_text err 'the list is incomplete'
   expect_exit 3 sh -c 'echo "a 1 1" | "$PROGRAM" --machines 2 > /dev/full'
   expect_text err 'the timetable is incomplete'
+
+  # A run that fails says nothing of the tests over the limit.
+  for options in '' '--machines 2'; do
+    expect_exit 3 sh -c "echo 'a 2 1' | \"\$PROGRAM\" --max-seconds 1 $options > /dev/full"
+    test "$(wc -l < err)" -eq 1
+  done
 fi
 
 expect_exit 2 "$PROGRAM" missing
