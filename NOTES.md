@@ -1,12 +1,7 @@
 # Notes
 
 ## Open questions
-1. May a test that's over `--max-seconds` stay when it can't be done without? The ticket passes over
-   every such test, but it doesn't lift rules 1 and 2 below, so they win where they clash with it. A
-   required test stays however long it is. If only tests over the limit reach a checkpoint, one of
-   them is picked, last: `quick 1 1` and `soak 99 2` both stay with `--max-seconds 10`. It gets an
-   ordinary row, with no warning, and can still be too long for a night. The other choices are to
-   refuse such a suite, or to give up those checkpoints and rule 1.
+None.
 
 ## Rules that must always hold
 1. The chosen tests reach every checkpoint that the full suite reaches.
@@ -79,4 +74,5 @@
 - There's no timetable of more than 365 nights. A test that doesn't fit is reported ahead of that,
   and a mistake in the suite ahead of both.
 - An empty list gets one night, which ends at 0.
-- A night's line says "seconds" even for 1, and puts commas only in counts, as the summary does.
+- A night's line says "seconds" even for 1, and puts commas only in counts, as the summary does. So
+  does the line about tests over `--max-seconds`.

@@ -66,7 +66,17 @@ A required one always stays. And if checkpoints are still unreached once no test
 adds anything, the limit is raised, once, to the least length at which the tests within it reach them
 all. Picking and its numbering go on among those tests, and longer ones are still passed over. A
 required test's length doesn't raise the limit. The list may take longer in total than it would with
-no limit. A long test's row looks like any other.
+no limit.
+
+A long test's row looks like any other. But if the list has a test over the limit that you gave, a
+line on standard error says so, straight after the summary. The exit code is still 0.
+
+    $ printf 'boot 30 required 1\nalu 5 2\nsoak 99 3\n' | tmp/nightly --max-seconds 10 > list.tsv
+    nightly: kept 3 of 3 tests, 134 of 134 seconds, reaching 3 checkpoints; removed 0 redundant picks
+    nightly: over --max-seconds: 1 required test and 1 pick; the longest takes 99 seconds
+
+It counts each test once, however many nights it runs, and leaves out removed picks. A run that
+fails has no such line.
 
 With `--machines` or `--night`, the timetable is planned from this list. `--night` doesn't set the
 limit by itself.
@@ -198,8 +208,9 @@ src/rules.stet states the rules for a list, and src/timetable.stet those for a t
   with the reference, on 1 to 7 threads.
 - That a file that changes while it's being read is refused.
 - That what's printed says what was chosen: each row's name, seconds and reason, that the whole
-  list is written, the summary with its totals of seconds, and the exit codes. The whole list is
-  compared with a plain version in src/model.tests, which shares nothing with src/rules.stet.
+  list is written, the summary with its totals of seconds, the line about tests over the limit with
+  its counts, and the exit codes. The whole list and that line are compared with a plain version in
+  src/model.tests, which shares nothing with src/rules.stet.
 - That a timetable is the one that NOTES.md describes: which machine and night each test gets, when
   there's none, and which test is named then. Also reading the two options, the rows and their
   order, and each night's count of tests and its end. These are compared with the plain version, and

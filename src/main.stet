@@ -78,22 +78,18 @@ fn main() -> u8 {
   chosen = plan.make_plan(suite, options.max_seconds)
   if options.machines is not none or options.night is not none {
     capacity = Capacity { machine_count: options.machines else 1, night_length: options.night }
-    return print_timetable(suite, proof_only(options.max_seconds), chosen, capacity)
+    return print_timetable(suite, options.max_seconds, chosen, capacity)
   }
 
   io.with_stdout(add => add(report.list(suite, chosen))) catch e {
     return stop(lost_output, "the list is incomplete: {e}")
   }
 
-  stop(0, report.summary(suite, chosen))
+  summarize(suite, options.max_seconds, chosen)
+  0
 }
 
-fn print_timetable(
-  suite: Suite,
-  limit: ProofOnly<Seconds?>,
-  chosen: Plan,
-  capacity: Capacity,
-) -> u8 {
+fn print_timetable(suite: Suite, limit: Seconds?, chosen: Plan, capacity: Capacity) -> u8 {
   proved require chosen.is_right_for(suite.entries(), limit), not suite.tests.is_empty()
 
   // What's printed is a sound timetable for this list, with its true counts of checkpoints.
@@ -125,9 +121,14 @@ fn print_timetable(
     return stop(lost_output, "the timetable is incomplete: {e}")
   }
 
-  say(report.summary(suite, chosen))
+  summarize(suite, limit, chosen)
   for line in report.night_summaries(planned, coverages) { say(line) }
   0
+}
+
+fn summarize(suite: Suite, limit: Seconds?, chosen: Plan) {
+  say(report.summary(suite, chosen))
+  if report.over_limit(suite, chosen, limit) is some(line) { say(line) }
 }
 
 fn stop(exit_code: u8, message: Str) -> u8 {

@@ -3,6 +3,7 @@ import io
 import ./coverage { Coverage }
 import ./machines { Slot, Time }
 import ./plan { KeptPick, Plan }
+import ./score { Seconds }
 import ./suite { Suite, Test }
 import ./timetable { Refusal, Timetable, max_nights }
 
@@ -27,6 +28,17 @@ pub fn summary(suite: Suite, plan: Plan) -> Text {
     + "{seconds_text(kept_time)} of {seconds_text(full_time)} seconds, "
     + "reaching {plan.checkpoint_count.with_noun("checkpoint")}; "
     + "removed {plan.removed_count.with_noun("redundant pick")}"
+}
+
+// Counts the list's tests that take longer than the limit. It's none if there are none.
+pub fn over_limit(suite: Suite, plan: Plan, limit: Seconds?) -> Text? {
+  over = plan.test_indexes().filter(test_index => suite.tests[test_index].is_over(limit))
+  longest = try over.map(test_index => nanoseconds(suite.tests[test_index])).max()
+  required_count = over.count(test_index => suite.tests[test_index].is_required)
+
+  "over --max-seconds: {required_count.with_noun("required test")} and "
+    + "{(over.size - required_count).with_noun("pick")}; "
+    + "the longest takes {seconds_text(longest)} seconds"
 }
 
 // Passes the rows to `add` a night at a time, since every night repeats the required tests.
