@@ -687,6 +687,15 @@ test "a bad limit exits with 2" with scenarios {
   })
 }
 
+test "a value that's too large is told how far seconds go" with scenarios {
+  (option, value) = each(("--night", "9.3e9"), ("--max-seconds", "1e10"))
+  with_tool(() => {
+    run = run_command("{option} {value}", input: "alu 4 3 5\n")
+    expect run.exit_code == 2 and run.stdout == ""
+    expect run.stderr.contains(option) and run.stderr.contains("9.2e9")
+  })
+}
+
 test "the help describes the limit" with scenarios {
   with_tool(() => {
     help = run_command("--help").stdout
