@@ -696,6 +696,31 @@ test "a value that's too large is told how far seconds go" with scenarios {
   })
 }
 
+test "a length is accepted, or else told each rule that it breaks" with scenarios {
+  option = each("--night", "--max-seconds")
+  digits: i128 = each(0, 1, 93, 9_223_372_036_854_775_807, 9_223_372_036_854_775_808)
+  exponent = each(-10, -9, -8, 0, 8)
+
+  // It's counted in tenths of a nanosecond.
+  var tenths = digits
+  for _ in -10..exponent { tenths *= 10 }
+
+  var broken_rules = List<Text>()
+  if tenths == 0 { broken_rules.push("more than 0") }
+  if tenths % 10 != 0 { broken_rules.push("9 decimal places") }
+  if tenths / 10 > Int.max_value() { broken_rules.push("9.2e9") }
+
+  with_tool(() => {
+    run = run_command("{option} {digits}e{exponent}", input: "alu 0 1\n")
+    if broken_rules.is_empty() {
+      expect run.exit_code == 0
+    } else {
+      expect run.exit_code == 2 and run.stdout == "" and run.stderr.contains(option)
+      expect broken_rules.all(rule => run.stderr.contains(rule))
+    }
+  })
+}
+
 test "the help describes the limit" with scenarios {
   with_tool(() => {
     help = run_command("--help").stdout
