@@ -45,6 +45,8 @@ None.
   zeros.
 - A duration that's finer than a nanosecond is refused, because rounding it could change a pick.
   That includes a float that's printed in full, such as 0.30000000000000004.
+- A value of `--night` or `--max-seconds` that's too large, too fine or not a number gets one message,
+  which gives both limits. "9.2e9" is rounded there, as for a test: the most is 9223372036.854775807.
 - A name has only letters, marks, numbers, punctuation and symbols, as Unicode has them. So a
   no-break space, a zero-width space or a joiner in one is a mistake.
 - A forbidden character in a name is reported ahead of an empty duration. A name with only blanks

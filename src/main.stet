@@ -25,7 +25,22 @@ data Options {
 }
 
 type ThreadCount = Int where it >= 1
-type Length = SignedSeconds where it > 0
+type Length = GivenSeconds where it > 0
+
+// An option's seconds. A plain Decimal's message would blame too large a value on its decimals.
+type GivenSeconds = Decimal(9)
+
+GivenSeconds is Shown, FromText {
+  misfit = "has to be a number of seconds up to 9.2e9, with at most 9 decimal places"
+  fn text(self) -> Text { "{SignedSeconds.units(@units)}" }
+  fn read(text: Str) -> GivenSeconds? { GivenSeconds.units((try SignedSeconds.read(text)).units) }
+}
+
+fn seconds_of(length: Length?) -> Seconds? {
+  claim result?.units == length?.units
+
+  Seconds.units((try length).units)
+}
 
 Options is cli.Cli {
   file as "FILE",
@@ -45,12 +60,12 @@ fn main() -> u8 {
   claim before io.with_stdout(_) { input.read_suite returned _ and plan.make_plan returned _ }
   claim before report.list(listed, chosen) {
     any cli.read<Options>(_) returned given {
-      chosen.is_right_for(listed.entries(), given.max_seconds)
+      chosen.is_right_for(listed.entries(), seconds_of(given.max_seconds))
     }
   }
 
   claim before print_timetable(_, limit, _, _) {
-    any cli.read<Options>(_) returned given { limit == given.max_seconds }
+    any cli.read<Options>(_) returned given { limit == seconds_of(given.max_seconds) }
   }
 
   claim before report.list(listed, _) {
@@ -75,17 +90,22 @@ fn main() -> u8 {
     }
   }
 
-  chosen = plan.make_plan(suite, options.max_seconds)
+  limit = seconds_of(options.max_seconds)
+  chosen = plan.make_plan(suite, limit)
   if options.machines is not none or options.night is not none {
-    capacity = Capacity { machine_count: options.machines else 1, night_length: options.night }
-    return print_timetable(suite, options.max_seconds, chosen, capacity)
+    capacity = Capacity {
+      machine_count: options.machines else 1,
+      night_length: seconds_of(options.night),
+    }
+
+    return print_timetable(suite, limit, chosen, capacity)
   }
 
   io.with_stdout(add => add(report.list(suite, chosen))) catch e {
     return stop(lost_output, "the list is incomplete: {e}")
   }
 
-  summarize(suite, options.max_seconds, chosen)
+  summarize(suite, limit, chosen)
   0
 }
 
