@@ -143,11 +143,7 @@ pub fn Bitmap.has_all(self, other: [u8]) -> Bool {
 
   for at, byte in other {
     missing = byte & ~(@bytes.get(at) else 0)
-    if missing != 0 {
-      prove has_position(other, 8 * at + missing.trailing_zeros())
-        and not @has(8 * at + missing.trailing_zeros())
-      return false
-    }
+    if missing != 0 { return false }
   }
 
   true
@@ -245,13 +241,7 @@ inline fn push_patches(edit patches: List<Patch>, start: Size, row: Row) {
     }
 
     k = found.trailing_zeros()
-    prove every j in done..k { words[j] == 0 } by { prove not has_bit(found, j) }
     patch = Patch { start: start + 8 * k, bits: words[k] }
-    prove every position: Int {
-      patch.has(position)
-        == (8 * start + 64 * done <= position < 8 * start + 64 * (k + 1)
-          and has_position(row, position - 8 * start))
-    }
 
     proof patch_is_pushed(patches, patch)
     patches.push(patch)

@@ -61,9 +61,6 @@ fn pick_all(take so_far: Progress) -> Progress {
   test_count = so_far.suite.tests.size
   var waiting = List.filled(tier_count, List<Int>())
   waiting[tier_count - 1] = List.filled_by(test_count, test_index => test_index)
-  prove every test_index in 0..test_count {
-    waiting[tier_count - 1][test_index] == test_index and waiting[tier_count - 1].has(test_index)
-  }
 
   var selection = Selection { progress: so_far, contenders: Contenders.new(), waiting }
   for current in reverse 0..tier_count {
@@ -159,8 +156,6 @@ fn count_job(so_far: Progress, current: Tier, job: [Int]) -> CountedJob {
   var counted = CountedJob {}
   counted.lowered.reserve(job.size)
   so_far.suite.each_set(job, (i, _) => {
-    invariant every j in 0..i { counted.has_filed(so_far, current, job[j]) }
-
     fresh = so_far.score_of(job[i]) else return
     new_tier = tier_of(fresh)
     proof fresh_score_is_within(so_far, fresh, current)

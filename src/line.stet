@@ -141,7 +141,6 @@ pub simd fn parse_checkpoints(text: [u8]) -> List<Checkpoint> {
         has_bit(ends, k) == (window + k >= start and is_blank_at(text, window + k))
       }
 
-      proof bits.lowest_bit_is_cleared(ends)
       end = window + ends.trailing_zeros()
 
       ends &= ends - 1
@@ -222,10 +221,7 @@ inline fn number_of(digits: u64) -> u64 {
   claim result == first_digits(digits, 8)
 
   pairs = ((digits *% 10) +% (digits >> 8)) & 0x00ff_00ff_00ff_00ff
-  proof pairs_are_joined(digits, pairs)
   fours = ((pairs *% 100) +% (pairs >> 16)) & 0x0000_ffff_0000_ffff
-  proof fours_are_joined(pairs, fours)
-  proof eights_are_joined(fours)
   ((fours *% 10_000) +% (fours >> 32)) & 0xffff_ffff
 }
 

@@ -114,13 +114,7 @@ inline fn mark_each(edit bytes: [u8], edit touched: [u8], checkpoints: [u32]) {
 
   var at: Size = 0
   while at + 4 <= checkpoints.size {
-    invariant is_tracked(bytes, touched) and has_marked(old bytes, bytes, checkpoints, at)
-
-    for k in 0..4 {
-      invariant is_tracked(bytes, touched) and has_marked(old bytes, bytes, checkpoints, at + k)
-
-      mark_one(edit bytes, edit touched, checkpoints[at + k])
-    }
+    for k in 0..4 { mark_one(edit bytes, edit touched, checkpoints[at + k]) }
 
     at += 4
   }

@@ -306,7 +306,6 @@ inline fn Packer.add_spans(
   spec own_bytes = store[before.size..used]
   store[place.headers..place.end].copy_from(headers[header_size..header_size + spans.header])
   proof spans_are_packed(own_bytes, spans, earlier_headers, headers, set.bitmap, set.cuts[count])
-  prove store[..place.end][place.start..place.headers] == own_bytes
   (@used, @bitmap_size) = (place.end, max(@bitmap_size, spans.open_end))
   place
 }

@@ -125,6 +125,8 @@ pub fn Progress.needed_length(self) -> Seconds? {
   spec var taken = tests_of(@picks)
   @suite.each_set(useful, (i, checkpoints) => {
     invariant every position: Int { reached.has(position) == @suite.covers(taken, position) }
+
+    // The tests before this one add nothing now, and `length` was needed to get that far.
     invariant @has_taken(taken, length, useful[i..])
 
     proof suite.gain_is_counted(
@@ -166,18 +168,6 @@ fn Progress.useful_tests(self) -> List<Int> {
   prove every test_index in 0..is_useful.size { useful.has(test_index) == is_useful[test_index] }
   prove every test_index in useful { 0 <= test_index < is_useful.size and is_useful[test_index] }
   parallel.sort_by_int(edit useful, test_index => @suite.tests[test_index].duration.units)
-  prove every test_index in useful { 0 <= test_index < is_useful.size and is_useful[test_index] }
-  prove every test_index in useful { rules.is_over(@suite.entries(), @limit, test_index) }
-  prove every j, later in useful {
-    every i in 0..j {
-      @suite.tests[useful[i]].duration.units <= @suite.tests[later].duration.units
-    }
-  }
-
-  prove every test_index in 0..is_useful.size { useful.has(test_index) == is_useful[test_index] }
-  prove every test_index in 0..is_useful.size {
-    is_useful[test_index] or rules.gain(@suite.entries(), picked, test_index) == 0
-  }
 
   useful
 }

@@ -194,12 +194,9 @@ fn place_all(
   }
 
   var slots = List<Slot>()
-  for i, position in order {
+  for position in order {
     invariant machines.placed == (old machines).placed + slots
       and machines.count() == (old machines).count()
-    invariant every other, waits in is_waiting {
-      times_run(slots, other) == if waits { order[..i].count_of(other) } else { 0 }
-    }
 
     if not is_waiting[position] { continue }
     slot = machines.place(position, work.durations[position])

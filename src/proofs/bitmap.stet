@@ -141,8 +141,6 @@ proof fn patch_is_pushed(patches: [Patch], patch: Patch) {
   claim every position: Int {
     any_has(patches + [patch], position) == (any_has(patches, position) or patch.has(position))
   }
-
-  prove patch.has(patch.first_position())
 }
 
 proof fn first_patch_is_lowest(patches: [Patch]) {

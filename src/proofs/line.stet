@@ -89,38 +89,3 @@ proof fn shift_keeps_number(bytes: u64, size: Int, word: u64) {
 
   first_digits_are_spelled(bytes, size, word, 8)
 }
-
-spec fn quarter_of(word: u64, k: Int) -> Int {
-  require 0 <= k < 4
-
-  Int((word >> (16 * k)) & 0xffff)
-}
-
-proof fn pairs_are_joined(word: u64, pairs: u64) {
-  require every k in 0..8 { byte_of(word, k) < 10 }
-  require pairs == ((word *% 10) +% (word >> 8)) & 0x00ff_00ff_00ff_00ff
-  claim every k in 0..4 {
-    quarter_of(pairs, k) == 10 * Int(byte_of(word, 2 * k)) + byte_of(word, 2 * k + 1)
-  } by bits
-}
-
-proof fn fours_are_joined(pairs: u64, fours: u64) {
-  require every k in 0..4 { quarter_of(pairs, k) < 100 }
-  require fours == ((pairs *% 100) +% (pairs >> 16)) & 0x0000_ffff_0000_ffff
-  claim fours & 0xffff_ffff == 100 * quarter_of(pairs, 0) + quarter_of(pairs, 1)
-  claim fours >> 32 == 100 * quarter_of(pairs, 2) + quarter_of(pairs, 3)
-
-  (a, b, c, d) =
-    (quarter_of(pairs, 0), quarter_of(pairs, 1), quarter_of(pairs, 2), quarter_of(pairs, 3))
-  prove pairs == a + (b << 16) + (c << 32) + (d << 48)
-  prove pairs >> 16 == b + (c << 16) + (d << 32)
-  sum = (pairs *% 100) +% (pairs >> 16)
-  prove sum == (100 * a + b) + ((100 * b + c) << 16) + ((100 * c + d) << 32) + ((100 * d) << 48)
-  prove fours & 0xffff_ffff == quarter_of(sum, 0) and fours >> 32 == quarter_of(sum, 2) by bits
-}
-
-proof fn eights_are_joined(fours: u64) {
-  require fours & 0xffff_ffff < 10_000, fours >> 32 < 10_000
-  claim ((fours *% 10_000) +% (fours >> 32)) & 0xffff_ffff
-    == 10_000 * (fours & 0xffff_ffff) + (fours >> 32)
-}

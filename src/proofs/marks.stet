@@ -96,15 +96,6 @@ spec fn cutting_of(bytes: [u8], known: [u8], rows: [u16]) -> Cutting {
   }
 }
 
-proof fn touched_row_is_listed(rows: [u16], touched: [u8], at: Int) {
-  require lists_rows(rows, touched, after_row(rows, rows.size))
-  require 0 <= at < after_row(rows, rows.size), byte_at(touched, at) != 0
-  decreases rows.size
-  claim any row in rows { row == at }
-
-  if at != rows[rows.size - 1] { touched_row_is_listed(rows[..rows.size - 1], touched, at) }
-}
-
 spec fn is_piece(bytes: [u8], known: [u8], row: u16, piece: (Size, Row)) -> Bool {
   piece.0 == row * row_size and every k in 0..row_size {
     piece.1[k] == byte_at(bytes, piece.0 + k) & ~byte_at(known, piece.0 + k)
@@ -135,8 +126,6 @@ proof fn rows_are_pieces(bytes: [u8], known: [u8], touched: [u8], rows: [u16]) {
 
   prove every at, byte in bytes {
     byte == 0 or any row in rows { row == at / row_size }
-  } by {
-    if byte != 0 { touched_row_is_listed(rows, touched, at / row_size) }
   }
 
   prove every at, byte in bytes { byte_at(set.bitmap, at) == byte & ~known[at] }

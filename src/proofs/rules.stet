@@ -53,9 +53,6 @@ proof fn gain_is_zero(suite: [Entry], picked: [Int], test: Int) {
 pub proof fn gains_stay_zero(suite: [Entry], picked: [Int], next: Int) {
   claim every test: Int {
     if test == next or gain(suite, picked, test) == 0 { gain(suite, picked + [next], test) == 0 }
-  } by {
-    gain_is_zero(suite, picked, test)
-    gain_is_zero(suite, picked + [next], test)
   }
 }
 

@@ -29,8 +29,4 @@ proof fn checkpoint_is_added(before: [Word], after: [Word], earlier: [u64], chec
   }
 
   claim are_words_of(after, earlier + [checkpoint])
-
-  prove every other: u64 {
-    words_have(after, other) == (words_have(before, other) or other == checkpoint)
-  }
 }
