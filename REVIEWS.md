@@ -1,4 +1,5 @@
 # Reviews
+Points 1 and 2 of the first two reviews have since been settled, as README.md describes.
 
 ## 2027-01-07, at 0f53585
 **No bug found.**
