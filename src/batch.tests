@@ -49,12 +49,12 @@ fn expect_plain_reading(text: [u8]) {
 fn random_line(edit rng: random.Rng) -> Text {
   var text: Text = heading, rising = rng.below(2000)
   blank = [" ", " ", "\t"][rng.below(3)]
-  limit = [10, 100, 2000, 20_000, 200_000][rng.below(5)]
+  bound = [10, 100, 2000, 20_000, 200_000][rng.below(5)]
   is_rising = rng.below(3) == 0
   rarity = [30, 300, 30_000][rng.below(3)]
   for _ in 0..rng.below([5, 60, 1500][rng.below(3)]) {
     rising += rng.below(5)
-    number = if is_rising { rising } else { rng.below(limit) }
+    number = if is_rising { rising } else { rng.below(bound) }
     text.add(match rng.below(rarity) {
       0 => "  {number}"
       1 => "\t{number}"

@@ -33,8 +33,8 @@ spec fn are_in_order(patches: [Patch]) -> Bool {
   }
 }
 
-spec fn Patch.is_below(self, limit: Int) -> Bool {
-  every position in 8 * @start..8 * @start + 64 { position < limit or not @has(position) }
+spec fn Patch.is_below(self, end: Int) -> Bool {
+  every position in 8 * @start..8 * @start + 64 { position < end or not @has(position) }
 }
 
 spec fn Patch.first_position(self) -> Int { 8 * @start + @bits.trailing_zeros() }

@@ -81,7 +81,8 @@ fn Selection.pick_from_tier(edit self, current: Tier) {
   @current_tier = current
   batch = replace(edit @waiting[current], [])
   prove every test_index in 0..@progress.suite.tests.size {
-    @has_filed(test_index) or batch.has(test_index) and is_within(@progress, test_index, current)
+    @has_filed(test_index)
+      or batch.has(test_index) and is_in_or_below(@progress, test_index, current)
   }
 
   @refresh_waiting(batch)
@@ -125,7 +126,7 @@ inline fn Selection.take_best(edit self) -> Candidate? {
 // their number nor their timing can change it, here or in `refresh_contenders`.
 fn Selection.refresh_waiting(edit self, batch: [Int]) {
   proved require @is_sound()
-  claim @is_sound() and @keeps(old self) and @has_filed_within(batch)
+  claim @is_sound() and @keeps(old self) and @has_filed_batch(batch)
 
   jobs = parallel.filled_by(
     batch.size.ceil_div(scores_per_job),
@@ -133,7 +134,7 @@ fn Selection.refresh_waiting(edit self, batch: [Int]) {
   )
 
   for j, job in take jobs {
-    invariant @has_filed_within(batch[..min(j * scores_per_job, batch.size)])
+    invariant @has_filed_batch(batch[..min(j * scores_per_job, batch.size)])
 
     @file_job(job, proof_only(jobs_part(batch, j)))
   }
@@ -158,8 +159,8 @@ fn count_job(so_far: Progress, current: Tier, job: [Int]) -> CountedJob {
   so_far.suite.each_set(job, (i, _) => {
     fresh = so_far.score_of(job[i]) else return
     new_tier = tier_of(fresh)
-    proof fresh_score_is_within(so_far, fresh, current)
-    proof fresh_score_is_within(so_far, fresh, new_tier)
+    proof fresh_score_gives_tier(so_far, fresh, current)
+    proof fresh_score_gives_tier(so_far, fresh, new_tier)
     if new_tier == current {
       counted.contenders.push(so_far.candidate(fresh))
     } else {
@@ -172,7 +173,7 @@ fn count_job(so_far: Progress, current: Tier, job: [Int]) -> CountedJob {
 
 fn Selection.file_job(edit self, take counted: CountedJob, job: ProofOnly<List<Int>>) {
   proved require @is_sound() and counted.has_counted(@progress, @current_tier, job)
-  claim @is_sound() and @keeps(old self) and @has_filed_within(job)
+  claim @is_sound() and @keeps(old self) and @has_filed_batch(job)
 
   CountedJob { contenders, lowered } = take counted
   spec candidates = contenders
@@ -222,10 +223,10 @@ fn Selection.file(edit self, take candidate: Candidate, gain: Size) {
   claim @is_sound() and @keeps(old self) and @has_filed(candidate.score.test_index)
 
   if gain != candidate.score.gain {
-    proof bound_is_within(@progress, candidate.score)
+    proof bound_caps_tier(@progress, candidate.score)
     candidate.score.gain = Gain.of(gain) else return
     new_tier = tier_of(candidate.score)
-    proof fresh_score_is_within(@progress, candidate.score, @current_tier)
+    proof fresh_score_gives_tier(@progress, candidate.score, @current_tier)
     if new_tier != @current_tier { return @put_off(candidate.score.test_index, new_tier) }
   }
 
@@ -241,7 +242,7 @@ inline fn Selection.contend(edit self, take candidate: Candidate) {
 }
 
 inline fn Selection.put_off(edit self, test_index: Size, lower_tier: Tier) {
-  proved require @is_sound() and is_within(@progress, test_index, lower_tier)
+  proved require @is_sound() and is_in_or_below(@progress, test_index, lower_tier)
   claim @is_sound()
     and @keeps(old self)
     and if lower_tier < @current_tier { @has_filed(test_index) }

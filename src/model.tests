@@ -122,7 +122,7 @@ pub type PlainTimetable = nights(List<List<PlainSlot>>) | misfit(Int, i128) | to
 // Plans a list whose tests take these nanoseconds, and whose first `required` are required. It
 // starts each night afresh, and looks at every machine for each test.
 pub fn plain_timetable(list: [Int], required: Int, machines: Int, length: Int?) -> PlainTimetable {
-  limit: i128 = if length is some(nanoseconds) { nanoseconds } else { i128.max_value() }
+  night_end: i128 = if length is some(nanoseconds) { nanoseconds } else { i128.max_value() }
   positions = List.filled_by(list.size, position => position)
   var waiting = copy positions[required..], nights = List<List<PlainSlot>>()
   loop {
@@ -134,7 +134,7 @@ pub fn plain_timetable(list: [Int], required: Int, machines: Int, length: Int?) 
     for position in positions {
       slot = night.first_where(each => each.position == position)
         else plain_place(list, machines, night, position)
-      if slot.end > limit { return :misfit(position, slot.end) }
+      if slot.end > night_end { return :misfit(position, slot.end) }
     }
 
     var trial = copy night
@@ -142,14 +142,14 @@ pub fn plain_timetable(list: [Int], required: Int, machines: Int, length: Int?) 
       trial.push(plain_place(list, machines, trial, position))
     }
 
-    if trial.all(slot => slot.end <= limit) {
+    if trial.all(slot => slot.end <= night_end) {
       nights.push(trial)
       return if nights.size > 365 { :too_long } else { :nights(nights) }
     }
 
     for position in waiting {
       slot = plain_place(list, machines, night, position)
-      if slot.end <= limit { night.push(slot) }
+      if slot.end <= night_end { night.push(slot) }
     }
 
     waiting.retain(position => night.all(slot => slot.position != position))

@@ -41,17 +41,17 @@ test "every reason is true" (seed: u64) {
 }
 
 test "far checkpoints that share a block, or lie at either side of the near limit, are told apart" {
-  limit: u64 = near_limit
-  far: u64 = each(limit + 64, 1 << 40, u64.max_value() - 1)
+  edge: u64 = near_limit
+  far: u64 = each(edge + 64, 1 << 40, u64.max_value() - 1)
   tests = [
-    required(1, [limit - 1, far]),
-    optional(1, [limit - 1, limit, far]),
+    required(1, [edge - 1, far]),
+    optional(1, [edge - 1, edge, far]),
     optional(1, [far, far + 1]),
   ]
   plan = make_plan(suite_of(tests))
   expect plan.checkpoint_count == 4
   expect plan.picked.map(pick => pick.only_by)
-    == [OnlyBy { count: 1, lowest: limit }, OnlyBy { count: 1, lowest: far + 1 }]
+    == [OnlyBy { count: 1, lowest: edge }, OnlyBy { count: 1, lowest: far + 1 }]
 }
 
 test "the check of coverage notices one missing checkpoint" {

@@ -34,18 +34,18 @@ pub fn read_lines<E>(
   }
 }
 
-// Returns the start of the first line that starts in from..limit, or else the limit.
-fn line_start(file: io.File, from: Size, limit: Size) -> Size {
+// Returns the start of the first line that starts in from..to, or else `to`.
+fn line_start(file: io.File, from: Size, to: Size) -> Size {
   if from == 0 { return 0 }
 
   var buffer = [u8(0); 16 << 10]
-  for at in from - 1..limit by buffer.size {
-    edit text = buffer[..min(buffer.size, limit - at)]
+  for at in from - 1..to by buffer.size {
+    edit text = buffer[..min(buffer.size, to - at)]
     fill(file, at, edit text)
     if text.find('\n') is some(offset) { return at + offset + 1 }
   }
 
-  limit
+  to
 }
 
 // It fails as an io.Reader does if the file has become shorter.

@@ -152,10 +152,10 @@ pub spec fn are_staying(suite: [Entry], picks: [Int], staying: [Int]) -> Bool {
     and every pick in 0..picks.size { staying.has(pick) == is_needed(suite, picks, staying, pick) }
 }
 
-// The numbers rise, and are all in 0..limit.
-pub spec fn lists_in_order(numbers: [Int], limit: Int) -> Bool {
+// The numbers rise, and are all in 0..count.
+pub spec fn lists_in_order(numbers: [Int], count: Int) -> Bool {
   every j, number in numbers {
-    0 <= number < limit and every i in 0..j { numbers[i] < number }
+    0 <= number < count and every i in 0..j { numbers[i] < number }
   }
 }
 

@@ -129,15 +129,15 @@ inline fn copy_some(
   edit left: u64,
   edit target: [u8],
   first: Size,
-  limit: Size,
+  stop: Size,
   ends: ProofOnly<u64>,
 ) {
-  proved require first <= limit
+  proved require first <= stop
     and left == without_first(ends, first)
     and has_copied(source, ends, target, first)
-  claim left == without_first(ends, limit) and has_copied(source, ends, target, limit)
+  claim left == without_first(ends, stop) and has_copied(source, ends, target, stop)
 
-  for i in first..limit {
+  for i in first..stop {
     spec before = target
     copy_field(source, left.trailing_zeros(), edit target, i * field_size)
     prove every j in 0..i {

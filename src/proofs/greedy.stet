@@ -1,16 +1,16 @@
 // Why the best fresh score of the highest tier is the best of all.
 part of greedy
 
-// Every score in a higher tier has a better ratio than this gain and duration have.
-spec fn is_at_most(gain: Int, nanoseconds: Int, limit: Int) -> Bool {
+// Every score in a tier above `top` has a better ratio than this gain and duration have.
+spec fn is_at_most(gain: Int, nanoseconds: Int, top: Int) -> Bool {
   opaque
   every higher: Score {
-    if tier_of(higher) > limit { higher.gain * nanoseconds > gain * higher.duration.units }
+    if tier_of(higher) > top { higher.gain * nanoseconds > gain * higher.duration.units }
   }
 }
 
-proof fn score_is_at_most(own: Score, limit: Int) {
-  claim is_at_most(own.gain, own.duration.units, limit) == (tier_of(own) <= limit)
+proof fn score_is_at_most(own: Score, top: Int) {
+  claim is_at_most(own.gain, own.duration.units, top) == (tier_of(own) <= top)
 
   prove every higher: Score {
     if tier_of(higher) > tier_of(own) {
@@ -21,33 +21,38 @@ proof fn score_is_at_most(own: Score, limit: Int) {
   }
 }
 
-// The test's true score is in this tier or a lower one.
-spec fn is_within(progress: Progress, test_index: Int, limit: Int) -> Bool {
+// The test's true score is in the tier `top` or a lower one.
+spec fn is_in_or_below(progress: Progress, test_index: Int, top: Int) -> Bool {
   is_at_most(
     progress.true_gain(test_index),
     rules.nanoseconds(progress.suite.entries(), test_index),
-    limit,
+    top,
   )
 }
 
-proof fn fresh_score_is_within(progress: Progress, fresh: Score, limit: Int) {
+proof fn fresh_score_gives_tier(progress: Progress, fresh: Score, top: Int) {
   require progress.is_fresh(fresh)
-  claim is_within(progress, fresh.test_index, limit) == (tier_of(fresh) <= limit)
+  claim is_in_or_below(progress, fresh.test_index, top) == (tier_of(fresh) <= top)
 
-  score_is_at_most(fresh, limit)
+  score_is_at_most(fresh, top)
 }
 
-proof fn bound_is_within(progress: Progress, bound: Score) {
+proof fn bound_caps_tier(progress: Progress, bound: Score) {
   require progress.is_bound(bound)
-  claim is_within(progress, bound.test_index, tier_of(bound))
+  claim is_in_or_below(progress, bound.test_index, tier_of(bound))
 
   score_is_at_most(bound, tier_of(bound))
 }
 
-// It waits in a tier below `limit`, which is no lower than its true one.
-spec fn is_waiting(progress: Progress, waiting: [List<Int>], limit: Int, test_index: Int) -> Bool {
+// It waits in a tier below `ceiling`, which is no lower than its true one.
+spec fn is_waiting(
+  progress: Progress,
+  waiting: [List<Int>],
+  ceiling: Int,
+  test_index: Int,
+) -> Bool {
   any k, tests in waiting {
-    k < limit and tests.has(test_index) and is_within(progress, test_index, k)
+    k < ceiling and tests.has(test_index) and is_in_or_below(progress, test_index, k)
   }
 }
 
@@ -84,24 +89,24 @@ spec fn Selection.keeps(self, before: Selection) -> Bool {
     }
 }
 
-// Each test that adds anything waits in a tier below `limit`.
-spec fn Selection.all_wait(self, limit: Int) -> Bool {
+// Each test that adds anything waits in a tier below `ceiling`.
+spec fn Selection.all_wait(self, ceiling: Int) -> Bool {
   @contenders.all().is_empty() and every test_index in 0..@progress.suite.tests.size {
-    @progress.true_gain(test_index) == 0 or is_waiting(@progress, @waiting, limit, test_index)
+    @progress.true_gain(test_index) == 0 or is_waiting(@progress, @waiting, ceiling, test_index)
   }
 }
 
 // The job has filed the test, if that's in the current tier or a lower one.
 spec fn CountedJob.has_filed(self, progress: Progress, current: Int, test_index: Int) -> Bool {
   progress.true_gain(test_index) == 0
-    or not is_within(progress, test_index, current)
+    or not is_in_or_below(progress, test_index, current)
     or has_test(@contenders, test_index)
     or any entry in @lowered { entry.1 == test_index and entry.0 < current }
 }
 
 spec fn CountedJob.is_sound(self, progress: Progress, current: Int) -> Bool {
   (every candidate in @contenders { can_contend(progress, current, candidate) })
-    and every entry in @lowered { is_within(progress, entry.1, entry.0) }
+    and every entry in @lowered { is_in_or_below(progress, entry.1, entry.0) }
 }
 
 spec fn CountedJob.has_counted(self, progress: Progress, current: Int, job: [Int]) -> Bool {
@@ -110,9 +115,9 @@ spec fn CountedJob.has_counted(self, progress: Progress, current: Int, job: [Int
     and every test_index in job { @has_filed(progress, current, test_index) }
 }
 
-spec fn Selection.has_filed_within(self, batch: [Int]) -> Bool {
+spec fn Selection.has_filed_batch(self, batch: [Int]) -> Bool {
   every test_index in batch {
-    if is_within(@progress, test_index, @current_tier) { @has_filed(test_index) }
+    if is_in_or_below(@progress, test_index, @current_tier) { @has_filed(test_index) }
   }
 }
 
@@ -168,7 +173,7 @@ proof fn pick_keeps_the_rest(before: Selection, after: Selection, picked: Int) {
   progress.pick_keeps_bounds(before.progress, after.progress, picked)
   prove every other in 0..before.progress.suite.tests.size { after.has_filed(other) } by {
     prove every k in 0..before.waiting.size {
-      if is_within(before.progress, other, k) { is_within(after.progress, other, k) }
+      if is_in_or_below(before.progress, other, k) { is_in_or_below(after.progress, other, k) }
     }
   }
 }

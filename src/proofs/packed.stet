@@ -157,8 +157,8 @@ spec fn Span.is_next(self, bitmap: [u8], end: Int) -> Bool {
   @follows(bitmap, end) and @has_mask(bitmap, @start + row_size)
 }
 
-spec fn has_spans(headers: [u8], first: Int, limit: Int, bitmap: [u8]) -> Bool {
-  every j in first..limit {
+spec fn has_spans(headers: [u8], first: Int, end: Int, bitmap: [u8]) -> Bool {
+  every j in first..end {
     span_at(headers, j).is_next(bitmap, end_before(headers, first, j))
   }
 }

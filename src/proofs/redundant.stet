@@ -22,16 +22,10 @@ spec fn is_held_from(suite: Suite, turn_tests: [Int], first: Int, position: Int)
     or any turn, test in turn_tests { turn >= first and suite.holds(test, position) }
 }
 
-// A test that stayed at some turn before `limit` has the position.
-spec fn is_held(
-  suite: Suite,
-  turn_tests: [Int],
-  staying: [Int],
-  limit: Int,
-  position: Int,
-) -> Bool {
+// A test that stayed at some turn before `end` has the position.
+spec fn is_held(suite: Suite, turn_tests: [Int], staying: [Int], end: Int, position: Int) -> Bool {
   any turn, test in turn_tests {
-    turn < limit and staying.has(turn) and suite.holds(test, position)
+    turn < end and staying.has(turn) and suite.holds(test, position)
   }
 }
 

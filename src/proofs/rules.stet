@@ -201,9 +201,9 @@ pub proof fn staying_is_decided(suite: [Entry], picks: [Int], a: [Int], b: [Int]
   order_is_decided(a, b, picks.size)
 }
 
-pub proof fn order_is_decided(a: [Int], b: [Int], limit: Int) {
-  require lists_in_order(a, limit), lists_in_order(b, limit)
-  require every number in 0..limit { a.has(number) == b.has(number) }
+pub proof fn order_is_decided(a: [Int], b: [Int], count: Int) {
+  require lists_in_order(a, count), lists_in_order(b, count)
+  require every number in 0..count { a.has(number) == b.has(number) }
   decreases a.size
   claim a == b
 
