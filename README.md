@@ -229,6 +229,7 @@ src/rules.stet states the rules for a list, and src/timetable.stet those for a t
 | draft.stet, suite.stet | Joining the pieces, and the suite that selection works on |
 | score.stet, tier.stet | The exact order of scores, and a rough one |
 | greedy.stet, progress.stet, contenders.stet | Lazy greedy selection, its picks so far, and its heap |
+| max_seconds.stet | The limit from `--max-seconds`, and raising it |
 | redundant.stet | The final pass |
 | plan.stet | The reasons and checks |
 | machines.stet, timetable.stet, coverage.stet | Placing a test, planning the nights, and what each reaches |

@@ -11,6 +11,7 @@ part proofs/greedy
 
 import parallel
 import ./contenders { Contenders }
+import ./max_seconds
 import ./progress { Candidate, Pick, Progress, tests_of }
 import ./rules
 import ./score { Gain, Score, Seconds }
@@ -43,19 +44,18 @@ pub fn pick_tests(suite: Suite, limit: Seconds? = none) -> List<Pick> {
   var so_far = pick_all(Progress.new(suite, limit))
 
   // No checkpoint may be lost, so the limit is raised if some are still unreached.
-  if suite.tests.any(each => each.is_over(limit)) and so_far.needed_length() is some(length) {
-    so_far.raise_limit(length)
+  if so_far.raise_limit() {
     so_far = pick_all(so_far)
-    proof rules.longer_tests_add_nothing(suite.entries(), tests_of(so_far.picks), length.units)
+    proof max_seconds.raised_limit_is_enough(suite.entries(), so_far.limit, tests_of(so_far.picks))
   }
 
   so_far.into_picks()
 }
 
-// Goes on picking until no test adds anything, apart from those that are passed over.
+// Goes on picking until no test within the limit that's in force adds anything.
 fn pick_all(take so_far: Progress) -> Progress {
   claim result.has_same_choice(old so_far)
-  claim every test_index in 0..result.suite.tests.size { result.true_gain(test_index) == 0 }
+  claim every test_index in 0..result.suite.tests.size { result.gain_within_limit(test_index) == 0 }
 
   // Until a test is counted, it could be the best.
   test_count = so_far.suite.tests.size
@@ -206,7 +206,7 @@ fn Selection.refresh_contenders(edit self) {
 fn gains_of(so_far: Progress, batch: [Candidate]) -> List<Size> {
   proved require every candidate in batch { so_far.is_sound(candidate) }
   claim result.size == batch.size
-    and every i, gain in result { gain == so_far.true_gain(batch[i].score.test_index) }
+    and every i, gain in result { gain == so_far.gain_within_limit(batch[i].score.test_index) }
 
   var gains = List.filled(batch.size, Size(0))
   gains.parallel_chunks(scores_per_job, (start, edit job) => {
@@ -219,7 +219,7 @@ fn gains_of(so_far: Progress, batch: [Candidate]) -> List<Size> {
 // Files a test by the gain that it has now. One that adds nothing is dropped.
 fn Selection.file(edit self, take candidate: Candidate, gain: Size) {
   proved require @is_sound() and can_contend(@progress, @current_tier, candidate)
-  proved require gain == @progress.true_gain(candidate.score.test_index)
+  proved require gain == @progress.gain_within_limit(candidate.score.test_index)
   claim @is_sound() and @keeps(old self) and @has_filed(candidate.score.test_index)
 
   if gain != candidate.score.gain {

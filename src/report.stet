@@ -2,6 +2,7 @@
 import io
 import ./coverage { Coverage }
 import ./machines { Slot, Time }
+import ./max_seconds
 import ./plan { KeptPick, Plan }
 import ./score { Seconds }
 import ./suite { Suite, Test }
@@ -32,7 +33,8 @@ pub fn summary(suite: Suite, plan: Plan) -> Text {
 
 // Counts the list's tests that take longer than the limit. It's none if there are none.
 pub fn over_limit(suite: Suite, plan: Plan, limit: Seconds?) -> Text? {
-  over = plan.test_indexes().filter(test_index => suite.tests[test_index].is_over(limit))
+  over =
+    plan.test_indexes().filter(test_index => max_seconds.is_over(suite.tests[test_index], limit))
   longest = try over.map(test_index => nanoseconds(suite.tests[test_index])).max()
   required_count = over.count(test_index => suite.tests[test_index].is_required)
 

@@ -20,9 +20,8 @@ pub spec fn nanoseconds(suite: [Entry], test: Int) -> Int {
   if 0 <= test < suite.size { suite[test].nanoseconds } else { 0 }
 }
 
-// The test takes longer than `--max-seconds` allows.
-pub spec fn is_over(suite: [Entry], limit: Seconds?, test: Int) -> Bool {
-  limit is some(longest) and nanoseconds(suite, test) > longest.units
+pub spec fn is_reached(suite: [Entry], checkpoint: Int) -> Bool {
+  any test in 0..suite.size { reaches(suite, test, checkpoint) }
 }
 
 pub spec fn required_reach(suite: [Entry], checkpoint: Int) -> Bool {
@@ -48,37 +47,11 @@ pub spec fn gain(suite: [Entry], others: [Int], test: Int) -> Int {
   count_checkpoints(checkpoint => adds(suite, others, test, checkpoint))
 }
 
-// Test `a` adds more checkpoints per second than `b`, or as many and comes first in the input.
-pub spec fn is_better(suite: [Entry], picked: [Int], a: Int, b: Int) -> Bool {
-  left = gain(suite, picked, a) * nanoseconds(suite, b)
-  right = gain(suite, picked, b) * nanoseconds(suite, a)
-  left > right or left == right and a < b
-}
+// The limit from `--max-seconds`. Its code is in max_seconds.stet.
 
-// A test within the limit goes ahead of any that's over it. Otherwise the better one does.
-pub spec fn is_ahead(suite: [Entry], limit: Seconds?, picked: [Int], a: Int, b: Int) -> Bool {
-  if is_over(suite, limit, a) != is_over(suite, limit, b) { return is_over(suite, limit, b) }
-  is_better(suite, picked, a, b)
-}
-
-// It adds something and isn't too long, and goes ahead of every other such test.
-pub spec fn is_next_pick(suite: [Entry], limit: Seconds?, picked: [Int], test: Int) -> Bool {
-  opaque
-  0 <= test < suite.size
-    and gain(suite, picked, test) > 0
-    and not is_too_long(suite, limit, test)
-    and every other in 0..suite.size {
-      other == test
-        or gain(suite, picked, other) == 0
-        or is_too_long(suite, limit, other)
-        or is_ahead(suite, limit, picked, test, other)
-    }
-}
-
-// Plain sequential greedy selection picks these, in order, and then no test adds anything.
-pub spec fn are_greedy_picks(suite: [Entry], limit: Seconds?, picks: [Int]) -> Bool {
-  (every i, test in picks { is_next_pick(suite, limit, picks[..i], test) })
-    and every test in 0..suite.size { gain(suite, picks, test) == 0 }
+// The test takes longer than the limit. Otherwise it's within it.
+pub spec fn is_over(suite: [Entry], limit: Seconds?, test: Int) -> Bool {
+  limit is some(longest) and nanoseconds(suite, test) > longest.units
 }
 
 // The test reaches a checkpoint that no required test does, nor any test within the limit.
@@ -109,8 +82,43 @@ pub spec fn is_least_length(suite: [Entry], length: Int) -> Bool {
 }
 
 // The test is over the limit, even once that's been raised to the least length that would do.
-pub spec fn is_too_long(suite: [Entry], limit: Seconds?, test: Int) -> Bool {
+pub spec fn is_over_raised_limit(suite: [Entry], limit: Seconds?, test: Int) -> Bool {
   is_over(suite, limit, test) and not needs_length(suite, nanoseconds(suite, test))
+}
+
+// Greedy selection. Its `limit` is the given one.
+
+// Test `a` adds more checkpoints per second than `b`, or as many and comes first in the input.
+pub spec fn is_better(suite: [Entry], picked: [Int], a: Int, b: Int) -> Bool {
+  left = gain(suite, picked, a) * nanoseconds(suite, b)
+  right = gain(suite, picked, b) * nanoseconds(suite, a)
+  left > right or left == right and a < b
+}
+
+// A test within the limit goes ahead of any that's over it. Otherwise the better one does.
+pub spec fn is_ahead(suite: [Entry], limit: Seconds?, picked: [Int], a: Int, b: Int) -> Bool {
+  if is_over(suite, limit, a) != is_over(suite, limit, b) { return is_over(suite, limit, b) }
+  is_better(suite, picked, a, b)
+}
+
+// It adds something and isn't over the raised limit, and goes ahead of every other such test.
+pub spec fn is_next_pick(suite: [Entry], limit: Seconds?, picked: [Int], test: Int) -> Bool {
+  opaque
+  0 <= test < suite.size
+    and gain(suite, picked, test) > 0
+    and not is_over_raised_limit(suite, limit, test)
+    and every other in 0..suite.size {
+      other == test
+        or gain(suite, picked, other) == 0
+        or is_over_raised_limit(suite, limit, other)
+        or is_ahead(suite, limit, picked, test, other)
+    }
+}
+
+// Plain sequential greedy selection picks these, in order, and then no test adds anything.
+pub spec fn are_greedy_picks(suite: [Entry], limit: Seconds?, picks: [Int]) -> Bool {
+  (every i, test in picks { is_next_pick(suite, limit, picks[..i], test) })
+    and every test in 0..suite.size { gain(suite, picks, test) == 0 }
 }
 
 // The final pass. A pick is named by its position in `picks`.
@@ -164,6 +172,8 @@ pub spec fn kept_tests(picks: [Int], staying: [Int]) -> List<Int> {
   staying.map(pick => picks.get(pick) else -1)
 }
 
+// What a list and a night reach.
+
 // Every checkpoint that the suite reaches is reached by a required test or one of `kept`.
 pub spec fn lose_nothing(suite: [Entry], kept: [Int]) -> Bool {
   every test in 0..suite.size {
@@ -184,10 +194,6 @@ pub spec fn alone_reaches(suite: [Entry], kept: [Int], test: Int, count: Int, lo
 pub spec fn checkpoint_count(suite: [Entry]) -> Int {
   opaque
   count_checkpoints(checkpoint => is_reached(suite, checkpoint))
-}
-
-pub spec fn is_reached(suite: [Entry], checkpoint: Int) -> Bool {
-  any test in 0..suite.size { reaches(suite, test, checkpoint) }
 }
 
 // A required test or one of `tests` reaches the checkpoint.

@@ -22,10 +22,6 @@ pub data Test {
   place: Place,
 }
 
-pub inline fn Test.is_over(self, limit: Seconds?) -> Bool {
-  limit is some(longest) and @duration > longest
-}
-
 // Says that two lists have the same tests, wherever they're stored.
 pub spec fn are_alike(a: [Test], b: [Test]) -> Bool {
   a.size == b.size and every i, each in a {

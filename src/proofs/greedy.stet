@@ -24,7 +24,7 @@ proof fn score_is_at_most(own: Score, top: Int) {
 // The test's true score is in the tier `top` or a lower one.
 spec fn is_in_or_below(progress: Progress, test_index: Int, top: Int) -> Bool {
   is_at_most(
-    progress.true_gain(test_index),
+    progress.gain_within_limit(test_index),
     rules.nanoseconds(progress.suite.entries(), test_index),
     top,
   )
@@ -71,7 +71,7 @@ spec fn Selection.is_sound(self) -> Bool {
 // The test adds nothing, or it's a contender, or it waits in a lower tier.
 spec fn Selection.has_filed(self, test_index: Int) -> Bool {
   opaque
-  @progress.true_gain(test_index) == 0
+  @progress.gain_within_limit(test_index) == 0
     or has_test(@contenders.all(), test_index)
     or is_waiting(@progress, @waiting, @current_tier, test_index)
 }
@@ -92,13 +92,14 @@ spec fn Selection.keeps(self, before: Selection) -> Bool {
 // Each test that adds anything waits in a tier below `ceiling`.
 spec fn Selection.all_wait(self, ceiling: Int) -> Bool {
   @contenders.all().is_empty() and every test_index in 0..@progress.suite.tests.size {
-    @progress.true_gain(test_index) == 0 or is_waiting(@progress, @waiting, ceiling, test_index)
+    @progress.gain_within_limit(test_index) == 0
+      or is_waiting(@progress, @waiting, ceiling, test_index)
   }
 }
 
 // The job has filed the test, if that's in the current tier or a lower one.
 spec fn CountedJob.has_filed(self, progress: Progress, current: Int, test_index: Int) -> Bool {
-  progress.true_gain(test_index) == 0
+  progress.gain_within_limit(test_index) == 0
     or not is_in_or_below(progress, test_index, current)
     or has_test(@contenders, test_index)
     or any entry in @lowered { entry.1 == test_index and entry.0 < current }
@@ -132,13 +133,13 @@ proof fn best_is_next_pick(rest: Selection, best: Candidate) {
   require every other in rest.contenders.all() { not score.beats(other.score, best.score) }
   require every other in 0..entries.size { other == index or rest.has_filed(other) }
 
-  claim rules.is_next_pick(entries, rest.progress.limit, picked, index)
+  claim rules.is_next_pick(entries, rest.progress.limit.given, picked, index)
 
   prove every other in 0..entries.size {
     other == index
       or rules.gain(entries, picked, other) == 0
-      or rules.is_too_long(entries, rest.progress.limit, other)
-      or rules.is_ahead(entries, rest.progress.limit, picked, index, other)
+      or rules.is_over_raised_limit(entries, rest.progress.limit.given, other)
+      or rules.is_ahead(entries, rest.progress.limit.given, picked, index, other)
   } by {
     if rest.contenders.all().first_where(each => each.score.test_index == other) is some(rival) {
       best_beats_rival(rest.progress, best.score, rival.score)
@@ -148,7 +149,7 @@ proof fn best_is_next_pick(rest: Selection, best: Candidate) {
 
 proof fn best_beats_rival(progress: Progress, best: Score, rival: Score) {
   require progress.is_fresh(best), progress.is_bound(rival), best.test_index != rival.test_index
-  require not score.beats(rival, best), progress.true_gain(rival.test_index) > 0
+  require not score.beats(rival, best), progress.gain_within_limit(rival.test_index) > 0
   claim rules.is_better(
     progress.suite.entries(),
     tests_of(progress.picks),
@@ -157,7 +158,7 @@ proof fn best_beats_rival(progress: Progress, best: Score, rival: Score) {
   )
 
   // The rival's score may be stale, but its true one is no better.
-  score.stale_score_is_a_bound(best, rival, progress.true_gain(rival.test_index))
+  score.stale_score_is_a_bound(best, rival, progress.gain_within_limit(rival.test_index))
 }
 
 proof fn pick_keeps_the_rest(before: Selection, after: Selection, picked: Int) {
