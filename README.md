@@ -223,6 +223,7 @@ src/rules.stet states the rules for a list, and src/timetable.stet those for a t
 |-|-|
 | input.stet, ranges.stet, pool.stet | Reading the input in pieces, on all cores |
 | batch.stet, line.stet, names.stet | Parsing a piece's lines, and keeping their names |
+| seconds.stet | Reading and printing seconds, and how far they go |
 | scan.stet, bundles.stet, marks.stet | The fast way from a line's digits to its bitmap |
 | packed.stet, squeeze.stet, row.stet | A test's bitmap without its zero bytes, 64 bytes at a time |
 | bitmap.stet, words.stet, numbering.stet | Whole bitmaps, and checkpoints of any size |

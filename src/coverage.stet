@@ -4,7 +4,7 @@ part proofs/coverage
 import ./bitmap { Bitmap }
 import ./plan { Plan }
 import ./rules { Entry }
-import ./score { Seconds }
+import ./seconds { Seconds }
 import ./suite as suites { Suite }
 import ./timetable { Capacity, Timetable, Workload }
 

@@ -14,7 +14,8 @@ import ./contenders { Contenders }
 import ./max_seconds
 import ./progress { Candidate, Pick, Progress, tests_of }
 import ./rules
-import ./score { Gain, Score, Seconds }
+import ./score { Gain, Score }
+import ./seconds { Seconds }
 import ./suite { Suite }
 import ./tier { Tier, tier_count, tier_of }
 

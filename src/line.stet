@@ -6,7 +6,7 @@ import ./bits
 import ./digits {
   has_number, has_number_in, has_only_numbers, numbers_fit, is_blank_at, is_digit_at, number_before,
 }
-import ./score { Seconds, SignedSeconds }
+import ./seconds { Seconds }
 import ./words { Checkpoint }
 
 // What a line says ahead of its checkpoints.
@@ -31,8 +31,7 @@ pub fn Problem.message(self) -> Text {
     :no_duration => "the name has no duration after it"
     :empty_duration => "the name is followed by an empty duration: "
       + "put just one tab, or spaces, between a name and its seconds"
-    :bad_duration(field) => "\"{visible(field)}\" isn't a duration: "
-      + "expected seconds from 0 to 9.2e9, with up to 9 decimal places"
+    :bad_duration(field) => "\"{visible(field)}\" isn't a duration: {seconds.expected_in_line}"
     :bad_checkpoint(field) =>
       "\"{visible(field)}\" isn't a checkpoint: expected a whole number from 0 to {u64.max_value()}"
   }
@@ -117,7 +116,7 @@ fn parse_name(field: [u8]) -> Str? {
   if name.chars.all(c => unicode.is_printable(c)) { name } else { none }
 }
 
-fn parse_duration(field: [u8]) -> Seconds? { Seconds.of(try SignedSeconds.read(try field.utf8())) }
+fn parse_duration(field: [u8]) -> Seconds? { seconds.parse(try field.utf8()) }
 
 // Parses checkpoints in any form. Finding a window's blanks at once lets the processor work on
 // several numbers at a time, as none has to wait to learn where it starts.

@@ -1,5 +1,5 @@
 // The machines on one night, and when each is next free.
-import ./score { Seconds }
+import ./seconds { Seconds }
 
 pub type MachineCount = Int where 1 <= it <= 1_000_000
 

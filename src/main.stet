@@ -10,7 +10,7 @@ import ./input
 import ./machines { MachineCount }
 import ./plan { Plan }
 import ./report
-import ./score { Seconds, SignedSeconds }
+import ./seconds { Length, Seconds, seconds_of }
 import ./suite { Suite }
 import ./timetable { Capacity, Workload }
 
@@ -25,22 +25,6 @@ data Options {
 }
 
 type ThreadCount = Int where it >= 1
-type Length = GivenSeconds where it > 0
-
-// An option's seconds. A plain Decimal's message would blame too large a value on its decimals.
-type GivenSeconds = Decimal(9)
-
-GivenSeconds is Shown, FromText {
-  misfit = "has to be a number of seconds up to 9.2e9, with at most 9 decimal places"
-  fn text(self) -> Text { "{SignedSeconds.units(@units)}" }
-  fn read(text: Str) -> GivenSeconds? { GivenSeconds.units((try SignedSeconds.read(text)).units) }
-}
-
-fn seconds_of(length: Length?) -> Seconds? {
-  claim result?.units == length?.units
-
-  Seconds.units((try length).units)
-}
 
 Options is cli.Cli {
   file as "FILE",

@@ -5,7 +5,7 @@ import tasks
 import server/scenarios { CommandResult, run_command, start_command, write_file }
 import ./model { plain_list, plain_over_line, plain_printed, random_limit, random_tests }
 import ./samples { text_of }
-import ./score { Seconds }
+import ./seconds { Seconds }
 
 const sample = """
   # name  seconds  checkpoints

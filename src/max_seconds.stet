@@ -8,7 +8,7 @@ part proofs/max_seconds
 import parallel
 import ./bitmap { Bitmap }
 import ./rules { Entry }
-import ./score { Seconds }
+import ./seconds { Seconds }
 import ./suite as suites { Suite, Test }
 
 // Both are none if the option wasn't given.

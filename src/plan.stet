@@ -8,7 +8,8 @@ import ./greedy
 import ./progress { Pick, tests_of }
 import ./redundant
 import ./rules { Entry }
-import ./score { Gain, Seconds }
+import ./score { Gain }
+import ./seconds { Seconds }
 import ./suite as suites { Suite }
 import ./words { Checkpoint }
 

@@ -5,7 +5,8 @@ import ./bitmap { Bitmap, Patches }
 import ./bits { count_positions }
 import ./max_seconds { Limit }
 import ./rules
-import ./score { Gain, Score, Seconds }
+import ./score { Gain, Score }
+import ./seconds { Seconds }
 import ./suite { Suite }
 
 pub data Pick { test_index: Size, gain: Gain }

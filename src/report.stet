@@ -4,7 +4,7 @@ import ./coverage { Coverage }
 import ./machines { Slot, Time }
 import ./max_seconds
 import ./plan { KeptPick, Plan }
-import ./score { Seconds }
+import ./seconds { Seconds, seconds_text }
 import ./suite { Suite, Test }
 import ./timetable { Refusal, Timetable, max_nights }
 
@@ -124,9 +124,3 @@ fn reason(pick: KeptPick) -> Text {
 
 // A total of durations may not fit in an Int.
 fn nanoseconds(each: Test) -> i128 { each.duration.units }
-
-fn seconds_text(total_nanoseconds: i128) -> Text {
-  billion = 1_000_000_000
-  fraction = Int(total_nanoseconds % billion)
-  "{total_nanoseconds / billion}.{fraction.zero_pad(9)}".without_trailing_zeros()
-}

@@ -4,7 +4,7 @@ part proofs/rules
 
 import ./bits { count_in }
 import ./digits { has_number }
-import ./score { Seconds }
+import ./seconds { Seconds }
 
 // A test as its line gives it. `text` is the part of the line that lists its checkpoints.
 pub spec data Entry { nanoseconds: Int, is_required: Bool, text: List<u8> }

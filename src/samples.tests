@@ -2,7 +2,7 @@
 import ./batch { Batch }
 import ./model { PlainTest }
 import ./packed { Packed }
-import ./score { Seconds }
+import ./seconds { Seconds }
 import ./names { Names }
 import ./suite { Draft, Suite }
 

@@ -1,8 +1,5 @@
 // How good a pick a test would be: its new checkpoints per second, compared without rounding.
-
-// A duration, to the nanosecond.
-pub type Seconds = SignedSeconds where it >= 0
-pub type SignedSeconds = Decimal(9)
+import ./seconds { Seconds }
 
 // A test that adds nothing is never picked, so it has no score.
 pub type Gain = Size where it > 0

@@ -10,7 +10,7 @@ import ./numbering as positions { FarBlock, Numbering, Renumberer, near_blocks, 
 import ./packed { Packed, Packer, Place, is_stored }
 import ./row { row_size }
 import ./rules { Entry }
-import ./score { Seconds }
+import ./seconds { Seconds }
 import ./words { Checkpoint, Word, are_rising, words_have }
 
 pub data Test {

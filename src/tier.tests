@@ -1,4 +1,4 @@
-import ./score { Seconds }
+import ./seconds { Seconds }
 
 fn tier_for(gain: Int, duration: Seconds) -> Tier {
   tier_of(Score { gain, duration, test_index: 0 })

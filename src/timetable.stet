@@ -2,7 +2,7 @@
 import ./machines { MachineCount, Machines, Slot, Time, never_clash }
 import ./plan { Plan }
 import ./rules
-import ./score { Seconds }
+import ./seconds { Seconds }
 import ./suite { Suite }
 
 pub const max_nights = 365
