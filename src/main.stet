@@ -34,30 +34,39 @@ Options is cli.Cli {
   night as "--night SECONDS"
 }
 
+// Returns none unless one of the options asks for a timetable.
+fn Options.capacity(self) -> Capacity? {
+  if @machines is none and @night is none { return none }
+  Capacity { machine_count: @machines else 1, night_length: seconds_of(@night) }
+}
+
 const bad_suite: u8 = 1
 const unreadable_input: u8 = 2
 const lost_output: u8 = 3
 const no_timetable: u8 = 4
 
 fn main() -> u8 {
-  // The list is printed only once the suite has been read without a mistake, and it's that suite's.
+  // Nothing is printed until the suite has been read without a mistake.
   claim before io.with_stdout(_) { input.read_suite returned _ and plan.make_plan returned _ }
+
+  // The list is that suite's, with the limit that was given.
+  claim before report.list(listed, _) {
+    any input.read_suite(_) returned whole { identical(whole, listed) }
+  }
+
   claim before report.list(listed, chosen) {
     any cli.read<Options>(_) returned given {
       chosen.is_right_for(listed.entries(), seconds_of(given.max_seconds))
     }
   }
 
-  claim before print_timetable(_, limit, _, _) {
-    any cli.read<Options>(_) returned given { limit == seconds_of(given.max_seconds) }
-  }
-
-  claim before report.list(listed, _) {
-    any input.read_suite(_) returned whole { identical(whole, listed) }
-  }
-
+  // So is the timetable.
   claim before print_timetable(listed, _, _, _) {
     any input.read_suite(_) returned whole { identical(whole, listed) }
+  }
+
+  claim before print_timetable(_, limit, _, _) {
+    any cli.read<Options>(_) returned given { limit == seconds_of(given.max_seconds) }
   }
 
   // A night must never pass because its suite was empty.
@@ -76,15 +85,13 @@ fn main() -> u8 {
 
   limit = seconds_of(options.max_seconds)
   chosen = plan.make_plan(suite, limit)
-  if options.machines is not none or options.night is not none {
-    capacity = Capacity {
-      machine_count: options.machines else 1,
-      night_length: seconds_of(options.night),
-    }
-
-    return print_timetable(suite, limit, chosen, capacity)
+  match options.capacity() {
+    none => print_list(suite, limit, chosen)
+    some(capacity) => print_timetable(suite, limit, chosen, capacity)
   }
+}
 
+fn print_list(suite: Suite, limit: Seconds?, chosen: Plan) -> u8 {
   io.with_stdout(add => add(report.list(suite, chosen))) catch e {
     return stop(lost_output, "the list is incomplete: {e}")
   }

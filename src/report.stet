@@ -15,8 +15,17 @@ pub fn list(suite: Suite, plan: Plan) -> Text {
       + plan.picked.flat_map(pick => row(suite, pick.test_index, reason(pick)).bytes)
 
   var text = ""
-  for test_index in plan.required { text.add(row(suite, test_index, "required")) }
-  for pick in plan.picked { text.add(row(suite, pick.test_index, reason(pick))) }
+  for position in 0..plan.required.size + plan.picked.size {
+    spec required = plan.required[..min(position, plan.required.size)]
+    spec picked = plan.picked[..position - required.size]
+
+    invariant text
+      == required.flat_map(test_index => row(suite, test_index, "required").bytes)
+        + picked.flat_map(pick => row(suite, pick.test_index, reason(pick)).bytes)
+
+    text.add(row_at(suite, plan, position))
+  }
+
   text
 }
 
@@ -106,7 +115,7 @@ fn night_text(number: Int, required: [SlotRow], picks: [SlotRow]) -> Text {
 
 fn last_end(slots: [Slot]) -> Time { slots.map(slot => slot.end).max() else 0 }
 
-// Returns the list's row at a position.
+// Returns one of the list's rows, which a timetable prints too.
 fn row_at(suite: Suite, plan: Plan, position: Size) -> Text {
   if position < plan.required.size { return row(suite, plan.required[position], "required") }
   pick = plan.picked[position - plan.required.size]
