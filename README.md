@@ -237,3 +237,6 @@ src/rules.stet states the rules for a list, and src/timetable.stet those for a t
 | report.stet, main.stet | The text that's printed, and the command |
 | rules.stet, digits.stet, bits.stet | The rules, and the other words that claims use |
 | proofs/ | Each module's lemmas |
+
+A test's place is its `test_index` in the input, its `pick_index` among the picks, and its
+`list_index` in the list. A `position` is always a bit in a bitmap, and stands for a checkpoint.

@@ -170,11 +170,11 @@ pub simd fn Bitmap.count_missing(self, set: Packed) -> Size {
   proof missing_is_defined(self, set)
   if set.is_loose() {
     var missing: Size = 0
-    set.each_byte((from, _to, position, byte) => {
+    set.each_byte((from, _to, offset, byte) => {
       invariant 0 <= from <= @bytes.size and missing == missing_below(@bytes, set.bitmap, from)
 
-      missing += (byte & ~@bytes[position]).count_ones()
-      proof byte_is_counted(@bytes, set.bitmap, from, position)
+      missing += (byte & ~@bytes[offset]).count_ones()
+      proof byte_is_counted(@bytes, set.bitmap, from, offset)
     })
 
     return missing

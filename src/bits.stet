@@ -1,6 +1,6 @@
 // The words that claims use for sets of bits, and what's true of them. None of this is compiled.
 
-// Says whether a bitmap has a bit. Position 0 is the lowest bit of its first byte.
+// Says whether a bitmap has a bit. A position is always a bit's, and 0 is the first byte's lowest.
 pub spec fn has_position(bytes: [u8], position: Int) -> Bool {
   0 <= position < 8 * bytes.size and has_bit(bytes[position / 8], position % 8)
 }

@@ -13,7 +13,7 @@ pub data Coverage {
   unreached: Size,  // By this night and all the earlier ones.
 }
 
-// Each night has the positions in the input of the tests that it runs, besides the required ones.
+// Each night has the indexes in the input of the tests that it runs, besides the required ones.
 pub spec fn are_true(coverages: [Coverage], suite: [Entry], nights: [List<Int>]) -> Bool {
   coverages.size == nights.size and every night, each in coverages {
     each.reached == rules.reached_count(suite, nights[night])
@@ -24,7 +24,7 @@ pub spec fn are_true(coverages: [Coverage], suite: [Entry], nights: [List<Int>])
 
 pub spec fn picks_by_night(plan: Plan, planned: Timetable) -> List<List<Int>> {
   listed = plan.required + plan.kept()
-  planned.nights.map(slots => slots.map(slot => listed.get(slot.position) else -1))
+  planned.nights.map(slots => slots.map(slot => listed.get(slot.list_index) else -1))
 }
 
 // Between them, the nights reach every checkpoint that the suite does.
@@ -68,7 +68,7 @@ pub fn of_timetable(suite: Suite, plan: Plan, planned: Timetable) -> List<Covera
   claim are_true(result, suite.entries(), picks_by_night(plan, planned))
 
   listed = plan.test_indexes()
-  nights = planned.nights.map(slots => slots.map(slot => listed[slot.position]))
+  nights = planned.nights.map(slots => slots.map(slot => listed[slot.list_index]))
   of_nights(suite, plan.checkpoint_count, nights)
 }
 

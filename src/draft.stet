@@ -76,7 +76,7 @@ pub type Draft {
 data FarGroup {
   first_test: Size,
   waiting: List<FarTest>,
-  packed: List<(Size, Place)> = [],  // Each one's position in the part, and its place in the store.
+  packed: List<(Size, Place)> = [],  // Each one's index in the part, and its place in the store.
   store: List<u8> = [],
   bitmap_size: Size = 0,
 }

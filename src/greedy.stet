@@ -23,7 +23,7 @@ type Selection {
   progress: Progress,
   current_tier: Tier = tier_count - 1,
   contenders: Contenders,    // The tests of the current tier.
-  waiting: List<List<Int>>,  // The other tests' positions, by their last known tier.
+  waiting: List<List<Int>>,  // The other tests' indexes, by their last known tier.
 }
 
 // Within a tier, stale scores are refreshed one at a time, as they come to the top of the heap.

@@ -8,8 +8,8 @@ pub type Time = i128
 
 // Where and when a test runs.
 pub data Slot {
-  position: Size,  // The test's position in the list.
-  machine: Int,    // It counts from 1.
+  list_index: Size,  // Where the test is in the list.
+  machine: Int,      // It counts from 1.
   start: Time,
   end: Time,
 }
@@ -53,15 +53,15 @@ pub inline fn Machines.end_of(self, duration: Seconds) -> Time {
 }
 
 // Gives the test to the machine that's free first, to start as soon as it's free.
-pub fn Machines.place(edit self, position: Size, duration: Seconds) -> Slot {
+pub fn Machines.place(edit self, list_index: Size, duration: Seconds) -> Slot {
   claim @placed == old @placed + [result] and @count() == (old self).count()
-  claim result.position == position and result.end == result.start + duration.units
+  claim result.list_index == list_index and result.end == result.start + duration.units
   claim result.end == (old self).end_of(duration)
 
   Machine { number, free_at } = @free_first()
   end = @end_of(duration)
   @heap.replace_first(Machine { number, free_at: end }, is_ahead)
-  slot = Slot { position, machine: number, start: free_at, end }
+  slot = Slot { list_index, machine: number, start: free_at, end }
   @placed = proof_only(@placed + [slot])
   slot
 }

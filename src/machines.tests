@@ -1,10 +1,10 @@
 // Returns each test's machine and start.
 fn placed(count: MachineCount, durations: [Int]) -> List<(Int, Time)> {
   var machines = Machines.new(count), places = List<(Int, Time)>()
-  for position, nanoseconds in durations {
+  for list_index, nanoseconds in durations {
     end = machines.end_of(Seconds.units(nanoseconds))
-    slot = machines.place(position, Seconds.units(nanoseconds))
-    expect slot.position == position and slot.end == end and end == slot.start + nanoseconds
+    slot = machines.place(list_index, Seconds.units(nanoseconds))
+    expect slot.list_index == list_index and slot.end == end and end == slot.start + nanoseconds
     places.push((slot.machine, slot.start))
   }
 

@@ -4,7 +4,7 @@ import random
 
 pub data PlainTest { nanoseconds: Size, is_required: Bool, checkpoints: List<u64> }
 
-// Returns the position and the gain of each pick, in order.
+// Returns the index and the gain of each pick, in order.
 pub fn plain_picks(tests: [PlainTest], limit: Int? = none) -> List<(Int, Int)> {
   var reached = Set<u64>(), picks = List<(Int, Int)>()
   for each in tests {
@@ -47,7 +47,7 @@ fn plain_best(tests: [PlainTest], reached: Set<u64>, limit: Int?) -> (Int, Int)?
   if best_gain > 0 { (best, best_gain) } else { none }
 }
 
-// Returns the positions of the picked tests that survive the final pass, in the order of picking.
+// Returns the indexes of the picked tests that survive the final pass, in the order of picking.
 pub fn plain_survivors(tests: [PlainTest], limit: Int? = none) -> List<Int> {
   var survivors = plain_picks(tests, limit).map(pick => pick.0)
   for index in survivors.reversed().sorted_by(index => -tests[index].nanoseconds) {
@@ -71,7 +71,7 @@ pub fn plain_only_by(tests: [PlainTest], chosen: [Int], index: Int) -> List<u64>
   own.keys().sorted()
 }
 
-// Returns the whole list that should be printed, if each test is named for its position.
+// Returns the whole list that should be printed, if each test is named for its index.
 pub fn plain_list(tests: [PlainTest], limit: Int? = none) -> Text {
   var text = ""
   for index, each in tests {
@@ -114,7 +114,7 @@ fn plain_seconds(nanoseconds: i128) -> Text {
   text.trim_suffix(".")
 }
 
-pub data PlainSlot { position: Int, machine: Int, start: i128, end: i128 }
+pub data PlainSlot { list_index: Int, machine: Int, start: i128, end: i128 }
 
 // Each night has all of its tests, in the order of placing.
 pub type PlainTimetable = nights(List<List<PlainSlot>>) | misfit(Int, i128) | too_long
@@ -123,23 +123,23 @@ pub type PlainTimetable = nights(List<List<PlainSlot>>) | misfit(Int, i128) | to
 // starts each night afresh, and looks at every machine for each test.
 pub fn plain_timetable(list: [Int], required: Int, machines: Int, length: Int?) -> PlainTimetable {
   night_end: i128 = if length is some(nanoseconds) { nanoseconds } else { i128.max_value() }
-  positions = List.filled_by(list.size, position => position)
-  var waiting = copy positions[required..], nights = List<List<PlainSlot>>()
+  all = List.filled_by(list.size, list_index => list_index)
+  var waiting = copy all[required..], nights = List<List<PlainSlot>>()
   loop {
     var night = List<PlainSlot>()
-    for position in positions[..required].sorted_by(position => (-list[position], position)) {
-      night.push(plain_place(list, machines, night, position))
+    for list_index in all[..required].sorted_by(list_index => (-list[list_index], list_index)) {
+      night.push(plain_place(list, machines, night, list_index))
     }
 
-    for position in positions {
-      slot = night.first_where(each => each.position == position)
-        else plain_place(list, machines, night, position)
-      if slot.end > night_end { return :misfit(position, slot.end) }
+    for list_index in all {
+      slot = night.first_where(each => each.list_index == list_index)
+        else plain_place(list, machines, night, list_index)
+      if slot.end > night_end { return :misfit(list_index, slot.end) }
     }
 
     var trial = copy night
-    for position in waiting.sorted_by(position => (-list[position], position)) {
-      trial.push(plain_place(list, machines, trial, position))
+    for list_index in waiting.sorted_by(list_index => (-list[list_index], list_index)) {
+      trial.push(plain_place(list, machines, trial, list_index))
     }
 
     if trial.all(slot => slot.end <= night_end) {
@@ -147,12 +147,12 @@ pub fn plain_timetable(list: [Int], required: Int, machines: Int, length: Int?) 
       return if nights.size > 365 { :too_long } else { :nights(nights) }
     }
 
-    for position in waiting {
-      slot = plain_place(list, machines, night, position)
+    for list_index in waiting {
+      slot = plain_place(list, machines, night, list_index)
       if slot.end <= night_end { night.push(slot) }
     }
 
-    waiting.retain(position => night.all(slot => slot.position != position))
+    waiting.retain(list_index => night.all(slot => slot.list_index != list_index))
     nights.push(night)
     if waiting.is_empty() {
       return if nights.size > 365 { :too_long } else { :nights(nights) }
@@ -160,9 +160,9 @@ pub fn plain_timetable(list: [Int], required: Int, machines: Int, length: Int?) 
   }
 }
 
-fn plain_place(list: [Int], machines: Int, night: [PlainSlot], position: Int) -> PlainSlot {
+fn plain_place(list: [Int], machines: Int, night: [PlainSlot], list_index: Int) -> PlainSlot {
   var free_at = List.filled(machines, i128(0))
-  for slot in night { free_at[slot.machine - 1] += list[slot.position] }
+  for slot in night { free_at[slot.machine - 1] += list[slot.list_index] }
 
   var best = 0
   for machine, time in free_at {
@@ -170,7 +170,7 @@ fn plain_place(list: [Int], machines: Int, night: [PlainSlot], position: Int) ->
   }
 
   start = free_at[best]
-  PlainSlot { position, machine: best + 1, start, end: start + list[position] }
+  PlainSlot { list_index, machine: best + 1, start, end: start + list[list_index] }
 }
 
 // Returns what the required tests and those of `chosen` reach.
@@ -203,12 +203,12 @@ pub fn plain_printed(
     var end = i128(0)
     for machine in 1..=machines {
       for slot in night.filter(each => each.machine == machine) {
-        rows.add("{n + 1}\t{machine}\t{plain_seconds(slot.start)}\t{list_rows[slot.position]}\n")
+        rows.add("{n + 1}\t{machine}\t{plain_seconds(slot.start)}\t{list_rows[slot.list_index]}\n")
         end = max(end, slot.end)
       }
     }
 
-    tonight = night.map(slot => listed[slot.position])
+    tonight = night.map(slot => listed[slot.list_index])
     have_run.extend(tonight)
     reached = plain_reach(tests, tonight).size
     lines.add("nightly: night {n + 1}: {night.size.with_noun("test")}, ")

@@ -21,19 +21,19 @@ pub fn Names.push(edit self, name: Str) {
 pub type UniqueNames {
   names: Names = Names.new(),
 
-  // Each name's position, by its hash. If another name has that key, it takes the next free one.
-  positions: Map<u32, Size> = Map(),
+  // Each name's index, by its hash. If another name has that key, it takes the next free one.
+  indexes: Map<u32, Size> = Map(),
 }
 
 pub fn UniqueNames.new() -> UniqueNames { UniqueNames {} }
 
-// Adds a name, unless it's there already, when this returns its position.
+// Adds a name, unless it's there already, when this returns its index.
 pub fn UniqueNames.add(edit self, name: Str) -> Size? {
   var key = xxh.xxh32(name)
   loop {
-    position = @positions.get_or_insert(key, @names.count())
-    if position == @names.count() { break }
-    if @names.at(position) == name { return position }
+    index = @indexes.get_or_insert(key, @names.count())
+    if index == @names.count() { break }
+    if @names.at(index) == name { return index }
     key +%= 1
   }
 

@@ -73,21 +73,21 @@ pub spec fn Packed.has(self, position: Int) -> Bool { has_position(@bitmap, posi
 // for.
 pub inline fn Packed.each_row(self, visit: fn(Int, Int, Size, Row)) {
   if @is_loose() {
-    @each_byte((from, to, position, bits) => visit(from, to, position, row_of_byte(bits)))
+    @each_byte((from, to, offset, bits) => visit(from, to, offset, row_of_byte(bits)))
   } else {
     @each_span(visit)
   }
 }
 
-// Calls `visit` with each byte of a loose set, and its position in the bitmap.
+// Calls `visit` with each byte of a loose set, and its offset in the bitmap.
 pub inline fn Packed.each_byte(self, visit: fn(Int, Int, Size, u8)) {
   require @is_loose()
 
   var at: Size = 0, done = 0
   while at < @headers.size {
-    (position, bits) = @byte_from(at, proof_only(done))
-    visit(done, position + 1, position, bits)
-    (at, done) = (at + loose_size, position + 1)
+    (offset, bits) = @byte_from(at, proof_only(done))
+    visit(done, offset + 1, offset, bits)
+    (at, done) = (at + loose_size, offset + 1)
   }
 }
 
@@ -202,7 +202,7 @@ inline fn Packer.add_loose(
   spec before = @stored()
   @make_room(most_bits * loose_size + 8)
   edit store = @store[..]
-  var end = @used, last_position: Size = 0
+  var end = @used, last_offset: Size = 0
   spec var places = List<Int>()
   for i in 0..count {
     invariant before.is_prefix_of(store)
@@ -217,15 +217,15 @@ inline fn Packer.add_loose(
         and end == before.size + loose_size * places.size <= store.size
       invariant set.cuts[i] <= done <= set.cuts[i + 1] and lists_bytes(places, set.bitmap, done)
       invariant every k in 0..row_size { has_bit(left, k) == (start + k >= done and bytes[k] != 0) }
-      invariant places.is_empty() or last_position < done
-      invariant if last_position < start_limit {
+      invariant places.is_empty() or last_offset < done
+      invariant if last_offset < start_limit {
         has_loose_headers(store, before.size, places, set.bitmap)
       }
 
       spec earlier = store
       proof bits.lowest_bit_is_cleared(left)
-      last_position = start + left.trailing_zeros()
-      write_loose_header(edit store, end, last_position, bytes[left.trailing_zeros()])
+      last_offset = start + left.trailing_zeros()
+      write_loose_header(edit store, end, last_offset, bytes[left.trailing_zeros()])
       prove every j in 0..places.size {
         loose_place(store, before.size + loose_size * j)
           == loose_place(earlier, before.size + loose_size * j)
@@ -233,15 +233,15 @@ inline fn Packer.add_loose(
 
       end += loose_size
       left &= left - 1
-      spec places += [last_position]
-      spec done = last_position + 1
+      spec places += [last_offset]
+      spec done = last_offset + 1
     }
   }
 
-  if last_position >= start_limit { panic("a bitmap is too large for its headers") }
+  if last_offset >= start_limit { panic("a bitmap is too large for its headers") }
   place = Place { start: @used, headers: @used, end, bitmap: proof_only(set.bitmap) }
   proof loose_set_is_stored(store[..end], place, places)
-  (@used, @bitmap_size) = (end, max(@bitmap_size, last_position + row_size))
+  (@used, @bitmap_size) = (end, max(@bitmap_size, last_offset + row_size))
   place
 }
 
@@ -380,11 +380,11 @@ inline fn write_header(edit store: [u8], at: Size, span: Span) {
   header.store_le64(0, span.mask)
 }
 
-inline fn write_loose_header(edit store: [u8], at: Size, position: Size, byte: u8) {
+inline fn write_loose_header(edit store: [u8], at: Size, offset: Size, byte: u8) {
   claim at + loose_size <= store.size and store[..at] == (old store)[..at] and store[at] == byte
-  claim if position < start_limit { loose_place(store, at) == position }
+  claim if offset < start_limit { loose_place(store, at) == offset }
 
-  store.store_le64(at, (u64(position) << 8) | byte)
+  store.store_le64(at, (u64(offset) << 8) | byte)
 }
 
 inline fn Packer.make_room(edit self, size: Size) {

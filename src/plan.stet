@@ -14,7 +14,7 @@ import ./suite as suites { Suite }
 import ./words { Checkpoint }
 
 pub data Plan {
-  required: List<Int>,     // Their positions in the input, in its order.
+  required: List<Int>,     // Their indexes in the input, in its order.
   picked: List<KeptPick>,  // In the order of picking.
   removed_count: Size,
   checkpoint_count: Size,
@@ -30,7 +30,7 @@ pub data KeptPick {
 // The checkpoints that no other chosen test reaches.
 pub data OnlyBy { count: Size, lowest: Checkpoint }
 
-// The positions in the input of all the tests that stay, in the order of running.
+// The indexes in the input of all the tests that stay, in the order of running.
 pub fn Plan.test_indexes(self) -> List<Int> {
   @required + @picked.map(pick => Int(pick.test_index))
 }
@@ -145,7 +145,7 @@ pub fn make_plan(suite: Suite, limit: Seconds? = none) -> Plan {
 
   picks = greedy.pick_tests(suite, limit)
   staying = redundant.picks_that_stay(suite, picks)
-  kept = staying.map(position => Int(picks[position].test_index))
+  kept = staying.map(pick_index => Int(picks[pick_index].test_index))
   prove kept == rules.kept_tests(tests_of(picks), staying)
   proof rules.kept_tests_are_new(entries, limit, tests_of(picks), staying)
   proof rules.long_picks_are_last_resorts(entries, limit, tests_of(picks))

@@ -7,7 +7,7 @@ import ./progress { Pick, tests_of }
 import ./rules { lists_in_order }
 import ./suite as suites { Suite }
 
-// Returns the positions in `picks` of those that stay, in rising order.
+// Returns the indexes in `picks` of those that stay, in rising order.
 //
 // Each pick gets a turn to be removed, and goes if the tests that are left reach all that it does.
 // Those are the required tests, the picks whose turn is still to come, and the ones that have
@@ -16,7 +16,7 @@ pub fn picks_that_stay(suite: Suite, picks: [Pick]) -> List<Int> {
   claim rules.are_staying(suite.entries(), tests_of(picks), result)
 
   turns = removal_order(suite, picks)
-  turn_tests = turns.map(position => Int(picks[position].test_index))
+  turn_tests = turns.map(pick_index => Int(picks[pick_index].test_index))
   staying_turns = turns_that_stay(suite, turn_tests)
   staying = staying_turns.map(turn => turns[turn]).sorted()
   proof turns_are_picks(suite, tests_of(picks), turns, turn_tests, staying_turns, staying)
@@ -90,7 +90,7 @@ fn removal_order(suite: Suite, picks: [Pick]) -> List<Int> {
   turns
 }
 
-// Returns the durations' positions. Of equals, the earlier comes first.
+// Returns the durations' indexes. Of equals, the earlier comes first.
 fn shortest_first(durations: [Int]) -> List<Int> {
   claim is_order_of(result, durations.size)
   claim every j, b in result {
@@ -99,8 +99,8 @@ fn shortest_first(durations: [Int]) -> List<Int> {
     }
   }
 
-  var positions = List.filled_by(durations.size, position => position)
+  var indexes = List.filled_by(durations.size, index => index)
 
-  positions.sort_by_int(position => durations[position])
-  positions
+  indexes.sort_by_int(index => durations[index])
+  indexes
 }

@@ -5,7 +5,7 @@ import ./samples { optional, required, suite_of }
 fn survivors_of(tests: [PlainTest]) -> List<Int> {
   built = suite_of(tests)
   picks = greedy.pick_tests(built)
-  picks_that_stay(built, picks).map(position => Int(picks[position].test_index))
+  picks_that_stay(built, picks).map(pick_index => Int(picks[pick_index].test_index))
 }
 
 test "a pick goes when later picks reach all that it does" {

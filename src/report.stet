@@ -15,15 +15,15 @@ pub fn list(suite: Suite, plan: Plan) -> Text {
       + plan.picked.flat_map(pick => row(suite, pick.test_index, reason(pick)).bytes)
 
   var text = ""
-  for position in 0..plan.required.size + plan.picked.size {
-    spec required = plan.required[..min(position, plan.required.size)]
-    spec picked = plan.picked[..position - required.size]
+  for list_index in 0..plan.required.size + plan.picked.size {
+    spec required = plan.required[..min(list_index, plan.required.size)]
+    spec picked = plan.picked[..list_index - required.size]
 
     invariant text
       == required.flat_map(test_index => row(suite, test_index, "required").bytes)
         + picked.flat_map(pick => row(suite, pick.test_index, reason(pick)).bytes)
 
-    text.add(row_at(suite, plan, position))
+    text.add(row_at(suite, plan, list_index))
   }
 
   text
@@ -74,8 +74,8 @@ pub fn night_summaries(planned: Timetable, coverages: [Coverage]) -> List<Text> 
 
 pub fn refusal(suite: Suite, plan: Plan, why: Refusal) -> Text {
   match why {
-    :does_not_fit(position, end) => {
-      name = suite.names.at(plan.test_indexes()[position])
+    :does_not_fit(list_index, end) => {
+      name = suite.names.at(plan.test_indexes()[list_index])
       "\"{name}\" does not fit in a night: it would end at {seconds_text(end)} seconds"
     }
     :too_many_nights => "the timetable would take more than {max_nights} nights"
@@ -89,7 +89,7 @@ data SlotRow { machine: Int, text: Text }
 fn slot_rows(suite: Suite, plan: Plan, slots: [Slot]) -> List<SlotRow> {
   slots.sorted_by(slot => slot.machine).map(slot => SlotRow {
     machine: slot.machine,
-    text: "{slot.machine}\t{seconds_text(slot.start)}\t{row_at(suite, plan, slot.position)}",
+    text: "{slot.machine}\t{seconds_text(slot.start)}\t{row_at(suite, plan, slot.list_index)}",
   })
 }
 
@@ -116,9 +116,9 @@ fn night_text(number: Int, required: [SlotRow], picks: [SlotRow]) -> Text {
 fn last_end(slots: [Slot]) -> Time { slots.map(slot => slot.end).max() else 0 }
 
 // Returns one of the list's rows, which a timetable prints too.
-fn row_at(suite: Suite, plan: Plan, position: Size) -> Text {
-  if position < plan.required.size { return row(suite, plan.required[position], "required") }
-  pick = plan.picked[position - plan.required.size]
+fn row_at(suite: Suite, plan: Plan, list_index: Size) -> Text {
+  if list_index < plan.required.size { return row(suite, plan.required[list_index], "required") }
+  pick = plan.picked[list_index - plan.required.size]
   row(suite, pick.test_index, reason(pick))
 }
 

@@ -9,7 +9,7 @@ import ./seconds { Seconds }
 // A test as its line gives it. `text` is the part of the line that lists its checkpoints.
 pub spec data Entry { nanoseconds: Int, is_required: Bool, text: List<u8> }
 
-// A test is named by its position in the input.
+// A test is named by its index in the input.
 pub spec fn reaches(suite: [Entry], test: Int, checkpoint: Int) -> Bool {
   0 <= test < suite.size
     and 0 <= checkpoint <= u64.max_value()
@@ -121,7 +121,7 @@ pub spec fn are_greedy_picks(suite: [Entry], limit: Seconds?, picks: [Int]) -> B
     and every test in 0..suite.size { gain(suite, picks, test) == 0 }
 }
 
-// The final pass. A pick is named by its position in `picks`.
+// The final pass. A pick is named by its index in `picks`.
 
 // The longer pick has its turn to be removed first, or the later one if they take the same time.
 pub spec fn goes_first(suite: [Entry], picks: [Int], a: Int, b: Int) -> Bool {
@@ -167,7 +167,7 @@ pub spec fn lists_in_order(numbers: [Int], count: Int) -> Bool {
   }
 }
 
-// The picks that stay, as positions in the input.
+// The picks that stay, as indexes in the input.
 pub spec fn kept_tests(picks: [Int], staying: [Int]) -> List<Int> {
   staying.map(pick => picks.get(pick) else -1)
 }

@@ -26,7 +26,7 @@ pub fn suite_of(tests: [PlainTest]) -> Suite {
   draft.finish(Names.new())
 }
 
-// Each test is named for its position, as in t0.
+// Each test is named for its index, as in t0.
 pub fn text_of(tests: [PlainTest]) -> Text {
   List.filled_by(tests.size, i => line_of(i, tests[i])).join("")
 }

@@ -7,7 +7,7 @@ pub type Gain = Size where it > 0
 pub data Score {
   gain: Gain,  // The number of new checkpoints.
   duration: Seconds,
-  test_index: Size,  // The test's position in the input, which settles ties.
+  test_index: Size,  // The test's index in the input, which settles ties.
 }
 
 // Says whether `a` would be picked ahead of `b`. Multiplying across needs no division, so it's

@@ -129,7 +129,7 @@ pub inline fn Suite.checkpoints(self, test_index: Int) -> Packed {
   Packed.at(@stores[each.store], each.place)
 }
 
-// Calls `visit` with each position in `test_indexes` and that test's checkpoints. The tests are
+// Calls `visit` with each index into `test_indexes` and that test's checkpoints. The tests are
 // scattered in memory, so it fetches each a little ahead of its turn.
 pub inline fn Suite.each_set(self, test_indexes: [Int], visit: fn(Int, Packed)) {
   for i in -2 * fetch_distance..0 { @fetch_ahead(test_indexes, i) }
@@ -158,7 +158,7 @@ pub fn Suite.empty_bitmap(self) -> Bitmap {
   Bitmap.new(@bitmap_size)
 }
 
-// Returns their positions, in the input's order.
+// Returns their indexes, in the input's order.
 pub fn Suite.required_tests(self) -> List<Int> {
   claim every test_index, each in @tests { result.has(test_index) == each.is_required }
   claim rules.lists_in_order(result, @tests.size)

@@ -40,7 +40,7 @@ fn rate_of(score: Score) -> u64 {
   u64(min(i128(score.gain) * (1 << 52) / score.duration.units, i128(u64.max_value())))
 }
 
-// Like a small float, it has the position of the highest bit, and then the few bits below that one.
+// Like a small float, it has the number of the highest bit, and then the few bits below that one.
 fn logarithm(rate: u64) -> Tier {
   claim result >> step_bits == max(rate.bit_width() - step_bits, 0) by bits
 

@@ -7,7 +7,7 @@ import ./suite { Suite }
 
 pub const max_nights = 365
 
-// The list, as far as planning needs it. A test is named by its position there.
+// The list, as far as planning needs it. A test is named by its index there.
 pub data Workload {
   durations: List<Seconds>,
   required_count: Size,  // The required tests come first, and the rest are the picks.
@@ -16,8 +16,8 @@ pub data Workload {
 pub fn Workload.of(suite: Suite, plan: Plan) -> Workload {
   claim result.required_count == plan.required.size
   claim result.durations.size == plan.required.size + plan.picked.size
-  claim every position, test_index in plan.required + plan.kept() {
-    result.durations[position].units == rules.nanoseconds(suite.entries(), test_index)
+  claim every list_index, test_index in plan.required + plan.kept() {
+    result.durations[list_index].units == rules.nanoseconds(suite.entries(), test_index)
   }
 
   Workload {
@@ -35,13 +35,13 @@ pub data Timetable {
   nights: List<List<Slot>>,
 }
 
-pub type Refusal = does_not_fit(position: Size, end: Time) | too_many_nights
+pub type Refusal = does_not_fit(list_index: Size, end: Time) | too_many_nights
 
 // Each test has its whole duration, and ends within the night.
 pub spec fn are_in_time(slots: [Slot], work: Workload, capacity: Capacity) -> Bool {
   every slot in slots {
-    slot.position < work.durations.size
-      and slot.end == slot.start + work.durations[slot.position].units
+    slot.list_index < work.durations.size
+      and slot.end == slot.start + work.durations[slot.list_index].units
       and if capacity.night_length is some(length) { slot.end <= length.units }
   }
 }
@@ -51,21 +51,21 @@ pub spec fn can_run(night: [Slot], work: Workload, capacity: Capacity) -> Bool {
   never_clash(night, capacity.machine_count) and are_in_time(night, work, capacity)
 }
 
-pub spec fn times_run(slots: [Slot], position: Int) -> Int {
-  slots.count(slot => slot.position == position)
+pub spec fn times_run(slots: [Slot], list_index: Int) -> Int {
+  slots.count(slot => slot.list_index == list_index)
 }
 
-pub spec fn times_run_in(nights: [List<Slot>], position: Int) -> Int {
-  nights.sum(slots => times_run(slots, position))
+pub spec fn times_run_in(nights: [List<Slot>], list_index: Int) -> Int {
+  nights.sum(slots => times_run(slots, list_index))
 }
 
 // Every night can be run. Each required test runs once every night, and each pick once in all.
 pub spec fn Timetable.is_sound_for(self, work: Workload, capacity: Capacity) -> Bool {
   1 <= @nights.size <= 365
     and (every picks in @nights { can_run(@required + picks, work, capacity) })
-    and every position in 0..work.durations.size {
-      times_run(@required, position) == Int(position < work.required_count)
-        and times_run_in(@nights, position) == Int(position >= work.required_count)
+    and every list_index in 0..work.durations.size {
+      times_run(@required, list_index) == Int(list_index < work.required_count)
+        and times_run_in(@nights, list_index) == Int(list_index >= work.required_count)
     }
 }
 
@@ -83,14 +83,14 @@ pub fn make_timetable(work: Workload, capacity: Capacity) -> Timetable {
 
   var after_required = Machines.new(capacity.machine_count)
   required = place_required(work, edit after_required)
-  if required.filter(slot => not capacity.fits(slot.end)).min_by(slot => slot.position)
+  if required.filter(slot => not capacity.fits(slot.end)).min_by(slot => slot.list_index)
       is some(slot) {
-    fail Refusal.does_not_fit(slot.position, slot.end)
+    fail Refusal.does_not_fit(slot.list_index, slot.end)
   }
 
-  for position in work.required_count..work.durations.size {
-    end = after_required.end_of(work.durations[position])
-    if not capacity.fits(end) { fail Refusal.does_not_fit(position, end) }
+  for list_index in work.required_count..work.durations.size {
+    end = after_required.end_of(work.durations[list_index])
+    if not capacity.fits(end) { fail Refusal.does_not_fit(list_index, end) }
   }
 
   Timetable { required, nights: plan_nights(work, capacity, after_required) }
@@ -100,20 +100,20 @@ fn place_required(work: Workload, edit machines: Machines) -> List<Slot> {
   claim machines.placed == old machines.placed + result
     and machines.count() == (old machines).count()
   claim every slot in result {
-    slot.position < work.required_count
-      and slot.end == slot.start + work.durations[slot.position].units
+    slot.list_index < work.required_count
+      and slot.end == slot.start + work.durations[slot.list_index].units
   }
 
-  claim every position: Int {
-    times_run(result, position) == Int(0 <= position < work.required_count)
+  claim every list_index: Int {
+    times_run(result, list_index) == Int(0 <= list_index < work.required_count)
   }
 
   order = longest_first(work, 0, work.required_count)
   var slots = List<Slot>()
-  for i, position in order {
+  for i, list_index in order {
     invariant every other: Int { times_run(slots, other) == order[..i].count_of(other) }
 
-    slots.push(machines.place(position, work.durations[position]))
+    slots.push(machines.place(list_index, work.durations[list_index]))
   }
 
   slots
@@ -124,14 +124,14 @@ inline fn Capacity.fits(self, end: Time) -> Bool {
   end <= length.units
 }
 
-// Returns the positions in from..to. Equal tests keep the list's order.
+// Returns the list's indexes in from..to. Equal tests keep the list's order.
 fn longest_first(work: Workload, from: Size, to: Size) -> List<Int> {
-  claim every position in result { from <= position < to }
-  claim every position: Int { result.count_of(position) == Int(from <= position < to) }
+  claim every list_index in result { from <= list_index < to }
+  claim every list_index: Int { result.count_of(list_index) == Int(from <= list_index < to) }
 
-  var positions = List.filled_by(to - from, i => from + i)
-  positions.sort_by_int(position => -work.durations[position].units)
-  positions
+  var order = List.filled_by(to - from, i => from + i)
+  order.sort_by_int(list_index => -work.durations[list_index].units)
+  order
 }
 
 fn plan_nights(work: Workload, capacity: Capacity, after_required: Machines) -> List<List<Slot>> {
@@ -145,18 +145,19 @@ fn plan_nights(work: Workload, capacity: Capacity, after_required: Machines) -> 
   }
 
   claim if succeeds {
-    every position in 0..work.durations.size {
-      times_run_in(result, position) == Int(position >= work.required_count)
+    every list_index in 0..work.durations.size {
+      times_run_in(result, list_index) == Int(list_index >= work.required_count)
     }
   }
 
   picks = longest_first(work, work.required_count, work.durations.size)
-  var is_waiting = List.filled_by(work.durations.size, position => position >= work.required_count)
+  var is_waiting =
+    List.filled_by(work.durations.size, list_index => list_index >= work.required_count)
   var nights = List<List<Slot>>()
   for _ in 0..max_nights {
-    invariant is_waiting.size == work.durations.size and every position, waits in is_waiting {
-      times_run_in(nights, position) + Int(waits) == Int(position >= work.required_count)
-        and times_run_in(nights, position) >= 0
+    invariant is_waiting.size == work.durations.size and every list_index, waits in is_waiting {
+      times_run_in(nights, list_index) + Int(waits) == Int(list_index >= work.required_count)
+        and times_run_in(nights, list_index) >= 0
     }
 
     invariant nights.is_empty() or is_waiting.has(true)
@@ -188,18 +189,18 @@ fn place_all(
   claim if capacity.night_length is none { result is not none }
   claim if result is some(slots) { can_follow(old machines, slots, work, capacity) }
   claim if result is some(slots) {
-    every position, waits in is_waiting {
-      times_run(slots, position) == if waits { order.count_of(position) } else { 0 }
+    every list_index, waits in is_waiting {
+      times_run(slots, list_index) == if waits { order.count_of(list_index) } else { 0 }
     }
   }
 
   var slots = List<Slot>()
-  for position in order {
+  for list_index in order {
     invariant machines.placed == (old machines).placed + slots
       and machines.count() == (old machines).count()
 
-    if not is_waiting[position] { continue }
-    slot = machines.place(position, work.durations[position])
+    if not is_waiting[list_index] { continue }
+    slot = machines.place(list_index, work.durations[list_index])
     if not capacity.fits(slot.end) { return none }
     slots.push(slot)
   }
@@ -215,18 +216,18 @@ fn place_those_that_fit(
   edit is_waiting: [Bool],
 ) -> List<Slot> {
   claim can_follow(old machines, result, work, capacity)
-  claim every position, waits in is_waiting {
-    times_run(result, position) + Int(waits) == Int((old is_waiting)[position])
+  claim every list_index, waits in is_waiting {
+    times_run(result, list_index) + Int(waits) == Int((old is_waiting)[list_index])
   }
 
   var slots = List<Slot>()
-  for position, duration in work.durations {
+  for list_index, duration in work.durations {
     invariant machines.placed == (old machines).placed + slots
       and machines.count() == (old machines).count()
 
-    if is_waiting[position] and capacity.fits(machines.end_of(duration)) {
-      slots.push(machines.place(position, duration))
-      is_waiting[position] = false
+    if is_waiting[list_index] and capacity.fits(machines.end_of(duration)) {
+      slots.push(machines.place(list_index, duration))
+      is_waiting[list_index] = false
     }
   }
 
