@@ -76,45 +76,59 @@ fn Batch.read_line(edit self, text: [u8], line_start: Size) -> Size {
   (heading, heading_size) = line.parse_heading(text[line_start..])
     else return line_start + text[line_start..].find_or_end('\n')
 
-  Heading { name, duration, is_required } = heading
-  start = line_start + heading_size
-  spec (store, known) = (@packer.stored(), @marks.known)
-  at = mark_runs(text, start, edit @scanner, edit @marks)
-  end = at + text[at..].find_or_end('\n')
-  rest_text = line.without_cr(text, at, end)
-  proof digits.line_has_two_parts(text, start, at, at + rest_text.size, end)
-  rest = line.parse_checkpoints(rest_text) catch problem {
-    @marks.clear()
-    proof suite.stay_read(@tests, @far, store, store, known, @marks.known)
-    fail problem
-  }
+  end = @read_test(heading, text, line_start + heading_size)
+  @names.push(heading.name)
+  @test_lines.push(@line_count)
+  end
+}
 
+// Adds the test whose checkpoints begin at `start`, and returns where its line ends.
+inline fn Batch.read_test(edit self, heading: Heading, text: [u8], start: Size) -> Size {
+  proved require line.ends_field(text, start)
+
+  spec (store, known) = (@packer.stored(), @marks.known)
+  scanned = scan_line(text, start, edit @scanner, edit @marks)
   var added = Test {
-    duration,
-    is_required,
-    text: proof_only(text[start..end]),
+    duration: heading.duration,
+    is_required: heading.is_required,
+    text: proof_only(text[start..scanned.end]),
     store: 0,
     place: Place {},
   }
 
-  if rest.all(checkpoint => checkpoint < near_limit) {
-    mark_near(rest, edit @marks)
-    added.place = @marks.move_to(edit @packer, is_required)
+  if scanned.rest.all(checkpoint => checkpoint < near_limit) {
+    added.place = pack_near(scanned, heading.is_required, edit @marks, edit @packer)
     proof suite.stay_read(@tests, @far, store, @packer.stored(), known, @marks.known)
     proof suite.near_test_is_read(@tests, @far, @packer.stored(), @marks.known, added)
   } else {
-    if at > start { @marks.clear() }
+    far = FarTest.new(@tests.size, list_far(text, scanned, edit @marks), added.text)
     proof suite.stay_read(@tests, @far, store, store, known, @marks.known)
-    first = line.parse_checkpoints(text[start..at])
-    far = FarTest.new(@tests.size, first + rest, added.text)
     proof suite.far_test_is_read(@tests, @far, store, @marks.known, added, far)
     @far.push(far)
   }
 
   @tests.push(added)
-  @names.push(name)
-  @test_lines.push(@line_count)
-  end
+  scanned.end
+}
+
+// The checkpoints in text[start..end]. Those ahead of `marked_end` are in the marks, and `rest` has
+// the others.
+data Scanned { start: Size, marked_end: Size, end: Size, rest: List<Checkpoint> }
+
+// Reads from `start` to the line's end. A mistake leaves no mark behind for the next test.
+inline fn scan_line(text: [u8], start: Size, edit scanner: Scanner, edit marks: Marks) -> Scanned {
+  proved require line.ends_field(text, start), every checkpoint: Int { not marks.has(checkpoint) }
+
+  marked_end = mark_runs(text, start, edit scanner, edit marks)
+  end = marked_end + text[marked_end..].find_or_end('\n')
+  rest_text = line.without_cr(text, marked_end, end)
+  proof digits.line_has_two_parts(text, start, marked_end, marked_end + rest_text.size, end)
+  rest = line.parse_checkpoints(rest_text) catch problem {
+    marks.clear()
+    fail problem
+  }
+
+  Scanned { start, marked_end, end, rest }
 }
 
 // Marks the checkpoints from `start` for as long as they're in their usual form, and returns where
@@ -146,6 +160,17 @@ spec fn has_marked(before: Marks, after: Marks, text: [u8], start: Int, end: Int
     }
 }
 
+// Moves a near test's checkpoints into the store.
+inline fn pack_near(
+  scanned: Scanned,
+  is_required: Bool,
+  edit marks: Marks,
+  edit packer: Packer,
+) -> Place {
+  mark_near(scanned.rest, edit marks)
+  marks.move_to(edit packer, is_required)
+}
+
 inline fn mark_near(checkpoints: [Checkpoint], edit marks: Marks) {
   claim every checkpoint: Int { marks.knows(checkpoint) == (old marks).knows(checkpoint) }
   claim every checkpoint: Int {
@@ -154,6 +179,12 @@ inline fn mark_near(checkpoints: [Checkpoint], edit marks: Marks) {
   }
 
   marks.add(checkpoints.map(checkpoint => u32(checkpoint)))
+}
+
+// Lists a far test's checkpoints. It can't be packed yet, so what was marked is read again.
+inline fn list_far(text: [u8], scanned: Scanned, edit marks: Marks) -> List<Checkpoint> {
+  if scanned.marked_end > scanned.start { marks.clear() }
+  line.parse_checkpoints(text[scanned.start..scanned.marked_end]) + scanned.rest
 }
 
 // The batch can then be used for another text.
