@@ -98,14 +98,7 @@ fn read_file(file: io.File, size: Size, piece_bytes: Size) -> Collector {
 fn parse_range(file: io.File, size: Size, range: Range) -> ParsedPiece {
   claim if succeeds and Batch.read_lines failed _ { result.problem is not none }
 
-  var batch = Batches.check_out()
-  ranges.read_lines(file, size, range, (text, is_first) => {
-    batch.read_lines(without_mark(text, is_first))
-  }) catch Problem(problem) {
-    return finish_piece(batch, problem)
-  }
-
-  finish_piece(batch, none)
+  parse_texts(read => ranges.read_lines(file, size, range, read))
 }
 
 fn read_stream(take file: io.Reader, piece_bytes: Size = small_piece) -> Collector {
@@ -136,22 +129,26 @@ fn Stream.next_piece(edit self) -> Piece? {
 fn parse_piece(piece: Piece) -> ParsedPiece {
   claim if Batch.read_lines failed _ { result.problem is not none }
 
-  var batch = Batches.check_out()
-  batch.read_lines(without_mark(piece.text, piece.is_first)) catch problem {
-    return finish_piece(batch, problem)
+  parse_texts(read => read(piece.text, piece.is_first))
+}
+
+// Parses a piece in a batch from the pool. `each_text` passes on the piece's lines a few at a time,
+// and says if they're the first in the input.
+fn parse_texts<E>(each_text: fn(fn([u8], Bool) fails Problem) fails Problem | E) -> ParsedPiece {
+  var batch = Batches.check_out(), problem: Problem? = none
+  each_text(
+    (text, is_first) => batch.read_lines(without_mark(text, is_first))
+  ) catch Problem(found) {
+    problem = found
   }
 
-  finish_piece(batch, none)
+  output = batch.take_output()
+  Batches.check_in(batch)
+  ParsedPiece { output, problem }
 }
 
 fn without_mark(text: [u8], is_first: Bool) -> [u8] {
   if is_first { text.strip_prefix(byte_order_mark) else text } else { text }
-}
-
-fn finish_piece(take batch: Batch, take problem: Problem?) -> ParsedPiece {
-  output = batch.take_output()
-  Batches.check_in(batch)
-  ParsedPiece { output, problem }
 }
 
 fn Collector.add(edit self, take piece: ParsedPiece) {
