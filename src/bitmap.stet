@@ -1,7 +1,7 @@
 // A set of checkpoints that many tests are compared with. It has a bit for every checkpoint.
 part proofs/bitmap
 
-import ./bits { count_in, count_positions, has_position, is_blank, position_limit }
+import ./bits { count_in, count_positions, has_position, is_all_zero, position_limit }
 import ./packed { Packed }
 import ./row {
   Row, count_bits, is_part, load_row, ones_in, row_bits, row_of, row_size, store_row, total_of,

@@ -10,7 +10,7 @@ pub spec fn byte_at(bytes: [u8], at: Int) -> u8 {
   if 0 <= at < bytes.size { bytes[at] } else { 0 }
 }
 
-pub spec fn is_blank(bytes: [u8], from: Int, to: Int) -> Bool {
+pub spec fn is_all_zero(bytes: [u8], from: Int, to: Int) -> Bool {
   every at in from..to { byte_at(bytes, at) == 0 }
 }
 

@@ -6,13 +6,14 @@
 part proofs/marks
 
 import ./bits as bit_facts {
-  byte_at, has_position, is_among, is_blank, without_first, without_lowest,
+  byte_at, has_position, is_among, is_all_zero, without_first, without_lowest,
 }
 import ./bundles { word_bits }
 import ./packed { Cutting, Packer, Place, is_stored }
 import ./row { Row, load_row, nonzero_bytes, row_bits, row_of, row_size, store_row, without }
 import ./scan { Numbers }
 
+const word_bytes = word_bits / 8
 const row_words = row_bits / word_bits
 
 pub type Marks {
@@ -49,7 +50,7 @@ pub fn Marks.learn(edit self, known: [u8]) {
     @knows(checkpoint) == ((old self).knows(checkpoint) or has_position(known, checkpoint))
   }
 
-  if known.size > @known.size { @grow((known.size - 1) / 4) }
+  if known.size > @known.size { @grow((known.size - 1) / word_bytes) }
   row.add_bits(edit @known, known)
 }
 
@@ -141,7 +142,7 @@ inline fn mark(edit bytes: [u8], edit touched: [u8], word: u32, bits: u32) {
   }
 
   touched[word / row_words] = 1
-  bytes.store_le32(4 * Int(word), bytes.load_le32(4 * Int(word)) | bits)
+  bytes.store_le32(word_bytes * Int(word), bytes.load_le32(word_bytes * Int(word)) | bits)
   proof word_is_marked(old bytes, bytes, word, bits)
 }
 
@@ -158,6 +159,7 @@ inline fn Marks.make_room(edit self, word: Int) {
   if word >= @touched.size * row_words { @grow(word) }
 }
 
+// Makes room for every word up to this one.
 fn Marks.grow(edit self, word: Int) {
   claim word < @touched.size * row_words
   claim every checkpoint: Int { @has(checkpoint) == (old self).has(checkpoint) }
@@ -171,13 +173,17 @@ fn Marks.grow(edit self, word: Int) {
   @known.grow_to(row_count * row_size, 0)
 }
 
-pub fn Marks.clear(edit self) {
+// Drops the marks, and learns nothing from them.
+pub simd fn Marks.clear(edit self) {
   claim every checkpoint: Int {
     not @has(checkpoint) and @knows(checkpoint) == (old self).knows(checkpoint)
   }
 
-  var unwanted = Packer.new()
-  _ = @move_to(edit unwanted, false)
+  count = take_touched_rows(edit @touched, edit @touched_groups, edit @touched_rows)
+  rows = @touched_rows[..count]
+  proof rows_are_pieces(@bytes, @known, old @touched, rows)
+  clear_rows(edit @bytes, edit @known, rows, false)
+  @added_count = 0
 }
 
 // Packs the marks as a set, and clears them.

@@ -10,7 +10,7 @@
 // Many sets share one store, where each has its nonzero bytes and then its headers.
 part proofs/packed
 
-import ./bits { byte_at, count_in, has_position, is_blank }
+import ./bits { byte_at, count_in, has_position, is_all_zero }
 import ./row {
   Row, is_part, load_row, nonzero_bytes, row_of_byte, row_of_word, row_size, store_row,
 }
@@ -24,6 +24,10 @@ const start_limit = 1 << 40
 
 // A loose set's header has the byte, and then the same 5 bytes.
 const loose_size = 6
+
+// With up to this many bytes in a piece, their loose headers are smaller than a span would be: two
+// take 12 bytes and not 15, but three take 18 and not 16.
+const most_loose_bytes = 2
 
 // Where a set is in its store.
 pub data Place {
@@ -94,7 +98,7 @@ pub inline fn Packed.each_byte(self, visit: fn(Int, Int, Size, u8)) {
 inline fn Packed.byte_from(self, at: Size, done: ProofOnly<Int>) -> (Size, u8) {
   proved require @is_at_byte(at, done), at < @headers.size
   claim 0 <= done <= result.0
-    and is_blank(@bitmap, done, result.0)
+    and is_all_zero(@bitmap, done, result.0)
     and result.1 == byte_at(@bitmap, result.0)
   claim @is_at_byte(at + loose_size, result.0 + 1)
 
@@ -153,7 +157,9 @@ pub fn Packer.new() -> Packer { Packer {} }
 pub spec data Cutting { bitmap: List<u8>, cuts: List<Int> }
 
 pub spec fn Cutting.is_whole(self, count: Int) -> Bool {
-  @cuts.size == count + 1 and @cuts.first() == 0 and is_blank(@bitmap, @cuts[count], @bitmap.size)
+  @cuts.size == count + 1
+    and @cuts.first() == 0
+    and is_all_zero(@bitmap, @cuts[count], @bitmap.size)
 }
 
 pub spec fn Cutting.has_piece(self, i: Int, piece: (Size, Row)) -> Bool {
@@ -177,7 +183,8 @@ pub inline fn Packer.add(
   claim result.bitmap == set.bitmap and is_stored(@stored(), result)
   claim (old self).stored().is_prefix_of(@stored())
 
-  if most_bits <= 2 * count {
+  // A set has no more nonzero bytes than checkpoints, so the pieces needn't be read to choose.
+  if most_bits <= most_loose_bytes * count {
     @add_loose(count, most_bits, set, piece)
   } else {
     @add_spans(count, set, piece)

@@ -1,5 +1,5 @@
 // A row is 64 bytes that are worked on at once, as one vector if the processor has AVX-512.
-import ./bits { byte_at, has_position, is_blank }
+import ./bits { byte_at, has_position, is_all_zero }
 
 pub const row_size = 64
 pub const row_bits = 8 * row_size
@@ -9,7 +9,7 @@ pub type Row = [u8; row_size]
 // Says that a row, placed at `start`, is exactly the part of a bitmap in the bytes from..to.
 pub spec fn is_part(bitmap: [u8], from: Int, to: Int, start: Int, row: Row) -> Bool {
   0 <= from <= start < to <= start + row_size
-    and is_blank(bitmap, from, start)
+    and is_all_zero(bitmap, from, start)
     and every k in 0..row_size {
       row[k] == if start + k < to { byte_at(bitmap, start + k) } else { 0 }
     }

@@ -68,8 +68,11 @@ pub fn Scanner.read_run(edit self, text: [u8], start: Size) -> Run {
   run
 }
 
-// A branch on how many numbers a window has can't be predicted, so at least this many are copied.
+// A branch on just how many numbers a window has can't be predicted, so they're copied in up to
+// three fixed steps, whose sizes only affect the speed. The first is enough for numbers of five
+// digits or more. The second is enough for 16 of three digits, or 17 with a shorter one among them.
 const usual_count = 12
+const crowded_count = 17
 
 simd fn copy_fields(edit fields: Fields, text: [u8], start: Size) -> Run {
   require field_size <= start < text.size
@@ -116,9 +119,9 @@ inline fn copy_window(source: [u8], ends: u64, edit target: [u8]) {
   found = ends.count_ones()
   copy_some(source, edit left, edit target, 0, usual_count, proof_only(ends))
   if found > usual_count {
-    copy_some(source, edit left, edit target, usual_count, 17, proof_only(ends))
-    if found > 17 {
-      copy_some(source, edit left, edit target, 17, row_size / 2, proof_only(ends))
+    copy_some(source, edit left, edit target, usual_count, crowded_count, proof_only(ends))
+    if found > crowded_count {
+      copy_some(source, edit left, edit target, crowded_count, row_size / 2, proof_only(ends))
     }
   }
 }

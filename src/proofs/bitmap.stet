@@ -47,7 +47,7 @@ spec fn missing_below(bytes: [u8], set: [u8], count: Int) -> Int {
 
 proof fn missing_is_defined(bitmap: Bitmap, set: Packed) {
   claim every done in 0..bitmap.bytes.size + 1 {
-    if is_blank(set.bitmap, done, set.bitmap.size) {
+    if is_all_zero(set.bitmap, done, set.bitmap.size) {
       missing_below(bitmap.bytes, set.bitmap, done)
         == count_positions(position => set.has(position) and not bitmap.has(position))
     }
@@ -63,12 +63,12 @@ proof fn missing_is_defined(bitmap: Bitmap, set: Packed) {
 }
 
 proof fn blank_is_uncounted(bytes: [u8], set: [u8], from: Int, to: Int) {
-  require 0 <= from <= to, is_blank(set, from, to)
+  require 0 <= from <= to, is_all_zero(set, from, to)
   claim missing_below(bytes, set, to) == missing_below(bytes, set, from)
 }
 
 proof fn byte_is_counted(bytes: [u8], set: [u8], from: Int, at: Int) {
-  require 0 <= from <= at < bytes.size, is_blank(set, from, at)
+  require 0 <= from <= at < bytes.size, is_all_zero(set, from, at)
   claim missing_below(bytes, set, at + 1)
     == missing_below(bytes, set, from) + (bits.byte_at(set, at) & ~bytes[at]).count_ones()
 

@@ -11,10 +11,10 @@ spec fn lists_groups(groups: [u16], touched: [u8], done: Int) -> Bool {
     first % row_size == 0
       and first + row_size <= touched.size
       and after_group(groups, j) <= first
-      and is_blank(touched, after_group(groups, j), first)
+      and is_all_zero(touched, after_group(groups, j), first)
   })
     and after_group(groups, groups.size) <= done
-    and is_blank(touched, after_group(groups, groups.size), done)
+    and is_all_zero(touched, after_group(groups, groups.size), done)
 }
 
 spec fn after_row(rows: [u16], count: Int) -> Int {
@@ -24,10 +24,10 @@ spec fn after_row(rows: [u16], count: Int) -> Int {
 // The rows rise, and no other below `done` was touched.
 spec fn lists_rows(rows: [u16], touched: [u8], done: Int) -> Bool {
   (every j, row in rows {
-    after_row(rows, j) <= row < touched.size and is_blank(touched, after_row(rows, j), row)
+    after_row(rows, j) <= row < touched.size and is_all_zero(touched, after_row(rows, j), row)
   })
     and after_row(rows, rows.size) <= done
-    and is_blank(touched, after_row(rows, rows.size), done)
+    and is_all_zero(touched, after_row(rows, rows.size), done)
 }
 
 // `found` has the rows of the group at `first` that are still to be listed.

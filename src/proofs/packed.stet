@@ -10,7 +10,7 @@ spec fn is_packed(bytes: [u8], headers: [u8], bitmap: [u8]) -> Bool {
     count = headers.size / header_size
     has_bytes(bytes, bitmap, bitmap.size)
       and has_spans(headers, 0, count, bitmap)
-      and is_blank(bitmap, end_before(headers, 0, count), bitmap.size)
+      and is_all_zero(bitmap, end_before(headers, 0, count), bitmap.size)
   }
 }
 
@@ -40,10 +40,10 @@ spec fn after_place(places: [Int], count: Int) -> Int {
 // The places rise, and the bitmap's other bytes below `done` are 0.
 spec fn lists_bytes(places: [Int], bitmap: [u8], done: Int) -> Bool {
   (every j, place in places {
-    after_place(places, j) <= place and is_blank(bitmap, after_place(places, j), place)
+    after_place(places, j) <= place and is_all_zero(bitmap, after_place(places, j), place)
   })
     and after_place(places, places.size) <= done
-    and is_blank(bitmap, after_place(places, places.size), done)
+    and is_all_zero(bitmap, after_place(places, places.size), done)
     and every place in places { byte_at(bitmap, place) != 0 }
 }
 
@@ -80,7 +80,7 @@ spec fn has_bytes(bytes: [u8], bitmap: [u8], done: Int) -> Bool {
 }
 
 proof fn blank_keeps_rank(bitmap: [u8], from: Int, to: Int) {
-  require from <= to, is_blank(bitmap, from, to)
+  require from <= to, is_all_zero(bitmap, from, to)
   decreases to - from
   claim rank(bitmap, to) == rank(bitmap, from)
 
@@ -149,7 +149,7 @@ spec fn Span.has_mask(self, bitmap: [u8], done: Int) -> Bool {
 }
 
 spec fn Span.follows(self, bitmap: [u8], end: Int) -> Bool {
-  end <= @start and is_blank(bitmap, end, @start)
+  end <= @start and is_all_zero(bitmap, end, @start)
 }
 
 spec fn Span.is_next(self, bitmap: [u8], end: Int) -> Bool {
@@ -167,7 +167,7 @@ spec data Stretch { bitmap: List<u8>, from: Int, to: Int }
 
 spec fn Stretch.has_mask(self, start: Size, mask: u64) -> Bool {
   @from <= start < @to <= start + row_size
-    and is_blank(@bitmap, @from, start)
+    and is_all_zero(@bitmap, @from, start)
     and Span { start, mask }.has_mask(@bitmap, @to)
 }
 
@@ -175,7 +175,7 @@ spec fn Stretch.has_mask(self, start: Size, mask: u64) -> Bool {
 spec fn SpanWriter.has_written(self, headers: [u8], bitmap: [u8], done: Int) -> Bool {
   count = @header / header_size
   @header % header_size == 0
-    and is_blank(bitmap, @open_end, done)
+    and is_all_zero(bitmap, @open_end, done)
     and if @header == 0 {
       @open_end == 0
     } else {
@@ -211,7 +211,7 @@ proof fn spans_are_packed(
   bitmap: [u8],
   done: Int,
 ) {
-  require has_bytes(bytes, bitmap, done), is_blank(bitmap, done, bitmap.size)
+  require has_bytes(bytes, bitmap, done), is_all_zero(bitmap, done, bitmap.size)
   require writer.has_written(before, bitmap, done)
   require writer.header + header_size <= after.size == before.size
   require after[..writer.header] == before[..writer.header]
@@ -243,7 +243,7 @@ proof fn next_byte_is_next(set: Packed, at: Int, done: Int) {
   require set.is_at_byte(at, done), at < set.headers.size
 
   claim 0 <= done <= place
-    and is_blank(set.bitmap, done, place)
+    and is_all_zero(set.bitmap, done, place)
     and byte_at(set.bytes, at) == byte_at(set.bitmap, place)
   claim set.is_at_byte(at + loose_size, place + 1)
 }
@@ -264,7 +264,7 @@ proof fn next_span_is_next(set: Packed, header: Int, at: Int, done: Int) {
 
   require set.is_at_span(header, at, done), header + header_size <= set.headers.size
 
-  claim 0 <= done <= span.start and is_blank(set.bitmap, done, span.start)
+  claim 0 <= done <= span.start and is_all_zero(set.bitmap, done, span.start)
   claim every k in 0..row_size {
     byte_at(set.bitmap, span.start + k)
       == if has_bit(span.mask, k) { byte_at(set.bytes, at + count_ones(span.mask, k)) } else { 0 }
