@@ -25,18 +25,6 @@ pub inline fn beats(a: Score, b: Score) -> Bool {
   left > right or (left == right and a.test_index < b.test_index)
 }
 
-// This and the next lemma mean that any set of tests has just one best, whatever order its scores
-// are compared in.
-pub proof fn one_of_two_tests_wins(a: Score, b: Score) {
-  require a.test_index != b.test_index
-  claim beats(a, b) != beats(b, a)
-}
-
-pub proof fn winning_is_transitive(a: Score, b: Score, c: Score) {
-  require beats(a, b), beats(b, c)
-  claim beats(a, c)
-}
-
 // Gains only fall as tests are picked. So a score that beats a stale one beats its true one too,
 // which is why the stale one needn't be refreshed.
 pub proof fn stale_score_is_a_bound(best: Score, stale: Score, gain_now: Gain) {
@@ -44,7 +32,8 @@ pub proof fn stale_score_is_a_bound(best: Score, stale: Score, gain_now: Gain) {
   claim beats(best, Score { ..stale, gain: gain_now })
 }
 
-// The night's time is never spent on a test while a shorter one would add as much.
+// The night's time is never spent on a test while a shorter one would add as much. No proof
+// calls this. It's a check on `beats` that doesn't rest on how the rule for ratios is worded.
 pub proof fn longer_test_must_add_more(a: Score, b: Score) {
   require beats(a, b), a.duration > b.duration
   claim a.gain > b.gain

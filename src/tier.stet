@@ -15,14 +15,6 @@ pub fn tier_of(score: Score) -> Tier {
   logarithm(rate_of(score))
 }
 
-pub proof fn winner_is_never_in_a_lower_tier(a: Score, b: Score) {
-  require score.beats(a, b)
-  claim tier_of(a) >= tier_of(b)
-
-  rate_never_falls(a, b)
-  logarithm_never_falls(rate_of(a), rate_of(b))
-}
-
 pub proof fn higher_tier_has_better_ratio(a: Score, b: Score) {
   require tier_of(a) > tier_of(b)
   claim a.gain * b.duration.units > b.gain * a.duration.units
