@@ -1,5 +1,5 @@
 // Some tests that follow one another, as one thread reads and packs them.
-import ./digits { has_number, has_number_in }
+import ./digits { has_number_in }
 import ./line { Heading, Problem }
 import ./marks { Marks }
 import ./names { Names }

@@ -5,7 +5,7 @@ import ./bitmap { Bitmap }
 import ./plan { Plan }
 import ./rules { Entry }
 import ./seconds { Seconds }
-import ./suite as suites { Suite }
+import ./suite { Suite }
 import ./timetable { Capacity, Timetable, Workload }
 
 pub data Coverage {

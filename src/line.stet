@@ -2,9 +2,8 @@
 part proofs/line
 
 import unicode
-import ./bits
 import ./digits {
-  has_number, has_number_in, has_only_numbers, numbers_fit, is_blank_at, is_digit_at, number_before,
+  has_number, has_number_in, has_only_numbers, is_blank_at, is_digit_at, numbers_fit,
 }
 import ./seconds { Seconds }
 import ./words { Checkpoint }

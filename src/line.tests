@@ -1,31 +1,25 @@
-import ./words { Word }
-
-data Line { name: Text, duration: Seconds, is_required: Bool, words: List<Word> }
+data Line { name: Text, duration: Seconds, is_required: Bool, checkpoints: List<Checkpoint> }
 
 fn read_line(line: [u8]) -> Line? {
   (Heading { name, duration, is_required }, start) = try parse_heading(line)
-  Line { name, duration, is_required, words: words.words_of(parse_checkpoints(line[start..])) }
+  Line { name, duration, is_required, checkpoints: parse_checkpoints(line[start..]) }
 }
 
 fn parsed(line: Str) -> Line { read_line(line) else panic("the line has a test") }
 
 test "a line has a name, a duration and checkpoints" {
-  expect read_line("alu/add[8] 1.5 70 3 3") == Line {
-    name: "alu/add[8]",
-    duration: 1.5,
-    is_required: false,
-    words: words.words_of([3, 70]),
-  }
+  expect read_line("alu/add[8] 1.5 70 3 3")
+    == Line { name: "alu/add[8]", duration: 1.5, is_required: false, checkpoints: [70, 3, 3] }
 }
 
 test "the word after the duration can mark a test as required" {
   expect parsed("boot 2 required 7").is_required
-  expect parsed("boot 2 required 7").words == words.words_of([7])
+  expect parsed("boot 2 required 7").checkpoints == [7]
   expect parsed("boot 2 required").is_required
   expect not parsed("required 2 7").is_required
 }
 
-test "a test may reach nothing" { expect parsed("idle 2").words.is_empty() }
+test "a test may reach nothing" { expect parsed("idle 2").checkpoints.is_empty() }
 
 test "spaces and tabs can be mixed" {
   expect read_line(" \ta\t1  2\t\t3 \t") == read_line("a 1 2 3")
@@ -74,7 +68,7 @@ test "a table's row is read by its columns or refused, whichever cells after the
       name: "alu",
       duration: 4,
       is_required: not flag.is_empty(),
-      words: words.words_of(checkpoints.filter_map(cell => cell.to_u64())),
+      checkpoints: checkpoints.filter_map(cell => cell.to_u64()),
     }
   }
 }
@@ -127,7 +121,7 @@ test "a message quotes only the start of a long field" {
 
 test "any checkpoints are read back" (checkpoints: List<Checkpoint>) {
   line = "a 1 " + checkpoints.map(checkpoint => "{checkpoint}").join(" ")
-  expect parsed(line).words == words.words_of(checkpoints)
+  expect parsed(line).checkpoints == checkpoints
 }
 
 // The plain version of parse_checkpoints.

@@ -10,7 +10,7 @@
 // Many sets share one store, where each has its nonzero bytes and then its headers.
 part proofs/packed
 
-import ./bits { byte_at, count_in, has_position, is_all_zero }
+import ./bits { byte_at, has_position, is_all_zero }
 import ./row {
   Row, is_part, load_row, nonzero_bytes, row_of_byte, row_of_word, row_size, store_row,
 }

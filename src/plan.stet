@@ -5,7 +5,7 @@ import parallel
 import ./bitmap { Bitmap }
 import ./bits { count_positions, position_limit }
 import ./greedy
-import ./progress { Pick, tests_of }
+import ./progress { tests_of }
 import ./redundant
 import ./rules { Entry }
 import ./score { Gain }

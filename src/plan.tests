@@ -1,4 +1,4 @@
-import ./model { PlainTest, plain_only_by, plain_survivors, random_limit, random_tests }
+import ./model { plain_only_by, plain_survivors, random_limit, random_tests }
 import ./numbering { near_limit }
 import ./samples { optional, required, suite_of }
 

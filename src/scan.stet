@@ -7,7 +7,7 @@ part proofs/scan
 
 import masks
 import ./bits { byte_at, is_among, without_first }
-import ./digits as numerals {
+import ./digits {
   ends_number, has_number_in, has_only_numbers, is_blank_at, is_digit_at, number_before,
   numbers_fit,
 }

@@ -1,4 +1,5 @@
 // Checkpoints of any size, as a list of Words: one for each block of 64 that has any of them.
+// Only a test with a far checkpoint is held this way, until it can be packed.
 part proofs/words
 
 import sorted/numbers
@@ -47,7 +48,8 @@ simd fn words_of_sorted(checkpoints: [Checkpoint]) -> List<Word> {
 
   claim every word in result { word.block < block_limit }
 
-  // The words are most of the program's memory, so they're counted first, and get no spare room.
+  // Every far test's words are kept until reading ends, so they're counted first, and get no
+  // spare room.
   var word_count = min(checkpoints.size, 1)
   for i in 1..checkpoints.size {
     invariant word_count == blocks_in(checkpoints, i)

@@ -87,8 +87,7 @@ pub proof fn longer_tests_add_nothing(suite: [Entry], picked: [Int], length: Int
 }
 
 // Of the picks below `count` that `is_among` accepts, this has the first turn or else the last.
-// It's
-// -1 if there are none.
+// It's -1 if there are none.
 spec fn outermost(
   suite: [Entry],
   picks: [Int],
