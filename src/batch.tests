@@ -1,9 +1,8 @@
 import random
 import sim
 import tasks
-import ./samples { checkpoints_of }
-import ./names { Names }
-import ./suite { Draft, Suite }
+import ./samples { joined, stored_checkpoints }
+import ./suite { Suite }
 
 data Reading { checkpoints: List<List<u64>>, line_count: Size, problem: Problem? }
 
@@ -37,11 +36,8 @@ fn expect_plain_reading(text: [u8]) {
   var batch = Batch.new(), problem: Problem? = none
   batch.read_lines(text) catch found { problem = found }
 
-  var draft = Draft.new()
   Output { part, line_count, .. } = batch.take_output()
-  draft.add(part)
-  suite = draft.finish(Names.new())
-  checkpoints = List.filled_by(suite.tests.size, i => checkpoints_of(suite, i))
+  checkpoints = stored_checkpoints(joined([part]))
   expect Reading { checkpoints, line_count, problem } == plain_reading(text)
 }
 
@@ -116,45 +112,37 @@ test "a CR is part of a field unless an LF follows it" {
 
 test "a test loses only what an earlier required test reaches, even in another batch" {
   padding = " 5".repeat(each(0, 100))
-  var first = Batch.new(), draft = Draft.new()
+  var first = Batch.new()
   first.read_lines("a 1 1 2 3\nb 1 required 2 5 900{padding}\nc 1 1 2 900 901{padding}\n")
   var second = Batch.new()
   second.learn(first.known())
   second.read_lines("d 1 required 1 2{padding}\ne 1 1 3 900 70000{padding}\n")
 
-  draft.add(first.take_output().part)
-  draft.add(second.take_output().part)
-  suite = draft.finish(Names.new())
-  expect List.filled_by(5, i => checkpoints_of(suite, i))
+  expect stored_checkpoints(joined([first.take_output().part, second.take_output().part]))
     == [[1, 2, 3], [2, 5, 900], [1, 901], [1], [3, 70_000]]
 }
 
 test "a required test with a far checkpoint keeps the rest" {
-  var batch = Batch.new(), draft = Draft.new()
+  var batch = Batch.new()
   batch.read_lines("a 1 required{" 5".repeat(100)} {near_limit}\nb 1 6\nc 1 5\n")
-  draft.add(batch.take_output().part)
-  suite = draft.finish(Names.new())
-  expect List.filled_by(3, i => checkpoints_of(suite, i)) == [[5, near_limit], [6], [5]]
+  expect stored_checkpoints(joined([batch.take_output().part])) == [[5, near_limit], [6], [5]]
 }
 
 test "a line with a problem leaves no checkpoint behind for the next test" {
-  var batch = Batch.new(), draft = Draft.new()
+  var batch = Batch.new()
   expect batch.read_lines("test_0 1{" 5".repeat(100)} x\n") fails Problem.bad_checkpoint("x")
   batch.read_lines("b 1 6\n")
-  draft.add(batch.take_output().part)
-  expect checkpoints_of(draft.finish(Names.new()), 0) == [6]
+  expect stored_checkpoints(joined([batch.take_output().part])) == [[6]]
 }
 
 // The first line is read by one batch, and the second by another that has learned from it.
 fn suite_from_second_batch(first_line: Str, keeps_first: Bool) -> Suite {
-  var first = Batch.new(), second = Batch.new(), draft = Draft.new()
+  var first = Batch.new(), second = Batch.new()
   first.read_lines(first_line)
   second.learn(first.known())
   second.read_lines("b 1 1 70000\n")
-  part = first.take_output().part
-  if keeps_first { draft.add(part) }
-  draft.add(second.take_output().part)
-  draft.finish(Names.new())
+  (first_part, second_part) = (first.take_output().part, second.take_output().part)
+  if keeps_first { joined([first_part, second_part]) } else { joined([second_part]) }
 }
 
 test "no suite is made if a checkpoint was left out that no required test in it reaches" {

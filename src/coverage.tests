@@ -1,5 +1,6 @@
 import random
-import ./model { plain_reach, random_tests }
+import ./generators { random_tests }
+import ./model { plain_reach, plain_union }
 import ./samples { optional, required, suite_of }
 
 test "a night counts what it shares with a required test or an earlier night, once" {
@@ -16,7 +17,7 @@ test "each night's counts are those of plain sets" (seed: u64) {
   var rng = random.new(seed), nights = List.filled(5, List<Int>())
   for index in 0..tests.size { nights[rng.below(nights.size)].push(index) }
 
-  total = Set.of(tests.flat_map(each => each.checkpoints)).size
+  total = plain_union(tests).size
   expect of_nights(suite_of(tests), total, nights) == List.filled_by(nights.size, n => Coverage {
     reached: plain_reach(tests, nights[n]).size,
     unreached: total - plain_reach(tests, nights[..n + 1].flat_map(night => night)).size,

@@ -1,5 +1,6 @@
 import random
-import ./model { PlainTest, plain_picks, random_limit, random_tests }
+import ./generators { random_limit, random_tests }
+import ./model { PlainTest, plain_picks }
 import ./samples { optional, required, suite_of }
 
 fn picks_of(tests: [PlainTest], limit: Int? = none) -> List<(Int, Int)> {

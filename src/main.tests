@@ -3,7 +3,8 @@ import random
 import sim
 import tasks
 import server/scenarios { CommandResult, run_command, start_command, write_file }
-import ./model { plain_list, plain_over_line, plain_printed, random_limit, random_tests }
+import ./generators { random_limit, random_tests }
+import ./model { plain_list, plain_over_line, plain_timetable_text }
 import ./samples { text_of }
 import ./seconds { Seconds }
 
@@ -485,7 +486,7 @@ test "the whole timetable is the plain version's" (seed: u64) with scenarios {
       "--machines {machines} --night {Seconds.units(length)}",
       input: text_of(tests),
     )
-    if plain_printed(tests, machines, length) is some((rows, lines)) {
+    if plain_timetable_text(tests, machines, length) is some((rows, lines)) {
       expect run.exit_code == 0 and run.stdout == rows and run.stderr.cut('\n').1 == lines
     } else {
       expect run.exit_code == 4 and run.stdout == ""
@@ -744,7 +745,7 @@ test "with a limit, the whole list and timetable are the plain version's" (seed:
       "{option} --machines 2 --night {Seconds.units(length)}",
       input: text_of(tests),
     )
-    if plain_printed(tests, 2, length, limit) is some((rows, lines)) {
+    if plain_timetable_text(tests, 2, length, limit) is some((rows, lines)) {
       expect run == CommandResult { stdout: rows, stderr: list.stderr + lines }
     } else {
       expect run.exit_code == 4 and run.stdout == "" and run.stderr.lines().size == 1

@@ -1,8 +1,12 @@
 // The plain version, written from SPEC.md and NOTES.md. It uses Sets and one thread, counts every
 // test again for each pick, and calls none of the program's code.
-import random
 
 pub data PlainTest { nanoseconds: Size, is_required: Bool, checkpoints: List<u64> }
+
+// Returns every checkpoint that any of the tests reaches.
+pub fn plain_union(tests: [PlainTest]) -> Set<u64> {
+  Set.of(tests.flat_map(each => each.checkpoints))
+}
 
 // Returns the index and the gain of each pick, in order.
 pub fn plain_picks(tests: [PlainTest], limit: Int? = none) -> List<(Int, Int)> {
@@ -24,11 +28,11 @@ pub fn plain_picks(tests: [PlainTest], limit: Int? = none) -> List<(Int, Int)> {
 // Returns the least length, from the limit up, at which the required tests and those within it
 // reach every checkpoint.
 fn plain_raised_limit(tests: [PlainTest], limit: Int) -> Int {
-  total = Set.of(tests.flat_map(each => each.checkpoints)).size
+  total = plain_union(tests).size
   lengths = tests.map(each => Int(each.nanoseconds)).filter(length => length > limit)
   for length in [limit] + lengths.sorted() {
     allowed = tests.filter(each => each.is_required or each.nanoseconds <= length)
-    if Set.of(allowed.flat_map(each => each.checkpoints)).size == total { return length }
+    if plain_union(allowed).size == total { return length }
   }
 
   panic("the whole suite reaches every checkpoint")
@@ -183,8 +187,9 @@ pub fn plain_reach(tests: [PlainTest], chosen: [Int]) -> Set<u64> {
   reached
 }
 
-// Returns the rows and the nights' lines that should be printed, or none if there's no timetable.
-pub fn plain_printed(
+// Returns a timetable's rows and its nights' lines, as they should be printed, or none if there's
+// no timetable.
+pub fn plain_timetable_text(
   tests: [PlainTest],
   machines: Int,
   length: Int?,
@@ -197,7 +202,7 @@ pub fn plain_printed(
 
   list_text = plain_list(tests, limit)
   list_rows = list_text.lines()
-  total = Set.of(tests.flat_map(each => each.checkpoints)).size
+  total = plain_union(tests).size
   var rows = "", lines = "", have_run = List<Int>()
   for n, night in nights {
     var end = i128(0)
@@ -217,30 +222,4 @@ pub fn plain_printed(
   }
 
   (rows, lines)
-}
-
-// Returns the length of one of the tests, or a nanosecond less, but never less than one nanosecond.
-pub fn random_limit(seed: u64, tests: [PlainTest]) -> Int {
-  var rng = random.new(seed)
-  some(one) = rng.choice(tests) else return 1
-  max(one.nanoseconds - rng.below(2), 1)
-}
-
-// Few durations make for many ties, and few checkpoints for much overlap. A large stride puts each
-// checkpoint in a block of its own.
-pub fn random_tests(seed: u64, max_tests: Size) -> List<PlainTest> {
-  var rng = random.new(seed)
-  duration_count = [1, 3, 20, 1_000_000][rng.below(4)]
-  shortest = [0, 1, 1_000_000_000, 1 << 55][rng.below(4)]
-  checkpoint_count = [5, 40, 300][rng.below(3)]
-  stride = [u64(1), 3, 64, 1 << 55][rng.below(4)]
-  most_reached = [2, 8, 40][rng.below(3)]
-  List.filled_by(rng.below(max_tests + 1), _ => PlainTest {
-    nanoseconds: shortest + rng.below(duration_count),
-    is_required: rng.below(25) == 0,
-    checkpoints: List.filled_by(
-      rng.below(most_reached + 1),
-      _ => u64(rng.below(checkpoint_count)) * stride,
-    ),
-  })
 }

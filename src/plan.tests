@@ -1,4 +1,5 @@
-import ./model { plain_only_by, plain_survivors, random_limit, random_tests }
+import ./generators { random_limit, random_tests }
+import ./model { plain_only_by, plain_survivors, plain_union }
 import ./numbering { near_limit }
 import ./samples { optional, required, suite_of }
 
@@ -24,8 +25,8 @@ test "no checkpoint and no required test is lost, and no test runs twice" (seed:
   tests = random_tests(seed, 80)
   plan = make_plan(suite_of(tests))
   chosen = plan.test_indexes()
-  everything = Set.of(tests.flat_map(each => each.checkpoints))
-  expect Set.of(chosen.flat_map(index => tests[index].checkpoints)) == everything
+  everything = plain_union(tests)
+  expect plain_union(chosen.map(index => tests[index])) == everything
   expect plan.checkpoint_count == everything.size
   expect Set.of(chosen).size == chosen.size
   for index, each in tests { expect plan.required.has(index) == each.is_required }
@@ -71,8 +72,7 @@ test "a limit loses no checkpoint and no required test, and keeps no long test w
   limit = random_limit(seed, tests)
   plan = make_plan(suite_of(tests), Seconds.units(limit))
   chosen = plan.test_indexes()
-  expect Set.of(chosen.flat_map(index => tests[index].checkpoints))
-    == Set.of(tests.flat_map(each => each.checkpoints))
+  expect plain_union(chosen.map(index => tests[index])) == plain_union(tests)
   for index, each in tests { expect plan.required.has(index) == each.is_required }
   expect chosen[plan.required.size..] == plain_survivors(tests, limit)
 
@@ -89,10 +89,10 @@ test "a pick is over the limit only if the required and the shorter tests would 
 ) {
   tests = random_tests(seed, 80)
   limit = each(1, random_limit(seed, tests))
-  everything = Set.of(tests.flat_map(each => each.checkpoints))
+  everything = plain_union(tests)
   for pick in make_plan(suite_of(tests), Seconds.units(limit)).picked {
     length = tests[pick.test_index].nanoseconds
     others = tests.filter(each => each.is_required or each.nanoseconds < length)
-    expect length <= limit or Set.of(others.flat_map(each => each.checkpoints)) != everything
+    expect length <= limit or plain_union(others) != everything
   }
 }

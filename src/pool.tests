@@ -1,9 +1,8 @@
-import ./samples { checkpoints_of }
-import ./names { Names }
-import ./suite { Draft }
+import ./samples { joined, stored_checkpoints }
+import ./suite { Part }
 
 test "batches that are out together learn from each other once they've been back" {
-  var pool = Pool.new(), draft = Draft.new()
+  var pool = Pool.new(), parts = List<Part>()
   for lines in [
     ["a 1 required 1\n", "b 1 required 1 70000\n"],
     ["c 1 1 2 70000\n", "d 1 1 3 70000\n"],
@@ -13,12 +12,11 @@ test "batches that are out together learn from each other once they've been back
       batch.read_lines(lines[i])
       output = batch.take_output()
       expect output.line_count == 1 and output.test_lines == [0]
-      draft.add(output.part)
+      parts.push(output.part)
     }
 
     for batch in take out { pool.check_in(batch) }
   }
 
-  suite = draft.finish(Names.new())
-  expect List.filled_by(4, i => checkpoints_of(suite, i)) == [[1], [1, 70_000], [2], [3]]
+  expect stored_checkpoints(joined(parts)) == [[1], [1, 70_000], [2], [3]]
 }

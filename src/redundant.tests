@@ -1,5 +1,6 @@
 import ./greedy
-import ./model { PlainTest, plain_survivors, random_tests }
+import ./generators { random_tests }
+import ./model { PlainTest, plain_survivors }
 import ./samples { optional, required, suite_of }
 
 fn survivors_of(tests: [PlainTest]) -> List<Int> {

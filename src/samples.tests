@@ -4,7 +4,7 @@ import ./model { PlainTest }
 import ./packed { Packed }
 import ./seconds { Seconds }
 import ./names { Names }
-import ./suite { Draft, Suite }
+import ./suite { Draft, Part, Suite }
 
 pub fn optional(nanoseconds: Size, take checkpoints: List<u64>) -> PlainTest {
   PlainTest { nanoseconds, is_required: false, checkpoints }
@@ -15,14 +15,21 @@ pub fn required(nanoseconds: Size, take checkpoints: List<u64>) -> PlainTest {
 }
 
 pub fn suite_of(tests: [PlainTest]) -> Suite {
-  var draft = Draft.new()
+  var parts = List<Part>()
   for group in tests.chunks(50) {
     var batch = Batch.new()
     batch.read_lines(text_of(group)) catch _ { panic("the lines are well formed") }
 
-    draft.add(batch.take_output().part)
+    parts.push(batch.take_output().part)
   }
 
+  joined(parts)
+}
+
+// Makes a suite, with no names, of what some batches have read.
+pub fn joined(take parts: List<Part>) -> Suite {
+  var draft = Draft.new()
+  for part in take parts { draft.add(part) }
   draft.finish(Names.new())
 }
 
@@ -56,4 +63,9 @@ pub fn positions_in(set: Packed) -> List<Int> {
 pub fn checkpoints_of(suite: Suite, test_index: Int) -> List<u64> {
   positions_in(suite.checkpoints(test_index))
     .map(position => suite.numbering.checkpoint_at(position))
+}
+
+// Returns what's stored of each test.
+pub fn stored_checkpoints(suite: Suite) -> List<List<u64>> {
+  List.filled_by(suite.tests.size, test_index => checkpoints_of(suite, test_index))
 }
