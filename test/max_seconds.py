@@ -1,9 +1,8 @@
 #!/usr/bin/env python3
 """With a limit, two hundred thousand tests get exactly the right list, in seconds."""
-import os
-import subprocess
 from decimal import Decimal
 
+import program
 import reference
 import suites
 
@@ -48,7 +47,7 @@ options = ["--max-seconds", str(LIMIT_SECONDS)]
 longest = reference.check_program(tests, first_picks + last_picks, [1, 2, 4, 7], options)
 assert longest < 20, f"a run took {longest:.1f} seconds"
 
-run = subprocess.run([os.environ["PROGRAM"], *options, "suite.txt"], capture_output=True, text=True)
+run = program.run(suites.text_of(tests), *options)
 rows = [row.split("\t") for row in run.stdout.splitlines()]
 over = [row for row in rows if Decimal(row[1]) > LIMIT_SECONDS]
 required = sum(row[2] == "required" for row in over)

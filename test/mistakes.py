@@ -1,16 +1,11 @@
 #!/usr/bin/env python3
 """A large suite with a mistake anywhere in it gets no list, and the first mistake is the one named."""
-import io
 import itertools
-import os
-import pathlib
-import subprocess
 
+import program
 import suites
 
-file = io.StringIO()
-suites.write(suites.make("clustered", 6000, 150), file)
-lines = file.getvalue().splitlines()
+lines = suites.text_of(suites.make("clustered", 6000, 150)).splitlines()
 
 # The input is read in pieces of 2^20 bytes, so these lines are at either end and across a cut.
 ends = list(itertools.accumulate(len(line) + 1 for line in lines))
@@ -26,10 +21,8 @@ for index in [1, across, across + 1, len(lines) - 1]:
     }
 
     for wrong, message in mistakes.items():
-        text = "\n".join([*lines[:index], wrong, *lines[index + 1:], "later"]).encode()
-        pathlib.Path("suite.txt").write_bytes(text)
-        for threads, name in itertools.product(["1", "4"], ["suite.txt", "-"]):
-            command = [os.environ["PROGRAM"], "--threads", threads, name]
-            run = subprocess.run(command, input=text if name == "-" else b"", capture_output=True)
-            assert (run.returncode, run.stdout) == (1, b""), run
-            assert run.stderr.decode().startswith(f"nightly: line {index + 1}: {message}"), run.stderr
+        text = "\n".join([*lines[:index], wrong, *lines[index + 1:], "later"])
+        for threads, way in itertools.product([1, 4], ["name", "dash"]):
+            run = program.run(text, "--threads", threads, way=way)
+            assert (run.exit_code, run.stdout) == (1, ""), run
+            assert run.stderr.startswith(f"nightly: line {index + 1}: {message}"), run.stderr

@@ -1,13 +1,10 @@
 """Works out the expected list with sets, counts and fractions, and compares the program's with it."""
 import heapq
 import itertools
-import os
-import pathlib
-import subprocess
-import time
 from collections import Counter, defaultdict
 from fractions import Fraction
 
+import program
 import suites
 
 
@@ -84,21 +81,12 @@ def expected_list(tests, picks):
 
 def check_program(tests, picks, thread_counts, options=()):
     """Returns the longest time that a run took, in seconds."""
-    with open("suite.txt", "w") as file:
-        suites.write(tests, file)
-
-    text = pathlib.Path("suite.txt").read_bytes()
-    expected, longest = expected_list(tests, picks), 0
-    # A file and a pipe are read in different ways.
-    for count, file_name in itertools.product(thread_counts, ["suite.txt", "-"]):
-        # STET_CORES allows more threads than this machine may have cores.
-        environment = {**os.environ, "STET_CORES": str(max(thread_counts))}
-        command = [os.environ["PROGRAM"], *options, "--threads", str(count), file_name]
-        start = time.monotonic()
-        piped = text if file_name == "-" else None
-        output = subprocess.check_output(command, env=environment, input=piped)
-        longest = max(longest, time.monotonic() - start)
-        lines = output.decode().splitlines()
+    text, expected, longest = suites.text_of(tests), expected_list(tests, picks), 0
+    for count, way in itertools.product(thread_counts, ["name", "dash"]):
+        run = program.run(text, *options, "--threads", count, way=way, cores=max(thread_counts))
+        assert run.exit_code == 0, run.stderr
+        longest = max(longest, run.seconds)
+        lines = run.stdout.splitlines()
         for line, wanted in zip(lines, expected):
             assert line == wanted, f"with {count} threads, got {line!r} and not {wanted!r}"
         assert len(lines) == len(expected), f"with {count} threads, got {len(lines)} lines"

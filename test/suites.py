@@ -92,11 +92,14 @@ def seconds(milliseconds):
     return f"{milliseconds // 1000}.{milliseconds % 1000:03}".rstrip("0").rstrip(".")
 
 
-def write(tests, file):
-    for test in tests:
-        fields = [test.name, seconds(test.milliseconds)] + ["required"] * test.is_required
-        print(" ".join(fields + list(map(str, test.checkpoints))), file=file)
+def line_of(test):
+    fields = [test.name, seconds(test.milliseconds)] + ["required"] * test.is_required
+    return " ".join(fields + list(map(str, test.checkpoints))) + "\n"
+
+
+def text_of(tests):
+    return "".join(map(line_of, tests))
 
 
 if __name__ == "__main__":
-    write(make(sys.argv[1], int(sys.argv[2]), int(sys.argv[3])), sys.stdout)
+    sys.stdout.writelines(map(line_of, make(sys.argv[1], int(sys.argv[2]), int(sys.argv[3]))))

@@ -1,25 +1,17 @@
 #!/usr/bin/env python3
 """Two hundred thousand tests get exactly the right timetable, in seconds, at any thread count."""
 import heapq
-import os
-import subprocess
-import time
 
+import program
 import suites
 
 
-def run(*options, stdout=subprocess.PIPE):
+def printed_lines(text, *options, keeps_output=True):
     """Returns the lines of standard output and of standard error."""
-    start = time.monotonic()
-    command = [os.environ["PROGRAM"], *map(str, options), "suite.txt"]
-    done = subprocess.run(command, stdout=stdout, stderr=subprocess.PIPE, text=True, check=True)
-    assert time.monotonic() - start < 30, f"{options} took too long"
-    return (done.stdout or "").splitlines(), done.stderr.splitlines()
-
-
-def save(tests):
-    with open("suite.txt", "w") as file:
-        suites.write(tests, file)
+    run = program.run(text, *options, keeps_output=keeps_output)
+    assert run.exit_code == 0, run.stderr
+    assert run.seconds < 30, f"{options} took too long"
+    return run.stdout.splitlines(), run.stderr.splitlines()
 
 
 def place(free, tests, length):
@@ -55,8 +47,8 @@ def plan_nights(listed, machines, length):
 
 def check(tests, capacities):
     """Other scripts check the list, so this one starts from it."""
-    save(tests)
-    list_rows, summary = run()
+    text = suites.text_of(tests)
+    list_rows, summary = printed_lines(text)
     row_of = {row.partition("\t")[0]: row for row in list_rows}
     by_name = {test.name: test for test in tests}
     for machines, seconds in capacities:
@@ -75,7 +67,8 @@ def check(tests, capacities):
             )
         assert not unreached
         for threads in [1, 4]:
-            printed = run("--machines", machines, "--night", seconds, "--threads", threads)
+            options = ["--machines", machines, "--night", seconds, "--threads", threads]
+            printed = printed_lines(text, *options)
             assert printed == (rows, lines), f"{machines} machines and {threads} threads"
 
 
@@ -88,8 +81,8 @@ check(
 )
 
 # This is the longest timetable: 365 nights, each with one pick and all the required tests.
-save(suites.Test(f"t{n}", 1_000_000 if n < 365 else 1, n >= 365, [n]) for n in range(200_000))
-_, lines = run("--night", 1200, stdout=subprocess.DEVNULL)
+tests = [suites.Test(f"t{n}", 1_000_000 if n < 365 else 1, n >= 365, [n]) for n in range(200_000)]
+_, lines = printed_lines(suites.text_of(tests), "--night", 1200, keeps_output=False)
 assert lines[365:] == [
     "nightly: night 365: 199,636 tests, ends at 1199.635 seconds, "
     "reaches 199,636 checkpoints, 0 still unreached"
