@@ -3,34 +3,14 @@ import random
 import sim
 import tasks
 import server/scenarios { CommandResult, run_command, start_command, write_file }
+import ./command {
+  cut_short_at, expect_list, expect_timetable, long_comment, mistake_at, no_tests, no_timetable_for,
+  sample, sample_result, with_tool,
+}
 import ./generators { random_limit, random_tests }
 import ./model { plain_list, plain_over_line, plain_timetable_text }
 import ./samples { text_of }
 import ./seconds { Seconds }
-
-const sample = """
-  # name  seconds  checkpoints
-  boot    30       required 1 2
-  smoke   0.5      2 3 4
-  alu     4        3 5 6
-  cache   6        4 7 8 900
-  soak    3600     1 2 3 4 5 6 7 8 900
-
-  """
-
-fn sample_result() -> CommandResult {
-  CommandResult {
-    stdout: "boot\t30\trequired\n"
-      + "alu\t4\tpick 2 added 2; only it reaches checkpoint 3 and 2 more\n"
-      + "cache\t6\tpick 3 added 3; only it reaches checkpoint 4 and 3 more\n",
-    stderr: "nightly: kept 3 of 5 tests, 40 of 3640.5 seconds, reaching 9 checkpoints; "
-      + "removed 1 redundant pick\n",
-  }
-}
-
-fn with_tool(scene: fn()) {
-  scenarios.run(main, autostart: false, files: [("in", sample)], scene)
-}
 
 test "it lists the tests that stay, with their reasons" with scenarios {
   with_tool(() => {
@@ -54,10 +34,6 @@ test "the whole list is the plain version's" (seed: u64) with scenarios {
       expect run.exit_code == 0 and run.stdout == plain_list(tests)
     }
   })
-}
-
-fn no_tests() -> CommandResult {
-  CommandResult { exit_code: 1, stderr: "nightly: the suite has no tests\n" }
 }
 
 test "an empty suite gets no list" with scenarios {
@@ -113,10 +89,6 @@ test "a suite with a mistake gets no list" with scenarios {
   })
 }
 
-fn cut_short_at(line_number: Int) -> CommandResult {
-  mistake_at(line_number, "the line has no line ending, so the input may have been cut short")
-}
-
 test "a suite that stops in the middle of a number gets no list" with scenarios {
   with_tool(() => {
     write_file("in", "alu 4 3 5\ncache 6 12")
@@ -144,10 +116,6 @@ test "a cut replaces any mistake on its own line, but not an earlier one" with s
     expect run.exit_code == 1 and run.stdout == ""
     expect run.stderr.starts_with("nightly: line 1: \"four\" isn't a duration")
   })
-}
-
-fn mistake_at(line_number: Int, message: Str) -> CommandResult {
-  CommandResult { exit_code: 1, stderr: "nightly: line {line_number}: {message}\n" }
 }
 
 test "zeros that start in a comment can't hide the tests that they overwrote" with scenarios {
@@ -211,9 +179,6 @@ test "a message says what's wrong, and can't send control characters to a termin
   })
 }
 
-// With this comment in it, a file is large enough to be read in pieces.
-fn long_comment() -> Text { "#{"x".repeat(1 << 20)}\n" }
-
 // Runs the tool once for each of its file operations. The file has `before` until just ahead of
 // that one, when `after` is written over it.
 fn runs_with_change(before: Str, after: Str) -> List<CommandResult> {
@@ -276,148 +241,116 @@ test "a line that's only half written isn't called a mistake once it's finished"
   })
 }
 
-// Checks that a run prints these rows, and the plain list's summary followed by these lines.
-fn expect_timetable(options: Str, input: Str, rows: [Str], nights: [Str]) {
-  expect run_command(options, input: input) == CommandResult {
-    stdout: rows.map(row => "{row}\n").join(""),
-    stderr: run_command("", input: input).stderr
-      + nights.map(night => "nightly: night {night}\n").join(""),
-  }
-}
-
 test "machines share the list, and one that's idle has no rows" with scenarios {
   boot = "boot\t30\trequired"
   alu = "alu\t4\tpick 2 added 2; only it reaches checkpoint 3 and 2 more"
   cache = "cache\t6\tpick 3 added 3; only it reaches checkpoint 4 and 3 more"
-  with_tool(() => {
-    expect_timetable(
-      "--machines 2 in",
-      sample,
-      ["1\t1\t0\t{boot}", "1\t2\t0\t{cache}", "1\t2\t6\t{alu}"],
-      ["1: 3 tests, ends at 30 seconds, reaches 9 checkpoints, 0 still unreached"],
-    )
-    expect_timetable(
-      "--machines 1000000",
-      sample,
-      ["1\t1\t0\t{boot}", "1\t2\t0\t{cache}", "1\t3\t0\t{alu}"],
-      ["1: 3 tests, ends at 30 seconds, reaches 9 checkpoints, 0 still unreached"],
-    )
-    expect_timetable(
-      "--machines 1",
-      sample,
-      ["1\t1\t0\t{boot}", "1\t1\t30\t{cache}", "1\t1\t36\t{alu}"],
-      ["1: 3 tests, ends at 40 seconds, reaches 9 checkpoints, 0 still unreached"],
-    )
-  })
+  (options, rows, end) = each(
+    ("--machines 2 in", ["1\t1\t0\t{boot}", "1\t2\t0\t{cache}", "1\t2\t6\t{alu}"], 30),
+    ("--machines 1000000", ["1\t1\t0\t{boot}", "1\t2\t0\t{cache}", "1\t3\t0\t{alu}"], 30),
+    ("--machines 1", ["1\t1\t0\t{boot}", "1\t1\t30\t{cache}", "1\t1\t36\t{alu}"], 40),
+  )
+
+  expect_timetable(options, sample, rows, [
+    "1: 3 tests, ends at {end} seconds, reaches 9 checkpoints, 0 still unreached",
+  ])
 }
 
 test "picks that don't fit wait for the next night, which runs the required tests too"
     with scenarios {
-  with_tool(
-    () => expect_timetable(
-      "--machines 2 --night 10",
-      "boot 2 required 1\na 6 10 11 12 13 14 15 16 17 18 19 20 21\n"
-        + "b 7 30 31 32 33 34 35 36 37 38 39\nc 5 10 40 41 42 43 44\nd 3 50 51\ne 2 60\n"
-        + "soak 99 1 10 30\n",
-      [
-        "1\t1\t0\tboot\t2\trequired",
-        "1\t1\t2\tb\t7\tpick 2 added 10; only it reaches checkpoint 30 and 9 more",
-        "1\t2\t0\ta\t6\tpick 1 added 12; only it reaches checkpoint 11 and 10 more",
-        "1\t2\t6\td\t3\tpick 4 added 2; only it reaches checkpoint 50 and 1 more",
-        "2\t1\t0\tboot\t2\trequired",
-        "2\t1\t2\te\t2\tpick 5 added 1; only it reaches checkpoint 60",
-        "2\t2\t0\tc\t5\tpick 3 added 5; only it reaches checkpoint 40 and 4 more",
-      ],
-      [
-        "1: 4 tests, ends at 9 seconds, reaches 25 checkpoints, 6 still unreached",
-        "2: 3 tests, ends at 5 seconds, reaches 8 checkpoints, 0 still unreached",
-      ],
-    )
+  expect_timetable(
+    "--machines 2 --night 10",
+    "boot 2 required 1\na 6 10 11 12 13 14 15 16 17 18 19 20 21\n"
+      + "b 7 30 31 32 33 34 35 36 37 38 39\nc 5 10 40 41 42 43 44\nd 3 50 51\ne 2 60\n"
+      + "soak 99 1 10 30\n",
+    [
+      "1\t1\t0\tboot\t2\trequired",
+      "1\t1\t2\tb\t7\tpick 2 added 10; only it reaches checkpoint 30 and 9 more",
+      "1\t2\t0\ta\t6\tpick 1 added 12; only it reaches checkpoint 11 and 10 more",
+      "1\t2\t6\td\t3\tpick 4 added 2; only it reaches checkpoint 50 and 1 more",
+      "2\t1\t0\tboot\t2\trequired",
+      "2\t1\t2\te\t2\tpick 5 added 1; only it reaches checkpoint 60",
+      "2\t2\t0\tc\t5\tpick 3 added 5; only it reaches checkpoint 40 and 4 more",
+    ],
+    [
+      "1: 4 tests, ends at 9 seconds, reaches 25 checkpoints, 6 still unreached",
+      "2: 3 tests, ends at 5 seconds, reaches 8 checkpoints, 0 still unreached",
+    ],
   )
 }
 
 test "picks that all fit longest first take one night" with scenarios {
-  with_tool(
-    () => expect_timetable(
-      "--machines 2 --night 4",
-      "a 2 1 2 3\nb 2 4 5\nc 4 6\n",
-      [
-        "1\t1\t0\tc\t4\tpick 3 added 1; only it reaches checkpoint 6",
-        "1\t2\t0\ta\t2\tpick 1 added 3; only it reaches checkpoint 1 and 2 more",
-        "1\t2\t2\tb\t2\tpick 2 added 2; only it reaches checkpoint 4 and 1 more",
-      ],
-      ["1: 3 tests, ends at 4 seconds, reaches 6 checkpoints, 0 still unreached"],
-    )
+  expect_timetable(
+    "--machines 2 --night 4",
+    "a 2 1 2 3\nb 2 4 5\nc 4 6\n",
+    [
+      "1\t1\t0\tc\t4\tpick 3 added 1; only it reaches checkpoint 6",
+      "1\t2\t0\ta\t2\tpick 1 added 3; only it reaches checkpoint 1 and 2 more",
+      "1\t2\t2\tb\t2\tpick 2 added 2; only it reaches checkpoint 4 and 1 more",
+    ],
+    ["1: 3 tests, ends at 4 seconds, reaches 6 checkpoints, 0 still unreached"],
   )
 }
 
 test "no spare night follows picks that all fit in the list's order" with scenarios {
-  with_tool(
-    () => expect_timetable(
-      "--machines 2 --night 7",
-      "boot 1 required 1\nreset 1 required 2\nalu 3 10 11 12 13 14 15 16\nfpu 2 20 21 22 23\n"
-        + "dma 2 30 31 32\nmmu 3 40 41 42\nuart 2 50\n",
-      [
-        "1\t1\t0\tboot\t1\trequired",
-        "1\t1\t1\talu\t3\tpick 1 added 7; only it reaches checkpoint 10 and 6 more",
-        "1\t1\t4\tmmu\t3\tpick 4 added 3; only it reaches checkpoint 40 and 2 more",
-        "1\t2\t0\treset\t1\trequired",
-        "1\t2\t1\tfpu\t2\tpick 2 added 4; only it reaches checkpoint 20 and 3 more",
-        "1\t2\t3\tdma\t2\tpick 3 added 3; only it reaches checkpoint 30 and 2 more",
-        "1\t2\t5\tuart\t2\tpick 5 added 1; only it reaches checkpoint 50",
-      ],
-      ["1: 7 tests, ends at 7 seconds, reaches 20 checkpoints, 0 still unreached"],
-    )
+  expect_timetable(
+    "--machines 2 --night 7",
+    "boot 1 required 1\nreset 1 required 2\nalu 3 10 11 12 13 14 15 16\nfpu 2 20 21 22 23\n"
+      + "dma 2 30 31 32\nmmu 3 40 41 42\nuart 2 50\n",
+    [
+      "1\t1\t0\tboot\t1\trequired",
+      "1\t1\t1\talu\t3\tpick 1 added 7; only it reaches checkpoint 10 and 6 more",
+      "1\t1\t4\tmmu\t3\tpick 4 added 3; only it reaches checkpoint 40 and 2 more",
+      "1\t2\t0\treset\t1\trequired",
+      "1\t2\t1\tfpu\t2\tpick 2 added 4; only it reaches checkpoint 20 and 3 more",
+      "1\t2\t3\tdma\t2\tpick 3 added 3; only it reaches checkpoint 30 and 2 more",
+      "1\t2\t5\tuart\t2\tpick 5 added 1; only it reaches checkpoint 50",
+    ],
+    ["1: 7 tests, ends at 7 seconds, reaches 20 checkpoints, 0 still unreached"],
   )
 }
 
 test "fractions of a second add up exactly" with scenarios {
-  with_tool(
-    () => expect_timetable(
-      "--night {each("0.3", "3e-1")}",
-      "boot 0.1 required 1\nfree 0 2\na 0.2 3 4 5\nb 0.15 5 6 7\nc 0.05 8\n",
-      [
-        "1\t1\t0\tboot\t0.1\trequired",
-        "1\t1\t0.1\tfree\t0\tpick 1 added 1; only it reaches checkpoint 2",
-        "1\t1\t0.1\tb\t0.15\tpick 2 added 3; only it reaches checkpoint 6 and 1 more",
-        "1\t1\t0.25\tc\t0.05\tpick 3 added 1; only it reaches checkpoint 8",
-        "2\t1\t0\tboot\t0.1\trequired",
-        "2\t1\t0.1\ta\t0.2\tpick 4 added 2; only it reaches checkpoint 3 and 1 more",
-      ],
-      [
-        "1: 4 tests, ends at 0.3 seconds, reaches 6 checkpoints, 2 still unreached",
-        "2: 2 tests, ends at 0.3 seconds, reaches 4 checkpoints, 0 still unreached",
-      ],
-    )
+  expect_timetable(
+    "--night {each("0.3", "3e-1")}",
+    "boot 0.1 required 1\nfree 0 2\na 0.2 3 4 5\nb 0.15 5 6 7\nc 0.05 8\n",
+    [
+      "1\t1\t0\tboot\t0.1\trequired",
+      "1\t1\t0.1\tfree\t0\tpick 1 added 1; only it reaches checkpoint 2",
+      "1\t1\t0.1\tb\t0.15\tpick 2 added 3; only it reaches checkpoint 6 and 1 more",
+      "1\t1\t0.25\tc\t0.05\tpick 3 added 1; only it reaches checkpoint 8",
+      "2\t1\t0\tboot\t0.1\trequired",
+      "2\t1\t0.1\ta\t0.2\tpick 4 added 2; only it reaches checkpoint 3 and 1 more",
+    ],
+    [
+      "1: 4 tests, ends at 0.3 seconds, reaches 6 checkpoints, 2 still unreached",
+      "2: 2 tests, ends at 0.3 seconds, reaches 4 checkpoints, 0 still unreached",
+    ],
   )
 }
 
 test "each machine runs its required tests ahead of its picks" with scenarios {
-  with_tool(
-    () => expect_timetable(
-      "--machines 2 --threads 3",
-      "r1 1 required\nr2 3 required 1\nr3 1 required 2\nr4 1 required\nx 2 3\ny 2 4 5\n",
-      [
-        "1\t1\t0\tr2\t3\trequired",
-        "1\t1\t3\ty\t2\tpick 1 added 2; only it reaches checkpoint 4 and 1 more",
-        "1\t2\t0\tr1\t1\trequired",
-        "1\t2\t1\tr3\t1\trequired",
-        "1\t2\t2\tr4\t1\trequired",
-        "1\t2\t3\tx\t2\tpick 2 added 1; only it reaches checkpoint 3",
-      ],
-      ["1: 6 tests, ends at 5 seconds, reaches 5 checkpoints, 0 still unreached"],
-    )
+  expect_timetable(
+    "--machines 2 --threads 3",
+    "r1 1 required\nr2 3 required 1\nr3 1 required 2\nr4 1 required\nx 2 3\ny 2 4 5\n",
+    [
+      "1\t1\t0\tr2\t3\trequired",
+      "1\t1\t3\ty\t2\tpick 1 added 2; only it reaches checkpoint 4 and 1 more",
+      "1\t2\t0\tr1\t1\trequired",
+      "1\t2\t1\tr3\t1\trequired",
+      "1\t2\t2\tr4\t1\trequired",
+      "1\t2\t3\tx\t2\tpick 2 added 1; only it reaches checkpoint 3",
+    ],
+    ["1: 6 tests, ends at 5 seconds, reaches 5 checkpoints, 0 still unreached"],
   )
 }
 
 test "an empty list has one night, with no tests" with scenarios {
-  with_tool(
-    () => expect_timetable(
-      "--night 1",
-      "idle 2\n",
-      [],
-      ["1: 0 tests, ends at 0 seconds, reaches 0 checkpoints, 0 still unreached"],
-    )
+  expect_timetable(
+    "--night 1",
+    "idle 2\n",
+    [],
+    ["1: 0 tests, ends at 0 seconds, reaches 0 checkpoints, 0 still unreached"],
   )
 }
 
@@ -429,10 +362,6 @@ test "a night's line has the summary's commas and plurals" with scenarios {
       "nightly: night 2: 1 test, ends at 2000 seconds, reaches 1,200 checkpoints, 0 still unreached",
     ]
   })
-}
-
-fn no_timetable_for(message: Str) -> CommandResult {
-  CommandResult { exit_code: 4, stderr: "nightly: {message}\n" }
 }
 
 test "a test that doesn't fit is named, with the time when it would end" with scenarios {
@@ -496,22 +425,6 @@ test "the whole timetable is the plain version's" (seed: u64) with scenarios {
 
 const with_soak =
   "boot 3 required 1\nsoak 12 1 2 3 4 5 6 7 8 9\nalu 5 2 3 4\ncache 8 5 6 7\nfpu 4 8 9\n"
-
-// Checks that a run prints these rows, this summary and any line about what's over the limit, from
-// a file and from standard input.
-fn expect_list(options: Str, input: Str, rows: [Str], summary: Str, over: Str = "") {
-  over_line = if over.is_empty() { "" } else { "nightly: over --max-seconds: {over}\n" }
-  expected = CommandResult {
-    stdout: rows.map(row => "{row}\n").join(""),
-    stderr: "nightly: {summary}\n{over_line}",
-  }
-
-  with_tool(() => {
-    write_file("in", input)
-    expect run_command("{options} in") == expected
-    expect run_command(options, input: input) == expected
-  })
-}
 
 test "a test over the limit is passed over, but counts in the suite's totals" with scenarios {
   expect_list(
