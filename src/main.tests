@@ -385,25 +385,6 @@ test "a timetable may take 365 nights, but no more" with scenarios {
   })
 }
 
-test "a bad count of machines or length of night exits with 2" with scenarios {
-  (option, value) = each(
-    ("--machines", "0"),
-    ("--machines", "1000001"),
-    ("--machines", "1.5"),
-    ("--night", "0"),
-    ("--night", "-1"),
-    ("--night", "8h"),
-    ("--night", "1e10"),
-    ("--night", "1.0000000001"),
-  )
-
-  with_tool(() => {
-    run = run_command("{option} {value}", input: "alu 4 3 5\n")
-    expect run.exit_code == 2 and run.stdout == "" and run.stderr.contains(option)
-    expect run_command("--machines 2 --night 0", input: "alu 4 3 5\n").exit_code == 2
-  })
-}
-
 test "the whole timetable is the plain version's" (seed: u64) with scenarios {
   tests = random_tests(seed, 20)
   longest = tests.map(each => each.nanoseconds).max() else return
@@ -593,20 +574,33 @@ test "the counts of long tests have commas, and the longest always takes \"secon
   })
 }
 
-test "a bad limit exits with 2" with scenarios {
-  value = each("0", "-1", "8h", "1e10", "1.0000000001")
+// Checks that a run exits with 2 and no list, and that its message has each of these.
+fn expect_bad_option(run: CommandResult, words: [Text]) {
+  expect run.exit_code == 2 and run.stdout == ""
+  for word in words { expect run.stderr.contains(word) }
+}
+
+test "a bad count of machines exits with 2" with scenarios {
+  value = each("0", "1000001", "1.5")
   with_tool(() => {
-    run = run_command("--max-seconds {value}", input: "alu 0 1\n")
-    expect run.exit_code == 2 and run.stdout == "" and run.stderr.contains("--max-seconds")
+    expect_bad_option(run_command("--machines {value}", input: "alu 4 3 5\n"), ["--machines"])
   })
 }
 
-test "a value that's too large is told how far seconds go" with scenarios {
-  (option, value) = each(("--night", "9.3e9"), ("--max-seconds", "1e10"))
+test "a bad length exits with 2, and is told why" with scenarios {
+  (others, option) = each(("", "--night"), ("--machines 2 ", "--night"), ("", "--max-seconds"))
+  input = each("alu 4 3 5\n", "alu 0 1\n")
+  (value, why) = each(
+    ("0", "more than 0"),
+    ("-1", "more than 0"),
+    ("8h", "a number of seconds"),
+    ("9.3e9", "9.2e9"),
+    ("1e10", "9.2e9"),
+    ("1.0000000001", "9 decimal places"),
+  )
+
   with_tool(() => {
-    run = run_command("{option} {value}", input: "alu 4 3 5\n")
-    expect run.exit_code == 2 and run.stdout == ""
-    expect run.stderr.contains(option) and run.stderr.contains("9.2e9")
+    expect_bad_option(run_command("{others}{option} {value}", input: input), [option, why])
   })
 }
 
@@ -629,8 +623,7 @@ test "a length is accepted, or else told each rule that it breaks" with scenario
     if broken_rules.is_empty() {
       expect run.exit_code == 0
     } else {
-      expect run.exit_code == 2 and run.stdout == "" and run.stderr.contains(option)
-      expect broken_rules.all(rule => run.stderr.contains(rule))
+      expect_bad_option(run, broken_rules + [option])
     }
   })
 }
