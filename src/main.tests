@@ -1,11 +1,10 @@
-// These tests run the real main on a simulated machine.
+// The whole command's list, on a simulated machine. Each main_*.tests file has another subject, and
+// command.tests has their helpers.
 import random
-import sim
-import tasks
-import server/scenarios { CommandResult, run_command, start_command, write_file }
+import server/scenarios { CommandResult, run_command, start_command }
 import ./command {
-  cut_short_at, expect_list, expect_timetable, long_comment, mistake_at, no_tests, no_timetable_for,
-  sample, sample_result, with_tool,
+  cut_short_at, expect_list, expect_timetable, no_tests, no_timetable_for, sample, sample_result,
+  with_tool,
 }
 import ./generators { random_limit, random_tests }
 import ./model { plain_list, plain_over_line, plain_timetable_text }
@@ -24,42 +23,13 @@ test "it reads standard input if there's no file" with scenarios {
   })
 }
 
-test "the whole list is the plain version's" (seed: u64) with scenarios {
-  tests = random_tests(seed, 20)
-  with_tool(() => {
-    run = run_command("", input: text_of(tests))
-    if tests.is_empty() {
-      expect run == no_tests()
-    } else {
-      expect run.exit_code == 0 and run.stdout == plain_list(tests)
-    }
-  })
-}
-
-test "an empty suite gets no list" with scenarios {
-  with_tool(() => {
-    expect run_command("", input: "") == no_tests()
-
-    write_file("in", "# name seconds checkpoints\n\n")
-    expect run_command("in") == no_tests()
-  })
-}
-
-test "a suite is refused as empty just if it has no test and no other mistake" with scenarios {
-  start = each("", "\u{feff}") + each("", "\n", " \t\r\n# a 1 2\n", long_comment())
-  (end, expected) = each(
-    ("", no_tests()),
-    ("\r\n#\n", no_tests()),
-    ("# a", cut_short_at(start.count("\n") + 1)),
-    (" ", cut_short_at(start.count("\n") + 1)),
-    (sample, sample_result()),
+test "several tabs are fine anywhere but after a name" with scenarios {
+  expect_list(
+    "",
+    "#\t\tname\t\tseconds\nalu \t 4\t\t3\t\t5\t\t\n\t\tboot\t6\t\trequired\t\t7\n",
+    ["boot\t6\trequired", "alu\t4\tpick 1 added 2; only it reaches checkpoint 3 and 1 more"],
+    "kept 2 of 2 tests, 10 of 10 seconds, reaching 3 checkpoints; removed 0 redundant picks",
   )
-
-  with_tool(() => {
-    write_file("in", start + end)
-    expect run_command("in") == expected
-    expect run_command("", input: start + end) == expected
-  })
 }
 
 test "a suite whose tests reach nothing has an empty list" with scenarios {
@@ -81,86 +51,16 @@ test "the largest numbers are printed exactly" with scenarios {
   })
 }
 
-test "a suite with a mistake gets no list" with scenarios {
-  message = "\"x\" isn't a checkpoint: expected a whole number from 0 to 18446744073709551615"
+test "the whole list is the plain version's" (seed: u64) with scenarios {
+  tests = random_tests(seed, 20)
   with_tool(() => {
-    expect run_command("", input: "a 1 1\nb 1 x\n")
-      == CommandResult { exit_code: 1, stderr: "nightly: line 2: {message}\n" }
-  })
-}
-
-test "a suite that stops in the middle of a number gets no list" with scenarios {
-  with_tool(() => {
-    write_file("in", "alu 4 3 5\ncache 6 12")
-    expect run_command("in") == cut_short_at(2)
-
-    write_file("in", "alu 4 3 5\r\ncache 6 12345\r\nboot 30 required 1 2\r\n")
-    expect run_command("in") == CommandResult {
-      stdout: "boot\t30\trequired\n"
-        + "alu\t4\tpick 1 added 2; only it reaches checkpoint 3 and 1 more\n"
-        + "cache\t6\tpick 2 added 1; only it reaches checkpoint 12345\n",
-      stderr: "nightly: kept 3 of 3 tests, 40 of 40 seconds, reaching 5 checkpoints; "
-        + "removed 0 redundant picks\n",
+    run = run_command("", input: text_of(tests))
+    if tests.is_empty() {
+      expect run == no_tests()
+    } else {
+      expect run.exit_code == 0 and run.stdout == plain_list(tests)
     }
   })
-}
-
-test "a cut replaces any mistake on its own line, but not an earlier one" with scenarios {
-  with_tool(() => {
-    expect run_command("--threads 4", input: "# name seconds checkpoints\nalu 4 3 5\nboot 30 requ")
-      == cut_short_at(3)
-    expect run_command("", input: "alu 4 3 5\n\n# the cache te") == cut_short_at(3)
-    expect run_command("", input: "alu 4 3 5\nalu 6 12") == cut_short_at(2)
-
-    run = run_command("", input: "alu four 3 5\ncache 6 12")
-    expect run.exit_code == 1 and run.stdout == ""
-    expect run.stderr.starts_with("nightly: line 1: \"four\" isn't a duration")
-  })
-}
-
-test "zeros that start in a comment can't hide the tests that they overwrote" with scenarios {
-  message = "the comment has a zero byte, so the input may be damaged"
-  var damaged = List.filled_by(1000, n => "# test {n}\nt{n} 5 required {n}\n").join("").into_bytes()
-  for edit byte in damaged[12_288..12_288 + 4096] { byte = 0 }
-
-  with_tool(() => {
-    write_file("in", damaged)
-    expect run_command("in")
-      == mistake_at(damaged[..12_288].count(byte => byte == '\n') + 1, message)
-
-    zeros = "\u{0}".repeat(12)
-    write_file("in", "# test 1\nt1 5 required 1\n# te{zeros}quired 2\n# test 3\nt3 5 required 3\n")
-    expect run_command("in") == mistake_at(3, message)
-  })
-}
-
-test "an empty cell for a duration can't turn a checkpoint into one" with scenarios {
-  message = "the name is followed by an empty duration: "
-    + "put just one tab, or spaces, between a name and its seconds"
-  with_tool(() => {
-    expect run_command("", input: "cache\t6\t5\t6\nalu\t\t3\t5\t6\n") == mistake_at(2, message)
-  })
-}
-
-test "several tabs are fine anywhere but after a name" with scenarios {
-  expect_list(
-    "",
-    "#\t\tname\t\tseconds\nalu \t 4\t\t3\t\t5\t\t\n\t\tboot\t6\t\trequired\t\t7\n",
-    ["boot\t6\trequired", "alu\t4\tpick 1 added 2; only it reaches checkpoint 3 and 1 more"],
-    "kept 2 of 2 tests, 10 of 10 seconds, reaching 3 checkpoints; removed 0 redundant picks",
-  )
-}
-
-test "a missing file and a bad option exit with 2" with scenarios {
-  with_tool(() => {
-    expect run_command("x")
-      == CommandResult { exit_code: 2, stderr: "nightly: \"x\": no such file or folder\n" }
-    expect run_command("in --threads 0").exit_code == 2
-  })
-}
-
-test "the help gives the input's format" with scenarios {
-  with_tool(() => { expect run_command("--help").stdout.contains("[required]") })
 }
 
 test "a reader that goes away ends the tool with 141" with scenarios {
@@ -168,76 +68,6 @@ test "a reader that goes away ends the tool with 141" with scenarios {
     process = start_command("in")
     process.close_output()
     expect process.wait_for_exit(1m) == 141
-  })
-}
-
-test "a message says what's wrong, and can't send control characters to a terminal" with scenarios {
-  with_tool(() => {
-    expect run_command("", input: "a -1\n").stderr.contains("line 1: \"-1\" isn't a duration")
-    expect run_command("", input: "a{Char(u8(27))}[2J 1\n").stderr
-      == "nightly: line 1: the name \"a\\x1b[2J\" isn't printable UTF-8\n"
-  })
-}
-
-// Runs the tool once for each of its file operations. The file has `before` until just ahead of
-// that one, when `after` is written over it.
-fn runs_with_change(before: Str, after: Str) -> List<CommandResult> {
-  var runs = List<CommandResult>()
-  loop {
-    write_file("in", before)
-    _ = tasks.sleep(1s)
-    (run, change) = sim.pause_at_file_operation(
-      runs.size + 1,
-      1m,
-      () => run_command("in"),
-      _ => write_file("in", after),
-    )
-
-    if change is none { return runs }
-    runs.push(run)
-  }
-}
-
-test "a file that's written again during the run gets no list that mixes the two" with scenarios {
-  before = "a 1 required\n{long_comment()}b 1 required\n"
-  after = "c 1 required\n{long_comment()}d 1 required\n"
-  with_tool(() => {
-    for run in runs_with_change(before, after) {
-      expect run.stdout != "a\t1\trequired\nd\t1\trequired\n"
-    }
-  })
-}
-
-test "whenever a file changes, it gets the new suite's list or none" with scenarios {
-  middle = each("", long_comment())
-  ending = each("\n", "")
-  before = "a 1 1\n{middle}b 1 12{ending}"
-  after = each(
-    "a 1 1\n{middle}b 1 12345\nc 1 required\n",
-    "c 1 2\n{middle}d 1 34{ending}",
-    "c 1 required 1 2 3\n{middle}b 1 12\nd 1 4\n",
-    "c 1 1\n{middle}",
-    "",
-  )
-
-  refusal = CommandResult {
-    exit_code: 2,
-    stderr: "nightly: \"in\": it has changed since it was read\n",
-  }
-
-  with_tool(() => {
-    expected = run_command("", input: after)
-    runs = runs_with_change(before, after)
-    expect runs[0] == expected
-    expect expected.exit_code == if after.ends_with("\n") { 0 } else { 1 }
-    for run in runs { expect run == expected or run == refusal }
-  })
-}
-
-test "a line that's only half written isn't called a mistake once it's finished" with scenarios {
-  before = "a 1 1\n{each("", long_comment())}b 1 requ"
-  with_tool(() => {
-    for run in runs_with_change(before, "{before}ired\n") { expect run.exit_code is 0 | 2 }
   })
 }
 
@@ -571,67 +401,6 @@ test "the counts of long tests have commas, and the longest always takes \"secon
   with_tool(() => {
     expect run_command("--max-seconds {limit}", input: input).stderr
       .ends_with(": 1,000 required tests and 1,000 picks; the longest takes {seconds} seconds\n")
-  })
-}
-
-// Checks that a run exits with 2 and no list, and that its message has each of these.
-fn expect_bad_option(run: CommandResult, words: [Text]) {
-  expect run.exit_code == 2 and run.stdout == ""
-  for word in words { expect run.stderr.contains(word) }
-}
-
-test "a bad count of machines exits with 2" with scenarios {
-  value = each("0", "1000001", "1.5")
-  with_tool(() => {
-    expect_bad_option(run_command("--machines {value}", input: "alu 4 3 5\n"), ["--machines"])
-  })
-}
-
-test "a bad length exits with 2, and is told why" with scenarios {
-  (others, option) = each(("", "--night"), ("--machines 2 ", "--night"), ("", "--max-seconds"))
-  input = each("alu 4 3 5\n", "alu 0 1\n")
-  (value, why) = each(
-    ("0", "more than 0"),
-    ("-1", "more than 0"),
-    ("8h", "a number of seconds"),
-    ("9.3e9", "9.2e9"),
-    ("1e10", "9.2e9"),
-    ("1.0000000001", "9 decimal places"),
-  )
-
-  with_tool(() => {
-    expect_bad_option(run_command("{others}{option} {value}", input: input), [option, why])
-  })
-}
-
-test "a length is accepted, or else told each rule that it breaks" with scenarios {
-  option = each("--night", "--max-seconds")
-  digits: i128 = each(0, 1, 93, 9_223_372_036_854_775_807, 9_223_372_036_854_775_808)
-  exponent = each(-10, -9, -8, 0, 8)
-
-  // It's counted in tenths of a nanosecond.
-  var tenths = digits
-  for _ in -10..exponent { tenths *= 10 }
-
-  var broken_rules = List<Text>()
-  if tenths == 0 { broken_rules.push("more than 0") }
-  if tenths % 10 != 0 { broken_rules.push("9 decimal places") }
-  if tenths / 10 > Int.max_value() { broken_rules.push("9.2e9") }
-
-  with_tool(() => {
-    run = run_command("{option} {digits}e{exponent}", input: "alu 0 1\n")
-    if broken_rules.is_empty() {
-      expect run.exit_code == 0
-    } else {
-      expect_bad_option(run, broken_rules + [option])
-    }
-  })
-}
-
-test "the help describes the limit" with scenarios {
-  with_tool(() => {
-    help = run_command("--help").stdout
-    expect help.contains("--max-seconds SECONDS") and help.contains("pass over longer tests")
   })
 }
 
