@@ -49,8 +49,8 @@
      that time, every required test is placed, even one that doesn't fit.
   4. That the timetable would take more than 365 nights.
 - A name with only blanks after it has no duration, and not an empty one, however many are tabs.
-- A value of `--night` or `--max-seconds` that's too large, too fine or not a number gets one message,
-  which gives both the most seconds and the most decimal places.
+- A value of `--night` or `--max-seconds` that's too large, too fine or not a number gets one
+  message, which gives both the most seconds and the most decimal places.
 
 ### Picking
 - Required tests count before the picking starts, so a checkpoint that one reaches is never new.
@@ -77,5 +77,5 @@
 - The list has the picks in the order of picking.
 - In a timetable, a reason speaks of the whole list, and not of its night.
 - Seconds are printed with no exponent and no trailing zeros.
-- The summary, a night's line and the line about tests over `--max-seconds` say "seconds" even for 1,
-  and put commas only in counts.
+- The summary, a night's line and the line about tests over `--max-seconds` say "seconds" even for
+  1, and put commas only in counts.
