@@ -103,6 +103,8 @@ inline fn Batch.read_test(edit self, heading: Heading, text: [u8], start: Size) 
   } else {
     far = FarTest.new(@tests.size, list_far(text, scanned, edit @marks), added.text)
     proof suite.stay_read(@tests, @far, store, store, known, @marks.known)
+
+    // It has no place in the store yet, and counts as read because it waits among the far tests.
     proof suite.far_test_is_read(@tests, @far, store, @marks.known, added, far)
     @far.push(far)
   }

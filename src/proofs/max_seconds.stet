@@ -71,6 +71,7 @@ proof fn all_are_taken(
     none => is_used_up(suite, none, picked)
   }
 
+  // `has_taken` says that the length is needed. This is why no greater one is.
   if length is some(longest) { rules.length_is_enough(suite, taken, longest.units) }
 }
 
